@@ -1,0 +1,84 @@
+// How much room lettering takes. Lengths here are in units, of which there are 1,000 to the type
+// size, so that they don't depend on it.
+import unicode
+
+type Points = Decimal(1)
+
+// Smaller type can't be read, and larger is a sound effect and not speech.
+pub type TypeSize = Points where 4 <= it <= 72
+
+pub const space_width = 278
+
+// The distance from one line to the next.
+pub const line_height = 1200
+
+// Helvetica's widths, from the space to the tilde.
+const ascii_widths: [Size; 95] = [
+  278, 278, 355, 556, 556, 889, 667, 191, 333, 333, 389, 584, 278, 333, 278, 278,
+  556, 556, 556, 556, 556, 556, 556, 556, 556, 556, 278, 278, 584, 584, 584, 556,
+  1015, 667, 667, 722, 722, 667, 611, 778, 722, 278, 500, 667, 556, 833, 722, 778,
+  667, 778, 722, 667, 611, 722, 667, 944, 667, 667, 611, 278, 278, 278, 469, 556,
+  333, 556, 556, 500, 556, 556, 278, 556, 556, 222, 222, 500, 222, 833, 556, 556,
+  556, 556, 333, 500, 278, 556, 500, 722, 500, 500, 500, 334, 260, 334, 584,
+]
+
+// The characters whose width isn't that of an ASCII letter under an accent.
+table special_width(char: Char) -> Size? {
+  '‘' or '’' or '‚' or 'ł'               => 222
+  '\u{a0}' or '\u{202f}' or '\u{2009}'   => 278
+  'ı' or 'ì' or 'í' or 'î' or 'ï' or 'ī' or '·' => 278
+  '“' or '”' or '„' or '‹' or '›' or '¡' => 333
+  'ľ' or 'ª' or 'º' or '°' or 'ť'        => 400
+  '«' or '»' or '–' or '€' or '£' or 'Ł' => 556
+  'đ' or 'ð' or 'þ' or 'ħ' or 'ŋ' or 'ə' => 556
+  'ß' or 'ø' or '¿'                      => 611
+  'ď' or 'Þ' or 'ơ' or 'ư'               => 667
+  'Đ' or 'Ð' or 'Ħ' or 'Ŋ'               => 722
+  'Ø'                                    => 778
+  'æ' or 'Ơ' or 'Ư'                      => 889
+  'œ'                                    => 944
+  else                                   => none
+}
+
+// A character that isn't known is taken to be as wide as the type is high, to err on the safe side.
+fn char_width(char: Char) -> Size {
+  if char is ' '..='~' { return ascii_widths[Int(char) - 32] }
+  if special_width(char) is some(width) { return width }
+  if unicode.char_width(char) == 0 { return 0 }
+
+  var parts = List<Int>()
+  unicode.push_nfd_codes(edit parts, char)
+  if parts is [base, ..] and 32 <= base <= 126 { ascii_widths[base - 32] } else { 1000 }
+}
+
+// An accented letter has one width, whether it was typed as one character or two.
+pub fn width_of(text: Str) -> Int {
+  var width = 0
+  for char in unicode.nfc(text).chars { width += char_width(char) }
+  width
+}
+
+// There are 72 points to the inch, and 25.4 mm. This rounds down, so room is never overstated.
+pub fn units_in(millimetres: Int, size: TypeSize) -> Int {
+  millimetres * 7_200_000 / (254 * size.units)
+}
+
+pub fn millimetres_in(units: Int, size: TypeSize) -> F64 {
+  F64(units) * F64(254 * size.units) / 7_200_000.0
+}
+
+test "letters have their own widths" {
+  expect width_of("Will") == 944 + 3 * 222
+  expect width_of("Az ~") == 667 + 500 + space_width + 584
+  expect width_of("Œuf ß") == 1000 + 556 + 278 + space_width + 611
+}
+
+test "an accent adds no width, however it was typed" {
+  expect width_of("Žluťoučký") == width_of("Z\u{30c}lut\u{30c}ouc\u{30c}ky\u{301}")
+  expect width_of("Việt şğő") == width_of("Viet sgo")
+}
+
+test "an inch is six times the size of 12-point type" {
+  expect units_in(254, 12) == 60_000
+  expect millimetres_in(60_000, 12) == 254.0
+}
