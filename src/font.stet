@@ -2,7 +2,7 @@
 // size, so that they don't depend on it.
 import unicode
 
-type Points = Decimal(1)
+pub type Points = Decimal(1)
 
 // Smaller type can't be read, and larger is a sound effect and not speech.
 pub type TypeSize = Points where 4 <= it <= 72
