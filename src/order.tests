@@ -1,0 +1,18 @@
+import ./shapes { oval }
+
+test "top comes before left" {
+  expect follows_script([oval(50, 5, 20, 10), oval(5, 6, 20, 10)])
+  expect not follows_script([oval(5, 6, 20, 10), oval(50, 5, 20, 10)])
+}
+
+test "balloons that are level are read from the left, whatever their sizes" {
+  expect follows_script([oval(5, 5, 20, 40), oval(50, 5, 20, 10)])
+  expect not follows_script([oval(50, 5, 20, 10), oval(5, 5, 20, 40)])
+}
+
+test "two balloons that start at one point have no order" {
+  expect not follows_script([oval(5, 5, 20, 10), oval(5, 5, 30, 30)])
+}
+
+expect follows_script([]) and follows_script([oval(5, 5, 20, 10)])
+expect as_read([oval(5, 30, 9, 9), oval(50, 5, 9, 9), oval(5, 5, 9, 9)]) == [2, 1, 0]

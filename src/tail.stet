@@ -1,0 +1,27 @@
+// A balloon's tail, which points at whoever is speaking.
+import ./geometry { Oval, Point, Rect, points_between }
+
+// A wedge that's `width` millimetres wide at its root, which the oval hides.
+pub data Tail { root: Point, tip: Point, width: F64 }
+
+// The tail starts in the middle of the oval as it was placed by hand, so that growth can't swing it
+// over a face. If it's aimed at a face, it stops just short of that.
+pub fn Tail.new(placed: Oval, speaker: Point, faces: [Rect]) -> Tail {
+  root = placed.box.center()
+  outlines = faces.filter(face => face.has(speaker)).map(face => face.padded(1))
+  tip = points_between(root, speaker).first_where(point => outlines.any(face => face.has(point)))
+  Tail { root, tip: tip else speaker, width: F64(min(placed.box.width, placed.box.height)) / 4.0 }
+}
+
+pub fn Tail.path(self) -> List<Point> { points_between(@root, @tip) }
+
+// Returns whether the oval hides the whole width of the tail's root.
+pub fn Tail.is_rooted_in(self, oval: Oval) -> Bool { oval.has(@root, percent: 75) }
+
+// Returns the wedge's corners in millimetres, with the tip in the middle.
+pub fn Tail.corners(self) -> [(F64, F64); 3] {
+  (x, y) = (F64(@root.x), F64(@root.y))
+  angle = F64(@tip.y - @root.y).atan2(F64(@tip.x - @root.x))
+  (dx, dy) = (angle.sin() * @width / 2.0, -angle.cos() * @width / 2.0)
+  [(x + dx, y + dy), (F64(@tip.x), F64(@tip.y)), (x - dx, y - dy)]
+}
