@@ -1,0 +1,120 @@
+// Grows a balloon into the free space around it, no more than its text needs.
+import ./font { TypeSize }
+import ./geometry { Oval, Rect, rect_at }
+import ./lettering { Passage }
+import ./order { reads_before }
+import ./tail { Tail }
+
+// Beyond these proportions an oval no longer looks like a balloon.
+const max_width_to_height = 3
+const max_height_to_width = 2
+
+// An oval that has grown by more millimetres than this is tried at positions further apart.
+const max_positions = 24
+
+// What's around the balloon that is to grow.
+pub data Room {
+  frame: Rect,
+  faces: [Rect],
+  // The panel's other balloons, which have to stay on the same side of it in reading order.
+  siblings: [Oval],
+  // All the page's other balloons.
+  neighbors: [Oval],
+  // Other things not to cover, such as tails.
+  keep_clear: [Rect],
+  // How far up the page the oval may reach.
+  ceiling: Int,
+}
+
+fn keeps_order(placed: Oval, grown: Oval, other: Oval) -> Bool {
+  reads_before(grown, other) == reads_before(placed, other)
+    and reads_before(other, grown) == reads_before(other, placed)
+}
+
+// The rules that no automatic change may break.
+fn Room.allows(self, placed: Oval, grown: Oval) -> Bool {
+  @frame.contains(grown.box)
+    and grown.box.contains(placed.box)
+    and @siblings.all(other => keeps_order(placed, grown, other))
+    and @faces.all(face => not grown.covers(face))
+}
+
+// The rules that keep the page tidy.
+fn Room.suits(self, grown: Oval, tail: Tail) -> Bool {
+  tail.is_rooted_in(grown)
+    and @keep_clear.all(area => not grown.covers(area))
+    and @neighbors.all(other => not grown.overlaps(other))
+}
+
+// Returns the narrowest size that holds the text at each height, least distorted first.
+fn sizes_for(passage: Passage, type_size: TypeSize, placed: Rect, frame: Rect) -> List<(Int, Int)> {
+  var sizes = List<(Int, Int)>(), limit: Int = frame.width
+  for height in placed.height..=frame.height {
+    slimmest = if height > placed.height { height.ceil_div(max_height_to_width) } else { 0 }
+    narrowest = max(placed.width, slimmest)
+    var width = min(limit, max(placed.width, height * max_width_to_height))
+    if width < narrowest or not passage.fits(width, height, type_size) { continue }
+
+    var too_narrow = narrowest - 1
+    while width - too_narrow > 1 {
+      middle = (too_narrow + width) / 2
+      if passage.fits(middle, height, type_size) { width = middle } else { too_narrow = middle }
+    }
+
+    sizes.push((width, height))
+    limit = width - 1  // A taller oval is only worth trying if it's narrower.
+  }
+
+  sizes.sorted_by(
+    ((width, height)) => (width * placed.height).pow(2) + (height * placed.width).pow(2)
+  )
+}
+
+// Returns numbers from low to high, including both, with those nearest to `ideal` first.
+fn positions(low: Int, high: Int, ideal: Int) -> List<Int> {
+  if low > high { return [] }
+  steps = min(high - low, max_positions)
+  var found = List.filled_by(steps, step => low + (high - low) * step / steps)
+  found.push(high)
+  found.push_unique(ideal.clamp(low, high))
+  found.sorted_by(position => (position - ideal).abs())
+}
+
+// Finds a free place for an oval of this size around the placed one, as near its center as may be.
+fn Room.place(self, placed: Oval, tail: Tail, width: Int, height: Int) -> Oval? {
+  box = placed.box
+  (ideal_left, ideal_top) =
+    (box.left - (width - box.width) / 2, box.top - (height - box.height) / 2)
+  lefts = positions(
+    max(box.right() - width, @frame.left),
+    min(box.left, @frame.right() - width),
+    ideal_left,
+  )
+  tops = positions(
+    max(box.bottom() - height, max(@frame.top, @ceiling)),
+    min(box.top, @frame.bottom() - height),
+    ideal_top,
+  )
+
+  var best: Oval? = none, best_shift = Int.max_value()
+  for top in tops {
+    for left in lefts {
+      shift = (left - ideal_left).pow(2) + (top - ideal_top).pow(2)
+      if shift >= best_shift { break }
+      grown = Oval { box: rect_at(left, top, width, height) else panic("it's inside the frame") }
+      if @allows(placed, grown) and @suits(grown, tail) { (best, best_shift) = (grown, shift) }
+    }
+  }
+
+  best
+}
+
+// Returns an oval that holds the text, which is the placed one if that will do, or else none.
+pub fn Room.grow(self, placed: Oval, tail: Tail, passage: Passage, type_size: TypeSize) -> Oval? {
+  if passage.fits(placed.box.width, placed.box.height, type_size) { return placed }
+  for (width, height) in sizes_for(passage, type_size, placed.box, @frame) {
+    if @place(placed, tail, width, height) is some(grown) { return grown }
+  }
+
+  none
+}
