@@ -24,6 +24,7 @@ pub data Room {
   keep_clear: [Rect],
   // How far up the page the oval may reach.
   ceiling: Int,
+  may_grow: Bool = true,
 }
 
 fn keeps_order(placed: Oval, grown: Oval, other: Oval) -> Bool {
@@ -112,6 +113,7 @@ fn Room.place(self, placed: Oval, tail: Tail, width: Int, height: Int) -> Oval? 
 // Returns an oval that holds the text, which is the placed one if that will do, or else none.
 pub fn Room.grow(self, placed: Oval, tail: Tail, passage: Passage, type_size: TypeSize) -> Oval? {
   if passage.fits(placed.box.width, placed.box.height, type_size) { return placed }
+  if not @may_grow { return none }
   for (width, height) in sizes_for(passage, type_size, placed.box, @frame) {
     if @place(placed, tail, width, height) is some(grown) { return grown }
   }

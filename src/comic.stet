@@ -1,0 +1,97 @@
+// A comic as the assistant has laid it out. Nothing automatic is kept here: growth and line breaks
+// are worked out afresh from it, so they can never drift from what she placed.
+import ./font { TypeSize }
+import ./geometry { Extent, Oval, Point, Rect }
+
+// A code such as de or pt-br. It's part of the names of exported files.
+pub type Code = Text where is_code(it)
+
+fn is_code(text: Str) -> Bool {
+  (language, _) = text.cut('-')
+  2 <= language.size <= 3
+    and language.bytes.all(byte => byte is 'a'..='z')
+    and text.bytes.all(byte => byte is 'a'..='z' | '0'..='9' | '-')
+    and not text.ends_with("-")
+}
+
+// Reads a code as a person might write it, such as pt_BR.
+pub fn parse_code(typed: Str) -> Code? { Code.of(typed.trim().lower_ascii().replace("_", "-")) }
+
+pub data Language { code: Code, type_size: TypeSize = 7 }
+
+// One language's side of a balloon.
+pub data Version {
+  text: Text = "",
+  // This is none until the balloon is adjusted in this language.
+  oval: Oval? = none,
+  may_grow: Bool = true,
+}
+
+// `oval` is the original's, which each translation uses until it's adjusted.
+pub data Balloon { oval: Oval, speaker: Point, versions: Map<Text, Version> = Map() }
+
+// The balloons are in the order of the script.
+pub data Panel { frame: Rect, balloons: List<Balloon> = [] }
+
+// Faces belong to the page, since a head can break out of its panel into the next.
+pub data Page { width: Extent, height: Extent, panels: List<Panel> = [], faces: List<Rect> = [] }
+
+// The first language is the original. Pages are shared between the versions that undo keeps.
+pub data Comic { languages: List<Language>, pages: List<Frozen<Page>> }
+
+pub fn Balloon.version(self, code: Str) -> Version { @versions.get(code) else Version {} }
+
+// Returns the oval as it was placed by hand for this language.
+pub fn Balloon.placed(self, code: Str) -> Oval { @versions.get(code)?.oval else @oval }
+
+pub fn Balloon.set_version(edit self, code: Str, take version: Version) {
+  @versions[code] = version
+}
+
+pub fn Page.bounds(self) -> Rect { Rect { left: 0, top: 0, width: @width, height: @height } }
+
+fn Balloon.is_within(self, bounds: Rect) -> Bool {
+  bounds.contains(@oval.box)
+    and bounds.has(@speaker)
+    and @versions.all((code, _) => bounds.contains(@placed(code).box))
+}
+
+pub fn Page.holds_everything(self) -> Bool {
+  bounds = @bounds()
+  @faces.all(face => bounds.contains(face))
+    and @panels.all(panel => bounds.contains(panel.frame))
+    and @panels.all(panel => panel.balloons.all(balloon => balloon.is_within(bounds)))
+}
+
+// Starts with one blank page, the size of an American comic book.
+pub fn Comic.new(original: Code) -> Comic {
+  Comic {
+    languages: [Language { code: original }],
+    pages: [Frozen.of(Page { width: 170, height: 260 })],
+  }
+}
+
+pub fn Comic.find_language(self, code: Str) -> Size? {
+  @languages.find_where(language => language.code == code)
+}
+
+// Returns the language's position, after adding it with the original's type size if it's new.
+pub fn Comic.add_language(edit self, code: Code) -> Size {
+  if @find_language(code) is some(index) { return index }
+  @languages.push(Language { code, type_size: @languages[0].type_size })
+  @languages.size - 1
+}
+
+pub fn Comic.remove_translation(edit self, index: Size) {
+  require 0 < index < @languages.size
+
+  code = @languages[index].code
+  @languages.remove(index)
+  for edit shared in @pages {
+    shared.edit_value(
+      page => for edit panel in page.panels {
+        for edit balloon in panel.balloons { balloon.versions.retain((other, _) => other != code) }
+      }
+    )
+  }
+}

@@ -1,0 +1,173 @@
+// Fits one language's text to a page: grows the balloons, breaks the lines and flags what's wrong.
+import unicode
+import ./comic { Balloon, Language, Page }
+import ./font { TypeSize }
+import ./geometry { Oval, Rect }
+import ./growth { Room }
+import ./lettering { Line, Passage }
+import ./order
+import ./tail { Tail }
+
+// Where there's room for it, growth leaves this many millimetres around a face or a tail's tip.
+const breathing_room = 1
+
+// A reader takes balloons whose tops are closer than this many millimetres to be side by side.
+const clear_lead = 4
+
+// `budget` is how many of the text's characters fit, counting spaces.
+pub data Overflow { budget: Size, too_wide_word: Text? }
+
+// Growth causes none of these. They come from how the balloon was placed.
+pub table Flag      | message: Str {
+  no_text           | "has no text"
+  covers_face       | "covers a face"
+  leaves_panel      | "leaves its panel"
+  overlaps_balloon  | "overlaps another balloon"
+  tail_hidden       | "hides its own tail"
+  tail_crosses_face | "has its tail across a face"
+}
+
+pub data BalloonFit {
+  oval: Oval,
+  tail: Tail,
+  lines: List<Line>,
+  // The text's length, as a person would count it, with one space between words.
+  characters: Size,
+  overflow: Overflow?,
+  flags: List<Flag>,
+}
+
+pub data PanelFit { balloons: List<BalloonFit>, is_out_of_order: Bool }
+
+pub fn BalloonFit.needs_attention(self) -> Bool { @overflow is not none or not @flags.is_empty() }
+
+// Returns what growth should stay off, apart from what the placed oval covers already.
+fn areas_to_keep_clear(page: Page, code: Str, panel: Size, index: Size) -> List<Rect> {
+  var areas = page.faces.map(face => face.padded(breathing_room))
+  for other_panel, other in page.panels {
+    if other_panel != panel { areas.push(other.frame) }  // It may be an inset.
+    for other_index, balloon in other.balloons {
+      tail = Tail(balloon.placed(code), balloon.speaker, page.faces)
+      areas.push(tail.tip.surroundings(1))
+      areas.push(tail.tip.surroundings(2 + breathing_room))
+      if (other_panel, other_index) != (panel, index) {
+        areas.append(tail.path().map(point => point.surroundings(1)))
+      }
+    }
+  }
+
+  frame = page.panels[panel].frame
+  placed = page.panels[panel].balloons[index].placed(code)
+  areas.filter(area => frame.overlaps(area) and not placed.covers(area))
+}
+
+// A balloon that answers one on its right has to stay well below it, or it would seem to come
+// first.
+fn ceiling_for(placed: Oval, siblings: [Oval]) -> Int {
+  var ceiling = 0
+  for other in siblings {
+    if order.reads_before(other, placed) and other.box.left > placed.box.left {
+      ceiling = max(ceiling, other.box.top + clear_lead)
+    }
+  }
+
+  min(ceiling, placed.box.top)
+}
+
+// Finds how much of a text that's too long can be made to fit, and returns that and its oval.
+fn longest_start(room: Room, placed: Oval, tail: Tail, text: Str, size: TypeSize) -> (Size, Oval) {
+  var oval = placed, fitting: Size = 0, too_many = unicode.grapheme_count(text)
+  while too_many - fitting > 1 {
+    middle = (fitting + too_many) / 2
+    if room.grow(placed, tail, Passage(unicode.first_graphemes(text, middle)), size)
+        is some(grown) {
+      (fitting, oval) = (middle, grown)
+    } else {
+      too_many = middle
+    }
+  }
+
+  (fitting, oval)
+}
+
+fn flags_for(room: Room, oval: Oval, tail: Tail, passage: Passage) -> List<Flag> {
+  Flag.all.filter(flag => match flag {
+    :no_text => passage.words.is_empty()
+    :covers_face => room.faces.any(face => oval.covers(face))
+    :leaves_panel => not room.frame.contains(oval.box)
+    :overlaps_balloon => room.neighbors.any(other => oval.overlaps(other))
+    :tail_hidden => oval.has(tail.tip)
+    :tail_crosses_face =>
+      tail.path().any(point => not oval.has(point) and room.faces.any(face => face.has(point)))
+  })
+}
+
+fn fit_balloon(room: Room, balloon: Balloon, language: Language) -> BalloonFit {
+  (placed, size) = (balloon.placed(language.code), language.type_size)
+  tail = Tail(placed, balloon.speaker, room.faces)
+  passage = Passage(balloon.version(language.code).text)
+  text = passage.words.join(" ")
+
+  var oval = placed, overflow: Overflow? = none
+  if room.grow(placed, tail, passage, size) is some(grown) {
+    oval = grown
+  } else {
+    (budget, largest) = longest_start(room, placed, tail, text, size)
+    oval = largest
+    overflow = Overflow {
+      budget,
+      too_wide_word: passage.too_wide_word(oval.box.width, oval.box.height, size),
+    }
+  }
+
+  BalloonFit {
+    oval,
+    tail,
+    lines: passage.lines(oval.box.width, oval.box.height, size),
+    characters: unicode.grapheme_count(text),
+    overflow,
+    flags: flags_for(room, oval, tail, passage),
+  }
+}
+
+// Balloons grow one at a time, in the order of the script. So none depends on a later one's text,
+// and shortening a line to its budget takes no room from the others.
+fn fit_panel(page: Page, language: Language, index: Size, elsewhere: [Oval]) -> PanelFit {
+  panel = page.panels[index]
+  var ovals = panel.balloons.map(balloon => balloon.placed(language.code))
+  var balloons = List<BalloonFit>()
+  for at, balloon in panel.balloons {
+    siblings = ovals[..at] + ovals[at + 1..]
+    neighbors = siblings + elsewhere
+    keep_clear = areas_to_keep_clear(page, language.code, index, at)
+    room = Room {
+      frame: panel.frame,
+      faces: page.faces,
+      siblings,
+      neighbors,
+      keep_clear,
+      ceiling: ceiling_for(ovals[at], siblings),
+      may_grow: balloon.version(language.code).may_grow,
+    }
+
+    fitted = fit_balloon(room, balloon, language)
+    ovals[at] = fitted.oval
+    balloons.push(fitted)
+  }
+
+  PanelFit { balloons, is_out_of_order: not order.follows_script(ovals) }
+}
+
+// Returns a fit for each of the page's panels.
+pub fn fit_page(page: Page, language: Language) -> List<PanelFit> {
+  var panels = List<PanelFit>()
+  for index in 0..page.panels.size {
+    earlier = panels.flat_map(panel => panel.balloons.map(balloon => balloon.oval))
+    later = page.panels[index + 1..].flat_map(
+      panel => panel.balloons.map(balloon => balloon.placed(language.code))
+    )
+    panels.push(fit_panel(page, language, index, earlier + later))
+  }
+
+  panels
+}

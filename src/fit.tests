@@ -1,0 +1,185 @@
+import random
+import ./comic { Panel, Version }
+import ./samples { conversation, long_german, saying, short_german }
+import ./shapes { any_point_in, is_in_ellipse, oval, point, rect }
+import ./speech { Word, sentence }
+
+const german = Language { code: "de" }
+
+fn first_panel(page: Page) -> PanelFit { fit_page(page, german)[0] }
+
+fn BalloonFit.text(self) -> Text { @lines.map(line => line.text()).join(" ") }
+
+test "the original fits as it was placed" {
+  panel = fit_page(conversation(), Language { code: "en" })[0]
+  expect panel.balloons.map(balloon => balloon.oval) == [oval(14, 12, 22, 12), oval(50, 14, 20, 12)]
+  expect not panel.is_out_of_order and not panel.balloons.any(balloon => balloon.needs_attention())
+}
+
+test "one translation grows to fit, and the other is kept whole and given a budget" {
+  [first, second] = first_panel(conversation()).balloons else panic("there are two")
+  expect first.oval != oval(14, 12, 22, 12) and not first.needs_attention()
+  expect second.text() == long_german and second.characters == 150
+  expect second.overflow == Overflow { budget: 88, too_wide_word: none }
+}
+
+test "a balloon that may not grow gets the budget of its own oval" {
+  var page = conversation()
+  page.panels[0].balloons[0].set_version("de", Version { text: short_german, may_grow: false })
+  fitted = first_panel(page).balloons[0]
+  expect fitted.oval == oval(14, 12, 22, 12) and fitted.overflow?.budget == 37
+}
+
+test "a panel is flagged only in the language whose balloons are out of order" {
+  var page = conversation()
+  page.panels[0].balloons[1].set_version("de", Version { text: "Los!", oval: oval(50, 11, 20, 12) })
+  expect first_panel(page).is_out_of_order
+  expect not fit_page(page, Language { code: "en" })[0].is_out_of_order
+}
+
+fn flags_when_placed(shape: Oval, text: Str = "Ja.") -> List<Flag> {
+  var page = conversation()
+  page.panels[0].balloons[0].set_version("de", Version { text, oval: shape })
+  first_panel(page).balloons[0].flags
+}
+
+test "a badly placed balloon is flagged" {
+  expect flags_when_placed(oval(14, 12, 22, 12), " ") == [:no_text]
+  expect flags_when_placed(oval(30, 23, 18, 14)) == [:covers_face, :tail_hidden]
+  expect flags_when_placed(oval(9, 12, 22, 12)) == [:leaves_panel]
+  expect flags_when_placed(oval(32, 12, 22, 12)) == [:overlaps_balloon]
+  expect flags_when_placed(oval(14, 20, 22, 12)) == [:tail_hidden]
+  expect flags_when_placed(oval(80, 35, 22, 12)) == [:leaves_panel, :tail_crosses_face]
+}
+
+test "an answer on the left stays well below the balloon that it answers" {
+  balloons = [
+    saying(oval(60, 10, 20, 10), point(70, 50), "", "Ja?"),
+    saying(oval(15, 16, 20, 10), point(5, 21), "", long_german),
+  ]
+  page = Page { width: 90, height: 90, panels: [Panel { frame: rect(0, 0, 90, 60), balloons }] }
+  fitted = first_panel(page).balloons[1]
+  expect fitted.overflow is none and fitted.oval.box.top == 14
+}
+
+test "a balloon doesn't grow over an inset panel" {
+  balloons = [saying(oval(20, 20, 20, 10), point(30, 58), "", long_german)]
+  inset = Panel { frame: rect(41, 0, 40, 60) }
+  page = Page {
+    width: 90,
+    height: 90,
+    panels: [Panel { frame: rect(0, 0, 90, 60), balloons }, inset],
+  }
+
+  fitted = first_panel(page).balloons[0]
+  expect fitted.overflow is none and fitted.oval.box.right() <= 41
+}
+
+// A generated panel is 70 by 60 mm. It's crowded, and some things stick out of it.
+type Place = Int where 0 <= it <= 60
+type Side = Int where 4 <= it <= 24
+data Outline { left: Place, top: Place, width: Side, height: Side }
+data Speech { outline: Outline, x: Place, y: Place, words: List<Word> }
+data Scene { faces: [Outline?; 3], speeches: [Speech; 3] }
+
+fn Outline.rect(self) -> Rect { rect(@left, @top, @width, @height) }
+
+fn Scene.page(self) -> Page {
+  balloons = @speeches.map(
+    speech => saying(
+      Oval { box: speech.outline.rect() },
+      point(speech.x, speech.y),
+      "",
+      sentence(speech.words),
+    )
+  )
+  faces = @faces.filter_map(face => face.map(outline => outline.rect()))
+  Page { width: 90, height: 90, panels: [Panel { frame: rect(1, 1, 70, 60), balloons }], faces }
+}
+
+fn expect_harmless_growth(scene: Scene) {
+  page = scene.page()
+  fitted = first_panel(page).balloons
+  for index, balloon in fitted {
+    expect balloon.text() == sentence(scene.speeches[index].words)
+    if balloon.oval.box == scene.speeches[index].outline.rect() { continue }
+
+    box = balloon.oval.box
+    expect box.left >= 1 and box.top >= 1 and box.right() <= 71 and box.bottom() <= 61
+    expect not page.faces.any(
+      face => any_point_in(face, (x, y) => is_in_ellipse(balloon.oval, x, y))
+    )
+    for at, other in fitted {
+      expect at == index
+        or not any_point_in(
+          box,
+          (x, y) => is_in_ellipse(balloon.oval, x, y) and is_in_ellipse(other.oval, x, y),
+        )
+    }
+  }
+}
+
+// The panel is flagged just when its balloons were out of order before they grew.
+fn expect_true_order_flag(scene: Scene) {
+  corners = scene.speeches.map(speech => speech.outline.top * 100 + speech.outline.left)
+  expect first_panel(scene.page()).is_out_of_order == not (corners[0] < corners[1] < corners[2])
+}
+
+// Once each line is cut to its budget, all of them fit.
+fn expect_true_budgets(scene: Scene) {
+  var page = scene.page()
+  for index, balloon in first_panel(page).balloons {
+    if balloon.overflow is some(overflow) {
+      expect overflow.budget < balloon.characters
+      text = unicode.first_graphemes(balloon.text(), overflow.budget)
+      page.panels[0].balloons[index].set_version("de", Version { text })
+    }
+  }
+
+  for balloon in first_panel(page).balloons {
+    expect balloon.overflow is none
+    expect Passage(balloon.text()).fits(balloon.oval.box.width, balloon.oval.box.height, 7)
+  }
+}
+
+fn expect_rules_hold(scene: Scene) {
+  expect_harmless_growth(scene)
+  expect_true_order_flag(scene)
+  expect_true_budgets(scene)
+}
+
+test "the rules hold in any panel" (scene: Scene) { expect_rules_hold(scene) }
+
+fn random_outline(edit rng: random.Rng) -> Outline {
+  Outline {
+    left: rng.below(56),
+    top: rng.below(48),
+    width: 8 + rng.below(12),
+    height: 6 + rng.below(8),
+  }
+}
+
+fn random_speech(edit rng: random.Rng) -> Speech {
+  words = List.filled_by(rng.below(20), _ => Word.all[rng.below(Word.all.size)])
+  Speech { outline: random_outline(edit rng), x: rng.below(61), y: rng.below(61), words }
+}
+
+// Generated scenes mostly pile everything into one corner, where nothing can grow.
+test "the rules hold in panels where many balloons grow" {
+  set_time_limit(120s)
+  var rng = random.new(1), grown_to_fit = 0, grown_in_vain = 0
+  for _ in 0..300 {
+    scene = Scene {
+      faces: [random_outline(edit rng), random_outline(edit rng), none],
+      speeches: [random_speech(edit rng), random_speech(edit rng), random_speech(edit rng)],
+    }
+
+    expect_rules_hold(scene)
+    for index, balloon in first_panel(scene.page()).balloons {
+      if balloon.oval.box == scene.speeches[index].outline.rect() { continue }
+      if balloon.overflow is none { grown_to_fit += 1 } else { grown_in_vain += 1 }
+    }
+  }
+
+  expect grown_to_fit > 100 and grown_in_vain > 100
+}

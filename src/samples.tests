@@ -1,0 +1,35 @@
+// A small comic for tests to start from.
+import ./comic { Balloon, Comic, Language, Page, Panel, Version }
+import ./geometry { Oval, Point }
+import ./shapes { oval, point, rect }
+
+pub const short_german = "Wenn wir nicht bis Mittag oben sind, ist alles vorbei."
+pub const long_german = "Dann sollten wir vielleicht endlich aufhören zu reden und uns auf den Weg machen, bevor es dunkel wird und uns die Wölfe holen, findest du nicht auch?"
+
+pub fn saying(shape: Oval, speaker: Point, english: Str, german: Str) -> Balloon {
+  versions =
+    Map.of_pairs([(Text("en"), Version { text: english }), (Text("de"), Version { text: german })])
+  Balloon { oval: shape, speaker, versions }
+}
+
+// Two people talk in a low panel. In German the first balloon can grow enough, and the second
+// can't.
+pub fn conversation() -> Page {
+  balloons = [
+    saying(oval(14, 12, 22, 12), point(25, 40), "Up by noon, or never.", short_german),
+    saying(oval(50, 14, 20, 12), point(62, 40), "Then get going!", long_german),
+  ]
+  Page {
+    width: 170,
+    height: 260,
+    panels: [Panel { frame: rect(10, 10, 65, 40), balloons }],
+    faces: [rect(15, 32, 20, 16), rect(50, 30, 24, 18)],
+  }
+}
+
+pub fn two_languages() -> Comic {
+  Comic {
+    languages: [Language { code: "en" }, Language { code: "de" }],
+    pages: [Frozen.of(conversation())],
+  }
+}
