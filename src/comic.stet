@@ -48,6 +48,17 @@ pub fn Balloon.set_version(edit self, code: Str, take version: Version) {
   @versions[code] = version
 }
 
+// Moves or resizes the balloon in one translation.
+pub fn Balloon.adjust(edit self, code: Str, oval: Oval) {
+  @set_version(code, Version { ..@version(code), oval })
+}
+
+// Moves or resizes the balloon in the original, and so in each translation that follows that.
+pub fn Balloon.redraw(edit self, original: Str, oval: Oval) {
+  @oval = oval
+  @set_version(original, Version { ..@version(original), oval: none })
+}
+
 pub fn Page.bounds(self) -> Rect { Rect { left: 0, top: 0, width: @width, height: @height } }
 
 fn Balloon.is_within(self, bounds: Rect) -> Bool {
