@@ -1,0 +1,48 @@
+import ./samples { conversation, two_languages }
+import ./shapes { rect }
+
+fn on(item: Item) -> App {
+  var app = App(two_languages())
+  app.go_to(Cursor { item })
+  app
+}
+
+test "a run of arrow keys is undone and redone as one change" {
+  var app = on(:face(0))
+  for _ in 0..3 { app.nudge(1, 0) }
+  app.tool = :size
+  app.nudge(0, 1)
+  expect app.page().faces[0] == rect(30, 32, 20, 21)
+  app.undo()
+  expect app.page().faces[0] == rect(30, 32, 20, 16)
+  app.undo()
+  expect app.book == two_languages()
+  app.redo()
+  expect app.page().faces[0] == rect(30, 32, 20, 16)
+}
+
+test "a step stops at the edge of the page" {
+  var app = on(:balloon(0, 0))
+  for _ in 0..3 { app.nudge(-1, 0) }
+  expect app.page().panels[0].balloons[0].oval.box.left == 0 and app.notice == ""
+  app.nudge(-1, 0)
+  expect app.notice == "That's as far as it can go."
+}
+
+test "the fit follows each change" {
+  var app = on(:balloon(0, 0))
+  app.reorder_selected(1)
+  expect app.fits[0].is_out_of_order and app.cursor.item == :balloon(0, 1)
+  app.undo()
+  expect not app.fits[0].is_out_of_order
+}
+
+test "pages are added, reordered and removed, but one always stays" {
+  var app = on(:page)
+  app.add_page()
+  app.reorder_selected(-1)
+  expect app.cursor.page == 0 and app.book.pages[1].value == conversation()
+  app.remove_selected()
+  app.remove_selected()
+  expect app.book == two_languages() and app.notice == "That's the only page."
+}

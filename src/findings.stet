@@ -1,0 +1,21 @@
+// Says in words what's wrong with a balloon or a panel.
+import ./fit { BalloonFit, PanelFit }
+import ./order
+
+pub fn of_balloon(fitted: BalloonFit) -> List<Text> {
+  var found = List<Text>()
+  if fitted.overflow is some(overflow) {
+    found.push("is too long: shorten it from {fitted.characters} to {overflow.budget} characters")
+    if overflow.too_wide_word is some(word) { found.push("has no line wide enough for “{word}”") }
+  }
+
+  for flag in fitted.flags { found.push(flag.message) }
+  found
+}
+
+pub fn of_panel(fitted: PanelFit) -> List<Text> {
+  if not fitted.is_out_of_order { return [] }
+  places = order.as_read(fitted.balloons.map(balloon => balloon.oval))
+  if places.is_sorted() { return ["has two balloons that start at the same point"] }
+  ["is out of order: its balloons read {places.map(place => "{place + 1}").join(", ")}"]
+}
