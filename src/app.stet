@@ -1,7 +1,7 @@
 // The state of the interface, and what the assistant can do to it. Nothing here uses a port.
-import ./comic { Comic, Language, Page }
+import ./comic { Comic, Edition, Language, Page }
 import ./fit { PanelFit }
-import ./layout { Edition, Item, Tool }
+import ./layout { Item, Tool }
 import ./picture { Zoom }
 
 // What's on the screen, and selected.
@@ -41,6 +41,10 @@ pub fn App.new(take book: Comic) -> App {
 pub fn App.page(self) -> read Page { @book.pages[@cursor.page].value }
 
 pub fn App.language(self) -> read Language { @book.languages[@cursor.language] }
+
+fn App.edition(self) -> Edition {
+  Edition { code: @language().code, is_original: @cursor.language == 0 }
+}
 
 fn App.refit(edit self) { @fits = Frozen.of(fit.fit_page(@page(), @language())) }
 
@@ -135,7 +139,7 @@ pub fn App.add_balloon(edit self) {
 pub fn App.aim_tail(edit self) {
   :balloon(panel, index) = @cursor.item else return @say("Select a balloon first.")
   var page = copy @page()
-  if not layout.aim_at_next_face(edit page, panel, index) {
+  if not layout.aim_at_next_face(edit page, panel, index, @edition()) {
     return @say("This panel has no face. Add one with f, or press t and use the arrows.")
   }
 
@@ -152,9 +156,8 @@ pub fn App.nudge(edit self, dx: Int, dy: Int) {
     return @say("Press Tab to select something, or s to size the page.")
   }
 
-  edition = Edition { code: @language().code, is_original: @cursor.language == 0 }
   for distance in reverse 1..@step + 1 {
-    page = layout.nudged(@page(), @cursor.item, edition, @tool, dx * distance, dy * distance)
+    page = layout.nudged(@page(), @cursor.item, @edition(), @tool, dx * distance, dy * distance)
       else continue
     book = @with_page(page)
     if @last_nudge == (@cursor, @tool) { @load(book, @cursor) } else { @commit(book, @cursor) }

@@ -19,15 +19,19 @@ pub fn parse_code(typed: Str) -> Code? { Code.of(typed.trim().lower_ascii().repl
 
 pub data Language { code: Code, type_size: TypeSize = 7 }
 
+// The language in which a balloon is being changed.
+pub data Edition { code: Text, is_original: Bool }
+
 // One language's side of a balloon.
 pub data Version {
   text: Text = "",
-  // This is none until the balloon is adjusted in this language.
+  // Each of these two is none until it's adjusted in this language.
   oval: Oval? = none,
+  speaker: Point? = none,
   may_grow: Bool = true,
 }
 
-// `oval` is the original's, which each translation uses until it's adjusted.
+// `oval` and `speaker` are the original's, which each translation uses until it's adjusted.
 pub data Balloon { oval: Oval, speaker: Point, versions: Map<Text, Version> = Map() }
 
 // The balloons are in the order of the script.
@@ -44,19 +48,24 @@ pub fn Balloon.version(self, code: Str) -> Version { @versions.get(code) else Ve
 // Returns the oval as it was placed by hand for this language.
 pub fn Balloon.placed(self, code: Str) -> Oval { @versions.get(code)?.oval else @oval }
 
+// Returns the point that the tail is aimed at in this language.
+pub fn Balloon.aimed_at(self, code: Str) -> Point { @versions.get(code)?.speaker else @speaker }
+
 pub fn Balloon.set_version(edit self, code: Str, take version: Version) {
   @versions[code] = version
 }
 
-// Moves or resizes the balloon in one translation.
-pub fn Balloon.adjust(edit self, code: Str, oval: Oval) {
-  @set_version(code, Version { ..@version(code), oval })
+// A change to the original also reaches each translation that still follows it.
+pub fn Balloon.place(edit self, edition: Edition, oval: Oval) {
+  if edition.is_original { @oval = oval }
+  own: Oval? = if edition.is_original { none } else { oval }
+  @set_version(edition.code, Version { ..@version(edition.code), oval: own })
 }
 
-// Moves or resizes the balloon in the original, and so in each translation that follows that.
-pub fn Balloon.redraw(edit self, original: Str, oval: Oval) {
-  @oval = oval
-  @set_version(original, Version { ..@version(original), oval: none })
+pub fn Balloon.aim(edit self, edition: Edition, speaker: Point) {
+  if edition.is_original { @speaker = speaker }
+  own: Point? = if edition.is_original { none } else { speaker }
+  @set_version(edition.code, Version { ..@version(edition.code), speaker: own })
 }
 
 pub fn Page.bounds(self) -> Rect { Rect { left: 0, top: 0, width: @width, height: @height } }
@@ -64,7 +73,9 @@ pub fn Page.bounds(self) -> Rect { Rect { left: 0, top: 0, width: @width, height
 fn Balloon.is_within(self, bounds: Rect) -> Bool {
   bounds.contains(@oval.box)
     and bounds.has(@speaker)
-    and @versions.all((code, _) => bounds.contains(@placed(code).box))
+    and @versions.all(
+      (code, _) => bounds.contains(@placed(code).box) and bounds.has(@aimed_at(code))
+    )
 }
 
 pub fn Page.holds_everything(self) -> Bool {

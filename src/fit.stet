@@ -47,7 +47,7 @@ fn areas_to_keep_clear(page: Page, code: Str, panel: Size, index: Size) -> List<
   for other_panel, other in page.panels {
     if other_panel != panel { areas.push(other.frame) }  // It may be an inset.
     for other_index, balloon in other.balloons {
-      tail = Tail(balloon.placed(code), balloon.speaker, page.faces)
+      tail = Tail(balloon.placed(code), balloon.aimed_at(code), page.faces)
       areas.push(tail.tip.surroundings(1))
       areas.push(tail.tip.surroundings(2 + breathing_room))
       if (other_panel, other_index) != (panel, index) {
@@ -104,7 +104,7 @@ fn flags_for(room: Room, oval: Oval, tail: Tail, passage: Passage) -> List<Flag>
 
 fn fit_balloon(room: Room, balloon: Balloon, language: Language) -> BalloonFit {
   (placed, size) = (balloon.placed(language.code), language.type_size)
-  tail = Tail(placed, balloon.speaker, room.faces)
+  tail = Tail(placed, balloon.aimed_at(language.code), room.faces)
   passage = Passage(balloon.version(language.code).text)
   text = passage.words.join(" ")
 

@@ -1,5 +1,5 @@
 // The changes that the assistant makes to a page by hand.
-import ./comic { Balloon, Page, Panel }
+import ./comic { Balloon, Edition, Page, Panel }
 import ./geometry { Oval, Point, Rect, point_at, rect_at }
 
 // Where new things start, in millimetres.
@@ -11,9 +11,6 @@ pub type Item = page | panel(Size) | balloon(panel: Size, index: Size) | face(Si
 
 // What the arrow keys change.
 pub type Tool = move | size | tail
-
-// The language in which a balloon is being changed.
-pub data Edition { code: Text, is_original: Bool }
 
 // Returns the page, each panel followed by its balloons, and then the faces.
 pub fn items(page: Page) -> List<Item> {
@@ -113,12 +110,13 @@ pub fn add_balloon(edit page: Page, panel: Size, selected: Item) -> Item {
 }
 
 // Points the tail at the panel's next face. Returns false if it has none.
-pub fn aim_at_next_face(edit page: Page, panel: Size, index: Size) -> Bool {
+pub fn aim_at_next_face(edit page: Page, panel: Size, index: Size, edition: Edition) -> Bool {
   faces = faces_in(page, page.panels[panel].frame)
   if faces.is_empty() { return false }
   edit balloon = page.panels[panel].balloons[index]
-  current = faces.find_last_where(face => face.center() == balloon.speaker)
-  balloon.speaker = faces[if current is some(at) { (at + 1) % faces.size } else { 0 }].center()
+  current = faces.find_last_where(face => face.center() == balloon.aimed_at(edition.code))
+  next = if current is some(at) { (at + 1) % faces.size } else { 0 }
+  balloon.aim(edition, faces[next].center())
   true
 }
 
@@ -139,11 +137,10 @@ pub fn nudged(page: Page, item: Item, edition: Edition, tool: Tool, dx: Int, dy:
     :balloon(panel, index) => {
       edit balloon = changed.panels[panel].balloons[index]
       if tool is :tail {
-        balloon.speaker = try point_at(balloon.speaker.x + dx, balloon.speaker.y + dy)
-      } else if edition.is_original {
-        balloon.redraw(edition.code, Oval { box })
+        speaker = balloon.aimed_at(edition.code)
+        balloon.aim(edition, try point_at(speaker.x + dx, speaker.y + dy))
       } else {
-        balloon.adjust(edition.code, Oval { box })
+        balloon.place(edition, Oval { box })
       }
     }
   }

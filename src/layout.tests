@@ -37,10 +37,12 @@ test "new things are on the page, however small it is" (
 
 test "a tail goes round the panel's faces" {
   var page = conversation()
-  expect aim_at_next_face(edit page, 0, 0) and page.panels[0].balloons[0].speaker == point(62, 39)
-  expect aim_at_next_face(edit page, 0, 0) and page.panels[0].balloons[0].speaker == point(25, 40)
+  expect aim_at_next_face(edit page, 0, 0, english)
+    and page.panels[0].balloons[0].speaker == point(62, 39)
+  expect aim_at_next_face(edit page, 0, 0, english)
+    and page.panels[0].balloons[0].speaker == point(25, 40)
   page.faces.clear()
-  expect not aim_at_next_face(edit page, 0, 0)
+  expect not aim_at_next_face(edit page, 0, 0, english)
 }
 
 test "a balloon that's moved in a translation stays where it was in the others" {
@@ -51,6 +53,14 @@ test "a balloon that's moved in a translation stays where it was in the others" 
   resized = nudged(moved, :balloon(0, 0), english, :size, 0, 3) else panic("there's room")
   expect outline(resized, :balloon(0, 0), "de") == rect(16, 12, 22, 12)
   expect outline(resized, :balloon(0, 0), each("en", "fr")) == rect(14, 12, 22, 15)
+}
+
+test "a tail that's aimed in a translation stays where it was in the others" {
+  var page = nudged(conversation(), :balloon(0, 0), german, :tail, 2, 0) else panic("there's room")
+  expect aim_at_next_face(edit page, 0, 1, german)
+  balloons = page.panels[0].balloons
+  expect balloons.map(balloon => balloon.aimed_at("de")) == [point(27, 40), point(25, 40)]
+  expect balloons.map(balloon => balloon.aimed_at("en")) == [point(25, 40), point(62, 40)]
 }
 
 test "nothing can be pushed off the page, or shrunk to nothing" {
