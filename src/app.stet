@@ -1,6 +1,7 @@
 // The state of the interface, and what the assistant can do to it. Nothing here uses a port.
-import ./comic { Comic, Edition, Language, Page }
+import ./comic { Comic, Edition, Language, Page, Version }
 import ./fit { PanelFit }
+import ./font { TypeSize }
 import ./layout { Item, Tool }
 import ./picture { Zoom }
 
@@ -8,7 +9,7 @@ import ./picture { Zoom }
 pub data Cursor { page: Size = 0, language: Size = 0, item: Item = :page }
 
 // What's open on top of the page.
-pub type Dialog = help
+pub type Dialog = help | wording | new_language
 
 // Something that the assistant has asked for, and that the interface can't do by itself.
 pub type Request = quit
@@ -30,6 +31,8 @@ pub type App {
   pub zoom: Zoom = :page,
   pub notice: Text = "",
   pub dialog: Dialog? = none,
+  // What's been typed into the dialog.
+  pub draft: Text = "",
   pub request: Request? = none,
 }
 
@@ -190,5 +193,102 @@ pub fn App.reorder_selected(edit self, places: Int) {
     @commit(@with_page(page), Cursor { ..@cursor, item })
   } else {
     @say("That can't go any further in the script.")
+  }
+}
+
+pub fn App.switch_language(edit self, places: Int) {
+  if @book.languages.size == 1 {
+    return @say("There's only one language. Press A to add another.")
+  }
+
+  @go_to(Cursor {
+    ..@cursor,
+    language: (@cursor.language + places).floor_mod(@book.languages.size),
+  })
+}
+
+pub fn App.open(edit self, dialog: Dialog, draft: Str = "") { (@dialog, @draft) = (dialog, draft) }
+
+pub fn App.add_drafted_language(edit self) {
+  code = comic.parse_code(@draft) else return @say("That isn't a code such as de or pt-br.")
+  var book = @book
+  language = book.add_language(code)
+  @commit(book, Cursor { ..@cursor, language })
+  (@dialog, @notice) = (none, "")
+}
+
+pub fn App.remove_language(edit self) {
+  if @cursor.language == 0 { return @say("The original can't be removed.") }
+  @say("Removed {@language().code}. Press u to undo.")
+  var book = @book
+  book.remove_translation(@cursor.language)
+  @commit(book, Cursor { ..@cursor, language: 0 })
+}
+
+pub fn App.change_type_size(edit self, change: font.Points) {
+  type_size =
+    TypeSize.of(@language().type_size + change) else return @say("Type goes from 4 to 72 points.")
+  var book = @book
+  book.languages[@cursor.language].type_size = type_size
+  @commit(book, @cursor)
+}
+
+// Changes the selected balloon in the current language alone.
+fn App.change_version(edit self, change: fn(edit Version)) {
+  :balloon(panel, index) = @cursor.item else return @say("Select a balloon first.")
+  code = @language().code
+  var page = copy @page()
+  edit balloon = page.panels[panel].balloons[index]
+  var version = balloon.version(code)
+  change(edit version)
+  if version == balloon.version(code) { return }
+  balloon.set_version(code, version)
+  @commit(@with_page(page), @cursor)
+}
+
+pub fn App.begin_wording(edit self) {
+  :balloon(panel, index) = @cursor.item else return @say("Select a balloon first.")
+  text = @page().panels[panel].balloons[index].version(@language().code).text
+  @open(:wording, text)
+}
+
+pub fn App.accept_wording(edit self) {
+  text = replace(edit @draft, "")
+  @change_version(version => version.text = text)
+  @dialog = none
+}
+
+pub fn App.toggle_growth(edit self) {
+  @change_version(version => version.may_grow = not version.may_grow)
+}
+
+pub fn App.follow_original(edit self) {
+  if @cursor.language == 0 {
+    return @say("This is the original. Press l for a translation.")
+  }
+
+  @change_version(version => (version.oval, version.speaker) = (none, none))
+}
+
+// Selects the next flagged panel or balloon in this language, going round the whole comic.
+pub fn App.go_to_next_flag(edit self) {
+  for turned in 0..=@book.pages.size {
+    page = (@cursor.page + turned) % @book.pages.size
+    fits = fit.fit_page(@book.pages[page].value, @language())
+    items = layout.items(@book.pages[page].value)
+    passed = if turned == 0 { items.find(@cursor.item) else panic("it's on the page") } else { 0 }
+    if items[passed + 1..].first_where(item => is_flagged(fits, item)) is some(item) {
+      return @go_to(Cursor { ..@cursor, page, item })
+    }
+  }
+
+  @say("Nothing is flagged in {@language().code}.")
+}
+
+fn is_flagged(fits: [PanelFit], item: Item) -> Bool {
+  match item {
+    :panel(index) => fits[index].is_out_of_order
+    :balloon(panel, index) => fits[panel].balloons[index].needs_attention()
+    :page | :face(_) => false
   }
 }

@@ -31,7 +31,6 @@ pub data BalloonFit {
   oval: Oval,
   tail: Tail,
   lines: List<Line>,
-  // The text's length, as a person would count it, with one space between words.
   characters: Size,
   overflow: Overflow?,
   flags: List<Flag>,
@@ -106,13 +105,12 @@ fn fit_balloon(room: Room, balloon: Balloon, language: Language) -> BalloonFit {
   (placed, size) = (balloon.placed(language.code), language.type_size)
   tail = Tail(placed, balloon.aimed_at(language.code), room.faces)
   passage = Passage(balloon.version(language.code).text)
-  text = passage.words.join(" ")
 
   var oval = placed, overflow: Overflow? = none
   if room.grow(placed, tail, passage, size) is some(grown) {
     oval = grown
   } else {
-    (budget, largest) = longest_start(room, placed, tail, text, size)
+    (budget, largest) = longest_start(room, placed, tail, passage.text(), size)
     oval = largest
     overflow = Overflow {
       budget,
@@ -124,7 +122,7 @@ fn fit_balloon(room: Room, balloon: Balloon, language: Language) -> BalloonFit {
     oval,
     tail,
     lines: passage.lines(oval.box.width, oval.box.height, size),
-    characters: unicode.grapheme_count(text),
+    characters: passage.characters(),
     overflow,
     flags: flags_for(room, oval, tail, passage),
   }

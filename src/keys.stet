@@ -3,25 +3,34 @@ import extra/tui { Key }
 import ./app { App }
 import ./picture { Zoom }
 
-pub table Command | key: Char | help: Str {
-  add_panel       | 'p'       | "add a panel"
-  add_face        | 'f'       | "add a face"
-  add_balloon     | 'b'       | "add a balloon"
-  add_page        | 'P'       | "add a page"
-  remove          | 'x'       | "remove the selection"
-  move            | 'm'       | "arrows move"
-  size            | 's'       | "arrows resize"
-  tail            | 't'       | "arrows aim the tail"
-  aim             | 'a'       | "aim at the next face"
-  earlier         | '<'       | "earlier in the script"
-  later           | '>'       | "later in the script"
-  previous_page   | '['       | "previous page"
-  next_page       | ']'       | "next page"
-  zoom            | 'z'       | "zoom"
-  undo            | 'u'       | "undo"
-  redo            | 'U'       | "redo"
-  list_keys       | '?'       | "this list"
-  quit            | 'q'       | "quit"
+pub table Command   | key: Char | help: Str {
+  add_panel         | 'p'       | "add a panel"
+  add_face          | 'f'       | "add a face"
+  add_balloon       | 'b'       | "add a balloon"
+  add_page          | 'P'       | "add a page"
+  remove            | 'x'       | "remove the selection"
+  move              | 'm'       | "arrows move"
+  size              | 's'       | "arrows resize"
+  tail              | 't'       | "arrows aim the tail"
+  aim               | 'a'       | "aim at the next face"
+  earlier           | '<'       | "earlier in the script"
+  later             | '>'       | "later in the script"
+  previous_page     | '['       | "previous page"
+  next_page         | ']'       | "next page"
+  next_language     | 'l'       | "next language"
+  previous_language | 'L'       | "previous language"
+  add_language      | 'A'       | "add a language"
+  remove_language   | 'X'       | "remove this language"
+  larger_type       | '+'       | "larger type"
+  smaller_type      | '-'       | "smaller type"
+  growth            | 'g'       | "growth off or on"
+  follow_original   | 'o'       | "place as in the original"
+  next_flag         | 'n'       | "next flag"
+  zoom              | 'z'       | "zoom"
+  undo              | 'u'       | "undo"
+  redo              | 'U'       | "redo"
+  list_keys         | '?'       | "this list"
+  quit              | 'q'       | "quit"
 }
 
 // The keys that aren't a single character.
@@ -29,6 +38,7 @@ pub const other_keys: List<(Text, Text)> = [
   ("Tab", "select the next thing"),
   ("Shift-Tab", "select the one before"),
   ("Arrows", "move, resize or aim"),
+  ("Enter", "edit the balloon's text"),
   ("1 to 9", "millimetres per arrow"),
 ]
 
@@ -47,10 +57,19 @@ fn run(edit state: App, command: Command) {
     :later => state.reorder_selected(1)
     :previous_page => state.turn_page(-1)
     :next_page => state.turn_page(1)
+    :next_language => state.switch_language(1)
+    :previous_language => state.switch_language(-1)
+    :add_language => state.open(:new_language)
+    :remove_language => state.remove_language()
+    :larger_type => state.change_type_size(0.5)
+    :smaller_type => state.change_type_size(-0.5)
+    :growth => state.toggle_growth()
+    :follow_original => state.follow_original()
+    :next_flag => state.go_to_next_flag()
     :zoom => state.zoom = Zoom.all[(Int(state.zoom) + 1) % Zoom.all.size]
     :undo => state.undo()
     :redo => state.redo()
-    :list_keys => state.dialog = :help
+    :list_keys => state.open(:help)
     :quit => state.request = :quit
   }
 }
@@ -60,6 +79,7 @@ pub fn press(edit state: App, key: Key, has_shift: Bool) -> Bool {
   state.notice.clear()
   match key {
     :tab => state.select_next(if has_shift { -1 } else { 1 })
+    :enter => state.begin_wording()
     :left => state.nudge(-1, 0)
     :right => state.nudge(1, 0)
     :up => state.nudge(0, -1)

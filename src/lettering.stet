@@ -1,4 +1,5 @@
 // Breaks a text into centered lines that follow an oval. Lengths are in the font's units.
+import unicode
 import ./font { TypeSize, line_height, space_width }
 
 // The white space that's kept between the lettering and each end of the oval's two axes.
@@ -39,6 +40,11 @@ pub fn Passage.new(text: Str) -> Passage {
   stops.push(Stop { word: words.size, offset })
   Passage { words, stops }
 }
+
+pub fn Passage.text(self) -> Text { @words.join(" ") }
+
+// Returns the text's length as a person would count it, with one space between words.
+pub fn Passage.characters(self) -> Size { unicode.grapheme_count(@text()) }
 
 // The width of a line from one stop to another.
 fn Passage.span(self, start: Size, end: Size) -> Int {

@@ -2,11 +2,13 @@
 import extra/term_ui as ui
 import extra/tui { Run, Style }
 import ./app { App, Cursor }
+import ./comic { Version }
 import ./findings
 import ./fit { BalloonFit }
 import ./geometry { Rect }
 import ./keys { Command }
 import ./layout { Item }
+import ./lettering { Passage }
 import ./picture { flagged_style, selected_style }
 
 const sidebar_width = 34
@@ -41,6 +43,8 @@ pub fn show(edit state: App) {
         and keys.press(edit state, key, mods.has_shift)
     )
     some(:help) => help_dialog(edit state)
+    some(:wording) => wording_dialog(edit state)
+    some(:new_language) => language_dialog(edit state)
   }
 }
 
@@ -52,7 +56,9 @@ fn title_bar(state: App) {
     },
   ]
   runs.push(Run { text: " {state.language().code} ", style: Style { reverse: true } })
-  runs.push(Run { text: "  {state.language().type_size} pt  view: {state.zoom.title}" })
+  runs.push(Run { text: " {state.language().type_size} pt  view: {state.zoom.title}  " })
+  codes = state.book.languages.map(language => Text(language.code))
+  runs.push(Run { text: "languages: {codes.join(" ")}", style: faint })
   ui.styled_text(runs, wraps: false)
 }
 
@@ -67,7 +73,7 @@ fn status_bar(state: App) {
   ui.styled_text(
     [
       Run { text: "Arrows {action} {state.step} mm", style: selected_style },
-      Run { text: "  ? keys  q quit  Tab select  p f b add  m s t tool  z zoom", style: faint },
+      Run { text: "  ? keys  Tab select  Enter text  l language  n next flag", style: faint },
     ],
     wraps: false,
   )
@@ -112,7 +118,11 @@ fn details(state: App) {
       ui.text("Press p to outline a panel, f for a face, and b for a balloon.", style: faint)
     }
     :panel(index) => warnings(findings.of_panel(state.fits[index]))
-    :balloon(panel, index) => balloon_details(state.fits[panel].balloons[index], box)
+    :balloon(panel, index) => balloon_details(
+      state.fits[panel].balloons[index],
+      box,
+      state.page().panels[panel].balloons[index].version(state.language().code),
+    )
     :face(_) => {}
   }
 }
@@ -121,7 +131,12 @@ fn warnings(found: [Text]) {
   for finding in found { ui.text("It {finding}.", style: flagged_style) }
 }
 
-fn balloon_details(fitted: BalloonFit, placed: Rect) {
+fn balloon_details(fitted: BalloonFit, placed: Rect, version: Version) {
+  if version.oval is not none or version.speaker is not none {
+    ui.label("Adjusted for this language", style: faint)
+  }
+
+  if not version.may_grow { ui.label("Growth is off", style: faint) }
   if fitted.oval.box != placed {
     ui.label("Grown to {fitted.oval.box.width} × {fitted.oval.box.height} mm", style: Style {
       color: :green,
@@ -152,5 +167,39 @@ fn help_dialog(edit state: App) {
     }
 
     ui.key_help()
+  })
+}
+
+fn wording_dialog(edit state: App) {
+  :balloon(panel, index) = state.cursor.item else panic("only a balloon has text")
+  original = state.page().panels[panel].balloons[index].version(state.book.languages[0].code).text
+  overflow = state.fits[panel].balloons[index].overflow
+  title = "{name_of(state.cursor.item)}, in {state.language().code}"
+  ui.dialog("wording", title, width: :fixed(70), gap: 1, () => {
+    if state.cursor.language != 0 { ui.text(original, style: faint) }
+    if ui.text_input("text", edit state.draft, max_rows: 8) { state.accept_wording() }
+
+    characters = Passage(state.draft).characters()
+    length = characters.with_noun("character", "characters")
+    if overflow is some(over) {
+      style = if characters > over.budget { flagged_style } else { Style { color: :green } }
+      ui.label("{length}, and the budget is {over.budget}", style: style)
+    } else {
+      ui.label(length)
+    }
+
+    ui.label("Enter keeps it, and Esc cancels", style: faint)
+    if ui.is_pressed(:escape) { state.dialog = none }
+  })
+}
+
+fn language_dialog(edit state: App) {
+  ui.dialog("language", "Add a language", gap: 1, () => {
+    if ui.text_input("code", edit state.draft, placeholder: "A code, such as de or pt-br") {
+      state.add_drafted_language()
+    }
+
+    ui.label("Enter adds it, and Esc cancels", style: faint)
+    if ui.is_pressed(:escape) { (state.dialog, state.notice) = (none, "") }
   })
 }

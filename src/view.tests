@@ -2,6 +2,7 @@
 import ./comic { Comic }
 import ./samples { two_languages }
 import ./shapes { oval, point, rect }
+import ./speech
 
 const up = "\x1b[A"
 const down = "\x1b[B"
@@ -46,6 +47,51 @@ test "a panel is flagged as soon as a balloon is moved out of order, and cleared
   expect not desk.press("u").contains("out of order")
 }
 
+test "a line that's too long is found, shown with its budget and shortened" {
+  var desk = Desk(two_languages())
+  expect desk.press("n").contains("Nothing is flagged in en.")
+  expect desk.press("ln").contains("150 to 88 characters")
+  screen = desk.press("\r")
+  expect screen.contains("Then get going!")
+    and screen.contains("150 characters, and the budget is 88")
+  expect desk.press("\x15Dann los, du Quälgeist!").contains("23 characters")
+  expect desk.press("\rn").contains("Nothing is flagged in de.")
+  expect desk.press("l").contains("Then get going!")
+}
+
+test "Esc leaves a text as it was" {
+  var desk = Desk(two_languages())
+  _ = desk.press("\t\t\rq x{escape}")
+  expect desk.state.book == two_languages() and desk.state.request is none
+}
+
+test "the next flag may be on another page, or earlier on this one" {
+  var desk = Desk(two_languages())
+  _ = desk.press("lPpbn")
+  expect desk.state.cursor == Cursor { page: 0, language: 1, item: :balloon(0, 1) }
+  _ = desk.press("n")
+  expect desk.state.cursor == Cursor { page: 1, language: 1, item: :balloon(0, 0) }
+  _ = desk.press("x[{back_tab}n")
+  expect desk.state.cursor == Cursor { page: 0, language: 1, item: :balloon(0, 1) }
+}
+
+test "languages are added and removed, but not the original" {
+  var desk = Desk(Comic("en"))
+  expect desk.press("X").contains("The original can't be removed.")
+  expect desk.press("AFrench\r").contains("That isn't a code")
+  expect desk.press("\x15FR\r").contains("languages: en fr") and desk.state.cursor.language == 1
+  expect desk.press("X").contains("Removed fr.") and desk.state.book == Comic("en")
+}
+
+test "growth can be turned off, type made smaller, and a balloon put back" {
+  var desk = Desk(two_languages())
+  expect desk.press("l\t\t").contains("Grown to")
+  expect desk.press("g").contains("to 37 characters")
+  expect not desk.press("---").contains("too long") and desk.state.language().type_size == 5.5
+  expect desk.press("1{down}").contains("Adjusted for this language")
+  expect desk.press("o").contains("22 × 12 mm at 14, 12")
+}
+
 test "the help lists every key on a small screen, and keys do nothing behind it" {
   var desk = Desk(two_languages())
   screen = desk.press("?P")
@@ -64,6 +110,7 @@ table Stroke | typed: Str {
   right      | "\x1b[C"
   left       | "\x1b[D"
   end        | "\x1b[F"
+  enter      | "\r"
   escape     | "\x1b"
 }
 
@@ -90,6 +137,44 @@ test "after any keys, the screen is up to date and undo leads back to the start"
   _ = desk.press(escape)
   _ = desk.press("u".repeat(steps.size))
   expect desk.state.book == two_languages()
+}
+
+type Adjustment =
+  | arrow(u8)
+  | tool(layout.Tool)
+  | other_balloon
+  | retype(speech.Word)
+  | aim
+  | growth
+  | larger
+  | put_back
+
+test "nothing that's done to a translation's balloons changes another language" (
+  adjustments: List<Adjustment>,
+) {
+  var book = two_languages()
+  _ = book.add_language("fr")
+  var desk = Desk(book)
+  _ = desk.press("l\t\t")
+  for adjustment in adjustments {
+    typed: Text = match adjustment {
+      :arrow(which) => [up, down, left, right][which % 4]
+      :tool(tool) => tool.name.first_bytes(1)
+      :other_balloon => if desk.state.cursor.item is :balloon(0, 0) { "\t" } else { back_tab }
+      :retype(word) => "\r {word.text}\r"
+      :aim => "a"
+      :growth => "g"
+      :larger => "+"
+      :put_back => "o"
+    }
+
+    _ = desk.press(typed)
+  }
+
+  for other in [0, 2] {
+    expect fit.fit_page(desk.state.page(), desk.state.book.languages[other])
+      == fit.fit_page(book.pages[0].value, book.languages[other])
+  }
 }
 
 test "a screen of any size can be drawn" (columns: u8, rows: u8) {
