@@ -21,6 +21,8 @@ pub type App {
   pub readonly cursor: Cursor = Cursor {},
   // The fit of the cursor's page and language.
   pub readonly fits: Frozen<List<PanelFit>>,
+  // This goes up whenever the comic changes.
+  pub readonly revision: Int = 0,
   past: List<Frozen<Snapshot>> = [],
   future: List<Frozen<Snapshot>> = [],
   // A run of arrow keys on one thing is undone as one change.
@@ -30,6 +32,8 @@ pub type App {
   pub step: Size = 5,
   pub zoom: Zoom = :page,
   pub notice: Text = "",
+  // Why the latest changes aren't in the folder. Unlike a notice, this stays after the next key.
+  pub save_failure: Text? = none,
   pub dialog: Dialog? = none,
   // What's been typed into the dialog.
   pub draft: Text = "",
@@ -55,6 +59,7 @@ fn App.snapshot(self) -> Frozen<Snapshot> { Frozen.of(Snapshot { book: @book, cu
 
 fn App.load(edit self, take book: Comic, cursor: Cursor) {
   (@book, @cursor, @last_nudge) = (book, cursor, none)
+  @revision += 1
   @refit()
 }
 

@@ -1,5 +1,6 @@
 // A comic as the assistant has laid it out. Nothing automatic is kept here: growth and line breaks
 // are worked out afresh from it, so they can never drift from what she placed.
+import json { Json }
 import ./font { TypeSize }
 import ./geometry { Extent, Oval, Point, Rect }
 
@@ -42,6 +43,8 @@ pub data Page { width: Extent, height: Extent, panels: List<Panel> = [], faces: 
 
 // The first language is the original. Pages are shared between the versions that undo keeps.
 pub data Comic { languages: List<Language>, pages: List<Frozen<Page>> }
+
+pub Comic is Json { is_saved = true }
 
 pub fn Balloon.version(self, code: Str) -> Version { @versions.get(code) else Version {} }
 

@@ -1,43 +1,88 @@
-// refit
+// refit FOLDER
 //
-// Shows a screen on the terminal until the user quits.
+// Fits translations into a comic's speech balloons. The work is saved in FOLDER as it changes.
 import cli
 import io
+import json
 import screen_io { ScreenIo }
 import terminal
 import extra/term_ui as ui
 import ./app { App }
-import ./comic { Comic }
+import ./comic { Code, Comic }
+import ./store
 import ./view
+import ./workspace { Workspace }
 
-// Fits translations into a comic's speech balloons.
-data Options is cli.Cli {}
+// Fits translations into the speech balloons of the comic in FOLDER, or starts a new one there.
+data Options {
+  folder: cli.File,
+  original: Text = "en",  // the language that a new comic was written in
+}
+
+Options is cli.Cli { folder as "FOLDER", original as "--original CODE" }
 
 // How long the program has to finish after a signal such as SIGTERM.
 const time_to_stop = 5s
 
-// Takes over the terminal, runs the view until it ends, and then puts the terminal back.
-fn run_on_screen(edit app: App) -> ui.Ending {
+type Failure { message: LogLine }
+
+// Each copy saves the whole comic, so a second one would erase the first one's work.
+fn claim_folder(folder: Path) -> io.Lock {
+  {
+    io.make_folders(folder)
+    io.lock("{folder}/", 0s)
+  } catch e {
+    if e.reason is :busy {
+      fail Failure { message: "that comic is open in another window" }
+    }
+
+    fail Failure { message: "can't use the folder: {e}" }
+  }
+}
+
+fn load(folder: Path) -> Comic? {
+  store.load(folder) catch e {
+    reason: LogLine = match e {
+      io.Error(problem) => "{problem}"
+      json.Error(problem) => "{problem}"
+      store.Defect(defect) => defect.message
+    }
+
+    fail Failure { message: "can't read comic.json: {reason}" }
+  }
+}
+
+fn run(folder: Path, original: Code) -> ui.Ending {
+  _lock = claim_folder(folder)
+  var work = Workspace(App(load(folder) else Comic(original)))
   (ending, received) = terminal.full_screen(time_to_stop, screen => with ScreenIo = screen.io() {
-    ui.run(edit app, (edit draft, edit provider) => with ui.View = edit provider {
-      view.show(edit draft)
-      if draft.request.take() is some(:quit) { ui.quit() }
+    ui.run(edit work, (edit draft, edit provider) => with ui.View = edit provider {
+      view.show(edit draft.state)
+      draft.serve(folder)
     })
-  })
+  }) catch e {
+    fail Failure { message: "can't use the terminal: {e}" }
+  }
 
   // If a signal stopped the program, it exits by that signal once main has returned.
   if received is some(signal) { Signals.exit_with_signal(signal) }
+
+  work.save(folder) catch e {
+    Console.print(store.encode(work.state.book))
+    fail Failure { message: "can't save the comic, so it's printed above: {e}" }
+  }
+
   ending
 }
 
 fn main() -> u8 {
-  _ = cli.read<Options>("refit") catch e { return cli.report(e) }
-  var app = App(Comic("en"))
-  ending = run_on_screen(edit app) catch e {
-    return io.report(1, "refit: can't use the terminal: {e}")
+  options = cli.read<Options>("refit") catch e { return cli.report(e) }
+  original = comic.parse_code(options.original)
+    else return cli.report(cli.invalid("refit", "--original takes a code such as en or pt-br"))
+  ending = run(options.folder.path(), original) catch failure {
+    return io.report(1, "refit: {failure.message}")
   }
 
-  // Save the user's work however it ended, but act on what they chose only after a quit.
   match ending {
     :quit => 0
     :interrupted => 130  // as a shell reports Ctrl-C

@@ -1,38 +1,134 @@
-// These tests run the real main on a fake terminal. Time is simulated, so waiting takes no time.
-import sockets { FakeSignals }
-import system { FakeEnv, FakeLog, FakeStdin, FakeStdout }
-import unix { FakeTerminal }
+// These tests run the real main on a simulated machine, where waiting takes no time.
+import tasks
+import extra/tui
+import server/scenarios {
+  HostProcess, becomes_true, main_host, read_file, run_command, start_command, write_file,
+}
+import ./samples { two_languages }
 
-with Env = FakeEnv.new(),
-  Log = FakeLog.new(),
-  Signals = FakeSignals.new(),
-  Stdin = FakeStdin { input: [], stays_open: true },
-  Stdout, Console = FakeStdout.new(),
-  Terminal = FakeTerminal.new()
-
-test "q quits, and the terminal is put back" {
-  // If the q were lost, the program would rightly keep running.
-  run_as_written()
-  Stdin.after(1s, "p")
-  Stdin.after(2s, "q")
-  expect main() == 0 and Terminal.mode is :normal
-  expect Stdout.out.contains("Panel 1")
+fn with_comic(scene: fn()) {
+  scenarios.run(
+    main,
+    autostart: false,
+    files: [("book/comic.json", store.encode(two_languages()))],
+    scene,
+  )
 }
 
-test "Ctrl-C isn't a success" {
-  run_as_written()
-  Stdin.after(1s, "\x03")
-  expect main() == 130
+fn screen(window: HostProcess) -> Text {
+  var pane = tui.Pane.new(80, 24, 0)
+  _ = pane.push(window.terminal_output().bytes)
+  pane.frame(0).text()
 }
 
-test "the terminal is put back after SIGTERM" {
-  run_as_written()  // If the signal were lost, the program would rightly keep running.
-  Signals.after(1s, :term)
-  _ = main()
-  expect Terminal.mode is :normal and Signals.exit_signal == :term
+// Types the keys, and waits for the screen to show the text.
+fn press(window: HostProcess, typed: Str, expected: Str) {
+  window.type_text(typed)
+  _ = becomes_true(2s, () => screen(window).contains(expected))
+  expect screen(window).contains(expected)
 }
 
-test "it says so if there's no terminal" {
-  Terminal.attached = false
-  expect main() == 1 and Log.lines.any(line => line.contains("can't use the terminal"))
+fn open(arguments: Str = "book") -> HostProcess {
+  window = start_command(arguments, has_terminal: true)
+  press(window, "", "Page 1 of")
+  window
+}
+
+fn quit(window: HostProcess) {
+  window.type_text("q")
+  expect window.wait_for_exit(2s) == 0
+}
+
+fn saved(path: Str = "book/comic.json") -> Comic {
+  store.decode(read_file(path) else panic("it's missing"))
+}
+
+test "a new comic is saved on quitting, and opens as it was left" with scenarios {
+  with_comic(() => {
+    first = open("new --original fr")
+    first.type_text("pb\rAllô ?\r")
+    quit(first)
+    expect saved("new/comic.json").pages[0].panels[0].balloons[0].version("fr").text == "Allô ?"
+    second = open("new")
+    press(second, "", "Allô ?")
+    quit(second)
+  })
+}
+
+test "a change survives a kill a moment later" with scenarios {
+  with_comic(() => {
+    window = open()
+    press(window, "P", "Page 2 of 2")
+    _ = tasks.sleep(1s)
+    window.signal(:kill)
+    expect saved().pages.size == 2
+  })
+}
+
+test "Ctrl-C or a signal saves the latest change" with scenarios {
+  with_comic(() => {
+    window = open()
+    press(window, "P", "Page 2 of 2")
+    match each(0..3) {
+      0 => window.type_text("\x03")
+      1 => window.signal(:term)
+      else => window.signal(:hup)
+    }
+
+    expect window.wait_for_exit(10s) != 0 and saved().pages.size == 2
+  })
+}
+
+test "a second copy can't open the same comic" with scenarios {
+  with_comic(() => {
+    first = open()
+    second = start_command("book", has_terminal: true)
+    press(second, "PP", "open in another window")
+    expect second.wait_for_exit(2s) == 1
+    first.type_text("P")
+    quit(first)
+    expect saved().pages.size == 2
+  })
+}
+
+test "a file that isn't a comic is left alone" with scenarios {
+  with_comic(() => {
+    write_file("book/comic.json", "shopping list")
+    outcome = run_command("book")
+    expect outcome.exit_code == 1 and outcome.stderr.contains("can't read comic.json")
+    expect read_file("book/comic.json") == "shopping list"
+  })
+}
+
+test "on a full disk q doesn't quit, and the save is tried again" with scenarios {
+  with_comic(() => {
+    window = open()
+    main_host().edit_disk(disk => disk.free_bytes = 0)
+    press(window, "P", "Not saved")
+    press(window, "q", "Ctrl-C leaves anyway")
+    expect saved() == two_languages()
+
+    main_host().edit_disk(disk => disk.free_bytes = 1 << 30)
+    _ = tasks.sleep(1s)
+    expect saved().pages.size == 2 and not screen(window).contains("Not saved")
+    quit(window)
+  })
+}
+
+test "a comic that can't be saved is printed at the end" with scenarios {
+  with_comic(() => {
+    window = open()
+    main_host().edit_disk(disk => disk.free_bytes = 0)
+    window.type_text("P\x03")
+    expect window.wait_for_exit(2s) == 1 and window.terminal_output().contains(`"panels": []`)
+  })
+}
+
+test "it says what's wrong with how it was started" with scenarios {
+  with_comic(() => {
+    expect run_command("").exit_code == 2
+    expect run_command("book --original English").exit_code == 2
+    outcome = run_command("book")
+    expect outcome.exit_code == 1 and outcome.stderr.contains("can't use the terminal")
+  })
 }

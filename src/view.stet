@@ -63,6 +63,7 @@ fn title_bar(state: App) {
 }
 
 fn status_bar(state: App) {
+  if state.save_failure is some(reason) { ui.text("Not saved: {reason}", style: flagged_style) }
   if not state.notice.is_empty() { return ui.text(state.notice, style: Style { bold: true }) }
   action = match state.tool {
     :move => "move"

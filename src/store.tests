@@ -1,0 +1,38 @@
+import sim
+import system { FakeDisk }
+import ./comic { Language, Page, Version }
+import ./font
+import ./samples { conversation, two_languages }
+
+test "a comic reads back as it was saved" (version: Version, size: font.TypeSize) {
+  var page = Page { ..conversation(), width: 1000, height: 1000 }
+  page.panels[0].balloons[1].set_version("de", version)
+  book = Comic { languages: [Language { code: "de", type_size: size }], pages: [Frozen.of(page)] }
+  expect decode(encode(book)) == book
+}
+
+fn edited(from: Str, to: Str) -> Comic { decode(encode(two_languages()).replace(from, to)) }
+
+test "a file that makes no sense is refused" {
+  expect decode(`{"languages":[],"pages":[]}`) fails Defect.no_language
+  expect decode(`{"languages":[{"code":"en"}],"pages":[]}`) fails Defect.no_page
+  expect edited(`"code": "de"`, `"code": "en"`) fails Defect.repeated_language
+  expect edited(`"width": 170`, `"width": 70`) fails Defect.off_page
+  expect edited(`"code": "de"`, `"code": "../de"`) fails json.Error { .. }
+  expect edited(`"width": 22`, `"width": 0`) fails json.Error { .. }
+  expect edited(`"faces"`, `"hands"`) fails json.Error { .. }
+}
+
+with Fs, Disk, FileInfo, FileControl = FakeDisk.new()
+
+test "whatever fails during a save, the folder holds the old comic or the new one" {
+  io.make_folders("book")
+  save("book", Comic("en"))
+  simulate(() => sim.with_crashes(() => {
+    save("book", two_languages()) catch _ {}
+  }))
+
+  Disk.restart(Sim.below(9))
+  held = load("book")
+  expect held == Comic("en") or held == two_languages()
+}
