@@ -4,15 +4,16 @@ import ./fit { PanelFit }
 import ./font { TypeSize }
 import ./layout { Item, Tool }
 import ./picture { Zoom }
+import ./sheet
 
 // What's on the screen, and selected.
 pub data Cursor { page: Size = 0, language: Size = 0, item: Item = :page }
 
 // What's open on top of the page.
-pub type Dialog = help | wording | new_language
+pub type Dialog = help | wording | new_language | report(List<Text>)
 
 // Something that the assistant has asked for, and that the interface can't do by itself.
-pub type Request = quit
+pub type Request = import_sheet | quit
 
 data Snapshot { book: Comic, cursor: Cursor }
 
@@ -296,4 +297,11 @@ fn is_flagged(fits: [PanelFit], item: Item) -> Bool {
     :balloon(panel, index) => fits[panel].balloons[index].needs_attention()
     :page | :face(_) => false
   }
+}
+
+pub fn App.import_sheet(edit self, text: Str) {
+  outcome = sheet.merge(@book, text)
+  @commit(outcome.book, @cursor)
+  @say("{outcome.changed.with_noun("text has", "texts have")} changed.")
+  if not outcome.remarks.is_empty() { @open(:report(outcome.remarks)) }
 }

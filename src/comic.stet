@@ -26,6 +26,8 @@ pub data Edition { code: Text, is_original: Bool }
 // One language's side of a balloon.
 pub data Version {
   text: Text = "",
+  // What the sheet had when it was last imported.
+  imported: Text = "",
   // Each of these two is none until it's adjusted in this language.
   oval: Oval? = none,
   speaker: Point? = none,

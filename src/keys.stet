@@ -29,6 +29,7 @@ pub table Command   | key: Char | help: Str {
   zoom              | 'z'       | "zoom"
   undo              | 'u'       | "undo"
   redo              | 'U'       | "redo"
+  import_sheet      | 'i'       | "import script.csv"
   list_keys         | '?'       | "this list"
   quit              | 'q'       | "quit"
 }
@@ -70,6 +71,7 @@ fn run(edit state: App, command: Command) {
     :undo => state.undo()
     :redo => state.redo()
     :list_keys => state.open(:help)
+    :import_sheet => state.request = :import_sheet
     :quit => state.request = :quit
   }
 }

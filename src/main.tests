@@ -124,6 +124,21 @@ test "a comic that can't be saved is printed at the end" with scenarios {
   })
 }
 
+test "a sheet is imported, reported on and undone" with scenarios {
+  with_comic(() => {
+    window = open()
+    press(window, "i", "no such file")
+    write_file("book/script.csv", concat(["page,panel,balloon,fr\n1,1,1,D", [0xe9], "j"]))
+    press(window, "i", "CSV UTF-8")
+    write_file("book/script.csv", "page,panel,balloon,fr\n1,1,1,Déjà midi\n1,1,3,Fin\n")
+    press(window, "i", "Row 3 is left out")
+    press(window, "\rL", "Déjà midi")
+    window.type_text("u")
+    quit(window)
+    expect saved() == two_languages()
+  })
+}
+
 test "it says what's wrong with how it was started" with scenarios {
   with_comic(() => {
     expect run_command("").exit_code == 2

@@ -43,6 +43,7 @@ pub fn show(edit state: App) {
         and keys.press(edit state, key, mods.has_shift)
     )
     some(:help) => help_dialog(edit state)
+    some(:report(remarks)) => report_dialog(edit state, remarks)
     some(:wording) => wording_dialog(edit state)
     some(:new_language) => language_dialog(edit state)
   }
@@ -202,5 +203,13 @@ fn language_dialog(edit state: App) {
 
     ui.label("Enter adds it, and Esc cancels", style: faint)
     if ui.is_pressed(:escape) { (state.dialog, state.notice) = (none, "") }
+  })
+}
+
+fn report_dialog(edit state: App, remarks: [Text]) {
+  ui.dialog("report", "About the sheet", width: :fixed(76), height: :percent(70), () => {
+    ui.scroll_list("remarks", remarks.size, index => ui.text(remarks[index]))
+    if ui.is_pressed(:escape, help: "close") or ui.is_pressed(:enter) { state.dialog = none }
+    ui.key_help()
   })
 }

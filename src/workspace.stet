@@ -1,6 +1,9 @@
 // Connects the interface to the comic's folder.
+import csv
+import io
 import extra/term_ui as ui
 import ./app { App }
+import ./sheet
 import ./store
 
 const save_interval = 300ms
@@ -24,6 +27,19 @@ pub fn Workspace.save(edit self, folder: Path) {
   (@saved_revision, @state.save_failure) = (@state.revision, none)
 }
 
+fn Workspace.import_sheet(edit self, folder: Path) {
+  @state.import_sheet(io.read_text("{folder}/script.csv")) catch e {
+    reason: Text = match e {
+      io.Error(problem) if problem.reason is :not_utf8 => "save it as “CSV UTF-8”"
+      io.Error(problem) => "{problem}"
+      csv.ParseError(problem) => "{problem}"
+      sheet.Defect(defect) => defect.message
+    }
+
+    @state.say("Can't import script.csv: {reason}.")
+  }
+}
+
 fn Workspace.quit(edit self, folder: Path) {
   @save(folder) catch _ {
     return @state.say("Ctrl-C leaves anyway, and prints the comic.")
@@ -40,6 +56,7 @@ pub fn Workspace.serve(edit self, folder: Path) {
 
   match @state.request.take() {
     none => {}
+    some(:import_sheet) => @import_sheet(folder)
     some(:quit) => @quit(folder)
   }
 }

@@ -1,0 +1,80 @@
+import ./samples { long_german, short_german, two_languages }
+
+fn texts(book: Comic, code: Str) -> List<Text> {
+  book.pages[0].panels[0].balloons.map(balloon => balloon.version(code).text)
+}
+
+fn reworded(take book: Comic, code: Str, text: Str) -> Comic {
+  book.pages[0].edit_value(page => {
+    edit balloon = page.panels[0].balloons[0]
+    balloon.set_version(code, Version { ..balloon.version(code), text })
+  })
+
+  book
+}
+
+test "a sheet adds its languages, in any order of rows and columns" {
+  outcome = merge(
+    two_languages(),
+    "FR;Balloon;Panel;Page;notes\r\nAllons-y !;2;1;1;x\r\n;;;;\r\n\"Midi; ou jamais.\"; 1;1;1;\r\n",
+  )
+  expect texts(outcome.book, "fr") == ["Midi; ou jamais.", "Allons-y !"] and outcome.changed == 2
+  expect texts(outcome.book, "de") == [short_german, long_german]
+  expect outcome.remarks == ["The column “notes” is left out, as that isn't a language code."]
+}
+
+test "a blank cell erases nothing" {
+  expect merge(two_languages(), "page,panel,balloon,de\n1,1,1, \n").book == two_languages()
+}
+
+test "a row that has no balloon is reported" {
+  key = each("1,1,3", "1,2,1", "2,1,1", "0,1,1", "1,1,x", ",,", "1,1,-9223372036854775808")
+  outcome = merge(two_languages(), "page,panel,balloon,de\n{key},Hallo\n")
+  expect outcome.book == two_languages()
+  expect outcome.remarks == ["Row 2 is left out: no such balloon has been placed."]
+}
+
+test "a translation doesn't go into a balloon that says something else, or that has had its row" {
+  outcome = merge(
+    two_languages(),
+    "page,panel,balloon,en,it\n1,1,1,Then get going!,Vai!\n1,1,2,Then  get going!,Via!\n1,1,2,,Su!\n",
+  )
+  expect texts(outcome.book, "it") == ["", "Via!"]
+  expect outcome.remarks == [
+    "Row 2 is left out: its original isn't what that balloon says.",
+    "Row 4 is left out: an earlier row is for the same balloon.",
+  ]
+}
+
+test "reading a sheet again keeps the assistant's wording, until the translator changes that cell" {
+  first = "page,panel,balloon,fr\n1,1,1,Beaucoup trop long\n"
+  book = reworded(merge(two_languages(), first).book, "fr", "Court")
+  expect merge(book, first) == Outcome { book }
+
+  outcome = merge(book, "page,panel,balloon,fr\n1,1,1,Bref\n")
+  expect texts(outcome.book, "fr")[0] == "Bref"
+  expect outcome.remarks == ["Row 2 replaces your own wording in fr: “Court”"]
+}
+
+test "a sheet that can't be understood is refused whole" {
+  expect merge(two_languages(), each("", "page,balloon,de\n")) fails Defect.no_key_columns
+  expect merge(two_languages(), "page,panel,balloon,German\n") fails Defect.no_language
+  expect merge(two_languages(), "page,panel,balloon,pt_br,pt-br\n") fails Defect.repeated_column
+  expect merge(two_languages(), "page,panel,balloon,de\n1,1,1,Ja, gut\n") fails csv.ParseError {
+    line: 2,
+    ..,
+  }
+}
+
+fn expect_round_trip(text: Str) {
+  written = write(reworded(two_languages(), "de", text))
+  expect texts(merge(two_languages(), written).book, "de")[0] == text
+}
+
+test "any text comes back from the sheet as it went in" (text: Text) {
+  if not text.is_blank() { expect_round_trip(text) }
+}
+
+test "dialogue that looks like a formula comes back too" {
+  expect_round_trip(each("- Oui ?", "=)", "'Tis I", "'-", "a;b;c;d;e;f;g\th", "\"Non\"\nmerci"))
+}
