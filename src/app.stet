@@ -13,7 +13,7 @@ pub data Cursor { page: Size = 0, language: Size = 0, item: Item = :page }
 pub type Dialog = help | wording | new_language | report(List<Text>)
 
 // Something that the assistant has asked for, and that the interface can't do by itself.
-pub type Request = import_sheet | quit
+pub type Request = import_sheet | export | quit
 
 data Snapshot { book: Comic, cursor: Cursor }
 

@@ -30,6 +30,7 @@ pub table Command   | key: Char | help: Str {
   undo              | 'u'       | "undo"
   redo              | 'U'       | "redo"
   import_sheet      | 'i'       | "import script.csv"
+  export            | 'e'       | "export all languages"
   list_keys         | '?'       | "this list"
   quit              | 'q'       | "quit"
 }
@@ -72,6 +73,7 @@ fn run(edit state: App, command: Command) {
     :redo => state.redo()
     :list_keys => state.open(:help)
     :import_sheet => state.request = :import_sheet
+    :export => state.request = :export
     :quit => state.request = :quit
   }
 }

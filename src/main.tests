@@ -139,6 +139,19 @@ test "a sheet is imported, reported on and undone" with scenarios {
   })
 }
 
+test "an export is written, or is said to have failed" with scenarios {
+  with_comic(() => {
+    window = open()
+    main_host().edit_disk(disk => disk.free_bytes = 0)
+    press(window, "e", "The export isn't complete")
+    main_host().edit_disk(disk => disk.free_bytes = 1 << 30)
+    press(window, "e", "Still flagged: 1 in de.")
+    expect (read_file("book/export/de.budgets.csv") else "").contains("1,1,2,150,88,")
+    expect (read_file("book/export/de.placements.json") else "").contains(`"budget": 88`)
+    quit(window)
+  })
+}
+
 test "it says what's wrong with how it was started" with scenarios {
   with_comic(() => {
     expect run_command("").exit_code == 2

@@ -3,6 +3,7 @@ import csv
 import io
 import extra/term_ui as ui
 import ./app { App }
+import ./export
 import ./sheet
 import ./store
 
@@ -40,6 +41,13 @@ fn Workspace.import_sheet(edit self, folder: Path) {
   }
 }
 
+fn Workspace.export(edit self, folder: Path) {
+  exported = export.all_languages(@state.book)
+  io.make_folders("{folder}/export")
+  for file in exported.files { io.save("{folder}/export/{file.name}", file.contents) }
+  @state.say("Exported to the folder export. {exported.summary()}")
+}
+
 fn Workspace.quit(edit self, folder: Path) {
   @save(folder) catch _ {
     return @state.say("Ctrl-C leaves anyway, and prints the comic.")
@@ -57,6 +65,7 @@ pub fn Workspace.serve(edit self, folder: Path) {
   match @state.request.take() {
     none => {}
     some(:import_sheet) => @import_sheet(folder)
+    some(:export) => @export(folder) catch e { @state.say("The export isn't complete: {e}.") }
     some(:quit) => @quit(folder)
   }
 }

@@ -1,0 +1,140 @@
+// The files that go to the letterer and to the translators.
+import csv
+import json { Json }
+import ./comic { Comic, Language, Page }
+import ./fit { BalloonFit, Flag, PanelFit }
+import ./font { TypeSize }
+import ./geometry { Rect }
+import ./sheet
+import ./tail { Tail }
+
+// Lengths are in millimetres. Pages, panels and balloons count from 1, in the order of the script.
+data Placements { language: Text, type_size: TypeSize, pages: List<PagePlacement> }
+data PagePlacement { page: Int, width: Int, height: Int, panels: List<PanelPlacement> }
+
+data PanelPlacement {
+  panel: Int,
+  frame: Rect,
+  out_of_order: Bool,
+  balloons: List<BalloonPlacement>,
+}
+
+data BalloonPlacement {
+  balloon: Int,
+  oval: Rect,
+  tail: Tail,
+  lines: List<Text>,
+  fits: Bool,
+  characters: Size,
+  budget: Size?,
+  too_wide_word: Text?,
+  flags: List<Flag>,
+}
+
+Placements is Json
+
+pub data File { name: Text, contents: Text }
+
+// `flagged` has each language in which something is, and how many panels and balloons.
+pub data Export { files: List<File>, flagged: List<(Text, Int)> }
+
+fn balloon_placement(number: Int, fitted: BalloonFit) -> BalloonPlacement {
+  BalloonPlacement {
+    balloon: number,
+    oval: fitted.oval.box,
+    tail: fitted.tail,
+    lines: fitted.lines.map(line => line.text()),
+    fits: fitted.overflow is none,
+    characters: fitted.characters,
+    budget: fitted.overflow?.budget,
+    too_wide_word: fitted.overflow?.too_wide_word,
+    flags: fitted.flags,
+  }
+}
+
+fn page_placement(number: Int, page: Page, fits: [PanelFit]) -> PagePlacement {
+  panels = List.filled_by(fits.size, index => PanelPlacement {
+    panel: index + 1,
+    frame: page.panels[index].frame,
+    out_of_order: fits[index].is_out_of_order,
+    balloons: List.filled_by(
+      fits[index].balloons.size,
+      at => balloon_placement(at + 1, fits[index].balloons[at]),
+    ),
+  })
+
+  PagePlacement { page: number, width: page.width, height: page.height, panels }
+}
+
+fn placements_for(book: Comic, language: Language) -> Placements {
+  pages = List.filled_by(book.pages.size, index => {
+    page = book.pages[index].value
+    page_placement(index + 1, page, fit.fit_page(page, language))
+  })
+
+  Placements { language: language.code, type_size: language.type_size, pages }
+}
+
+fn Placements.count_flagged(self) -> Int {
+  @pages.sum(
+    page => page.panels.count(panel => panel.out_of_order) + page.panels.sum(
+      panel => panel.balloons.count(balloon => not balloon.fits or not balloon.flags.is_empty())
+    )
+  )
+}
+
+// Lists the lines to shorten. It has the script's columns, so it can be imported once they are.
+fn Placements.budgets(self, book: Comic) -> Text {
+  var codes: List<Text> = [book.languages[0].code]
+  codes.push_unique(@language)
+  var writer = csv.Writer.for_people(',')
+  headings: List<Text> = ["page", "panel", "balloon", "characters", "budget", "too wide"]
+  writer.write_row(headings + codes)
+  for page in @pages {
+    for panel in page.panels {
+      for placed in panel.balloons {
+        budget = placed.budget else continue
+        balloon = book.pages[page.page - 1].panels[panel.panel - 1].balloons[placed.balloon - 1]
+        for number in [page.page, panel.panel, placed.balloon, placed.characters, budget] {
+          writer.write_cell("{number}")
+        }
+
+        writer.write_cell(placed.too_wide_word else "")
+        for code in codes { writer.write_cell(balloon.version(code).text) }
+        writer.end_row()
+      }
+    }
+  }
+
+  sheet.byte_order_mark + writer.take_text()
+}
+
+pub fn all_languages(book: Comic) -> Export {
+  var export = Export {
+    files: [File { name: "script.csv", contents: sheet.write(book) }],
+    flagged: [],
+  }
+
+  for language in book.languages {
+    placements = placements_for(book, language)
+    export.files.push(File {
+      name: "{language.code}.placements.json",
+      contents: json.pretty(json.encode(placements)) + "\n",
+    })
+
+    export.files.push(File {
+      name: "{language.code}.budgets.csv",
+      contents: placements.budgets(book),
+    })
+
+    flagged = placements.count_flagged()
+    if flagged > 0 { export.flagged.push((language.code, flagged)) }
+  }
+
+  export
+}
+
+pub fn Export.summary(self) -> Text {
+  if @flagged.is_empty() { return "Nothing is flagged." }
+  "Still flagged: {@flagged.map(((code, count)) => "{count} in {code}").join(", ")}."
+}
