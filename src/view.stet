@@ -11,12 +11,29 @@ import ./layout { Item }
 import ./lettering { Passage }
 import ./picture { flagged_style, selected_style }
 
-const sidebar_width = 34
+const min_sidebar_width = 34
 const faint = Style { dim: true }
 
 // This runs again after every key or timer, so change the state only inside a handler.
 pub fn show(edit state: App) {
   title_bar(state)
+  ui.with_size((columns, _) => page_and_sidebar(edit state, max(min_sidebar_width, columns / 3)))
+  status_bar(state)
+
+  match state.dialog {
+    none => ui.intercept_keys(
+      event => event is :key(key, mods)
+        and mods is :plain | :shift
+        and keys.press(edit state, key, mods.has_shift)
+    )
+    some(:help) => help_dialog(edit state)
+    some(:report(remarks)) => report_dialog(edit state, remarks)
+    some(:wording) => wording_dialog(edit state)
+    some(:new_language) => language_dialog(edit state)
+  }
+}
+
+fn page_and_sidebar(edit state: App, sidebar_width: Size) {
   ui.row(height: :fill, gap: 1, () => {
     ui.canvas(
       (edit frame) => picture.draw(
@@ -33,20 +50,6 @@ pub fn show(edit state: App) {
       ui.panel(name_of(state.cursor.item), height: :at_most(16), () => details(state))
     })
   })
-
-  status_bar(state)
-
-  match state.dialog {
-    none => ui.intercept_keys(
-      event => event is :key(key, mods)
-        and mods is :plain | :shift
-        and keys.press(edit state, key, mods.has_shift)
-    )
-    some(:help) => help_dialog(edit state)
-    some(:report(remarks)) => report_dialog(edit state, remarks)
-    some(:wording) => wording_dialog(edit state)
-    some(:new_language) => language_dialog(edit state)
-  }
 }
 
 fn title_bar(state: App) {
