@@ -1,0 +1,135 @@
+#!/usr/bin/env python3
+"""Imports and exports large comics with the built program, $PROGRAM, on a pseudo-terminal.
+
+It then checks the exported files against the rules, with none of the program's code.
+"""
+import csv
+import fcntl
+import json
+import os
+import pty
+import random
+import struct
+import subprocess
+import termios
+import time
+
+WORDS = "y où non déjà źdźbło WOW! vielleicht ¿Entiendes? Geschwindigkeit l’été şimdi, nu.".split()
+rng = random.Random(1)
+
+
+def box(left, top, width, height):
+    return {"left": left, "top": top, "width": width, "height": height}
+
+
+def balloon(left, top, face):
+    speaker = {"x": face["left"] + 8, "y": face["top"] + 8}
+    return {"oval": {"box": box(left, top, 20, 12)}, "speaker": speaker}
+
+
+def crowded_page():
+    """Six panels, each with three faces and three balloons."""
+    page = {"width": 170, "height": 260, "panels": [], "faces": []}
+    for top in (10, 91, 172):
+        for left in (10, 87):
+            faces = [box(left + 3 + 24 * i, top + rng.randint(30, 55), 18, 20) for i in range(3)]
+            balloons = [
+                balloon(left + 2 + 24 * i, top + 2 + 4 * i + rng.randint(0, 5), faces[i])
+                for i in range(3)
+            ]
+            page["faces"] += faces
+            page["panels"].append({"frame": box(left, top, 73, 77), "balloons": balloons})
+    return page
+
+
+def largest_page():
+    """One panel a metre square, with a face below its balloon."""
+    face = box(400, 560, 200, 200)
+    panel = {"frame": box(0, 0, 1000, 1000), "balloons": [balloon(490, 490, face)]}
+    return {"width": 1000, "height": 1000, "panels": [panel], "faces": [face]}
+
+
+def type_keys(folder, keys):
+    keyboard, terminal = pty.openpty()
+    fcntl.ioctl(terminal, termios.TIOCSWINSZ, struct.pack("4H", 50, 160, 0, 0))
+    program = subprocess.Popen([os.environ["PROGRAM"], folder], stdin=terminal, stdout=terminal)
+    os.close(terminal)
+    screen = b""
+    while b"Script" not in screen:
+        screen += os.read(keyboard, 4096)
+
+    os.write(keyboard, keys)
+    try:
+        while os.read(keyboard, 4096):
+            pass
+    except OSError:
+        pass  # On Linux, this is how a read says that the program has closed the terminal.
+    assert program.wait() == 0
+
+
+def covers(oval, face):
+    a, b = oval["width"] / 2, oval["height"] / 2
+    x, y = oval["left"] + a, oval["top"] + b
+    dx = max(face["left"] - x, x - face["left"] - face["width"], 0)
+    dy = max(face["top"] - y, y - face["top"] - face["height"], 0)
+    return (dx / a) ** 2 + (dy / b) ** 2 < 1 - 1e-12
+
+
+def is_inside(inner, outer):
+    return all(
+        outer[start] <= inner[start] and inner[start] + inner[size] <= outer[start] + outer[size]
+        for start, size in (("left", "width"), ("top", "height"))
+    )
+
+
+def check_language(folder, code, pages, script):
+    with open(f"{folder}/export/{code}.placements.json", encoding="utf-8") as file:
+        placements = json.load(file)
+    with open(f"{folder}/export/{code}.budgets.csv", encoding="utf-8-sig") as file:
+        budgets = {
+            (int(row["page"]), int(row["panel"]), int(row["balloon"])): int(row["budget"])
+            for row in csv.DictReader(file)
+        }
+
+    texts = {}
+    for page in placements["pages"]:
+        faces = pages[page["page"] - 1]["faces"]
+        for panel in page["panels"]:
+            corners = [(each["oval"]["top"], each["oval"]["left"]) for each in panel["balloons"]]
+            assert panel["out_of_order"] == (corners != sorted(corners))
+            for each in panel["balloons"]:
+                key = (page["page"], panel["panel"], each["balloon"])
+                texts[key] = " ".join(each["lines"])
+                assert is_inside(each["oval"], panel["frame"]), key
+                assert not any(covers(each["oval"], face) for face in faces), key
+                assert each["fits"] == (key not in budgets), key
+                assert each["fits"] or budgets[key] < len(texts[key]), key
+    assert texts == {key: row[code] for key, row in script.items()}
+    return len(budgets)
+
+
+def run(folder, pages, codes, word_counts):
+    script = {
+        (p, n, b): {code: " ".join(rng.choices(WORDS, k=rng.choice(word_counts))) for code in codes}
+        for p, page in enumerate(pages, 1)
+        for n, panel in enumerate(page["panels"], 1)
+        for b in range(1, len(panel["balloons"]) + 1)
+    }
+    os.mkdir(folder)
+    with open(f"{folder}/comic.json", "w") as file:
+        json.dump({"languages": [{"code": codes[0]}], "pages": pages}, file)
+    with open(f"{folder}/script.csv", "w", encoding="utf-8", newline="") as file:
+        writer = csv.writer(file)
+        writer.writerow(["page", "panel", "balloon", *codes])
+        writer.writerows([*key, *row.values()] for key, row in script.items())
+
+    start = time.monotonic()
+    type_keys(folder, b"ilneq")
+    seconds = time.monotonic() - start
+    too_long = sum(check_language(folder, code, pages, script) for code in codes)
+    print(f"{folder}: {too_long} of {len(script) * len(codes)} lines too long, {seconds:.1f} s")
+
+
+run("album", [crowded_page() for _ in range(200)], "en de fr es pl".split(), range(1, 21))
+run("poster", [largest_page()], ["en", "de"], [500])
+run("pasted", [crowded_page()], ["en", "de"], [2000])
