@@ -56,18 +56,32 @@ pub fn Balloon.placed(self, code: Str) -> Oval { @versions.get(code)?.oval else 
 // Returns the point that the tail is aimed at in this language.
 pub fn Balloon.aimed_at(self, code: Str) -> Point { @versions.get(code)?.speaker else @speaker }
 
+spec fn changes_only(before: Balloon, after: Balloon, code: Str) -> Bool {
+  after.oval == before.oval and after.speaker == before.speaker and every other: Text {
+    other == code or after.versions.get(other) == before.versions.get(other)
+  }
+}
+
 pub fn Balloon.set_version(edit self, code: Str, take version: Version) {
+  claim changes_only(old self, self, code)
+
   @versions[code] = version
 }
 
 // A change to the original also reaches each translation that still follows it.
 pub fn Balloon.place(edit self, edition: Edition, oval: Oval) {
+  claim @placed(edition.code) == oval
+  claim if not edition.is_original { changes_only(old self, self, edition.code) }
+
   if edition.is_original { @oval = oval }
   own: Oval? = if edition.is_original { none } else { oval }
   @set_version(edition.code, Version { ..@version(edition.code), oval: own })
 }
 
 pub fn Balloon.aim(edit self, edition: Edition, speaker: Point) {
+  claim @aimed_at(edition.code) == speaker
+  claim if not edition.is_original { changes_only(old self, self, edition.code) }
+
   if edition.is_original { @speaker = speaker }
   own: Point? = if edition.is_original { none } else { speaker }
   @set_version(edition.code, Version { ..@version(edition.code), speaker: own })

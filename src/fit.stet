@@ -1,11 +1,12 @@
 // Fits one language's text to a page: grows the balloons, breaks the lines and flags what's wrong.
 import unicode
-import ./comic { Balloon, Language, Page }
+import ./comic { Balloon, Language, Page, Panel }
 import ./font { TypeSize }
 import ./geometry { Oval, Rect }
 import ./growth { Room }
 import ./lettering { Line, Passage }
 import ./order
+import ./rules
 import ./tail { Tail }
 
 // Where there's room for it, growth leaves this many millimetres around a face or a tail's tip.
@@ -39,6 +40,31 @@ pub data BalloonFit {
 pub data PanelFit { balloons: List<BalloonFit>, is_out_of_order: Bool }
 
 pub fn BalloonFit.needs_attention(self) -> Bool { @overflow is not none or not @flags.is_empty() }
+
+spec fn has_every_word(fitted: BalloonFit, text: Str) -> Bool {
+  fitted.lines.flat_map(line => line.words) == text.words().list()
+}
+
+// The promises in SPEC.md, for one panel.
+spec fn is_faithful(fitted: PanelFit, panel: Panel, faces: [Rect], code: Str) -> Bool {
+  fitted.balloons.size == panel.balloons.size
+    // No word is dropped or cut off.
+    and every at, balloon in panel.balloons {
+      has_every_word(fitted.balloons[at], balloon.version(code).text)
+    }
+    // Growth never covers a face or leaves the panel.
+    and every at, balloon in panel.balloons {
+      rules.grew_safely(balloon.placed(code), fitted.balloons[at].oval, panel.frame, faces)
+    }
+    // The panel is flagged just when its balloons aren't read in the order of the script.
+    and fitted.is_out_of_order
+      == not rules.is_in_script_order(fitted.balloons.map(balloon => balloon.oval))
+    // Growth doesn't change who speaks first.
+    and every a in 0..panel.balloons.size, b in 0..panel.balloons.size {
+      rules.is_read_first(fitted.balloons[a].oval, fitted.balloons[b].oval)
+        == rules.is_read_first(panel.balloons[a].placed(code), panel.balloons[b].placed(code))
+    }
+}
 
 // Returns what growth should stay off, apart from what the placed oval covers already.
 fn areas_to_keep_clear(page: Page, code: Str, panel: Size, index: Size) -> List<Rect> {
@@ -75,6 +101,8 @@ fn ceiling_for(placed: Oval, siblings: [Oval]) -> Int {
 
 // Finds how much of a text that's too long can be made to fit, and returns that and its oval.
 fn longest_start(room: Room, placed: Oval, tail: Tail, text: Str, size: TypeSize) -> (Size, Oval) {
+  claim room.is_respected(placed, result.1)
+
   var oval = placed, fitting: Size = 0, too_many = unicode.grapheme_count(text)
   while too_many - fitting > 1 {
     middle = (fitting + too_many) / 2
@@ -102,6 +130,9 @@ fn flags_for(room: Room, oval: Oval, tail: Tail, passage: Passage) -> List<Flag>
 }
 
 fn fit_balloon(room: Room, balloon: Balloon, language: Language) -> BalloonFit {
+  claim room.is_respected(balloon.placed(language.code), result.oval)
+  claim has_every_word(result, balloon.version(language.code).text)
+
   (placed, size) = (balloon.placed(language.code), language.type_size)
   tail = Tail(placed, balloon.aimed_at(language.code), room.faces)
   passage = Passage(balloon.version(language.code).text)
@@ -131,11 +162,32 @@ fn fit_balloon(room: Room, balloon: Balloon, language: Language) -> BalloonFit {
 // Balloons grow one at a time, in the order of the script. So none depends on a later one's text,
 // and shortening a line to its budget takes no room from the others.
 fn fit_panel(page: Page, language: Language, index: Size, elsewhere: [Oval]) -> PanelFit {
+  require index < page.panels.size
+  claim is_faithful(result, page.panels[index], page.faces, language.code)
+
   panel = page.panels[index]
   var ovals = panel.balloons.map(balloon => balloon.placed(language.code))
   var balloons = List<BalloonFit>()
+  spec placed = ovals
   for at, balloon in panel.balloons {
+    invariant balloons.size == at and ovals.size == panel.balloons.size
+    invariant every done in 0..at { balloons[done].oval == ovals[done] }
+    invariant every waiting in at..ovals.size { ovals[waiting] == placed[waiting] }
+    invariant every done in 0..at {
+      has_every_word(balloons[done], panel.balloons[done].version(language.code).text)
+    }
+
+    invariant every done in 0..at {
+      rules.grew_safely(placed[done], ovals[done], panel.frame, page.faces)
+    }
+
+    invariant every a in 0..ovals.size, b in 0..ovals.size {
+      rules.is_read_first(ovals[a], ovals[b]) == rules.is_read_first(placed[a], placed[b])
+    }
+
     siblings = ovals[..at] + ovals[at + 1..]
+    prove every other in 0..at { siblings[other] == ovals[other] }
+    prove every other in at + 1..ovals.size { siblings[other - 1] == ovals[other] }
     neighbors = siblings + elsewhere
     keep_clear = areas_to_keep_clear(page, language.code, index, at)
     room = Room {
@@ -153,11 +205,17 @@ fn fit_panel(page: Page, language: Language, index: Size, elsewhere: [Oval]) -> 
     balloons.push(fitted)
   }
 
+  prove balloons.map(balloon => balloon.oval) == ovals
   PanelFit { balloons, is_out_of_order: not order.follows_script(ovals) }
 }
 
 // Returns a fit for each of the page's panels.
 pub fn fit_page(page: Page, language: Language) -> List<PanelFit> {
+  claim result.size == page.panels.size
+  claim every index, panel in page.panels {
+    is_faithful(result[index], panel, page.faces, language.code)
+  }
+
   var panels = List<PanelFit>()
   for index in 0..page.panels.size {
     earlier = panels.flat_map(panel => panel.balloons.map(balloon => balloon.oval))

@@ -1,4 +1,5 @@
 // Points, boxes and ovals on a page, in whole millimetres from its top left corner.
+import ./rules
 
 // No press prints a comic page a metre wide, and the bound keeps the ovals' arithmetic exact.
 pub const max_mm = 1000
@@ -71,10 +72,41 @@ fn doubled_gap(doubled_center: Int, low: Mm, high: Mm) -> Int {
 
 // Returns whether the oval hides any part of the box. The corners of its own box hide nothing.
 pub fn Oval.covers(self, area: Rect) -> Bool {
+  claim result or rules.leaves_uncovered(self, area)
+
   dx = doubled_gap(2 * @box.left + @box.width, area.left, area.right())
   dy = doubled_gap(2 * @box.top + @box.height, area.top, area.bottom())
   (across, down, radius) = (dx * @box.height, dy * @box.width, @box.width * @box.height)
+  prove every x: Int, y: Int {
+    if across * across + down * down >= radius * radius and rules.is_on_rect(area, x, y) {
+      not rules.is_under_oval(self, x, y)
+    }
+  } by {
+    nearest_spot_decides(self, dx, dy, x, y)
+  }
+
   across * across + down * down < radius * radius
+}
+
+// If the spot at these doubled distances from the center is outside, so is any that's further off.
+proof fn nearest_spot_decides(oval: Oval, near_x: Int, near_y: Int, x: Int, y: Int) {
+  spec (width, height) = (oval.box.width, oval.box.height)
+  spec (dx, dy) = (x - 1000 * oval.box.left - 500 * width, y - 1000 * oval.box.top - 500 * height)
+  claim if 0 <= 500 * near_x <= dx.abs()
+      and 0 <= 500 * near_y <= dy.abs()
+      and (near_x * height) * (near_x * height) + (near_y * width) * (near_y * width)
+        >= (width * height) * (width * height) {
+    not rules.is_under_oval(oval, x, y)
+  }
+
+  scaled_square_grows(500 * near_x, dx, 500 * height)
+  scaled_square_grows(500 * near_y, dy, 500 * width)
+}
+
+proof fn scaled_square_grows(near: Int, far: Int, scale: Int) {
+  claim if 0 <= near <= far.abs() {
+    (near * scale) * (near * scale) <= (far * scale) * (far * scale)
+  }
 }
 
 // Returns whether the point is inside the oval, once that's shrunk to this share of its size.

@@ -3,6 +3,7 @@ import ./font { TypeSize }
 import ./geometry { Oval, Rect, rect_at }
 import ./lettering { Passage }
 import ./order { reads_before }
+import ./rules
 import ./tail { Tail }
 
 // Beyond these proportions an oval no longer looks like a balloon.
@@ -27,6 +28,13 @@ pub data Room {
   may_grow: Bool = true,
 }
 
+pub spec fn Room.is_respected(self, placed: Oval, grown: Oval) -> Bool {
+  rules.grew_safely(placed, grown, @frame, @faces) and every other in @siblings {
+    rules.is_read_first(grown, other) == rules.is_read_first(placed, other)
+      and rules.is_read_first(other, grown) == rules.is_read_first(other, placed)
+  }
+}
+
 fn keeps_order(placed: Oval, grown: Oval, other: Oval) -> Bool {
   reads_before(grown, other) == reads_before(placed, other)
     and reads_before(other, grown) == reads_before(other, placed)
@@ -34,6 +42,8 @@ fn keeps_order(placed: Oval, grown: Oval, other: Oval) -> Bool {
 
 // The rules that no automatic change may break.
 fn Room.allows(self, placed: Oval, grown: Oval) -> Bool {
+  claim if result { @is_respected(placed, grown) }
+
   @frame.contains(grown.box)
     and grown.box.contains(placed.box)
     and @siblings.all(other => keeps_order(placed, grown, other))
@@ -83,6 +93,8 @@ fn positions(low: Int, high: Int, ideal: Int) -> List<Int> {
 
 // Finds a free place for an oval of this size around the placed one, as near its center as may be.
 fn Room.place(self, placed: Oval, tail: Tail, width: Int, height: Int) -> Oval? {
+  claim if result is some(grown) { @is_respected(placed, grown) }
+
   box = placed.box
   (ideal_left, ideal_top) =
     (box.left - (width - box.width) / 2, box.top - (height - box.height) / 2)
@@ -112,6 +124,8 @@ fn Room.place(self, placed: Oval, tail: Tail, width: Int, height: Int) -> Oval? 
 
 // Returns an oval that holds the text, which is the placed one if that will do, or else none.
 pub fn Room.grow(self, placed: Oval, tail: Tail, passage: Passage, type_size: TypeSize) -> Oval? {
+  claim if result is some(grown) { @is_respected(placed, grown) }
+
   if passage.fits(placed.box.width, placed.box.height, type_size) { return placed }
   if not @may_grow { return none }
   for (width, height) in sizes_for(passage, type_size, placed.box, @frame) {

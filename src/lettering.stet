@@ -27,6 +27,8 @@ fn is_closing_mark(word: Str) -> Bool {
 fn is_opening_mark(word: Str) -> Bool { word is "«" | "‹" }
 
 pub fn Passage.new(text: Str) -> Passage {
+  claim result.words == text.words().list()
+
   words: List<Text> = text.words().map(word => Text(word))
   var stops = List<Stop>(), offset = 0
   for index, word in words {
@@ -162,6 +164,8 @@ fn Passage.wrap(self, width: Int) -> List<Size> {
 
 // Starts a new line at each of these words. No list of starts can lose a word.
 fn into_lines(words: [Text], starts: [Size]) -> List<Line> {
+  claim result.flat_map(line => line.words) == words
+
   var lines = List<Line>(), start: Size = 0
   for end in starts {
     lines.push(Line { words: copy words[start..end] })
@@ -174,6 +178,8 @@ fn into_lines(words: [Text], starts: [Size]) -> List<Line> {
 
 // Returns the lines for an oval of this many millimetres. If the text doesn't fit, they spill over.
 pub fn Passage.lines(self, width: Int, height: Int, size: TypeSize) -> List<Line> {
+  claim result.flat_map(line => line.words) == @words
+
   space = space_in(width, height, size)
   ends = @break_snugly(space) else @wrap(space.width)
   into_lines(@words, ends.map(end => @stops[end].word))
