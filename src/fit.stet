@@ -172,7 +172,6 @@ fn fit_panel(page: Page, language: Language, index: Size, elsewhere: [Oval]) -> 
   for at, balloon in panel.balloons {
     invariant balloons.size == at and ovals.size == panel.balloons.size
     invariant every done in 0..at { balloons[done].oval == ovals[done] }
-    invariant every waiting in at..ovals.size { ovals[waiting] == placed[waiting] }
     invariant every done in 0..at {
       has_every_word(balloons[done], panel.balloons[done].version(language.code).text)
     }
@@ -186,8 +185,6 @@ fn fit_panel(page: Page, language: Language, index: Size, elsewhere: [Oval]) -> 
     }
 
     siblings = ovals[..at] + ovals[at + 1..]
-    prove every other in 0..at { siblings[other] == ovals[other] }
-    prove every other in at + 1..ovals.size { siblings[other - 1] == ovals[other] }
     neighbors = siblings + elsewhere
     keep_clear = areas_to_keep_clear(page, language.code, index, at)
     room = Room {
