@@ -3,6 +3,7 @@
 ## Open questions
 - **When are two balloons on the same row?** SPEC.md says "top-to-bottom, left-to-right" and gives no tolerance. Here the higher top edge is read first, however small the difference, and left edges only settle a tie. So a right-hand balloon that starts 1 mm too high flags its panel.
 - **Which lettering font?** None is named, so text is measured with Helvetica's widths. A house font that runs wider needs a larger type size here to make up for it.
+- **Should the artwork be on the screen?** It isn't. Panels and faces are upright rectangles, outlined in whole millimetres measured from the page.
 
 ## Rules that must always hold
 1. No word is ever dropped or cut off to make a fit. A line that's too long is kept whole, and flagged.
@@ -11,3 +12,22 @@
 4. When a line is said to fit, all of it is inside its oval, and a line that's cut to its budget does fit.
 5. Adjusting one translation never changes another language.
 6. Saved work is never lost to a crash, a second copy of the program or a file that it can't read.
+
+## Other rules
+- Lines break only at spaces, and a line break in a text counts as one. Nothing is hyphenated. No line ends at a no-break space, after a lone « or before a lone ! ? ; : or ».
+- Type is never shrunk automatically. It starts at 7 points, and goes from 4 to 72.
+- A page starts at 170 by 260 mm and can be up to 1,000 mm each way. Nothing can be moved off it.
+- Balloons grow in the order of the script, so an earlier one gets the free space first. They never shrink.
+- Growth stays off other balloons, their tails and inset panels, and 1 mm from faces unless the balloon was placed closer.
+- Growth doesn't stretch a balloon past three times as wide as it's high, or twice as high as it's wide, and doesn't lift an answer on the left to within 4 mm of the top of the balloon that it answers.
+- A tail runs from the middle of the oval as it was placed, and stops 1 mm short of the face that it's aimed at. It doesn't follow a face that's moved.
+- A balloon may be placed by hand over a face, a border or another balloon, and is then flagged. So is one that has no text, hides its own tail or has its tail across a face.
+- Two balloons that start at the same point flag their panel.
+- A balloon whose text can't fit grows to hold as much as it can. Its budget is how many characters of that text fit, counting spaces, and an accented letter as one. A new wording may need a little more room or less, and is checked again.
+- Panels, faces, and the order and number of balloons are shared by all languages.
+- A language is named by a code of two or three letters with optional parts, such as pt-br. Any column of script.csv with such a name is taken for a language, and others are reported and left out.
+- script.csv has to be UTF-8. A blank cell erases nothing, and a cell that hasn't changed since the last import doesn't replace a wording that was typed here.
+- A row is reported and left out if its balloon doesn't exist or has had a row, or if the row's original differs from the balloon's. Without the original's column, rows go by their numbers alone.
+- Export goes ahead when things are flagged, and says how many. It replaces its earlier files, and leaves those of a language that has been removed.
+- Changes are saved within 300 ms. If saving fails, q doesn't quit, and Ctrl-C prints the comic before it leaves. Undo lasts until the program ends.
+- The exit code is 0 after q, 130 after Ctrl-C, 2 for a wrong command line and 1 for any other failure.
