@@ -12,13 +12,14 @@
 4. When a line is said to fit, all of it is inside its oval, and a line that's cut to its budget does fit.
 5. Adjusting one translation never changes another language.
 6. Saved work is never lost to a crash, a second copy of the program or a file that it can't read.
+7. Growth causes none of a balloon's flags.
 
 ## Other rules
 - Lines break only at spaces, and a line break in a text counts as one. Nothing is hyphenated. No line ends at a no-break space, after a lone « or before a lone ! ? ; : or ».
 - Type is never shrunk automatically. It starts at 7 points, and goes from 4 to 72.
 - A page starts at 170 by 260 mm and can be up to 1,000 mm each way. Nothing can be moved off it.
 - Balloons grow in the order of the script, so an earlier one gets the free space first. They never shrink.
-- Growth stays off other balloons, their tails and inset panels, and 1 mm from faces unless the balloon was placed closer.
+- Growth stays off other balloons, their tails and inset panels, and 1 mm from faces, unless the balloon was placed closer or over them.
 - Growth doesn't stretch a balloon past three times as wide as it's high, or twice as high as it's wide, and doesn't lift an answer on the left to within 4 mm of the top of the balloon that it answers.
 - A tail runs from the middle of the oval as it was placed, and stops 1 mm short of the face that it's aimed at. It doesn't follow a face that's moved.
 - A balloon may be placed by hand over a face, a border or another balloon, and is then flagged. So is one that has no text, hides its own tail or has its tail across a face.

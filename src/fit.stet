@@ -2,7 +2,7 @@
 import unicode
 import ./comic { Balloon, Language, Page, Panel }
 import ./font { TypeSize }
-import ./geometry { Oval, Rect }
+import ./geometry { Oval, Point, Rect }
 import ./growth { Room }
 import ./lettering { Line, Passage }
 import ./order
@@ -66,24 +66,27 @@ spec fn is_faithful(fitted: PanelFit, panel: Panel, faces: [Rect], code: Str) ->
     }
 }
 
-// Returns what growth should stay off, apart from what the placed oval covers already.
-fn areas_to_keep_clear(page: Page, code: Str, panel: Size, index: Size) -> List<Rect> {
-  var areas = page.faces.map(face => face.padded(breathing_room))
+// Returns what growth should stay off, apart from what the placed oval covers already: areas, and
+// the points of other tails that are too near to have one.
+fn obstacles(page: Page, code: Str, panel: Size, index: Size) -> (List<Rect>, List<Point>) {
+  var areas = page.faces.map(face => face.padded(breathing_room)), points = List<Point>()
   for other_panel, other in page.panels {
     if other_panel != panel { areas.push(other.frame) }  // It may be an inset.
     for other_index, balloon in other.balloons {
       tail = Tail(balloon.placed(code), balloon.aimed_at(code), page.faces)
       areas.push(tail.tip.surroundings(1))
       areas.push(tail.tip.surroundings(2 + breathing_room))
-      if (other_panel, other_index) != (panel, index) {
-        areas.append(tail.path().map(point => point.surroundings(1)))
-      }
+      if (other_panel, other_index) != (panel, index) { points.append(tail.path()) }
     }
   }
 
+  areas.append(points.map(point => point.surroundings(1)))
   frame = page.panels[panel].frame
   placed = page.panels[panel].balloons[index].placed(code)
-  areas.filter(area => frame.overlaps(area) and not placed.covers(area))
+  (
+    areas.filter(area => frame.overlaps(area) and not placed.covers(area)),
+    points.filter(point => placed.covers(point.surroundings(1)) and not placed.has(point)),
+  )
 }
 
 // A balloon that answers one on its right has to stay well below it, or it would seem to come
@@ -124,8 +127,7 @@ fn flags_for(room: Room, oval: Oval, tail: Tail, passage: Passage) -> List<Flag>
     :leaves_panel => not room.frame.contains(oval.box)
     :overlaps_balloon => room.neighbors.any(other => oval.overlaps(other))
     :tail_hidden => oval.has(tail.tip)
-    :tail_crosses_face =>
-      tail.path().any(point => not oval.has(point) and room.faces.any(face => face.has(point)))
+    :tail_crosses_face => tail.crosses_face(oval, room.faces)
   })
 }
 
@@ -186,13 +188,14 @@ fn fit_panel(page: Page, language: Language, index: Size, elsewhere: [Oval]) -> 
 
     siblings = ovals[..at] + ovals[at + 1..]
     neighbors = siblings + elsewhere
-    keep_clear = areas_to_keep_clear(page, language.code, index, at)
+    (keep_clear, keep_visible) = obstacles(page, language.code, index, at)
     room = Room {
       frame: panel.frame,
       faces: page.faces,
       siblings,
       neighbors,
       keep_clear,
+      keep_visible,
       ceiling: ceiling_for(ovals[at], siblings),
       may_grow: balloon.version(language.code).may_grow,
     }

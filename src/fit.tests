@@ -52,6 +52,35 @@ test "a badly placed balloon is flagged" {
   expect flags_when_placed(oval(80, 35, 22, 12)) == [:leaves_panel, :tail_crosses_face]
 }
 
+fn one_panel(frame: Rect, balloons: [Balloon], faces: [Rect] = []) -> Page {
+  Page { width: 90, height: 90, panels: [Panel { frame, balloons }], faces }
+}
+
+const rowing = "Dann sollten wir jetzt besser anfangen zu rudern."
+
+test "a balloon doesn't grow over its own tail, however short that is" {
+  balloons = [saying(oval(30, 20, 20, 10), point(48, 29), "", rowing)]
+  fitted = first_panel(one_panel(rect(10, 10, 73, 77), balloons)).balloons[0]
+  expect fitted.overflow is none and fitted.flags == []
+}
+
+test "a balloon doesn't grow over another's tail that passes just beside it" {
+  balloons = [
+    saying(oval(9, 1, 4, 15), point(0, 0), "", "déjà"),
+    saying(oval(32, 1, 12, 12), point(0, 0), "", "Ja."),
+  ]
+  [first, second] =
+    first_panel(one_panel(rect(1, 1, 70, 60), balloons)).balloons else panic("there are two")
+  expect second.tail.path().all(point => balloons[0].oval.has(point) or not first.oval.has(point))
+}
+
+// Growing away from the face in its corner would lay bare the part of the tail that crosses it.
+test "a balloon doesn't uncover a face that its tail runs across" {
+  balloons = [saying(oval(30, 20, 20, 10), point(60, 40), "", rowing)]
+  page = one_panel(rect(10, 0, 73, 77), balloons, [rect(44, 29, 1, 1)])
+  expect not first_panel(page).balloons[0].flags.has(:tail_crosses_face)
+}
+
 test "an answer on the left stays well below the balloon that it answers" {
   balloons = [
     saying(oval(60, 10, 20, 10), point(70, 50), "", "Ja?"),
@@ -142,8 +171,27 @@ fn expect_true_budgets(scene: Scene) {
   }
 }
 
+// Each flag would be there with growth off too, and growth hides no part of another's tail.
+fn expect_no_flag_from_growth(scene: Scene) {
+  var page = scene.page()
+  grown = first_panel(page).balloons
+  for edit balloon in page.panels[0].balloons {
+    balloon.set_version("de", Version { ..balloon.version("de"), may_grow: false })
+  }
+
+  for index, placed in first_panel(page).balloons {
+    expect grown[index].flags.all(flag => placed.flags.has(flag))
+    for at, other in grown {
+      expect at == index
+        or other.tail.path()
+          .all(point => placed.oval.has(point) or not grown[index].oval.has(point))
+    }
+  }
+}
+
 fn expect_rules_hold(scene: Scene) {
   expect_harmless_growth(scene)
+  expect_no_flag_from_growth(scene)
   expect_true_order_flag(scene)
   expect_true_budgets(scene)
 }

@@ -1,6 +1,6 @@
 // Grows a balloon into the free space around it, no more than its text needs.
 import ./font { TypeSize }
-import ./geometry { Oval, Rect, rect_at }
+import ./geometry { Oval, Point, Rect, rect_at }
 import ./lettering { Passage }
 import ./order { reads_before }
 import ./rules
@@ -23,6 +23,8 @@ pub data Room {
   neighbors: [Oval],
   // Other things not to cover, such as tails.
   keep_clear: [Rect],
+  // Points of tails that are too near to be given a margin, and still have to show.
+  keep_visible: [Point],
   // How far up the page the oval may reach.
   ceiling: Int,
   may_grow: Bool = true,
@@ -51,10 +53,13 @@ fn Room.allows(self, placed: Oval, grown: Oval) -> Bool {
 }
 
 // The rules that keep the page tidy.
-fn Room.suits(self, grown: Oval, tail: Tail) -> Bool {
+fn Room.suits(self, placed: Oval, grown: Oval, tail: Tail) -> Bool {
   tail.is_rooted_in(grown)
     and @keep_clear.all(area => not grown.covers(area))
+    and @keep_visible.all(point => not grown.has(point))
     and @neighbors.all(other => not grown.overlaps(other))
+    and (not grown.has(tail.tip) or placed.has(tail.tip))
+    and (not tail.crosses_face(grown, @faces) or tail.crosses_face(placed, @faces))
 }
 
 // Returns the narrowest size that holds the text at each height, least distorted first.
@@ -115,7 +120,9 @@ fn Room.place(self, placed: Oval, tail: Tail, width: Int, height: Int) -> Oval? 
       shift = (left - ideal_left).pow(2) + (top - ideal_top).pow(2)
       if shift >= best_shift { break }
       grown = Oval { box: rect_at(left, top, width, height) else panic("it's inside the frame") }
-      if @allows(placed, grown) and @suits(grown, tail) { (best, best_shift) = (grown, shift) }
+      if @allows(placed, grown) and @suits(placed, grown, tail) {
+        (best, best_shift) = (grown, shift)
+      }
     }
   }
 

@@ -10,6 +10,7 @@ fn open_room() -> Room {
     siblings: [],
     neighbors: [],
     keep_clear: [],
+    keep_visible: [],
     ceiling: 0,
   }
 }

@@ -15,6 +15,11 @@ pub fn Tail.new(placed: Oval, speaker: Point, faces: [Rect]) -> Tail {
 
 pub fn Tail.path(self) -> List<Point> { points_between(@root, @tip) }
 
+// Returns whether a part of the tail that the oval doesn't hide is on a face.
+pub fn Tail.crosses_face(self, oval: Oval, faces: [Rect]) -> Bool {
+  @path().any(point => not oval.has(point) and faces.any(face => face.has(point)))
+}
+
 // Returns whether the oval hides the whole width of the tail's root.
 pub fn Tail.is_rooted_in(self, oval: Oval) -> Bool { oval.has(@root, percent: 75) }
 
