@@ -6,10 +6,15 @@ pub fn of_balloon(fitted: BalloonFit) -> List<Text> {
   var found = List<Text>()
   if fitted.overflow is some(overflow) {
     found.push("is too long: shorten it from {fitted.characters} to {overflow.budget} characters")
-    if overflow.too_wide_word is some(word) { found.push("has no line wide enough for “{word}”") }
   }
 
   for flag in fitted.flags { found.push(flag.message) }
+
+  // This comes last, since the word may be long enough to fill the screen.
+  if fitted.overflow?.too_wide_word is some(word) {
+    found.push("has no line wide enough for “{word}”")
+  }
+
   found
 }
 

@@ -12,6 +12,10 @@ import ./lettering { Passage }
 import ./picture { flagged_style, selected_style }
 
 const min_sidebar_width = 34
+
+// With more of the original than this, a screen of 24 rows would have no room for the budget.
+const max_original_rows = 7
+
 const faint = Style { dim: true }
 
 // This runs again after every key or timer, so change the state only inside a handler.
@@ -47,7 +51,11 @@ fn page_and_sidebar(edit state: App, sidebar_width: Size) {
     )
     ui.column(width: :fixed(sidebar_width), height: :fill, () => {
       ui.panel("Script", height: :fill, () => item_list(edit state))
-      ui.panel(name_of(state.cursor.item), height: :at_most(16), () => details(state))
+
+      // What doesn't fit is cut off at the end. In a plain panel, the warnings would be squeezed.
+      ui.panel(name_of(state.cursor.item), height: :at_most(16), () => {
+        ui.scroll("{state.cursor}", takes_focus: false, height: :fit, () => details(state))
+      })
     })
   })
 }
@@ -181,7 +189,10 @@ fn wording_dialog(edit state: App) {
   overflow = state.fits[panel].balloons[index].overflow
   title = "{name_of(state.cursor.item)}, in {state.language().code}"
   ui.dialog("wording", title, width: :fixed(70), gap: 1, () => {
-    if state.cursor.language != 0 { ui.text(original, style: faint) }
+    if state.cursor.language != 0 {
+      ui.column(height: :at_most(max_original_rows), () => ui.text(original, style: faint))
+    }
+
     if ui.text_input("text", edit state.draft, max_rows: 8) { state.accept_wording() }
 
     characters = Passage(state.draft).characters()

@@ -1,5 +1,6 @@
 // A Session runs the view with no terminal.
 import ./comic { Comic }
+import ./geometry { Oval }
 import ./samples { two_languages }
 import ./shapes { oval, point, rect }
 import ./speech
@@ -57,6 +58,52 @@ test "a line that's too long is found, shown with its budget and shortened" {
   expect desk.press("\x15Dann los, du Quälgeist!").contains("23 characters")
   expect desk.press("\rn").contains("Nothing is flagged in de.")
   expect desk.press("l").contains("Then get going!")
+}
+
+// Selects the second balloon in German, with this text in both languages and growth off.
+fn with_second_balloon(text: Str, shape: Oval) -> Desk {
+  var book = two_languages()
+  book.pages[0].edit_value(page => {
+    edit balloon = page.panels[0].balloons[1]
+    balloon.set_version("en", Version { text })
+    balloon.set_version("de", Version { text, oval: shape, may_grow: false })
+  })
+
+  var desk = Desk(book)
+  _ = desk.press("l\t\t\t")
+  desk
+}
+
+// Returns the sidebar's words as one line.
+fn sidebar(screen: Str) -> Text {
+  screen.lines()
+    .filter_map(row => row.replace("┃", "│").split_text("│").get(1).map(cell => Text(cell)))
+    .join(" ")
+    .words()
+    .list()
+    .join(" ")
+}
+
+fn Desk.expect_warnings_shown(edit self) {
+  fitted = copy @state.fits[0].balloons[1]
+  budget = fitted.overflow?.budget else panic("it's too long")
+  shown = sidebar(@press(""))
+  expect shown.contains("shorten it from {fitted.characters} to {budget} characters.")
+  expect fitted.flags.all(flag => shown.contains("It {flag.message}."))
+  expect @press("\r").contains("characters, and the budget is {budget} ")
+}
+
+test "the demo's longest line leaves room for its budget on a small screen" {
+  text = "Ich habe vor vielen Jahren einmal ein ganz ausgezeichnetes Buch darüber gelesen, in dem sogar mehrere farbige Abbildungen von Ruderbooten und ihren Besatzungen waren."
+  var desk = with_second_balloon(text, oval(50, 14, 23, 16))
+  expect sidebar(desk.press("")).contains("from 166 to 53 characters.")
+  desk.expect_warnings_shown()
+}
+
+test "no text is so long that it crowds out a budget or a flag" {
+  text = "Donau".repeat(each(1, 6, 200)) + " Ruderboote".repeat(each(12, 400))
+  var desk = with_second_balloon(text, each(oval(50, 14, 23, 16), oval(5, 13, 23, 22)))
+  desk.expect_warnings_shown()
 }
 
 test "Esc leaves a text as it was" {
