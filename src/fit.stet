@@ -103,10 +103,30 @@ fn ceiling_for(placed: Oval, siblings: [Oval]) -> Int {
 }
 
 // Finds how much of a text that's too long can be made to fit, and returns that and its oval.
-fn longest_start(room: Room, placed: Oval, tail: Tail, text: Str, size: TypeSize) -> (Size, Oval) {
+//
+// Lines are centered, so fewer words may not fit where more do: a long word can lose its place in
+// the middle. People cut at a whole word, so the budget stops short of the first that won't do.
+fn longest_start(
+  room: Room,
+  placed: Oval,
+  tail: Tail,
+  passage: Passage,
+  size: TypeSize,
+) -> (Size, Oval) {
   claim room.is_respected(placed, result.1)
 
-  var oval = placed, fitting: Size = 0, too_many = unicode.grapheme_count(text)
+  var oval = placed, fitting: Size = 0, too_many = passage.characters()
+  for count in 1..passage.words.size {
+    start = Passage(passage.words[..count].join(" "))
+    grown = room.grow(placed, tail, start, size) else {
+      too_many = start.characters()
+      break
+    }
+
+    (fitting, oval) = (start.characters(), grown)
+  }
+
+  text = passage.text()
   while too_many - fitting > 1 {
     middle = (fitting + too_many) / 2
     if room.grow(placed, tail, Passage(unicode.first_graphemes(text, middle)), size)
@@ -143,7 +163,7 @@ fn fit_balloon(room: Room, balloon: Balloon, language: Language) -> BalloonFit {
   if room.grow(placed, tail, passage, size) is some(grown) {
     oval = grown
   } else {
-    (budget, largest) = longest_start(room, placed, tail, passage.text(), size)
+    (budget, largest) = longest_start(room, placed, tail, passage, size)
     oval = largest
     overflow = Overflow {
       budget,

@@ -81,6 +81,32 @@ test "a balloon doesn't uncover a face that its tail runs across" {
   expect not first_panel(page).balloons[0].flags.has(:tail_crosses_face)
 }
 
+// Returns each way to end the line within its budget: after any whole word, or at the budget.
+fn BalloonFit.cuts(self) -> List<Text> {
+  budget = @overflow?.budget else return []
+  words = @text().words().map(word => Text(word))
+  starts = List.filled_by(words.size, count => words[..count].join(" "))
+  starts.filter(start => unicode.grapheme_count(start) <= budget)
+    + [Text(unicode.first_graphemes(@text(), budget))]
+}
+
+fn Page.retype(edit self, index: Size, text: Str) {
+  edit balloon = @panels[0].balloons[index]
+  balloon.set_version("de", Version { ..balloon.version("de"), text })
+}
+
+test "a budget stops short of a word at which the line would still be too long" {
+  text = "Das ist selbstverständlich ausgeschlossen, Herr Kapitän."
+  var page = one_panel(rect(10, 10, 73, 77), [saying(oval(20, 20, 22, 17), point(30, 60), "", "")])
+  page.panels[0].balloons[0].set_version("de", Version { text, may_grow: false })
+  fitted = first_panel(page).balloons[0]
+  expect fitted.overflow?.budget == 25
+  for cut in fitted.cuts() {
+    page.retype(0, cut)
+    expect first_panel(page).balloons[0].overflow is none
+  }
+}
+
 test "an answer on the left stays well below the balloon that it answers" {
   balloons = [
     saying(oval(60, 10, 20, 10), point(70, 50), "", "Ja?"),
@@ -171,6 +197,17 @@ fn expect_true_budgets(scene: Scene) {
   }
 }
 
+// A line fits wherever it's cut within its budget.
+fn expect_any_cut_fits(scene: Scene) {
+  for index, balloon in first_panel(scene.page()).balloons {
+    var page = scene.page()
+    for cut in balloon.cuts() {
+      page.retype(index, cut)
+      expect first_panel(page).balloons[index].overflow is none
+    }
+  }
+}
+
 // Each flag would be there with growth off too, and growth hides no part of another's tail.
 fn expect_no_flag_from_growth(scene: Scene) {
   var page = scene.page()
@@ -194,6 +231,7 @@ fn expect_rules_hold(scene: Scene) {
   expect_no_flag_from_growth(scene)
   expect_true_order_flag(scene)
   expect_true_budgets(scene)
+  expect_any_cut_fits(scene)
 }
 
 test "the rules hold in any panel" (scene: Scene) { expect_rules_hold(scene) }
