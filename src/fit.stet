@@ -1,9 +1,7 @@
 // Fits one language's text to a page: grows the balloons, breaks the lines and flags what's wrong.
-import unicode
-import ./comic { Balloon, Language, Page, Panel }
-import ./font { TypeSize }
+import ./arrangement { Arrangement, Seed, Stage }
+import ./comic { Language, Page, Panel }
 import ./geometry { Oval, Point, Rect }
-import ./growth { Room }
 import ./lettering { Line, Passage }
 import ./order
 import ./rules
@@ -11,9 +9,6 @@ import ./tail { Tail }
 
 // Where there's room for it, growth leaves this many millimetres around a face or a tail's tip.
 const breathing_room = 1
-
-// A reader takes balloons whose tops are closer than this many millimetres to be side by side.
-const clear_lead = 4
 
 // `budget` is how many of the text's characters fit, counting spaces.
 pub data Overflow { budget: Size, too_wide_word: Text? }
@@ -89,144 +84,65 @@ fn obstacles(page: Page, code: Str, panel: Size, index: Size) -> (List<Rect>, Li
   )
 }
 
-// A balloon that answers one on its right has to stay well below it, or it would seem to come
-// first.
-fn ceiling_for(placed: Oval, siblings: [Oval]) -> Int {
-  var ceiling = 0
-  for other in siblings {
-    if order.reads_before(other, placed) and other.box.left > placed.box.left {
-      ceiling = max(ceiling, other.box.top + clear_lead)
-    }
+fn seed_of(page: Page, code: Str, panel: Size, index: Size) -> Seed {
+  balloon = page.panels[panel].balloons[index]
+  (keep_clear, keep_visible) = obstacles(page, code, panel, index)
+  Seed {
+    placed: balloon.placed(code),
+    tail: Tail(balloon.placed(code), balloon.aimed_at(code), page.faces),
+    passage: Passage(balloon.version(code).text),
+    may_grow: balloon.version(code).may_grow,
+    keep_clear,
+    keep_visible,
   }
-
-  min(ceiling, placed.box.top)
 }
 
-// Finds how much of a text that's too long can be made to fit, and returns that and its oval.
-//
-// Lines are centered, so fewer words may not fit where more do: a long word can lose its place in
-// the middle. People cut at a whole word, so the budget stops short of the first that won't do.
-fn longest_start(
-  room: Room,
-  placed: Oval,
-  tail: Tail,
-  passage: Passage,
-  size: TypeSize,
-) -> (Size, Oval) {
-  claim room.is_respected(placed, result.1)
-
-  var oval = placed, fitting: Size = 0, too_many = passage.characters()
-  for count in 1..passage.words.size {
-    start = Passage(passage.words[..count].join(" "))
-    grown = room.grow(placed, tail, start, size) else {
-      too_many = start.characters()
-      break
-    }
-
-    (fitting, oval) = (start.characters(), grown)
-  }
-
-  text = passage.text()
-  while too_many - fitting > 1 {
-    middle = (fitting + too_many) / 2
-    if room.grow(placed, tail, Passage(unicode.first_graphemes(text, middle)), size)
-        is some(grown) {
-      (fitting, oval) = (middle, grown)
-    } else {
-      too_many = middle
-    }
-  }
-
-  (fitting, oval)
-}
-
-fn flags_for(room: Room, oval: Oval, tail: Tail, passage: Passage) -> List<Flag> {
+fn flags_for(stage: Stage, ovals: [Oval], at: Size) -> List<Flag> {
+  (oval, tail) = (ovals[at], stage.seeds[at].tail)
+  neighbors = ovals[..at] + ovals[at + 1..] + stage.elsewhere
   Flag.all.filter(flag => match flag {
-    :no_text => passage.words.is_empty()
-    :covers_face => room.faces.any(face => oval.covers(face))
-    :leaves_panel => not room.frame.contains(oval.box)
-    :overlaps_balloon => room.neighbors.any(other => oval.overlaps(other))
+    :no_text => stage.seeds[at].passage.words.is_empty()
+    :covers_face => stage.faces.any(face => oval.covers(face))
+    :leaves_panel => not stage.frame.contains(oval.box)
+    :overlaps_balloon => neighbors.any(other => oval.overlaps(other))
     :tail_hidden => oval.has(tail.tip)
-    :tail_crosses_face => tail.crosses_face(oval, room.faces)
+    :tail_crosses_face => tail.crosses_face(oval, stage.faces)
   })
 }
 
-fn fit_balloon(room: Room, balloon: Balloon, language: Language) -> BalloonFit {
-  claim room.is_respected(balloon.placed(language.code), result.oval)
-  claim has_every_word(result, balloon.version(language.code).text)
-
-  (placed, size) = (balloon.placed(language.code), language.type_size)
-  tail = Tail(placed, balloon.aimed_at(language.code), room.faces)
-  passage = Passage(balloon.version(language.code).text)
-
-  var oval = placed, overflow: Overflow? = none
-  if room.grow(placed, tail, passage, size) is some(grown) {
-    oval = grown
-  } else {
-    (budget, largest) = longest_start(room, placed, tail, passage, size)
-    oval = largest
-    overflow = Overflow {
-      budget,
-      too_wide_word: passage.too_wide_word(oval.box.width, oval.box.height, size),
-    }
-  }
-
+fn fit_balloon(stage: Stage, arranged: Arrangement, at: Size) -> BalloonFit {
+  (passage, box) = (stage.seeds[at].passage, arranged.ovals[at].box)
   BalloonFit {
-    oval,
-    tail,
-    lines: passage.lines(oval.box.width, oval.box.height, size),
+    oval: arranged.ovals[at],
+    tail: stage.seeds[at].tail,
+    lines: passage.lines(box.width, box.height, stage.type_size),
     characters: passage.characters(),
-    overflow,
-    flags: flags_for(room, oval, tail, passage),
+    overflow: arranged.budgets[at].map(budget => Overflow {
+      budget,
+      too_wide_word: passage.too_wide_word(box.width, box.height, stage.type_size),
+    }),
+    flags: flags_for(stage, arranged.ovals, at),
   }
 }
 
-// Balloons grow one at a time, in the order of the script. So none depends on a later one's text,
-// and shortening a line to its budget takes no room from the others.
 fn fit_panel(page: Page, language: Language, index: Size, elsewhere: [Oval]) -> PanelFit {
   require index < page.panels.size
   claim is_faithful(result, page.panels[index], page.faces, language.code)
 
-  panel = page.panels[index]
-  var ovals = panel.balloons.map(balloon => balloon.placed(language.code))
-  var balloons = List<BalloonFit>()
-  spec placed = ovals
-  for at, balloon in panel.balloons {
-    invariant balloons.size == at and ovals.size == panel.balloons.size
-    invariant every done in 0..at { balloons[done].oval == ovals[done] }
-    invariant every done in 0..at {
-      has_every_word(balloons[done], panel.balloons[done].version(language.code).text)
-    }
-
-    invariant every done in 0..at {
-      rules.grew_safely(placed[done], ovals[done], panel.frame, page.faces)
-    }
-
-    invariant every a in 0..ovals.size, b in 0..ovals.size {
-      rules.is_read_first(ovals[a], ovals[b]) == rules.is_read_first(placed[a], placed[b])
-    }
-
-    siblings = ovals[..at] + ovals[at + 1..]
-    neighbors = siblings + elsewhere
-    (keep_clear, keep_visible) = obstacles(page, language.code, index, at)
-    room = Room {
-      frame: panel.frame,
-      faces: page.faces,
-      siblings,
-      neighbors,
-      keep_clear,
-      keep_visible,
-      ceiling: ceiling_for(ovals[at], siblings),
-      may_grow: balloon.version(language.code).may_grow,
-    }
-
-    fitted = fit_balloon(room, balloon, language)
-    ovals[at] = fitted.oval
-    balloons.push(fitted)
+  count = page.panels[index].balloons.size
+  stage = Stage {
+    frame: page.panels[index].frame,
+    faces: page.faces,
+    elsewhere,
+    type_size: language.type_size,
+    seeds: List.filled_by(count, at => seed_of(page, language.code, index, at)),
   }
 
-  prove balloons.map(balloon => balloon.oval) == ovals
-  PanelFit { balloons, is_out_of_order: not order.follows_script(ovals) }
+  arranged = stage.arrange()
+  PanelFit {
+    balloons: List.filled_by(count, at => fit_balloon(stage, arranged, at)),
+    is_out_of_order: not order.follows_script(arranged.ovals),
+  }
 }
 
 // Returns a fit for each of the page's panels.

@@ -1,5 +1,6 @@
 import random
-import ./comic { Panel, Version }
+import unicode
+import ./comic { Balloon, Panel, Version }
 import ./samples { conversation, long_german, saying, short_german }
 import ./shapes { any_point_in, is_in_ellipse, oval, point, rect }
 import ./speech { Word, sentence }

@@ -18,9 +18,9 @@ pub data Room {
   frame: Rect,
   faces: [Rect],
   // The panel's other balloons, which have to stay on the same side of it in reading order.
-  siblings: [Oval],
+  siblings: List<Oval>,
   // All the page's other balloons.
-  neighbors: [Oval],
+  neighbors: List<Oval>,
   // Other things not to cover, such as tails.
   keep_clear: [Rect],
   // Points of tails that are too near to be given a margin, and still have to show.
