@@ -3,13 +3,14 @@
 ## Open questions
 - **When are two balloons on the same row?** SPEC.md says "top-to-bottom, left-to-right" and gives no tolerance. Here the higher top edge is read first, however small the difference, and left edges only settle a tie. So a right-hand balloon that starts 1 mm too high flags its panel.
 - **Which lettering font?** None is named, so text is measured with Helvetica's widths. A house font that runs wider needs a larger type size here to make up for it.
+- **Budgets that hold, or the last millimetre?** If a panel has a line that's too long, its balloons keep to shares of it, so that shortening one can't spoil another. Now and then that flags a second line, which would have fitted in room that the first one's share holds back.
 - **Should the artwork be on the screen?** It isn't. Panels and faces are upright rectangles, outlined in whole millimetres measured from the page.
 
 ## Rules that must always hold
 1. No word is ever dropped or cut off to make a fit. A line that's too long is kept whole, and flagged.
 2. Automatic growth never covers a face or leaves the panel.
 3. A panel is flagged whenever its balloons' top-to-bottom, left-to-right order differs from the script, and growth never changes that order.
-4. When a line is said to fit, all of it is inside its oval, and a line that's cut to its budget, or at any whole word within it, does fit.
+4. When a line is said to fit, all of it is inside its oval, and a line that's cut to its budget, or at any whole word within it, does fit. That holds however many lines are cut at once, and a cut leaves the panel's other balloons fitting.
 5. Adjusting one translation never changes another language.
 6. Saved work is never lost to a crash, a second copy of the program or a file that it can't read.
 7. Growth causes none of a balloon's flags.
@@ -18,7 +19,8 @@
 - Lines break only at spaces, and a line break in a text counts as one. Nothing is hyphenated. No line ends at a no-break space, after a lone « or before a lone ! ? ; : or ».
 - Type is never shrunk automatically. It starts at 7 points, and goes from 4 to 72.
 - A page starts at 170 by 260 mm and can be up to 1,000 mm each way. Nothing can be moved off it.
-- Balloons grow in the order of the script, so an earlier one gets the free space first. They never shrink.
+- Balloons never shrink. They grow in the order of the script, so an earlier one gets the free space first, as long as all the panel's lines then fit.
+- Otherwise each keeps to its share: halfway to the next balloon that may grow, and no higher than one that's read before it was placed. Of two whose boxes overlap, only the earlier grows. Those that don't fit in their shares then divide what the others have left, in the same way.
 - Growth stays off other balloons, their tails and inset panels, and 1 mm from faces, unless the balloon was placed closer or over them.
 - Growth doesn't stretch a balloon past three times as wide as it's high, or twice as high as it's wide, and doesn't lift an answer on the left to within 4 mm of the top of the balloon that it answers.
 - A tail runs from the middle of the oval as it was placed, and stops 1 mm short of the face that it's aimed at. It doesn't follow a face that's moved.

@@ -1,4 +1,8 @@
 // Decides how a panel's balloons divide its free space, and how much of each text then fits.
+//
+// If every text fits when the balloons grow in turn, that's what they do. But an oval's shape
+// changes with each word, so a budget that was found that way would hold only until a neighbor was
+// shortened. So where a line is too long, each balloon keeps to a share of the panel.
 import unicode
 import ./font { TypeSize }
 import ./geometry { Oval, Point, Rect }
@@ -6,6 +10,7 @@ import ./growth { Room }
 import ./lettering { Passage }
 import ./order
 import ./rules
+import ./shares
 import ./tail { Tail }
 
 // A reader takes balloons whose tops are closer than this many millimetres to be side by side.
@@ -63,6 +68,7 @@ fn Stage.room(self, ovals: [Oval], at: Size) -> Room {
   siblings = ovals[..at] + ovals[at + 1..]
   Room {
     frame: @frame,
+    share: @frame,
     faces: @faces,
     siblings,
     neighbors: siblings + @elsewhere,
@@ -70,6 +76,17 @@ fn Stage.room(self, ovals: [Oval], at: Size) -> Room {
     keep_visible: @seeds[at].keep_visible,
     ceiling: ceiling_for(ovals[at], ovals),
     may_grow: @seeds[at].may_grow,
+  }
+}
+
+// Returns the room that's left for the balloon at `at`, whatever its unsettled rivals may take.
+fn Stage.shared_room(self, ovals: [Oval], at: Size, is_settled: [Bool]) -> Room {
+  placed = @as_placed()
+  is_rival = List.filled_by(placed.size, other => @seeds[other].may_grow and not is_settled[other])
+  Room {
+    ..@room(ovals, at),
+    share: shares.of_frame(@frame, placed, at, is_rival),
+    ceiling: ceiling_for(placed[at], placed),
   }
 }
 
@@ -105,25 +122,58 @@ fn longest_start(room: Room, seed: Seed, size: TypeSize) -> (Size, Oval) {
   (fitting, oval)
 }
 
-// Balloons grow one at a time, in the order of the script.
-pub fn Stage.arrange(self) -> Arrangement {
-  claim @is_respected(result.ovals)
+// Lets each balloon take what it needs, in the order of the script. Returns none unless all fit.
+fn Stage.take_turns(self) -> List<Oval>? {
+  claim if result is some(ovals) { @is_respected(ovals) }
 
-  var ovals = @as_placed(), budgets = List<Size?>()
+  var ovals = @as_placed()
   for at, seed in @seeds {
     invariant @is_respected(ovals)
     invariant every later in at..ovals.size { ovals[later] == @seeds[later].placed }
 
-    room = @room(ovals, at)
+    ovals[at] = try @room(ovals, at).grow(seed.placed, seed.tail, seed.passage, @type_size)
+  }
+
+  ovals
+}
+
+// Settles each balloon that fits in its share of the panel. No other text has a say in that.
+fn Stage.settle(self) -> (List<Oval>, List<Bool>) {
+  nobody = List.filled(@seeds.size, false)
+  var ovals = @as_placed(), is_settled = copy nobody
+  for at, seed in @seeds {
+    room = @shared_room(ovals, at, nobody)
+    ovals[at] = room.grow(seed.placed, seed.tail, seed.passage, @type_size) else continue
+    is_settled[at] = true
+  }
+
+  (ovals, is_settled)
+}
+
+// Those that can't settle divide what the others have left. If one of them is reworded, it either
+// settles within the share that it had here or keeps that share, so the rest lose nothing.
+fn Stage.share_out(self) -> Arrangement {
+  claim @is_respected(result.ovals)
+
+  (settled, is_settled) = @settle()
+  var ovals = settled, budgets = List.filled<Size?>(@seeds.size, none)
+  for at, seed in @seeds {
+    if is_settled[at] { continue }
+    room = @shared_room(ovals, at, is_settled)
     if room.grow(seed.placed, seed.tail, seed.passage, @type_size) is some(grown) {
       ovals[at] = grown
-      budgets.push(none)
     } else {
       (budget, largest) = longest_start(room, seed, @type_size)
-      ovals[at] = largest
-      budgets.push(budget)
+      (ovals[at], budgets[at]) = (largest, budget)
     }
   }
 
   Arrangement { ovals, budgets }
+}
+
+pub fn Stage.arrange(self) -> Arrangement {
+  claim @is_respected(result.ovals)
+
+  ovals = @take_turns() else return @share_out()
+  Arrangement { budgets: List.filled<Size?>(ovals.size, none), ovals }
 }

@@ -1,3 +1,4 @@
+import arrays
 import random
 import unicode
 import ./comic { Balloon, Panel, Version }
@@ -108,6 +109,31 @@ test "a budget stops short of a word at which the line would still be too long" 
   }
 }
 
+test "cutting a line at any word within its budget leaves its neighbor fitting" {
+  text = "Der Leuchtturm ist erloschen, und um neun Uhr soll die Fähre hier ankommen, wenn das Wetter es zulässt."
+  var page = one_panel(rect(10, 10, 44, 23), [
+    saying(oval(12, 12, 20, 10), point(22, 33), "", text),
+    saying(oval(38, 14, 16, 10), point(46, 33), "", rowing),
+  ])
+  [first, second] = first_panel(page).balloons else panic("there are two")
+  expect first.overflow?.budget == 71 and second.overflow is none
+  expect first.cuts().any(cut => cut.ends_with("Fähre hier"))
+  for cut in first.cuts() {
+    page.retype(0, cut)
+    expect first_panel(page).balloons.all(balloon => balloon.overflow is none)
+  }
+}
+
+test "a balloon takes more than its share where that lets every line fit" {
+  page = one_panel(rect(10, 10, 56, 14), [
+    saying(oval(10, 10, 20, 10), point(10, 40), "", "Der Donaudampfschifffahrtskapitän"),
+    saying(oval(54, 12, 12, 10), point(60, 40), "", "Ja, ganz genau der!"),
+  ])
+  [first, second] = first_panel(page).balloons else panic("there are two")
+  expect first.overflow is none and second.overflow is none
+  expect first.oval.box.right() > 42 and second.oval != oval(54, 12, 12, 10)
+}
+
 test "an answer on the left stays well below the balloon that it answers" {
   balloons = [
     saying(oval(60, 10, 20, 10), point(70, 50), "", "Ja?"),
@@ -198,15 +224,28 @@ fn expect_true_budgets(scene: Scene) {
   }
 }
 
-// A line fits wherever it's cut within its budget.
+// A line fits wherever it's cut within its budget, and so do all those that did.
 fn expect_any_cut_fits(scene: Scene) {
-  for index, balloon in first_panel(scene.page()).balloons {
+  before = first_panel(scene.page()).balloons
+  for index, balloon in before {
     var page = scene.page()
     for cut in balloon.cuts() {
       page.retype(index, cut)
-      expect first_panel(page).balloons[index].overflow is none
+      for at, after in first_panel(page).balloons {
+        expect after.overflow is none or (at != index and before[at].overflow is not none)
+      }
     }
   }
+}
+
+// A translator shortens all the lines by one sheet of budgets, each at a word of her choice.
+fn expect_budgets_hold_together(scene: Scene, choice: Size) {
+  var page = scene.page(), rng = random.new(choice)
+  for index, balloon in first_panel(page).balloons {
+    if rng.choice(balloon.cuts()) is some(cut) { page.retype(index, cut) }
+  }
+
+  expect first_panel(page).balloons.all(balloon => balloon.overflow is none)
 }
 
 // Each flag would be there with growth off too, and growth hides no part of another's tail.
@@ -233,6 +272,7 @@ fn expect_rules_hold(scene: Scene) {
   expect_true_order_flag(scene)
   expect_true_budgets(scene)
   expect_any_cut_fits(scene)
+  for choice in 0..3 { expect_budgets_hold_together(scene, choice) }
 }
 
 test "the rules hold in any panel" (scene: Scene) { expect_rules_hold(scene) }
@@ -269,4 +309,23 @@ test "the rules hold in panels where many balloons grow" {
   }
 
   expect grown_to_fit > 100 and grown_in_vain > 100
+}
+
+// Balloons in a row or a stack compete for room far more than scattered ones do.
+test "the rules hold where balloons are close together" (seed: Size) {
+  var rng = random.new(seed)
+  (across, down) = if rng.below(2) == 0 { (17, 2) } else { (rng.below(17), 10) }
+  speeches = arrays.map([0, 1, 2], place => Speech {
+    ..random_speech(edit rng),
+    outline: Outline {
+      left: 2 + across * place + rng.below(6),
+      top: 2 + down * place + rng.below(4),
+      width: 10 + rng.below(8),
+      height: 6 + rng.below(5),
+    },
+    y: 60,
+  })
+
+  floor = Outline { left: rng.below(40), top: 20 + 2 * down, width: 24, height: 10 }
+  expect_rules_hold(Scene { faces: [floor, none, none], speeches })
 }

@@ -16,6 +16,8 @@ const max_positions = 24
 // What's around the balloon that is to grow.
 pub data Room {
   frame: Rect,
+  // The part of the frame that this balloon may take. A larger one only adds to its choices.
+  share: Rect,
   faces: [Rect],
   // The panel's other balloons, which have to stay on the same side of it in reading order.
   siblings: List<Oval>,
@@ -54,7 +56,8 @@ fn Room.allows(self, placed: Oval, grown: Oval) -> Bool {
 
 // The rules that keep the page tidy.
 fn Room.suits(self, placed: Oval, grown: Oval, tail: Tail) -> Bool {
-  tail.is_rooted_in(grown)
+  @share.contains(grown.box)
+    and tail.is_rooted_in(grown)
     and @keep_clear.all(area => not grown.covers(area))
     and @keep_visible.all(point => not grown.has(point))
     and @neighbors.all(other => not grown.overlaps(other))
@@ -63,9 +66,9 @@ fn Room.suits(self, placed: Oval, grown: Oval, tail: Tail) -> Bool {
 }
 
 // Returns the narrowest size that holds the text at each height, least distorted first.
-fn sizes_for(passage: Passage, type_size: TypeSize, placed: Rect, frame: Rect) -> List<(Int, Int)> {
-  var sizes = List<(Int, Int)>(), limit: Int = frame.width
-  for height in placed.height..=frame.height {
+fn sizes_for(passage: Passage, type_size: TypeSize, placed: Rect, share: Rect) -> List<(Int, Int)> {
+  var sizes = List<(Int, Int)>(), limit: Int = share.width
+  for height in placed.height..=share.height {
     slimmest = if height > placed.height { height.ceil_div(max_height_to_width) } else { 0 }
     narrowest = max(placed.width, slimmest)
     var width = min(limit, max(placed.width, height * max_width_to_height))
@@ -135,7 +138,7 @@ pub fn Room.grow(self, placed: Oval, tail: Tail, passage: Passage, type_size: Ty
 
   if passage.fits(placed.box.width, placed.box.height, type_size) { return placed }
   if not @may_grow { return none }
-  for (width, height) in sizes_for(passage, type_size, placed.box, @frame) {
+  for (width, height) in sizes_for(passage, type_size, placed.box, @share) {
     if @place(placed, tail, width, height) is some(grown) { return grown }
   }
 

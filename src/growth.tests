@@ -6,6 +6,7 @@ const placed = oval(30, 30, 18, 10)
 fn open_room() -> Room {
   Room {
     frame: rect(0, 0, 90, 90),
+    share: rect(0, 0, 90, 90),
     faces: [],
     siblings: [],
     neighbors: [],
@@ -34,6 +35,10 @@ test "a balloon grows away from a face" {
 
 test "a balloon grows away from the panel's edges" {
   expect grown_in(Room { ..open_room(), frame: rect(30, 30, 60, 60) }) == oval(30, 30, 28, 15)
+}
+
+test "a balloon keeps to its share of the panel" {
+  expect grown_in(Room { ..open_room(), share: rect(0, 0, 50, 90) }) == oval(22, 28, 28, 15)
 }
 
 test "between two faces, a balloon changes its shape" {

@@ -105,7 +105,29 @@ def check_language(folder, code, pages, script):
                 assert each["fits"] == (key not in budgets), key
                 assert each["fits"] or budgets[key] < len(texts[key]), key
     assert texts == {key: row[code] for key, row in script.items()}
-    return len(budgets)
+    return budgets
+
+
+def import_and_export(folder, codes, pages, script):
+    """Returns each language's budgets."""
+    with open(f"{folder}/script.csv", "w", encoding="utf-8", newline="") as file:
+        writer = csv.writer(file)
+        writer.writerow(["page", "panel", "balloon", *codes])
+        writer.writerows([*key, *row.values()] for key, row in script.items())
+
+    start = time.monotonic()
+    type_keys(folder, b"ilneq")
+    seconds = time.monotonic() - start
+    budgets = {code: check_language(folder, code, pages, script) for code in codes}
+    too_long = sum(map(len, budgets.values()))
+    print(f"{folder}: {too_long} of {len(script) * len(codes)} lines too long, {seconds:.1f} s")
+    return budgets
+
+
+def cut_within(text, budget):
+    """Ends the text at one of the last three words that the budget allows."""
+    ends = [at for at, char in enumerate(text[: budget + 1]) if char == " "]
+    return text[: rng.choice(ends[-3:])] if ends else text[:budget]
 
 
 def run(folder, pages, codes, word_counts):
@@ -118,16 +140,15 @@ def run(folder, pages, codes, word_counts):
     os.mkdir(folder)
     with open(f"{folder}/comic.json", "w") as file:
         json.dump({"languages": [{"code": codes[0]}], "pages": pages}, file)
-    with open(f"{folder}/script.csv", "w", encoding="utf-8", newline="") as file:
-        writer = csv.writer(file)
-        writer.writerow(["page", "panel", "balloon", *codes])
-        writer.writerows([*key, *row.values()] for key, row in script.items())
 
-    start = time.monotonic()
-    type_keys(folder, b"ilneq")
-    seconds = time.monotonic() - start
-    too_long = sum(check_language(folder, code, pages, script) for code in codes)
-    print(f"{folder}: {too_long} of {len(script) * len(codes)} lines too long, {seconds:.1f} s")
+    # The translators shorten every line by its budget, and then none may be too long. A row that
+    # has a new original would be left out, so that stays as it is.
+    budgets = import_and_export(folder, codes, pages, script)
+    for code in codes[1:]:
+        for key, budget in budgets[code].items():
+            script[key][code] = cut_within(script[key][code], budget)
+    budgets = import_and_export(folder, codes, pages, script)
+    assert not any(budgets[code] for code in codes[1:])
 
 
 run("album", [crowded_page() for _ in range(200)], "en de fr es pl".split(), range(1, 21))
