@@ -139,9 +139,17 @@ fn Stage.take_turns(self) -> List<Oval>? {
 
 // Settles each balloon that fits in its share of the panel. No other text has a say in that.
 fn Stage.settle(self) -> (List<Oval>, List<Bool>) {
+  claim @is_respected(result.0) and result.1.size == @seeds.size
+  claim every at, seed in @seeds { result.1[at] or result.0[at] == seed.placed }
+
   nobody = List.filled(@seeds.size, false)
   var ovals = @as_placed(), is_settled = copy nobody
   for at, seed in @seeds {
+    invariant @is_respected(ovals)
+    invariant every other in 0..ovals.size {
+      (other < at and is_settled[other]) or ovals[other] == @seeds[other].placed
+    }
+
     room = @shared_room(ovals, at, nobody)
     ovals[at] = room.grow(seed.placed, seed.tail, seed.passage, @type_size) else continue
     is_settled[at] = true
@@ -158,6 +166,11 @@ fn Stage.share_out(self) -> Arrangement {
   (settled, is_settled) = @settle()
   var ovals = settled, budgets = List.filled<Size?>(@seeds.size, none)
   for at, seed in @seeds {
+    invariant @is_respected(ovals)
+    invariant every later in at..ovals.size {
+      is_settled[later] or ovals[later] == @seeds[later].placed
+    }
+
     if is_settled[at] { continue }
     room = @shared_room(ovals, at, is_settled)
     if room.grow(seed.placed, seed.tail, seed.passage, @type_size) is some(grown) {
