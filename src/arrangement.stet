@@ -46,6 +46,16 @@ pub spec fn Stage.is_respected(self, ovals: [Oval]) -> Bool {
       rules.is_read_first(ovals[a], ovals[b])
         == rules.is_read_first(@seeds[a].placed, @seeds[b].placed)
     }
+    and every at, seed in @seeds { ovals[at] == seed.placed or @is_tidy(seed, ovals[at]) }
+    and every a in 0..ovals.size, b in 0..ovals.size {
+      a == b or ovals[a] == @seeds[a].placed or geometry.are_apart(ovals[a], ovals[b])
+    }
+}
+
+spec fn Stage.is_tidy(self, seed: Seed, grown: Oval) -> Bool {
+  seed.tail.is_no_worse_for(seed.placed, grown, @faces)
+    and every face in @faces { not grown.covers(face) }
+    and every other in @elsewhere { geometry.are_apart(grown, other) }
 }
 
 fn Stage.as_placed(self) -> List<Oval> { @seeds.map(seed => seed.placed) }
@@ -95,7 +105,7 @@ fn Stage.shared_room(self, ovals: [Oval], at: Size, is_settled: [Bool]) -> Room 
 // Lines are centered, so fewer words may not fit where more do: a long word can lose its place in
 // the middle. People cut at a whole word, so the budget stops short of the first that won't do.
 fn longest_start(room: Room, seed: Seed, size: TypeSize) -> (Size, Oval) {
-  claim room.is_respected(seed.placed, result.1)
+  claim room.is_respected(seed.placed, seed.tail, result.1)
 
   var oval = seed.placed, fitting: Size = 0, too_many = seed.passage.characters()
   for count in 1..seed.passage.words.size {

@@ -1,6 +1,6 @@
 // Fits one language's text to a page: grows the balloons, breaks the lines and flags what's wrong.
 import ./arrangement { Arrangement, Seed, Stage }
-import ./comic { Language, Page, Panel }
+import ./comic { Balloon, Language, Page, Panel }
 import ./geometry { Oval, Point, Rect }
 import ./lettering { Line, Passage }
 import ./order
@@ -61,6 +61,34 @@ spec fn is_faithful(fitted: PanelFit, panel: Panel, faces: [Rect], code: Str) ->
     }
 }
 
+// Returns whether the balloon would deserve the flag if nothing on the page had grown.
+spec fn is_placed_so(flag: Flag, page: Page, code: Str, index: Size, at: Size) -> Bool {
+  balloon = page.panels[index].balloons[at]
+  (placed, tail) = (balloon.placed(code), tail_of(balloon, code, page.faces))
+  match flag {
+    :no_text => balloon.version(code).text.word_list().is_empty()
+    :covers_face => any face in page.faces { placed.covers(face) }
+    :leaves_panel => not rules.stays_inside(placed, page.panels[index].frame)
+    :overlaps_balloon => any other_index, panel in page.panels {
+      any other_at, other in panel.balloons {
+        (other_index != index or other_at != at) and placed.overlaps(other.placed(code))
+      }
+    }
+    :tail_hidden => placed.has(tail.tip)
+    :tail_crosses_face => tail.crosses_face(placed, page.faces)
+  }
+}
+
+spec fn has_no_flag_from_growth(fitted: PanelFit, page: Page, code: Str, index: Size) -> Bool {
+  every at, balloon in fitted.balloons {
+    every flag in balloon.flags { is_placed_so(flag, page, code, index, at) }
+  }
+}
+
+fn tail_of(balloon: Balloon, code: Str, faces: [Rect]) -> Tail {
+  Tail(balloon.placed(code), balloon.aimed_at(code), faces)
+}
+
 // Returns what growth should stay off, apart from what the placed oval covers already: areas, and
 // the points of other tails that are too near to have one.
 fn obstacles(page: Page, code: Str, panel: Size, index: Size) -> (List<Rect>, List<Point>) {
@@ -68,7 +96,7 @@ fn obstacles(page: Page, code: Str, panel: Size, index: Size) -> (List<Rect>, Li
   for other_panel, other in page.panels {
     if other_panel != panel { areas.push(other.frame) }  // It may be an inset.
     for other_index, balloon in other.balloons {
-      tail = Tail(balloon.placed(code), balloon.aimed_at(code), page.faces)
+      tail = tail_of(balloon, code, page.faces)
       areas.push(tail.tip.surroundings(1))
       areas.push(tail.tip.surroundings(2 + breathing_room))
       if (other_panel, other_index) != (panel, index) { points.append(tail.path()) }
@@ -89,7 +117,7 @@ fn seed_of(page: Page, code: Str, panel: Size, index: Size) -> Seed {
   (keep_clear, keep_visible) = obstacles(page, code, panel, index)
   Seed {
     placed: balloon.placed(code),
-    tail: Tail(balloon.placed(code), balloon.aimed_at(code), page.faces),
+    tail: tail_of(balloon, code, page.faces),
     passage: Passage(balloon.version(code).text),
     may_grow: balloon.version(code).may_grow,
     keep_clear,
@@ -97,17 +125,17 @@ fn seed_of(page: Page, code: Str, panel: Size, index: Size) -> Seed {
   }
 }
 
-fn flags_for(stage: Stage, ovals: [Oval], at: Size) -> List<Flag> {
+fn deserves(flag: Flag, stage: Stage, ovals: [Oval], at: Size) -> Bool {
   (oval, tail) = (ovals[at], stage.seeds[at].tail)
-  neighbors = ovals[..at] + ovals[at + 1..] + stage.elsewhere
-  Flag.all.filter(flag => match flag {
+  match flag {
     :no_text => stage.seeds[at].passage.words.is_empty()
     :covers_face => stage.faces.any(face => oval.covers(face))
     :leaves_panel => not stage.frame.contains(oval.box)
-    :overlaps_balloon => neighbors.any(other => oval.overlaps(other))
+    :overlaps_balloon => stage.elsewhere.any(other => oval.overlaps(other))
+      or any other in 0..ovals.size { other != at and oval.overlaps(ovals[other]) }
     :tail_hidden => oval.has(tail.tip)
     :tail_crosses_face => tail.crosses_face(oval, stage.faces)
-  })
+  }
 }
 
 fn fit_balloon(stage: Stage, arranged: Arrangement, at: Size) -> BalloonFit {
@@ -121,28 +149,98 @@ fn fit_balloon(stage: Stage, arranged: Arrangement, at: Size) -> BalloonFit {
       budget,
       too_wide_word: passage.too_wide_word(box.width, box.height, stage.type_size),
     }),
-    flags: flags_for(stage, arranged.ovals, at),
+    flags: Flag.all.filter(flag => deserves(flag, stage, arranged.ovals, at)),
+  }
+}
+
+// An oval of another panel only overlaps a balloon of this one that was placed over some balloon.
+spec fn intrudes_on_none(oval: Oval, page: Page, code: Str, index: Size) -> Bool {
+  every at, balloon in page.panels[index].balloons {
+    not balloon.placed(code).overlaps(oval)
+      or is_placed_so(:overlaps_balloon, page, code, index, at)
+  }
+}
+
+fn stage_of(page: Page, language: Language, index: Size, elsewhere: [Oval]) -> Stage {
+  require index < page.panels.size
+
+  Stage {
+    frame: page.panels[index].frame,
+    faces: page.faces,
+    elsewhere,
+    type_size: language.type_size,
+    seeds: List.filled_by(
+      page.panels[index].balloons.size,
+      at => seed_of(page, language.code, index, at),
+    ),
   }
 }
 
 fn fit_panel(page: Page, language: Language, index: Size, elsewhere: [Oval]) -> PanelFit {
   require index < page.panels.size
+  proved require every other in elsewhere { intrudes_on_none(other, page, language.code, index) }
   claim is_faithful(result, page.panels[index], page.faces, language.code)
-
-  count = page.panels[index].balloons.size
-  stage = Stage {
-    frame: page.panels[index].frame,
-    faces: page.faces,
-    elsewhere,
-    type_size: language.type_size,
-    seeds: List.filled_by(count, at => seed_of(page, language.code, index, at)),
+  claim has_no_flag_from_growth(result, page, language.code, index)
+  claim every at, balloon in page.panels[index].balloons {
+    result.balloons[at].oval == balloon.placed(language.code)
+      or every other in elsewhere { geometry.are_apart(result.balloons[at].oval, other) }
   }
 
+  stage = stage_of(page, language, index, elsewhere)
   arranged = stage.arrange()
+  prove every at in 0..stage.seeds.size, flag: Flag {
+    if deserves(flag, stage, arranged.ovals, at) {
+      is_placed_so(flag, page, language.code, index, at)
+    }
+  } by {
+    cases flag
+  }
+
   PanelFit {
-    balloons: List.filled_by(count, at => fit_balloon(stage, arranged, at)),
+    balloons: List.filled_by(stage.seeds.size, at => fit_balloon(stage, arranged, at)),
     is_out_of_order: not order.follows_script(arranged.ovals),
   }
+}
+
+// Each oval of a fitted panel is as it was placed, or is off the balloons of all the later panels.
+spec fn spares_later_panels(fitted: PanelFit, page: Page, code: Str, index: Size) -> Bool {
+  fitted.balloons.size == page.panels[index].balloons.size
+    and every at, balloon in page.panels[index].balloons {
+      fitted.balloons[at].oval == balloon.placed(code)
+        or every later in index + 1..page.panels.size {
+          every other in page.panels[later].balloons {
+            geometry.are_apart(fitted.balloons[at].oval, other.placed(code))
+          }
+        }
+    }
+}
+
+// Returns the ovals around the next panel: those that have been fitted, and the rest as placed.
+fn ovals_elsewhere(page: Page, code: Str, done: [PanelFit]) -> List<Oval> {
+  require done.size < page.panels.size
+  proved require every index, panel in done { spares_later_panels(panel, page, code, index) }
+  claim every other in result { intrudes_on_none(other, page, code, done.size) }
+  claim every later in done.size + 1..page.panels.size {
+    every balloon in page.panels[later].balloons { result.has(balloon.placed(code)) }
+  }
+
+  var ovals = List<Oval>()
+  for index, panel in page.panels {
+    invariant every other in ovals { intrudes_on_none(other, page, code, done.size) }
+    invariant every later in done.size + 1..index {
+      every balloon in page.panels[later].balloons { ovals.has(balloon.placed(code)) }
+    }
+
+    if index < done.size {
+      ovals.append(done[index].balloons.map(balloon => balloon.oval))
+    }
+
+    if index > done.size {
+      ovals.append(panel.balloons.map(balloon => balloon.placed(code)))
+    }
+  }
+
+  ovals
 }
 
 // Returns a fit for each of the page's panels.
@@ -152,13 +250,22 @@ pub fn fit_page(page: Page, language: Language) -> List<PanelFit> {
     is_faithful(result[index], panel, page.faces, language.code)
   }
 
+  claim every index, panel in result { has_no_flag_from_growth(panel, page, language.code, index) }
+
   var panels = List<PanelFit>()
   for index in 0..page.panels.size {
-    earlier = panels.flat_map(panel => panel.balloons.map(balloon => balloon.oval))
-    later = page.panels[index + 1..].flat_map(
-      panel => panel.balloons.map(balloon => balloon.placed(language.code))
-    )
-    panels.push(fit_panel(page, language, index, earlier + later))
+    invariant panels.size == index
+    invariant every done, panel in panels {
+      is_faithful(panel, page.panels[done], page.faces, language.code)
+    }
+
+    invariant every done, panel in panels {
+      has_no_flag_from_growth(panel, page, language.code, done)
+    }
+
+    invariant every done, panel in panels { spares_later_panels(panel, page, language.code, done) }
+
+    panels.push(fit_panel(page, language, index, ovals_elsewhere(page, language.code, panels)))
   }
 
   panels

@@ -134,6 +134,12 @@ pub fn Oval.overlaps(self, other: Oval) -> Bool {
   false
 }
 
+pub spec fn are_apart(a: Oval, b: Oval) -> Bool {
+  claim result == not a.overlaps(b) and result == not b.overlaps(a)
+
+  not a.overlaps(b) and not b.overlaps(a)
+}
+
 // Returns points along the line, a millimetre apart, including both ends.
 pub fn points_between(start: Point, end: Point) -> List<Point> {
   (dx, dy) = (end.x - start.x, end.y - start.y)

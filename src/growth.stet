@@ -32,11 +32,19 @@ pub data Room {
   may_grow: Bool = true,
 }
 
-pub spec fn Room.is_respected(self, placed: Oval, grown: Oval) -> Bool {
-  rules.grew_safely(placed, grown, @frame, @faces) and every other in @siblings {
-    rules.is_read_first(grown, other) == rules.is_read_first(placed, other)
-      and rules.is_read_first(other, grown) == rules.is_read_first(other, placed)
-  }
+pub spec fn Room.is_respected(self, placed: Oval, tail: Tail, grown: Oval) -> Bool {
+  rules.grew_safely(placed, grown, @frame, @faces)
+    and every other in @siblings {
+      rules.is_read_first(grown, other) == rules.is_read_first(placed, other)
+        and rules.is_read_first(other, grown) == rules.is_read_first(other, placed)
+    }
+    and (grown == placed or @is_tidy(placed, tail, grown))
+}
+
+spec fn Room.is_tidy(self, placed: Oval, tail: Tail, grown: Oval) -> Bool {
+  tail.is_no_worse_for(placed, grown, @faces)
+    and every face in @faces { not grown.covers(face) }
+    and every other in @neighbors { geometry.are_apart(grown, other) }
 }
 
 fn keeps_order(placed: Oval, grown: Oval, other: Oval) -> Bool {
@@ -46,8 +54,6 @@ fn keeps_order(placed: Oval, grown: Oval, other: Oval) -> Bool {
 
 // The rules that no automatic change may break.
 fn Room.allows(self, placed: Oval, grown: Oval) -> Bool {
-  claim if result { @is_respected(placed, grown) }
-
   @frame.contains(grown.box)
     and grown.box.contains(placed.box)
     and @siblings.all(other => keeps_order(placed, grown, other))
@@ -61,8 +67,7 @@ fn Room.suits(self, placed: Oval, grown: Oval, tail: Tail) -> Bool {
     and @keep_clear.all(area => not grown.covers(area))
     and @keep_visible.all(point => not grown.has(point))
     and @neighbors.all(other => not grown.overlaps(other))
-    and (not grown.has(tail.tip) or placed.has(tail.tip))
-    and (not tail.crosses_face(grown, @faces) or tail.crosses_face(placed, @faces))
+    and tail.is_no_worse_for(placed, grown, @faces)
 }
 
 // Returns the narrowest size that holds the text at each height, least distorted first.
@@ -101,7 +106,7 @@ fn positions(low: Int, high: Int, ideal: Int) -> List<Int> {
 
 // Finds a free place for an oval of this size around the placed one, as near its center as may be.
 fn Room.place(self, placed: Oval, tail: Tail, width: Int, height: Int) -> Oval? {
-  claim if result is some(grown) { @is_respected(placed, grown) }
+  claim if result is some(grown) { @is_respected(placed, tail, grown) }
 
   box = placed.box
   (ideal_left, ideal_top) =
@@ -134,7 +139,7 @@ fn Room.place(self, placed: Oval, tail: Tail, width: Int, height: Int) -> Oval? 
 
 // Returns an oval that holds the text, which is the placed one if that will do, or else none.
 pub fn Room.grow(self, placed: Oval, tail: Tail, passage: Passage, type_size: TypeSize) -> Oval? {
-  claim if result is some(grown) { @is_respected(placed, grown) }
+  claim if result is some(grown) { @is_respected(placed, tail, grown) }
 
   if passage.fits(placed.box.width, placed.box.height, type_size) { return placed }
   if not @may_grow { return none }

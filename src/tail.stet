@@ -20,6 +20,12 @@ pub fn Tail.crosses_face(self, oval: Oval, faces: [Rect]) -> Bool {
   @path().any(point => not oval.has(point) and faces.any(face => face.has(point)))
 }
 
+// Returns false if the growth would be the cause of a hidden tip or of a tail across a face.
+pub fn Tail.is_no_worse_for(self, placed: Oval, grown: Oval, faces: [Rect]) -> Bool {
+  (not grown.has(@tip) or placed.has(@tip))
+    and (not @crosses_face(grown, faces) or @crosses_face(placed, faces))
+}
+
 // Returns whether the oval hides the whole width of the tail's root.
 pub fn Tail.is_rooted_in(self, oval: Oval) -> Bool { oval.has(@root, percent: 75) }
 
