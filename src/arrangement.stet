@@ -58,6 +58,19 @@ spec fn Stage.is_tidy(self, seed: Seed, grown: Oval) -> Bool {
     and every other in @elsewhere { geometry.are_apart(grown, other) }
 }
 
+pub spec fn Stage.holds_text(self, oval: Oval, at: Int) -> Bool {
+  @seeds[at].passage.fits(oval.box.width, oval.box.height, @type_size)
+}
+
+// Only a balloon that has a budget may be too small for its text.
+pub spec fn Stage.flags_overflow(self, arranged: Arrangement) -> Bool {
+  arranged.ovals.size == @seeds.size
+    and arranged.budgets.size == @seeds.size
+    and every at, oval in arranged.ovals {
+      arranged.budgets[at] is not none or @holds_text(oval, at)
+    }
+}
+
 fn Stage.as_placed(self) -> List<Oval> { @seeds.map(seed => seed.placed) }
 
 // A balloon that answers one on its right has to stay well below it, or it would seem to come
@@ -135,11 +148,15 @@ fn longest_start(room: Room, seed: Seed, size: TypeSize) -> (Size, Oval) {
 // Lets each balloon take what it needs, in the order of the script. Returns none unless all fit.
 fn Stage.take_turns(self) -> List<Oval>? {
   claim if result is some(ovals) { @is_respected(ovals) }
+  claim if result is some(ovals) {
+    every at, oval in ovals { @holds_text(oval, at) }
+  }
 
   var ovals = @as_placed()
   for at, seed in @seeds {
     invariant @is_respected(ovals)
     invariant every later in at..ovals.size { ovals[later] == @seeds[later].placed }
+    invariant every done in 0..at { @holds_text(ovals[done], done) }
 
     ovals[at] = try @room(ovals, at).grow(seed.placed, seed.tail, seed.passage, @type_size)
   }
@@ -150,14 +167,20 @@ fn Stage.take_turns(self) -> List<Oval>? {
 // Settles each balloon that fits in its share of the panel. No other text has a say in that.
 fn Stage.settle(self) -> (List<Oval>, List<Bool>) {
   claim @is_respected(result.0) and result.1.size == @seeds.size
-  claim every at, seed in @seeds { result.1[at] or result.0[at] == seed.placed }
+  claim every at, seed in @seeds {
+    if result.1[at] { @holds_text(result.0[at], at) } else { result.0[at] == seed.placed }
+  }
 
   nobody = List.filled(@seeds.size, false)
   var ovals = @as_placed(), is_settled = copy nobody
   for at, seed in @seeds {
     invariant @is_respected(ovals)
     invariant every other in 0..ovals.size {
-      (other < at and is_settled[other]) or ovals[other] == @seeds[other].placed
+      if is_settled[other] {
+        other < at and @holds_text(ovals[other], other)
+      } else {
+        ovals[other] == @seeds[other].placed
+      }
     }
 
     room = @shared_room(ovals, at, nobody)
@@ -171,7 +194,7 @@ fn Stage.settle(self) -> (List<Oval>, List<Bool>) {
 // Those that can't settle divide what the others have left. If one of them is reworded, it either
 // settles within the share that it had here or keeps that share, so the rest lose nothing.
 fn Stage.share_out(self) -> Arrangement {
-  claim @is_respected(result.ovals)
+  claim @is_respected(result.ovals) and @flags_overflow(result)
 
   (settled, is_settled) = @settle()
   var ovals = settled, budgets = List.filled<Size?>(@seeds.size, none)
@@ -179,6 +202,12 @@ fn Stage.share_out(self) -> Arrangement {
     invariant @is_respected(ovals)
     invariant every later in at..ovals.size {
       is_settled[later] or ovals[later] == @seeds[later].placed
+    }
+
+    invariant every done in 0..ovals.size {
+      if done < at or is_settled[done] {
+        budgets[done] is not none or @holds_text(ovals[done], done)
+      }
     }
 
     if is_settled[at] { continue }
@@ -195,7 +224,7 @@ fn Stage.share_out(self) -> Arrangement {
 }
 
 pub fn Stage.arrange(self) -> Arrangement {
-  claim @is_respected(result.ovals)
+  claim @is_respected(result.ovals) and @flags_overflow(result)
 
   ovals = @take_turns() else return @share_out()
   Arrangement { budgets: List.filled<Size?>(ovals.size, none), ovals }

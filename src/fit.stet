@@ -1,6 +1,7 @@
 // Fits one language's text to a page: grows the balloons, breaks the lines and flags what's wrong.
 import ./arrangement { Arrangement, Seed, Stage }
 import ./comic { Balloon, Language, Page, Panel }
+import ./font { TypeSize }
 import ./geometry { Oval, Point, Rect }
 import ./lettering { Line, Passage }
 import ./order
@@ -59,6 +60,12 @@ spec fn is_faithful(fitted: PanelFit, panel: Panel, faces: [Rect], code: Str) ->
       rules.is_read_first(fitted.balloons[a].oval, fitted.balloons[b].oval)
         == rules.is_read_first(panel.balloons[a].placed(code), panel.balloons[b].placed(code))
     }
+}
+
+// When a line is said to fit, all of it is inside its oval.
+spec fn is_inside_if_it_fits(fitted: BalloonFit, size: TypeSize) -> Bool {
+  fitted.overflow is not none
+    or lettering.are_inside(fitted.lines, fitted.oval.box.width, fitted.oval.box.height, size)
 }
 
 // Returns whether the balloon would deserve the flag if nothing on the page had grown.
@@ -181,6 +188,7 @@ fn fit_panel(page: Page, language: Language, index: Size, elsewhere: [Oval]) -> 
   proved require every other in elsewhere { intrudes_on_none(other, page, language.code, index) }
   claim is_faithful(result, page.panels[index], page.faces, language.code)
   claim has_no_flag_from_growth(result, page, language.code, index)
+  claim every fitted in result.balloons { is_inside_if_it_fits(fitted, language.type_size) }
   claim every at, balloon in page.panels[index].balloons {
     result.balloons[at].oval == balloon.placed(language.code)
       or every other in elsewhere { geometry.are_apart(result.balloons[at].oval, other) }
@@ -251,6 +259,9 @@ pub fn fit_page(page: Page, language: Language) -> List<PanelFit> {
   }
 
   claim every index, panel in result { has_no_flag_from_growth(panel, page, language.code, index) }
+  claim every panel in result {
+    every fitted in panel.balloons { is_inside_if_it_fits(fitted, language.type_size) }
+  }
 
   var panels = List<PanelFit>()
   for index in 0..page.panels.size {

@@ -53,6 +53,8 @@ fn char_width(char: Char) -> Size {
 
 // An accented letter has one width, whether it was typed as one character or two.
 pub fn width_of(text: Str) -> Int {
+  claim result >= 0
+
   var width = 0
   for char in unicode.nfc(text).chars { width += char_width(char) }
   width

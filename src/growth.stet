@@ -72,6 +72,8 @@ fn Room.suits(self, placed: Oval, grown: Oval, tail: Tail) -> Bool {
 
 // Returns the narrowest size that holds the text at each height, least distorted first.
 fn sizes_for(passage: Passage, type_size: TypeSize, placed: Rect, share: Rect) -> List<(Int, Int)> {
+  claim every size in result { passage.fits(size.0, size.1, type_size) }
+
   var sizes = List<(Int, Int)>(), limit: Int = share.width
   for height in placed.height..=share.height {
     slimmest = if height > placed.height { height.ceil_div(max_height_to_width) } else { 0 }
@@ -107,6 +109,7 @@ fn positions(low: Int, high: Int, ideal: Int) -> List<Int> {
 // Finds a free place for an oval of this size around the placed one, as near its center as may be.
 fn Room.place(self, placed: Oval, tail: Tail, width: Int, height: Int) -> Oval? {
   claim if result is some(grown) { @is_respected(placed, tail, grown) }
+  claim if result is some(grown) { grown.box.width == width and grown.box.height == height }
 
   box = placed.box
   (ideal_left, ideal_top) =
@@ -140,6 +143,7 @@ fn Room.place(self, placed: Oval, tail: Tail, width: Int, height: Int) -> Oval? 
 // Returns an oval that holds the text, which is the placed one if that will do, or else none.
 pub fn Room.grow(self, placed: Oval, tail: Tail, passage: Passage, type_size: TypeSize) -> Oval? {
   claim if result is some(grown) { @is_respected(placed, tail, grown) }
+  claim if result is some(grown) { passage.fits(grown.box.width, grown.box.height, type_size) }
 
   if passage.fits(placed.box.width, placed.box.height, type_size) { return placed }
   if not @may_grow { return none }

@@ -1,6 +1,10 @@
 // Breaks a text into centered lines that follow an oval. Lengths are in the font's units.
+part lettering_proofs
+
 import unicode
+import ./ellipses
 import ./font { TypeSize, line_height, space_width }
+import ./rules
 
 // The white space that's kept between the lettering and each end of the oval's two axes.
 const margin = 250
@@ -9,12 +13,25 @@ pub data Line { words: List<Text> }
 
 pub fn Line.text(self) -> Text { @words.join(" ") }
 
+pub spec fn are_inside(lines: [Line], width: Int, height: Int, size: TypeSize) -> Bool {
+  every at, line in lines {
+    rules.is_line_inside(line.words, at, lines.size, width, height, size)
+  }
+}
+
 // A place where a line may begin: the index of a word, and its distance from the start of the text
 // if that were all on one line.
 data Stop { word: Size, offset: Int }
 
 // A text that's been measured. Its last stop is just past its last word.
 pub type Passage { pub readonly words: List<Text>, stops: List<Stop> }
+  claim @stops.size > 0 and @stops[0].word == 0 and @stops[@stops.size - 1].word == @words.size
+  claim every stop in @stops {
+    stop.word <= @words.size and stop.offset == rules.advance_of(@words[..stop.word])
+  }
+  claim every later in 0..@stops.size {
+    every at in 0..later { @stops[at].word < @stops[later].word }
+  }
 
 // The ellipse that the lines have to stay in.
 data Space { width: Int, height: Int }
@@ -32,6 +49,16 @@ pub fn Passage.new(text: Str) -> Passage {
   words: List<Text> = text.words().map(word => Text(word))
   var stops = List<Stop>(), offset = 0
   for index, word in words {
+    invariant offset == rules.advance_of(words[..index])
+    invariant if index == 0 { stops.is_empty() } else { stops.size > 0 and stops[0].word == 0 }
+    invariant every stop in stops {
+      stop.word < index and stop.offset == rules.advance_of(words[..stop.word])
+    }
+
+    invariant every later in 0..stops.size {
+      every at in 0..later { stops[at].word < stops[later].word }
+    }
+
     if index == 0 or not (is_closing_mark(word) or is_opening_mark(words[index - 1])) {
       stops.push(Stop { word: index, offset })
     }
@@ -66,14 +93,22 @@ fn Space.scaled(self, percent: Int) -> Space {
 
 // Returns how wide each line of a centered block may be, if all its corners are to be inside.
 fn Space.line_widths(self, count: Size) -> List<Int> {
-  require 0 < count * line_height <= @height
+  require 0 < count * line_height <= @height and @width > 0
+  claim result.size == count
+  claim every line, width in result {
+    rules.is_in_ellipse(width, reach_of(line, count), @width, @height)
+  }
 
-  List.filled_by(count, line => {
-    reach = ((2 * line + 1 - count).abs() + 1) * line_height
-    squared =
-      (@width * @width).mul_div(@height * @height - reach * reach, @height * @height, :floor)
-    (squared else panic("a chord is no longer than the axis")).isqrt()
-  })
+  List.filled_by(count, line => @chord(((2 * line + 1 - count).abs() + 1) * line_height))
+}
+
+// Returns the ellipse's width at half of `reach` from its center.
+fn Space.chord(self, reach: Int) -> Int {
+  require 0 < reach <= @height and @width > 0
+  claim rules.is_in_ellipse(result, reach, @width, @height)
+
+  squared = (@width * @width).mul_div(@height * @height - reach * reach, @height * @height, :floor)
+  (squared else panic("a chord is no longer than the axis")).isqrt()
 }
 
 // The best way found to end a line at some stop: the stop where that line begins, and the cost of
@@ -83,16 +118,30 @@ data Ending { start: Size, cost: Int }
 // Returns the stop at which each line ends, or none if the text can't fill just these lines. Spare
 // room costs its square, so the lines come out in proportion to their room and follow the oval.
 fn Passage.break_at_widths(self, widths: [Int]) -> List<Size>? {
+  claim if result is some(ends) {
+    ends.size == widths.size
+      and @is_broken_at(ends)
+      and every line, end in ends { @length_of(start_of(ends, line), end) <= widths[line] }
+  }
+
   last = @stops.size - 1
   var room_left = widths.sum(width => width + space_width)
   if @stops[last].offset > room_left { return none }
 
   var endings: List<Map<Size, Ending>> = [Map.of_pairs([(Size(0), Ending { start: 0, cost: 0 })])]
   for line, width in widths {
+    invariant endings.size == line + 1
+    invariant every end, _ in endings[0] { end == 0 }
+    invariant every done in 0..line { @are_endings(endings[done + 1], endings[done], widths[done]) }
+
     room_left -= width + space_width
     var next = Map<Size, Ending>()
     for start, before in endings[line] {
-      for end in start + 1..=last {
+      invariant @are_endings(next, endings[line], width)
+
+      for end in start + 1..last + 1 {
+        invariant @are_endings(next, endings[line], width)
+
         spare = width - @span(start, end)
         if spare < 0 { break }
         if @stops[last].offset - @stops[end].offset > room_left { continue }
@@ -106,23 +155,55 @@ fn Passage.break_at_widths(self, widths: [Int]) -> List<Size>? {
     endings.push(next)
   }
 
-  var ends = List<Size>(), end: Size = last
-  for line in reverse 1..endings.size {
-    ends.push(end)
-    end = (endings[line].get(end) else panic("the last line leaves no text over")).start
+  if not endings[widths.size].has(last) { panic("the last line leaves no text over") }
+  var ends = List.filled<Size>(widths.size, 0), end: Size = last
+  for line in reverse 0..widths.size {
+    invariant ends.size == widths.size and endings[line].has(end)
+    invariant if line == widths.size { end == last } else { ends[widths.size - 1] == last }
+    invariant every done in line..widths.size {
+      start = if done == line { end } else { ends[done - 1] }
+      start < ends[done] < @stops.size and @length_of(start, ends[done]) <= widths[done]
+    }
+
+    ends[line] = end
+    end = endings[line + 1][end].start
   }
 
-  ends.reversed()
+  ends
 }
 
 // Returns the stop at which each line ends, using as few lines as will do.
 fn Passage.break_in(self, space: Space) -> List<Size>? {
+  claim if result is some(ends) { @is_held(ends, space) }
+
   if @words.is_empty() { return some([]) }
   if space.width <= 0 { return none }
   for count in 1..=min(space.height / line_height, @stops.size - 1) {
     // This saves working out the widths, which are all less than the axis.
     if @span(0, @stops.size - 1) > count * (space.width + space_width) { continue }
-    if @break_at_widths(space.line_widths(count)) is some(ends) { return ends }
+    widths = space.line_widths(count)
+    if @break_at_widths(widths) is some(ends) {
+      prove every line, end in ends {
+        rules.is_in_ellipse(
+          @length_of(start_of(ends, line), end),
+          reach_of(line, count),
+          space.width,
+          space.height,
+        )
+      } by {
+        length_is_of_words(self, start_of(ends, line), end)
+        ellipses.nearer_is_inside(
+          widths[line],
+          reach_of(line, count),
+          space.width,
+          space.height,
+          @length_of(start_of(ends, line), end),
+          reach_of(line, count),
+        )
+      }
+
+      return ends
+    }
   }
 
   none
@@ -136,10 +217,16 @@ pub fn Passage.fits(self, width: Int, height: Int, size: TypeSize) -> Bool {
 // Breaks the text for the smallest oval of the same shape, so that a short line in a large balloon
 // is still rounded, with an even margin.
 fn Passage.break_snugly(self, space: Space) -> List<Size>? {
+  claim if result is some(ends) { @is_held(ends, space) }
+  claim (result is none) == (@break_in(space) is none)
+
   var ends = try @break_in(space), too_small = 0, enough = 100
   while enough - too_small > 1 {
+    invariant 0 <= too_small < enough <= 100 and @is_held(ends, space)
+
     percent = (too_small + enough) / 2
     if @break_in(space.scaled(percent)) is some(found) {
+      proof held_in_larger(self, found, space.scaled(percent), space)
       (ends, enough) = (found, percent)
     } else {
       too_small = percent
@@ -166,8 +253,22 @@ fn Passage.wrap(self, width: Int) -> List<Size> {
 fn into_lines(words: [Text], starts: [Size]) -> List<Line> {
   claim result.flat_map(line => line.words) == words
 
+  claim if start_of(starts, starts.size) == words.size {
+    result.size == starts.size and every at, end in starts {
+      start_of(starts, at) <= end <= words.size
+        and result[at].words == words[start_of(starts, at)..end]
+    }
+  }
+
   var lines = List<Line>(), start: Size = 0
-  for end in starts {
+  for at, end in starts {
+    invariant lines.size == at and start == start_of(starts, at) and start <= words.size
+    invariant lines.flat_map(line => line.words) == words[..start]
+    invariant every done in 0..at {
+      start_of(starts, done) <= starts[done] <= words.size
+        and lines[done].words == words[start_of(starts, done)..starts[done]]
+    }
+
     lines.push(Line { words: copy words[start..end] })
     start = end
   }
@@ -180,9 +281,22 @@ fn into_lines(words: [Text], starts: [Size]) -> List<Line> {
 pub fn Passage.lines(self, width: Int, height: Int, size: TypeSize) -> List<Line> {
   claim result.flat_map(line => line.words) == @words
 
+  claim if @fits(width, height, size) { are_inside(result, width, height, size) }
+
   space = space_in(width, height, size)
   ends = @break_snugly(space) else @wrap(space.width)
-  into_lines(@words, ends.map(end => @stops[end].word))
+  lines = into_lines(@words, ends.map(end => @stops[end].word))
+  prove if @fits(width, height, size) { @is_held(ends, space) and lines.size == ends.size }
+  prove every at, line in lines {
+    if @fits(width, height, size) {
+      rules.is_line_inside(line.words, at, lines.size, width, height, size)
+    }
+  } by {
+    length_is_of_words(self, start_of(ends, at), ends[at])
+    inside_in_millimetres(line.words, at, lines.size, space, width, height, size)
+  }
+
+  lines
 }
 
 // Returns the widest word that no line of the oval has room for. It needs a hyphen or another word,

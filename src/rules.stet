@@ -1,4 +1,6 @@
-// The rules in SPEC.md, in the terms that claims use. They call none of the code that they judge.
+// The rules in SPEC.md, in the terms that claims use. They call none of the code that they judge,
+// apart from taking each word's width from the font.
+import ./font { TypeSize }
 import ./geometry { Oval, Rect }
 
 // These two take a spot on the page in thousandths of a millimetre.
@@ -41,4 +43,38 @@ pub spec fn is_in_script_order(ovals: [Oval]) -> Bool {
   every later in 0..ovals.size {
     every earlier in 0..later { is_read_first(ovals[earlier], ovals[later]) }
   }
+}
+
+// This is (x / a)² + (y / b)² ≤ 1, multiplied out.
+pub spec fn is_in_ellipse(x: Int, y: Int, a: Int, b: Int) -> Bool {
+  a > 0 and b > 0 and (x * b) * (x * b) + (y * a) * (y * a) <= (a * b) * (a * b)
+}
+
+// A proof can add up only what's sure to return, and to a proof an optional result always is.
+fn known_width(word: Str) -> Int? { font.width_of(word) }
+
+// The words' length with a space after each, in thousandths of the type size.
+pub spec fn advance_of(words: [Text]) -> Int {
+  words.sum(word => (known_width(word) else 0) + font.space_width)
+}
+
+// Returns whether all four corners of a line are in an oval of this many millimetres, when it's at
+// `index` among `count` lines that are centered there, 1.2 times the type size apart.
+pub spec fn is_line_inside(
+  words: [Text],
+  index: Int,
+  count: Int,
+  width: Int,
+  height: Int,
+  size: TypeSize,
+) -> Bool {
+  // `size.units` counts tenths of a point, so a thousandth of it is `unit` 7,200,000ths of a mm.
+  unit = 254 * size.units
+  (a, b) = (width * 7_200_000, height * 7_200_000)
+
+  // These are twice the distances from the center, as `a` and `b` are twice the half-axes.
+  across = advance_of(words) - font.space_width
+  (top, bottom) = ((2 * index - count) * 1200, (2 * index + 2 - count) * 1200)
+  is_in_ellipse(across * unit, top * unit, a, b)
+    and is_in_ellipse(across * unit, bottom * unit, a, b)
 }
