@@ -38,6 +38,28 @@ pub data File { name: Text, contents: Text }
 // `flagged` has each language in which something is, and how many panels and balloons.
 pub data Export { files: List<File>, flagged: List<(Text, Int)> }
 
+// The placement says just what the fit does, with one space between the words of a line.
+spec fn BalloonPlacement.reports(self, fitted: BalloonFit) -> Bool {
+  @oval == fitted.oval.box
+    and identical(@tail, fitted.tail)
+    and @lines.size == fitted.lines.size
+    and every at, line in fitted.lines { @lines[at] == line.words.join(" ") }
+    and @fits == (fitted.overflow is none)
+    and @budget == fitted.overflow?.budget
+    and @flags == fitted.flags
+}
+
+spec fn PagePlacement.reports(self, fits: [PanelFit]) -> Bool {
+  @panels.size == fits.size and every index, panel in @panels {
+    panel.panel == index + 1
+      and panel.out_of_order == fits[index].is_out_of_order
+      and panel.balloons.size == fits[index].balloons.size
+      and every at, placed in panel.balloons {
+        placed.balloon == at + 1 and placed.reports(fits[index].balloons[at])
+      }
+  }
+}
+
 fn balloon_placement(number: Int, fitted: BalloonFit) -> BalloonPlacement {
   BalloonPlacement {
     balloon: number,
@@ -53,6 +75,8 @@ fn balloon_placement(number: Int, fitted: BalloonFit) -> BalloonPlacement {
 }
 
 fn page_placement(number: Int, page: Page, fits: [PanelFit]) -> PagePlacement {
+  claim result.page == number and result.reports(fits)
+
   panels = List.filled_by(fits.size, index => PanelPlacement {
     panel: index + 1,
     frame: page.panels[index].frame,
@@ -67,6 +91,12 @@ fn page_placement(number: Int, page: Page, fits: [PanelFit]) -> PagePlacement {
 }
 
 fn placements_for(book: Comic, language: Language) -> Placements {
+  claim result.language == language.code and result.type_size == language.type_size
+  claim result.pages.size == book.pages.size
+  claim every index, page in result.pages {
+    page.page == index + 1 and page.reports(fit.fit_page(book.pages[index].value, language))
+  }
+
   pages = List.filled_by(book.pages.size, index => {
     page = book.pages[index].value
     page_placement(index + 1, page, fit.fit_page(page, language))
@@ -110,12 +140,27 @@ fn Placements.budgets(self, book: Comic) -> Text {
 }
 
 pub fn all_languages(book: Comic) -> Export {
+  // After the script, each language has two files. The first reads back as its placements.
+  claim result.files.size == 1 + 2 * book.languages.size
+  claim every index, language in book.languages {
+    file = result.files[1 + 2 * index]
+    file.name == "{language.code}.placements.json"
+      and json.means(file.contents, placements_for(book, language))
+  }
+
   var export = Export {
     files: [File { name: "script.csv", contents: sheet.write(book) }],
     flagged: [],
   }
 
-  for language in book.languages {
+  for index, language in book.languages {
+    invariant export.files.size == 1 + 2 * index
+    invariant every done in 0..index {
+      file = export.files[1 + 2 * done]
+      file.name == "{book.languages[done].code}.placements.json"
+        and json.means(file.contents, placements_for(book, book.languages[done]))
+    }
+
     placements = placements_for(book, language)
     export.files.push(File {
       name: "{language.code}.placements.json",

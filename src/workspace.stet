@@ -41,10 +41,21 @@ fn Workspace.import_sheet(edit self, folder: Path) {
   }
 }
 
+fn export_path(folder: Path, name: Str) -> Path { "{folder}/export/{name}" }
+
 fn Workspace.export(edit self, folder: Path) {
+  // An export that's said to be complete has saved each of its files, under its own name.
+  claim if succeeds {
+    every file in export.all_languages(old @state.book).files {
+      any io.save(path, contents, _) returned _ {
+        path == export_path(folder, file.name) and contents == file.contents
+      }
+    }
+  }
+
   exported = export.all_languages(@state.book)
   io.make_folders("{folder}/export")
-  for file in exported.files { io.save("{folder}/export/{file.name}", file.contents) }
+  for file in exported.files { io.save(export_path(folder, file.name), file.contents) }
   @state.say("Exported to the folder export. {exported.summary()}")
 }
 
