@@ -113,25 +113,19 @@ fn Stage.shared_room(self, ovals: [Oval], at: Size, is_settled: [Bool]) -> Room 
   }
 }
 
-// Finds how much of a text that's too long can be made to fit, and returns that and its oval.
-//
-// Lines are centered, so fewer words may not fit where more do: a long word can lose its place in
-// the middle. People cut at a whole word, so the budget stops short of the first that won't do.
-fn longest_start(room: Room, seed: Seed, size: TypeSize) -> (Size, Oval) {
-  claim room.is_respected(seed.placed, seed.tail, result.1)
-
-  var oval = seed.placed, fitting: Size = 0, too_many = seed.passage.characters()
-  for count in 1..seed.passage.words.size {
-    start = Passage(seed.passage.words[..count].join(" "))
-    grown = room.grow(seed.placed, seed.tail, start, size) else {
-      too_many = start.characters()
-      break
-    }
-
-    (fitting, oval) = (start.characters(), grown)
-  }
+// Finds a start of the text that fits although one more character wouldn't, and returns its length
+// and its oval. The search begins from a start that fits, and a length that's known not to.
+fn bisect(
+  room: Room,
+  seed: Seed,
+  size: TypeSize,
+  known: (Size, Oval),
+  limit: Size,
+) -> (Size, Oval) {
+  claim result.1 == known.1 or room.is_respected(seed.placed, seed.tail, result.1)
 
   text = seed.passage.text()
+  var fitting = known.0, oval = known.1, too_many = limit
   while too_many - fitting > 1 {
     middle = (fitting + too_many) / 2
     start = Passage(unicode.first_graphemes(text, middle))
@@ -143,6 +137,37 @@ fn longest_start(room: Room, seed: Seed, size: TypeSize) -> (Size, Oval) {
   }
 
   (fitting, oval)
+}
+
+// Returns the fewest whole words that can't be made to fit, among the starts up to this long.
+fn first_misfit(room: Room, seed: Seed, size: TypeSize, longest: (Size, Oval)) -> Size? {
+  var found: Size? = none, oval = longest.1
+  within = unicode.first_graphemes(seed.passage.text(), longest.0).words().count()
+  for count in reverse 1..within {
+    start = seed.passage.first_words(count)
+    shrunk = room.shrink(seed.placed, seed.tail, start, size, oval)
+    if (shrunk else room.grow(seed.placed, seed.tail, start, size)) is some(grown) {
+      oval = grown
+    } else {
+      found = count
+    }
+  }
+
+  found
+}
+
+// Finds how much of a text that's too long can be made to fit, and returns that and its oval.
+//
+// Lines are centered, so fewer words may not fit where more do: a long word can lose its place in
+// the middle. People cut at a whole word, so the budget stops short of the first that won't do.
+fn longest_start(room: Room, seed: Seed, size: TypeSize) -> (Size, Oval) {
+  claim room.is_respected(seed.placed, seed.tail, result.1)
+
+  longest = bisect(room, seed, size, (0, seed.placed), seed.passage.characters())
+  count = first_misfit(room, seed, size, longest) else return longest
+  start = seed.passage.first_words(count - 1)
+  oval = room.grow(seed.placed, seed.tail, start, size) else panic("no shorter start is a misfit")
+  bisect(room, seed, size, (start.characters(), oval), seed.passage.first_words(count).characters())
 }
 
 // Lets each balloon take what it needs, in the order of the script. Returns none unless all fit.

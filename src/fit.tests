@@ -124,6 +124,18 @@ test "cutting a line at any word within its budget leaves its neighbor fitting" 
   }
 }
 
+test "a lone balloon's budget isn't a character lower than it has to be" (
+  words: [Word; 20],
+  height: Side,
+) {
+  var page = one_panel(rect(0, 0, 30, height), [
+    saying(oval(2, 0, 12, 4), point(8, 60), "", sentence(words)),
+  ])
+  budget = first_panel(page).balloons[0].overflow?.budget else return
+  page.retype(0, unicode.first_graphemes(sentence(words), budget + 1))
+  expect first_panel(page).balloons[0].overflow is not none
+}
+
 test "a balloon takes more than its share where that lets every line fit" {
   page = one_panel(rect(10, 10, 56, 14), [
     saying(oval(10, 10, 20, 10), point(10, 40), "", "Der Donaudampfschifffahrtskapitän"),

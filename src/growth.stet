@@ -70,20 +70,27 @@ fn Room.suits(self, placed: Oval, grown: Oval, tail: Tail) -> Bool {
     and tail.is_no_worse_for(placed, grown, @faces)
 }
 
+// Returns the least and the greatest width that an oval may have once it has grown to this height.
+fn widths_at(height: Int, placed: Rect) -> (Int, Int) {
+  slimmest = if height > placed.height { height.ceil_div(max_height_to_width) } else { 0 }
+  (max(placed.width, slimmest), max(placed.width, height * max_width_to_height))
+}
+
 // Returns the narrowest size that holds the text at each height, least distorted first.
 fn sizes_for(passage: Passage, type_size: TypeSize, placed: Rect, share: Rect) -> List<(Int, Int)> {
   claim every size in result { passage.fits(size.0, size.1, type_size) }
 
   var sizes = List<(Int, Int)>(), limit: Int = share.width
   for height in placed.height..=share.height {
-    slimmest = if height > placed.height { height.ceil_div(max_height_to_width) } else { 0 }
-    narrowest = max(placed.width, slimmest)
-    var width = min(limit, max(placed.width, height * max_width_to_height))
+    (narrowest, widest) = widths_at(height, placed)
+    var width = min(limit, widest)
     if width < narrowest or not passage.fits(width, height, type_size) { continue }
 
-    var too_narrow = narrowest - 1
+    // The width is usually just under the one for the last height, so the search starts there.
+    var too_narrow = narrowest - 1, stride = 1
     while width - too_narrow > 1 {
-      middle = (too_narrow + width) / 2
+      middle = max((too_narrow + width) / 2, width - stride)
+      stride *= 2
       if passage.fits(middle, height, type_size) { width = middle } else { too_narrow = middle }
     }
 
@@ -152,4 +159,28 @@ pub fn Room.grow(self, placed: Oval, tail: Tail, passage: Passage, type_size: Ty
   }
 
   none
+}
+
+// Shrinks an oval that was grown for a longer text to one of the sizes that `grow` would try for
+// this one. So if this finds a place then `grow` would too, and this is far quicker.
+pub fn Room.shrink(
+  self,
+  placed: Oval,
+  tail: Tail,
+  passage: Passage,
+  type_size: TypeSize,
+  larger: Oval,
+) -> Oval? {
+  var width: Int = larger.box.width, height: Int = larger.box.height
+  if not passage.fits(width, height, type_size) { return none }
+  loop {
+    before = (width, height)
+    if width > widths_at(height, placed.box).0 and passage.fits(width - 1, height, type_size) {
+      width -= 1
+    }
+
+    may_be_lower = height > placed.box.height and width <= widths_at(height - 1, placed.box).1
+    if may_be_lower and passage.fits(width, height - 1, type_size) { height -= 1 }
+    if (width, height) == before { return @place(placed, tail, width, height) }
+  }
 }

@@ -1,6 +1,7 @@
 import ./shapes { oval, point, rect }
+import ./speech { Word, sentence }
 
-const speech = "Wenn wir nicht bis Mittag oben auf dem Berg sind, ist alles vorbei."
+const warning = "Wenn wir nicht bis Mittag oben auf dem Berg sind, ist alles vorbei."
 const placed = oval(30, 30, 18, 10)
 
 fn open_room() -> Room {
@@ -16,7 +17,7 @@ fn open_room() -> Room {
   }
 }
 
-fn grown_in(room: Room, text: Str = speech) -> Oval? {
+fn grown_in(room: Room, text: Str = warning) -> Oval? {
   room.grow(placed, Tail(placed, point(42, 80), []), Passage(text), 7)
 }
 
@@ -64,4 +65,24 @@ test "with no room, there's no oval" {
 test "a balloon that was placed over a face or across the border doesn't grow" {
   expect grown_in(Room { ..open_room(), faces: [rect(40, 35, 5, 5)] }) is none
   expect grown_in(Room { ..open_room(), frame: rect(31, 0, 90, 90) }) is none
+}
+
+type Extra = Int where 0 <= it <= 20
+
+test "an oval is only shrunk to a size that growth would try" (
+  words: [Word; 12],
+  wider: Extra,
+  higher: Extra,
+) {
+  small = oval(40, 40, 4 + wider, 4 + higher)
+  tail = Tail(small, point(42, 89), [])
+  whole = Passage(sentence(words))
+  larger = open_room().grow(small, tail, whole, 7) else panic("there's room")
+  for count in 1..12 {
+    start = whole.first_words(count)
+    shrunk = open_room().shrink(small, tail, start, 7, larger) else continue
+    expect start.fits(small.box.width, small.box.height, 7)
+      or sizes_for(start, 7, small.box, open_room().share)
+        .has((shrunk.box.width, shrunk.box.height))
+  }
 }

@@ -72,6 +72,8 @@ pub fn Passage.new(text: Str) -> Passage {
 
 pub fn Passage.text(self) -> Text { @words.join(" ") }
 
+pub fn Passage.first_words(self, count: Size) -> Passage { Passage(@words[..count].join(" ")) }
+
 // Returns the text's length as a person would count it, with one space between words.
 pub fn Passage.characters(self) -> Size { unicode.grapheme_count(@text()) }
 

@@ -49,6 +49,13 @@ def largest_page():
     return {"width": 1000, "height": 1000, "panels": [panel], "faces": [face]}
 
 
+def splash_page():
+    """One panel that fills an ordinary page, so that a budget runs to hundreds of words."""
+    face = box(60, 200, 40, 40)
+    panel = {"frame": box(10, 10, 150, 240), "balloons": [balloon(70, 100, face)]}
+    return {"width": 170, "height": 260, "panels": [panel], "faces": [face]}
+
+
 def type_keys(folder, keys):
     keyboard, terminal = pty.openpty()
     fcntl.ioctl(terminal, termios.TIOCSWINSZ, struct.pack("4H", 50, 160, 0, 0))
@@ -154,3 +161,4 @@ def run(folder, pages, codes, word_counts):
 run("album", [crowded_page() for _ in range(200)], "en de fr es pl".split(), range(1, 21))
 run("poster", [largest_page()], ["en", "de"], [500])
 run("pasted", [crowded_page()], ["en", "de"], [2000])
+run("splash", [splash_page()], ["en", "de"], [2000])
