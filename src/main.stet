@@ -26,8 +26,14 @@ const time_to_stop = 5s
 
 type Failure { message: LogLine }
 
+// Nothing is saved until this copy has taken the lock, and has read the comic or found none.
+claim before store.save(_, _) { claim_folder returned _ and store.load returned _ }
+claim never uses files except [files.read, claim_folder, store.save, workspace.Workspace.export]
+
 // Each copy saves the whole comic, so a second one would erase the first one's work.
 fn claim_folder(folder: Path) -> io.Lock {
+  claim if succeeds { io.lock returned _ }
+
   {
     io.make_folders(folder)
     io.lock("{folder}/", 0s)

@@ -25,6 +25,9 @@ pub fn decode(bytes: [u8]) -> Comic {
 
 // Returns none if the folder has no comic yet.
 pub fn load(folder: Path) -> Comic? {
+  // Only a file that's missing is taken for no comic.
+  claim if succeeds and result is none { io.read failed io.Error { reason: :missing, .. } }
+
   bytes = io.read("{folder}/comic.json") catch io.Error { reason: :missing, .. } { return none }
   decode(bytes)
 }
