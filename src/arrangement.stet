@@ -179,8 +179,6 @@ fn Stage.take_turns(self) -> List<Oval>? {
 
   var ovals = @as_placed()
   for at, seed in @seeds {
-    invariant @is_respected(ovals)
-    invariant every later in at..ovals.size { ovals[later] == @seeds[later].placed }
     invariant every done in 0..at { @holds_text(ovals[done], done) }
 
     ovals[at] = try @room(ovals, at).grow(seed.placed, seed.tail, seed.passage, @type_size)

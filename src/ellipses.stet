@@ -9,6 +9,7 @@ pub proof fn nearer_is_inside(x: Int, y: Int, a: Int, b: Int, near_x: Int, near_
   require is_in_ellipse(x, y, a, b), near_x.abs() <= x, near_y.abs() <= y
   claim is_in_ellipse(near_x, near_y, a, b)
 
+  // Neither term of the sum gets larger.
   square_grows(near_x * b, x * b)
   square_grows(near_y * a, y * a)
 }
@@ -17,6 +18,7 @@ proof fn wider_holds_it(x: Int, y: Int, a: Int, b: Int, wide: Int) {
   require is_in_ellipse(x, y, a, b), a <= wide
   claim is_in_ellipse(x, y, wide, b)
 
+  // With the y term moved across, the half-axis appears just once, on the larger side.
   prove (x * b) * (x * b) <= a * a * (b * b - y * y)
   prove b * b - y * y >= 0
   prove a * a <= wide * wide

@@ -154,7 +154,6 @@ pub fn all_languages(book: Comic) -> Export {
   }
 
   for index, language in book.languages {
-    invariant export.files.size == 1 + 2 * index
     invariant every done in 0..index {
       file = export.files[1 + 2 * done]
       file.name == "{book.languages[done].code}.placements.json"

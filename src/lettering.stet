@@ -55,10 +55,6 @@ pub fn Passage.new(text: Str) -> Passage {
       stop.word < index and stop.offset == rules.advance_of(words[..stop.word])
     }
 
-    invariant every later in 0..stops.size {
-      every at in 0..later { stops[at].word < stops[later].word }
-    }
-
     if index == 0 or not (is_closing_mark(word) or is_opening_mark(words[index - 1])) {
       stops.push(Stop { word: index, offset })
     }
@@ -266,10 +262,6 @@ fn into_lines(words: [Text], starts: [Size]) -> List<Line> {
   for at, end in starts {
     invariant lines.size == at and start == start_of(starts, at) and start <= words.size
     invariant lines.flat_map(line => line.words) == words[..start]
-    invariant every done in 0..at {
-      start_of(starts, done) <= starts[done] <= words.size
-        and lines[done].words == words[start_of(starts, done)..starts[done]]
-    }
 
     lines.push(Line { words: copy words[start..end] })
     start = end
@@ -288,7 +280,6 @@ pub fn Passage.lines(self, width: Int, height: Int, size: TypeSize) -> List<Line
   space = space_in(width, height, size)
   ends = @break_snugly(space) else @wrap(space.width)
   lines = into_lines(@words, ends.map(end => @stops[end].word))
-  prove if @fits(width, height, size) { @is_held(ends, space) and lines.size == ends.size }
   prove every at, line in lines {
     if @fits(width, height, size) {
       rules.is_line_inside(line.words, at, lines.size, width, height, size)

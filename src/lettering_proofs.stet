@@ -50,9 +50,6 @@ proof fn length_is_of_words(passage: Passage, start: Int, end: Int) {
   spec words = passage.words[passage.stops[start].word..passage.stops[end].word]
   claim passage.length_of(start, end) == rules.advance_of(words) - space_width
   claim passage.length_of(start, end) >= 0
-
-  prove passage.words[..passage.stops[end].word]
-    == passage.words[..passage.stops[start].word] + words
 }
 
 proof fn held_in_larger(passage: Passage, ends: [Size], small: Space, large: Space) {
@@ -109,6 +106,8 @@ proof fn inside_in_millimetres(
     a,
     b,
   )
+
+  // Neither the line's top nor its bottom is further from the center than its reach.
   ellipses.nearer_is_inside(
     across * unit,
     reach * unit,
