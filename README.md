@@ -48,12 +48,24 @@ A balloon is where you put it in the original, until you adjust it in a translat
 ## What's proved
 For any page and language, the fit that the program works out keeps these rules:
 - A balloon's lines hold exactly the words of its text, whole and in order, whether or not they fit.
+- When a line is said to fit, all four corners of each row of its lettering are inside the oval. This takes each word's width from the font's table, which isn't proved.
 - An oval is either just as you placed it, or it's inside its panel and off every face on the page.
 - A panel is flagged exactly when its balloons' top-to-bottom, left-to-right order differs from the script. Growth never changes that order.
+- Growth causes none of a balloon's flags: it would deserve each of them if nothing on the page had grown. That a badly placed balloon does get its flags is only tested.
+
+Each language's placements.json reads back as that fit, for every page, panel and balloon: its lines, oval, tail, flags and budget, whether it fits, and whether the panel is out of order. An export that succeeds has saved each of its files. Where they go is only tested.
 
 Storing a balloon's text, oval or tail for one translation leaves the other languages' as they were. That the keys store it under the right language is only tested.
 
+The comic isn't saved until the program has taken the lock, and has read comic.json or found it missing. That the lock keeps a second copy out is only tested.
+
+The proofs are about calls that return. They don't rule out a panic or a long wait.
+
 ## What's only tested
-- That balloons do grow when there's room, and keep off each other and each other's tails.
-- That a line which is said to fit is inside its oval, and that a line cut to its budget fits.
-- Showing and exporting the fit, importing, undo, and saving through crashes and a full disk.
+- That balloons do grow when there's room, and keep off other balloons' tails and inset panels.
+- That budgets hold. A line that's cut at its budget, or at any whole word within it, fits, and the panel's other balloons that fitted still do, however many of its lines are cut at once. Where panels overlap, a cut in one can still take room from the other.
+- That the screen shows the current fit, with a line's budget and flags on 80 by 24 cells however long it is.
+- The two kinds of CSV file, importing, undo, and saving through crashes and a full disk.
+
+## What's checked as it runs
+A comic.json is refused if it has no page or no language, lists a language twice, or has something off its page.
