@@ -20,7 +20,7 @@
 - Type is never shrunk automatically. It starts at 7 points, and goes from 4 to 72.
 - A page starts at 170 by 260 mm and can be up to 1,000 mm each way. Nothing can be moved off it.
 - Balloons never shrink. They grow in the order of the script, so an earlier one gets the free space first, as long as all the panel's lines then fit.
-- Otherwise each keeps to its share: halfway to the next balloon that may grow, and no higher than one that's read before it was placed. Of two whose boxes overlap, only the earlier grows. Those that don't fit in their shares then divide what the others have left, in the same way.
+- Otherwise each keeps to its share: halfway to the next balloon that may grow, and no higher than the placed top of one that's read before it. Of two whose boxes overlap, only the earlier grows. Those that don't fit in their shares then divide what the others have left, in the same way.
 - Growth stays off other balloons, their tails and inset panels, and 1 mm from faces, unless the balloon was placed closer or over them.
 - Growth doesn't stretch a balloon past three times as wide as it's high, or twice as high as it's wide, and doesn't lift an answer on the left to within 4 mm of the top of the balloon that it answers.
 - A tail runs from the middle of the oval as it was placed, and stops 1 mm short of the face that it's aimed at. It doesn't follow a face that's moved.

@@ -1,4 +1,3 @@
-import arrays
 import random
 import unicode
 import ./comic { Balloon, Panel, Version }
@@ -327,7 +326,7 @@ test "the rules hold in panels where many balloons grow" {
 test "the rules hold where balloons are close together" (seed: Size) {
   var rng = random.new(seed)
   (across, down) = if rng.below(2) == 0 { (17, 2) } else { (rng.below(17), 10) }
-  speeches = arrays.map([0, 1, 2], place => Speech {
+  speeches = List.filled_by(3, place => Speech {
     ..random_speech(edit rng),
     outline: Outline {
       left: 2 + across * place + rng.below(6),
@@ -339,5 +338,8 @@ test "the rules hold where balloons are close together" (seed: Size) {
   })
 
   floor = Outline { left: rng.below(40), top: 20 + 2 * down, width: 24, height: 10 }
-  expect_rules_hold(Scene { faces: [floor, none, none], speeches })
+  expect_rules_hold(Scene {
+    faces: [floor, none, none],
+    speeches: [speeches[0], speeches[1], speeches[2]],
+  })
 }
