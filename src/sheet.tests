@@ -56,6 +56,15 @@ test "reading a sheet again keeps the assistant's wording, until the translator 
   expect outcome.remarks == ["Row 2 replaces your own wording in fr: “Court”"]
 }
 
+test "one translator's sheet doesn't undo another's" {
+  book = merge(two_languages(), "page,panel,balloon,fr\n1,1,2,Allez !\n").book
+  sent = write(book)
+  shortened = merge(book, sent.replace(long_german, "Dann los!")).book
+  outcome = merge(shortened, sent.replace("Allez !", "En route !"))
+  expect texts(outcome.book, "fr")[1] == "En route !"
+  expect texts(outcome.book, "de")[1] == "Dann los!" and outcome.changed == 1
+}
+
 test "a sheet that can't be understood is refused whole" {
   expect merge(two_languages(), each("", "page,balloon,de\n")) fails Defect.no_key_columns
   expect merge(two_languages(), "page,panel,balloon,German\n") fails Defect.no_language
