@@ -46,3 +46,38 @@ test "pages are added, reordered and removed, but one always stays" {
   app.remove_selected()
   expect app.book == two_languages() and app.notice == "That's the only page."
 }
+
+// Each of these is about the first balloon, in German or in French.
+type Errand = send | retype(is_french: Bool) | bring_back(which: u8, is_french: Bool)
+
+// A translator changes only her own cell, in any of the sheets that were ever sent out.
+test "each language has its newest wording, in whatever order sheets come back" (
+  errands: List<Errand>,
+) {
+  var app = on(:balloon(0, 0))
+  app.import_sheet("page,panel,balloon,de,fr\n1,1,1,(de),(fr)\n")
+  var newest: List<Text> = ["(de)", "(fr)"]
+  var sent: List<(Text, List<Text>)> = [(sheet.write(app.book), newest)]
+  for number, errand in errands {
+    wording: Text = "({number})"
+    match errand {
+      :send => sent.push((sheet.write(app.book), newest))
+      :retype(is_french) => {
+        column = if is_french { 1 } else { 0 }
+        app.go_to(Cursor { ..app.cursor, language: 1 + column })
+        app.open(:wording, wording)
+        app.accept_wording()
+        newest[column] = wording
+      }
+      :bring_back(which, is_french) => {
+        column = if is_french { 1 } else { 0 }
+        (contents, cells) = sent[Int(which) % sent.size]
+        app.import_sheet(contents.replace(cells[column], wording))
+        newest[column] = wording
+      }
+    }
+
+    balloon = app.page().panels[0].balloons[0]
+    expect ["de", "fr"].map(code => balloon.version(code).text) == newest
+  }
+}
