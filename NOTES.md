@@ -31,6 +31,7 @@
 - Panels, faces, and the order and number of balloons are shared by all languages.
 - A language is named by a code of two or three letters with optional parts, such as pt-br. Any column of script.csv with such a name is taken for a language, and others are reported and left out.
 - script.csv has to be UTF-8. A blank cell erases nothing, and a cell that hasn't changed since the last import doesn't replace a wording that was typed here.
+- A cell that has one of its balloon's earlier wordings is reported and left out, so translators' sheets can come back in any order. To go back to such a wording, type it.
 - A row is reported and left out if its balloon doesn't exist or has had a row, or if the row's original differs from the balloon's. Without the original's column, rows go by their numbers alone.
 - Export goes ahead when things are flagged, and says how many. It replaces its earlier files, and leaves those of a language that has been removed.
 - Changes are saved within 300 ms. If saving fails, q doesn't quit, and Ctrl-C prints the comic before it leaves. Undo lasts until the program ends.

@@ -260,7 +260,7 @@ pub fn App.begin_wording(edit self) {
 
 pub fn App.accept_wording(edit self) {
   text = replace(edit @draft, "")
-  @change_version(version => version.text = text)
+  @change_version(version => version.reword(text))
   @dialog = none
 }
 

@@ -28,6 +28,8 @@ pub data Version {
   text: Text = "",
   // What the sheet had when it was last imported.
   imported: Text = "",
+  // The wordings that `text` has replaced, which older copies of the sheet may still have.
+  earlier: List<Text> = [],
   // Each of these two is none until it's adjusted in this language.
   oval: Oval? = none,
   speaker: Point? = none,
@@ -47,6 +49,12 @@ pub data Page { width: Extent, height: Extent, panels: List<Panel> = [], faces: 
 pub data Comic { languages: List<Language>, pages: List<Frozen<Page>> }
 
 pub Comic is Json { is_saved = true }
+
+pub fn Version.reword(edit self, text: Str) {
+  if text == @text { return }
+  if not @text.is_blank() { @earlier.push_unique(@text) }
+  @text = text
+}
 
 pub fn Balloon.version(self, code: Str) -> Version { @versions.get(code) else Version {} }
 

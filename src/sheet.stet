@@ -1,6 +1,6 @@
 // The script as a spreadsheet, with a row for each balloon and a column for each language.
 import csv
-import ./comic { Balloon, Code, Comic, Version }
+import ./comic { Balloon, Code, Comic }
 
 // Says which balloon a row is about, counting from 1.
 const key_columns: List<Text> = ["page", "panel", "balloon"]
@@ -53,19 +53,28 @@ fn is_for_another_line(balloon: Balloon, original: Str, entries: [Entry]) -> Boo
     or has_same_words(entry.text, version.imported))
 }
 
-// Only cells that have changed since the last import are taken, so that reading the sheet again
-// doesn't put back a line that the assistant has shortened.
+// Only new wordings are taken. Each translator's sheet has the other languages as they were when it
+// was sent out, and that mustn't put back a line that has been shortened since.
 fn Outcome.enter(edit self, edit balloon: Balloon, entry: Entry, row: Size) {
-  version = balloon.version(entry.code)
+  var version = balloon.version(entry.code)
   if entry.text == version.imported { return }
   if not has_same_words(entry.text, version.text) {
+    if version.earlier.any(earlier => has_same_words(entry.text, earlier)) {
+      @remarks.push(
+        "Row {row} has an earlier wording in {entry.code}, which is left out: “{entry.text}”"
+      )
+      return
+    }
+
     @changed += 1
     if version.text != version.imported and not version.text.is_blank() {
       @remarks.push("Row {row} replaces your own wording in {entry.code}: “{version.text}”")
     }
   }
 
-  balloon.set_version(entry.code, Version { ..version, text: entry.text, imported: entry.text })
+  version.reword(entry.text)
+  version.imported = entry.text
+  balloon.set_version(entry.code, version)
 }
 
 // Returns the comic with the sheet's texts in it. A blank cell changes nothing.

@@ -1,3 +1,4 @@
+import ./comic { Version }
 import ./samples { long_german, short_german, two_languages }
 
 fn texts(book: Comic, code: Str) -> List<Text> {
@@ -63,6 +64,8 @@ test "one translator's sheet doesn't undo another's" {
   outcome = merge(shortened, sent.replace("Allez !", "En route !"))
   expect texts(outcome.book, "fr")[1] == "En route !"
   expect texts(outcome.book, "de")[1] == "Dann los!" and outcome.changed == 1
+  expect outcome.remarks
+    == ["Row 3 has an earlier wording in de, which is left out: “{long_german}”"]
 }
 
 test "a sheet that can't be understood is refused whole" {
