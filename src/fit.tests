@@ -53,6 +53,17 @@ test "a badly placed balloon is flagged" {
   expect flags_when_placed(oval(80, 35, 22, 12)) == [:leaves_panel, :tail_crosses_face]
 }
 
+// Word processors put these where a line was broken with Shift-Enter.
+test "a pasted line break counts as a space" {
+  var page = conversation()
+  page.retype(0, short_german.replace(", ", each(",\u{b}", ",\u{2028}")))
+  expect first_panel(page) == first_panel(conversation())
+}
+
+test "a balloon with nothing but a no-break space has no text" {
+  expect flags_when_placed(oval(14, 12, 22, 12), "\u{a0}") == [:no_text]
+}
+
 fn one_panel(frame: Rect, balloons: [Balloon], faces: [Rect] = []) -> Page {
   Page { width: 90, height: 90, panels: [Panel { frame, balloons }], faces }
 }
