@@ -64,6 +64,31 @@ test "a balloon with nothing but a no-break space has no text" {
   expect flags_when_placed(oval(14, 12, 22, 12), "\u{a0}") == [:no_text]
 }
 
+// All of Unicode's white space is in its first plane.
+fn chars_where(passes: fn(Char) -> Bool) -> List<Char> {
+  List.filled_by(0x1_0000, code => u32(code)).filter_map(code => Char.of(code)).filter(passes)
+}
+
+test "every kind of white space parts two words, apart from no-break and thin spaces" {
+  var page = conversation()
+  for space in chars_where(char => char.is_space()) {
+    page.retype(0, "{space}Na{space}gut{space}")
+    words = first_panel(page).balloons[0].lines.flat_map(line => line.words)
+    if "\u{a0}\u{2007}\u{202f}\u{2009}\u{200a}".contains("{space}") {
+      expect words == ["{space}Na{space}gut{space}"]
+    } else {
+      expect words == ["Na", "gut"]
+    }
+  }
+}
+
+test "every text that's blank is flagged" {
+  for blank in chars_where(char => "{char}".is_blank()) {
+    expect flags_when_placed(oval(14, 12, 22, 12), "{blank} {blank}") == [:no_text]
+    expect flags_when_placed(oval(14, 12, 22, 12), "{blank} ! {blank}") == []
+  }
+}
+
 fn one_panel(frame: Rect, balloons: [Balloon], faces: [Rect] = []) -> Page {
   Page { width: 90, height: 90, panels: [Panel { frame, balloons }], faces }
 }
