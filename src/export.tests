@@ -1,6 +1,7 @@
 import ./comic { Version }
 import ./samples { long_german, short_german, two_languages }
 import ./shapes { oval, point, rect }
+import ./spacing
 
 fn contents(book: Comic, name: Str) -> Text {
   (all_languages(book).files.first_where(file => file.name == name)
@@ -44,7 +45,7 @@ test "placements have the grown ovals, and every word" {
 
 test "any text is exported whole" (text: Text) {
   lines = exported_panel(with_second_balloon(Version { text }), "de").balloons[1].lines
-  expect lines.join(" ") == text.words().list().join(" ")
+  expect lines.join(" ") == spacing.plain(text).words().list().join(" ")
 }
 
 test "flags are exported" {

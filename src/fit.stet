@@ -6,6 +6,7 @@ import ./geometry { Oval, Point, Rect }
 import ./lettering { Line, Passage }
 import ./order
 import ./rules
+import ./spacing
 import ./tail { Tail }
 
 // Where there's room for it, growth leaves this many millimetres around a face or a tail's tip.
@@ -38,7 +39,7 @@ pub data PanelFit { balloons: List<BalloonFit>, is_out_of_order: Bool }
 pub fn BalloonFit.needs_attention(self) -> Bool { @overflow is not none or not @flags.is_empty() }
 
 spec fn has_every_word(fitted: BalloonFit, text: Str) -> Bool {
-  fitted.lines.flat_map(line => line.words) == text.words().list()
+  fitted.lines.flat_map(line => line.words) == spacing.plain(text).words().list()
 }
 
 // The promises in SPEC.md, for one panel.
@@ -73,7 +74,8 @@ spec fn is_placed_so(flag: Flag, page: Page, code: Str, index: Size, at: Size) -
   balloon = page.panels[index].balloons[at]
   (placed, tail) = (balloon.placed(code), tail_of(balloon, code, page.faces))
   match flag {
-    :no_text => balloon.version(code).text.word_list().is_empty()
+    :no_text =>
+      spacing.plain(balloon.version(code).text).words().list().all(word => word.is_blank())
     :covers_face => any face in page.faces { placed.covers(face) }
     :leaves_panel => not rules.stays_inside(placed, page.panels[index].frame)
     :overlaps_balloon => any other_index, panel in page.panels {
@@ -135,7 +137,7 @@ fn seed_of(page: Page, code: Str, panel: Size, index: Size) -> Seed {
 fn deserves(flag: Flag, stage: Stage, ovals: [Oval], at: Size) -> Bool {
   (oval, tail) = (ovals[at], stage.seeds[at].tail)
   match flag {
-    :no_text => stage.seeds[at].passage.words.is_empty()
+    :no_text => stage.seeds[at].passage.words.all(word => word.is_blank())
     :covers_face => stage.faces.any(face => oval.covers(face))
     :leaves_panel => not stage.frame.contains(oval.box)
     :overlaps_balloon => stage.elsewhere.any(other => oval.overlaps(other))

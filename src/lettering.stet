@@ -5,6 +5,7 @@ import unicode
 import ./ellipses
 import ./font { TypeSize, line_height, space_width }
 import ./rules
+import ./spacing
 
 // The white space that's kept between the lettering and each end of the oval's two axes.
 const margin = 250
@@ -44,9 +45,9 @@ fn is_closing_mark(word: Str) -> Bool {
 fn is_opening_mark(word: Str) -> Bool { word is "«" | "‹" }
 
 pub fn Passage.new(text: Str) -> Passage {
-  claim result.words == text.words().list()
+  claim result.words == spacing.plain(text).words().list()
 
-  words: List<Text> = text.words().map(word => Text(word))
+  words: List<Text> = spacing.plain(text).words().map(word => Text(word))
   var stops = List<Stop>(), offset = 0
   for index, word in words {
     invariant offset == rules.advance_of(words[..index])

@@ -39,7 +39,7 @@ type Side = Int where 1 <= it <= 60
 
 test "any text keeps its words, in order" (text: Text, width: Side, height: Side, size: TypeSize) {
   lines = Passage(text).lines(width, height, size)
-  expect lines.map(line => line.text()).join(" ") == text.words().list().join(" ")
+  expect lines.map(line => line.text()).join(" ") == spacing.plain(text).words().list().join(" ")
   expect lines.all(line => not line.words.is_empty())
 }
 

@@ -1,6 +1,7 @@
 // The script as a spreadsheet, with a row for each balloon and a column for each language.
 import csv
 import ./comic { Balloon, Code, Comic }
+import ./spacing
 
 // Says which balloon a row is about, counting from 1.
 const key_columns: List<Text> = ["page", "panel", "balloon"]
@@ -42,7 +43,9 @@ fn locate(book: Comic, reader: csv.Reader) -> (Size, Size, Size)? {
   (page, panel, index)
 }
 
-fn has_same_words(first: Str, second: Str) -> Bool { first.words().list() == second.words().list() }
+fn has_same_words(first: Str, second: Str) -> Bool {
+  spacing.plain(first).words().list() == spacing.plain(second).words().list()
+}
 
 // Balloons may have been reordered since the sheet was written, which its original column shows.
 fn is_for_another_line(balloon: Balloon, original: Str, entries: [Entry]) -> Bool {

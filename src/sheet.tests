@@ -47,6 +47,11 @@ test "a translation doesn't go into a balloon that says something else, or that 
   ]
 }
 
+test "a line break doesn't make an original another line" {
+  outcome = merge(two_languages(), "page,panel,balloon,en,it\n1,1,2,Then\u{2028}get going!,Via!\n")
+  expect texts(outcome.book, "it") == ["", "Via!"] and outcome.changed == 1
+}
+
 test "reading a sheet again keeps the assistant's wording, until the translator changes that cell" {
   first = "page,panel,balloon,fr\n1,1,1,Beaucoup trop long\n"
   book = reworded(merge(two_languages(), first).book, "fr", "Court")
