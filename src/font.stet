@@ -84,3 +84,7 @@ test "an inch is six times the size of 12-point type" {
   expect units_in(254, 12) == 60_000
   expect millimetres_in(60_000, 12) == 254.0
 }
+
+test "a soft hyphen takes no room" {
+  expect width_of("Do\u{ad}nau\u{ad}dampf\u{ad}schiff") == width_of("Donaudampfschiff")
+}
