@@ -16,7 +16,7 @@
 7. Growth causes none of a balloon's flags.
 
 ## Other rules
-- Lines break only at spaces, and a line break in a text counts as one. Nothing is hyphenated. No line ends at a no-break or thin space, after a lone « or before a lone ! ? ; : or ».
+- Lines break only at spaces, and a line break in a text counts as one. Nothing is hyphenated, and a soft hyphen takes no room. No line ends at a no-break or thin space, after a lone « or before a lone ! ? ; : or ».
 - Type is never shrunk automatically. It starts at 7 points, and goes from 4 to 72.
 - A page starts at 170 by 260 mm and can be up to 1,000 mm each way. Nothing can be moved off it.
 - Balloons never shrink. They grow in the order of the script, so an earlier one gets the free space first, as long as all the panel's lines then fit.

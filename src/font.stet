@@ -44,7 +44,7 @@ table special_width(char: Char) -> Size? {
 fn char_width(char: Char) -> Size {
   if char is ' '..='~' { return ascii_widths[Int(char) - 32] }
   if special_width(char) is some(width) { return width }
-  if unicode.char_width(char) == 0 { return 0 }
+  if unicode.char_width(char) == 0 or unicode.is_default_ignorable(char) { return 0 }
 
   var parts = List<Int>()
   unicode.push_nfd_codes(edit parts, char)
