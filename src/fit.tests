@@ -204,6 +204,31 @@ test "a balloon doesn't grow over an inset panel" {
   expect fitted.overflow is none and fitted.oval.box.right() <= 41
 }
 
+// The first balloon was placed across the inset's border, so the two compete for room.
+test "cutting a line to its budget leaves an inset's balloon fitting" {
+  text = "Geschwindigkeit, Kapitän, mehr Geschwindigkeit, sonst kommen wir vielleicht erst nach der Fähre beim Leuchtturm an!"
+  inset = Panel {
+    frame: rect(44, 15, 33, 29),
+    balloons: [
+      saying(
+        oval(46, 30, 22, 10),
+        point(64, 44),
+        "",
+        "Ist die Geschwindigkeit denn wirklich so wichtig?",
+      ),
+    ],
+  }
+
+  var page = one_panel(rect(10, 10, 80, 46), [saying(oval(69, 29, 13, 9), point(51, 56), "", text)])
+  page.panels.push(inset)
+  before = fit_page(page, german)
+  expect before[0].balloons[0].overflow is not none and before[1].balloons[0].overflow is none
+  for cut in before[0].balloons[0].cuts() {
+    page.retype(0, cut)
+    expect fit_page(page, german).all(panel => panel.balloons[0].overflow is none)
+  }
+}
+
 // A generated panel is 70 by 60 mm. It's crowded, and some things stick out of it.
 type Place = Int where 0 <= it <= 60
 type Side = Int where 4 <= it <= 24
