@@ -404,3 +404,49 @@ test "the rules hold where balloons are close together" (seed: Size) {
     speeches: [speeches[0], speeches[1], speeches[2]],
   })
 }
+
+// Most of these balloons lie where the two panels overlap.
+fn page_with_inset(edit rng: random.Rng) -> Page {
+  frames = [rect(0, 0, 70, 44), rect(14 + rng.below(16), rng.below(12), 44, 30)]
+  var panels = List<Panel>()
+  for frame in frames {
+    balloons = List.filled_by(1 + rng.below(2), _ => {
+      (width, height) = (8 + rng.below(10), 6 + rng.below(5))
+      left = frame.left + rng.below(frame.width - width)
+      top = frame.top + rng.below(frame.height - height)
+      speaker = point(left + width / 2, top + height + 4)
+      saying(oval(left, top, width, height), speaker, "", sentence(random_speech(edit rng).words))
+    })
+
+    panels.push(Panel { frame, balloons })
+  }
+
+  Page { width: 90, height: 90, panels }
+}
+
+// Whichever lines are cut within their budgets, they fit, and so does every line that did.
+fn expect_budgets_hold_on_page(edit rng: random.Rng) {
+  page = page_with_inset(edit rng)
+  before = fit_page(page, german)
+  for _ in 0..4 {
+    var shortened = copy page, has_to_fit = List<(Int, Int)>()
+    for index, panel in before {
+      for at, balloon in panel.balloons {
+        if balloon.overflow is not none and rng.below(4) == 0 { continue }
+        has_to_fit.push((index, at))
+        if rng.choice(balloon.cuts()) is some(text) {
+          shortened.panels[index].balloons[at].set_version("de", Version { text })
+        }
+      }
+    }
+
+    after = fit_page(shortened, german)
+    expect has_to_fit.all(((index, at)) => after[index].balloons[at].overflow is none)
+  }
+}
+
+test "budgets hold across panels that overlap" (seed: Size) {
+  set_time_limit(120s)
+  var rng = random.new(seed)
+  for _ in 0..10 { expect_budgets_hold_on_page(edit rng) }
+}
