@@ -10,7 +10,7 @@
 1. No word is ever dropped or cut off to make a fit. A line that's too long is kept whole, and flagged.
 2. Automatic growth never covers a face or leaves the panel.
 3. A panel is flagged whenever its balloons' top-to-bottom, left-to-right order differs from the script, and growth never changes that order.
-4. When a line is said to fit, all of it is inside its oval, and a line that's cut to its budget, or at any whole word within it, does fit. That holds however many of a panel's lines are cut at once, and a cut leaves the panel's other balloons fitting.
+4. When a line is said to fit, all of it is inside its oval, and a line that's cut to its budget, or at any whole word within it, does fit. That holds however many lines are cut at once, and a cut leaves the page's other balloons fitting.
 5. Adjusting one translation never changes another language.
 6. Saved work is never lost to a crash, a second copy of the program or a file that it can't read.
 7. Growth causes none of a balloon's flags.
@@ -27,7 +27,7 @@
 - A balloon may be placed by hand over a face, a border or another balloon, and is then flagged. So is one that has no text, hides its own tail or has its tail across a face.
 - Two balloons that start at the same point flag their panel.
 - A balloon whose text can't fit grows to hold as much as it can. Its budget is how many characters of that text fit, counting spaces, and an accented letter as one. It stops short of the first word at which the line couldn't end, even if a longer start would fit. A new wording may need a little more room or less, and is checked again.
-- Where panels overlap, the earlier one's balloons get the free space first, so rewording them can change what fits in the later one.
+- Where balloons of two panels were each placed over the other's panel, as when one reaches into an inset, they always keep to their shares.
 - Panels, faces, and the order and number of balloons are shared by all languages.
 - A language is named by a code of two or three letters with optional parts, such as pt-br. Any column of script.csv with such a name is taken for a language, and others are reported and left out.
 - script.csv has to be UTF-8. A blank cell erases nothing, and a cell that hasn't changed since the last import doesn't replace a wording that was typed here.

@@ -63,7 +63,7 @@ The proofs are about calls that return. They don't rule out a panic or a long wa
 
 ## What's only tested
 - That balloons do grow when there's room, and keep off other balloons' tails and inset panels.
-- That budgets hold. A line that's cut at its budget, or at any whole word within it, fits, and the panel's other balloons that fitted still do, however many of its lines are cut at once. Where panels overlap, a cut in one can still take room from the other.
+- That budgets hold. A line that's cut at its budget, or at any whole word within it, fits, and the page's other balloons that fitted still do, however many lines are cut at once.
 - That the screen shows the current fit, with a line's budget and flags on 80 by 24 cells however long it is.
 - The two kinds of CSV file, importing, undo, and saving through crashes and a full disk.
 

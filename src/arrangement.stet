@@ -22,6 +22,8 @@ pub data Seed {
   tail: Tail,
   passage: Passage,
   may_grow: Bool,
+  // The part of the frame that the balloons of other panels leave to it.
+  bounds: Rect,
   keep_clear: List<Rect>,
   keep_visible: List<Point>,
 }
@@ -91,7 +93,7 @@ fn Stage.room(self, ovals: [Oval], at: Size) -> Room {
   siblings = ovals[..at] + ovals[at + 1..]
   Room {
     frame: @frame,
-    share: @frame,
+    share: @seeds[at].bounds,
     faces: @faces,
     siblings,
     neighbors: siblings + @elsewhere,
@@ -108,7 +110,7 @@ fn Stage.shared_room(self, ovals: [Oval], at: Size, is_settled: [Bool]) -> Room 
   is_rival = List.filled_by(placed.size, other => @seeds[other].may_grow and not is_settled[other])
   Room {
     ..@room(ovals, at),
-    share: shares.of_frame(@frame, placed, at, is_rival),
+    share: shares.of_frame(@seeds[at].bounds, placed, at, is_rival),
     ceiling: ceiling_for(placed[at], placed),
   }
 }

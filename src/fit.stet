@@ -6,6 +6,7 @@ import ./geometry { Oval, Point, Rect }
 import ./lettering { Line, Passage }
 import ./order
 import ./rules
+import ./shares
 import ./spacing
 import ./tail { Tail }
 
@@ -121,6 +122,25 @@ fn obstacles(page: Page, code: Str, panel: Size, index: Size) -> (List<Rect>, Li
   )
 }
 
+// Growth keeps off other panels, so balloons of two panels only compete where each was placed over
+// the other's. They keep to their own sides, so that neither's wording decides what the other gets.
+fn bounds_of(page: Page, code: Str, panel: Size, index: Size) -> Rect {
+  frame = page.panels[panel].frame
+  placed = page.panels[panel].balloons[index].placed(code)
+  var bounds = frame
+  for other_panel, other in page.panels {
+    if other_panel == panel or not placed.covers(other.frame) { continue }
+    for balloon in other.balloons {
+      rival = balloon.placed(code)
+      if not (balloon.version(code).may_grow and rival.covers(frame)) { continue }
+      bounds = shares.halfway(bounds, placed.box, rival.box, is_earlier: panel < other_panel)
+        else return placed.box
+    }
+  }
+
+  bounds
+}
+
 fn seed_of(page: Page, code: Str, panel: Size, index: Size) -> Seed {
   balloon = page.panels[panel].balloons[index]
   (keep_clear, keep_visible) = obstacles(page, code, panel, index)
@@ -129,6 +149,7 @@ fn seed_of(page: Page, code: Str, panel: Size, index: Size) -> Seed {
     tail: tail_of(balloon, code, page.faces),
     passage: Passage(balloon.version(code).text),
     may_grow: balloon.version(code).may_grow,
+    bounds: bounds_of(page, code, panel, index),
     keep_clear,
     keep_visible,
   }
