@@ -49,7 +49,7 @@ A balloon is where you put it in the original, until you adjust it in a translat
 For any page and language, the fit that the program works out keeps these rules:
 - A balloon's lines hold exactly the words of its text, whole and in order, whether or not they fit.
 - When a line is said to fit, all four corners of each row of its lettering are inside the oval. This takes each word's width from the font's table, which isn't proved.
-- An oval is either just as you placed it, or it's inside its panel and off every face on the page.
+- An oval is either just as you placed it, or it's inside its panel and off every face on the page. No side of it moves inward from where you placed it.
 - A panel is flagged exactly when its balloons' top-to-bottom, left-to-right order differs from the script. Growth never changes that order.
 - Growth causes none of a balloon's flags: it would deserve each of them if nothing on the page had grown. That a badly placed balloon does get its flags is only tested.
 

@@ -27,10 +27,13 @@ pub spec fn stays_inside(oval: Oval, frame: Rect) -> Bool {
     and oval.box.top + oval.box.height <= frame.top + frame.height
 }
 
-// An oval is either just as it was placed by hand, or it's inside the panel and off every face.
+// An oval is either just as it was placed by hand, or it has grown around that place, and is inside
+// the panel and off every face.
 pub spec fn grew_safely(placed: Oval, oval: Oval, frame: Rect, faces: [Rect]) -> Bool {
   oval == placed
-    or (stays_inside(oval, frame) and every face in faces { leaves_uncovered(oval, face) })
+    or (stays_inside(placed, oval.box)
+      and stays_inside(oval, frame)
+      and every face in faces { leaves_uncovered(oval, face) })
 }
 
 pub spec fn is_read_first(first: Oval, second: Oval) -> Bool {
