@@ -1,9 +1,16 @@
 # Notes
 
 ## Open questions
-- **When are two balloons on the same row?** SPEC.md says "top-to-bottom, left-to-right" and gives no tolerance. Here the higher top edge is read first, however small the difference, and left edges only settle a tie. So a right-hand balloon that starts 1 mm too high flags its panel.
+- **When are two balloons on the same row?** SPEC.md says "top-to-bottom, left-to-right" and gives no tolerance. Here the higher top edge is read first, however small the difference, and left edges only settle a tie. So a right-hand balloon that starts 1 mm too high flags its panel. If that one speaks first, nothing is flagged, although a reader may well begin on the left.
 - **Which lettering font?** None is named, so text is measured with Helvetica's widths. A house font that runs wider needs a larger type size here to make up for it.
 - **Budgets that hold, or the last millimetre?** If a panel has a line that's too long, its balloons keep to shares of it, so that shortening one can't spoil another. Now and then that flags a second line, which would have fitted in room that the first one's share holds back.
+- **May a sheet go back to an earlier wording?** It can't, since that looks just like an old copy of the sheet. The cell is reported, and has to be typed. Once the program has ended and undo is gone, that goes for mending a wrong import too.
+- **May a sheet reword the original?** It can't, since a row's original is what shows that it's for the right balloon. So the original's budgets.csv can't be imported.
+- **Should a blank balloon take any row?** It does, as the first import needs. But if one is put in ahead of others after a sheet went out, it takes the row of the balloon that had its number, and that isn't reported.
+- **Should an import ask before it adds a language?** It doesn't, so a column named id, no, ref or who becomes one.
+- **Should an export remove a removed language's files?** It leaves them, so out-of-date placements can go to the letterer with the rest.
+- **Does a tail's width count?** Only its middle line does. The edge of a wide tail can lie a few millimetres over a face, or under another balloon that has grown, with no flag.
+- **Does a balloon ever hold thousands of words?** The page is fitted again after each change, while keys and saving wait. For 2,000 words that takes about 2 s on a full-page panel, and about 25 s at 20 points on a metre-square page.
 - **Should the artwork be on the screen?** It isn't. Panels and faces are upright rectangles, outlined in whole millimetres measured from the page.
 
 ## Rules that must always hold
@@ -34,5 +41,5 @@
 - A cell that has one of its balloon's earlier wordings is reported and left out, so translators' sheets can come back in any order. To go back to such a wording, type it.
 - A row is reported and left out if its balloon doesn't exist or has had a row, or if the row's original differs from the balloon's. Without the original's column, rows go by their numbers alone.
 - Export goes ahead when things are flagged, and says how many. It replaces its earlier files, and leaves those of a language that has been removed.
-- Changes are saved within 300 ms. If saving fails, q doesn't quit, and Ctrl-C prints the comic before it leaves. Undo lasts until the program ends.
+- Changes are saved within 300 ms, or later if a page is still being fitted. If saving fails, q doesn't quit, and Ctrl-C prints the comic before it leaves. Undo lasts until the program ends.
 - The exit code is 0 after q, 130 after Ctrl-C, 2 for a wrong command line and 1 for any other failure.

@@ -42,16 +42,16 @@ A balloon is where you put it in the original, until you adjust it in a translat
 | File | What it has |
 |-|-|
 | de.placements.json, for each language | Each balloon's oval, tail, lines and flags, and whether each panel is out of order. Lengths are in millimetres from the page's top left corner. Lines are centered in the oval, 1.2 times the type size apart |
-| de.budgets.csv, for each language | The lines that need shortening, and how many characters fit. Once they're shortened, it can be imported as script.csv |
+| de.budgets.csv, for each language | The lines that need shortening, and how many characters fit. Once a translation's are shortened, it can be imported as script.csv. The original's have to be retyped |
 | script.csv | Every text, to send to translators |
 
 ## What's proved
 For any page and language, the fit that the program works out keeps these rules:
-- A balloon's lines hold exactly the words of its text, whole and in order, whether or not they fit.
+- A balloon's lines hold exactly the words of its text, whole and in order, whether or not they fit. Which kinds of white space part two words is only tested.
 - When a line is said to fit, all four corners of each row of its lettering are inside the oval. This takes each word's width from the font's table, which isn't proved.
 - An oval is either just as you placed it, or it's inside its panel and off every face on the page. No side of it moves inward from where you placed it.
 - A panel is flagged exactly when its balloons' top-to-bottom, left-to-right order differs from the script. Growth never changes that order.
-- Growth causes none of a balloon's flags: it would deserve each of them if nothing on the page had grown. That a badly placed balloon does get its flags is only tested.
+- Growth causes none of a balloon's flags: it would deserve each of them if nothing on the page had grown. Finding overlaps and tails across faces, and that a badly placed balloon does get its flags, are only tested.
 
 Each language's placements.json reads back as that fit, for every page, panel and balloon: its lines, oval, tail, flags and budget, whether it fits, and whether the panel is out of order. An export that succeeds has saved each of its files. Where they go is only tested.
 
@@ -65,6 +65,7 @@ The proofs are about calls that return. They don't rule out a panic or a long wa
 - That balloons do grow when there's room, and keep off other balloons' tails and inset panels.
 - That budgets hold. A line that's cut at its budget, or at any whole word within it, fits, and the page's other balloons that fitted still do, however many lines are cut at once.
 - That the screen shows the current fit, with a line's budget and flags on 80 by 24 cells however long it is.
+- That each language keeps its newest wording, in whatever order translators' sheets come back.
 - The two kinds of CSV file, importing, undo, and saving through crashes and a full disk.
 
 ## What's checked as it runs
