@@ -10,7 +10,7 @@
 - **Should an import ask before it adds a language?** It doesn't, so a column named id, no, ref or who becomes one.
 - **Should an export remove a removed language's files?** It leaves them, so out-of-date placements can go to the letterer with the rest.
 - **Does a tail's width count?** Only its middle line does. The edge of a wide tail can lie a few millimetres over a face, or under another balloon that has grown, with no flag.
-- **Does a balloon ever hold thousands of words?** The page is fitted again after each change, while keys and saving wait. For 2,000 words that takes about 2 s on a full-page panel, and about 25 s at 20 points on a metre-square page.
+- **Does a balloon ever hold thousands of words?** The page is fitted again after each change, while keys and saving wait. For 2,000 words that takes about 2 s on a full-page panel, and half a minute at 20 points on a metre-square page.
 - **Should the artwork be on the screen?** It isn't. Panels and faces are upright rectangles, outlined in whole millimetres measured from the page.
 
 ## Rules that must always hold

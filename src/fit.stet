@@ -290,6 +290,11 @@ pub fn fit_page(page: Page, language: Language) -> List<PanelFit> {
   for index in 0..page.panels.size {
     invariant panels.size == index
 
+    // The prover can find this one, but takes a minute over it.
+    invariant every done, panel in panels {
+      is_faithful(panel, page.panels[done], page.faces, language.code)
+    }
+
     invariant every done, panel in panels {
       has_no_flag_from_growth(panel, page, language.code, done)
     }
