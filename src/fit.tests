@@ -1,7 +1,7 @@
 import random
 import unicode
 import ./comic { Balloon, Panel, Version }
-import ./samples { conversation, long_german, saying, short_german }
+import ./samples { conversation, long_german, saying, short_german, strip }
 import ./shapes { any_point_in, is_in_ellipse, oval, point, rect }
 import ./speech { Word, sentence }
 
@@ -36,6 +36,37 @@ test "a panel is flagged only in the language whose balloons are out of order" {
   page.panels[0].balloons[1].set_version("de", Version { text: "Los!", oval: oval(50, 11, 20, 12) })
   expect first_panel(page).is_out_of_order
   expect not fit_page(page, Language { code: "en" })[0].is_out_of_order
+}
+
+// Takes each balloon's left and top, in the order of the script.
+fn fit_strip(corners: [(Int, Int)], text: Str = "Hi.") -> PanelFit {
+  balloons =
+    corners.map(((left, top)) => saying(oval(left, top, 24, 12), point(left + 12, 70), "", text))
+  first_panel(strip(balloons))
+}
+
+test "balloons whose tops are less than 4 mm apart are read from the left" {
+  expect fit_strip([(80, 20), (20, each(21, 23))]).is_out_of_order
+  expect not fit_strip([(20, 21), (80, 20)]).is_out_of_order
+  expect not fit_strip([(80, 20), (20, 24)]).is_out_of_order
+  expect fit_strip([(20, 24), (80, 20)]).is_out_of_order
+}
+
+// Each is read before the next, but the third is read before the first.
+test "three balloons that climb to the right are flagged in any order of the script" {
+  var corners: List<(Int, Int)> = [(20, 26), (60, 23), (100, 20)]
+  corners.swap(0, each(0..3))
+  corners.swap(1, each(1..3))
+  expect fit_strip(corners).is_out_of_order
+}
+
+test "two balloons on one row grow, and are still read from the left" {
+  text = "Der Leuchtturm ist erloschen, und um neun Uhr soll die Fähre hier ankommen."
+  panel = fit_strip([(20, 21), (80, 20)], text)
+  [first, second] = panel.balloons else panic("there are two")
+  expect first.oval != oval(20, 21, 24, 12) and second.oval != oval(80, 20, 24, 12)
+  expect first.overflow is none and second.overflow is none
+  expect not panel.is_out_of_order and second.oval.box.top >= first.oval.box.top - 3
 }
 
 fn flags_when_placed(shape: Oval, text: Str = "Ja.") -> List<Flag> {

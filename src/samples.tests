@@ -27,6 +27,11 @@ pub fn conversation() -> Page {
   }
 }
 
+// One wide panel, with no faces.
+pub fn strip(balloons: [Balloon]) -> Page {
+  Page { width: 170, height: 260, panels: [Panel { frame: rect(10, 10, 150, 80), balloons }] }
+}
+
 pub fn two_languages() -> Comic {
   Comic {
     languages: [Language { code: "en" }, Language { code: "de" }],
