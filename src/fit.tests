@@ -306,8 +306,12 @@ fn expect_harmless_growth(scene: Scene) {
 
 // The panel is flagged just when its balloons were out of order before they grew.
 fn expect_true_order_flag(scene: Scene) {
-  corners = scene.speeches.map(speech => speech.outline.top * 100 + speech.outline.left)
-  expect first_panel(scene.page()).is_out_of_order == not (corners[0] < corners[1] < corners[2])
+  is_in_order = [(0, 1), (1, 2), (0, 2)].all(((earlier, later)) => {
+    (a, b) = (scene.speeches[earlier].outline, scene.speeches[later].outline)
+    if (a.top - b.top).abs() < 4 { (a.left, a.top) < (b.left, b.top) } else { a.top < b.top }
+  })
+
+  expect first_panel(scene.page()).is_out_of_order == not is_in_order
 }
 
 // Once each line is cut to its budget, all of them fit.

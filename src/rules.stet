@@ -36,9 +36,13 @@ pub spec fn grew_safely(placed: Oval, oval: Oval, frame: Rect, faces: [Rect]) ->
       and every face in faces { leaves_uncovered(oval, face) })
 }
 
+// Tops that are less than 4 mm apart are on one row, which is read from the left.
 pub spec fn is_read_first(first: Oval, second: Oval) -> Bool {
-  first.box.top < second.box.top
-    or (first.box.top == second.box.top and first.box.left < second.box.left)
+  if (first.box.top - second.box.top).abs() < 4 and first.box.left != second.box.left {
+    first.box.left < second.box.left
+  } else {
+    first.box.top < second.box.top
+  }
 }
 
 // Each balloon is read before all those that come later in the script.

@@ -5,6 +5,7 @@ It then checks the exported files against the rules, with none of the program's 
 """
 import csv
 import fcntl
+import itertools
 import json
 import os
 import pty
@@ -89,6 +90,12 @@ def is_inside(inner, outer):
     )
 
 
+def is_read_first(a, b):
+    if abs(a["top"] - b["top"]) < 4:
+        return (a["left"], a["top"]) < (b["left"], b["top"])
+    return a["top"] < b["top"]
+
+
 def check_language(folder, code, pages, script):
     with open(f"{folder}/export/{code}.placements.json", encoding="utf-8") as file:
         placements = json.load(file)
@@ -102,8 +109,8 @@ def check_language(folder, code, pages, script):
     for page in placements["pages"]:
         faces = pages[page["page"] - 1]["faces"]
         for panel in page["panels"]:
-            corners = [(each["oval"]["top"], each["oval"]["left"]) for each in panel["balloons"]]
-            assert panel["out_of_order"] == (corners != sorted(corners))
+            pairs = itertools.combinations([each["oval"] for each in panel["balloons"]], 2)
+            assert panel["out_of_order"] == (not all(is_read_first(*pair) for pair in pairs))
             for each in panel["balloons"]:
                 key = (page["page"], panel["panel"], each["balloon"])
                 texts[key] = " ".join(each["lines"])
