@@ -1,7 +1,6 @@
 # Notes
 
 ## Open questions
-- **When are two balloons on the same row?** SPEC.md says "top-to-bottom, left-to-right" and gives no tolerance. Here the higher top edge is read first, however small the difference, and left edges only settle a tie. So a right-hand balloon that starts 1 mm too high flags its panel. If that one speaks first, nothing is flagged, although a reader may well begin on the left.
 - **Which lettering font?** None is named, so text is measured with Helvetica's widths. A house font that runs wider needs a larger type size here to make up for it.
 - **Budgets that hold, or the last millimetre?** If a panel has a line that's too long, its balloons keep to shares of it, so that shortening one can't spoil another. Now and then that flags a second line, which would have fitted in room that the first one's share holds back.
 - **May a sheet go back to an earlier wording?** It can't, since that looks just like an old copy of the sheet. The cell is reported, and has to be typed. Once the program has ended and undo is gone, that goes for mending a wrong import too.
@@ -16,7 +15,7 @@
 ## Rules that must always hold
 1. No word is ever dropped or cut off to make a fit. A line that's too long is kept whole, and flagged.
 2. Automatic growth never covers a face or leaves the panel.
-3. A panel is flagged whenever its balloons' top-to-bottom, left-to-right order differs from the script, and growth never changes that order.
+3. A panel is flagged whenever any two of its balloons are read against the script, and growth never changes who is read first.
 4. When a line is said to fit, all of it is inside its oval, and a line that's cut to its budget, or at any whole word within it, does fit. That holds however many lines are cut at once, and a cut leaves the page's other balloons fitting.
 5. Adjusting one translation never changes another language.
 6. Saved work is never lost to a crash, a second copy of the program or a file that it can't read.
@@ -27,12 +26,11 @@
 - Type is never shrunk automatically. It starts at 7 points, and goes from 4 to 72.
 - A page starts at 170 by 260 mm and can be up to 1,000 mm each way. Nothing can be moved off it.
 - Balloons never shrink. They grow in the order of the script, so an earlier one gets the free space first, as long as all the panel's lines then fit.
-- Otherwise each keeps to its share: halfway to the next balloon that may grow, and no higher than the placed top of one that's read before it. Of two whose boxes overlap, only the earlier grows. Those that don't fit in their shares then divide what the others have left, in the same way.
+- Otherwise each keeps to its share: halfway to the next balloon that may grow, and not rising past the placed top of one that's read before it. Of two whose boxes overlap, only the earlier grows. Those that don't fit in their shares then divide what the others have left, in the same way.
 - Growth stays off other balloons, their tails and inset panels, and 1 mm from faces, unless the balloon was placed closer or over them.
-- Growth doesn't stretch a balloon past three times as wide as it's high, or twice as high as it's wide, and doesn't lift an answer on the left to within 4 mm of the top of the balloon that it answers.
+- Growth doesn't stretch a balloon past three times as wide as it's high, or twice as high as it's wide.
 - A tail runs from the middle of the oval as it was placed, and stops 1 mm short of the face that it's aimed at. It doesn't follow a face that's moved.
 - A balloon may be placed by hand over a face, a border or another balloon, and is then flagged. So is one that has no text, hides its own tail or has its tail across a face.
-- Two balloons that start at the same point flag their panel.
 - A balloon whose text can't fit grows to hold as much as it can. Its budget is how many characters of that text fit, counting spaces, and an accented letter as one. It stops short of the first word at which the line couldn't end, even if a longer start would fit. A new wording may need a little more room or less, and is checked again.
 - Where balloons of two panels were each placed over the other's panel, as when one reaches into an inset, they always keep to their shares.
 - Panels, faces, and the order and number of balloons are shared by all languages.

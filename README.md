@@ -31,6 +31,9 @@ Name a new folder to start your own comic, with `--original fr` if it wasn't wri
 
 A balloon is where you put it in the original, until you adjust it in a translation. From then on that language keeps its own place for it.
 
+## Reading order
+Two balloons whose tops are less than 4 mm apart are on one row. The one whose left edge is further left is read first, or the higher if those are equal. Of two that aren't on one row, the higher is read first.
+
 ## Files
 `i` reads script.csv in the comic's folder, which has a row for each balloon and a column for each language:
 
@@ -50,7 +53,7 @@ For any page and language, the fit that the program works out keeps these rules:
 - A balloon's lines hold exactly the words of its text, whole and in order, whether or not they fit. Which kinds of white space part two words is only tested.
 - When a line is said to fit, all four corners of each row of its lettering are inside the oval. This takes each word's width from the font's table, which isn't proved.
 - An oval is either just as you placed it, or it's inside its panel and off every face on the page. No side of it moves inward from where you placed it.
-- A panel is flagged exactly when its balloons' top-to-bottom, left-to-right order differs from the script. Growth never changes that order.
+- A panel is flagged exactly when any two of its balloons, next to each other in the script or not, are read against the script or start at the same point. Growth changes no pair's order.
 - Growth causes none of a balloon's flags: it would deserve each of them if nothing on the page had grown. Finding overlaps and tails across faces, and that a badly placed balloon does get its flags, are only tested.
 
 Each language's placements.json reads back as that fit, for every page, panel and balloon: its lines, oval, tail, flags and budget, whether it fits, and whether the panel is out of order. An export that succeeds has saved each of its files. Where they go is only tested.

@@ -13,9 +13,6 @@ import ./rules
 import ./shares
 import ./tail { Tail }
 
-// A reader takes balloons whose tops are closer than this many millimetres to be side by side.
-const clear_lead = 4
-
 // A balloon before it has grown, and what it has to stay off however the others grow.
 pub data Seed {
   placed: Oval,
@@ -75,17 +72,16 @@ pub spec fn Stage.flags_overflow(self, arranged: Arrangement) -> Bool {
 
 fn Stage.as_placed(self) -> List<Oval> { @seeds.map(seed => seed.placed) }
 
-// A balloon that answers one on its right has to stay well below it, or it would seem to come
-// first.
+// A balloon that answers one on its right has to stay below that one's row, or it would come first.
 fn ceiling_for(placed: Oval, ovals: [Oval]) -> Int {
   var ceiling = 0
   for other in ovals {
     if order.reads_before(other, placed) and other.box.left > placed.box.left {
-      ceiling = max(ceiling, other.box.top + clear_lead)
+      ceiling = max(ceiling, other.box.top + order.clear_lead)
     }
   }
 
-  min(ceiling, placed.box.top)
+  ceiling
 }
 
 // Returns all the room that these ovals leave for the one at `at`.
@@ -108,8 +104,17 @@ fn Stage.room(self, ovals: [Oval], at: Size) -> Room {
 fn Stage.shared_room(self, ovals: [Oval], at: Size, is_settled: [Bool]) -> Room {
   placed = @as_placed()
   is_rival = List.filled_by(placed.size, other => @seeds[other].may_grow and not is_settled[other])
+  room = @room(ovals, at)
+
+  // A rival may grow less once it's shortened, so the order also has to hold with its placed oval.
+  var outgrown = List<Oval>()
+  for other, oval in placed {
+    if is_rival[other] and ovals[other] != oval { outgrown.push(oval) }
+  }
+
   Room {
-    ..@room(ovals, at),
+    ..room,
+    siblings: room.siblings + outgrown,
     share: shares.of_frame(@seeds[at].bounds, placed, at, is_rival),
     ceiling: ceiling_for(placed[at], placed),
   }

@@ -40,7 +40,7 @@ test "placements have the grown ovals, and every word" {
     flags: [],
   }
 
-  expect second.lines.join(" ") == long_german and not second.fits and second.budget == 88
+  expect second.lines.join(" ") == long_german and not second.fits and second.budget == 91
 }
 
 test "any text is exported whole" (text: Text) {
@@ -49,7 +49,7 @@ test "any text is exported whole" (text: Text) {
 }
 
 test "flags are exported" {
-  book = with_second_balloon(Version { text: "Los!", oval: oval(60, 11, 20, 12) })
+  book = with_second_balloon(Version { text: "Los!", oval: oval(60, 7, 20, 12) })
   panel = exported_panel(book, "de")
   expect panel.out_of_order and panel.balloons[1].flags == [:leaves_panel]
   expect not exported_panel(book, "en").out_of_order
@@ -60,7 +60,7 @@ test "only the lines that need shortening get a budget" {
   expect contents(two_languages(), "en.budgets.csv")
     == "\u{feff}page,panel,balloon,characters,budget,too wide,en\r\n"
   expect contents(two_languages(), "de.budgets.csv").lines()[1..]
-    == ["1,1,2,150,88,,Then get going!,\"{long_german}\""]
+    == ["1,1,2,150,91,,Then get going!,\"{long_german}\""]
 
   word = "Donaudampfschifffahrtskapitän"
   book = with_second_balloon(Version { text: word, may_grow: false })

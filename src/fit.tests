@@ -21,7 +21,8 @@ test "one translation grows to fit, and the other is kept whole and given a budg
   [first, second] = first_panel(conversation()).balloons else panic("there are two")
   expect first.oval != oval(14, 12, 22, 12) and not first.needs_attention()
   expect second.text() == long_german and second.characters == 150
-  expect second.overflow == Overflow { budget: 88, too_wide_word: none }
+  expect second.overflow == Overflow { budget: 91, too_wide_word: none }
+  expect first.oval.box.top == 11 and second.oval.box.top == 10  // They're still on one row.
 }
 
 test "a balloon that may not grow gets the budget of its own oval" {
@@ -33,7 +34,7 @@ test "a balloon that may not grow gets the budget of its own oval" {
 
 test "a panel is flagged only in the language whose balloons are out of order" {
   var page = conversation()
-  page.panels[0].balloons[1].set_version("de", Version { text: "Los!", oval: oval(50, 11, 20, 12) })
+  page.panels[0].balloons[1].set_version("de", Version { text: "Los!", oval: oval(50, 7, 20, 12) })
   expect first_panel(page).is_out_of_order
   expect not fit_page(page, Language { code: "en" })[0].is_out_of_order
 }
@@ -263,7 +264,8 @@ test "cutting a line to its budget leaves an inset's balloon fitting" {
 // A generated panel is 70 by 60 mm. It's crowded, and some things stick out of it.
 type Place = Int where 0 <= it <= 60
 type Side = Int where 4 <= it <= 24
-data Outline { left: Place, top: Place, width: Side, height: Side }
+type Height = Int where 1 <= it <= 24
+data Outline { left: Place, top: Place, width: Side, height: Height }
 data Speech { outline: Outline, x: Place, y: Place, words: List<Word> }
 data Scene { faces: [Outline?; 3], speeches: [Speech; 3] }
 
@@ -460,8 +462,7 @@ fn page_with_inset(edit rng: random.Rng) -> Page {
 }
 
 // Whichever lines are cut within their budgets, they fit, and so does every line that did.
-fn expect_budgets_hold_on_page(edit rng: random.Rng) {
-  page = page_with_inset(edit rng)
+fn expect_budgets_hold_on_page(page: Page, edit rng: random.Rng) {
   before = fit_page(page, german)
   for _ in 0..4 {
     var shortened = copy page, has_to_fit = List<(Int, Int)>()
@@ -483,5 +484,22 @@ fn expect_budgets_hold_on_page(edit rng: random.Rng) {
 test "budgets hold across panels that overlap" (seed: Size) {
   set_time_limit(120s)
   var rng = random.new(seed)
-  for _ in 0..10 { expect_budgets_hold_on_page(edit rng) }
+  for _ in 0..10 {
+    expect_budgets_hold_on_page(page_with_inset(edit rng), edit rng)
+  }
+}
+
+// With a balloon that's under 4 mm high, one that's wholly above or below it can be on its row.
+test "budgets hold where balloons were placed thin" {
+  set_time_limit(120s)
+  var rng = random.new(1)
+  for _ in 0..1000 {
+    balloons = List.filled_by(2, _ => {
+      speech = random_speech(edit rng)
+      shape = oval(4 + rng.below(12), 4 + rng.below(6), 6 + rng.below(10), 1 + rng.below(3))
+      saying(shape, point(speech.x, speech.y), "", sentence(speech.words))
+    })
+
+    expect_budgets_hold_on_page(one_panel(rect(0, 0, 40, 24), balloons), edit rng)
+  }
 }

@@ -47,8 +47,8 @@ test "between two faces, a balloon changes its shape" {
   expect grown_in(Room { ..open_room(), faces }) == oval(30, 25, 19, 21)
 }
 
-test "a balloon doesn't rise past one that speaks before it" {
-  earlier = [oval(2, 30, 10, 10)]
+test "a balloon doesn't rise out of the row of one that speaks before it" {
+  earlier = [oval(2, 33, 10, 10)]
   expect grown_in(Room { ..open_room(), siblings: earlier }) == oval(25, 30, 28, 15)
 }
 

@@ -146,8 +146,8 @@ test "an export is written, or is said to have failed" with scenarios {
     press(window, "e", "The export isn't complete")
     main_host().edit_disk(disk => disk.free_bytes = 1 << 30)
     press(window, "e", "Still flagged: 1 in de.")
-    expect (read_file("book/export/de.budgets.csv") else "").contains("1,1,2,150,88,")
-    expect (read_file("book/export/de.placements.json") else "").contains(`"budget": 88`)
+    expect (read_file("book/export/de.budgets.csv") else "").contains("1,1,2,150,91,")
+    expect (read_file("book/export/de.placements.json") else "").contains(`"budget": 91`)
     quit(window)
   })
 }

@@ -2,24 +2,30 @@
 import ./geometry { Oval }
 import ./rules
 
-// The higher balloon is read first, and of two that are level, the one on the left. Of two that
-// start at the same point, neither is.
+// A reader takes balloons whose tops are closer than this many millimetres to be on one row.
+pub const clear_lead = 4
+
+// A row is read from the left, and otherwise the higher balloon is read first. Of two that start at
+// the same point, neither is. This can't be used to sort, since three can each come before the
+// next.
 pub fn reads_before(first: Oval, second: Oval) -> Bool {
   claim result == rules.is_read_first(first, second)
 
-  (first.box.top, first.box.left) < (second.box.top, second.box.left)
+  (a, b) = (first.box, second.box)
+  if (a.top - b.top).abs() < clear_lead { (a.left, a.top) < (b.left, b.top) } else { a.top < b.top }
 }
 
 // Takes a panel's ovals in the order of the script.
 pub fn follows_script(ovals: [Oval]) -> Bool {
   claim result == rules.is_in_script_order(ovals)
 
-  every index in 1..ovals.size { reads_before(ovals[index - 1], ovals[index]) }
+  every later in 0..ovals.size {
+    every earlier in 0..later { reads_before(ovals[earlier], ovals[later]) }
+  }
 }
 
-// Returns the balloons' places in the script, in the order that a reader comes to them.
+// Returns the balloons' places in the script, by how many others a reader comes to first.
 pub fn as_read(ovals: [Oval]) -> List<Int> {
-  var places = List.filled_by(ovals.size, index => Int(index))
-  places.sort_with((a, b) => reads_before(ovals[a], ovals[b]))
-  places
+  ahead = ovals.map(oval => ovals.count(other => reads_before(other, oval)))
+  List.filled_by(ovals.size, index => Int(index)).sorted_by(place => ahead[place])
 }

@@ -1,8 +1,13 @@
 import ./shapes { oval }
 
-test "top comes before left" {
-  expect follows_script([oval(50, 5, 20, 10), oval(5, 6, 20, 10)])
-  expect not follows_script([oval(5, 6, 20, 10), oval(50, 5, 20, 10)])
+test "a higher row comes before the left" {
+  expect follows_script([oval(50, 5, 20, 10), oval(5, 9, 20, 10)])
+  expect not follows_script([oval(5, 9, 20, 10), oval(50, 5, 20, 10)])
+}
+
+test "of two on one row with the same left edge, the higher is read first" {
+  expect follows_script([oval(5, 5, 20, 1), oval(5, 7, 20, 10)])
+  expect not follows_script([oval(5, 7, 20, 10), oval(5, 5, 20, 1)])
 }
 
 test "balloons that are level are read from the left, whatever their sizes" {

@@ -3,14 +3,14 @@ import ./geometry { Oval, Rect, max_mm, rect_at }
 import ./order { reads_before }
 
 // Returns the part of the frame that the balloon at `at` may grow into. It reaches halfway to each
-// rival, and no higher than one that's read first, which may not rise to make way.
+// rival, and doesn't let it rise past one that's read first, which may not rise to make way.
 pub fn of_frame(frame: Rect, placed: [Oval], at: Size, is_rival: [Bool]) -> Rect {
   own = placed[at].box
   var share = frame
   for index, rival in placed {
     if index == at or not is_rival[index] { continue }
     if reads_before(rival, placed[at]) {
-      share = trimmed(share, top: rival.box.top) else return own
+      share = trimmed(share, top: min(rival.box.top, own.top)) else return own
     }
 
     share = halfway(share, own, rival.box, is_earlier: at < index) else return own

@@ -11,6 +11,10 @@ test "two balloons split the wider of the gaps between them" {
     == [rect(0, 0, 90, 25), rect(0, 25, 90, 35)]
 }
 
+test "a share has room for a balloon that's a little higher than the one before it" {
+  expect shares([oval(5, 7, 20, 10), oval(45, 5, 20, 10)])[1] == rect(35, 5, 55, 55)
+}
+
 test "a balloon that's no rival takes nothing from another's share" {
   expect shares([oval(5, 5, 20, 10), oval(45, 19, 20, 10)], [false, true])[1] == rect(0, 0, 90, 60)
 }

@@ -42,7 +42,7 @@ test "a panel, a face and a balloon are outlined from the keyboard" {
 
 test "a panel is flagged as soon as a balloon is moved out of order, and cleared by undo" {
   var desk = Desk(two_languages())
-  expect not desk.press("\t\t\t2{up}").contains("out of order")
+  expect not desk.press("\t\t\t5{up}").contains("out of order")
   expect desk.press("1{up}").contains("Panel 1 ! out of order")
   expect desk.press("{back_tab}{back_tab}").contains("read 2, 1.")
   expect not desk.press("u").contains("out of order")
@@ -51,10 +51,10 @@ test "a panel is flagged as soon as a balloon is moved out of order, and cleared
 test "a line that's too long is found, shown with its budget and shortened" {
   var desk = Desk(two_languages())
   expect desk.press("n").contains("Nothing is flagged in en.")
-  expect desk.press("ln").contains("150 to 88 characters")
+  expect desk.press("ln").contains("150 to 91 characters")
   screen = desk.press("\r")
   expect screen.contains("Then get going!")
-    and screen.contains("150 characters, and the budget is 88")
+    and screen.contains("150 characters, and the budget is 91")
   expect desk.press("\x15Dann los, du Quälgeist!").contains("23 characters")
   expect desk.press("\rn").contains("Nothing is flagged in de.")
   expect desk.press("l").contains("Then get going!")
