@@ -32,7 +32,7 @@ Name a new folder to start your own comic, with `--original fr` if it wasn't wri
 A balloon is where you put it in the original, until you adjust it in a translation. From then on that language keeps its own place for it.
 
 ## Reading order
-Two balloons whose tops are less than 4 mm apart are on one row. The one whose left edge is further left is read first, or the higher if those are equal. Of two that aren't on one row, the higher is read first.
+Two balloons whose tops are less than 4 mm apart are on one row. The one whose left edge is further left is read first, or the higher if those are equal. Of two that aren't on one row, the higher is read first. So three balloons that climb to the right can be out of order in any script, and then one has to be moved.
 
 ## Files
 `i` reads script.csv in the comic's folder, which has a row for each balloon and a column for each language:

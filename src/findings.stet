@@ -20,7 +20,11 @@ pub fn of_balloon(fitted: BalloonFit) -> List<Text> {
 
 pub fn of_panel(fitted: PanelFit) -> List<Text> {
   if not fitted.is_out_of_order { return [] }
-  places = order.as_read(fitted.balloons.map(balloon => balloon.oval))
-  if places.is_sorted() { return ["has two balloons that start at the same point"] }
+  ovals = fitted.balloons.map(balloon => balloon.oval)
+  (earlier, later) =
+    order.reversed_pair(ovals) else return ["has two balloons that start at the same point"]
+  places = order.as_read(ovals) else return [
+    "is out of order: balloon {later + 1} is read before {earlier + 1}, and no reordering will do",
+  ]
   ["is out of order: its balloons read {places.map(place => "{place + 1}").join(", ")}"]
 }

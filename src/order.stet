@@ -24,8 +24,21 @@ pub fn follows_script(ovals: [Oval]) -> Bool {
   }
 }
 
-// Returns the balloons' places in the script, by how many others a reader comes to first.
-pub fn as_read(ovals: [Oval]) -> List<Int> {
+// Returns the places of two balloons of which the later in the script is read first.
+pub fn reversed_pair(ovals: [Oval]) -> (Size, Size)? {
+  for later, oval in ovals {
+    if ovals[..later].find_where(other => reads_before(oval, other)) is some(earlier) {
+      return (earlier, later)
+    }
+  }
+
+  none
+}
+
+// Returns the balloons' places in the script, in the order that a reader comes to them, or none if
+// no order agrees with every pair.
+pub fn as_read(ovals: [Oval]) -> List<Int>? {
   ahead = ovals.map(oval => ovals.count(other => reads_before(other, oval)))
-  List.filled_by(ovals.size, index => Int(index)).sorted_by(place => ahead[place])
+  places = List.filled_by(ovals.size, index => Int(index)).sorted_by(place => ahead[place])
+  if reversed_pair(places.map(place => ovals[place])) is none { places } else { none }
 }
