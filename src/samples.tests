@@ -32,6 +32,19 @@ pub fn strip(balloons: [Balloon]) -> Page {
   Page { width: 170, height: 260, panels: [Panel { frame: rect(10, 10, 150, 80), balloons }] }
 }
 
+pub fn in_english(text: Str) -> Balloon {
+  versions = Map.of_pairs([(Text("en"), Version { text })])
+  Balloon { oval: oval(20, 20, 24, 12), speaker: point(32, 70), versions }
+}
+
+// A comic in English alone. Each page is a strip whose balloons have these texts.
+pub fn comic_saying(pages: [List<Text>]) -> Comic {
+  Comic {
+    languages: [Language { code: "en" }],
+    pages: pages.map(texts => Frozen.of(strip(texts.map(text => in_english(text))))),
+  }
+}
+
 pub fn two_languages() -> Comic {
   Comic {
     languages: [Language { code: "en" }, Language { code: "de" }],

@@ -1,5 +1,5 @@
 import ./comic { Version }
-import ./samples { long_german, short_german, two_languages }
+import ./samples { comic_saying, long_german, short_german, two_languages }
 
 fn texts(book: Comic, code: Str) -> List<Text> {
   book.pages[0].panels[0].balloons.map(balloon => balloon.version(code).text)
@@ -45,6 +45,24 @@ test "a translation doesn't go into a balloon that says something else, or that 
     "Row 2 is left out: its original isn't what that balloon says.",
     "Row 4 is left out: an earlier row is for the same balloon.",
   ]
+}
+
+test "a blank balloon doesn't take the row of the one that it was put ahead of" {
+  outcome = merge(
+    comic_saying([["", "Give me the oars."]]),
+    "page,panel,balloon,en,de\n1,1,1,Give me the oars.,Gib mir die Ruder.\n",
+  )
+  expect texts(outcome.book, "en") == ["", "Give me the oars."]
+  expect texts(outcome.book, "de") == ["", ""] and outcome.changed == 0
+  expect outcome.remarks
+    == ["Row 2 is left out: its original is what page 1, panel 1, balloon 2 says."]
+}
+
+test "a blank balloon may repeat a line that has a row of its own" {
+  book = comic_saying([[each("Help!", ""), ""]])
+  outcome = merge(book, "page,panel,balloon,en,de\n1,1,1,Help!,Hilfe!\n1,1,2,Help!,Zu Hilfe!\n")
+  expect texts(outcome.book, "en") == ["Help!", "Help!"]
+  expect texts(outcome.book, "de") == ["Hilfe!", "Zu Hilfe!"] and outcome.remarks == []
 }
 
 test "a line break doesn't make an original another line" {
