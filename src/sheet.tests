@@ -1,5 +1,6 @@
-import ./comic { Version }
-import ./samples { comic_saying, long_german, short_german, two_languages }
+import random
+import ./comic { Panel, Version }
+import ./samples { comic_saying, in_english, long_german, short_german, strip, two_languages }
 
 fn texts(book: Comic, code: Str) -> List<Text> {
   book.pages[0].panels[0].balloons.map(balloon => balloon.version(code).text)
@@ -112,4 +113,72 @@ test "any text comes back from the sheet as it went in" (text: Text) {
 
 test "dialogue that looks like a formula comes back too" {
   expect_round_trip(each("- Oui ?", "=)", "'Tis I", "'-", "a;b;c;d;e;f;g\th", "\"Non\"\nmerci"))
+}
+
+// The lines repeat often, as short ones do in a comic.
+fn random_comic(edit rng: random.Rng) -> Comic {
+  lines: List<Text> = ["Help!", "Row!", "Yes.", "No."]
+  comic_saying(List.filled_by(3, _ => List.filled_by(1 + rng.below(3), _ => lines[rng.below(4)])))
+}
+
+fn all_balloons(book: Comic) -> List<Balloon> {
+  book.pages.flat_map(page => page.panels.flat_map(panel => panel.balloons))
+}
+
+// The sheet as it comes back, with each line translated as itself in brackets.
+fn translated_sheet(take book: Comic) -> Text {
+  _ = book.add_language("de")
+  for edit shared in book.pages {
+    shared.edit_value(
+      page => for edit balloon in page.panels[0].balloons {
+        balloon.set_version("de", Version { text: "({balloon.version("en").text})" })
+      }
+    )
+  }
+
+  write(book)
+}
+
+// Puts in a blank balloon, which may have a new panel or page to itself.
+fn insert_blank(edit book: Comic, edit rng: random.Rng) {
+  (at, blank) = (rng.below(book.pages.size), in_english(""))
+  var page = copy book.pages[at].value
+  match rng.below(4) {
+    0 => return book.pages.insert(at, Frozen.of(strip([blank])))
+    1 => page.panels.insert(0, Panel { frame: page.panels[0].frame, balloons: [blank] })
+    else => page.panels[0].balloons.insert(rng.below(page.panels[0].balloons.size + 1), blank)
+  }
+
+  book.pages[at] = Frozen.of(page)
+}
+
+test "wherever balloons are put in after a sheet went out, none gets another's line" (seed: Size) {
+  var rng = random.new(seed), book = random_comic(edit rng)
+  (returned, rows) = (translated_sheet(book), all_balloons(book).size)
+  for _ in 0..=rng.below(3) { insert_blank(edit book, edit rng) }
+
+  outcome = merge(book, returned)
+  after = all_balloons(outcome.book)
+  for at, before in all_balloons(book) {
+    (original, german) = (before.version("en").text, after[at].version("de").text)
+    expect after[at].version("en").text == original and (german == "" or german == "({original})")
+  }
+
+  // Each row is either taken or reported.
+  expect after.count(balloon => balloon.version("de").text != "") + outcome.remarks.size == rows
+}
+
+test "if no balloon has moved, each blank one takes its row" (seed: Size) {
+  var rng = random.new(seed), book = random_comic(edit rng)
+  returned = translated_sheet(book)
+  for edit shared in book.pages {
+    shared.edit_value(
+      page => for edit balloon in page.panels[0].balloons {
+        if rng.below(2) == 0 { balloon = in_english("") }
+      }
+    )
+  }
+
+  outcome = merge(book, returned)
+  expect write(outcome.book) == returned and outcome.remarks == []
 }
