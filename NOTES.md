@@ -5,7 +5,6 @@
 - **Budgets that hold, or the last millimetre?** If a panel has a line that's too long, its balloons keep to shares of it, so that shortening one can't spoil another. Now and then that flags a second line, which would have fitted in room that the first one's share holds back.
 - **May a sheet go back to an earlier wording?** It can't, since that looks just like an old copy of the sheet. The cell is reported, and has to be typed. Once the program has ended and undo is gone, that goes for mending a wrong import too.
 - **May a sheet reword the original?** It can't, since a row's original is what shows that it's for the right balloon. So the original's budgets.csv can't be imported.
-- **Should a blank balloon take any row?** It does, as the first import needs. But if one is put in ahead of others after a sheet went out, it takes the row of the balloon that had its number, and that isn't reported.
 - **Should an import ask before it adds a language?** It doesn't, so a column named id, no, ref or who becomes one.
 - **Should an export remove a removed language's files?** It leaves them, so out-of-date placements can go to the letterer with the rest.
 - **Does a tail's width count?** Only its middle line does. The edge of a wide tail can lie a few millimetres over a face, or under another balloon that has grown, with no flag.

@@ -40,6 +40,8 @@ Two balloons whose tops are less than 4 mm apart are on one row. The one whose l
     page,panel,balloon,en,de
     1,3,1,Give me the oars.,Gib mir sofort die Ruder.
 
+A balloon with no original text may have been put in after the sheet went out. So its row is reported and left out if another balloon, on that page or a later one, already says the row's original, and no row has that other balloon's numbers and original. The limit is that this goes by the original's words alone. The blank balloon still takes the row if that has no original, or if the balloon that it was meant for is blank too, or has since been reworded, removed or moved to an earlier page. And a new line that repeats another balloon's is only taken from a sheet that has that balloon's row too.
+
 `e` writes these to export/ in that folder:
 
 | File | What it has |

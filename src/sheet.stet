@@ -17,6 +17,18 @@ pub data Outcome { book: Comic, changed: Size = 0, remarks: List<Text> = [] }
 
 data Entry { code: Code, text: Text }
 
+// The indexes of a balloon's page and panel, and its own.
+data Place { page: Size, panel: Size, index: Size }
+
+// `place` is none if the comic has no such balloon. `entries` has the cells that aren't blank.
+data Row { number: Size, place: Place?, entries: List<Entry> }
+
+fn Row.cell(self, code: Str) -> Str? { @entries.first_where(entry => entry.code == code)?.text }
+
+fn balloon_at(book: Comic, place: Place) -> read Balloon {
+  book.pages[place.page].panels[place.panel].balloons[place.index]
+}
+
 // Returns the position and the language of each column that has one.
 fn language_columns(names: [Text], edit remarks: List<Text>) -> List<(Size, Code)> {
   if not key_columns.all(name => names.has(name)) { fail Defect.no_key_columns }
@@ -34,26 +46,63 @@ fn language_columns(names: [Text], edit remarks: List<Text>) -> List<(Size, Code
   columns
 }
 
-// Returns the indexes of the row's page, panel and balloon, if the comic has such a balloon.
-fn locate(book: Comic, reader: csv.Reader) -> (Size, Size, Size)? {
+fn locate(book: Comic, reader: csv.Reader) -> Place? {
   [page, panel, index] = key_columns.filter_map(
     name => Size.of(try (try (try reader.get(name)).trim().to_int()).checked_sub(1))
   ) else return none
   _ = try (try (try book.pages.get(page)).panels.get(panel)).balloons.get(index)
-  (page, panel, index)
+  Place { page, panel, index }
 }
 
-fn has_same_words(first: Str, second: Str) -> Bool {
-  spacing.plain(first).words().list() == spacing.plain(second).words().list()
+// Returns the rows that have any text.
+fn read_rows(book: Comic, edit reader: csv.Reader, columns: [(Size, Code)]) -> List<Row> {
+  var rows = List<Row>()
+  while reader.next() {
+    entries = columns
+      .map(((column, code)) => Entry { code, text: csv.unescape_formula(reader.row[column]) })
+      .filter(entry => not entry.text.is_blank())
+    if entries.is_empty() { continue }
+    rows.push(Row { number: reader.row_number, place: locate(book, reader), entries })
+  }
+
+  rows
 }
 
-// Balloons may have been reordered since the sheet was written, which its original column shows.
-fn is_for_another_line(balloon: Balloon, original: Str, entries: [Entry]) -> Bool {
-  entry = entries.first_where(each_entry => each_entry.code == original) else return false
-  version = balloon.version(original)
-  not (version.text.is_blank()
-    or has_same_words(entry.text, version.text)
-    or has_same_words(entry.text, version.imported))
+fn words_of(text: Str) -> Text { spacing.plain(text).words().list().join(" ") }
+
+fn has_same_words(first: Str, second: Str) -> Bool { words_of(first) == words_of(second) }
+
+// Returns the balloons for which no row has both their numbers and their original, by its words.
+fn balloons_without_rows(book: Comic, rows: [Row]) -> Map<Text, List<Place>> {
+  original = book.languages[0].code
+  listed = Set.of(rows.filter_map(row => (try row.place, words_of(try row.cell(original)))))
+  var found = Map<Text, List<Place>>()
+  for page_index, page in book.pages {
+    for panel_index, panel in page.panels {
+      for index, balloon in panel.balloons {
+        place = Place { page: page_index, panel: panel_index, index }
+        words = words_of(balloon.version(original).text)
+        if not listed.has((place, words)) { found.get_or_insert(words, []).push(place) }
+      }
+    }
+  }
+
+  found
+}
+
+// Balloons may have been added or reordered since the sheet was written, which its original column
+// shows. Returns why the row seems to be for another balloon than the one at its place.
+fn mismatch(book: Comic, row: Row, place: Place, rowless: Map<Text, List<Place>>) -> Text? {
+  original = book.languages[0].code
+  (line, version) = (try row.cell(original), balloon_at(book, place).version(original))
+  if version.text.is_blank() {
+    other = try (try rowless.get(words_of(line))).first_where(other => other.page >= place.page)
+    "its original is what page {other.page + 1}, panel {other.panel + 1}, balloon {other.index + 1} says"
+  } else if has_same_words(line, version.text) or has_same_words(line, version.imported) {
+    none
+  } else {
+    "its original isn't what that balloon says"
+  }
 }
 
 // Only new wordings are taken. Each translator's sheet has the other languages as they were when it
@@ -84,32 +133,28 @@ fn Outcome.enter(edit self, edit balloon: Balloon, entry: Entry, row: Size) {
 pub fn merge(book: Comic, sheet: Str) -> Outcome {
   var reader = csv.named_reader(sheet, csv.guess_separator(sheet))
   reader.rename_columns(name => name.trim().lower_ascii())
-  var outcome = Outcome { book }, seen = Set<(Size, Size, Size)>()
+  var outcome = Outcome { book }, seen = Set<Place>()
   columns = language_columns(reader.names, edit outcome.remarks)
   for (_, code) in columns { _ = outcome.book.add_language(code) }
 
-  while reader.next() {
-    row = reader.row_number
-    entries = columns
-      .map(((column, code)) => Entry { code, text: csv.unescape_formula(reader.row[column]) })
-      .filter(entry => not entry.text.is_blank())
-    if entries.is_empty() { continue }
-
-    (page, panel, index) = locate(book, reader) else {
-      outcome.remarks.push("Row {row} is left out: no such balloon has been placed.")
+  rows = read_rows(book, edit reader, columns)
+  rowless = balloons_without_rows(book, rows)
+  for row in rows {
+    place = row.place else {
+      outcome.remarks.push("Row {row.number} is left out: no such balloon has been placed.")
       continue
     }
 
-    var balloon = book.pages[page].panels[panel].balloons[index]
-    if seen.has((page, panel, index)) {
-      outcome.remarks.push("Row {row} is left out: an earlier row is for the same balloon.")
-    } else if is_for_another_line(balloon, book.languages[0].code, entries) {
-      outcome.remarks.push("Row {row} is left out: its original isn't what that balloon says.")
+    if seen.has(place) {
+      outcome.remarks.push("Row {row.number} is left out: an earlier row is for the same balloon.")
+    } else if mismatch(book, row, place, rowless) is some(reason) {
+      outcome.remarks.push("Row {row.number} is left out: {reason}.")
     } else {
-      seen.add((page, panel, index))
-      for entry in entries { outcome.enter(edit balloon, entry, row) }
-      outcome.book.pages[page].edit_value(
-        changed => changed.panels[panel].balloons[index] = balloon
+      seen.add(place)
+      var balloon = copy balloon_at(book, place)
+      for entry in row.entries { outcome.enter(edit balloon, entry, row.number) }
+      outcome.book.pages[place.page].edit_value(
+        changed => changed.panels[place.panel].balloons[place.index] = balloon
       )
     }
   }

@@ -66,6 +66,17 @@ test "a blank balloon may repeat a line that has a row of its own" {
   expect texts(outcome.book, "de") == ["Hilfe!", "Zu Hilfe!"] and outcome.remarks == []
 }
 
+test "a line is looked for on the blank balloon's page and later ones, as they were before" {
+  header = "page,panel,balloon,en\n"
+  book = comic_saying([["Yes."], ["", ""], ["No  way."]])
+  expect merge(book, header + "2,1,1,Yes.\n2,1,2,Yes.\n").changed == 2
+
+  // Only a row with both its numbers and its original accounts for the other balloon.
+  expect merge(book, header + "2,1,1,No way.\n3,1,1,No way.\n").changed == 1
+  expect merge(book, header + "2,1,1,No way.\n" + each("", "3,1,1,Maybe.\n")).remarks[0]
+    == "Row 2 is left out: its original is what page 3, panel 1, balloon 1 says."
+}
+
 test "a line break doesn't make an original another line" {
   outcome = merge(two_languages(), "page,panel,balloon,en,it\n1,1,2,Then\u{2028}get going!,Via!\n")
   expect texts(outcome.book, "it") == ["", "Via!"] and outcome.changed == 1
