@@ -4,7 +4,7 @@ import extra/tui
 import server/scenarios {
   HostProcess, becomes_true, main_host, read_file, run_command, start_command, write_file,
 }
-import ./samples { two_languages }
+import ./samples { comic_saying, two_languages }
 
 fn with_comic(scene: fn()) {
   scenarios.run(
@@ -136,6 +136,41 @@ test "a sheet is imported, reported on and undone" with scenarios {
     window.type_text("u")
     quit(window)
     expect saved() == two_languages()
+  })
+}
+
+// Returns the first balloon's German and French, once the latest change has been saved.
+fn saved_translations() -> List<Text> {
+  _ = tasks.sleep(1s)
+  balloon = saved().pages[0].panels[0].balloons[0]
+  ["de", "fr"].map(code => balloon.version(code).text)
+}
+
+test "a sheet that was imported with its columns swapped is put right later" with scenarios {
+  with_comic(() => {
+    right = "page,panel,balloon,en,de,fr\n1,1,1,Yes.,Ja.,Oui.\n"
+    write_file("book/comic.json", store.encode(comic_saying([["Yes."]])))
+    write_file("book/script.csv", right)
+    first = open()
+    press(first, "i", "languages: en de fr")
+    write_file("book/script.csv", right.replace("de,fr", "fr,de"))
+    first.type_text("i")
+    quit(first)
+
+    write_file("book/script.csv", right)
+    second = open()
+    press(second, "i", "earlier wording in de")
+    report = screen(second)
+    expect saved_translations() == ["Oui.", "Ja."]
+    press(second, "\rlI", "1 text has changed.")
+    expect saved_translations() == ["Ja.", "Ja."] and report.contains("press I")
+    second.type_text("u")
+    expect saved_translations() == ["Oui.", "Ja."]
+
+    before = saved()
+    press(second, "LI", "This is the original.")
+    quit(second)
+    expect saved() == before
   })
 }
 
