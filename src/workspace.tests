@@ -1,0 +1,96 @@
+// These tests type keys into the view, with the comic's folder on a fake disk.
+import system { FakeDisk }
+import ./comic { Comic, Version }
+import ./samples { comic_saying }
+import ./view
+
+with Fs, Disk, FileInfo, FileControl = FakeDisk.new()
+
+type Desk { work: Workspace, session: ui.Session }
+
+fn Desk.new(take book: Comic) -> Desk {
+  io.make_folders("book")
+  store.save("book", book)
+  Desk { work: Workspace(App(book)), session: ui.Session.new((80, 24)) }
+}
+
+// Returns the text on the screen after these keys are typed.
+fn Desk.press(edit self, typed: Str) -> Text {
+  @session.send_keys(typed)
+  edit work = @work
+  @session
+    .render((edit provider) => with ui.View = edit provider {
+      view.show(edit work.state)
+      work.serve("book")
+    })
+    .text()
+}
+
+fn Desk.restart(edit self) {
+  @work.save("book")
+  self = Desk(store.load("book") else panic("it was saved"))
+}
+
+// Imports the sheet by this key, and closes any report.
+fn Desk.load_sheet(edit self, key: Str, contents: Str) -> Text {
+  io.save("book/script.csv", contents)
+  screen = @press(key)
+  _ = @press("\x1b")
+  screen
+}
+
+fn Desk.show_language(edit self, code: Str) {
+  while @work.state.language().code != code { _ = @press("l") }
+}
+
+fn versions(book: Comic, code: Str) -> List<Version> {
+  book.pages[0].panels[0].balloons.map(balloon => balloon.version(code))
+}
+
+// There are few of these, so that earlier wordings keep coming back.
+table Cell | text: Str {
+  blank    | ""
+  german   | "Ja."
+  french   | "Oui."
+  italian  | "Sì."
+}
+
+data Columns { de: [Cell; 2], fr: [Cell; 2] }
+
+fn Columns.sheet(self) -> Text {
+  rows = List.filled_by(2, at => "1,1,{at + 1},Yes.,{@de[at].text},{@fr[at].text}\n")
+  "page,panel,balloon,en,de,fr\n" + rows.join("")
+}
+
+type Mishap = imported(Columns) | typed(Cell) | restarted
+
+test "whatever went before, I takes a column whole and leaves the other languages alone" (
+  mishaps: List<Mishap>,
+  right: Columns,
+) {
+  var book = comic_saying([["Yes.", ""]])
+  _ = book.add_language("de")
+  var desk = Desk(book)
+  for mishap in mishaps {
+    desk.show_language("de")
+    match mishap {
+      :imported(columns) => _ = desk.load_sheet("i", columns.sheet())
+      :typed(cell) => _ = desk.press("\t\t\r\x15{cell.text}\r[")
+      :restarted => desk.restart()
+    }
+  }
+
+  desk.show_language("de")
+  before = copy desk.work.state.book
+  _ = desk.load_sheet("I", right.sheet())
+  after = copy desk.work.state.book
+  for at, cell in right.de {
+    expect versions(after, "de")[at].text
+      == if cell is :blank { versions(before, "de")[at].text } else { cell.text }
+  }
+
+  expect after.languages == before.languages
+  expect ["en", "fr"].all(code => versions(after, code) == versions(before, code))
+  if after != before { _ = desk.press("u") }
+  expect desk.work.state.book == before
+}
