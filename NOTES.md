@@ -3,7 +3,6 @@
 ## Open questions
 - **Which lettering font?** None is named, so text is measured with Helvetica's widths. A house font that runs wider needs a larger type size here to make up for it.
 - **Budgets that hold, or the last millimetre?** If a panel has a line that's too long, its balloons keep to shares of it, so that shortening one can't spoil another. Now and then that flags a second line, which would have fitted in room that the first one's share holds back.
-- **May a sheet go back to an earlier wording?** It can't, since that looks just like an old copy of the sheet. The cell is reported, and has to be typed. Once the program has ended and undo is gone, that goes for mending a wrong import too.
 - **May a sheet reword the original?** It can't, since a row's original is what shows that it's for the right balloon. So the original's budgets.csv can't be imported.
 - **Should an import ask before it adds a language?** It doesn't, so a column named id, no, ref or who becomes one.
 - **Should an export remove a removed language's files?** It leaves them, so out-of-date placements can go to the letterer with the rest.
@@ -19,6 +18,7 @@
 5. Adjusting one translation never changes another language.
 6. Saved work is never lost to a crash, a second copy of the program or a file that it can't read.
 7. Growth causes none of a balloon's flags.
+8. `I` changes no language but the one on the screen.
 
 ## Other rules
 - Lines break only at spaces, and a line break in a text counts as one. Nothing is hyphenated, and a soft hyphen takes no room. No line ends at a no-break or thin space, after a lone « or before a lone ! ? ; : or ».
@@ -34,8 +34,8 @@
 - Where balloons of two panels were each placed over the other's panel, as when one reaches into an inset, they always keep to their shares.
 - Panels, faces, and the order and number of balloons are shared by all languages.
 - A language is named by a code of two or three letters with optional parts, such as pt-br. Any column of script.csv with such a name is taken for a language, and others are reported and left out.
-- script.csv has to be UTF-8. A blank cell erases nothing, and a cell that hasn't changed since the last import doesn't replace a wording that was typed here.
-- A cell that has one of its balloon's earlier wordings is reported and left out, so translators' sheets can come back in any order. To go back to such a wording, type it.
+- script.csv has to be UTF-8. A blank cell erases nothing, and under `i` a cell that hasn't changed since the last import doesn't replace a wording that was typed here.
+- `i` reports and leaves out a cell that has one of its balloon's earlier wordings, so translators' sheets can come back in any order. To go back to such a wording, type it or use `I`.
 - A row is reported and left out if its balloon doesn't exist or has had a row, or if the row's original differs from the balloon's. Without the original's column, rows go by their numbers alone.
 - Export goes ahead when things are flagged, and says how many. It replaces its earlier files, and leaves those of a language that has been removed.
 - Changes are saved within 300 ms, or later if a page is still being fitted. If saving fails, q doesn't quit, and Ctrl-C prints the comic before it leaves. Undo lasts until the program ends.

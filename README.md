@@ -27,7 +27,8 @@ Name a new folder to start your own comic, with `--original fr` if it wasn't wri
 | `n` | Goes to the next flag |
 | `[` `]`, `z` | Turns the page, and zooms |
 | `u` `U` | Undoes and redoes |
-| `i`, `e`, `q` | Imports, exports and quits |
+| `i`, `I` | Imports the sheet's new wordings, or the whole column of this translation |
+| `e`, `q` | Exports and quits |
 
 A balloon is where you put it in the original, until you adjust it in a translation. From then on that language keeps its own place for it.
 
@@ -39,6 +40,8 @@ Two balloons whose tops are less than 4 mm apart are on one row. The one whose l
 
     page,panel,balloon,en,de
     1,3,1,Give me the oars.,Gib mir sofort die Ruder.
+
+`i` takes only new wordings. To put a wrong import right, show the translation and press `I`. That takes each cell of its column that isn't blank, even an earlier wording or one that hasn't changed since the last import, and no other column. Both keys check the rows, and report any wording of yours that they replace.
 
 A balloon with no original text may have been put in after the sheet went out. So its row is reported and left out if another balloon, on that page or a later one, already says the row's original, and no row has that other balloon's numbers and original. The limit is that this goes by the original's words alone. The blank balloon still takes the row if that has no original, or if the balloon that it was meant for is blank too, or has since been reworded, removed or moved to an earlier page. And a new line that repeats another balloon's is only taken from a sheet that has that balloon's row too.
 
@@ -61,6 +64,8 @@ For any page and language, the fit that the program works out keeps these rules:
 Each language's placements.json reads back as that fit, for every page, panel and balloon: its lines, oval, tail, flags and budget, whether it fits, and whether the panel is out of order. An export that succeeds has saved each of its files. Where they go is only tested.
 
 Storing a balloon's text, oval or tail for one translation leaves the other languages' as they were. That the keys store it under the right language is only tested.
+
+A column that `I` imports changes no language but the one on the screen. That its cells are taken is only tested.
 
 The comic isn't saved until the program has taken the lock, and has read comic.json or found it missing. That the lock keeps a second copy out is only tested.
 

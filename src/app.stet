@@ -13,7 +13,7 @@ pub data Cursor { page: Size = 0, language: Size = 0, item: Item = :page }
 pub type Dialog = help | wording | new_language | report(List<Text>)
 
 // Something that the assistant has asked for, and that the interface can't do by itself.
-pub type Request = import_sheet | export | quit
+pub type Request = import_sheet | import_column | export | quit
 
 data Snapshot { book: Comic, cursor: Cursor }
 
@@ -299,8 +299,26 @@ fn is_flagged(fits: [PanelFit], item: Item) -> Bool {
   }
 }
 
-pub fn App.import_sheet(edit self, text: Str) {
-  outcome = sheet.merge(@book, text)
+pub fn App.import_sheet(edit self, text: Str) { @take_import(sheet.merge(@book, text)) }
+
+pub fn App.request_column(edit self) {
+  if @cursor.language == 0 {
+    return @say("This is the original. Retype its lines, or press l for a translation.")
+  }
+
+  @request = :import_column
+}
+
+pub fn App.import_column(edit self, text: Str) {
+  // No language changes but the one on the screen.
+  claim if succeeds {
+    comic.differs_only_in(old @book, @book, (old self).language().code)
+  }
+
+  @take_import(sheet.merge_column(@book, text, @language().code))
+}
+
+fn App.take_import(edit self, outcome: sheet.Outcome) {
   @commit(outcome.book, @cursor)
   @say("{outcome.changed.with_noun("text has", "texts have")} changed.")
   if not outcome.remarks.is_empty() { @open(:report(outcome.remarks)) }

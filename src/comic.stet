@@ -70,6 +70,28 @@ spec fn changes_only(before: Balloon, after: Balloon, code: Str) -> Bool {
   }
 }
 
+// The two have the same languages, pages, panels and balloons, and differ in no other language.
+pub spec fn differs_only_in(before: Comic, after: Comic, code: Str) -> Bool {
+  after.languages == before.languages
+    and after.pages.size == before.pages.size
+    and every at, page in before.pages {
+      page_differs_only_in(page.value, after.pages[at].value, code)
+    }
+}
+
+spec fn page_differs_only_in(before: Page, after: Page, code: Str) -> Bool {
+  (after.width, after.height) == (before.width, before.height)
+    and after.faces == before.faces
+    and after.panels.size == before.panels.size
+    and every index, panel in before.panels {
+      after.panels[index].frame == panel.frame
+        and after.panels[index].balloons.size == panel.balloons.size
+        and every at, balloon in panel.balloons {
+          changes_only(balloon, after.panels[index].balloons[at], code)
+        }
+    }
+}
+
 pub fn Balloon.set_version(edit self, code: Str, take version: Version) {
   claim changes_only(old self, self, code)
 

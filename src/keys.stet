@@ -30,6 +30,7 @@ pub table Command   | key: Char | help: Str {
   undo              | 'u'       | "undo"
   redo              | 'U'       | "redo"
   import_sheet      | 'i'       | "import script.csv"
+  import_column     | 'I'       | "reimport this language"
   export            | 'e'       | "export all languages"
   list_keys         | '?'       | "this list"
   quit              | 'q'       | "quit"
@@ -73,6 +74,7 @@ fn run(edit state: App, command: Command) {
     :redo => state.redo()
     :list_keys => state.open(:help)
     :import_sheet => state.request = :import_sheet
+    :import_column => state.request_column()
     :export => state.request = :export
     :quit => state.request = :quit
   }

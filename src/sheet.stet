@@ -10,7 +10,11 @@ pub table Defect  | message: Str {
   no_key_columns  | "its first row has to name the columns page, panel and balloon"
   no_language     | "none of its columns is named with a language code, such as de"
   repeated_column | "two of its columns are for the same language"
+  no_such_column  | "it has no column for this language"
 }
+
+const earlier_wording_hint =
+  "To take earlier wordings, show a translation and press I, which imports its whole column."
 
 // `remarks` says what wasn't taken from the sheet, and which of the assistant's edits it replaced.
 pub data Outcome { book: Comic, changed: Size = 0, remarks: List<Text> = [] }
@@ -105,19 +109,9 @@ fn mismatch(book: Comic, row: Row, place: Place, rowless: Map<Text, List<Place>>
   }
 }
 
-// Only new wordings are taken. Each translator's sheet has the other languages as they were when it
-// was sent out, and that mustn't put back a line that has been shortened since.
 fn Outcome.enter(edit self, edit balloon: Balloon, entry: Entry, row: Size) {
   var version = balloon.version(entry.code)
-  if entry.text == version.imported { return }
   if not has_same_words(entry.text, version.text) {
-    if version.earlier.any(earlier => has_same_words(entry.text, earlier)) {
-      @remarks.push(
-        "Row {row} has an earlier wording in {entry.code}, which is left out: “{entry.text}”"
-      )
-      return
-    }
-
     @changed += 1
     if version.text != version.imported and not version.text.is_blank() {
       @remarks.push("Row {row} replaces your own wording in {entry.code}: “{version.text}”")
@@ -129,36 +123,79 @@ fn Outcome.enter(edit self, edit balloon: Balloon, entry: Entry, row: Size) {
   balloon.set_version(entry.code, version)
 }
 
-// Returns the comic with the sheet's texts in it. A blank cell changes nothing.
-pub fn merge(book: Comic, sheet: Str) -> Outcome {
-  var reader = csv.named_reader(sheet, csv.guess_separator(sheet))
-  reader.rename_columns(name => name.trim().lower_ascii())
-  var outcome = Outcome { book }, seen = Set<Place>()
-  columns = language_columns(reader.names, edit outcome.remarks)
-  for (_, code) in columns { _ = outcome.book.add_language(code) }
+// Each translator's sheet has the other languages as they were when it was sent out, and that
+// mustn't put back a line that has been shortened since.
+fn Outcome.enter_if_new(edit self, edit balloon: Balloon, entry: Entry, row: Size) {
+  version = balloon.version(entry.code)
+  if entry.text == version.imported { return }
+  if has_same_words(entry.text, version.text)
+      or not version.earlier.any(earlier => has_same_words(entry.text, earlier)) {
+    return @enter(edit balloon, entry, row)
+  }
 
-  rows = read_rows(book, edit reader, columns)
+  if not @remarks.has(earlier_wording_hint) { @remarks.insert(0, earlier_wording_hint) }
+  @remarks.push(
+    "Row {row} has an earlier wording in {entry.code}, which is left out: “{entry.text}”"
+  )
+}
+
+// Takes each language's new wordings, or else every cell of the language `only`.
+fn Outcome.take_rows(edit self, rows: [Row], only: Str?) {
+  claim if only is some(code) { comic.differs_only_in(old @book, @book, code) }
+
+  book = copy @book  // Rows are judged by the comic as it was before any of them.
   rowless = balloons_without_rows(book, rows)
+  var seen = Set<Place>()
   for row in rows {
     place = row.place else {
-      outcome.remarks.push("Row {row.number} is left out: no such balloon has been placed.")
+      @remarks.push("Row {row.number} is left out: no such balloon has been placed.")
       continue
     }
 
     if seen.has(place) {
-      outcome.remarks.push("Row {row.number} is left out: an earlier row is for the same balloon.")
+      @remarks.push("Row {row.number} is left out: an earlier row is for the same balloon.")
     } else if mismatch(book, row, place, rowless) is some(reason) {
-      outcome.remarks.push("Row {row.number} is left out: {reason}.")
+      @remarks.push("Row {row.number} is left out: {reason}.")
     } else {
       seen.add(place)
       var balloon = copy balloon_at(book, place)
-      for entry in row.entries { outcome.enter(edit balloon, entry, row.number) }
-      outcome.book.pages[place.page].edit_value(
+      for entry in row.entries {
+        match only {
+          none => @enter_if_new(edit balloon, entry, row.number)
+          some(code) => if entry.code == code { @enter(edit balloon, entry, row.number) }
+        }
+      }
+
+      @book.pages[place.page].edit_value(
         changed => changed.panels[place.panel].balloons[place.index] = balloon
       )
     }
   }
+}
 
+fn reader_of(sheet: Str) -> csv.Reader {
+  var reader = csv.named_reader(sheet, csv.guess_separator(sheet))
+  reader.rename_columns(name => name.trim().lower_ascii())
+  reader
+}
+
+// Returns the comic with the sheet's new wordings in it. A blank cell changes nothing.
+pub fn merge(book: Comic, sheet: Str) -> Outcome {
+  var reader = reader_of(sheet), outcome = Outcome { book }
+  columns = language_columns(reader.names, edit outcome.remarks)
+  for (_, code) in columns { _ = outcome.book.add_language(code) }
+  outcome.take_rows(read_rows(book, edit reader, columns), only: none)
+  outcome
+}
+
+// Returns the comic with all of one language's cells in it, new or not, apart from blank ones.
+pub fn merge_column(book: Comic, sheet: Str, code: Str) -> Outcome {
+  claim if succeeds { comic.differs_only_in(book, result.book, code) }
+
+  var reader = reader_of(sheet), outcome = Outcome { book }
+  columns = language_columns(reader.names, edit outcome.remarks)
+  if not columns.any(column => column.1 == code) { fail Defect.no_such_column }
+  outcome.take_rows(read_rows(book, edit reader, columns), only: code)
   outcome
 }
 

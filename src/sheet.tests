@@ -99,8 +99,27 @@ test "one translator's sheet doesn't undo another's" {
   outcome = merge(shortened, sent.replace("Allez !", "En route !"))
   expect texts(outcome.book, "fr")[1] == "En route !"
   expect texts(outcome.book, "de")[1] == "Dann los!" and outcome.changed == 1
-  expect outcome.remarks
-    == ["Row 3 has an earlier wording in de, which is left out: “{long_german}”"]
+  expect outcome.remarks == [
+    earlier_wording_hint,
+    "Row 3 has an earlier wording in de, which is left out: “{long_german}”",
+  ]
+}
+
+test "one column is taken even if it hasn't changed, and a typed wording is reported" {
+  first = "page,panel,balloon,fr\n1,1,1,Beaucoup trop long\n"
+  outcome = merge_column(reworded(merge(two_languages(), first).book, "fr", "Court"), first, "fr")
+  expect texts(outcome.book, "fr")[0] == "Beaucoup trop long" and outcome.changed == 1
+  expect outcome.remarks == ["Row 2 replaces your own wording in fr: “Court”"]
+}
+
+test "one column's rows are checked as a whole sheet's are" {
+  var book = comic_saying([["", "Row!", "Yes."]])
+  _ = book.add_language("de")
+  returned =
+    "page,panel,balloon,en,de\n1,1,1,Row!,A\n1,1,2,No.,B\n1,1,3,Yes.,C\n1,1,3,,D\n1,1,4,,E\n"
+  outcome = merge_column(book, returned, "de")
+  expect texts(outcome.book, "de") == ["", "", "C"] and outcome.remarks.size == 4
+  expect outcome.remarks == merge(book, returned).remarks
 }
 
 test "a sheet that can't be understood is refused whole" {

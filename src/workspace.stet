@@ -28,8 +28,11 @@ pub fn Workspace.save(edit self, folder: Path) {
   (@saved_revision, @state.save_failure) = (@state.revision, none)
 }
 
-fn Workspace.import_sheet(edit self, folder: Path) {
-  @state.import_sheet(io.read_text("{folder}/script.csv")) catch e {
+fn Workspace.import_sheet(edit self, folder: Path, is_one_column: Bool) {
+  {
+    text = io.read_text("{folder}/script.csv")
+    if is_one_column { @state.import_column(text) } else { @state.import_sheet(text) }
+  } catch e {
     reason: Text = match e {
       io.Error(problem) if problem.reason is :not_utf8 => "save it as “CSV UTF-8”"
       io.Error(problem) => "{problem}"
@@ -75,7 +78,8 @@ pub fn Workspace.serve(edit self, folder: Path) {
 
   match @state.request.take() {
     none => {}
-    some(:import_sheet) => @import_sheet(folder)
+    some(:import_sheet) => @import_sheet(folder, is_one_column: false)
+    some(:import_column) => @import_sheet(folder, is_one_column: true)
     some(:export) => @export(folder) catch e { @state.say("The export isn't complete: {e}.") }
     some(:quit) => @quit(folder)
   }

@@ -1,7 +1,7 @@
 // These tests type keys into the view, with the comic's folder on a fake disk.
 import system { FakeDisk }
 import ./comic { Comic, Version }
-import ./samples { comic_saying }
+import ./samples { comic_saying, two_languages }
 import ./view
 
 with Fs, Disk, FileInfo, FileControl = FakeDisk.new()
@@ -93,4 +93,12 @@ test "whatever went before, I takes a column whole and leaves the other language
   expect ["en", "fr"].all(code => versions(after, code) == versions(before, code))
   if after != before { _ = desk.press("u") }
   expect desk.work.state.book == before
+}
+
+test "I says why it changes nothing in the original, or without the language's column" {
+  var desk = Desk(two_languages())
+  returned = "page,panel,balloon,en,fr\n1,1,2,Then get going!,Allez !\n"
+  expect desk.load_sheet("I", returned).contains("This is the original.")
+  expect desk.load_sheet("lI", returned).contains("it has no column for this language.")
+  expect desk.work.state.book == two_languages()
 }
