@@ -102,3 +102,26 @@ test "I says why it changes nothing in the original, or without the language's c
   expect desk.load_sheet("lI", returned).contains("it has no column for this language.")
   expect desk.work.state.book == two_languages()
 }
+
+test "a column that became a language is named, and stays out once it's removed" {
+  var desk = Desk(comic_saying([["Yes."]]))
+  returned = "page,panel,balloon,who,en,de\n1,1,1,Anna,Yes.,Ja.\n"
+  first_import = desk.load_sheet("i", returned)
+  _ = desk.press("e")
+  io.save("book/export/old.placements.json", "\{}")
+  desk.show_language("who")
+  _ = desk.press("X")
+  desk.restart()
+
+  second_import = desk.load_sheet("i", returned)
+  expect desk.press("e").contains("languages: en de")
+  expect io.list_names("book/export") == [
+    "de.budgets.csv", "de.placements.json", "en.budgets.csv", "en.placements.json",
+    "old.placements.json", "script.csv",
+  ]
+  expect first_import.contains("Languages added: who, de.") and not second_import.contains("added")
+  expect second_import.contains("The column “who” is left out")
+
+  _ = desk.press("Awho\ri")
+  expect versions(desk.work.state.book, "who")[0].text == "Anna"
+}
