@@ -125,3 +125,63 @@ test "a column that became a language is named, and stays out once it's removed"
   _ = desk.press("Awho\ri")
   expect versions(desk.work.state.book, "who")[0].text == "Anna"
 }
+
+table Tongue {
+  de
+  fr
+  who
+}
+
+type Errand =
+  | import_with(Tongue)
+  | add(Tongue)
+  | remove(Tongue)
+  | remove_and_undo(Tongue)
+  | export
+  | restart
+
+fn files_of(code: Str) -> List<Text> { ["{code}.placements.json", "{code}.budgets.csv"] }
+
+test "languages and exported files come and go only as the assistant says" (errands: List<Errand>) {
+  var desk = Desk(comic_saying([["Yes."]]))
+  var codes: List<Text> = ["en"], removed = Set<Text>()
+  var files = Set<Text>.of(["old.placements.json", "de.notes.txt", "who.budgets.csv.bak"])
+  io.make_folders("book/export")
+  for name in files { io.save("book/export/{name}", "hers") }
+
+  for errand in errands {
+    match errand {
+      :import_with(tongue) => {
+        screen = desk.load_sheet("i", "page,panel,balloon,{tongue.name}\n1,1,1,Ja.\n")
+        is_new = not codes.has(tongue.name) and not removed.has(tongue.name)
+        expect screen.contains("added: {tongue.name}.") == is_new
+        expect screen.contains("“{tongue.name}” is left out") == removed.has(tongue.name)
+        if is_new { codes.push(tongue.name) }
+      }
+      :add(tongue) => {
+        _ = desk.press("A{tongue.name}\r")
+        codes.push_unique(tongue.name)
+        _ = removed.swap_remove(tongue.name)
+      }
+      :remove(tongue) => if codes.has(tongue.name) {
+        desk.show_language(tongue.name)
+        _ = desk.press("X")
+        codes.retain(code => code != tongue.name)
+        removed.add(tongue.name)
+      }
+      :remove_and_undo(tongue) => if codes.has(tongue.name) {
+        desk.show_language(tongue.name)
+        _ = desk.press("Xu")
+      }
+      :export => {
+        expect desk.press("e").contains("Exported to")
+        files.extend(codes.flat_map(code => files_of(code)) + ["script.csv"])
+        files.retain(name => not removed.any(code => files_of(code).has(name)))
+      }
+      :restart => desk.restart()
+    }
+
+    expect desk.work.state.book.languages.map(language => Text(language.code)) == codes
+    expect Set.of(io.list_names("book/export")) == files
+  }
+}
