@@ -4,8 +4,6 @@
 - **Which lettering font?** None is named, so text is measured with Helvetica's widths. A house font that runs wider needs a larger type size here to make up for it.
 - **Budgets that hold, or the last millimetre?** If a panel has a line that's too long, its balloons keep to shares of it, so that shortening one can't spoil another. Now and then that flags a second line, which would have fitted in room that the first one's share holds back.
 - **May a sheet reword the original?** It can't, since a row's original is what shows that it's for the right balloon. So the original's budgets.csv can't be imported.
-- **Should an import ask before it adds a language?** It doesn't, so a column named id, no, ref or who becomes one.
-- **Should an export remove a removed language's files?** It leaves them, so out-of-date placements can go to the letterer with the rest.
 - **Does a tail's width count?** Only its middle line does. The edge of a wide tail can lie a few millimetres over a face, or under another balloon that has grown, with no flag.
 - **Does a balloon ever hold thousands of words?** The page is fitted again after each change, while keys and saving wait. For 2,000 words that takes about 2 s on a full-page panel, and half a minute at 20 points on a metre-square page.
 - **Should the artwork be on the screen?** It isn't. Panels and faces are upright rectangles, outlined in whole millimetres measured from the page.
@@ -19,6 +17,7 @@
 6. Saved work is never lost to a crash, a second copy of the program or a file that it can't read.
 7. Growth causes none of a balloon's flags.
 8. `I` changes no language but the one on the screen.
+9. An export deletes nothing but a removed language's two files.
 
 ## Other rules
 - Lines break only at spaces, and a line break in a text counts as one. Nothing is hyphenated, and a soft hyphen takes no room. No line ends at a no-break or thin space, after a lone « or before a lone ! ? ; : or ».
@@ -37,6 +36,6 @@
 - script.csv has to be UTF-8. A blank cell erases nothing, and under `i` a cell that hasn't changed since the last import doesn't replace a wording that was typed here.
 - `i` reports and leaves out a cell that has one of its balloon's earlier wordings, so translators' sheets can come back in any order. To go back to such a wording, type it or use `I`.
 - A row is reported and left out if its balloon doesn't exist or has had a row, or if the row's original differs from the balloon's. Without the original's column, rows go by their numbers alone.
-- Export goes ahead when things are flagged, and says how many. It replaces its earlier files, and leaves those of a language that has been removed.
+- Export goes ahead when things are flagged, and says how many. It replaces its earlier files. Only `X` removes a language, so the files of one whose import was undone stay.
 - Changes are saved within 300 ms, or later if a page is still being fitted. If saving fails, q doesn't quit, and Ctrl-C prints the comic before it leaves. Undo lasts until the program ends.
 - The exit code is 0 after q, 130 after Ctrl-C, 2 for a wrong command line and 1 for any other failure.

@@ -45,6 +45,8 @@ Two balloons whose tops are less than 4 mm apart are on one row. The one whose l
 
 A balloon with no original text may have been put in after the sheet went out. So its row is reported and left out if another balloon, on that page or a later one, already says the row's original, and no row has that other balloon's numbers and original. The limit is that this goes by the original's words alone. The blank balloon still takes the row if that has no original, or if the balloon that it was meant for is blank too, or has since been reworded, removed or moved to an earlier page. And a new line that repeats another balloon's is only taken from a sheet that has that balloon's row too.
 
+An import names each language that it adds. One that you've removed with `X` stays out, and its column is reported, until `A` or undo brings it back.
+
 `e` writes these to export/ in that folder:
 
 | File | What it has |
@@ -52,6 +54,8 @@ A balloon with no original text may have been put in after the sheet went out. S
 | de.placements.json, for each language | Each balloon's oval, tail, lines and flags, and whether each panel is out of order. Lengths are in millimetres from the page's top left corner. Lines are centered in the oval, 1.2 times the type size apart |
 | de.budgets.csv, for each language | The lines that need shortening, and how many characters fit. Once a translation's are shortened, it can be imported as script.csv. The original's have to be retyped |
 | script.csv | Every text, to send to translators |
+
+It also deletes the two files of each removed language. If it can't, it says that it isn't complete.
 
 ## What's proved
 For any page and language, the fit that the program works out keeps these rules:
@@ -61,7 +65,7 @@ For any page and language, the fit that the program works out keeps these rules:
 - A panel is flagged exactly when any two of its balloons, next to each other in the script or not, are read against the script or start at the same point. Growth changes no pair's order.
 - Growth causes none of a balloon's flags: it would deserve each of them if nothing on the page had grown. Finding overlaps and tails across faces, and that a badly placed balloon does get its flags, are only tested.
 
-Each language's placements.json reads back as that fit, for every page, panel and balloon: its lines, oval, tail, flags and budget, whether it fits, and whether the panel is out of order. An export that succeeds has saved each of its files. Where they go is only tested.
+Each language's placements.json reads back as that fit, for every page, panel and balloon: its lines, oval, tail, flags and budget, whether it fits, and whether the panel is out of order. An export that succeeds has saved each of its files. It deletes nothing but a removed language's two files. The files' names and folder, which languages count as removed, and that theirs do get deleted are only tested.
 
 Storing a balloon's text, oval or tail for one translation leaves the other languages' as they were. That the keys store it under the right language is only tested.
 
@@ -79,4 +83,4 @@ The proofs are about calls that return. They don't rule out a panic or a long wa
 - The two kinds of CSV file, importing, undo, and saving through crashes and a full disk.
 
 ## What's checked as it runs
-A comic.json is refused if it has no page or no language, lists a language twice, or has something off its page.
+A comic.json is refused if it has no page or no language, lists a language twice, or has something off its page. No language can be both in use and removed.

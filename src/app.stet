@@ -319,7 +319,9 @@ pub fn App.import_column(edit self, text: Str) {
 }
 
 fn App.take_import(edit self, outcome: sheet.Outcome) {
+  added = outcome.book.languages[@book.languages.size..].map(language => Text(language.code))
   @commit(outcome.book, @cursor)
   @say("{outcome.changed.with_noun("text has", "texts have")} changed.")
+  if not added.is_empty() { @notice.add(" Languages added: {added.join(", ")}.") }
   if not outcome.remarks.is_empty() { @open(:report(outcome.remarks)) }
 }

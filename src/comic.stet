@@ -46,7 +46,15 @@ pub data Panel { frame: Rect, balloons: List<Balloon> = [] }
 pub data Page { width: Extent, height: Extent, panels: List<Panel> = [], faces: List<Rect> = [] }
 
 // The first language is the original. Pages are shared between the versions that undo keeps.
-pub data Comic { languages: List<Language>, pages: List<Frozen<Page>> }
+pub data Comic {
+  languages: List<Language>,
+  pages: List<Frozen<Page>>,
+  // The languages that the assistant has removed. An import leaves them out, and an export deletes
+  // their files.
+  removed: List<Code> = [],
+}
+  where languages.all(language => not removed.has(language.code)),
+    "a language is both in use and removed"
 
 pub Comic is Json { is_saved = true }
 
@@ -149,6 +157,7 @@ pub fn Comic.find_language(self, code: Str) -> Size? {
 // Returns the language's position, after adding it with the original's type size if it's new.
 pub fn Comic.add_language(edit self, code: Code) -> Size {
   if @find_language(code) is some(index) { return index }
+  @removed.retain(other => other != code)
   @languages.push(Language { code, type_size: @languages[0].type_size })
   @languages.size - 1
 }
@@ -158,6 +167,7 @@ pub fn Comic.remove_translation(edit self, index: Size) {
 
   code = @languages[index].code
   @languages.remove(index)
+  @removed.push(code)
   for edit shared in @pages {
     shared.edit_value(
       page => for edit panel in page.panels {

@@ -139,6 +139,10 @@ fn Placements.budgets(self, book: Comic) -> Text {
   sheet.byte_order_mark + writer.take_text()
 }
 
+pub fn placements_name(code: Str) -> Text { "{code}.placements.json" }
+
+pub fn budgets_name(code: Str) -> Text { "{code}.budgets.csv" }
+
 pub fn all_languages(book: Comic) -> Export {
   // After the script, each language has two files. The first reads back as its placements.
   claim result.files.size == 1 + 2 * book.languages.size
@@ -162,12 +166,12 @@ pub fn all_languages(book: Comic) -> Export {
 
     placements = placements_for(book, language)
     export.files.push(File {
-      name: "{language.code}.placements.json",
+      name: placements_name(language.code),
       contents: json.pretty(json.encode(placements)) + "\n",
     })
 
     export.files.push(File {
-      name: "{language.code}.budgets.csv",
+      name: budgets_name(language.code),
       contents: placements.budgets(book),
     })
 

@@ -33,21 +33,26 @@ fn balloon_at(book: Comic, place: Place) -> read Balloon {
   book.pages[place.page].panels[place.panel].balloons[place.index]
 }
 
-// Returns the position and the language of each column that has one.
-fn language_columns(names: [Text], edit remarks: List<Text>) -> List<(Size, Code)> {
+// Returns the position and the language of each column that has one, unless that was removed.
+fn language_columns(book: Comic, names: [Text], edit remarks: List<Text>) -> List<(Size, Code)> {
   if not key_columns.all(name => names.has(name)) { fail Defect.no_key_columns }
   var columns = List<(Size, Code)>()
   for index, name in names {
     if comic.parse_code(name) is some(code) {
       if columns.any(column => column.1 == code) { fail Defect.repeated_column }
       columns.push((index, code))
+      if book.removed.has(code) {
+        remarks.push(
+          "The column “{name}” is left out, as you removed that language. A adds it again."
+        )
+      }
     } else if not key_columns.has(name) and not name.is_empty() {
       remarks.push("The column “{name}” is left out, as that isn't a language code.")
     }
   }
 
   if columns.is_empty() { fail Defect.no_language }
-  columns
+  columns.filter(column => not book.removed.has(column.1))
 }
 
 fn locate(book: Comic, reader: csv.Reader) -> Place? {
@@ -182,7 +187,7 @@ fn reader_of(sheet: Str) -> csv.Reader {
 // Returns the comic with the sheet's new wordings in it. A blank cell changes nothing.
 pub fn merge(book: Comic, sheet: Str) -> Outcome {
   var reader = reader_of(sheet), outcome = Outcome { book }
-  columns = language_columns(reader.names, edit outcome.remarks)
+  columns = language_columns(book, reader.names, edit outcome.remarks)
   for (_, code) in columns { _ = outcome.book.add_language(code) }
   outcome.take_rows(read_rows(book, edit reader, columns), only: none)
   outcome
@@ -193,7 +198,7 @@ pub fn merge_column(book: Comic, sheet: Str, code: Str) -> Outcome {
   claim if succeeds { comic.differs_only_in(book, result.book, code) }
 
   var reader = reader_of(sheet), outcome = Outcome { book }
-  columns = language_columns(reader.names, edit outcome.remarks)
+  columns = language_columns(book, reader.names, edit outcome.remarks)
   if not columns.any(column => column.1 == code) { fail Defect.no_such_column }
   outcome.take_rows(read_rows(book, edit reader, columns), only: code)
   outcome

@@ -20,7 +20,13 @@ test "a file that makes no sense is refused" {
   expect edited(`"width": 170`, `"width": 70`) fails Defect.off_page
   expect edited(`"code": "de"`, `"code": "../de"`) fails json.Error { .. }
   expect edited(`"width": 22`, `"width": 0`) fails json.Error { .. }
+  expect edited(`"removed": []`, `"removed": ["de"]`) fails json.Error { .. }
+  expect edited(`"removed": []`, `"removed": ["../de"]`) fails json.Error { .. }
   expect edited(`"faces"`, `"hands"`) fails json.Error { .. }
+}
+
+test "a comic that was saved with no list of removed languages opens" {
+  expect decode(`{"languages":[{"code":"en"}],"pages":[{"width":170,"height":260}]}`) == Comic("en")
 }
 
 with Fs, Disk, FileInfo, FileControl = FakeDisk.new()

@@ -127,7 +127,8 @@ test "languages are added and removed, but not the original" {
   expect desk.press("X").contains("The original can't be removed.")
   expect desk.press("AFrench\r").contains("That isn't a code")
   expect desk.press("\x15FR\r").contains("languages: en fr") and desk.state.cursor.language == 1
-  expect desk.press("X").contains("Removed fr.") and desk.state.book == Comic("en")
+  expect desk.press("X").contains("Removed fr.")
+  expect desk.state.book == Comic { ..Comic("en"), removed: ["fr"] }
 }
 
 test "growth can be turned off, type made smaller, and a balloon put back" {

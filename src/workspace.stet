@@ -46,6 +46,12 @@ fn Workspace.import_sheet(edit self, folder: Path, is_one_column: Bool) {
 
 fn export_path(folder: Path, name: Str) -> Path { "{folder}/export/{name}" }
 
+// `io.remove` would also take an empty folder, which no export made.
+fn remove_file(path: Path) {
+  if io.stat(path)?.kind is some(:folder) { fail io.error(path, :is_folder) }
+  io.remove(path)
+}
+
 fn Workspace.export(edit self, folder: Path) {
   // An export that's said to be complete has saved each of its files, under its own name.
   claim if succeeds {
@@ -56,9 +62,23 @@ fn Workspace.export(edit self, folder: Path) {
     }
   }
 
+  // It deletes nothing but a removed language's two files.
+  claim never uses files except [files.read, io.make_folders, io.save, io.remove]
+  claim before io.remove(path, _) {
+    any code in (old @state.book).removed {
+      path == export_path(folder, export.placements_name(code))
+        or path == export_path(folder, export.budgets_name(code))
+    }
+  }
+
   exported = export.all_languages(@state.book)
   io.make_folders("{folder}/export")
   for file in exported.files { io.save(export_path(folder, file.name), file.contents) }
+  for code in @state.book.removed {
+    remove_file(export_path(folder, export.placements_name(code)))
+    remove_file(export_path(folder, export.budgets_name(code)))
+  }
+
   @state.say("Exported to the folder export. {exported.summary()}")
 }
 

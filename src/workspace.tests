@@ -126,6 +126,21 @@ test "a column that became a language is named, and stays out once it's removed"
   expect versions(desk.work.state.book, "who")[0].text == "Anna"
 }
 
+test "an export that can't delete a removed language's file isn't complete" {
+  var desk = Desk(two_languages())
+  _ = desk.press("elX")
+  path: Path = "book/export/de.budgets.csv"
+  if each(true, false) {
+    Fs.denied = ["book/export/de.budgets.csv"]
+  } else {
+    io.remove(path)
+    io.make_folders(path)
+  }
+
+  expect desk.press("e").contains("The export isn't complete")
+  expect io.list_names("book/export").has("de.budgets.csv")
+}
+
 table Tongue {
   de
   fr
