@@ -1,12 +1,7 @@
 # Notes
 
 ## Open questions
-- **Which lettering font?** None is named, so text is measured with Helvetica's widths. A house font that runs wider needs a larger type size here to make up for it.
-- **Budgets that hold, or the last millimetre?** If a panel has a line that's too long, its balloons keep to shares of it, so that shortening one can't spoil another. Now and then that flags a second line, which would have fitted in room that the first one's share holds back.
-- **May a sheet reword the original?** It can't, since a row's original is what shows that it's for the right balloon. So the original's budgets.csv can't be imported.
-- **Does a tail's width count?** Only its middle line does. The edge of a wide tail can lie a few millimetres over a face, or under another balloon that has grown, with no flag.
-- **Does a balloon ever hold thousands of words?** The page is fitted again after each change, while keys and saving wait. For 2,000 words that takes about 2 s on a full-page panel, and half a minute at 20 points on a metre-square page.
-- **Should the artwork be on the screen?** It isn't. Panels and faces are upright rectangles, outlined in whole millimetres measured from the page.
+None.
 
 ## Rules that must always hold
 1. No word is ever dropped or cut off to make a fit. A line that's too long is kept whole, and flagged.
@@ -21,13 +16,15 @@
 
 ## Other rules
 - Lines break only at spaces, and a line break in a text counts as one. Nothing is hyphenated, and a soft hyphen takes no room. No line ends at a no-break or thin space, after a lone « or before a lone ! ? ; : or ».
+- Text is measured with Helvetica's widths. A house font that runs wider needs a larger type size here.
 - Type is never shrunk automatically. It starts at 7 points, and goes from 4 to 72.
 - A page starts at 170 by 260 mm and can be up to 1,000 mm each way. Nothing can be moved off it.
+- No artwork is shown. Panels and faces are upright rectangles, in whole millimetres.
 - Balloons never shrink. They grow in the order of the script, so an earlier one gets the free space first, as long as all the panel's lines then fit.
-- Otherwise each keeps to its share: halfway to the next balloon that may grow, and not rising past the placed top of one that's read before it. Of two whose boxes overlap, only the earlier grows. Those that don't fit in their shares then divide what the others have left, in the same way.
+- Otherwise each keeps to its share: halfway to the next balloon that may grow, and not rising past the placed top of one that's read before it. Of two whose boxes overlap, only the earlier grows. Those that don't fit in their shares then divide what the others have left, in the same way. That can flag a second line, which would have fitted in the first one's share.
 - Growth stays off other balloons, their tails and inset panels, and 1 mm from faces, unless the balloon was placed closer or over them.
 - Growth doesn't stretch a balloon past three times as wide as it's high, or twice as high as it's wide.
-- A tail runs from the middle of the oval as it was placed, and stops 1 mm short of the face that it's aimed at. It doesn't follow a face that's moved.
+- A tail runs from the middle of the oval as it was placed, and stops 1 mm short of the face that it's aimed at. It doesn't follow a face that's moved. Only its middle line counts, so its edge can lie over a face or under a grown balloon with no flag.
 - A balloon may be placed by hand over a face, a border or another balloon, and is then flagged. So is one that has no text, hides its own tail or has its tail across a face.
 - A balloon whose text can't fit grows to hold as much as it can. Its budget is how many characters of that text fit, counting spaces, and an accented letter as one. It stops short of the first word at which the line couldn't end, even if a longer start would fit. A new wording may need a little more room or less, and is checked again.
 - Where balloons of two panels were each placed over the other's panel, as when one reaches into an inset, they always keep to their shares.
@@ -36,6 +33,9 @@
 - script.csv has to be UTF-8. A blank cell erases nothing, and under `i` a cell that hasn't changed since the last import doesn't replace a wording that was typed here.
 - `i` reports and leaves out a cell that has one of its balloon's earlier wordings, so translators' sheets can come back in any order. To go back to such a wording, type it or use `I`.
 - A row is reported and left out if its balloon doesn't exist or has had a row, or if the row's original differs from the balloon's. Without the original's column, rows go by their numbers alone.
+- An original is reworded only by typing, so its budgets.csv can't be imported.
 - Export goes ahead when things are flagged, and says how many. It replaces its earlier files. Only `X` removes a language, so the files of one whose import was undone stay.
+- The page is fitted again after each change, while keys and saving wait. With thousands of words in a balloon, that can take half a minute.
+- A new comic isn't saved until it's changed.
 - Changes are saved within 300 ms, or later if a page is still being fitted. If saving fails, q doesn't quit, and Ctrl-C prints the comic before it leaves. Undo lasts until the program ends.
 - The exit code is 0 after q, 130 after Ctrl-C, 2 for a wrong command line and 1 for any other failure.
