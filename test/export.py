@@ -130,7 +130,7 @@ def import_and_export(folder, codes, pages, script):
         writer.writerows([*key, *row.values()] for key, row in script.items())
 
     start = time.monotonic()
-    type_keys(folder, b"ilneq")
+    type_keys(folder, b"ilIneq")
     seconds = time.monotonic() - start
     budgets = {code: check_language(folder, code, pages, script) for code in codes}
     too_long = sum(map(len, budgets.values()))
