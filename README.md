@@ -43,7 +43,7 @@ Two balloons whose tops are less than 4 mm apart are on one row. The one whose l
 
 `i` takes only new wordings. To put a wrong import right, show the translation and press `I`. That takes each cell of its column that isn't blank, even an earlier wording or one that hasn't changed since the last import, and no other column. Both keys check the rows, and report any wording of yours that they replace.
 
-A balloon with no original text may have been put in after the sheet went out. So its row is reported and left out if another balloon, on that page or a later one, already says the row's original, and no row has that other balloon's numbers and original. The limit is that this goes by the original's words alone. The blank balloon still takes the row if that has no original, or if the balloon that it was meant for is blank too, or has since been reworded, removed or moved to an earlier page. And a new line that repeats another balloon's is only taken from a sheet that has that balloon's row too.
+A balloon with no original text may have been put in after the sheet went out. So its row is reported and left out if another balloon, on that page or a later one, already says the row's original, and no row has that other balloon's numbers and original. The limit is that this goes by the original's words alone. The blank balloon still takes the row if that has no original, or if the balloon that it was meant for is blank too, or has since been reworded, removed or moved to an earlier page. And a new line that just happens to repeat such a balloon's is only taken if the sheet has that balloon's row too.
 
 An import names each language that it adds. One that you've removed with `X` stays out, and its column is reported, until `A` or undo brings it back.
 

@@ -155,6 +155,7 @@ pub fn Comic.find_language(self, code: Str) -> Size? {
 }
 
 // Returns the language's position, after adding it with the original's type size if it's new.
+// allow(slow-guard): a comic has few languages.
 pub fn Comic.add_language(edit self, code: Code) -> Size {
   if @find_language(code) is some(index) { return index }
   @removed.retain(other => other != code)
@@ -162,6 +163,7 @@ pub fn Comic.add_language(edit self, code: Code) -> Size {
   @languages.size - 1
 }
 
+// allow(slow-guard): a comic has few languages.
 pub fn Comic.remove_translation(edit self, index: Size) {
   require 0 < index < @languages.size
 
