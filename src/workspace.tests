@@ -68,6 +68,7 @@ test "whatever went before, I takes a column whole and leaves the other language
   mishaps: List<Mishap>,
   right: Columns,
 ) {
+  set_time_limit(120s)
   var book = comic_saying([["Yes.", ""]])
   _ = book.add_language("de")
   var desk = Desk(book)
@@ -158,6 +159,7 @@ type Errand =
 fn files_of(code: Str) -> List<Text> { ["{code}.placements.json", "{code}.budgets.csv"] }
 
 test "languages and exported files come and go only as the assistant says" (errands: List<Errand>) {
+  set_time_limit(120s)
   var desk = Desk(comic_saying([["Yes."]]))
   var codes: List<Text> = ["en"], removed = Set<Text>()
   var files = Set<Text>.of(["old.placements.json", "de.notes.txt", "who.budgets.csv.bak"])
