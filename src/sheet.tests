@@ -141,6 +141,8 @@ test "any text comes back from the sheet as it went in" (text: Text) {
   if not text.is_blank() { expect_round_trip(text) }
 }
 
+test "dialogue with semicolons on several lines comes back too" { expect_round_trip(";\n;\n;\n;a") }
+
 test "dialogue that looks like a formula comes back too" {
   expect_round_trip(each("- Oui ?", "=)", "'Tis I", "'-", "a;b;c;d;e;f;g\th", "\"Non\"\nmerci"))
 }
