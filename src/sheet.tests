@@ -143,6 +143,16 @@ test "any text comes back from the sheet as it went in" (text: Text) {
 
 test "dialogue with semicolons on several lines comes back too" { expect_round_trip(";\n;\n;\n;a") }
 
+test "no punctuation in a cell changes how a sheet is read" (seed: Size) {
+  var rng = random.new(seed), writer = csv.Writer.for_people(each(',', ';', '\t', '|'))
+  marks = [",", ";", "\t", "|", "\""]
+  text = List.filled_by(rng.below(12) + 1, _ => "a{marks[rng.below(marks.size)]}b").join("\n")
+  writer.write_row(key_columns + ["de"])
+  for cell in ["1", "1", "1", text] { writer.write_cell(cell) }
+  writer.end_row()
+  expect texts(merge(two_languages(), writer.take_text()).book, "de")[0] == text
+}
+
 test "dialogue that looks like a formula comes back too" {
   expect_round_trip(each("- Oui ?", "=)", "'Tis I", "'-", "a;b;c;d;e;f;g\th", "\"Non\"\nmerci"))
 }
