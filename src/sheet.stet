@@ -6,6 +6,8 @@ import ./spacing
 // Says which balloon a row is about, counting from 1.
 const key_columns: List<Text> = ["page", "panel", "balloon"]
 
+const separators: List<csv.Separator> = [',', ';', '\t', '|']
+
 pub table Defect  | message: Str {
   no_key_columns  | "its first row has to name the columns page, panel and balloon"
   no_language     | "none of its columns is named with a language code, such as de"
@@ -33,9 +35,11 @@ fn balloon_at(book: Comic, place: Place) -> read Balloon {
   book.pages[place.page].panels[place.panel].balloons[place.index]
 }
 
+fn has_key_columns(names: [Text]) -> Bool { key_columns.all(name => names.has(name)) }
+
 // Returns the position and the language of each column that has one, unless that was removed.
 fn language_columns(book: Comic, names: [Text], edit remarks: List<Text>) -> List<(Size, Code)> {
-  if not key_columns.all(name => names.has(name)) { fail Defect.no_key_columns }
+  if not has_key_columns(names) { fail Defect.no_key_columns }
   var columns = List<(Size, Code)>()
   for index, name in names {
     if comic.parse_code(name) is some(code) {
@@ -178,10 +182,21 @@ fn Outcome.take_rows(edit self, rows: [Row], only: Str?) {
   }
 }
 
-fn reader_of(sheet: Str) -> csv.Reader {
-  var reader = csv.named_reader(sheet, csv.guess_separator(sheet))
+fn reader_with(sheet: Str, separator: csv.Separator) -> csv.Reader {
+  var reader = csv.named_reader(sheet, separator)
   reader.rename_columns(name => name.trim().lower_ascii())
   reader
+}
+
+// The first row settles the separator, since dialogue can mislead a guess. If none gives the key
+// columns, the guess only serves to say what's wrong.
+fn reader_of(sheet: Str) -> csv.Reader {
+  for separator in separators {
+    reader = reader_with(sheet, separator) catch _ { continue }
+    if has_key_columns(reader.names) { return reader }
+  }
+
+  reader_with(sheet, csv.guess_separator(sheet))
 }
 
 // Returns the comic with the sheet's new wordings in it. A blank cell changes nothing.
