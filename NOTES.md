@@ -4,19 +4,26 @@
 None.
 
 ## Rules that must always hold
-1. No word is ever dropped or cut off to make a fit. A line that's too long is kept whole, and flagged.
+1. No word is ever dropped or cut off to make a fit, in any font, capitals, spacing or size. A line that's too long is kept whole, and flagged.
 2. Automatic growth never covers a face or leaves the panel.
 3. A panel is flagged whenever any two of its balloons are read against the script, and growth never changes who is read first.
-4. When a line is said to fit, all of it is inside its oval, and a line that's cut to its budget, or at any whole word within it, does fit. That holds however many lines are cut at once, and a cut leaves the page's other balloons fitting.
+4. When a line is said to fit, all of it is inside its oval, and a line that's cut to its budget, or at any whole word within it, does fit. That holds in any font, capitals, spacing and size, and however many lines are cut at once, and a cut leaves the page's other balloons fitting.
 5. Adjusting one translation never changes another language.
 6. Saved work is never lost to a crash, a second copy of the program or a file that it can't read.
 7. Growth causes none of a balloon's flags.
 8. `I` changes no language but the one on the screen.
 9. An export deletes nothing but a removed language's two files.
+10. A balloon is flagged for missing characters exactly when its lettering needs one that the chosen font lacks.
+11. No lettering setting changes a stored wording.
 
 ## Other rules
 - Lines break only at spaces, and a line break in a text counts as one. Nothing is hyphenated, and a soft hyphen takes no room. No line ends at a no-break or thin space, after a lone « or before a lone ! ? ; : or ».
-- Text is measured with Helvetica's widths. A house font that runs wider needs a larger type size here.
+- `F` takes a name in the comic's folder itself, without the spaces around it. It follows no link out of the folder. A collection (.ttc) or a web font (.woff) is refused.
+- Only the parts of a font that give its widths are read, so damage to its outlines isn't noticed. A variable font has its default widths. A character whose glyph isn't in the font is one that it lacks.
+- Characters are judged in Unicode's composed form (NFC). An accent that's left over is a character of its own, which the screen shows on a dotted circle if it's missing.
+- In tr and az, an i that's followed by a combining accent gets the same capital as the accented letter, so î is Î however it was typed.
+- A word that's too wide is found by its lettering, and named as it was typed.
+- `(` and `)` stop only at 50% and 300%. The percentage still changes while the size is held at 4 or 72 points, since other languages may follow it.
 - Type is never shrunk automatically. It starts at 7 points, and goes from 4 to 72.
 - A page starts at 170 by 260 mm and can be up to 1,000 mm each way. Nothing can be moved off it.
 - No artwork is shown. Panels and faces are upright rectangles, in whole millimetres.
