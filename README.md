@@ -23,6 +23,7 @@ Name a new folder to start your own comic, with `--original fr` if it wasn't wri
 | Enter | Edits the balloon's text |
 | `l` `L`, `A` `X` | Goes to the next or previous language, and adds or removes one |
 | `+` `-` | Changes this language's type size |
+| `{` `}` | Changes this language's line spacing by 0.05 of the type size, from 1 to 2. It starts at 1.2 |
 | `g`, `o` | Turns the balloon's growth off or on, and puts it back where the original has it |
 | `n` | Goes to the next flag |
 | `[` `]`, `z` | Turns the page, and zooms |
@@ -51,7 +52,7 @@ An import names each language that it adds. One that you've removed with `X` sta
 
 | File | What it has |
 |-|-|
-| de.placements.json, for each language | Each balloon's oval, tail, lines and flags, and whether each panel is out of order. Lengths are in millimetres from the page's top left corner. Lines are centered in the oval, 1.2 times the type size apart |
+| de.placements.json, for each language | Each balloon's oval, tail, lines and flags, and whether each panel is out of order. Lengths are in millimetres from the page's top left corner. Lines are centered in the oval, `line_spacing` times the type size apart |
 | de.budgets.csv, for each language | The lines that need shortening, and how many characters fit. Once a translation's are shortened, it can be imported as script.csv. The original's have to be retyped |
 | script.csv | Every text, to send to translators |
 

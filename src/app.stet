@@ -5,6 +5,7 @@ import ./font { TypeSize }
 import ./layout { Item, Tool }
 import ./picture { Zoom }
 import ./sheet
+import ./typography { LineSpacing }
 
 // What's on the screen, and selected.
 pub data Cursor { page: Size = 0, language: Size = 0, item: Item = :page }
@@ -231,12 +232,29 @@ pub fn App.remove_language(edit self) {
   @commit(book, Cursor { ..@cursor, language: 0 })
 }
 
+// Changes how the language on the screen is lettered.
+fn App.set_language(edit self, take language: Language) {
+  // No wording changes, and nor does another language.
+  claim @book.pages == (old @book).pages
+  claim every at, other in (old @book).languages {
+    at == (old @cursor).language or @book.languages[at] == other
+  }
+
+  var book = @book
+  book.languages[@cursor.language] = language
+  @commit(book, @cursor)
+}
+
 pub fn App.change_type_size(edit self, change: font.Points) {
   type_size =
     TypeSize.of(@language().type_size + change) else return @say("Type goes from 4 to 72 points.")
-  var book = @book
-  book.languages[@cursor.language].type_size = type_size
-  @commit(book, @cursor)
+  @set_language(Language { ..@language(), type_size })
+}
+
+pub fn App.change_line_spacing(edit self, change: typography.Multiple) {
+  line_spacing = LineSpacing.of(@language().line_spacing + change)
+    else return @say("Line spacing goes from 1 to 2, and that's as far as it can go.")
+  @set_language(Language { ..@language(), line_spacing })
 }
 
 // Changes the selected balloon in the current language alone.

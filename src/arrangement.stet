@@ -131,11 +131,10 @@ fn bisect(
 ) -> (Size, Oval) {
   claim result.1 == known.1 or room.is_respected(seed.placed, seed.tail, result.1)
 
-  text = seed.passage.text()
   var fitting = known.0, oval = known.1, too_many = limit
   while too_many - fitting > 1 {
     middle = (fitting + too_many) / 2
-    start = Passage(unicode.first_graphemes(text, middle))
+    start = seed.passage.first_characters(middle)
     if room.grow(seed.placed, seed.tail, start, size) is some(grown) {
       (fitting, oval) = (middle, grown)
     } else {

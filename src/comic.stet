@@ -3,6 +3,7 @@
 import json { Json }
 import ./font { TypeSize }
 import ./geometry { Extent, Oval, Point, Rect }
+import ./typography { LineSpacing, Typography }
 
 // A code such as de or pt-br. It's part of the names of exported files.
 pub type Code = Text where is_code(it)
@@ -18,7 +19,7 @@ fn is_code(text: Str) -> Bool {
 // Reads a code as a person might write it, such as pt_BR.
 pub fn parse_code(typed: Str) -> Code? { Code.of(typed.trim().lower_ascii().replace("_", "-")) }
 
-pub data Language { code: Code, type_size: TypeSize = 7 }
+pub data Language { code: Code, type_size: TypeSize = 7, line_spacing: LineSpacing = 1.2 }
 
 // The language in which a balloon is being changed.
 pub data Edition { code: Text, is_original: Bool }
@@ -57,6 +58,8 @@ pub data Comic {
     "a language is both in use and removed"
 
 pub Comic is Json { is_saved = true }
+
+pub fn Language.typography(self) -> Typography { Typography { line_spacing: @line_spacing } }
 
 pub fn Version.reword(edit self, text: Str) {
   if text == @text { return }
@@ -154,12 +157,12 @@ pub fn Comic.find_language(self, code: Str) -> Size? {
   @languages.find_where(language => language.code == code)
 }
 
-// Returns the language's position, after adding it with the original's type size if it's new.
+// Returns the language's position, after adding it with the original's lettering if it's new.
 // allow(slow-guard): a comic has few languages.
 pub fn Comic.add_language(edit self, code: Code) -> Size {
   if @find_language(code) is some(index) { return index }
   @removed.retain(other => other != code)
-  @languages.push(Language { code, type_size: @languages[0].type_size })
+  @languages.push(Language { ..@languages[0], code })
   @languages.size - 1
 }
 

@@ -7,9 +7,16 @@ import ./font { TypeSize }
 import ./geometry { Rect }
 import ./sheet
 import ./tail { Tail }
+import ./typography { LineSpacing }
 
 // Lengths are in millimetres. Pages, panels and balloons count from 1, in the order of the script.
-data Placements { language: Text, type_size: TypeSize, pages: List<PagePlacement> }
+data Placements {
+  language: Text,
+  type_size: TypeSize,
+  line_spacing: LineSpacing,
+  pages: List<PagePlacement>,
+}
+
 data PagePlacement { page: Int, width: Int, height: Int, panels: List<PanelPlacement> }
 
 data PanelPlacement {
@@ -92,6 +99,7 @@ fn page_placement(number: Int, page: Page, fits: [PanelFit]) -> PagePlacement {
 
 fn placements_for(book: Comic, language: Language) -> Placements {
   claim result.language == language.code and result.type_size == language.type_size
+  claim result.line_spacing == language.line_spacing
   claim result.pages.size == book.pages.size
   claim every index, page in result.pages {
     page.page == index + 1 and page.reports(fit.fit_page(book.pages[index].value, language))
@@ -102,7 +110,12 @@ fn placements_for(book: Comic, language: Language) -> Placements {
     page_placement(index + 1, page, fit.fit_page(page, language))
   })
 
-  Placements { language: language.code, type_size: language.type_size, pages }
+  Placements {
+    language: language.code,
+    type_size: language.type_size,
+    line_spacing: language.line_spacing,
+    pages,
+  }
 }
 
 fn Placements.count_flagged(self) -> Int {

@@ -1,7 +1,6 @@
 // Fits one language's text to a page: grows the balloons, breaks the lines and flags what's wrong.
 import ./arrangement { Arrangement, Seed, Stage }
 import ./comic { Balloon, Language, Page, Panel }
-import ./font { TypeSize }
 import ./geometry { Oval, Point, Rect }
 import ./lettering { Line, Passage }
 import ./order
@@ -65,9 +64,15 @@ spec fn is_faithful(fitted: PanelFit, panel: Panel, faces: [Rect], code: Str) ->
 }
 
 // When a line is said to fit, all of it is inside its oval.
-spec fn is_inside_if_it_fits(fitted: BalloonFit, size: TypeSize) -> Bool {
+spec fn is_inside_if_it_fits(fitted: BalloonFit, language: Language) -> Bool {
   fitted.overflow is not none
-    or lettering.are_inside(fitted.lines, fitted.oval.box.width, fitted.oval.box.height, size)
+    or lettering.are_inside(
+      fitted.lines,
+      fitted.oval.box.width,
+      fitted.oval.box.height,
+      language.type_size,
+      language.typography(),
+    )
 }
 
 // Returns whether the balloon would deserve the flag if nothing on the page had grown.
@@ -141,13 +146,14 @@ fn bounds_of(page: Page, code: Str, panel: Size, index: Size) -> Rect {
   bounds
 }
 
-fn seed_of(page: Page, code: Str, panel: Size, index: Size) -> Seed {
+fn seed_of(page: Page, language: Language, panel: Size, index: Size) -> Seed {
+  code = language.code
   balloon = page.panels[panel].balloons[index]
   (keep_clear, keep_visible) = obstacles(page, code, panel, index)
   Seed {
     placed: balloon.placed(code),
     tail: tail_of(balloon, code, page.faces),
-    passage: Passage(balloon.version(code).text),
+    passage: Passage(balloon.version(code).text, language.typography()),
     may_grow: balloon.version(code).may_grow,
     bounds: bounds_of(page, code, panel, index),
     keep_clear,
@@ -201,7 +207,7 @@ fn stage_of(page: Page, language: Language, index: Size, elsewhere: [Oval]) -> S
     type_size: language.type_size,
     seeds: List.filled_by(
       page.panels[index].balloons.size,
-      at => seed_of(page, language.code, index, at),
+      at => seed_of(page, language, index, at),
     ),
   }
 }
@@ -211,7 +217,7 @@ fn fit_panel(page: Page, language: Language, index: Size, elsewhere: [Oval]) -> 
   proved require every other in elsewhere { intrudes_on_none(other, page, language.code, index) }
   claim is_faithful(result, page.panels[index], page.faces, language.code)
   claim has_no_flag_from_growth(result, page, language.code, index)
-  claim every fitted in result.balloons { is_inside_if_it_fits(fitted, language.type_size) }
+  claim every fitted in result.balloons { is_inside_if_it_fits(fitted, language) }
   claim every at, balloon in page.panels[index].balloons {
     result.balloons[at].oval == balloon.placed(language.code)
       or every other in elsewhere { geometry.are_apart(result.balloons[at].oval, other) }
@@ -283,7 +289,7 @@ pub fn fit_page(page: Page, language: Language) -> List<PanelFit> {
 
   claim every index, panel in result { has_no_flag_from_growth(panel, page, language.code, index) }
   claim every panel in result {
-    every fitted in panel.balloons { is_inside_if_it_fits(fitted, language.type_size) }
+    every fitted in panel.balloons { is_inside_if_it_fits(fitted, language) }
   }
 
   var panels = List<PanelFit>()

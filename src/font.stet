@@ -9,9 +9,6 @@ pub type TypeSize = Points where 4 <= it <= 72
 
 pub const space_width = 278
 
-// The distance from one line to the next.
-pub const line_height = 1200
-
 // Helvetica's widths, from the space to the tilde.
 const ascii_widths: [Size; 95] = [
   278, 278, 355, 556, 556, 889, 667, 191, 333, 333, 389, 584, 278, 333, 278, 278,

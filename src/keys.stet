@@ -23,6 +23,8 @@ pub table Command   | key: Char | help: Str {
   remove_language   | 'X'       | "remove this language"
   larger_type       | '+'       | "larger type"
   smaller_type      | '-'       | "smaller type"
+  closer_lines      | '{'       | "lines closer together"
+  wider_lines       | '}'       | "lines further apart"
   growth            | 'g'       | "growth off or on"
   follow_original   | 'o'       | "place as in the original"
   next_flag         | 'n'       | "next flag"
@@ -66,6 +68,8 @@ fn run(edit state: App, command: Command) {
     :remove_language => state.remove_language()
     :larger_type => state.change_type_size(0.5)
     :smaller_type => state.change_type_size(-0.5)
+    :closer_lines => state.change_line_spacing(-0.05)
+    :wider_lines => state.change_line_spacing(0.05)
     :growth => state.toggle_growth()
     :follow_original => state.follow_original()
     :next_flag => state.go_to_next_flag()

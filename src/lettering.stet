@@ -3,9 +3,10 @@ part lettering_proofs
 
 import unicode
 import ./ellipses
-import ./font { TypeSize, line_height, space_width }
+import ./font { TypeSize, space_width }
 import ./rules
 import ./spacing
+import ./typography { Typography }
 
 // The white space that's kept between the lettering and each end of the oval's two axes.
 const margin = 250
@@ -14,9 +15,15 @@ pub data Line { words: List<Text> }
 
 pub fn Line.text(self) -> Text { @words.join(" ") }
 
-pub spec fn are_inside(lines: [Line], width: Int, height: Int, size: TypeSize) -> Bool {
+pub spec fn are_inside(
+  lines: [Line],
+  width: Int,
+  height: Int,
+  size: TypeSize,
+  setting: Typography,
+) -> Bool {
   every at, line in lines {
-    rules.is_line_inside(line.words, at, lines.size, width, height, size)
+    rules.is_line_inside(line.words, at, lines.size, width, height, size, setting)
   }
 }
 
@@ -25,7 +32,11 @@ pub spec fn are_inside(lines: [Line], width: Int, height: Int, size: TypeSize) -
 data Stop { word: Size, offset: Int }
 
 // A text that's been measured. Its last stop is just past its last word.
-pub type Passage { pub readonly words: List<Text>, stops: List<Stop> }
+pub type Passage {
+  pub readonly setting: Typography,
+  pub readonly words: List<Text>,
+  stops: List<Stop>,
+}
   claim @stops.size > 0 and @stops[0].word == 0 and @stops[@stops.size - 1].word == @words.size
   claim every stop in @stops {
     stop.word <= @words.size and stop.offset == rules.advance_of(@words[..stop.word])
@@ -44,7 +55,8 @@ fn is_closing_mark(word: Str) -> Bool {
 
 fn is_opening_mark(word: Str) -> Bool { word is "«" | "‹" }
 
-pub fn Passage.new(text: Str) -> Passage {
+pub fn Passage.new(text: Str, setting: Typography = Typography {}) -> Passage {
+  claim identical(result.setting, setting)
   claim result.words == spacing.plain(text).words().list()
 
   words: List<Text> = spacing.plain(text).words().map(word => Text(word))
@@ -64,12 +76,18 @@ pub fn Passage.new(text: Str) -> Passage {
   }
 
   stops.push(Stop { word: words.size, offset })
-  Passage { words, stops }
+  Passage { setting, words, stops }
 }
 
 pub fn Passage.text(self) -> Text { @words.join(" ") }
 
-pub fn Passage.first_words(self, count: Size) -> Passage { Passage(@words[..count].join(" ")) }
+pub fn Passage.first_words(self, count: Size) -> Passage {
+  Passage(@words[..count].join(" "), @setting)
+}
+
+pub fn Passage.first_characters(self, count: Size) -> Passage {
+  Passage(unicode.first_graphemes(@text(), count), @setting)
+}
 
 // Returns the text's length as a person would count it, with one space between words.
 pub fn Passage.characters(self) -> Size { unicode.grapheme_count(@text()) }
@@ -91,11 +109,11 @@ fn Space.scaled(self, percent: Int) -> Space {
 }
 
 // Returns how wide each line of a centered block may be, if all its corners are to be inside.
-fn Space.line_widths(self, count: Size) -> List<Int> {
-  require 0 < count * line_height <= @height and @width > 0
+fn Space.line_widths(self, count: Size, line_height: Int) -> List<Int> {
+  require line_height > 0 and 0 < count * line_height <= @height and @width > 0
   claim result.size == count
   claim every line, width in result {
-    rules.is_in_ellipse(width, reach_of(line, count), @width, @height)
+    rules.is_in_ellipse(width, reach_of(line, count, line_height), @width, @height)
   }
 
   List.filled_by(count, line => @chord(((2 * line + 1 - count).abs() + 1) * line_height))
@@ -177,15 +195,16 @@ fn Passage.break_in(self, space: Space) -> List<Size>? {
 
   if @words.is_empty() { return some([]) }
   if space.width <= 0 { return none }
+  line_height = @setting.line_height()
   for count in 1..=min(space.height / line_height, @stops.size - 1) {
     // This saves working out the widths, which are all less than the axis.
     if @span(0, @stops.size - 1) > count * (space.width + space_width) { continue }
-    widths = space.line_widths(count)
+    widths = space.line_widths(count, line_height)
     if @break_at_widths(widths) is some(ends) {
       prove every line, end in ends {
         rules.is_in_ellipse(
           @length_of(start_of(ends, line), end),
-          reach_of(line, count),
+          reach_of(line, count, line_height),
           space.width,
           space.height,
         )
@@ -193,11 +212,11 @@ fn Passage.break_in(self, space: Space) -> List<Size>? {
         length_is_of_words(self, start_of(ends, line), end)
         ellipses.nearer_is_inside(
           widths[line],
-          reach_of(line, count),
+          reach_of(line, count, line_height),
           space.width,
           space.height,
           @length_of(start_of(ends, line), end),
-          reach_of(line, count),
+          reach_of(line, count, line_height),
         )
       }
 
@@ -276,18 +295,18 @@ fn into_lines(words: [Text], starts: [Size]) -> List<Line> {
 pub fn Passage.lines(self, width: Int, height: Int, size: TypeSize) -> List<Line> {
   claim result.flat_map(line => line.words) == @words
 
-  claim if @fits(width, height, size) { are_inside(result, width, height, size) }
+  claim if @fits(width, height, size) { are_inside(result, width, height, size, @setting) }
 
   space = space_in(width, height, size)
   ends = @break_snugly(space) else @wrap(space.width)
   lines = into_lines(@words, ends.map(end => @stops[end].word))
   prove every at, line in lines {
     if @fits(width, height, size) {
-      rules.is_line_inside(line.words, at, lines.size, width, height, size)
+      rules.is_line_inside(line.words, at, lines.size, width, height, size, @setting)
     }
   } by {
     length_is_of_words(self, start_of(ends, at), ends[at])
-    inside_in_millimetres(line.words, at, lines.size, space, width, height, size)
+    inside_in_millimetres(line.words, at, lines.size, space, width, height, size, @setting)
   }
 
   lines
@@ -297,5 +316,5 @@ pub fn Passage.lines(self, width: Int, height: Int, size: TypeSize) -> List<Line
 // however short the rest of the text is made.
 pub fn Passage.too_wide_word(self, width: Int, height: Int, size: TypeSize) -> Text? {
   widest = try @words.max_by(word => font.width_of(word))
-  if Passage(widest).fits(width, height, size) { none } else { widest }
+  if Passage(widest, @setting).fits(width, height, size) { none } else { widest }
 }

@@ -1,7 +1,7 @@
 import ./speech { Word, sentence }
 
-fn lettered(text: Str, width: Int, height: Int) -> List<Text> {
-  Passage(text).lines(width, height, 7).map(line => line.text())
+fn lettered(text: Str, width: Int, height: Int, setting: Typography = Typography {}) -> List<Text> {
+  Passage(text, setting).lines(width, height, 7).map(line => line.text())
 }
 
 test "lines are longest across the middle of the oval" {
@@ -45,13 +45,13 @@ test "any text keeps its words, in order" (text: Text, width: Side, height: Side
 
 // Returns whether every corner of these centered lines is in the oval, less a margin. It works in
 // millimetres, for 7-point type.
-fn are_inside(lines: [Text], width: Int, height: Int, clearance: F64) -> Bool {
+fn are_inside(lines: [Text], width: Int, height: Int, clearance: F64, setting: Typography) -> Bool {
   em = 7.0 * 25.4 / 72.0
   (a, b) = (F64(width) / 2.0 - clearance * em, F64(height) / 2.0 - clearance * em)
   for index, line in lines {
     x = F64(font.width_of(line)) / 1000.0 * em / 2.0
     for edge in [index, index + 1] {
-      y = (F64(edge) - F64(lines.size) / 2.0) * 1.2 * em
+      y = (F64(edge) - F64(lines.size) / 2.0) * F64(setting.line_spacing.units) / 100.0 * em
       if a <= 0.0 or b <= 0.0 or (x / a).powi(2) + (y / b).powi(2) > 1.0 { return false }
     }
   }
@@ -59,15 +59,25 @@ fn are_inside(lines: [Text], width: Int, height: Int, clearance: F64) -> Bool {
   true
 }
 
-test "a text that fits is inside the oval" (words: List<Word>, width: Side, height: Side) {
+test "a text that fits is inside the oval" (
+  words: List<Word>,
+  width: Side,
+  height: Side,
+  setting: Typography,
+) {
   text = sentence(words)
-  if Passage(text).fits(width, height, 7) {
-    expect are_inside(lettered(text, width, height), width, height, 0.25)
+  if Passage(text, setting).fits(width, height, 7) {
+    expect are_inside(lettered(text, width, height, setting), width, height, 0.25, setting)
   }
 }
 
 // The extra 0.002 of clearance is for the program's rounding, which is to a thousandth.
-test "a text fits if any way of breaking it does" (words: [Word; 7], width: Side, height: Side) {
+test "a text fits if any way of breaking it does" (
+  words: [Word; 7],
+  width: Side,
+  height: Side,
+  setting: Typography,
+) {
   for breaks in 0..64 {
     var text = Text(words[0].text)
     for index in 1..7 {
@@ -75,8 +85,8 @@ test "a text fits if any way of breaking it does" (words: [Word; 7], width: Side
       text.add(words[index].text)
     }
 
-    if are_inside(text.lines().map(line => Text(line)), width, height, 0.252) {
-      expect Passage(text).fits(width, height, 7)
+    if are_inside(text.lines().map(line => Text(line)), width, height, 0.252, setting) {
+      expect Passage(text, setting).fits(width, height, 7)
     }
   }
 }

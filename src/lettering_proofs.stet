@@ -2,7 +2,9 @@
 part of lettering
 
 // Twice the distance from the middle of a block to the further edge of one of its lines.
-spec fn reach_of(line: Int, count: Int) -> Int { ((2 * line + 1 - count).abs() + 1) * line_height }
+spec fn reach_of(line: Int, count: Int, line_height: Int) -> Int {
+  ((2 * line + 1 - count).abs() + 1) * line_height
+}
 
 // The line at `line` runs from the stop at which the one before it ends, to its own.
 spec fn start_of(ends: [Size], line: Int) -> Int {
@@ -23,7 +25,7 @@ spec fn Passage.is_held(self, ends: [Size], space: Space) -> Bool {
   @is_broken_at(ends) and every line, end in ends {
     rules.is_in_ellipse(
       @length_of(start_of(ends, line), end),
-      reach_of(line, ends.size),
+      reach_of(line, ends.size, @setting.line_height()),
       space.width,
       space.height,
     )
@@ -63,14 +65,14 @@ proof fn held_in_larger(passage: Passage, ends: [Size], small: Space, large: Spa
   prove every line, end in ends {
     rules.is_in_ellipse(
       passage.length_of(start_of(ends, line), end),
-      reach_of(line, ends.size),
+      reach_of(line, ends.size, passage.setting.line_height()),
       large.width,
       large.height,
     )
   } by {
     ellipses.larger_holds_it(
       passage.length_of(start_of(ends, line), end),
-      reach_of(line, ends.size),
+      reach_of(line, ends.size, passage.setting.line_height()),
       small.width,
       small.height,
       large.width,
@@ -87,14 +89,16 @@ proof fn inside_in_millimetres(
   width: Int,
   height: Int,
   size: TypeSize,
+  setting: Typography,
 ) {
+  spec pitch = setting.line_height()
   spec (across, reach, unit) =
-    (rules.advance_of(words) - space_width, reach_of(at, count), 254 * size.units)
+    (rules.advance_of(words) - space_width, reach_of(at, count, pitch), 254 * size.units)
 
   require across >= 0, rules.is_in_ellipse(across, reach, space.width, space.height)
   require space.width * unit <= width * 7_200_000, space.height * unit <= height * 7_200_000
 
-  claim rules.is_line_inside(words, at, count, width, height, size)
+  claim rules.is_line_inside(words, at, count, width, height, size, setting)
 
   spec (a, b) = (width * 7_200_000, height * 7_200_000)
   ellipses.holds_in_any_unit(across, reach, space.width, space.height, unit)
@@ -114,7 +118,7 @@ proof fn inside_in_millimetres(
     a,
     b,
     across * unit,
-    (2 * at - count) * 1200 * unit,
+    (2 * at - count) * pitch * unit,
   )
   ellipses.nearer_is_inside(
     across * unit,
@@ -122,6 +126,6 @@ proof fn inside_in_millimetres(
     a,
     b,
     across * unit,
-    (2 * at + 2 - count) * 1200 * unit,
+    (2 * at + 2 - count) * pitch * unit,
   )
 }

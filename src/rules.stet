@@ -2,6 +2,7 @@
 // apart from taking each word's width from the font.
 import ./font { TypeSize }
 import ./geometry { Oval, Rect }
+import ./typography { Typography }
 
 // These two take a spot on the page in thousandths of a millimetre.
 pub spec fn is_on_rect(area: Rect, x: Int, y: Int) -> Bool {
@@ -66,7 +67,7 @@ pub spec fn advance_of(words: [Text]) -> Int {
 }
 
 // Returns whether all four corners of a line are in an oval of this many millimetres, when it's at
-// `index` among `count` lines that are centered there, 1.2 times the type size apart.
+// `index` among `count` lines that are centered there, each as high as the line spacing.
 pub spec fn is_line_inside(
   words: [Text],
   index: Int,
@@ -74,6 +75,7 @@ pub spec fn is_line_inside(
   width: Int,
   height: Int,
   size: TypeSize,
+  setting: Typography,
 ) -> Bool {
   // `size.units` counts tenths of a point, so a thousandth of it is `unit` 7,200,000ths of a mm.
   unit = 254 * size.units
@@ -81,7 +83,8 @@ pub spec fn is_line_inside(
 
   // These are twice the distances from the center, as `a` and `b` are twice the half-axes.
   across = advance_of(words) - font.space_width
-  (top, bottom) = ((2 * index - count) * 1200, (2 * index + 2 - count) * 1200)
+  pitch = 10 * setting.line_spacing.units
+  (top, bottom) = ((2 * index - count) * pitch, (2 * index + 2 - count) * pitch)
   is_in_ellipse(across * unit, top * unit, a, b)
     and is_in_ellipse(across * unit, bottom * unit, a, b)
 }

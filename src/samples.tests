@@ -45,6 +45,13 @@ pub fn comic_saying(pages: [List<Text>]) -> Comic {
   }
 }
 
+// One balloon in a strip, which may not grow in German.
+pub fn one_balloon(german: Str) -> Comic {
+  var balloon = saying(oval(40, 30, 24, 12), point(52, 70), "Give me the oars.", german)
+  balloon.set_version("de", Version { text: german, may_grow: false })
+  Comic { ..two_languages(), pages: [Frozen.of(strip([balloon]))] }
+}
+
 pub fn two_languages() -> Comic {
   Comic {
     languages: [Language { code: "en" }, Language { code: "de" }],

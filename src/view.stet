@@ -2,7 +2,7 @@
 import extra/term_ui as ui
 import extra/tui { Run, Style }
 import ./app { App, Cursor }
-import ./comic { Version }
+import ./comic { Language, Version }
 import ./findings
 import ./fit { BalloonFit }
 import ./geometry { Rect }
@@ -21,6 +21,7 @@ const faint = Style { dim: true }
 // This runs again after every key or timer, so change the state only inside a handler.
 pub fn show(edit state: App) {
   title_bar(state)
+  lettering_bar(state.language())
   ui.with_size((columns, _) => page_and_sidebar(edit state, max(min_sidebar_width, columns / 3)))
   status_bar(state)
 
@@ -72,6 +73,10 @@ fn title_bar(state: App) {
   codes = state.book.languages.map(language => Text(language.code))
   runs.push(Run { text: "languages: {codes.join(" ")}", style: faint })
   ui.styled_text(runs, wraps: false)
+}
+
+fn lettering_bar(language: Language) {
+  ui.label("spacing: {language.line_spacing.text().without_trailing_zeros()}")
 }
 
 fn status_bar(state: App) {

@@ -195,6 +195,7 @@ type Adjustment =
   | aim
   | growth
   | larger
+  | closer
   | put_back
 
 test "nothing that's done to a translation's balloons changes another language" (
@@ -213,6 +214,7 @@ test "nothing that's done to a translation's balloons changes another language" 
       :aim => "a"
       :growth => "g"
       :larger => "+"
+      :closer => "\{"
       :put_back => "o"
     }
 

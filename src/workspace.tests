@@ -1,7 +1,8 @@
 // These tests type keys into the view, with the comic's folder on a fake disk.
+import json
 import system { FakeDisk }
 import ./comic { Comic, Version }
-import ./samples { comic_saying, two_languages }
+import ./samples { comic_saying, one_balloon, two_languages }
 import ./view
 
 with Fs, Disk, FileInfo, FileControl = FakeDisk.new()
@@ -201,4 +202,42 @@ test "languages and exported files come and go only as the assistant says" (erra
     expect desk.work.state.book.languages.map(language => Text(language.code)) == codes
     expect Set.of(io.list_names("book/export")) == files
   }
+}
+
+// Selects the only balloon, in German.
+fn lettering(german: Str) -> Desk {
+  var desk = Desk(one_balloon(german))
+  _ = desk.press("l\t\t")
+  desk
+}
+
+fn Desk.exported(edit self, name: Str) -> Text {
+  expect @press("e").contains("Exported to")
+  io.read_text("book/export/{name}")
+}
+
+// A language's placements, as the letterer would read them.
+data Placements { line_spacing: F64, pages: List<PlacedPage> }
+data PlacedPage { panels: List<PlacedPanel> }
+data PlacedPanel { balloons: List<Placed> }
+data Placed { lines: List<Text>, fits: Bool }
+
+Placements is json.Json
+
+fn Desk.placements(edit self, code: Str = "de") -> Placements {
+  json.decode<Placements>(@exported("{code}.placements.json"))
+}
+
+fn Desk.placed(edit self, code: Str = "de") -> Placed {
+  @placements(code).pages[0].panels[0].balloons[0]
+}
+
+test "line spacing goes from 1 to 2, and decides how many lines fit" {
+  var desk = lettering("Gib mir jetzt sofort die Ruder.")
+  expect desk.press("").lines()[1].contains("spacing: 1.2") and desk.placed().fits
+  expect desk.press("}".repeat(16)).lines()[1].contains("spacing: 2") and not desk.placed().fits
+  expect desk.press("}").contains("Line spacing goes from 1 to 2")
+  expect desk.press("u").contains("spacing: 1.95")
+  desk.restart()
+  expect desk.placements().line_spacing == 1.95 and desk.placements("en").line_spacing == 1.2
 }
