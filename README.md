@@ -23,6 +23,7 @@ Name a new folder to start your own comic, with `--original fr` if it wasn't wri
 | Enter | Edits the balloon's text |
 | `l` `L`, `A` `X` | Goes to the next or previous language, and adds or removes one |
 | `+` `-` | Changes this language's type size |
+| `C` | Turns this language's capitals on or off |
 | `{` `}` | Changes this language's line spacing by 0.05 of the type size, from 1 to 2. It starts at 1.2 |
 | `g`, `o` | Turns the balloon's growth off or on, and puts it back where the original has it |
 | `n` | Goes to the next flag |
@@ -32,6 +33,11 @@ Name a new folder to start your own comic, with `--original fr` if it wasn't wri
 | `e`, `q` | Exports and quits |
 
 A balloon is where you put it in the original, until you adjust it in a translation. From then on that language keeps its own place for it.
+
+## Lettering
+Each language has its own lettering. A new one starts with the original's, and is independent afterward.
+
+With capitals on, the lines on the screen and in the placements are in Unicode's capitals, so ß becomes SS, and in tr and az i becomes İ. The editor, the sheet and the budgets keep the wording as typed, and count the typed characters.
 
 ## Reading order
 Two balloons whose tops are less than 4 mm apart are on one row. The one whose left edge is further left is read first, or the higher if those are equal. Of two that aren't on one row, the higher is read first. So three balloons that climb to the right can be out of order in any script, and then one has to be moved.

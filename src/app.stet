@@ -251,6 +251,10 @@ pub fn App.change_type_size(edit self, change: font.Points) {
   @set_language(Language { ..@language(), type_size })
 }
 
+pub fn App.toggle_capitals(edit self) {
+  @set_language(Language { ..@language(), capitals: not @language().capitals })
+}
+
 pub fn App.change_line_spacing(edit self, change: typography.Multiple) {
   line_spacing = LineSpacing.of(@language().line_spacing + change)
     else return @say("Line spacing goes from 1 to 2, and that's as far as it can go.")

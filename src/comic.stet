@@ -19,7 +19,12 @@ fn is_code(text: Str) -> Bool {
 // Reads a code as a person might write it, such as pt_BR.
 pub fn parse_code(typed: Str) -> Code? { Code.of(typed.trim().lower_ascii().replace("_", "-")) }
 
-pub data Language { code: Code, type_size: TypeSize = 7, line_spacing: LineSpacing = 1.2 }
+pub data Language {
+  code: Code,
+  type_size: TypeSize = 7,
+  capitals: Bool = false,
+  line_spacing: LineSpacing = 1.2,
+}
 
 // The language in which a balloon is being changed.
 pub data Edition { code: Text, is_original: Bool }
@@ -59,7 +64,12 @@ pub data Comic {
 
 pub Comic is Json { is_saved = true }
 
-pub fn Language.typography(self) -> Typography { Typography { line_spacing: @line_spacing } }
+pub fn Language.typography(self) -> Typography {
+  Typography {
+    casing: if @capitals { typography.capitals_in(@code) } else { :as_typed },
+    line_spacing: @line_spacing,
+  }
+}
 
 pub fn Version.reword(edit self, text: Str) {
   if text == @text { return }

@@ -13,6 +13,7 @@ import ./typography { LineSpacing }
 data Placements {
   language: Text,
   type_size: TypeSize,
+  capitals: Bool,
   line_spacing: LineSpacing,
   pages: List<PagePlacement>,
 }
@@ -99,7 +100,7 @@ fn page_placement(number: Int, page: Page, fits: [PanelFit]) -> PagePlacement {
 
 fn placements_for(book: Comic, language: Language) -> Placements {
   claim result.language == language.code and result.type_size == language.type_size
-  claim result.line_spacing == language.line_spacing
+  claim result.capitals == language.capitals and result.line_spacing == language.line_spacing
   claim result.pages.size == book.pages.size
   claim every index, page in result.pages {
     page.page == index + 1 and page.reports(fit.fit_page(book.pages[index].value, language))
@@ -113,6 +114,7 @@ fn placements_for(book: Comic, language: Language) -> Placements {
   Placements {
     language: language.code,
     type_size: language.type_size,
+    capitals: language.capitals,
     line_spacing: language.line_spacing,
     pages,
   }

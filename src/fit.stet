@@ -8,6 +8,7 @@ import ./rules
 import ./shares
 import ./spacing
 import ./tail { Tail }
+import ./typography { Typography }
 
 // Where there's room for it, growth leaves this many millimetres around a face or a tail's tip.
 const breathing_room = 1
@@ -38,16 +39,17 @@ pub data PanelFit { balloons: List<BalloonFit>, is_out_of_order: Bool }
 
 pub fn BalloonFit.needs_attention(self) -> Bool { @overflow is not none or not @flags.is_empty() }
 
-spec fn has_every_word(fitted: BalloonFit, text: Str) -> Bool {
-  fitted.lines.flat_map(line => line.words) == spacing.plain(text).words().list()
+spec fn has_every_word(fitted: BalloonFit, text: Str, setting: Typography) -> Bool {
+  lettering.is_lettering_of(fitted.lines.flat_map(line => line.words), text, setting)
 }
 
 // The promises in SPEC.md, for one panel.
-spec fn is_faithful(fitted: PanelFit, panel: Panel, faces: [Rect], code: Str) -> Bool {
+spec fn is_faithful(fitted: PanelFit, panel: Panel, faces: [Rect], language: Language) -> Bool {
+  code = language.code
   fitted.balloons.size == panel.balloons.size
     // No word is dropped or cut off.
     and every at, balloon in panel.balloons {
-      has_every_word(fitted.balloons[at], balloon.version(code).text)
+      has_every_word(fitted.balloons[at], balloon.version(code).text, language.typography())
     }
     // Growth never covers a face or leaves the panel.
     and every at, balloon in panel.balloons {
@@ -164,7 +166,7 @@ fn seed_of(page: Page, language: Language, panel: Size, index: Size) -> Seed {
 fn deserves(flag: Flag, stage: Stage, ovals: [Oval], at: Size) -> Bool {
   (oval, tail) = (ovals[at], stage.seeds[at].tail)
   match flag {
-    :no_text => stage.seeds[at].passage.words.all(word => word.is_blank())
+    :no_text => stage.seeds[at].passage.typed.all(word => word.is_blank())
     :covers_face => stage.faces.any(face => oval.covers(face))
     :leaves_panel => not stage.frame.contains(oval.box)
     :overlaps_balloon => stage.elsewhere.any(other => oval.overlaps(other))
@@ -215,7 +217,7 @@ fn stage_of(page: Page, language: Language, index: Size, elsewhere: [Oval]) -> S
 fn fit_panel(page: Page, language: Language, index: Size, elsewhere: [Oval]) -> PanelFit {
   require index < page.panels.size
   proved require every other in elsewhere { intrudes_on_none(other, page, language.code, index) }
-  claim is_faithful(result, page.panels[index], page.faces, language.code)
+  claim is_faithful(result, page.panels[index], page.faces, language)
   claim has_no_flag_from_growth(result, page, language.code, index)
   claim every fitted in result.balloons { is_inside_if_it_fits(fitted, language) }
   claim every at, balloon in page.panels[index].balloons {
@@ -284,7 +286,7 @@ fn ovals_elsewhere(page: Page, code: Str, done: [PanelFit]) -> List<Oval> {
 pub fn fit_page(page: Page, language: Language) -> List<PanelFit> {
   claim result.size == page.panels.size
   claim every index, panel in page.panels {
-    is_faithful(result[index], panel, page.faces, language.code)
+    is_faithful(result[index], panel, page.faces, language)
   }
 
   claim every index, panel in result { has_no_flag_from_growth(panel, page, language.code, index) }
@@ -298,7 +300,7 @@ pub fn fit_page(page: Page, language: Language) -> List<PanelFit> {
 
     // The prover can find this one, but takes a minute over it.
     invariant every done, panel in panels {
-      is_faithful(panel, page.panels[done], page.faces, language.code)
+      is_faithful(panel, page.panels[done], page.faces, language)
     }
 
     invariant every done, panel in panels {

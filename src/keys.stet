@@ -23,6 +23,7 @@ pub table Command   | key: Char | help: Str {
   remove_language   | 'X'       | "remove this language"
   larger_type       | '+'       | "larger type"
   smaller_type      | '-'       | "smaller type"
+  capitals          | 'C'       | "capitals on or off"
   closer_lines      | '{'       | "lines closer together"
   wider_lines       | '}'       | "lines further apart"
   growth            | 'g'       | "growth off or on"
@@ -68,6 +69,7 @@ fn run(edit state: App, command: Command) {
     :remove_language => state.remove_language()
     :larger_type => state.change_type_size(0.5)
     :smaller_type => state.change_type_size(-0.5)
+    :capitals => state.toggle_capitals()
     :closer_lines => state.change_line_spacing(-0.05)
     :wider_lines => state.change_line_spacing(0.05)
     :growth => state.toggle_growth()

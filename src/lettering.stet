@@ -15,6 +15,12 @@ pub data Line { words: List<Text> }
 
 pub fn Line.text(self) -> Text { @words.join(" ") }
 
+// These are all of the text's words, whole and in order, in capitals if the setting has them.
+pub spec fn is_lettering_of(words: [Text], text: Str, setting: Typography) -> Bool {
+  typed = spacing.plain(text).words().list()
+  words.size == typed.size and every at, word in typed { words[at] == setting.lettered(word) }
+}
+
 pub spec fn are_inside(
   lines: [Line],
   width: Int,
@@ -31,9 +37,11 @@ pub spec fn are_inside(
 // if that were all on one line.
 data Stop { word: Size, offset: Int }
 
-// A text that's been measured. Its last stop is just past its last word.
+// A text that's been measured. `words` has each typed word as it will be printed, and the last stop
+// is just past them.
 pub type Passage {
   pub readonly setting: Typography,
+  pub readonly typed: List<Text>,
   pub readonly words: List<Text>,
   stops: List<Stop>,
 }
@@ -57,9 +65,11 @@ fn is_opening_mark(word: Str) -> Bool { word is "«" | "‹" }
 
 pub fn Passage.new(text: Str, setting: Typography = Typography {}) -> Passage {
   claim identical(result.setting, setting)
-  claim result.words == spacing.plain(text).words().list()
+  claim is_lettering_of(result.words, text, setting)
+  claim result.typed == spacing.plain(text).words().list()
 
-  words: List<Text> = spacing.plain(text).words().map(word => Text(word))
+  typed: List<Text> = spacing.plain(text).words().map(word => Text(word))
+  words = typed.map(word => setting.lettered(word))
   var stops = List<Stop>(), offset = 0
   for index, word in words {
     invariant offset == rules.advance_of(words[..index])
@@ -76,13 +86,14 @@ pub fn Passage.new(text: Str, setting: Typography = Typography {}) -> Passage {
   }
 
   stops.push(Stop { word: words.size, offset })
-  Passage { setting, words, stops }
+  Passage { setting, typed, words, stops }
 }
 
-pub fn Passage.text(self) -> Text { @words.join(" ") }
+// Counts and budgets go by the text as it was typed, which this returns.
+pub fn Passage.text(self) -> Text { @typed.join(" ") }
 
 pub fn Passage.first_words(self, count: Size) -> Passage {
-  Passage(@words[..count].join(" "), @setting)
+  Passage(@typed[..count].join(" "), @setting)
 }
 
 pub fn Passage.first_characters(self, count: Size) -> Passage {
@@ -312,9 +323,9 @@ pub fn Passage.lines(self, width: Int, height: Int, size: TypeSize) -> List<Line
   lines
 }
 
-// Returns the widest word that no line of the oval has room for. It needs a hyphen or another word,
-// however short the rest of the text is made.
+// Returns the widest word that no line of the oval has room for, as it was typed. It needs a hyphen
+// or another word, however short the rest of the text is made.
 pub fn Passage.too_wide_word(self, width: Int, height: Int, size: TypeSize) -> Text? {
-  widest = try @words.max_by(word => font.width_of(word))
+  widest = @typed[try @words.find_max_by(word => font.width_of(word))]
   if Passage(widest, @setting).fits(width, height, size) { none } else { widest }
 }

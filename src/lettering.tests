@@ -27,6 +27,13 @@ test "a word that's wider than the oval is named" {
   expect passage.too_wide_word(42, 10, 7) is none
 }
 
+test "the widest word is found by its lettering, and named as it was typed" {
+  text = "WWWWWWWW illicitillicitillicit"
+  expect Passage(text).too_wide_word(15, 20, 7) == "WWWWWWWW"
+  expect Passage(text, Typography { casing: :capitals }).too_wide_word(15, 20, 7)
+    == "illicitillicitillicit"
+}
+
 test "French marks and no-break spaces stay with their words" {
   expect lettered("« Quoi ? » dit M.\u{a0}Roux !", 1, 1) == ["« Quoi ? »", "dit", "M.\u{a0}Roux !"]
 }
@@ -85,7 +92,7 @@ test "a text fits if any way of breaking it does" (
       text.add(words[index].text)
     }
 
-    if are_inside(text.lines().map(line => Text(line)), width, height, 0.252, setting) {
+    if are_inside(text.lines().map(line => setting.lettered(line)), width, height, 0.252, setting) {
       expect Passage(text, setting).fits(width, height, 7)
     }
   }

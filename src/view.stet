@@ -76,7 +76,9 @@ fn title_bar(state: App) {
 }
 
 fn lettering_bar(language: Language) {
-  ui.label("spacing: {language.line_spacing.text().without_trailing_zeros()}")
+  capitals = if language.capitals { "on" } else { "off" }
+  spacing = language.line_spacing.text().without_trailing_zeros()
+  ui.label("capitals: {capitals}  spacing: {spacing}")
 }
 
 fn status_bar(state: App) {

@@ -196,6 +196,7 @@ type Adjustment =
   | growth
   | larger
   | closer
+  | capitals
   | put_back
 
 test "nothing that's done to a translation's balloons changes another language" (
@@ -215,6 +216,7 @@ test "nothing that's done to a translation's balloons changes another language" 
       :growth => "g"
       :larger => "+"
       :closer => "\{"
+      :capitals => "C"
       :put_back => "o"
     }
 

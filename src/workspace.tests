@@ -2,6 +2,7 @@
 import json
 import system { FakeDisk }
 import ./comic { Comic, Version }
+import ./geometry { Rect }
 import ./samples { comic_saying, one_balloon, two_languages }
 import ./view
 
@@ -217,10 +218,10 @@ fn Desk.exported(edit self, name: Str) -> Text {
 }
 
 // A language's placements, as the letterer would read them.
-data Placements { line_spacing: F64, pages: List<PlacedPage> }
+data Placements { capitals: Bool, line_spacing: F64, pages: List<PlacedPage> }
 data PlacedPage { panels: List<PlacedPanel> }
 data PlacedPanel { balloons: List<Placed> }
-data Placed { lines: List<Text>, fits: Bool }
+data Placed { oval: Rect, lines: List<Text>, fits: Bool, characters: Int, budget: Int? }
 
 Placements is json.Json
 
@@ -240,4 +241,37 @@ test "line spacing goes from 1 to 2, and decides how many lines fit" {
   expect desk.press("u").contains("spacing: 1.95")
   desk.restart()
   expect desk.placements().line_spacing == 1.95 and desk.placements("en").line_spacing == 1.2
+}
+
+test "a line that fits as typed is too long in capitals, until its balloon grows" {
+  typed = "Gib mir jetzt sofort die Ruder."
+  var desk = lettering(typed)
+  english = desk.exported("en.placements.json")
+  expect desk.placed().fits and not desk.placements().capitals
+  expect desk.press("C").contains("capitals: on") and desk.placements().capitals
+  expect desk.placed() is Placed { fits: false, characters: 31, budget: some(29), .. }
+  expect desk.press("g").contains("GIB MIR JETZT")
+  expect desk.placed() is Placed { fits: true, oval: Rect { width: 26, height: 12, .. }, .. }
+  expect desk.placed().lines.join(" ") == "GIB MIR JETZT SOFORT DIE RUDER."
+  expect desk.exported("script.csv").contains(typed)
+  expect desk.exported("en.placements.json") == english
+  expect desk.press("\r").contains(typed)
+  _ = desk.press("\ruu")
+  expect desk.work.state.book == one_balloon(typed)
+}
+
+test "ß is lettered as SS, and still counts as one character" {
+  typed = "Süße Grüße, weiße große Füße!"
+  var desk = lettering(typed)
+  _ = desk.press("C")
+  expect desk.placed().lines.join(" ") == "SÜSSE GRÜSSE, WEISSE GROSSE FÜSSE!"
+  expect desk.placed() is Placed { characters: 29, budget: some(25), .. }
+  expect desk.exported("de.budgets.csv").lines()[1] == "1,1,1,29,25,,Give me the oars.,\"{typed}\""
+}
+
+test "the capital of i depends on the language" {
+  (code, lettered) = each(("de", "IYI IŞIK"), ("tr", "İYİ IŞIK"), ("tr-cy", "İYİ IŞIK"))
+  var desk = lettering("")
+  _ = desk.press("A{code}\r\riyi ışık\rC")
+  expect desk.placed(code).lines.join(" ") == lettered
 }
