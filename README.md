@@ -25,7 +25,8 @@ Name a new folder to start your own comic, with `--original fr` if it wasn't wri
 | `+` `-` | Changes this language's type size |
 | `C` | Turns this language's capitals on or off |
 | `{` `}` | Changes this language's line spacing by 0.05 of the type size, from 1 to 2. It starts at 1.2 |
-| `g`, `o` | Turns the balloon's growth off or on, and puts it back where the original has it |
+| `(` `)` | Changes the balloon's type by 10% of its language's size, from 50% to 300% |
+| `g`, `o` | Turns the balloon's growth off or on, and gives it back the original's place and percentage |
 | `n` | Goes to the next flag |
 | `[` `]`, `z` | Turns the page, and zooms |
 | `u` `U` | Undoes and redoes |
@@ -38,6 +39,8 @@ A balloon is where you put it in the original, until you adjust it in a translat
 Each language has its own lettering. A new one starts with the original's, and is independent afterward.
 
 With capitals on, the lines on the screen and in the placements are in Unicode's capitals, so ß becomes SS, and in tr and az i becomes İ. The editor, the sheet and the budgets keep the wording as typed, and count the typed characters.
+
+A whisper or a shout is rounded to a tenth of a point, and kept within 4 to 72. It has the original's percentage until you change that in a translation, which doesn't stop it following the original's place.
 
 ## Reading order
 Two balloons whose tops are less than 4 mm apart are on one row. The one whose left edge is further left is read first, or the higher if those are equal. Of two that aren't on one row, the higher is read first. So three balloons that climb to the right can be out of order in any script, and then one has to be moved.

@@ -1,7 +1,7 @@
 // The state of the interface, and what the assistant can do to it. Nothing here uses a port.
 import ./comic { Comic, Edition, Language, Page, Version }
 import ./fit { PanelFit }
-import ./font { TypeSize }
+import ./font { Percent, TypeSize }
 import ./layout { Item, Tool }
 import ./picture { Zoom }
 import ./sheet
@@ -261,6 +261,16 @@ pub fn App.change_line_spacing(edit self, change: typography.Multiple) {
   @set_language(Language { ..@language(), line_spacing })
 }
 
+pub fn App.change_type_percent(edit self, change: Int) {
+  :balloon(panel, index) = @cursor.item else return @say("Select a balloon first.")
+  var page = copy @page()
+  edit balloon = page.panels[panel].balloons[index]
+  percent = Percent.of(balloon.percent_in(@language().code) + change)
+    else return @say("A balloon's type goes from 50% to 300%, and that's as far as it can go.")
+  balloon.scale_type(@edition(), percent)
+  @commit(@with_page(page), @cursor)
+}
+
 // Changes the selected balloon in the current language alone.
 fn App.change_version(edit self, change: fn(edit Version)) {
   :balloon(panel, index) = @cursor.item else return @say("Select a balloon first.")
@@ -295,7 +305,9 @@ pub fn App.follow_original(edit self) {
     return @say("This is the original. Press l for a translation.")
   }
 
-  @change_version(version => (version.oval, version.speaker) = (none, none))
+  @change_version(
+    version => (version.oval, version.speaker, version.type_percent) = (none, none, none)
+  )
 }
 
 // Selects the next flagged panel or balloon in this language, going round the whole comic.

@@ -18,6 +18,7 @@ pub data Seed {
   placed: Oval,
   tail: Tail,
   passage: Passage,
+  type_size: TypeSize,
   may_grow: Bool,
   // The part of the frame that the balloons of other panels leave to it.
   bounds: Rect,
@@ -26,13 +27,7 @@ pub data Seed {
 }
 
 // A panel in one language. `elsewhere` has the ovals of the page's other panels.
-pub data Stage {
-  frame: Rect,
-  faces: [Rect],
-  elsewhere: [Oval],
-  type_size: TypeSize,
-  seeds: List<Seed>,
-}
+pub data Stage { frame: Rect, faces: [Rect], elsewhere: [Oval], seeds: List<Seed> }
 
 // Each balloon's oval, and its budget if its text is too long.
 pub data Arrangement { ovals: List<Oval>, budgets: List<Size?> }
@@ -58,7 +53,7 @@ spec fn Stage.is_tidy(self, seed: Seed, grown: Oval) -> Bool {
 }
 
 pub spec fn Stage.holds_text(self, oval: Oval, at: Int) -> Bool {
-  @seeds[at].passage.fits(oval.box.width, oval.box.height, @type_size)
+  @seeds[at].passage.fits(oval.box.width, oval.box.height, @seeds[at].type_size)
 }
 
 // Only a balloon that has a budget may be too small for its text.
@@ -122,20 +117,14 @@ fn Stage.shared_room(self, ovals: [Oval], at: Size, is_settled: [Bool]) -> Room 
 
 // Finds a start of the text that fits although one more character wouldn't, and returns its length
 // and its oval. The search begins from a start that fits, and a length that's known not to.
-fn bisect(
-  room: Room,
-  seed: Seed,
-  size: TypeSize,
-  known: (Size, Oval),
-  limit: Size,
-) -> (Size, Oval) {
+fn bisect(room: Room, seed: Seed, known: (Size, Oval), limit: Size) -> (Size, Oval) {
   claim result.1 == known.1 or room.is_respected(seed.placed, seed.tail, result.1)
 
   var fitting = known.0, oval = known.1, too_many = limit
   while too_many - fitting > 1 {
     middle = (fitting + too_many) / 2
     start = seed.passage.first_characters(middle)
-    if room.grow(seed.placed, seed.tail, start, size) is some(grown) {
+    if room.grow(seed.placed, seed.tail, start, seed.type_size) is some(grown) {
       (fitting, oval) = (middle, grown)
     } else {
       too_many = middle
@@ -146,13 +135,13 @@ fn bisect(
 }
 
 // Returns the fewest whole words that can't be made to fit, among the starts up to this long.
-fn first_misfit(room: Room, seed: Seed, size: TypeSize, longest: (Size, Oval)) -> Size? {
+fn first_misfit(room: Room, seed: Seed, longest: (Size, Oval)) -> Size? {
   var found: Size? = none, oval = longest.1
   within = unicode.first_graphemes(seed.passage.text(), longest.0).words().count()
   for count in reverse 1..within {
     start = seed.passage.first_words(count)
-    shrunk = room.shrink(seed.placed, seed.tail, start, size, oval)
-    if (shrunk else room.grow(seed.placed, seed.tail, start, size)) is some(grown) {
+    shrunk = room.shrink(seed.placed, seed.tail, start, seed.type_size, oval)
+    if (shrunk else room.grow(seed.placed, seed.tail, start, seed.type_size)) is some(grown) {
       oval = grown
     } else {
       found = count
@@ -166,14 +155,15 @@ fn first_misfit(room: Room, seed: Seed, size: TypeSize, longest: (Size, Oval)) -
 //
 // Lines are centered, so fewer words may not fit where more do: a long word can lose its place in
 // the middle. People cut at a whole word, so the budget stops short of the first that won't do.
-fn longest_start(room: Room, seed: Seed, size: TypeSize) -> (Size, Oval) {
+fn longest_start(room: Room, seed: Seed) -> (Size, Oval) {
   claim room.is_respected(seed.placed, seed.tail, result.1)
 
-  longest = bisect(room, seed, size, (0, seed.placed), seed.passage.characters())
-  count = first_misfit(room, seed, size, longest) else return longest
+  longest = bisect(room, seed, (0, seed.placed), seed.passage.characters())
+  count = first_misfit(room, seed, longest) else return longest
   start = seed.passage.first_words(count - 1)
-  oval = room.grow(seed.placed, seed.tail, start, size) else panic("no shorter start is a misfit")
-  bisect(room, seed, size, (start.characters(), oval), seed.passage.first_words(count).characters())
+  oval = room.grow(seed.placed, seed.tail, start, seed.type_size)
+    else panic("no shorter start is a misfit")
+  bisect(room, seed, (start.characters(), oval), seed.passage.first_words(count).characters())
 }
 
 // Lets each balloon take what it needs, in the order of the script. Returns none unless all fit.
@@ -187,7 +177,7 @@ fn Stage.take_turns(self) -> List<Oval>? {
   for at, seed in @seeds {
     invariant every done in 0..at { @holds_text(ovals[done], done) }
 
-    ovals[at] = try @room(ovals, at).grow(seed.placed, seed.tail, seed.passage, @type_size)
+    ovals[at] = try @room(ovals, at).grow(seed.placed, seed.tail, seed.passage, seed.type_size)
   }
 
   ovals
@@ -213,7 +203,7 @@ fn Stage.settle(self) -> (List<Oval>, List<Bool>) {
     }
 
     room = @shared_room(ovals, at, nobody)
-    ovals[at] = room.grow(seed.placed, seed.tail, seed.passage, @type_size) else continue
+    ovals[at] = room.grow(seed.placed, seed.tail, seed.passage, seed.type_size) else continue
     is_settled[at] = true
   }
 
@@ -241,10 +231,10 @@ fn Stage.share_out(self) -> Arrangement {
 
     if is_settled[at] { continue }
     room = @shared_room(ovals, at, is_settled)
-    if room.grow(seed.placed, seed.tail, seed.passage, @type_size) is some(grown) {
+    if room.grow(seed.placed, seed.tail, seed.passage, seed.type_size) is some(grown) {
       ovals[at] = grown
     } else {
-      (budget, largest) = longest_start(room, seed, @type_size)
+      (budget, largest) = longest_start(room, seed)
       (ovals[at], budgets[at]) = (largest, budget)
     }
   }

@@ -1,7 +1,7 @@
 // A comic as the assistant has laid it out. Nothing automatic is kept here: growth and line breaks
 // are worked out afresh from it, so they can never drift from what she placed.
 import json { Json }
-import ./font { TypeSize }
+import ./font { Percent, TypeSize }
 import ./geometry { Extent, Oval, Point, Rect }
 import ./typography { LineSpacing, Typography }
 
@@ -36,14 +36,20 @@ pub data Version {
   imported: Text = "",
   // The wordings that `text` has replaced, which older copies of the sheet may still have.
   earlier: List<Text> = [],
-  // Each of these two is none until it's adjusted in this language.
+  // Each of these three is none until it's adjusted in this language.
   oval: Oval? = none,
   speaker: Point? = none,
+  type_percent: Percent? = none,
   may_grow: Bool = true,
 }
 
-// `oval` and `speaker` are the original's, which each translation uses until it's adjusted.
-pub data Balloon { oval: Oval, speaker: Point, versions: Map<Text, Version> = Map() }
+// The first three are the original's, each of which a translation uses until it's adjusted there.
+pub data Balloon {
+  oval: Oval,
+  speaker: Point,
+  type_percent: Percent = 100,
+  versions: Map<Text, Version> = Map(),
+}
 
 // The balloons are in the order of the script.
 pub data Panel { frame: Rect, balloons: List<Balloon> = [] }
@@ -85,10 +91,21 @@ pub fn Balloon.placed(self, code: Str) -> Oval { @versions.get(code)?.oval else 
 // Returns the point that the tail is aimed at in this language.
 pub fn Balloon.aimed_at(self, code: Str) -> Point { @versions.get(code)?.speaker else @speaker }
 
+pub fn Balloon.percent_in(self, code: Str) -> Percent {
+  @versions.get(code)?.type_percent else @type_percent
+}
+
+pub fn Balloon.type_size(self, language: Language) -> TypeSize {
+  font.scaled(language.type_size, @percent_in(language.code))
+}
+
 spec fn changes_only(before: Balloon, after: Balloon, code: Str) -> Bool {
-  after.oval == before.oval and after.speaker == before.speaker and every other: Text {
-    other == code or after.versions.get(other) == before.versions.get(other)
-  }
+  after.oval == before.oval
+    and after.speaker == before.speaker
+    and after.type_percent == before.type_percent
+    and every other: Text {
+      other == code or after.versions.get(other) == before.versions.get(other)
+    }
 }
 
 // The two have the same languages, pages, panels and balloons, and differ in no other language.
@@ -136,6 +153,22 @@ pub fn Balloon.aim(edit self, edition: Edition, speaker: Point) {
   if edition.is_original { @speaker = speaker }
   own: Point? = if edition.is_original { none } else { speaker }
   @set_version(edition.code, Version { ..@version(edition.code), speaker: own })
+}
+
+pub fn Balloon.scale_type(edit self, edition: Edition, percent: Percent) {
+  claim @percent_in(edition.code) == percent
+  claim if not edition.is_original { changes_only(old self, self, edition.code) }
+
+  // No wording changes, and every language goes on following the place that it did.
+  claim @oval == old @oval and @speaker == old @speaker
+  claim every code: Text {
+    (now, was) = (@version(code), (old self).version(code))
+    now.text == was.text and now.oval == was.oval and now.speaker == was.speaker
+  }
+
+  if edition.is_original { @type_percent = percent }
+  own: Percent? = if edition.is_original { none } else { percent }
+  @set_version(edition.code, Version { ..@version(edition.code), type_percent: own })
 }
 
 pub fn Page.bounds(self) -> Rect { Rect { left: 0, top: 0, width: @width, height: @height } }

@@ -31,6 +31,7 @@ data BalloonPlacement {
   balloon: Int,
   oval: Rect,
   tail: Tail,
+  type_size: TypeSize,
   lines: List<Text>,
   fits: Bool,
   characters: Size,
@@ -50,6 +51,7 @@ pub data Export { files: List<File>, flagged: List<(Text, Int)> }
 spec fn BalloonPlacement.reports(self, fitted: BalloonFit) -> Bool {
   @oval == fitted.oval.box
     and identical(@tail, fitted.tail)
+    and @type_size == fitted.type_size
     and @lines.size == fitted.lines.size
     and every at, line in fitted.lines { @lines[at] == line.words.join(" ") }
     and @fits == (fitted.overflow is none)
@@ -73,6 +75,7 @@ fn balloon_placement(number: Int, fitted: BalloonFit) -> BalloonPlacement {
     balloon: number,
     oval: fitted.oval.box,
     tail: fitted.tail,
+    type_size: fitted.type_size,
     lines: fitted.lines.map(line => line.text()),
     fits: fitted.overflow is none,
     characters: fitted.characters,

@@ -32,6 +32,7 @@ test "placements have the grown ovals, and every word" {
     balloon: 1,
     oval: rect(13, 11, 25, 14),
     tail: Tail { root: point(25, 18), tip: point(25, 31), width: 3.0 },
+    type_size: 7,
     lines: ["Wenn", "wir nicht bis Mittag", "oben sind, ist alles", "vorbei."],
     fits: true,
     characters: short_german.size,

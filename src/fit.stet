@@ -1,6 +1,7 @@
 // Fits one language's text to a page: grows the balloons, breaks the lines and flags what's wrong.
 import ./arrangement { Arrangement, Seed, Stage }
 import ./comic { Balloon, Language, Page, Panel }
+import ./font { TypeSize }
 import ./geometry { Oval, Point, Rect }
 import ./lettering { Line, Passage }
 import ./order
@@ -29,6 +30,7 @@ pub table Flag      | message: Str {
 pub data BalloonFit {
   oval: Oval,
   tail: Tail,
+  type_size: TypeSize,
   lines: List<Line>,
   characters: Size,
   overflow: Overflow?,
@@ -51,6 +53,10 @@ spec fn is_faithful(fitted: PanelFit, panel: Panel, faces: [Rect], language: Lan
     and every at, balloon in panel.balloons {
       has_every_word(fitted.balloons[at], balloon.version(code).text, language.typography())
     }
+    // Each balloon has the size of type that was set for it.
+    and every at, balloon in panel.balloons {
+      fitted.balloons[at].type_size == balloon.type_size(language)
+    }
     // Growth never covers a face or leaves the panel.
     and every at, balloon in panel.balloons {
       rules.grew_safely(balloon.placed(code), fitted.balloons[at].oval, panel.frame, faces)
@@ -72,7 +78,7 @@ spec fn is_inside_if_it_fits(fitted: BalloonFit, language: Language) -> Bool {
       fitted.lines,
       fitted.oval.box.width,
       fitted.oval.box.height,
-      language.type_size,
+      fitted.type_size,
       language.typography(),
     )
 }
@@ -156,6 +162,7 @@ fn seed_of(page: Page, language: Language, panel: Size, index: Size) -> Seed {
     placed: balloon.placed(code),
     tail: tail_of(balloon, code, page.faces),
     passage: Passage(balloon.version(code).text, language.typography()),
+    type_size: balloon.type_size(language),
     may_grow: balloon.version(code).may_grow,
     bounds: bounds_of(page, code, panel, index),
     keep_clear,
@@ -177,15 +184,17 @@ fn deserves(flag: Flag, stage: Stage, ovals: [Oval], at: Size) -> Bool {
 }
 
 fn fit_balloon(stage: Stage, arranged: Arrangement, at: Size) -> BalloonFit {
-  (passage, box) = (stage.seeds[at].passage, arranged.ovals[at].box)
+  (passage, type_size) = (stage.seeds[at].passage, stage.seeds[at].type_size)
+  box = arranged.ovals[at].box
   BalloonFit {
     oval: arranged.ovals[at],
     tail: stage.seeds[at].tail,
-    lines: passage.lines(box.width, box.height, stage.type_size),
+    type_size,
+    lines: passage.lines(box.width, box.height, type_size),
     characters: passage.characters(),
     overflow: arranged.budgets[at].map(budget => Overflow {
       budget,
-      too_wide_word: passage.too_wide_word(box.width, box.height, stage.type_size),
+      too_wide_word: passage.too_wide_word(box.width, box.height, type_size),
     }),
     flags: Flag.all.filter(flag => deserves(flag, stage, arranged.ovals, at)),
   }
@@ -206,7 +215,6 @@ fn stage_of(page: Page, language: Language, index: Size, elsewhere: [Oval]) -> S
     frame: page.panels[index].frame,
     faces: page.faces,
     elsewhere,
-    type_size: language.type_size,
     seeds: List.filled_by(
       page.panels[index].balloons.size,
       at => seed_of(page, language, index, at),

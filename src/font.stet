@@ -7,6 +7,9 @@ pub type Points = Decimal(1)
 // Smaller type can't be read, and larger is a sound effect and not speech.
 pub type TypeSize = Points where 4 <= it <= 72
 
+// A whisper's or a shout's type, as a percentage of its language's size.
+pub type Percent = Int where 50 <= it <= 300
+
 pub const space_width = 278
 
 // Helvetica's widths, from the space to the tilde.
@@ -57,6 +60,11 @@ pub fn width_of(text: Str) -> Int {
   width
 }
 
+// Rounds to a tenth of a point, halves up, and keeps to the sizes that type can have.
+pub fn scaled(size: TypeSize, percent: Percent) -> TypeSize {
+  Points.units(((size.units * percent + 50) / 100).clamp(40, 720))
+}
+
 // There are 72 points to the inch, and 25.4 mm. This rounds down, so room is never overstated.
 pub fn units_in(millimetres: Int, size: TypeSize) -> Int {
   millimetres * 7_200_000 / (254 * size.units)
@@ -84,4 +92,9 @@ test "an inch is six times the size of 12-point type" {
 
 test "a soft hyphen takes no room" {
   expect width_of("Do\u{ad}nau\u{ad}dampf\u{ad}schiff") == width_of("Donaudampfschiff")
+}
+
+test "a scaled size is rounded, halves up, and kept from 4 to 72 points" {
+  expect scaled(7.5, 150) == 11.3 and scaled(7.1, 120) == 8.5 and scaled(7, 100) == 7
+  expect scaled(7, 50) == 4 and scaled(25, 300) == 72
 }

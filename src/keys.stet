@@ -26,8 +26,10 @@ pub table Command   | key: Char | help: Str {
   capitals          | 'C'       | "capitals on or off"
   closer_lines      | '{'       | "lines closer together"
   wider_lines       | '}'       | "lines further apart"
+  whisper           | '('       | "whisper: smaller type"
+  shout             | ')'       | "shout: larger type"
   growth            | 'g'       | "growth off or on"
-  follow_original   | 'o'       | "place as in the original"
+  follow_original   | 'o'       | "back as in the original"
   next_flag         | 'n'       | "next flag"
   zoom              | 'z'       | "zoom"
   undo              | 'u'       | "undo"
@@ -72,6 +74,8 @@ fn run(edit state: App, command: Command) {
     :capitals => state.toggle_capitals()
     :closer_lines => state.change_line_spacing(-0.05)
     :wider_lines => state.change_line_spacing(0.05)
+    :whisper => state.change_type_percent(-10)
+    :shout => state.change_type_percent(10)
     :growth => state.toggle_growth()
     :follow_original => state.follow_original()
     :next_flag => state.go_to_next_flag()

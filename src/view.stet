@@ -2,7 +2,7 @@
 import extra/term_ui as ui
 import extra/tui { Run, Style }
 import ./app { App, Cursor }
-import ./comic { Language, Version }
+import ./comic { Balloon, Language }
 import ./findings
 import ./fit { BalloonFit }
 import ./geometry { Rect }
@@ -140,8 +140,8 @@ fn details(state: App) {
     :panel(index) => warnings(findings.of_panel(state.fits[index]))
     :balloon(panel, index) => balloon_details(
       state.fits[panel].balloons[index],
-      box,
-      state.page().panels[panel].balloons[index].version(state.language().code),
+      state.page().panels[panel].balloons[index],
+      state.language().code,
     )
     :face(_) => {}
   }
@@ -151,13 +151,15 @@ fn warnings(found: [Text]) {
   for finding in found { ui.text("It {finding}.", style: flagged_style) }
 }
 
-fn balloon_details(fitted: BalloonFit, placed: Rect, version: Version) {
-  if version.oval is not none or version.speaker is not none {
+fn balloon_details(fitted: BalloonFit, balloon: Balloon, code: Str) {
+  (version, percent) = (balloon.version(code), balloon.percent_in(code))
+  if percent != 100 { ui.label("Type at {percent}%, {fitted.type_size} pt") }
+  if version.oval is not none or version.speaker is not none or version.type_percent is not none {
     ui.label("Adjusted for this language", style: faint)
   }
 
   if not version.may_grow { ui.label("Growth is off", style: faint) }
-  if fitted.oval.box != placed {
+  if fitted.oval.box != balloon.placed(code).box {
     ui.label("Grown to {fitted.oval.box.width} × {fitted.oval.box.height} mm", style: Style {
       color: :green,
     })

@@ -1,5 +1,5 @@
 // A Session runs the view with no terminal.
-import ./comic { Comic }
+import ./comic { Comic, Version }
 import ./geometry { Oval }
 import ./samples { two_languages }
 import ./shapes { oval, point, rect }
@@ -144,6 +144,8 @@ test "the help lists every key on a small screen, and keys do nothing behind it"
   var desk = Desk(two_languages())
   screen = desk.press("?P")
   expect Command.all.all(command => screen.contains("{command.key}  {command.help}"))
+  expect keys.other_keys.all(((key, help)) => screen.contains("{key}  {help}"))
+  expect screen.contains("close")
   expect not desk.press(escape).contains("this list") and desk.state.book == two_languages()
 }
 
@@ -197,6 +199,7 @@ type Adjustment =
   | larger
   | closer
   | capitals
+  | shout
   | put_back
 
 test "nothing that's done to a translation's balloons changes another language" (
@@ -217,6 +220,7 @@ test "nothing that's done to a translation's balloons changes another language" 
       :larger => "+"
       :closer => "\{"
       :capitals => "C"
+      :shout => ")"
       :put_back => "o"
     }
 

@@ -221,7 +221,15 @@ fn Desk.exported(edit self, name: Str) -> Text {
 data Placements { capitals: Bool, line_spacing: F64, pages: List<PlacedPage> }
 data PlacedPage { panels: List<PlacedPanel> }
 data PlacedPanel { balloons: List<Placed> }
-data Placed { oval: Rect, lines: List<Text>, fits: Bool, characters: Int, budget: Int? }
+
+data Placed {
+  oval: Rect,
+  type_size: F64,
+  lines: List<Text>,
+  fits: Bool,
+  characters: Int,
+  budget: Int?,
+}
 
 Placements is json.Json
 
@@ -274,4 +282,38 @@ test "the capital of i depends on the language" {
   var desk = lettering("")
   _ = desk.press("A{code}\r\riyi ışık\rC")
   expect desk.placed(code).lines.join(" ") == lettered
+}
+
+fn Desk.type_sizes(edit self) -> List<F64> { [@placed("en").type_size, @placed("de").type_size] }
+
+test "a shout follows the original's until it's changed in a translation" {
+  var desk = lettering("Gib mir die Ruder.")
+  expect desk.placed().fits and not desk.press("").contains("%")
+  expect desk.press("l)))))").contains("150%, 10.5 pt") and desk.type_sizes() == [10.5, 10.5]
+  expect desk.placed() is Placed { fits: false, budget: some(12), .. }
+  expect desk.press("l(").contains("140%, 9.8 pt") and desk.type_sizes() == [10.5, 9.8]
+  expect desk.press("+").contains("140%, 10.5 pt") and desk.type_sizes() == [10.5, 10.5]
+  expect desk.press("o").contains("150%, 11.3 pt") and desk.type_sizes() == [10.5, 11.3]
+  _ = desk.press("u")
+  desk.restart()
+  expect desk.type_sizes() == [10.5, 10.5]
+}
+
+test "a balloon's type goes from 50% to 300%" {
+  var desk = lettering("Gib mir die Ruder.")
+  expect desk.press("(((((").contains("50%, 4.0 pt") and desk.type_sizes() == [7.0, 4.0]
+  expect desk.press("(").contains("goes from 50% to 300%")
+  expect desk.press("u").contains("60%, 4.2 pt")
+  expect desk.press(")".repeat(24)).contains("300%, 21.0 pt")
+  expect desk.press(")").contains("goes from 50% to 300%")
+  expect desk.press("u").contains("290%")
+  expect desk.press("\t)").contains("Select a balloon first.")
+}
+
+test "a balloon's place and its type follow the original separately" {
+  var desk = lettering("Ja.")
+  _ = desk.press(")l\x1b[C((l")
+  expect desk.placed().oval.left == 45 and desk.type_sizes() == [5.6, 7.7]
+  _ = desk.press("o\x1b[Cl\x1b[D(")
+  expect desk.placed().oval.left == 50 and desk.type_sizes() == [4.9, 4.9]
 }
