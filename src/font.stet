@@ -10,6 +10,14 @@ pub type TypeSize = Points where 4 <= it <= 72
 // A whisper's or a shout's type, as a percentage of its language's size.
 pub type Percent = Int where 50 <= it <= 300
 
+// This is the range that OpenType allows.
+pub type UnitsPerEm = Int where 16 <= it <= 16_384
+
+// What was read from a font's file. Its widths are in its own units, of which `units_per_em` make
+// the type size.
+pub data Font { name: Text, units_per_em: UnitsPerEm, widths: Map<Char, u16> }
+  where widths.has(' '), "a font has no space"
+
 pub const space_width = 278
 
 // Helvetica's widths, from the space to the tilde.
