@@ -23,6 +23,7 @@ Name a new folder to start your own comic, with `--original fr` if it wasn't wri
 | Enter | Edits the balloon's text |
 | `l` `L`, `A` `X` | Goes to the next or previous language, and adds or removes one |
 | `+` `-` | Changes this language's type size |
+| `F` | Chooses this language's font |
 | `C` | Turns this language's capitals on or off |
 | `{` `}` | Changes this language's line spacing by 0.05 of the type size, from 1 to 2. It starts at 1.2 |
 | `(` `)` | Changes the balloon's type by 10% of its language's size, from 50% to 300% |
@@ -37,6 +38,8 @@ A balloon is where you put it in the original, until you adjust it in a translat
 
 ## Lettering
 Each language has its own lettering. A new one starts with the original's, and is independent afterward.
+
+`F` asks for the name of a TrueType or OpenType file in the comic's folder, and an empty name goes back to Helvetica. Each character, the space too, takes that font's width. Kerning and ligatures are ignored. The comic keeps the widths, so nothing changes if the file is moved or replaced, until `F` reads it again.
 
 With capitals on, the lines on the screen and in the placements are in Unicode's capitals, so ß becomes SS, and in tr and az i becomes İ. The editor, the sheet and the budgets keep the wording as typed, and count the typed characters.
 

@@ -1,7 +1,7 @@
 // The state of the interface, and what the assistant can do to it. Nothing here uses a port.
 import ./comic { Comic, Edition, Language, Page, Version }
 import ./fit { PanelFit }
-import ./font { Percent, TypeSize }
+import ./font { Font, Percent, TypeSize }
 import ./layout { Item, Tool }
 import ./picture { Zoom }
 import ./sheet
@@ -11,10 +11,10 @@ import ./typography { LineSpacing }
 pub data Cursor { page: Size = 0, language: Size = 0, item: Item = :page }
 
 // What's open on top of the page.
-pub type Dialog = help | wording | new_language | report(List<Text>)
+pub type Dialog = help | wording | new_language | font_name | report(List<Text>)
 
 // Something that the assistant has asked for, and that the interface can't do by itself.
-pub type Request = import_sheet | import_column | export | quit
+pub type Request = import_sheet | import_column | read_font(name: Text) | export | quit
 
 data Snapshot { book: Comic, cursor: Cursor }
 
@@ -233,6 +233,7 @@ pub fn App.remove_language(edit self) {
 }
 
 // Changes how the language on the screen is lettered.
+// allow(slow-guard): a comic has few languages.
 fn App.set_language(edit self, take language: Language) {
   // No wording changes, and nor does another language.
   claim @book.pages == (old @book).pages
@@ -249,6 +250,16 @@ pub fn App.change_type_size(edit self, change: font.Points) {
   type_size =
     TypeSize.of(@language().type_size + change) else return @say("Type goes from 4 to 72 points.")
   @set_language(Language { ..@language(), type_size })
+}
+
+pub fn App.accept_font_name(edit self) {
+  name = Text(@draft.trim())
+  if name.is_empty() { @set_font(none) } else { @request = :read_font(name) }
+  @dialog = none
+}
+
+pub fn App.set_font(edit self, take house_font: Frozen<Font>?) {
+  @set_language(Language { ..@language(), house_font })
 }
 
 pub fn App.toggle_capitals(edit self) {

@@ -1,7 +1,7 @@
 // A comic as the assistant has laid it out. Nothing automatic is kept here: growth and line breaks
 // are worked out afresh from it, so they can never drift from what she placed.
 import json { Json }
-import ./font { Percent, TypeSize }
+import ./font { Font, Percent, TypeSize }
 import ./geometry { Extent, Oval, Point, Rect }
 import ./typography { LineSpacing, Typography }
 
@@ -22,6 +22,8 @@ pub fn parse_code(typed: Str) -> Code? { Code.of(typed.trim().lower_ascii().repl
 pub data Language {
   code: Code,
   type_size: TypeSize = 7,
+  // This is none for Helvetica. The versions that undo keeps share it.
+  house_font: Frozen<Font>? = none,
   capitals: Bool = false,
   line_spacing: LineSpacing = 1.2,
 }
@@ -72,6 +74,7 @@ pub Comic is Json { is_saved = true }
 
 pub fn Language.typography(self) -> Typography {
   Typography {
+    house_font: @house_font,
     casing: if @capitals { typography.capitals_in(@code) } else { :as_typed },
     line_spacing: @line_spacing,
   }

@@ -13,6 +13,8 @@ import ./typography { LineSpacing }
 data Placements {
   language: Text,
   type_size: TypeSize,
+  // This is none for Helvetica.
+  font: Text?,
   capitals: Bool,
   line_spacing: LineSpacing,
   pages: List<PagePlacement>,
@@ -103,6 +105,7 @@ fn page_placement(number: Int, page: Page, fits: [PanelFit]) -> PagePlacement {
 
 fn placements_for(book: Comic, language: Language) -> Placements {
   claim result.language == language.code and result.type_size == language.type_size
+  claim result.font == language.house_font?.name
   claim result.capitals == language.capitals and result.line_spacing == language.line_spacing
   claim result.pages.size == book.pages.size
   claim every index, page in result.pages {
@@ -117,6 +120,7 @@ fn placements_for(book: Comic, language: Language) -> Placements {
   Placements {
     language: language.code,
     type_size: language.type_size,
+    font: language.house_font?.name,
     capitals: language.capitals,
     line_spacing: language.line_spacing,
     pages,

@@ -1,6 +1,7 @@
 // How much room lettering takes. Lengths here are in units, of which there are 1,000 to the type
 // size, so that they don't depend on it.
 import unicode
+import ./spacing
 
 pub type Points = Decimal(1)
 
@@ -14,11 +15,9 @@ pub type Percent = Int where 50 <= it <= 300
 pub type UnitsPerEm = Int where 16 <= it <= 16_384
 
 // What was read from a font's file. Its widths are in its own units, of which `units_per_em` make
-// the type size.
-pub data Font { name: Text, units_per_em: UnitsPerEm, widths: Map<Char, u16> }
-  where widths.has(' '), "a font has no space"
-
-pub const space_width = 278
+// the type size. Each key is one character, as text so that comic.json has one line for it.
+pub data Font { name: Text, units_per_em: UnitsPerEm, widths: Map<Text, u16> }
+  where widths.has(" "), "a font has no space"
 
 // Helvetica's widths, from the space to the tilde.
 const ascii_widths: [Size; 95] = [
@@ -59,13 +58,34 @@ fn char_width(char: Char) -> Size {
   if parts is [base, ..] and 32 <= base <= 126 { ascii_widths[base - 32] } else { 1000 }
 }
 
-// An accented letter has one width, whether it was typed as one character or two.
+// Measures in Helvetica. An accented letter has one width, whether it was typed as one character or
+// two.
 pub fn width_of(text: Str) -> Int {
   claim result >= 0
 
   var width = 0
   for char in unicode.nfc(text).chars { width += char_width(char) }
   width
+}
+
+// Such a character takes no room, though a font may give a soft hyphen the width of a hyphen.
+fn is_invisible(char: Char) -> Bool {
+  unicode.is_default_ignorable(char) or unicode.category(char) is :control | :format
+}
+
+fn Font.char_width(self, char: Char) -> Size {
+  if is_invisible(char) { return 0 }
+  if @widths.get("{char}") is some(width) { return Int(width) }
+  if spacing.is_binding(char) { Int(@widths[" "]) } else { @units_per_em }
+}
+
+// This rounds up, so a width is never understated.
+pub fn Font.width_of(self, text: Str) -> Int {
+  claim result >= 0
+
+  var width = 0
+  for char in unicode.nfc(text).chars { width += @char_width(char) }
+  (width * 1000).ceil_div(@units_per_em)
 }
 
 // Rounds to a tenth of a point, halves up, and keeps to the sizes that type can have.
@@ -84,8 +104,8 @@ pub fn millimetres_in(units: Int, size: TypeSize) -> F64 {
 
 test "letters have their own widths" {
   expect width_of("Will") == 944 + 3 * 222
-  expect width_of("Az ~") == 667 + 500 + space_width + 584
-  expect width_of("Œuf ß") == 1000 + 556 + 278 + space_width + 611
+  expect width_of("Az ~") == 667 + 500 + 278 + 584
+  expect width_of("Œuf ß") == 1000 + 556 + 278 + 278 + 611
 }
 
 test "an accent adds no width, however it was typed" {
@@ -105,4 +125,14 @@ test "a soft hyphen takes no room" {
 test "a scaled size is rounded, halves up, and kept from 4 to 72 points" {
   expect scaled(7.5, 150) == 11.3 and scaled(7.1, 120) == 8.5 and scaled(7, 100) == 7
   expect scaled(7, 50) == 4 and scaled(25, 300) == 72
+}
+
+test "a house font has its own widths, rounded up, and what it lacks is as wide as the type" {
+  widths = Map<Text, u16>.of_pairs([(" ", 512), ("É", 1025), ("\u{ad}", 700), ("\u{2009}", 256)])
+  house = Font { name: "house.ttf", units_per_em: 2048, widths }
+  expect house.width_of(each("É", "E\u{301}", "É\u{ad}\u{200b}\u{feff}\x07")) == 501
+  expect house.width_of("ÉÉÉÉ") == 2002
+  expect house.width_of(each(" ", "\u{a0}", "\u{202f}")) == 250
+    and house.width_of("\u{2009}") == 125
+  expect house.width_of(each("Ł", "\u{301}")) == 1000
 }

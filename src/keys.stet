@@ -23,6 +23,7 @@ pub table Command   | key: Char | help: Str {
   remove_language   | 'X'       | "remove this language"
   larger_type       | '+'       | "larger type"
   smaller_type      | '-'       | "smaller type"
+  choose_font       | 'F'       | "choose a font"
   capitals          | 'C'       | "capitals on or off"
   closer_lines      | '{'       | "lines closer together"
   wider_lines       | '}'       | "lines further apart"
@@ -71,6 +72,7 @@ fn run(edit state: App, command: Command) {
     :remove_language => state.remove_language()
     :larger_type => state.change_type_size(0.5)
     :smaller_type => state.change_type_size(-0.5)
+    :choose_font => state.open(:font_name)
     :capitals => state.toggle_capitals()
     :closer_lines => state.change_line_spacing(-0.05)
     :wider_lines => state.change_line_spacing(0.05)

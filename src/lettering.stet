@@ -3,7 +3,7 @@ part lettering_proofs
 
 import unicode
 import ./ellipses
-import ./font { TypeSize, space_width }
+import ./font { TypeSize }
 import ./rules
 import ./spacing
 import ./typography { Typography }
@@ -43,11 +43,13 @@ pub type Passage {
   pub readonly setting: Typography,
   pub readonly typed: List<Text>,
   pub readonly words: List<Text>,
+  space_width: Size,
   stops: List<Stop>,
 }
+  claim @space_width == rules.space_of(@setting)
   claim @stops.size > 0 and @stops[0].word == 0 and @stops[@stops.size - 1].word == @words.size
   claim every stop in @stops {
-    stop.word <= @words.size and stop.offset == rules.advance_of(@words[..stop.word])
+    stop.word <= @words.size and stop.offset == rules.advance_of(@words[..stop.word], @setting)
   }
   claim every later in 0..@stops.size {
     every at in 0..later { @stops[at].word < @stops[later].word }
@@ -70,23 +72,24 @@ pub fn Passage.new(text: Str, setting: Typography = Typography {}) -> Passage {
 
   typed: List<Text> = spacing.plain(text).words().map(word => Text(word))
   words = typed.map(word => setting.lettered(word))
+  space_width = setting.width_of(" ")
   var stops = List<Stop>(), offset = 0
   for index, word in words {
-    invariant offset == rules.advance_of(words[..index])
+    invariant offset == rules.advance_of(words[..index], setting)
     invariant if index == 0 { stops.is_empty() } else { stops.size > 0 and stops[0].word == 0 }
     invariant every stop in stops {
-      stop.word < index and stop.offset == rules.advance_of(words[..stop.word])
+      stop.word < index and stop.offset == rules.advance_of(words[..stop.word], setting)
     }
 
     if index == 0 or not (is_closing_mark(word) or is_opening_mark(words[index - 1])) {
       stops.push(Stop { word: index, offset })
     }
 
-    offset += font.width_of(word) + space_width
+    offset += setting.width_of(word) + space_width
   }
 
   stops.push(Stop { word: words.size, offset })
-  Passage { setting, typed, words, stops }
+  Passage { setting, typed, words, space_width, stops }
 }
 
 // Counts and budgets go by the text as it was typed, which this returns.
@@ -105,7 +108,7 @@ pub fn Passage.characters(self) -> Size { unicode.grapheme_count(@text()) }
 
 // The width of a line from one stop to another.
 fn Passage.span(self, start: Size, end: Size) -> Int {
-  @stops[end].offset - @stops[start].offset - space_width
+  @stops[end].offset - @stops[start].offset - @space_width
 }
 
 fn space_in(width: Int, height: Int, size: TypeSize) -> Space {
@@ -153,7 +156,7 @@ fn Passage.break_at_widths(self, widths: [Int]) -> List<Size>? {
   }
 
   last = @stops.size - 1
-  var room_left = widths.sum(width => width + space_width)
+  var room_left = widths.sum(width => width + @space_width)
   if @stops[last].offset > room_left { return none }
 
   var endings: List<Map<Size, Ending>> = [Map.of_pairs([(Size(0), Ending { start: 0, cost: 0 })])]
@@ -162,7 +165,7 @@ fn Passage.break_at_widths(self, widths: [Int]) -> List<Size>? {
     invariant every end, _ in endings[0] { end == 0 }
     invariant every done in 0..line { @are_endings(endings[done + 1], endings[done], widths[done]) }
 
-    room_left -= width + space_width
+    room_left -= width + @space_width
     var next = Map<Size, Ending>()
     for start, before in endings[line] {
       invariant @are_endings(next, endings[line], width)
@@ -209,7 +212,7 @@ fn Passage.break_in(self, space: Space) -> List<Size>? {
   line_height = @setting.line_height()
   for count in 1..=min(space.height / line_height, @stops.size - 1) {
     // This saves working out the widths, which are all less than the axis.
-    if @span(0, @stops.size - 1) > count * (space.width + space_width) { continue }
+    if @span(0, @stops.size - 1) > count * (space.width + @space_width) { continue }
     widths = space.line_widths(count, line_height)
     if @break_at_widths(widths) is some(ends) {
       prove every line, end in ends {
@@ -326,6 +329,6 @@ pub fn Passage.lines(self, width: Int, height: Int, size: TypeSize) -> List<Line
 // Returns the widest word that no line of the oval has room for, as it was typed. It needs a hyphen
 // or another word, however short the rest of the text is made.
 pub fn Passage.too_wide_word(self, width: Int, height: Int, size: TypeSize) -> Text? {
-  widest = @typed[try @words.find_max_by(word => font.width_of(word))]
+  widest = @typed[try @words.find_max_by(word => @setting.width_of(word))]
   if Passage(widest, @setting).fits(width, height, size) { none } else { widest }
 }

@@ -56,7 +56,7 @@ fn are_inside(lines: [Text], width: Int, height: Int, clearance: F64, setting: T
   em = 7.0 * 25.4 / 72.0
   (a, b) = (F64(width) / 2.0 - clearance * em, F64(height) / 2.0 - clearance * em)
   for index, line in lines {
-    x = F64(font.width_of(line)) / 1000.0 * em / 2.0
+    x = F64(setting.width_of(line)) / 1000.0 * em / 2.0
     for edge in [index, index + 1] {
       y = (F64(edge) - F64(lines.size) / 2.0) * F64(setting.line_spacing.units) / 100.0 * em
       if a <= 0.0 or b <= 0.0 or (x / a).powi(2) + (y / b).powi(2) > 1.0 { return false }

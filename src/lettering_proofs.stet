@@ -12,7 +12,7 @@ spec fn start_of(ends: [Size], line: Int) -> Int {
 }
 
 spec fn Passage.length_of(self, start: Int, end: Int) -> Int {
-  @stops[end].offset - @stops[start].offset - space_width
+  @stops[end].offset - @stops[start].offset - @space_width
 }
 
 // Lines that end at these stops hold the whole text, and none is empty.
@@ -50,7 +50,8 @@ proof fn length_is_of_words(passage: Passage, start: Int, end: Int) {
   require 0 <= start < end < passage.stops.size
 
   spec words = passage.words[passage.stops[start].word..passage.stops[end].word]
-  claim passage.length_of(start, end) == rules.advance_of(words) - space_width
+  claim passage.length_of(start, end)
+    == rules.advance_of(words, passage.setting) - passage.space_width
   claim passage.length_of(start, end) >= 0
 }
 
@@ -92,8 +93,11 @@ proof fn inside_in_millimetres(
   setting: Typography,
 ) {
   spec pitch = setting.line_height()
-  spec (across, reach, unit) =
-    (rules.advance_of(words) - space_width, reach_of(at, count, pitch), 254 * size.units)
+  spec (across, reach, unit) = (
+    rules.advance_of(words, setting) - rules.space_of(setting),
+    reach_of(at, count, pitch),
+    254 * size.units,
+  )
 
   require across >= 0, rules.is_in_ellipse(across, reach, space.width, space.height)
   require space.width * unit <= width * 7_200_000, space.height * unit <= height * 7_200_000

@@ -59,11 +59,13 @@ pub spec fn is_in_ellipse(x: Int, y: Int, a: Int, b: Int) -> Bool {
 }
 
 // A proof can add up only what's sure to return, and to a proof an optional result always is.
-fn known_width(word: Str) -> Int? { font.width_of(word) }
+fn known_width(word: Str, setting: Typography) -> Int? { setting.width_of(word) }
+
+pub spec fn space_of(setting: Typography) -> Int { known_width(" ", setting) else 0 }
 
 // The words' length with a space after each, in thousandths of the type size.
-pub spec fn advance_of(words: [Text]) -> Int {
-  words.sum(word => (known_width(word) else 0) + font.space_width)
+pub spec fn advance_of(words: [Text], setting: Typography) -> Int {
+  words.sum(word => (known_width(word, setting) else 0) + space_of(setting))
 }
 
 // Returns whether all four corners of a line are in an oval of this many millimetres, when it's at
@@ -82,7 +84,7 @@ pub spec fn is_line_inside(
   (a, b) = (width * 7_200_000, height * 7_200_000)
 
   // These are twice the distances from the center, as `a` and `b` are twice the half-axes.
-  across = advance_of(words) - font.space_width
+  across = advance_of(words, setting) - space_of(setting)
   pitch = 10 * setting.line_spacing.units
   (top, bottom) = ((2 * index - count) * pitch, (2 * index + 2 - count) * pitch)
   is_in_ellipse(across * unit, top * unit, a, b)

@@ -1,11 +1,14 @@
 // Which white space parts two words. Word processors write more kinds than `Str.words` knows of.
 
 // No-break and thin spaces keep a mark with its word, or the digits of a number together.
+pub fn is_binding(char: Char) -> Bool {
+  char is '\u{a0}' | '\u{2007}' | '\u{202f}' | '\u{2009}' | '\u{200a}'
+}
+
 fn plain_form(char: Char) -> Char {
   claim result == char or (char.is_space() and result == ' ')
 
-  is_binding = char is '\u{a0}' | '\u{2007}' | '\u{202f}' | '\u{2009}' | '\u{200a}'
-  if char.is_space() and not is_binding { ' ' } else { char }
+  if char.is_space() and not is_binding(char) { ' ' } else { char }
 }
 
 // Returns the text with an ordinary space for each character that parts two words.

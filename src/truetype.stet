@@ -153,14 +153,14 @@ pub fn read(name: Str, file: [u8]) -> Font {
   units_per_em = UnitsPerEm.of(u16_at(find_table(file, "head"), 18)) else fail Defect.damaged
   by_glyph = glyph_widths(file)
   (encoding, map) = best_map(find_table(file, "cmap"))
-  var widths = Map<Char, u16>()
+  var widths = Map<Text, u16>()
   for (code, glyph) in mapped_glyphs(map) {
     // Glyph 0 is the box that's printed for a character that the font lacks.
     if 0 < glyph < by_glyph.size and encoding.char_for(code) is some(char) {
-      widths[char] = by_glyph[glyph]
+      widths["{char}"] = by_glyph[glyph]
     }
   }
 
-  if not widths.has(' ') { fail Defect.no_space }
+  if not widths.has(" ") { fail Defect.no_space }
   Font { name, units_per_em, widths }
 }

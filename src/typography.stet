@@ -1,5 +1,6 @@
 // How a language is lettered, at whatever size.
 import unicode
+import ./font { Font }
 
 // The distance from one line to the next, as a multiple of the type size.
 pub type Multiple = Decimal(2)
@@ -8,7 +9,12 @@ pub type LineSpacing = Multiple where 1 <= it <= 2
 // Turkish and Azerbaijani have a dotted and a dotless i, and their capitals keep the two apart.
 pub type Casing = as_typed | capitals | dotted_capitals
 
-pub data Typography { casing: Casing = :as_typed, line_spacing: LineSpacing = 1.2 }
+// Without a house font, the lettering is in Helvetica.
+pub data Typography {
+  house_font: Frozen<Font>? = none,
+  casing: Casing = :as_typed,
+  line_spacing: LineSpacing = 1.2,
+}
 
 pub fn capitals_in(code: Str) -> Casing {
   if code.cut('-').0 is "tr" | "az" { :dotted_capitals } else { :capitals }
@@ -36,6 +42,12 @@ pub fn Typography.lettered(self, word: Str) -> Text {
     :capitals => unicode.upper(word)
     :dotted_capitals => unicode.upper(with_dotted_capital_i(word))
   }
+}
+
+pub fn Typography.width_of(self, lettered: Str) -> Int {
+  claim result >= 0
+
+  if @house_font is some(house) { house.value.width_of(lettered) } else { font.width_of(lettered) }
 }
 
 // Returns the line spacing in the font's units.

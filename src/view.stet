@@ -35,6 +35,7 @@ pub fn show(edit state: App) {
     some(:report(remarks)) => report_dialog(edit state, remarks)
     some(:wording) => wording_dialog(edit state)
     some(:new_language) => language_dialog(edit state)
+    some(:font_name) => font_dialog(edit state)
   }
 }
 
@@ -75,10 +76,12 @@ fn title_bar(state: App) {
   ui.styled_text(runs, wraps: false)
 }
 
+// The font comes last, since its name may be too long for the row.
 fn lettering_bar(language: Language) {
+  font_name = language.house_font?.name else "Helvetica"
   capitals = if language.capitals { "on" } else { "off" }
   spacing = language.line_spacing.text().without_trailing_zeros()
-  ui.label("capitals: {capitals}  spacing: {spacing}")
+  ui.label("capitals: {capitals}  spacing: {spacing}  font: {font_name}")
 }
 
 fn status_bar(state: App) {
@@ -226,6 +229,18 @@ fn language_dialog(edit state: App) {
 
     ui.label("Enter adds it, and Esc cancels", style: faint)
     if ui.is_pressed(:escape) { (state.dialog, state.notice) = (none, "") }
+  })
+}
+
+fn font_dialog(edit state: App) {
+  ui.dialog("font", "The font for {state.language().code}", width: :fixed(70), gap: 1, () => {
+    ui.label("Name a TrueType or OpenType file in the comic's folder.")
+    if ui.text_input("name", edit state.draft, placeholder: "No name means Helvetica") {
+      state.accept_font_name()
+    }
+
+    ui.label("Enter reads it, and Esc cancels", style: faint)
+    if ui.is_pressed(:escape) { state.dialog = none }
   })
 }
 

@@ -4,8 +4,10 @@ import io
 import extra/term_ui as ui
 import ./app { App }
 import ./export
+import ./font { Font }
 import ./sheet
 import ./store
+import ./truetype
 
 const save_interval = 300ms
 
@@ -42,6 +44,32 @@ fn Workspace.import_sheet(edit self, folder: Path, is_one_column: Bool) {
 
     @state.say("Can't import script.csv: {reason}.")
   }
+}
+
+// The folder may hold gigabytes of artwork, so a file is only read whole if it begins as a font.
+fn read_font(path: Path, name: Str) -> Font {
+  file = io.open(path)
+  if file.stat().kind is not :file { fail truetype.Defect.not_a_font }
+  truetype.check_signature(file.read_exact(0, truetype.signature_size) else [])
+  truetype.read(name, file.read_all())
+}
+
+fn Workspace.choose_font(edit self, folder: Path, name: Str) {
+  // A file that's refused changes nothing.
+  claim if read_font failed _ { @state.book == old @state.book }
+
+  house = read_font("{folder}/{name}", name) catch e {
+    reason: Text = match e {
+      io.Error(problem) if problem.reason is :invalid => "that isn't a name in the comic's folder"
+      io.Error(problem) => "{problem}"
+      truetype.Defect(defect) => defect.message
+    }
+
+    return @state.say("Can't use {name}: {reason}.")
+  }
+
+  @state.set_font(Frozen.of(house))
+  @state.say("Read the widths of {name}.")
 }
 
 fn export_path(folder: Path, name: Str) -> Path { "{folder}/export/{name}" }
@@ -100,6 +128,7 @@ pub fn Workspace.serve(edit self, folder: Path) {
     none => {}
     some(:import_sheet) => @import_sheet(folder, is_one_column: false)
     some(:import_column) => @import_sheet(folder, is_one_column: true)
+    some(:read_font(name)) => @choose_font(folder, name)
     some(:export) => @export(folder) catch e { @state.say("The export isn't complete: {e}.") }
     some(:quit) => @quit(folder)
   }

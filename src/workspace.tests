@@ -2,6 +2,7 @@
 import json
 import system { FakeDisk }
 import ./comic { Comic, Version }
+import ./foundry { house_ttf }
 import ./geometry { Rect }
 import ./samples { comic_saying, one_balloon, two_languages }
 import ./view
@@ -205,9 +206,10 @@ test "languages and exported files come and go only as the assistant says" (erra
   }
 }
 
-// Selects the only balloon, in German.
+// Selects the only balloon, in German, with house.ttf in the folder.
 fn lettering(german: Str) -> Desk {
   var desk = Desk(one_balloon(german))
+  io.save("book/house.ttf", house_ttf())
   _ = desk.press("l\t\t")
   desk
 }
@@ -218,7 +220,7 @@ fn Desk.exported(edit self, name: Str) -> Text {
 }
 
 // A language's placements, as the letterer would read them.
-data Placements { capitals: Bool, line_spacing: F64, pages: List<PlacedPage> }
+data Placements { font: Text?, capitals: Bool, line_spacing: F64, pages: List<PlacedPage> }
 data PlacedPage { panels: List<PlacedPanel> }
 data PlacedPanel { balloons: List<Placed> }
 
@@ -316,4 +318,90 @@ test "a balloon's place and its type follow the original separately" {
   expect desk.placed().oval.left == 45 and desk.type_sizes() == [5.6, 7.7]
   _ = desk.press("o\x1b[Cl\x1b[D(")
   expect desk.placed().oval.left == 50 and desk.type_sizes() == [4.9, 4.9]
+}
+
+const house = "Fhouse.ttf\r"
+
+fn placed_after(typed: Str, german: Str) -> Placed {
+  var desk = lettering(german)
+  _ = desk.press(typed)
+  desk.placed()
+}
+
+test "each character takes the font's width" {
+  (narrow, wide) = ("I".repeat(12), "W".repeat(11))
+  expect placed_after("", narrow).fits and not placed_after("", wide).fits
+  expect placed_after(house, narrow).budget == 11 and placed_after(house, wide).fits
+  expect placed_after(house, "IIIII\u{a0}IIIII").fits
+  expect placed_after(house, "IIIIIIIIIIŁ").budget == 10
+}
+
+test "the comic keeps a font's widths, and a file that's refused changes nothing" {
+  var desk = lettering("GIB MIR JETZT SOFORT DIE RUDER.")
+  expect desk.press("").contains("font: Helvetica")
+  expect desk.press(house).contains("font: house.ttf") and desk.placements().font == "house.ttf"
+  exported = desk.exported("de.placements.json")
+  io.remove("book/house.ttf")
+  desk.restart()
+  expect desk.exported("de.placements.json") == exported
+
+  before = copy desk.work.state.book
+  io.save("book/notes.txt", "Dear letterer,")
+  io.save("book/cut.ttf", house_ttf()[..100])
+  io.save("elsewhere.ttf", house_ttf())
+  expect desk.press("l{house}").contains("no such file")
+  expect desk.press("Fnotes.txt\r").contains("it isn't a TrueType or OpenType font")
+  expect desk.press("Fexport\r").contains("it isn't a TrueType or OpenType font")
+  expect desk.press("Fcut.ttf\r").contains("it's too damaged")
+  expect desk.press("F../elsewhere.ttf\r").contains("isn't a name in the comic's folder")
+  expect desk.press("F\x1b").contains("font: house.ttf") and desk.work.state.book == before
+
+  expect desk.press("F\r").contains("font: Helvetica")
+  expect not desk.exported("de.placements.json").contains(`"font"`)
+  _ = desk.press("u")
+  expect desk.exported("de.placements.json") == exported
+}
+
+test "a font that's replaced counts only once F reads it again" {
+  var desk = lettering("I".repeat(12))
+  _ = desk.press(house)
+  maps = [foundry.CharacterMap { bytes: foundry.segments([' ', 'I']) }]
+  io.save("book/house.ttf", foundry.font_file(1000, [0, 300, 300], maps))
+  desk.restart()
+  expect not desk.placed().fits
+  _ = desk.press("l{house}")
+  expect desk.placed().fits
+}
+
+test "three long words fit once their lines are close enough" {
+  var desk = lettering("AAAAAAAA AAAAAAAA AAAAAAAA")
+  _ = desk.press(house)
+  expect not desk.placed().fits
+  expect desk.press("\{\{").contains("spacing: 1.1 ") and not desk.placed().fits
+  expect desk.press("\{\{").contains("spacing: 1 ") and desk.placements().line_spacing == 1.0
+  expect desk.placed().fits and desk.placed().lines.size == 3
+  revision = desk.work.state.revision
+  expect desk.press("\{").contains("as far as it can go") and desk.work.state.revision == revision
+}
+
+fn Desk.lettering_of(edit self, code: Str) -> (Text?, Bool, F64) {
+  placements = @placements(code)
+  (placements.font, placements.capitals, placements.line_spacing)
+}
+
+test "a new language starts with the original's lettering, and then keeps its own" {
+  var desk = lettering("Ja.")
+  _ = desk.press("l{house}C\{")
+  expect desk.lettering_of("de") == (none, false, 1.2)
+  if each(true, false) {
+    _ = desk.press("Afr\r")
+  } else {
+    _ = desk.load_sheet("i", "page,panel,balloon,fr\n1,1,1,Oui.\n")
+  }
+
+  desk.show_language("en")
+  _ = desk.press("F\r")
+  desk.restart()
+  expect desk.lettering_of("fr") == ("house.ttf", true, 1.15)
+  expect desk.lettering_of("en") == (none, true, 1.15)
 }
