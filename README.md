@@ -41,6 +41,8 @@ Each language has its own lettering. A new one starts with the original's, and i
 
 `F` asks for the name of a TrueType or OpenType file in the comic's folder, and an empty name goes back to Helvetica. Each character, the space too, takes that font's width. Kerning and ligatures are ignored. The comic keeps the widths, so nothing changes if the file is moved or replaced, until `F` reads it again.
 
+A balloon whose lettering needs characters that the font lacks gets the flag `missing_characters`, and the screen names them. Each stays in its line, as wide as the type size. A letter and its accent are one character where Unicode has one. An invisible character takes no room, a no-break or thin space that the font lacks is as wide as its space, and neither is ever missing. Helvetica never gives this flag.
+
 With capitals on, the lines on the screen and in the placements are in Unicode's capitals, so ß becomes SS, and in tr and az i becomes İ. The editor, the sheet and the budgets keep the wording as typed, and count the typed characters.
 
 A whisper or a shout is rounded to a tenth of a point, and kept within 4 to 72. It has the original's percentage until you change that in a translation, which doesn't stop it following the original's place.
@@ -64,7 +66,7 @@ An import names each language that it adds. One that you've removed with `X` sta
 
 | File | What it has |
 |-|-|
-| de.placements.json, for each language | Each balloon's oval, tail, lines and flags, and whether each panel is out of order. Lengths are in millimetres from the page's top left corner. Lines are centered in the oval, `line_spacing` times the type size apart |
+| de.placements.json, for each language | The language's `font` (left out for Helvetica), `capitals` and `line_spacing`. Each balloon's oval, tail, `type_size` in points, lines, flags and `missing` characters, and whether each panel is out of order. Lengths are in millimetres from the page's top left corner. Lines are centered in the oval, `line_spacing` times the type size apart |
 | de.budgets.csv, for each language | The lines that need shortening, and how many characters fit. Once a translation's are shortened, it can be imported as script.csv. The original's have to be retyped |
 | script.csv | Every text, to send to translators |
 

@@ -40,6 +40,7 @@ data BalloonPlacement {
   budget: Size?,
   too_wide_word: Text?,
   flags: List<Flag>,
+  missing: List<Char>,
 }
 
 Placements is Json
@@ -59,6 +60,7 @@ spec fn BalloonPlacement.reports(self, fitted: BalloonFit) -> Bool {
     and @fits == (fitted.overflow is none)
     and @budget == fitted.overflow?.budget
     and @flags == fitted.flags
+    and @missing == fitted.missing
 }
 
 spec fn PagePlacement.reports(self, fits: [PanelFit]) -> Bool {
@@ -84,6 +86,7 @@ fn balloon_placement(number: Int, fitted: BalloonFit) -> BalloonPlacement {
     budget: fitted.overflow?.budget,
     too_wide_word: fitted.overflow?.too_wide_word,
     flags: fitted.flags,
+    missing: fitted.missing,
   }
 }
 

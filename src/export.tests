@@ -39,6 +39,7 @@ test "placements have the grown ovals, and every word" {
     budget: none,
     too_wide_word: none,
     flags: [],
+    missing: [],
   }
 
   expect second.lines.join(" ") == long_german and not second.fits and second.budget == 91

@@ -1,6 +1,12 @@
 // Says in words what's wrong with a balloon or a panel.
+import unicode
 import ./fit { BalloonFit, PanelFit }
 import ./order
+
+// An accent by itself is shown on a dotted circle.
+fn visible(char: Char) -> Text {
+  if unicode.char_width(char) == 0 { "◌{char}" } else { "{char}" }
+}
 
 pub fn of_balloon(fitted: BalloonFit) -> List<Text> {
   var found = List<Text>()
@@ -8,7 +14,12 @@ pub fn of_balloon(fitted: BalloonFit) -> List<Text> {
     found.push("is too long: shorten it from {fitted.characters} to {overflow.budget} characters")
   }
 
-  for flag in fitted.flags { found.push(flag.message) }
+  missing = fitted.missing.map(char => visible(char)).join(" ")
+  for flag in fitted.flags {
+    found.push(
+      if flag is :missing_characters { "{flag.message}:\n“{missing}”" } else { flag.message }
+    )
+  }
 
   // This comes last, since the word may be long enough to fill the screen.
   if fitted.overflow?.too_wide_word is some(word) {

@@ -17,14 +17,15 @@ const breathing_room = 1
 // `budget` is how many of the text's characters fit, counting spaces.
 pub data Overflow { budget: Size, too_wide_word: Text? }
 
-// Growth causes none of these. They come from how the balloon was placed.
-pub table Flag      | message: Str {
-  no_text           | "has no text"
-  covers_face       | "covers a face"
-  leaves_panel      | "leaves its panel"
-  overlaps_balloon  | "overlaps another balloon"
-  tail_hidden       | "hides its own tail"
-  tail_crosses_face | "has its tail across a face"
+// Growth causes none of these. They come from the balloon's text, and how it was placed.
+pub table Flag       | message: Str {
+  no_text            | "has no text"
+  covers_face        | "covers a face"
+  leaves_panel       | "leaves its panel"
+  overlaps_balloon   | "overlaps another balloon"
+  tail_hidden        | "hides its own tail"
+  tail_crosses_face  | "has its tail across a face"
+  missing_characters | "has missing characters"
 }
 
 pub data BalloonFit {
@@ -35,6 +36,8 @@ pub data BalloonFit {
   characters: Size,
   overflow: Overflow?,
   flags: List<Flag>,
+  // What its lettering needs and the font lacks.
+  missing: List<Char>,
 }
 
 pub data PanelFit { balloons: List<BalloonFit>, is_out_of_order: Bool }
@@ -83,6 +86,15 @@ spec fn is_inside_if_it_fits(fitted: BalloonFit, language: Language) -> Bool {
     )
 }
 
+// The characters that are named, and flagged, are just those that the lines need and the font
+// lacks.
+spec fn names_what_is_missing(fitted: BalloonFit, setting: Typography) -> Bool {
+  words = fitted.lines.flat_map(line => line.words)
+  fitted.flags.has(:missing_characters) == not fitted.missing.is_empty() and every char: Char {
+    fitted.missing.has(char) == rules.is_missing(char, words, setting)
+  }
+}
+
 // Returns whether the balloon would deserve the flag if nothing on the page had grown.
 spec fn is_placed_so(flag: Flag, page: Page, code: Str, index: Size, at: Size) -> Bool {
   balloon = page.panels[index].balloons[at]
@@ -99,6 +111,8 @@ spec fn is_placed_so(flag: Flag, page: Page, code: Str, index: Size, at: Size) -
     }
     :tail_hidden => placed.has(tail.tip)
     :tail_crosses_face => tail.crosses_face(placed, page.faces)
+    // By `names_what_is_missing`, no oval has a say in this one.
+    :missing_characters => true
   }
 }
 
@@ -180,6 +194,7 @@ fn deserves(flag: Flag, stage: Stage, ovals: [Oval], at: Size) -> Bool {
       or any other in 0..ovals.size { other != at and oval.overlaps(ovals[other]) }
     :tail_hidden => oval.has(tail.tip)
     :tail_crosses_face => tail.crosses_face(oval, stage.faces)
+    :missing_characters => not stage.seeds[at].passage.missing().is_empty()
   }
 }
 
@@ -197,6 +212,7 @@ fn fit_balloon(stage: Stage, arranged: Arrangement, at: Size) -> BalloonFit {
       too_wide_word: passage.too_wide_word(box.width, box.height, type_size),
     }),
     flags: Flag.all.filter(flag => deserves(flag, stage, arranged.ovals, at)),
+    missing: passage.missing(),
   }
 }
 
@@ -228,6 +244,7 @@ fn fit_panel(page: Page, language: Language, index: Size, elsewhere: [Oval]) -> 
   claim is_faithful(result, page.panels[index], page.faces, language)
   claim has_no_flag_from_growth(result, page, language.code, index)
   claim every fitted in result.balloons { is_inside_if_it_fits(fitted, language) }
+  claim every fitted in result.balloons { names_what_is_missing(fitted, language.typography()) }
   claim every at, balloon in page.panels[index].balloons {
     result.balloons[at].oval == balloon.placed(language.code)
       or every other in elsewhere { geometry.are_apart(result.balloons[at].oval, other) }
@@ -300,6 +317,10 @@ pub fn fit_page(page: Page, language: Language) -> List<PanelFit> {
   claim every index, panel in result { has_no_flag_from_growth(panel, page, language.code, index) }
   claim every panel in result {
     every fitted in panel.balloons { is_inside_if_it_fits(fitted, language) }
+  }
+
+  claim every panel in result {
+    every fitted in panel.balloons { names_what_is_missing(fitted, language.typography()) }
   }
 
   var panels = List<PanelFit>()

@@ -69,7 +69,7 @@ pub fn width_of(text: Str) -> Int {
 }
 
 // Such a character takes no room, though a font may give a soft hyphen the width of a hyphen.
-fn is_invisible(char: Char) -> Bool {
+pub fn is_invisible(char: Char) -> Bool {
   unicode.is_default_ignorable(char) or unicode.category(char) is :control | :format
 }
 
@@ -86,6 +86,11 @@ pub fn Font.width_of(self, text: Str) -> Int {
   var width = 0
   for char in unicode.nfc(text).chars { width += @char_width(char) }
   (width * 1000).ceil_div(@units_per_em)
+}
+
+// A no-break or thin space can be set as a space, so the font needn't have one.
+pub fn Font.lacks(self, char: Char) -> Bool {
+  not (@widths.has("{char}") or is_invisible(char) or spacing.is_binding(char))
 }
 
 // Rounds to a tenth of a point, halves up, and keeps to the sizes that type can have.

@@ -1,4 +1,6 @@
 // Writes font files for tests to read.
+import ./font { Font }
+import ./truetype
 
 pub fn words16(numbers: [Int]) -> List<u8> {
   var bytes = List<u8>()
@@ -56,3 +58,5 @@ pub fn house_ttf() -> List<u8> {
   widths = List.filled_by(1 + chars.size, glyph => if glyph == 1 { 1000 } else { 1600 })
   font_file(2000, widths, [CharacterMap { bytes: segments(chars) }])
 }
+
+pub fn house_font() -> Frozen<Font> { Frozen.of(truetype.read("house.ttf", house_ttf())) }

@@ -106,6 +106,21 @@ pub fn Passage.first_characters(self, count: Size) -> Passage {
 // Returns the text's length as a person would count it, with one space between words.
 pub fn Passage.characters(self) -> Size { unicode.grapheme_count(@text()) }
 
+// Returns each character that the lettering needs and its font lacks, in the order of the text.
+pub fn Passage.missing(self) -> List<Char> {
+  claim every char: Char { result.has(char) == rules.is_missing(char, @words, @setting) }
+
+  house = @setting.house_font else return []
+  var found = Set<Char>()
+  for word in @words {
+    for char in unicode.nfc(word).char_list() {
+      if house.value.lacks(char) { found.add(char) }
+    }
+  }
+
+  found.keys()
+}
+
 // The width of a line from one stop to another.
 fn Passage.span(self, start: Size, end: Size) -> Int {
   @stops[end].offset - @stops[start].offset - @space_width

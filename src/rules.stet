@@ -1,7 +1,10 @@
 // The rules in SPEC.md, in the terms that claims use. They call none of the code that they judge,
-// apart from taking each word's width from the font.
+// apart from taking each word's width from the font, and knowing which characters are invisible or
+// are no-break spaces.
+import unicode
 import ./font { TypeSize }
 import ./geometry { Oval, Rect }
+import ./spacing
 import ./typography { Typography }
 
 // These two take a spot on the page in thousandths of a millimetre.
@@ -89,4 +92,13 @@ pub spec fn is_line_inside(
   (top, bottom) = ((2 * index - count) * pitch, (2 * index + 2 - count) * pitch)
   is_in_ellipse(across * unit, top * unit, a, b)
     and is_in_ellipse(across * unit, bottom * unit, a, b)
+}
+
+// Returns whether these lettered words need a character that the house font doesn't have.
+pub spec fn is_missing(char: Char, words: [Text], setting: Typography) -> Bool {
+  setting.house_font is some(house)
+    and not house.widths.has("{char}")
+    and not font.is_invisible(char)
+    and not spacing.is_binding(char)
+    and any word in words { unicode.nfc(word).char_list().has(char) }
 }

@@ -1,5 +1,6 @@
 // A Session runs the view with no terminal.
 import ./comic { Comic, Version }
+import ./foundry
 import ./geometry { Oval }
 import ./samples { two_languages }
 import ./shapes { oval, point, rect }
@@ -104,6 +105,16 @@ test "no text is so long that it crowds out a budget or a flag" {
   text = "Donau".repeat(each(1, 6, 200)) + " Ruderboote".repeat(each(12, 400))
   var desk = with_second_balloon(text, each(oval(50, 14, 23, 16), oval(5, 13, 23, 22)))
   desk.expect_warnings_shown()
+}
+
+test "a shout that lacks a whole alphabet shows its size, its budget and each character" {
+  text = "the quick brown fox jumps over the lazy dog, " + "zwölf große Boxkämpfer ".repeat(20)
+  var desk = with_second_balloon(text, oval(5, 13, 23, 12))
+  desk.state.set_font(foundry.house_font())
+  shown = sidebar(desk.press(")"))
+  expect shown.contains("110%") and shown.contains("It is too long: shorten it from 504 to")
+  expect shown.contains("It leaves its panel. It overlaps another balloon.")
+  expect shown.contains("“t h e q u i c k b r o w n f x j m p s v l a z y d g ö ß ä”")
 }
 
 test "Esc leaves a text as it was" {

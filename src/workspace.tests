@@ -231,6 +231,8 @@ data Placed {
   fits: Bool,
   characters: Int,
   budget: Int?,
+  flags: List<Text>,
+  missing: List<Text>,
 }
 
 Placements is json.Json
@@ -332,8 +334,8 @@ test "each character takes the font's width" {
   (narrow, wide) = ("I".repeat(12), "W".repeat(11))
   expect placed_after("", narrow).fits and not placed_after("", wide).fits
   expect placed_after(house, narrow).budget == 11 and placed_after(house, wide).fits
-  expect placed_after(house, "IIIII\u{a0}IIIII").fits
-  expect placed_after(house, "IIIIIIIIIIŁ").budget == 10
+  expect placed_after(house, "IIIII\u{a0}IIIII") is Placed { fits: true, flags: [], .. }
+  expect placed_after(house, "IIIIIIIIIIŁ") is Placed { budget: some(10), missing: ["Ł"], .. }
 }
 
 test "the comic keeps a font's widths, and a file that's refused changes nothing" {
@@ -404,4 +406,32 @@ test "a new language starts with the original's lettering, and then keeps its ow
   desk.restart()
   expect desk.lettering_of("fr") == ("house.ttf", true, 1.15)
   expect desk.lettering_of("en") == (none, true, 1.15)
+}
+
+const oars = "Wiosła, żwawo! Wiosła!"
+
+test "a balloon with missing characters is flagged, and still grows" {
+  var desk = lettering(oars)
+  expect desk.press("{house}C").contains("Ł Ż") and desk.placed().missing == ["Ł", "Ż"]
+  _ = desk.press("g")
+  expect desk.placed() is Placed { fits: true, flags: ["missing_characters"], .. }
+  expect desk.placed().lines.join(" ") == "WIOSŁA, ŻWAWO! WIOSŁA!"
+  expect desk.press("e").contains("Still flagged: 1 in de.")
+  _ = desk.press("\tn")
+  expect desk.work.state.cursor.item == :balloon(0, 0)
+  expect desk.press("C").contains("i o s ł a ż w")
+  expect desk.placed().missing == ["i", "o", "s", "ł", "a", "ż", "w"]
+}
+
+test "a combined accent, a soft hyphen and a narrow space aren't missing, nor anything in Helvetica" {
+  order = "CAFE\u{301}, BIT\u{ad}TE\u{202f}!"
+  expect placed_after(house + each("", "C"), order) is Placed { flags: [], missing: [], .. }
+  expect placed_after(each("", "C"), each(order, oars, "漢"))
+    is Placed { flags: [], missing: [], .. }
+}
+
+test "a missing letter is named with its accent, or beside it if Unicode has no such letter" {
+  expect placed_after(house, "Z\u{307} Ż").missing == ["Ż"]
+  var desk = lettering("Q\u{301}")
+  expect desk.press(house).contains("“◌\u{301}”") and desk.placed().missing == ["\u{301}"]
 }
