@@ -6,7 +6,9 @@ import ./fit { BalloonFit, PanelFit }
 import ./font
 import ./geometry { Rect }
 import ./layout { Item }
+import ./lettering { Line }
 import ./sketch { Sketch, Viewport }
+import ./typography { Typography }
 
 pub table Zoom | title: Str {
   page         | "whole page"
@@ -20,12 +22,33 @@ const face_style = Style { color: :yellow }
 const faint_style = Style { dim: true }
 
 // In a close-up, a column of the terminal stands for this many of the font's units. That's a little
-// less than an average letter, so the lines land inside the balloons much as they will in print.
-const column_width = 440
+// less than Helvetica's average letter, so the lines land inside the balloons much as in print.
+const usual_column_width = 440
+
+// A cell can't be made narrower or lower, so closer lines or a narrow font need a closer look.
+fn column_width(setting: Typography, lines: [Line]) -> Int {
+  var width = min(usual_column_width, usual_column_width * setting.line_height() / 1200)
+  if setting.house_font is none { return width }
+  for line in lines {
+    (units, columns) = (setting.width_of(line.text()), unicode.display_width(line.text()))
+    if units > 0 and columns > 0 { width = min(width, (9 * units).ceil_div(10 * columns)) }
+  }
+
+  width
+}
+
+fn close_up_scale(language: Language, fits: [PanelFit], selected: Item) -> F64 {
+  setting = language.typography()
+  :balloon(panel, index) =
+    selected else return 2.0 / font.millimetres_in(column_width(setting, []), language.type_size)
+  fitted = fits[panel].balloons[index]
+  2.0 / font.millimetres_in(column_width(setting, fitted.lines), fitted.type_size)
+}
 
 fn viewport_for(
   page: Page,
   language: Language,
+  fits: [PanelFit],
   selected: Item,
   zoom: Zoom,
   frame: Frame,
@@ -41,7 +64,7 @@ fn viewport_for(
   }
 
   scale = if zoom is :lettering {
-    2.0 / font.millimetres_in(column_width, language.type_size)
+    close_up_scale(language, fits, selected)
   } else {
     sketch.scale_to_show(area, frame.columns, frame.rows)
   }
@@ -56,26 +79,43 @@ fn put_centered(
   box: Rect,
   lines: [Text],
   style: Style,
+  rows_apart: Int = 1,
 ) -> Bool {
   (left, top) = drawing.cell_at(F64(box.left), F64(box.top))
   (right, bottom) = drawing.cell_at(F64(box.right()), F64(box.bottom()))
-  if lines.size > bottom - top - 1 and lines.size > 1 { return false }
+  rows = (lines.size - 1) * rows_apart + 1
+  if rows > bottom - top - 1 and lines.size > 1 { return false }
   if lines.any(line => unicode.display_width(line) > right - left - 1) { return false }
   for index, line in lines {
     column = (left + right + 1 - unicode.display_width(line)).floor_div(2)
-    frame.put(column, (top + bottom + 1 - lines.size).floor_div(2) + index, line, style)
+    frame.put(column, (top + bottom + 1 - rows).floor_div(2) + index * rows_apart, line, style)
   }
 
   true
 }
 
 // A balloon shows its number if it can't show all of its lines.
-fn put_lettering(edit frame: Frame, drawing: Sketch, fitted: BalloonFit, number: Int) {
+fn put_lettering(
+  edit frame: Frame,
+  drawing: Sketch,
+  fitted: BalloonFit,
+  line_height: Int,
+  number: Int,
+) {
   style = if fitted.overflow is none { Style {} } else { flagged_style }
   lines = fitted.lines.map(line => line.text())
-  if lines.is_empty() or not put_centered(edit frame, drawing, fitted.oval.box, lines, style) {
-    _ = put_centered(edit frame, drawing, fitted.oval.box, ["{number}"], style)
+  box = fitted.oval.box
+  if not lines.is_empty() {
+    // Lines that have no room at their own spacing can still be read on neighboring rows.
+    rows_apart = drawing.whole_rows_in(font.millimetres_in(line_height, fitted.type_size))
+    if rows_apart > 1 and put_centered(edit frame, drawing, box, lines, style, rows_apart) {
+      return
+    }
+
+    if put_centered(edit frame, drawing, box, lines, style) { return }
   }
+
+  _ = put_centered(edit frame, drawing, box, ["{number}"], style)
 }
 
 fn draw_balloon(edit drawing: Sketch, fitted: BalloonFit, style: Style) {
@@ -116,7 +156,7 @@ pub fn draw(
 ) {
   if frame.columns == 0 or frame.rows == 0 { return }
   var drawing =
-    Sketch(viewport_for(page, language, selected, zoom, frame), frame.columns, frame.rows)
+    Sketch(viewport_for(page, language, fits, selected, zoom, frame), frame.columns, frame.rows)
   for item in layout.items(page) { draw_item(edit drawing, page, fits, item, false) }
 
   // The arrow keys act on the oval as it was placed, so that's shown inside the one that has grown.
@@ -136,9 +176,12 @@ pub fn draw(
       or put_centered(edit frame, drawing, face, ["☺"], face_style)
   }
 
+  line_height = language.typography().line_height()
   for index, panel in page.panels {
     (column, row) = drawing.cell_at(F64(panel.frame.left), F64(panel.frame.bottom()))
     frame.put(column, row, "{index + 1}", Style { reverse: true })
-    for at, fitted in fits[index].balloons { put_lettering(edit frame, drawing, fitted, at + 1) }
+    for at, fitted in fits[index].balloons {
+      put_lettering(edit frame, drawing, fitted, line_height, at + 1)
+    }
   }
 }

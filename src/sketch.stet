@@ -47,6 +47,10 @@ pub fn Sketch.cell_at(self, x: F64, y: F64) -> (Int, Int) {
   (across.floor_div(2), down.floor_div(4))
 }
 
+pub fn Sketch.whole_rows_in(self, millimetres: F64) -> Int {
+  (millimetres * @viewport.dots_per_mm / 4.0).floor().to_int() else panic("the scale is finite")
+}
+
 // A cell has one style, so it takes that of the last dot that's put in it.
 fn Sketch.plot(edit self, x: F64, y: F64, style: Style) {
   (across, down) = @dot_at(x, y)
