@@ -1,6 +1,7 @@
 import random
 import unicode
 import ./comic { Balloon, Panel, Version }
+import ./font { Font }
 import ./samples { conversation, long_german, saying, short_german, strip }
 import ./shapes { any_point_in, is_in_ellipse, oval, point, rect }
 import ./speech { Word, sentence }
@@ -151,12 +152,14 @@ test "a balloon doesn't uncover a face that its tail runs across" {
 }
 
 // Returns each way to end the line within its budget: after any whole word, or at the budget.
-fn BalloonFit.cuts(self) -> List<Text> {
+fn BalloonFit.cuts(self) -> List<Text> { @cuts_of(@text()) }
+
+fn BalloonFit.cuts_of(self, typed: Str) -> List<Text> {
   budget = @overflow?.budget else return []
-  words = @text().words().map(word => Text(word))
+  words = typed.words().map(word => Text(word))
   starts = List.filled_by(words.size, count => words[..count].join(" "))
   starts.filter(start => unicode.grapheme_count(start) <= budget)
-    + [Text(unicode.first_graphemes(@text(), budget))]
+    + [Text(unicode.first_graphemes(typed, budget))]
 }
 
 fn Page.retype(edit self, index: Size, text: Str) {
@@ -502,4 +505,129 @@ test "budgets hold where balloons were placed thin" {
 
     expect_budgets_hold_on_page(one_panel(rect(0, 0, 40, 24), balloons), edit rng)
   }
+}
+
+// Capitals make some of these longer, and the others have characters that are special to a font.
+const awkward_words: List<Text> = [
+  "Füße",
+  "ﬁn",
+  "iyi",
+  "ǰ",
+  "de\u{301}ja\u{300}",
+  "Ru\u{ad}der",
+  "\u{200b}",
+  "M.\u{a0}Roux",
+  "oui\u{202f}!",
+  "!",
+  "y",
+  "Wiosła",
+  "Geschwindigkeit",
+]
+
+// It lacks some characters, and has others that take no room. Its space may take none.
+fn random_font(edit rng: random.Rng) -> Font {
+  units_per_em = [16, 1000, 2048][rng.below(3)]
+  var widths = Map.of_pairs([(Text(" "), u16(rng.below(3) * units_per_em / 3))])
+  letters = awkward_words.join("")
+  for char in unicode.nfc(letters + unicode.upper(letters) + "İ").chars {
+    if rng.below(10) == 0 { continue }
+    widths["{char}"] = u16(if rng.below(10) == 0 { 0 } else { rng.below(units_per_em * 5 / 4) })
+  }
+
+  Font { name: "drawn.ttf", units_per_em, widths }
+}
+
+// The ticket's rules for one character, with none of the program's code. It's none if it's missing.
+fn ems_wide(char: Char, house: Font) -> F64? {
+  if char is '\u{ad}' | '\u{200b}' { return 0.0 }
+  stand_in: Text = if char is '\u{a0}' | '\u{202f}' { " " } else { "{char}" }
+  F64(try (house.widths.get("{char}") else house.widths.get(stand_in))) / F64(house.units_per_em)
+}
+
+fn expect_true_lettering(fitted: BalloonFit, typed: Str, language: Language, house: Font) {
+  dotted: Text = if language.code == "tr" { typed.replace("i", "İ") } else { typed }
+  expect fitted.text() == if language.capitals { unicode.upper(dotted) } else { typed }
+  expect fitted.characters == unicode.grapheme_count(typed)
+
+  var missing = List<Char>()
+  for char in unicode.nfc(fitted.text()).chars {
+    if ems_wide(char, house) is none { missing.push_unique(char) }
+  }
+
+  expect fitted.missing == missing and fitted.flags.has(:missing_characters) != missing.is_empty()
+  if fitted.overflow is not none { return }
+
+  (box, em) = (fitted.oval.box, F64(fitted.type_size.units) / 10.0 * 25.4 / 72.0)
+  for at, line in fitted.lines {
+    var ems = 0.0
+    for char in unicode.nfc(line.text()).chars { ems += ems_wide(char, house) else 1.0 }
+    for edge in [at, at + 1] {
+      y = (F64(edge) - F64(fitted.lines.size) / 2.0) * F64(language.line_spacing.units) / 100.0 * em
+      x = ems * em / 2.0
+
+      // The margin of a quarter of the type size mustn't go on rounding either.
+      (a, b) = (F64(box.width) / 2.0 - em / 4.0, F64(box.height) / 2.0 - em / 4.0)
+      expect (x / a).powi(2) + (y / b).powi(2) <= 1.0
+    }
+  }
+}
+
+test "in any lettering, words are kept, lines fit, flags are true and budgets hold" {
+  set_time_limit(120s)
+  var rng = random.new(1), fitting = 0, too_long = 0, complete = 0
+  for _ in 0..300 {
+    house = random_font(edit rng)
+    language = Language {
+      code: if rng.below(2) == 0 { "de" } else { "tr" },
+      house_font: Frozen.of(house),
+      capitals: rng.below(2) == 0,
+      line_spacing: typography.Multiple.units(100 + 5 * rng.below(21)),
+    }
+
+    var page = one_panel(
+      rect(0, 0, 70, 30),
+      List.filled_by(3, at => Balloon {
+        oval: oval(
+          2 + 22 * at + rng.below(6),
+          2 + rng.below(8),
+          10 + rng.below(8),
+          6 + rng.below(6),
+        ),
+        speaker: point(10 + 22 * at, 60),
+        type_percent: 50 + 10 * rng.below(if rng.below(4) == 0 { 26 } else { 8 }),
+      }),
+    )
+    texts = List.filled_by(
+      3,
+      _ => List
+        .filled_by(rng.below(14), _ => awkward_words[rng.below(awkward_words.size)])
+        .join(" "),
+    )
+    for at, text in texts {
+      page.panels[0].balloons[at].set_version(language.code, Version { text })
+    }
+
+    before = fit_page(page, language)[0].balloons
+    var all_cut = copy page
+    for at, fitted in before {
+      expect_true_lettering(fitted, texts[at], language, house)
+      if fitted.overflow is none { fitting += 1 } else { too_long += 1 }
+      if fitted.missing.is_empty() { complete += 1 }
+      for text in fitted.cuts_of(texts[at]) {
+        var shortened = copy page
+        shortened.panels[0].balloons[at].set_version(language.code, Version { text })
+        for other, after in fit_page(shortened, language)[0].balloons {
+          expect after.overflow is none or (other != at and before[other].overflow is not none)
+        }
+      }
+
+      if rng.choice(fitted.cuts_of(texts[at])) is some(text) {
+        all_cut.panels[0].balloons[at].set_version(language.code, Version { text })
+      }
+    }
+
+    expect fit_page(all_cut, language)[0].balloons.all(balloon => balloon.overflow is none)
+  }
+
+  expect fitting > 200 and too_long > 200 and 100 < complete < 800
 }

@@ -3,6 +3,7 @@ import system { FakeDisk }
 import ./comic { Language, Page, Version }
 import ./font
 import ./samples { conversation, two_languages }
+import ./typography { Typography }
 
 test "a comic reads back as it was saved" (version: Version, size: font.TypeSize) {
   var page = Page { ..conversation(), width: 1000, height: 1000 }
@@ -27,6 +28,29 @@ test "a file that makes no sense is refused" {
 
 test "a comic that was saved with no list of removed languages opens" {
   expect decode(`{"languages":[{"code":"en"}],"pages":[{"width":170,"height":260}]}`) == Comic("en")
+}
+
+test "a comic from before the lettering settings has Helvetica as typed, at 1.2 and 100%" {
+  balloon = `{"oval":{"box":{"left":1,"top":1,"width":9,"height":9}},"speaker":{"x":5,"y":20},"versions":{"en":{"text":"Hi."}}}`
+  panel = `{"frame":{"left":0,"top":0,"width":50,"height":50},"balloons":[` + balloon + "]}"
+  book = decode(
+    `{"languages":[{"code":"en","type_size":7.5}],"pages":[{"width":170,"height":260,"panels":[`
+      + panel
+      + "]}]}"
+  )
+  expect book.languages[0].typography()
+    == Typography { house_font: none, casing: :as_typed, line_spacing: 1.2 }
+  expect book.pages[0].panels[0].balloons[0].type_size(book.languages[0]) == 7.5
+}
+
+test "lettering that makes no sense is refused" {
+  expect edited(`"line_spacing": 1.20`, `"line_spacing": 0`) fails json.Error { .. }
+  expect edited(`"type_percent": 100`, `"type_percent": 0`) fails json.Error { .. }
+  for (units_per_em, char) in [(0, " "), (1000, "A")] {
+    house = `"house_font": {"name": "a.ttf", "units_per_em": `
+      + "{units_per_em}, \"widths\": \{\"{char}\": 500}}, "
+    expect edited(`"capitals"`, house + `"capitals"`) fails json.Error { .. }
+  }
 }
 
 with Fs, Disk, FileInfo, FileControl = FakeDisk.new()

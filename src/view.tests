@@ -4,7 +4,9 @@ import ./foundry
 import ./geometry { Oval }
 import ./samples { two_languages }
 import ./shapes { oval, point, rect }
+import ./sheet
 import ./speech
+import ./store
 
 const up = "\x1b[A"
 const down = "\x1b[B"
@@ -248,4 +250,32 @@ test "a screen of any size can be drawn" (columns: u8, rows: u8) {
   var desk = Desk(two_languages())
   desk.session.resize((Int(columns), Int(rows)))
   _ = desk.press("\t\tz?")
+}
+
+table Restyling  | typed: Str {
+  capitals       | "C"
+  closer         | "\{"
+  further        | "}"
+  whisper        | "("
+  shout          | ")"
+  helvetica      | "F\r"
+  house_font     | ""
+  other_language | "l"
+}
+
+test "no lettering setting changes a wording, and one u undoes each" (steps: List<Restyling>) {
+  set_time_limit(120s)
+  var desk = Desk(two_languages())
+  _ = desk.press("\t\t")
+  for step in steps {
+    before = copy desk.state.book
+    if step is :house_font { desk.state.set_font(foundry.house_font()) }
+    _ = desk.press(step.typed)
+    expect sheet.write(desk.state.book) == sheet.write(two_languages())
+    if desk.state.book == before { continue }
+    _ = desk.press("u")
+    expect desk.state.book == before
+    _ = desk.press("U")
+    expect store.decode(store.encode(desk.state.book)) == desk.state.book
+  }
 }
