@@ -14,9 +14,34 @@ import struct
 import subprocess
 import termios
 import time
+import unicodedata
 
 WORDS = "y où non déjà źdźbło WOW! vielleicht ¿Entiendes? Geschwindigkeit l’été şimdi, nu.".split()
 rng = random.Random(1)
+
+# The house font has 55,000 characters and 2,048 units to the em, but no Ł.
+WIDTHS = {chr(code): 900 + code * 37 % 700 for code in range(32, 0xD800) if chr(code) != "Ł"}
+HOUSE_KEYS = b"Fhouse.ttf\rC{\t\t)"
+
+
+def house_ttf():
+    def numbers(form, *values):
+        return struct.pack(f">{len(values)}{form}", *values)
+
+    groups = [n for glyph, char in enumerate(WIDTHS, 1) for n in (ord(char), ord(char), glyph)]
+    header = numbers("I", 12, 12 << 16, 16 + 4 * len(groups), 0, len(WIDTHS))
+    tables = {
+        b"cmap": numbers("H", 0, 1, 3, 10) + header + numbers("I", *groups),
+        b"head": bytes(18) + numbers("H", 2048) + bytes(34),
+        b"hhea": bytes(34) + numbers("H", 1 + len(WIDTHS)),
+        b"hmtx": numbers("I", 0, *(width << 16 for width in WIDTHS.values())),
+        b"maxp": numbers("H", 0, 0x5000, 1 + len(WIDTHS)),
+    }
+    file, start = b"OTTO" + numbers("H", len(tables), 64, 2, 16), 12 + 16 * len(tables)
+    for tag, table in tables.items():
+        file += tag + numbers("I", 0, start, len(table))
+        start += len(table)
+    return file + b"".join(tables.values())
 
 
 def box(left, top, width, height):
@@ -96,6 +121,17 @@ def is_read_first(a, b):
     return a["top"] < b["top"]
 
 
+def check_house_lettering(placed, line_spacing):
+    lines = [unicodedata.normalize("NFC", line) for line in placed["lines"]]
+    assert placed["missing"] == (["Ł"] if "Ł" in "".join(lines) else [])
+    assert ("missing_characters" in placed["flags"]) == bool(placed["missing"])
+    em = placed["type_size"] * 25.4 / 72
+    for at, line in enumerate(lines if placed["fits"] else []):
+        across = sum(WIDTHS.get(char, 2048) for char in line) / 2048 * em
+        down = (abs(2 * at + 1 - len(lines)) + 1) * line_spacing * em
+        assert (across / placed["oval"]["width"]) ** 2 + (down / placed["oval"]["height"]) ** 2 < 1
+
+
 def check_language(folder, code, pages, script):
     with open(f"{folder}/export/{code}.placements.json", encoding="utf-8") as file:
         placements = json.load(file)
@@ -117,8 +153,11 @@ def check_language(folder, code, pages, script):
                 assert is_inside(each["oval"], panel["frame"]), key
                 assert not any(covers(each["oval"], face) for face in faces), key
                 assert each["fits"] == (key not in budgets), key
-                assert each["fits"] or budgets[key] < len(texts[key]), key
-    assert texts == {key: row[code] for key, row in script.items()}
+                assert each["fits"] or budgets[key] < len(script[key][code]), key
+                if "font" in placements:
+                    check_house_lettering(each, placements["line_spacing"])
+    letter = str.upper if placements["capitals"] else str
+    assert texts == {key: letter(row[code]) for key, row in script.items()}
     return budgets
 
 
@@ -144,7 +183,7 @@ def cut_within(text, budget):
     return text[: rng.choice(ends[-3:])] if ends else text[:budget]
 
 
-def run(folder, pages, codes, word_counts):
+def run(folder, pages, codes, word_counts, has_house_style=False):
     script = {
         (p, n, b): {code: " ".join(rng.choices(WORDS, k=rng.choice(word_counts))) for code in codes}
         for p, page in enumerate(pages, 1)
@@ -155,6 +194,12 @@ def run(folder, pages, codes, word_counts):
     with open(f"{folder}/comic.json", "w") as file:
         json.dump({"languages": [{"code": codes[0]}], "pages": pages}, file)
 
+    # The languages that the import adds start with the original's lettering.
+    if has_house_style:
+        with open(f"{folder}/house.ttf", "wb") as file:
+            file.write(house_ttf())
+        type_keys(folder, HOUSE_KEYS + b"q")
+
     # The translators shorten every line by its budget, and then none may be too long. A row that
     # has a new original would be left out, so that stays as it is.
     budgets = import_and_export(folder, codes, pages, script)
@@ -163,9 +208,15 @@ def run(folder, pages, codes, word_counts):
             script[key][code] = cut_within(script[key][code], budget)
     budgets = import_and_export(folder, codes, pages, script)
     assert not any(budgets[code] for code in codes[1:])
+    with open(f"{folder}/export/{codes[-1]}.placements.json", encoding="utf-8") as file:
+        placements = json.load(file)
+    lettering = [placements.get(field) for field in ("font", "capitals", "line_spacing")]
+    assert lettering == (["house.ttf", True, 1.15] if has_house_style else [None, False, 1.2])
 
 
 run("album", [crowded_page() for _ in range(200)], "en de fr es pl".split(), range(1, 21))
 run("poster", [largest_page()], ["en", "de"], [500])
 run("pasted", [crowded_page()], ["en", "de"], [2000])
 run("splash", [splash_page()], ["en", "de"], [2000])
+run("house-album", [crowded_page() for _ in range(100)], "en de pl".split(), range(1, 13), True)
+run("house-splash", [splash_page()], ["en", "de"], [2000], True)
