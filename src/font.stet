@@ -88,9 +88,11 @@ pub fn Font.width_of(self, text: Str) -> Int {
   (width * 1000).ceil_div(@units_per_em)
 }
 
+pub fn Font.has(self, char: Char) -> Bool { @widths.has("{char}") }
+
 // A no-break or thin space can be set as a space, so the font needn't have one.
 pub fn Font.lacks(self, char: Char) -> Bool {
-  not (@widths.has("{char}") or is_invisible(char) or spacing.is_binding(char))
+  not (@has(char) or is_invisible(char) or spacing.is_binding(char))
 }
 
 // Rounds to a tenth of a point, halves up, and keeps to the sizes that type can have.

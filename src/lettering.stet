@@ -111,14 +111,8 @@ pub fn Passage.missing(self) -> List<Char> {
   claim every char: Char { result.has(char) == rules.is_missing(char, @words, @setting) }
 
   house = @setting.house_font else return []
-  var found = Set<Char>()
-  for word in @words {
-    for char in unicode.nfc(word).char_list() {
-      if house.value.lacks(char) { found.add(char) }
-    }
-  }
-
-  found.keys()
+  needed = unicode.nfc(@words.join(" ")).char_list()
+  Set.of(needed.filter(char => house.value.lacks(char))).keys()
 }
 
 // The width of a line from one stop to another.
@@ -335,6 +329,17 @@ pub fn Passage.lines(self, width: Int, height: Int, size: TypeSize) -> List<Line
     }
   } by {
     length_is_of_words(self, start_of(ends, at), ends[at])
+    prove @is_held(ends, space)
+    prove lines.size == ends.size
+    prove line.words == @words[@stops[start_of(ends, at)].word..@stops[ends[at]].word]
+    prove rules.advance_of(line.words, @setting) - rules.space_of(@setting)
+      == @length_of(start_of(ends, at), ends[at])
+    prove rules.is_in_ellipse(
+      @length_of(start_of(ends, at), ends[at]),
+      reach_of(at, lines.size, @setting.line_height()),
+      space.width,
+      space.height,
+    )
     inside_in_millimetres(line.words, at, lines.size, space, width, height, size, @setting)
   }
 

@@ -82,6 +82,8 @@ pub spec fn is_line_inside(
   size: TypeSize,
   setting: Typography,
 ) -> Bool {
+  opaque
+
   // `size.units` counts tenths of a point, so a thousandth of it is `unit` 7,200,000ths of a mm.
   unit = 254 * size.units
   (a, b) = (width * 7_200_000, height * 7_200_000)
@@ -94,11 +96,14 @@ pub spec fn is_line_inside(
     and is_in_ellipse(across * unit, bottom * unit, a, b)
 }
 
+// A letter and its accent are one character, where Unicode has one.
+fn known_chars(words: [Text]) -> List<Char>? { unicode.nfc(words.join(" ")).char_list() }
+
 // Returns whether these lettered words need a character that the house font doesn't have.
 pub spec fn is_missing(char: Char, words: [Text], setting: Typography) -> Bool {
   setting.house_font is some(house)
-    and not house.widths.has("{char}")
+    and not house.value.has(char)
     and not font.is_invisible(char)
     and not spacing.is_binding(char)
-    and any word in words { unicode.nfc(word).char_list().has(char) }
+    and (known_chars(words) else []).has(char)
 }
