@@ -22,6 +22,7 @@ None.
 - Only the parts of a font that give its widths are read, so damage to its outlines isn't noticed. A variable font has its default widths. A character whose glyph isn't in the font is one that it lacks.
 - Characters are judged in Unicode's composed form (NFC). An accent that's left over is a character of its own, which the screen shows on a dotted circle if it's missing.
 - In tr and az, an i that's followed by a combining accent gets the same capital as the accented letter, so î is Î however it was typed.
+- The drawing can only set lines a whole number of rows apart, so it rounds their spacing down. A close-up goes by the selected balloon's type.
 - A word that's too wide is found by its lettering, and named as it was typed.
 - `(` and `)` stop only at 50% and 300%. The percentage still changes while the size is held at 4 or 72 points, since other languages may follow it.
 - Type is never shrunk automatically. It starts at 7 points, and goes from 4 to 72.

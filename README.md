@@ -73,16 +73,19 @@ An import names each language that it adds. One that you've removed with `X` sta
 It also deletes the two files of each removed language. If it can't, it says that it isn't complete.
 
 ## What's proved
-For any page and language, the fit that the program works out keeps these rules:
-- A balloon's lines hold exactly the words of its text, whole and in order, whether or not they fit. Which kinds of white space part two words is only tested.
-- When a line is said to fit, all four corners of each row of its lettering are inside the oval. This takes each word's width from the font's table, which isn't proved.
+For any page and language, in any font, capitals, spacing and size, the fit that the program works out keeps these rules:
+- A balloon's lines hold exactly the words of its text, whole and in order, whether or not they fit. With capitals on, each is replaced by its capitals. What those are, and which kinds of white space part two words, is only tested.
+- When a line is said to fit, all four corners of each row of its lettering are inside the oval. Each word's width in the font, and working out a balloon's size from its percentage, are only tested.
+- A balloon has the flag `missing_characters`, and names a character, exactly when its lines need one that the house font's widths lack. Which characters are excused as invisible or as no-break spaces, and the order in which they're named, are only tested.
 - An oval is either just as you placed it, or it's inside its panel and off every face on the page. No side of it moves inward from where you placed it.
 - A panel is flagged exactly when any two of its balloons, next to each other in the script or not, are read against the script or start at the same point. Growth changes no pair's order.
 - Growth causes none of a balloon's flags: it would deserve each of them if nothing on the page had grown. Finding overlaps and tails across faces, and that a badly placed balloon does get its flags, are only tested.
 
-Each language's placements.json reads back as that fit, for every page, panel and balloon: its lines, oval, tail, flags and budget, whether it fits, and whether the panel is out of order. An export that succeeds has saved each of its files. It deletes nothing but a removed language's two files. The files' names and folder, which languages count as removed, and that theirs do get deleted are only tested.
+Each language's placements.json reads back as that fit, for every page, panel and balloon: its lines, oval, tail, type size, flags, missing characters and budget, whether it fits, and whether the panel is out of order. It has the language's font name, capitals and spacing. An export that succeeds has saved each of its files. It deletes nothing but a removed language's two files. The files' names and folder, which languages count as removed, and that theirs do get deleted are only tested.
 
-Storing a balloon's text, oval or tail for one translation leaves the other languages' as they were. That the keys store it under the right language is only tested.
+Storing a balloon's text, oval, tail or percentage for one translation leaves the other languages' as they were. That the keys store it under the right language is only tested.
+
+Storing a language's font, capitals, spacing or size changes no wording and no other language, and storing a balloon's percentage changes no wording, oval or tail. That the keys do nothing more is only tested. A font file that's refused leaves the comic as it was.
 
 A column that `I` imports changes no language but the one on the screen. That its cells are taken is only tested.
 
@@ -92,10 +95,11 @@ The proofs are about calls that return. They don't rule out a panic or a long wa
 
 ## What's only tested
 - That balloons do grow when there's room, and keep off other balloons' tails and inset panels.
-- That budgets hold. A line that's cut at its budget, or at any whole word within it, fits, and the page's other balloons that fitted still do, however many lines are cut at once.
+- That budgets hold, in any lettering. A line that's cut at its budget, or at any whole word within it, fits, and the page's other balloons that fitted still do, however many lines are cut at once.
 - That the screen shows the current fit, with a line's budget and flags on 80 by 24 cells however long it is.
 - That each language keeps its newest wording, in whatever order translators' sheets come back.
+- Reading widths from a font's file, and refusing one that can't give them.
 - The two kinds of CSV file, importing, undo, and saving through crashes and a full disk.
 
 ## What's checked as it runs
-A comic.json is refused if it has no page or no language, lists a language twice, or has something off its page. No language can be both in use and removed.
+A comic.json is refused if it has no page or no language, lists a language twice, has something off its page, has a font with no space, or has a spacing or a percentage that's out of range. No language can be both in use and removed.
