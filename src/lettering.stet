@@ -329,17 +329,7 @@ pub fn Passage.lines(self, width: Int, height: Int, size: TypeSize) -> List<Line
     }
   } by {
     length_is_of_words(self, start_of(ends, at), ends[at])
-    prove @is_held(ends, space)
-    prove lines.size == ends.size
     prove line.words == @words[@stops[start_of(ends, at)].word..@stops[ends[at]].word]
-    prove rules.advance_of(line.words, @setting) - rules.space_of(@setting)
-      == @length_of(start_of(ends, at), ends[at])
-    prove rules.is_in_ellipse(
-      @length_of(start_of(ends, at), ends[at]),
-      reach_of(at, lines.size, @setting.line_height()),
-      space.width,
-      space.height,
-    )
     inside_in_millimetres(line.words, at, lines.size, space, width, height, size, @setting)
   }
 
