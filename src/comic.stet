@@ -73,6 +73,9 @@ pub data Comic {
 pub Comic is Json { is_saved = true }
 
 pub fn Language.typography(self) -> Typography {
+  claim identical(result.house_font, @house_font) and result.line_spacing == @line_spacing
+  claim (result.casing is not :as_typed) == @capitals
+
   Typography {
     house_font: @house_font,
     casing: if @capitals { typography.capitals_in(@code) } else { :as_typed },
