@@ -4,7 +4,7 @@
 None.
 
 ## Rules that must always hold
-1. No word is ever dropped or cut off to make a fit, in any font, capitals, spacing or size. A line that's too long is kept whole, and flagged.
+1. No word is ever dropped or cut off to make a fit, in any font, capitals, spacing or size. Joining each divided word again gives back every word of the text, in order. A line that's too long is kept whole, and flagged.
 2. Automatic growth never covers a face or leaves the panel.
 3. A panel is flagged whenever any two of its balloons are read against the script, and growth never changes who is read first.
 4. When a line is said to fit, all of it is inside its oval, and a line that's cut to its budget, or at any whole word within it, does fit. That holds in any font, capitals, spacing and size, and however many lines are cut at once, and a cut leaves the page's other balloons fitting.
@@ -15,9 +15,13 @@ None.
 9. An export deletes nothing but a removed language's two files.
 10. A balloon is flagged for missing characters exactly when its lettering needs one that the chosen font lacks.
 11. No lettering setting changes a stored wording.
+12. A word is divided only at a soft hyphen between two letters, so dividing has no say in a page that has none.
 
 ## Other rules
-- Lines break only at spaces, and a line break in a text counts as one. Nothing is hyphenated, and a soft hyphen takes no room. No line ends at a no-break or thin space, after a lone « or before a lone ! ? ; : or ».
+- A line break in a text counts as a space. No line ends at a no-break or thin space, after a lone « or before a lone ! ? ; : or ».
+- The hyphen of a divided word is a character like any other, so it's missing if the font lacks it. Where that would be a balloon's only missing character, its words are divided only in the oval as it was placed, and it grows for whole words (rule 7).
+- A budget doesn't end on a soft hyphen if the | that a cut there leaves in the editor wouldn't fit (rule 4).
+- Enter in the editor stores every | between two letters as a soft hyphen, even one that was imported. The original above a translation, the script's list and a word that's named as too wide show no |.
 - `F` takes a name in the comic's folder itself, without the spaces around it. It follows no link out of the folder. A collection (.ttc) or a web font (.woff) is refused.
 - Only the parts of a font that give its widths are read, so damage to its outlines isn't noticed. A variable font has its default widths. A character whose glyph isn't in the font is one that it lacks.
 - Characters are judged in Unicode's composed form (NFC). An accent that's left over is a character of its own, which the screen shows on a dotted circle if it's missing.
@@ -40,7 +44,7 @@ None.
 - A language is named by a code of two or three letters with optional parts, such as pt-br. Any column of script.csv with such a name is taken for a language, and others are reported and left out.
 - script.csv has to be UTF-8. A blank cell erases nothing, and under `i` a cell that hasn't changed since the last import doesn't replace a wording that was typed here.
 - `i` reports and leaves out a cell that has one of its balloon's earlier wordings, so translators' sheets can come back in any order. To go back to such a wording, type it or use `I`.
-- A row is reported and left out if its balloon doesn't exist or has had a row, or if the row's original differs from the balloon's. Without the original's column, rows go by their numbers alone.
+- A row is reported and left out if its balloon doesn't exist or has had a row, or if the row's original differs from the balloon's, even by a soft hyphen. Without the original's column, rows go by their numbers alone.
 - An original is reworded only by typing, so its budgets.csv can't be imported.
 - Export goes ahead when things are flagged, and says how many. It replaces its earlier files. Only `X` removes a language, so the files of one whose import was undone stay.
 - The page is fitted again after each change, while keys and saving wait. With thousands of words in a balloon, that can take half a minute.
