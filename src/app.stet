@@ -2,6 +2,7 @@
 import ./comic { Comic, Edition, Language, Page, Version }
 import ./fit { PanelFit }
 import ./font { Font, Percent, TypeSize }
+import ./hyphens
 import ./layout { Item, Tool }
 import ./picture { Zoom }
 import ./sheet
@@ -298,11 +299,11 @@ fn App.change_version(edit self, change: fn(edit Version)) {
 pub fn App.begin_wording(edit self) {
   :balloon(panel, index) = @cursor.item else return @say("Select a balloon first.")
   text = @page().panels[panel].balloons[index].version(@language().code).text
-  @open(:wording, text)
+  @open(:wording, hyphens.to_editor(text))
 }
 
 pub fn App.accept_wording(edit self) {
-  text = replace(edit @draft, "")
+  text = hyphens.from_editor(replace(edit @draft, ""))
   @change_version(version => version.reword(text))
   @dialog = none
 }

@@ -6,6 +6,7 @@ import ./comic { Balloon, Language }
 import ./findings
 import ./fit { BalloonFit }
 import ./geometry { Rect }
+import ./hyphens
 import ./keys { Command }
 import ./layout { Item }
 import ./lettering { Passage }
@@ -207,7 +208,7 @@ fn wording_dialog(edit state: App) {
 
     if ui.text_input("text", edit state.draft, max_rows: 8) { state.accept_wording() }
 
-    characters = Passage(state.draft).characters()
+    characters = Passage(hyphens.from_editor(state.draft)).characters()
     length = characters.with_noun("character", "characters")
     if overflow is some(over) {
       style = if characters > over.budget { flagged_style } else { Style { color: :green } }
@@ -216,7 +217,12 @@ fn wording_dialog(edit state: App) {
       ui.label(length)
     }
 
-    ui.label("Enter keeps it, and Esc cancels", style: faint)
+    ui.column(() => {
+      ui.label("A | between two letters is a soft hyphen, where a line may end", style: faint)
+      ui.label("Any other | stays as it is", style: faint)
+      ui.label("Enter keeps it, and Esc cancels", style: faint)
+    })
+
     if ui.is_pressed(:escape) { state.dialog = none }
   })
 }

@@ -93,7 +93,9 @@ fn Desk.expect_warnings_shown(edit self) {
   shown = sidebar(@press(""))
   expect shown.contains("shorten it from {fitted.characters} to {budget} characters.")
   expect fitted.flags.all(flag => shown.contains("It {flag.message}."))
-  expect @press("\r").contains("characters, and the budget is {budget} ")
+  editor = @press("\r")
+  expect editor.contains("characters, and the budget is {budget} ")
+  expect editor.contains("A | between two letters") and editor.contains("Esc cancels")
 }
 
 test "the demo's longest line leaves room for its budget on a small screen" {

@@ -435,3 +435,24 @@ test "a missing letter is named with its accent, or beside it if Unicode has no 
   var desk = lettering("Q\u{301}")
   expect desk.press(house).contains("“◌\u{301}”") and desk.placed().missing == ["\u{301}"]
 }
+
+// Types the only balloon's German into the editor.
+fn typing(draft: Str) -> Desk {
+  var desk = lettering("")
+  _ = desk.press("\r{draft}\r")
+  desk
+}
+
+test "the editor has a | for a soft hyphen, and the sheet has the soft hyphen itself" {
+  var desk = typing("Leuchtturm|wärtergehilfe!")
+  expect desk.placed().characters == 25
+  expect desk.exported("script.csv").lines()[1]
+    == "1,1,1,Give me the oars.,Leuchtturm\u{ad}wärtergehilfe!"
+  desk.restart()
+  before = copy desk.work.state.book
+  editor = desk.press("l\t\t\r")
+  expect editor.contains("Leuchtturm|wärtergehilfe!") and editor.contains("25 characters")
+  expect editor.contains("A | between two letters is a soft hyphen, where a line may end")
+  _ = desk.press("\r")
+  expect desk.work.state.book == before
+}
