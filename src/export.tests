@@ -45,9 +45,21 @@ test "placements have the grown ovals, and every word" {
   expect second.lines.join(" ") == long_german and not second.fits and second.budget == 91
 }
 
+fn expect_exported_whole(text: Str) {
+  var rest = spacing.plain(text).words().map(word => Text("{word} ")).join("")
+  for line in exported_panel(with_second_balloon(Version { text }), "de").balloons[1].lines {
+    is_divided = line.ends_with("-") and not rest.starts_with(line)
+    as_stored: Text = if is_divided { "{line.trim_suffix("-")}\u{ad}" } else { "{line} " }
+    expect rest.starts_with(as_stored)
+    rest = rest[as_stored.size..]
+  }
+
+  expect rest.is_empty()
+}
+
 test "any text is exported whole" (text: Text) {
-  lines = exported_panel(with_second_balloon(Version { text }), "de").balloons[1].lines
-  expect lines.join(" ") == spacing.plain(text).words().list().join(" ")
+  expect_exported_whole(text)
+  expect_exported_whole("Donaudampf\u{ad}schifffahrts\u{ad}kapitän" + text)
 }
 
 test "flags are exported" {

@@ -205,7 +205,12 @@ fn fit_balloon(stage: Stage, arranged: Arrangement, at: Size) -> BalloonFit {
     oval: arranged.ovals[at],
     tail: stage.seeds[at].tail,
     type_size,
-    lines: passage.lines(box.width, box.height, type_size),
+    lines: passage.lines(
+      box.width,
+      box.height,
+      type_size,
+      may_divide: arranged.budgets[at] is none,
+    ),
     characters: passage.characters(),
     overflow: arranged.budgets[at].map(budget => Overflow {
       budget,

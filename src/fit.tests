@@ -10,7 +10,7 @@ const german = Language { code: "de" }
 
 fn first_panel(page: Page) -> PanelFit { fit_page(page, german)[0] }
 
-fn BalloonFit.text(self) -> Text { @lines.map(line => line.text()).join(" ") }
+fn BalloonFit.text(self) -> Text { lettering.run_on(@lines) }
 
 test "the original fits as it was placed" {
   panel = fit_page(conversation(), Language { code: "en" })[0]

@@ -4,6 +4,7 @@ part lettering_proofs
 import unicode
 import ./ellipses
 import ./font { TypeSize }
+import ./hyphens
 import ./rules
 import ./spacing
 import ./typography { Typography }
@@ -11,9 +12,27 @@ import ./typography { Typography }
 // The white space that's kept between the lettering and each end of the oval's two axes.
 const margin = 250
 
-pub data Line { words: List<Text> }
+// If a line is divided, the last of its words goes on in the next line, and neither of them has the
+// soft hyphen that was between.
+pub data Line { words: List<Text>, is_divided: Bool }
 
-pub fn Line.text(self) -> Text { @words.join(" ") }
+pub fn Line.text(self) -> Text {
+  @words.join(" ") + if @is_divided { "-" } else { "" }
+}
+
+// Returns the lettering on one line, with each divided word joined again.
+pub fn run_on(lines: [Line]) -> Text {
+  var text = ""
+  for at, line in lines {
+    if at > 0 {
+      text += if lines[at - 1].is_divided { hyphens.soft } else { " " }
+    }
+
+    text += line.words.join(" ")
+  }
+
+  text
+}
 
 // These are all of the text's words, whole and in order, in capitals if the setting has them.
 pub spec fn is_lettering_of(words: [Text], text: Str, setting: Typography) -> Bool {
@@ -33,9 +52,17 @@ pub spec fn are_inside(
   }
 }
 
-// A place where a line may begin: the index of a word, and its distance from the start of the text
-// if that were all on one line.
-data Stop { word: Size, offset: Int }
+// A place where one line may end and the next begin: before a word, or at the soft hyphen that's
+// `cut` bytes into it. With the text all on one line, the first would reach as far as `reach`, and
+// the next would begin at `offset`.
+data Stop { word: Size, cut: Size, reach: Int, offset: Int }
+
+fn Stop.divides(self) -> Bool { @cut > 0 }
+
+// Where in its word the next line begins.
+fn Stop.rest(self) -> Int {
+  if @divides() { @cut + hyphens.soft.size } else { 0 }
+}
 
 // A text that's been measured. `words` has each typed word as it will be printed, and the last stop
 // is just past them.
@@ -44,7 +71,10 @@ pub type Passage {
   pub readonly typed: List<Text>,
   pub readonly words: List<Text>,
   space_width: Size,
+  hyphen_width: Size,
   stops: List<Stop>,
+  // How many of the stops divide a word.
+  cut_count: Size,
 }
   claim @space_width == rules.space_of(@setting)
   claim @stops.size > 0 and @stops[0].word == 0 and @stops[@stops.size - 1].word == @words.size
@@ -72,7 +102,7 @@ pub fn Passage.new(text: Str, setting: Typography = Typography {}) -> Passage {
 
   typed: List<Text> = spacing.plain(text).words().map(word => Text(word))
   words = typed.map(word => setting.lettered(word))
-  space_width = setting.width_of(" ")
+  (space_width, hyphen_width) = (setting.width_of(" "), setting.width_of("-"))
   var stops = List<Stop>(), offset = 0
   for index, word in words {
     invariant offset == rules.advance_of(words[..index], setting)
@@ -82,14 +112,26 @@ pub fn Passage.new(text: Str, setting: Typography = Typography {}) -> Passage {
     }
 
     if index == 0 or not (is_closing_mark(word) or is_opening_mark(words[index - 1])) {
-      stops.push(Stop { word: index, offset })
+      stops.push(Stop { word: index, cut: 0, reach: offset - space_width, offset })
     }
 
-    offset += setting.width_of(word) + space_width
+    // Widths are rounded up, so each part of a word is measured by itself.
+    word_end = offset + setting.width_of(word)
+    for cut in hyphens.cuts_in(word) {
+      stops.push(Stop {
+        word: index,
+        cut,
+        reach: offset + setting.width_of(word[..cut]) + hyphen_width,
+        offset: word_end - setting.width_of(word[cut + hyphens.soft.size..]),
+      })
+    }
+
+    offset = word_end + space_width
   }
 
-  stops.push(Stop { word: words.size, offset })
-  Passage { setting, typed, words, space_width, stops }
+  stops.push(Stop { word: words.size, cut: 0, reach: offset - space_width, offset })
+  cut_count = stops.count(stop => stop.divides())
+  Passage { setting, typed, words, space_width, hyphen_width, stops, cut_count }
 }
 
 // Counts and budgets go by the text as it was typed, which this returns.
@@ -117,7 +159,24 @@ pub fn Passage.missing(self) -> List<Char> {
 
 // The width of a line from one stop to another.
 fn Passage.span(self, start: Size, end: Size) -> Int {
-  @stops[end].offset - @stops[start].offset - @space_width
+  (from, to) = (@stops[start], @stops[end])
+  if from.divides() and from.word == to.word {
+    @setting.width_of(@words[to.word][from.rest()..to.cut]) + @hyphen_width
+  } else {
+    to.reach - from.offset
+  }
+}
+
+fn Passage.line(self, start: Size, end: Size) -> Line {
+  (from, to) = (@stops[start], @stops[end])
+  if from.word == to.word {
+    return Line { words: [@words[to.word][from.rest()..to.cut]], is_divided: true }
+  }
+
+  var words: List<Text> = [@words[from.word][from.rest()..]]
+  words.extend(@words[from.word + 1..to.word])
+  if to.divides() { words.push(@words[to.word][..to.cut]) }
+  Line { words, is_divided: to.divides() }
 }
 
 fn space_in(width: Int, height: Int, size: TypeSize) -> Space {
@@ -151,13 +210,14 @@ fn Space.chord(self, reach: Int) -> Int {
   (squared else panic("a chord is no longer than the axis")).isqrt()
 }
 
-// The best way found to end a line at some stop: the stop where that line begins, and the cost of
-// all the lines so far.
-data Ending { start: Size, cost: Int }
+// The best way found to end a line at some stop: the stop where that line begins, and the divisions
+// and the cost of all the lines so far.
+data Ending { start: Size, divisions: Int = 0, cost: Int = 0 }
 
-// Returns the stop at which each line ends, or none if the text can't fill just these lines. Spare
-// room costs its square, so the lines come out in proportion to their room and follow the oval.
-fn Passage.break_at_widths(self, widths: [Int]) -> List<Size>? {
+// Returns the stop at which each line ends, or none if the text can't fill just these lines. Fewer
+// divisions come first. Then spare room costs its square, so the lines come out in proportion to
+// their room and follow the oval.
+fn Passage.break_at_widths(self, widths: [Int], max_divisions: Int) -> List<Size>? {
   claim if result is some(ends) {
     ends.size == widths.size
       and @is_broken_at(ends)
@@ -168,7 +228,7 @@ fn Passage.break_at_widths(self, widths: [Int]) -> List<Size>? {
   var room_left = widths.sum(width => width + @space_width)
   if @stops[last].offset > room_left { return none }
 
-  var endings: List<Map<Size, Ending>> = [Map.of_pairs([(Size(0), Ending { start: 0, cost: 0 })])]
+  var endings: List<Map<Size, Ending>> = [Map.of_pairs([(Size(0), Ending { start: 0 })])]
   for line, width in widths {
     invariant endings.size == line + 1
     invariant every end, _ in endings[0] { end == 0 }
@@ -182,12 +242,19 @@ fn Passage.break_at_widths(self, widths: [Int]) -> List<Size>? {
       for end in start + 1..last + 1 {
         invariant @are_endings(next, endings[line], width)
 
+        stop = @stops[end]
+        divisions = before.divisions + if stop.divides() { 1 } else { 0 }
+        if divisions > max_divisions or @stops[last].offset - stop.offset > room_left { continue }
         spare = width - @span(start, end)
-        if spare < 0 { break }
-        if @stops[last].offset - @stops[end].offset > room_left { continue }
-        ending = Ending { start, cost: before.cost + spare * spare / (width + 1) }
+        if spare < 0 {
+          // The rest of a word may be narrower than a hyphen.
+          if stop.divides() and spare + @hyphen_width >= 0 { continue }
+          break
+        }
+
+        ending = Ending { start, divisions, cost: before.cost + spare * spare / (width + 1) }
         edit best = next.get_or_insert(end, ending)
-        if ending.cost < best.cost { best = ending }
+        if (ending.divisions, ending.cost) < (best.divisions, best.cost) { best = ending }
       }
     }
 
@@ -213,7 +280,7 @@ fn Passage.break_at_widths(self, widths: [Int]) -> List<Size>? {
 }
 
 // Returns the stop at which each line ends, using as few lines as will do.
-fn Passage.break_in(self, space: Space) -> List<Size>? {
+fn Passage.break_in(self, space: Space, max_divisions: Int) -> List<Size>? {
   claim if result is some(ends) { @is_held(ends, space) }
 
   if @words.is_empty() { return some([]) }
@@ -223,7 +290,7 @@ fn Passage.break_in(self, space: Space) -> List<Size>? {
     // This saves working out the widths, which are all less than the axis.
     if @span(0, @stops.size - 1) > count * (space.width + @space_width) { continue }
     widths = space.line_widths(count, line_height)
-    if @break_at_widths(widths) is some(ends) {
+    if @break_at_widths(widths, max_divisions) is some(ends) {
       prove every line, end in ends {
         rules.is_in_ellipse(
           @length_of(start_of(ends, line), end),
@@ -250,23 +317,35 @@ fn Passage.break_in(self, space: Space) -> List<Size>? {
   none
 }
 
-// Returns whether the text fits in an oval of this many millimetres.
+// Returns whether the text fits in an oval of this many millimetres, divided if need be.
 pub fn Passage.fits(self, width: Int, height: Int, size: TypeSize) -> Bool {
-  @break_in(space_in(width, height, size)) is not none
+  @break_in(space_in(width, height, size), @cut_count) is not none
+}
+
+// Returns how few divisions will make the text fit, which is 0 if nothing will.
+fn Passage.fewest_divisions(self, space: Space) -> Int {
+  if @cut_count == 0 or @break_in(space, 0) is not none { return 0 }
+  var fewest = 0, limit: Int = @cut_count
+  while limit > 0 and @break_in(space, limit) is some(ends) {
+    fewest = ends.count(end => @stops[end].divides())
+    limit = fewest - 1
+  }
+
+  fewest
 }
 
 // Breaks the text for the smallest oval of the same shape, so that a short line in a large balloon
 // is still rounded, with an even margin.
-fn Passage.break_snugly(self, space: Space) -> List<Size>? {
+fn Passage.break_snugly(self, space: Space, max_divisions: Int) -> List<Size>? {
   claim if result is some(ends) { @is_held(ends, space) }
-  claim (result is none) == (@break_in(space) is none)
+  claim (result is none) == (@break_in(space, max_divisions) is none)
 
-  var ends = try @break_in(space), too_small = 0, enough = 100
+  var ends = try @break_in(space, max_divisions), too_small = 0, enough = 100
   while enough - too_small > 1 {
     invariant 0 <= too_small < enough <= 100 and @is_held(ends, space)
 
     percent = (too_small + enough) / 2
-    if @break_in(space.scaled(percent)) is some(found) {
+    if @break_in(space.scaled(percent), max_divisions) is some(found) {
       proof held_in_larger(self, found, space.scaled(percent), space)
       (ends, enough) = (found, percent)
     } else {
@@ -277,52 +356,50 @@ fn Passage.break_snugly(self, space: Space) -> List<Size>? {
   ends
 }
 
-// Fills lines of one width, however many that takes. A wider word gets a line to itself.
+// Fills lines of one width with whole words, however many that takes. A wider word gets a line to
+// itself.
 fn Passage.wrap(self, width: Int) -> List<Size> {
-  var ends = List<Size>(), start: Size = 0
-  for end in 1..@stops.size {
-    if end == @stops.size - 1 or @span(start, end + 1) > width {
+  var ends = List<Size>(), start: Size = 0, end: Size = 0
+  for next in 1..@stops.size {
+    if @stops[next].divides() { continue }
+    if start < end and @span(start, next) > width {
       ends.push(end)
       start = end
     }
+
+    end = next
   }
 
+  if start < end { ends.push(end) }
   ends
 }
 
-// Starts a new line at each of these words. No list of starts can lose a word.
-fn into_lines(words: [Text], starts: [Size]) -> List<Line> {
-  claim result.flat_map(line => line.words) == words
-
-  claim if start_of(starts, starts.size) == words.size {
-    result.size == starts.size and every at, end in starts {
-      start_of(starts, at) <= end <= words.size
-        and result[at].words == words[start_of(starts, at)..end]
-    }
-  }
-
+fn Passage.lines_to(self, ends: [Size]) -> List<Line> {
   var lines = List<Line>(), start: Size = 0
-  for at, end in starts {
-    invariant lines.size == at and start == start_of(starts, at) and start <= words.size
-    invariant lines.flat_map(line => line.words) == words[..start]
-
-    lines.push(Line { words: copy words[start..end] })
+  for end in ends {
+    lines.push(@line(start, end))
     start = end
   }
 
-  if start < words.size { lines.push(Line { words: copy words[start..] }) }
   lines
 }
 
 // Returns the lines for an oval of this many millimetres. If the text doesn't fit, they spill over.
-pub fn Passage.lines(self, width: Int, height: Int, size: TypeSize) -> List<Line> {
+pub fn Passage.lines(
+  self,
+  width: Int,
+  height: Int,
+  size: TypeSize,
+  may_divide: Bool = true,
+) -> List<Line> {
   claim result.flat_map(line => line.words) == @words
 
   claim if @fits(width, height, size) { are_inside(result, width, height, size, @setting) }
 
   space = space_in(width, height, size)
-  ends = @break_snugly(space) else @wrap(space.width)
-  lines = into_lines(@words, ends.map(end => @stops[end].word))
+  divisions = if may_divide { @fewest_divisions(space) } else { 0 }
+  ends = @break_snugly(space, divisions) else @wrap(space.width)
+  lines = @lines_to(ends)
   prove every at, line in lines {
     if @fits(width, height, size) {
       rules.is_line_inside(line.words, at, lines.size, width, height, size, @setting)

@@ -1,3 +1,5 @@
+import random
+import ./font { Font }
 import ./speech { Word, sentence }
 
 fn lettered(text: Str, width: Int, height: Int, setting: Typography = Typography {}) -> List<Text> {
@@ -46,7 +48,7 @@ type Side = Int where 1 <= it <= 60
 
 test "any text keeps its words, in order" (text: Text, width: Side, height: Side, size: TypeSize) {
   lines = Passage(text).lines(width, height, size)
-  expect lines.map(line => line.text()).join(" ") == spacing.plain(text).words().list().join(" ")
+  expect run_on(lines) == spacing.plain(text).words().list().join(" ")
   expect lines.all(line => not line.words.is_empty())
 }
 
@@ -94,6 +96,101 @@ test "a text fits if any way of breaking it does" (
 
     if are_inside(text.lines().map(line => setting.lettered(line)), width, height, 0.252, setting) {
       expect Passage(text, setting).fits(width, height, 7)
+    }
+  }
+}
+
+// Takes and returns texts as the editor has them.
+fn divided(draft: Str, width: Int, height: Int) -> List<Text> {
+  lettered(hyphens.from_editor(draft), width, height).map(line => hyphens.to_editor(line))
+}
+
+test "a word is divided after an accent, however that was typed" {
+  accented = each("é", "e\u{301}")
+  expect divided("Leuchtcaf{accented}|{accented}tagen|gehilfe!", 24, 12)
+    == ["Leuchtcaf{accented}-", "{accented}tagen|gehilfe!"]
+}
+
+test "no line ends at a soft hyphen that isn't between two letters" {
+  text = "Leuchtturm{each("||", "|1", "1|", "-|", "|\u{a0}").replace("|", "\u{ad}")}wärtergehilfe!"
+  expect not Passage(text).fits(24, 12, 7) and lettered(text, 24, 12) == [text]
+}
+
+// The i is narrower than a hyphen.
+const syllables: List<Text> = ["i", "i", "ma", "Wam", "mamam", "ßa\u{301}"]
+
+// Its widths are no whole number of thousandths, so each is rounded.
+fn uneven_font(edit rng: random.Rng) -> Frozen<Font> {
+  var widths = Map<Text, u16>()
+  for char in " -imaßáIMAWSÁ".chars { widths["{char}"] = u16(rng.below(2048)) }
+  Frozen.of(Font { name: "uneven.ttf", units_per_em: 2048, widths })
+}
+
+fn random_setting(edit rng: random.Rng) -> Typography {
+  Typography {
+    house_font: if rng.below(2) == 0 { uneven_font(edit rng) } else { none },
+    casing: if rng.below(2) == 0 { :capitals } else { :as_typed },
+  }
+}
+
+// Returns each way to letter these syllables, with a soft hyphen or a space after all but the last.
+fn every_breaking(parts: [Text], joints: [Text]) -> List<List<Text>> {
+  List.filled_by(1 << joints.size, breaks => {
+    var text = copy parts[0]
+    for at, joint in joints {
+      is_kept = (breaks >> at) & 1 == 0
+      text.add(if is_kept { joint } else if joint == " " { "\n" } else { "-\n" })
+      text.add(parts[at + 1])
+    }
+
+    text.lines().map(line => Text(line))
+  })
+}
+
+fn hyphen_count(lines: [Text]) -> Int { lines.count(line => line.ends_with("-")) }
+
+test "a text is divided as few times as any way of breaking it that fits" {
+  set_time_limit(120s)
+  var rng = random.new(1), by_divisions = [0; 8]
+  for _ in 0..2000 {
+    setting = random_setting(edit rng)
+    joints = List.filled_by(rng.below(8), _ => Text(if rng.below(4) == 0 { " " } else { "\u{ad}" }))
+    parts = List.filled_by(joints.size + 1, _ => syllables[rng.below(syllables.size)])
+    (text, width, height) =
+      (every_breaking(parts, joints)[0][0], 8 + rng.below(12), 6 + rng.below(24))
+    ways = every_breaking(parts.map(part => setting.lettered(part)), joints)
+
+    lines = lettered(text, width, height, setting)
+    fits = Passage(text, setting).fits(width, height, 7)
+    expect ways.has(lines)
+    expect if fits {
+      are_inside(lines, width, height, 0.25, setting)
+    } else {
+      hyphen_count(lines) == 0
+    }
+
+    for way in ways.filter(way => are_inside(way, width, height, 0.252, setting)) {
+      expect fits and hyphen_count(lines) <= hyphen_count(way)
+    }
+
+    by_divisions[hyphen_count(lines)] += 1
+  }
+
+  expect by_divisions[..4].all(count => count > 10)
+}
+
+test "soft hyphens change no line unless the text has to be divided" {
+  var rng = random.new(1)
+  for _ in 0..5000 {
+    setting = random_setting(edit rng)
+    word =
+      List.filled_by(2 + rng.below(6), _ => syllables[rng.below(syllables.size)]).join("\u{ad}")
+    marked = "{word} ".repeat(1 + rng.below(3))
+    (plain, width, height) = (marked.replace("\u{ad}", ""), 6 + rng.below(30), 4 + rng.below(20))
+    if Passage(plain, setting).fits(width, height, 7)
+        or not Passage(marked, setting).fits(width, height, 7) {
+      expect lettered(marked, width, height, setting).map(line => line.replace("\u{ad}", ""))
+        == lettered(plain, width, height, setting)
     }
   }
 }

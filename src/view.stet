@@ -126,7 +126,7 @@ fn item_row(state: App, item: Item) {
     :balloon(panel, index) => {
       fitted = state.fits[panel].balloons[index]
       (mark, style) = if fitted.needs_attention() { ("!", flagged_style) } else { (" ", Style {}) }
-      ui.label(" {index + 1}{mark} {fitted.lines.map(line => line.text()).join(" ")}", style: style)
+      ui.label(" {index + 1}{mark} {lettering.run_on(fitted.lines)}", style: style)
     }
     else => ui.label(name_of(item))
   }

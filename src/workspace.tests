@@ -456,3 +456,43 @@ test "the editor has a | for a soft hyphen, and the sheet has the soft hyphen it
   _ = desk.press("\r")
   expect desk.work.state.book == before
 }
+
+fn Placed.visible_lines(self) -> List<Text> { @lines.map(line => line.replace("\u{ad}", "")) }
+
+test "a word that's too long fits once it's marked, and its balloon needn't grow" {
+  expect not placed_after("", "Leuchtturmwärtergehilfe!").fits
+  var desk = typing("Leuchtturm|wärtergehilfe!")
+  expect desk.placed() is Placed { fits: true, lines: ["Leuchtturm-", "wärtergehilfe!"], .. }
+  screen = desk.press("gzz")
+  expect screen.count("Leuchtturm-") == 2 and not screen.contains("Leuchtturm- w")
+  expect desk.placed() is Placed { fits: true, oval: Rect { width: 24, height: 12, .. }, .. }
+}
+
+test "a marked word that has room isn't divided" {
+  var desk = typing("Leuchtturm|wärtergehilfe!")
+  expect desk.press("s" + "\x1b[C".repeat(4)).contains("44 × 12 mm")
+  expect desk.placed() is Placed { fits: true, lines: ["Leuchtturm\u{ad}wärtergehilfe!"], .. }
+}
+
+test "a word is divided at no more of its marks than it needs" {
+  var desk = typing("Leucht|turm|wärter|gehilfe!")
+  expect desk.placed().lines == ["Leucht\u{ad}turm-", "wärter\u{ad}gehilfe!"]
+  _ = desk.press("C")
+  expect desk.placed().fits
+    and desk.placed().visible_lines() == ["LEUCHT-", "TURMWÄRTER-", "GEHILFE!"]
+}
+
+test "neither an ordinary hyphen nor a | between digits gives a break" {
+  draft = each("Leuchtturm-Wärtergehilfe!", "1234567890|1234567890")
+  var desk = typing(draft)
+  expect not desk.placed().fits and desk.placed().lines == [draft]
+}
+
+test "an import takes a soft hyphen as a mark, and leaves a | alone" {
+  var desk = lettering("")
+  key = each("i", "I")
+  _ = desk.load_sheet(key, "page,panel,balloon,de\n1,1,1,Leuchtturm\u{ad}wärtergehilfe!\n")
+  expect desk.placed() is Placed { fits: true, lines: ["Leuchtturm-", "wärtergehilfe!"], .. }
+  _ = desk.load_sheet(key, "page,panel,balloon,de\n1,1,1,Leuchtturm|wärtergehilfe!\n")
+  expect desk.placed() is Placed { fits: false, lines: ["Leuchtturm|wärtergehilfe!"], .. }
+}
