@@ -413,9 +413,10 @@ pub fn Passage.lines(
   lines
 }
 
-// Returns the widest word that no line of the oval has room for, as it was typed. It needs a hyphen
-// or another word, however short the rest of the text is made.
+// Returns the widest word that doesn't fit the oval alone, even when divided, as it was typed. It
+// needs another soft hyphen or another word, however short the rest of the text is made.
 pub fn Passage.too_wide_word(self, width: Int, height: Int, size: TypeSize) -> Text? {
-  widest = @typed[try @words.find_max_by(word => @setting.width_of(word))]
-  if Passage(widest, @setting).fits(width, height, size) { none } else { widest }
+  misfits =
+    Set.of(@typed).keys().filter(word => not Passage(word, @setting).fits(width, height, size))
+  misfits.max_by(word => @setting.width_of(@setting.lettered(word)))
 }

@@ -36,6 +36,13 @@ test "the widest word is found by its lettering, and named as it was typed" {
     == "illicitillicitillicit"
 }
 
+test "a marked word is too wide if its parts are, and of two as wide the first is named" {
+  marked = "Do\u{ad}naudampfschifffahrtskapitän"
+  expect Passage("Leuchtturmwärtergehilfe {marked}").too_wide_word(24, 12, 7) == marked
+  expect Passage("Leuchtturm\u{ad}wärtergehilfe ".repeat(3)).too_wide_word(24, 12, 7) is none
+  expect Passage("1 22 33 22 33").too_wide_word(1, 1, 7) == "22"
+}
+
 test "French marks and no-break spaces stay with their words" {
   expect lettered("« Quoi ? » dit M.\u{a0}Roux !", 1, 1) == ["« Quoi ? »", "dit", "M.\u{a0}Roux !"]
 }

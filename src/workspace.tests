@@ -231,6 +231,7 @@ data Placed {
   fits: Bool,
   characters: Int,
   budget: Int?,
+  too_wide_word: Text?,
   flags: List<Text>,
   missing: List<Text>,
 }
@@ -486,6 +487,12 @@ test "neither an ordinary hyphen nor a | between digits gives a break" {
   draft = each("Leuchtturm-Wärtergehilfe!", "1234567890|1234567890")
   var desk = typing(draft)
   expect not desk.placed().fits and desk.placed().lines == [draft]
+}
+
+test "a text that's too long has whole words, and names one that dividing doesn't help" {
+  var desk = typing("Leuchtturm|wärtergehilfe Donaudampfschifffahrt")
+  expect desk.placed() is Placed { fits: false, too_wide_word: some("Donaudampfschifffahrt"), .. }
+  expect desk.placed().visible_lines() == ["Leuchtturmwärtergehilfe", "Donaudampfschifffahrt"]
 }
 
 test "an import takes a soft hyphen as a mark, and leaves a | alone" {
