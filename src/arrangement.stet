@@ -53,7 +53,7 @@ spec fn Stage.is_tidy(self, seed: Seed, grown: Oval) -> Bool {
 }
 
 pub spec fn Stage.holds_text(self, oval: Oval, at: Int) -> Bool {
-  @seeds[at].passage.fits(oval.box.width, oval.box.height, @seeds[at].type_size)
+  growth.holds(oval, @seeds[at].placed, @seeds[at].passage, @seeds[at].type_size)
 }
 
 // Only a balloon that has a budget may be too small for its text.

@@ -89,9 +89,9 @@ spec fn is_inside_if_it_fits(fitted: BalloonFit, language: Language) -> Bool {
 // The characters that are named, and flagged, are just those that the lines need and the font
 // lacks.
 spec fn names_what_is_missing(fitted: BalloonFit, setting: Typography) -> Bool {
-  words = fitted.lines.flat_map(line => line.words)
+  lettered = fitted.lines.map(line => line.text())
   fitted.flags.has(:missing_characters) == not fitted.missing.is_empty() and every char: Char {
-    fitted.missing.has(char) == rules.is_missing(char, words, setting)
+    fitted.missing.has(char) == rules.is_missing(char, lettered, setting)
   }
 }
 
@@ -184,7 +184,7 @@ fn seed_of(page: Page, language: Language, panel: Size, index: Size) -> Seed {
   }
 }
 
-fn deserves(flag: Flag, stage: Stage, ovals: [Oval], at: Size) -> Bool {
+fn deserves(flag: Flag, stage: Stage, ovals: [Oval], at: Size, is_any_missing: Bool) -> Bool {
   (oval, tail) = (ovals[at], stage.seeds[at].tail)
   match flag {
     :no_text => stage.seeds[at].passage.typed.all(word => word.is_blank())
@@ -194,30 +194,29 @@ fn deserves(flag: Flag, stage: Stage, ovals: [Oval], at: Size) -> Bool {
       or any other in 0..ovals.size { other != at and oval.overlaps(ovals[other]) }
     :tail_hidden => oval.has(tail.tip)
     :tail_crosses_face => tail.crosses_face(oval, stage.faces)
-    :missing_characters => not stage.seeds[at].passage.missing().is_empty()
+    :missing_characters => is_any_missing
   }
 }
 
 fn fit_balloon(stage: Stage, arranged: Arrangement, at: Size) -> BalloonFit {
   (passage, type_size) = (stage.seeds[at].passage, stage.seeds[at].type_size)
   box = arranged.ovals[at].box
+  lines = passage.lines(box.width, box.height, type_size, may_divide: arranged.budgets[at] is none)
+  missing = lettering.missing_in(lines.map(line => line.text()), passage.setting)
   BalloonFit {
     oval: arranged.ovals[at],
     tail: stage.seeds[at].tail,
     type_size,
-    lines: passage.lines(
-      box.width,
-      box.height,
-      type_size,
-      may_divide: arranged.budgets[at] is none,
-    ),
+    lines,
     characters: passage.characters(),
     overflow: arranged.budgets[at].map(budget => Overflow {
       budget,
       too_wide_word: passage.too_wide_word(box.width, box.height, type_size),
     }),
-    flags: Flag.all.filter(flag => deserves(flag, stage, arranged.ovals, at)),
-    missing: passage.missing(),
+    flags: Flag.all.filter(
+      flag => deserves(flag, stage, arranged.ovals, at, not missing.is_empty())
+    ),
+    missing,
   }
 }
 
@@ -258,7 +257,7 @@ fn fit_panel(page: Page, language: Language, index: Size, elsewhere: [Oval]) -> 
   stage = stage_of(page, language, index, elsewhere)
   arranged = stage.arrange()
   prove every at in 0..stage.seeds.size, flag: Flag {
-    if deserves(flag, stage, arranged.ovals, at) {
+    if deserves(flag, stage, arranged.ovals, at, true) {
       is_placed_so(flag, page, language.code, index, at)
     }
   } by {

@@ -550,7 +550,7 @@ fn expect_true_lettering(fitted: BalloonFit, typed: Str, language: Language, hou
   expect fitted.characters == unicode.grapheme_count(typed)
 
   var missing = List<Char>()
-  for char in unicode.nfc(fitted.text()).chars {
+  for char in unicode.nfc(fitted.lines.map(line => line.text()).join(" ")).chars {
     if ems_wide(char, house) is none { missing.push_unique(char) }
   }
 

@@ -47,6 +47,11 @@ spec fn Room.is_tidy(self, placed: Oval, tail: Tail, grown: Oval) -> Bool {
     and every other in @neighbors { geometry.are_apart(grown, other) }
 }
 
+pub spec fn holds(oval: Oval, placed: Oval, passage: Passage, type_size: TypeSize) -> Bool {
+  (oval == placed and passage.fits(oval.box.width, oval.box.height, type_size))
+    or passage.fits_grown(oval.box.width, oval.box.height, type_size)
+}
+
 fn keeps_order(placed: Oval, grown: Oval, other: Oval) -> Bool {
   reads_before(grown, other) == reads_before(placed, other)
     and reads_before(other, grown) == reads_before(other, placed)
@@ -78,20 +83,24 @@ fn widths_at(height: Int, placed: Rect) -> (Int, Int) {
 
 // Returns the narrowest size that holds the text at each height, least distorted first.
 fn sizes_for(passage: Passage, type_size: TypeSize, placed: Rect, share: Rect) -> List<(Int, Int)> {
-  claim every size in result { passage.fits(size.0, size.1, type_size) }
+  claim every size in result { passage.fits_grown(size.0, size.1, type_size) }
 
   var sizes = List<(Int, Int)>(), limit: Int = share.width
   for height in placed.height..=share.height {
     (narrowest, widest) = widths_at(height, placed)
     var width = min(limit, widest)
-    if width < narrowest or not passage.fits(width, height, type_size) { continue }
+    if width < narrowest or not passage.fits_grown(width, height, type_size) { continue }
 
     // The width is usually just under the one for the last height, so the search starts there.
     var too_narrow = narrowest - 1, stride = 1
     while width - too_narrow > 1 {
       middle = max((too_narrow + width) / 2, width - stride)
       stride *= 2
-      if passage.fits(middle, height, type_size) { width = middle } else { too_narrow = middle }
+      if passage.fits_grown(middle, height, type_size) {
+        width = middle
+      } else {
+        too_narrow = middle
+      }
     }
 
     sizes.push((width, height))
@@ -150,7 +159,7 @@ fn Room.place(self, placed: Oval, tail: Tail, width: Int, height: Int) -> Oval? 
 // Returns an oval that holds the text, which is the placed one if that will do, or else none.
 pub fn Room.grow(self, placed: Oval, tail: Tail, passage: Passage, type_size: TypeSize) -> Oval? {
   claim if result is some(grown) { @is_respected(placed, tail, grown) }
-  claim if result is some(grown) { passage.fits(grown.box.width, grown.box.height, type_size) }
+  claim if result is some(grown) { holds(grown, placed, passage, type_size) }
 
   if passage.fits(placed.box.width, placed.box.height, type_size) { return placed }
   if not @may_grow { return none }
@@ -172,15 +181,16 @@ pub fn Room.shrink(
   larger: Oval,
 ) -> Oval? {
   var width: Int = larger.box.width, height: Int = larger.box.height
-  if not passage.fits(width, height, type_size) { return none }
+  if not passage.fits_grown(width, height, type_size) { return none }
   loop {
     before = (width, height)
-    if width > widths_at(height, placed.box).0 and passage.fits(width - 1, height, type_size) {
+    if width > widths_at(height, placed.box).0
+        and passage.fits_grown(width - 1, height, type_size) {
       width -= 1
     }
 
     may_be_lower = height > placed.box.height and width <= widths_at(height - 1, placed.box).1
-    if may_be_lower and passage.fits(width, height - 1, type_size) { height -= 1 }
+    if may_be_lower and passage.fits_grown(width, height - 1, type_size) { height -= 1 }
     if (width, height) == before { return @place(placed, tail, width, height) }
   }
 }

@@ -75,6 +75,8 @@ pub type Passage {
   stops: List<Stop>,
   // How many of the stops divide a word.
   cut_count: Size,
+  // Whether dividing a word would get the balloon flagged, since the font lacks only the hyphen.
+  pub readonly lacks_only_hyphen: Bool,
 }
   claim @space_width == rules.space_of(@setting)
   claim @stops.size > 0 and @stops[0].word == 0 and @stops[@stops.size - 1].word == @words.size
@@ -131,7 +133,10 @@ pub fn Passage.new(text: Str, setting: Typography = Typography {}) -> Passage {
 
   stops.push(Stop { word: words.size, cut: 0, reach: offset - space_width, offset })
   cut_count = stops.count(stop => stop.divides())
-  Passage { setting, typed, words, space_width, hyphen_width, stops, cut_count }
+  lacks_only_hyphen = setting.house_font is some(house)
+    and not house.value.has('-')
+    and missing_in(words, setting).is_empty()
+  Passage { setting, typed, words, space_width, hyphen_width, stops, cut_count, lacks_only_hyphen }
 }
 
 // Counts and budgets go by the text as it was typed, which this returns.
@@ -149,11 +154,13 @@ pub fn Passage.first_characters(self, count: Size) -> Passage {
 pub fn Passage.characters(self) -> Size { unicode.grapheme_count(@text()) }
 
 // Returns each character that the lettering needs and its font lacks, in the order of the text.
-pub fn Passage.missing(self) -> List<Char> {
-  claim every char: Char { result.has(char) == rules.is_missing(char, @words, @setting) }
+pub fn missing_in(lettered: [Text], setting: Typography) -> List<Char> {
+  claim every char: Char {
+    result.has(char) == rules.is_missing(char, lettered, setting)
+  }
 
-  house = @setting.house_font else return []
-  needed = unicode.nfc(@words.join(" ")).char_list()
+  house = setting.house_font else return []
+  needed = unicode.nfc(lettered.join(" ")).char_list()
   Set.of(needed.filter(char => house.value.lacks(char))).keys()
 }
 
@@ -320,6 +327,12 @@ fn Passage.break_in(self, space: Space, max_divisions: Int) -> List<Size>? {
 // Returns whether the text fits in an oval of this many millimetres, divided if need be.
 pub fn Passage.fits(self, width: Int, height: Int, size: TypeSize) -> Bool {
   @break_in(space_in(width, height, size), @cut_count) is not none
+}
+
+// Growth may cause no flag, so it doesn't count on a hyphen that would.
+pub fn Passage.fits_grown(self, width: Int, height: Int, size: TypeSize) -> Bool {
+  max_divisions = if @lacks_only_hyphen { 0 } else { @cut_count }
+  @break_in(space_in(width, height, size), max_divisions) is not none
 }
 
 // Returns how few divisions will make the text fit, which is 0 if nothing will.

@@ -503,3 +503,22 @@ test "an import takes a soft hyphen as a mark, and leaves a | alone" {
   _ = desk.load_sheet(key, "page,panel,balloon,de\n1,1,1,Leuchtturm|wärtergehilfe!\n")
   expect desk.placed() is Placed { fits: false, lines: ["Leuchtturm|wärtergehilfe!"], .. }
 }
+
+test "a hyphen that the font lacks is missing only once a word is divided" {
+  expect placed_after(house, "LEUCHT\u{ad}TURM") is Placed { fits: true, missing: [], .. }
+  expect placed_after(house, "LEUCHT\u{ad}TURMHAUS")
+    is Placed { lines: ["LEUCHT-", "TURMHAUS"], flags: ["missing_characters"], missing: ["-"], .. }
+  expect placed_after(house, "ŁEUCHT\u{ad}TÜRMCHEN").missing == ["Ł", "-", "Ü"]
+  expect placed_after(house, "LEUCHT\u{ad}TURMHAUSMEISTER")
+    is Placed { fits: false, missing: [], .. }
+}
+
+test "a balloon grows for whole words if a hyphen would get it flagged" {
+  word = "LEUCHTTURMHAUS\u{ad}MEISTERGEHILFE"
+  expect placed_after(house, word) is Placed { fits: false, flags: [], .. }
+  expect placed_after("{house}g", word) is Placed { fits: true, lines: [_], flags: [], .. }
+
+  // This one has the flag already.
+  expect placed_after("{house}g", word.replace("A", "Ä"))
+    is Placed { fits: true, lines: [_, _], missing: ["Ä", "-"], .. }
+}
