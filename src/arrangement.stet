@@ -7,6 +7,7 @@ import unicode
 import ./font { TypeSize }
 import ./geometry { Oval, Point, Rect }
 import ./growth { Room }
+import ./hyphens
 import ./lettering { Passage }
 import ./order
 import ./rules
@@ -166,6 +167,17 @@ fn longest_start(room: Room, seed: Seed) -> (Size, Oval) {
   bisect(room, seed, (start.characters(), oval), seed.passage.first_words(count).characters())
 }
 
+// A text that's cut just after a soft hyphen in the editor keeps the |, which does take room. If
+// there's none for it, the budget leaves the soft hyphen out.
+fn budget_for(room: Room, seed: Seed, fitting: Size) -> Size {
+  text = seed.passage.text()
+  start = unicode.first_graphemes(text, fitting).strip_suffix(hyphens.soft) else return fitting
+  if not hyphens.cuts_in(text).has(start.size) { return fitting }
+  with_bar = Passage("{start}|", seed.passage.setting)
+  has_room = room.grow(seed.placed, seed.tail, with_bar, seed.type_size) is not none
+  if has_room { fitting } else { fitting - 1 }
+}
+
 // Lets each balloon take what it needs, in the order of the script. Returns none unless all fit.
 fn Stage.take_turns(self) -> List<Oval>? {
   claim if result is some(ovals) { @is_respected(ovals) }
@@ -234,8 +246,8 @@ fn Stage.share_out(self) -> Arrangement {
     if room.grow(seed.placed, seed.tail, seed.passage, seed.type_size) is some(grown) {
       ovals[at] = grown
     } else {
-      (budget, largest) = longest_start(room, seed)
-      (ovals[at], budgets[at]) = (largest, budget)
+      (fitting, largest) = longest_start(room, seed)
+      (ovals[at], budgets[at]) = (largest, budget_for(room, seed, fitting))
     }
   }
 

@@ -2,6 +2,7 @@ import random
 import unicode
 import ./comic { Balloon, Panel, Version }
 import ./font { Font }
+import ./hyphens
 import ./samples { conversation, long_german, saying, short_german, strip }
 import ./shapes { any_point_in, is_in_ellipse, oval, point, rect }
 import ./speech { Word, sentence }
@@ -177,6 +178,24 @@ test "a budget stops short of a word at which the line would still be too long" 
     page.retype(0, cut)
     expect first_panel(page).balloons[0].overflow is none
   }
+}
+
+test "a budget ends on a soft hyphen only if the | that's left in the editor fits" {
+  var page = strip([saying(oval(40, 30, 24, 5), point(52, 70), "", "")]), kept = 0, left_out = 0
+  page.panels[0].balloons[0].set_version("de", Version { may_grow: false })
+  for count in 1..40 {
+    draft = "{"i".repeat(count)}|{"W".repeat(20)}"
+    page.retype(0, hyphens.from_editor(draft))
+    budget = first_panel(page).balloons[0].overflow?.budget else panic("it's too long")
+    if budget == count + 1 { kept += 1 }
+    if budget == count { left_out += 1 }
+    for length in [budget, budget + 1] {
+      page.retype(0, hyphens.from_editor(draft[..length]))
+      expect (first_panel(page).balloons[0].overflow is none) == (length == budget)
+    }
+  }
+
+  expect kept > 0 and left_out > 0
 }
 
 test "cutting a line at any word within its budget leaves its neighbor fitting" {

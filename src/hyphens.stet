@@ -26,8 +26,8 @@ fn between_letters(text: Str, mark: Str) -> List<Size> {
   found
 }
 
-// Returns the byte position of each soft hyphen at which the word may be divided.
-pub fn cuts_in(word: Str) -> List<Size> { between_letters(word, soft) }
+// Returns the byte position of each soft hyphen at which a word may be divided.
+pub fn cuts_in(text: Str) -> List<Size> { between_letters(text, soft) }
 
 fn replace_between_letters(text: Str, mark: Str, replacement: Str) -> Text {
   var replaced = "", done = 0
