@@ -42,3 +42,6 @@ fn replace_between_letters(text: Str, mark: Str, replacement: Str) -> Text {
 pub fn to_editor(text: Str) -> Text { replace_between_letters(text, soft, "|") }
 
 pub fn from_editor(draft: Str) -> Text { replace_between_letters(draft, "|", soft) }
+
+// A terminal gives a soft hyphen a cell, and may draw it just like a hyphen.
+pub fn for_screen(lettered: Str) -> Text { lettered.replace(soft, "") }

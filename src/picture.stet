@@ -5,6 +5,7 @@ import ./comic { Language, Page }
 import ./fit { BalloonFit, PanelFit }
 import ./font
 import ./geometry { Rect }
+import ./hyphens
 import ./layout { Item }
 import ./lettering { Line }
 import ./sketch { Sketch, Viewport }
@@ -30,7 +31,8 @@ fn column_width(setting: Typography, lines: [Line]) -> Int {
   var width = min(usual_column_width, usual_column_width * setting.line_height() / 1200)
   if setting.house_font is none { return width }
   for line in lines {
-    (units, columns) = (setting.width_of(line.text()), unicode.display_width(line.text()))
+    text = hyphens.for_screen(line.text())
+    (units, columns) = (setting.width_of(text), unicode.display_width(text))
     if units > 0 and columns > 0 { width = min(width, (9 * units).ceil_div(10 * columns)) }
   }
 
@@ -103,7 +105,7 @@ fn put_lettering(
   number: Int,
 ) {
   style = if fitted.overflow is none { Style {} } else { flagged_style }
-  lines = fitted.lines.map(line => line.text())
+  lines = fitted.lines.map(line => hyphens.for_screen(line.text()))
   box = fitted.oval.box
   if not lines.is_empty() {
     // Lines that have no room at their own spacing can still be read on neighboring rows.

@@ -126,7 +126,10 @@ fn item_row(state: App, item: Item) {
     :balloon(panel, index) => {
       fitted = state.fits[panel].balloons[index]
       (mark, style) = if fitted.needs_attention() { ("!", flagged_style) } else { (" ", Style {}) }
-      ui.label(" {index + 1}{mark} {lettering.run_on(fitted.lines)}", style: style)
+      ui.label(
+        " {index + 1}{mark} {hyphens.for_screen(lettering.run_on(fitted.lines))}",
+        style: style,
+      )
     }
     else => ui.label(name_of(item))
   }
@@ -170,7 +173,7 @@ fn balloon_details(fitted: BalloonFit, balloon: Balloon, code: Str) {
   }
 
   warnings(findings.of_balloon(fitted))
-  for line in fitted.lines { ui.text(line.text(), align: :center) }
+  for line in fitted.lines { ui.text(hyphens.for_screen(line.text()), align: :center) }
 }
 
 fn help_dialog(edit state: App) {

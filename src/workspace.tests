@@ -472,6 +472,7 @@ test "a word that's too long fits once it's marked, and its balloon needn't grow
 test "a marked word that has room isn't divided" {
   var desk = typing("Leuchtturm|wärtergehilfe!")
   expect desk.press("s" + "\x1b[C".repeat(4)).contains("44 × 12 mm")
+  expect desk.press("zz").count("Leuchtturmwärtergehilfe!") == 3
   expect desk.placed() is Placed { fits: true, lines: ["Leuchtturm\u{ad}wärtergehilfe!"], .. }
 }
 
