@@ -225,6 +225,20 @@ test "a lone balloon's budget isn't a character lower than it has to be" (
   expect first_panel(page).balloons[0].overflow is not none
 }
 
+test "a balloon grows less, and has a larger budget, for a word that may be divided" {
+  var page = strip([saying(oval(40, 30, 24, 12), point(52, 70), "", "")])
+  draft = "Donau|dampf|schiff|fahrts|gesell|schafts|kapitän"
+  page.retype(0, draft.replace("|", ""))
+  expect first_panel(page).balloons[0].oval.box.width > 48
+  page.retype(0, hyphens.from_editor(draft))
+  expect first_panel(page).balloons[0].oval.box.width < 28
+
+  page.panels[0].frame = rect(40, 30, 24, 12)
+  expect first_panel(page).balloons[0].overflow?.budget is some(budget) and budget > 28
+  page.retype(0, draft.replace("|", ""))
+  expect first_panel(page).balloons[0].overflow?.budget == 17
+}
+
 test "a balloon takes more than its share where that lets every line fit" {
   page = one_panel(rect(10, 10, 56, 14), [
     saying(oval(10, 10, 20, 10), point(10, 40), "", "Der Donaudampfschifffahrtskapitän"),
@@ -541,6 +555,8 @@ const awkward_words: List<Text> = [
   "y",
   "Wiosła",
   "Geschwindigkeit",
+  "Ge\u{ad}schwin\u{ad}dig\u{ad}keit",
+  "Füße\u{301}\u{ad}wiosła\u{ad}y\u{ad}",
 ]
 
 // It lacks some characters, and has others that take no room. Its space may take none.
@@ -548,7 +564,7 @@ fn random_font(edit rng: random.Rng) -> Font {
   units_per_em = [16, 1000, 2048][rng.below(3)]
   var widths = Map.of_pairs([(Text(" "), u16(rng.below(3) * units_per_em / 3))])
   letters = awkward_words.join("")
-  for char in unicode.nfc(letters + unicode.upper(letters) + "İ").chars {
+  for char in unicode.nfc(letters + unicode.upper(letters) + "İ-").chars {
     if rng.below(10) == 0 { continue }
     widths["{char}"] = u16(if rng.below(10) == 0 { 0 } else { rng.below(units_per_em * 5 / 4) })
   }
@@ -593,7 +609,7 @@ fn expect_true_lettering(fitted: BalloonFit, typed: Str, language: Language, hou
 
 test "in any lettering, words are kept, lines fit, flags are true and budgets hold" {
   set_time_limit(120s)
-  var rng = random.new(1), fitting = 0, too_long = 0, complete = 0
+  var rng = random.new(1), fitting = 0, too_long = 0, complete = 0, divided = 0
   for _ in 0..300 {
     house = random_font(edit rng)
     language = Language {
@@ -627,11 +643,18 @@ test "in any lettering, words are kept, lines fit, flags are true and budgets ho
     }
 
     before = fit_page(page, language)[0].balloons
-    var all_cut = copy page
+    var all_cut = copy page, fixed = copy page
+    for at, text in texts {
+      fixed.panels[0].balloons[at].set_version(language.code, Version { text, may_grow: false })
+    }
+
+    ungrown = fit_page(fixed, language)[0].balloons
     for at, fitted in before {
       expect_true_lettering(fitted, texts[at], language, house)
       if fitted.overflow is none { fitting += 1 } else { too_long += 1 }
       if fitted.missing.is_empty() { complete += 1 }
+      if fitted.lines.any(line => line.is_divided) { divided += 1 }
+      expect fitted.flags.all(flag => ungrown[at].flags.has(flag))
       for text in fitted.cuts_of(texts[at]) {
         var shortened = copy page
         shortened.panels[0].balloons[at].set_version(language.code, Version { text })
@@ -648,5 +671,5 @@ test "in any lettering, words are kept, lines fit, flags are true and budgets ho
     expect fit_page(all_cut, language)[0].balloons.all(balloon => balloon.overflow is none)
   }
 
-  expect fitting > 200 and too_long > 200 and 100 < complete < 800
+  expect fitting > 200 and too_long > 200 and 100 < complete < 800 and divided > 50
 }
