@@ -17,6 +17,8 @@ import time
 import unicodedata
 
 WORDS = "y où non déjà źdźbło WOW! vielleicht ¿Entiendes? Geschwindigkeit l’été şimdi, nu.".split()
+MARKED = "y où dé|jà WOW! viel|leicht Ge|schwin|dig|keit Leucht|turm|wär|ter|ge|hil|fe nu."
+MARKED_WORDS = MARKED.replace("|", "\xad").split()
 rng = random.Random(1)
 
 # The house font has 55,000 characters and 2,048 units to the em, but no Ł.
@@ -122,7 +124,7 @@ def is_read_first(a, b):
 
 
 def check_house_lettering(placed, line_spacing):
-    lines = [unicodedata.normalize("NFC", line) for line in placed["lines"]]
+    lines = [unicodedata.normalize("NFC", line).replace("\xad", "") for line in placed["lines"]]
     assert placed["missing"] == (["Ł"] if "Ł" in "".join(lines) else [])
     assert ("missing_characters" in placed["flags"]) == bool(placed["missing"])
     em = placed["type_size"] * 25.4 / 72
@@ -149,7 +151,9 @@ def check_language(folder, code, pages, script):
             assert panel["out_of_order"] == (not all(is_read_first(*pair) for pair in pairs))
             for each in panel["balloons"]:
                 key = (page["page"], panel["panel"], each["balloon"])
-                texts[key] = " ".join(each["lines"])
+                # No text here has an ordinary hyphen.
+                texts[key] = " ".join(each["lines"]).replace("- ", "\xad")
+                assert each["fits"] or "-" not in "".join(each["lines"]), key
                 assert is_inside(each["oval"], panel["frame"]), key
                 assert not any(covers(each["oval"], face) for face in faces), key
                 assert each["fits"] == (key not in budgets), key
@@ -183,9 +187,9 @@ def cut_within(text, budget):
     return text[: rng.choice(ends[-3:])] if ends else text[:budget]
 
 
-def run(folder, pages, codes, word_counts, has_house_style=False):
+def run(folder, pages, codes, word_counts, has_house_style=False, words=WORDS):
     script = {
-        (p, n, b): {code: " ".join(rng.choices(WORDS, k=rng.choice(word_counts))) for code in codes}
+        (p, n, b): {code: " ".join(rng.choices(words, k=rng.choice(word_counts))) for code in codes}
         for p, page in enumerate(pages, 1)
         for n, panel in enumerate(page["panels"], 1)
         for b in range(1, len(panel["balloons"]) + 1)
@@ -220,3 +224,8 @@ run("pasted", [crowded_page()], ["en", "de"], [2000])
 run("splash", [splash_page()], ["en", "de"], [2000])
 run("house-album", [crowded_page() for _ in range(100)], "en de pl".split(), range(1, 13), True)
 run("house-splash", [splash_page()], ["en", "de"], [2000], True)
+album = [crowded_page() for _ in range(100)]
+run("marked-album", album, ["en", "de"], range(1, 13), True, MARKED_WORDS)
+run("marked-poster", [largest_page()], ["en", "de"], [500], words=MARKED_WORDS)
+run("marked-splash", [splash_page()], ["en", "de"], [2000], words=MARKED_WORDS)
+run("one-word", [splash_page()], ["en", "de"], [1], words=["\xad".join(["Donau"] * 400)])
