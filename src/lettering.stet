@@ -232,7 +232,7 @@ fn Passage.break_at_widths(self, widths: [Int], max_divisions: Int) -> List<Size
   }
 
   last = @stops.size - 1
-  var room_left = widths.sum(width => width + @space_width)
+  var room_left = widths.sum(width => width + @space_width), first_end: Size = 0
   if @stops[last].offset > room_left { return none }
 
   var endings: List<Map<Size, Ending>> = [Map.of_pairs([(Size(0), Ending { start: 0 })])]
@@ -241,17 +241,20 @@ fn Passage.break_at_widths(self, widths: [Int], max_divisions: Int) -> List<Size
     invariant every end, _ in endings[0] { end == 0 }
     invariant every done in 0..line { @are_endings(endings[done + 1], endings[done], widths[done]) }
 
+    // This line has to take what the later ones have no room for.
     room_left -= width + @space_width
+    while @stops[last].offset - @stops[first_end].offset > room_left { first_end += 1 }
+
     var next = Map<Size, Ending>()
     for start, before in endings[line] {
       invariant @are_endings(next, endings[line], width)
 
-      for end in start + 1..last + 1 {
+      for end in max(start + 1, first_end)..last + 1 {
         invariant @are_endings(next, endings[line], width)
 
         stop = @stops[end]
         divisions = before.divisions + if stop.divides() { 1 } else { 0 }
-        if divisions > max_divisions or @stops[last].offset - stop.offset > room_left { continue }
+        if divisions > max_divisions { continue }
         spare = width - @span(start, end)
         if spare < 0 {
           // The rest of a word may be narrower than a hyphen.
@@ -429,7 +432,13 @@ pub fn Passage.lines(
 // Returns the widest word that doesn't fit the oval alone, even when divided, as it was typed. It
 // needs another soft hyphen or another word, however short the rest of the text is made.
 pub fn Passage.too_wide_word(self, width: Int, height: Int, size: TypeSize) -> Text? {
-  misfits =
-    Set.of(@typed).keys().filter(word => not Passage(word, @setting).fits(width, height, size))
-  misfits.max_by(word => @setting.width_of(@setting.lettered(word)))
+  widths = @words.map(word => @setting.width_of(word))
+  widest_first = List.filled_by(widths.size, at => at).sorted_by(at => -widths[at])
+  for at in widest_first {
+    alone = Passage(@typed[at], @setting)
+    if not alone.fits(width, height, size) { return @typed[at] }
+    if alone.cut_count == 0 { break }  // It fits whole, so the narrower ones do too.
+  }
+
+  none
 }
