@@ -50,13 +50,16 @@ pub data File { name: Text, contents: Text }
 // `flagged` has each language in which something is, and how many panels and balloons.
 pub data Export { files: List<File>, flagged: List<(Text, Int)> }
 
-// The placement says just what the fit does, with one space between the words of a line.
+// The placement says just what the fit does, with one space between the words of a line, and a
+// hyphen after one that's divided.
 spec fn BalloonPlacement.reports(self, fitted: BalloonFit) -> Bool {
   @oval == fitted.oval.box
     and identical(@tail, fitted.tail)
     and @type_size == fitted.type_size
     and @lines.size == fitted.lines.size
-    and every at, line in fitted.lines { @lines[at] == line.words.join(" ") }
+    and every at, line in fitted.lines {
+      @lines[at] == line.words.join(" ") + if line.is_divided { "-" } else { "" }
+    }
     and @fits == (fitted.overflow is none)
     and @budget == fitted.overflow?.budget
     and @flags == fitted.flags

@@ -45,7 +45,28 @@ pub data PanelFit { balloons: List<BalloonFit>, is_out_of_order: Bool }
 pub fn BalloonFit.needs_attention(self) -> Bool { @overflow is not none or not @flags.is_empty() }
 
 spec fn has_every_word(fitted: BalloonFit, text: Str, setting: Typography) -> Bool {
-  lettering.is_lettering_of(fitted.lines.flat_map(line => line.words), text, setting)
+  lettering.is_lettering_of(lettering.rejoined(fitted.lines), text, setting)
+    and lettering.are_complete(fitted.lines)
+}
+
+// No word is divided if the text is too long anyway or fits with whole words, nor in a grown oval
+// if the hyphen would get it flagged.
+spec fn divides_only_to_fit(fitted: BalloonFit, balloon: Balloon, language: Language) -> Bool {
+  passage = Passage(balloon.version(language.code).text, language.typography())
+  has_grown = fitted.oval != balloon.placed(language.code)
+  if fitted.overflow is not none
+      or passage.fits_whole(fitted.oval.box.width, fitted.oval.box.height, fitted.type_size)
+      or (has_grown and rules.lacks_only_hyphen(passage.words, passage.setting)) {
+    lettering.are_whole(fitted.lines)
+  } else {
+    true
+  }
+}
+
+spec fn is_sparing(fitted: PanelFit, panel: Panel, language: Language) -> Bool {
+  fitted.balloons.size == panel.balloons.size and every at, balloon in panel.balloons {
+    divides_only_to_fit(fitted.balloons[at], balloon, language)
+  }
 }
 
 // The promises in SPEC.md, for one panel.
@@ -111,7 +132,7 @@ spec fn is_placed_so(flag: Flag, page: Page, code: Str, index: Size, at: Size) -
     }
     :tail_hidden => placed.has(tail.tip)
     :tail_crosses_face => tail.crosses_face(placed, page.faces)
-    // By `names_what_is_missing`, no oval has a say in this one.
+    // An oval only has a say in this one by a hyphen, which `divides_only_to_fit` covers.
     :missing_characters => true
   }
 }
@@ -246,6 +267,7 @@ fn fit_panel(page: Page, language: Language, index: Size, elsewhere: [Oval]) -> 
   require index < page.panels.size
   proved require every other in elsewhere { intrudes_on_none(other, page, language.code, index) }
   claim is_faithful(result, page.panels[index], page.faces, language)
+  claim is_sparing(result, page.panels[index], language)
   claim has_no_flag_from_growth(result, page, language.code, index)
   claim every fitted in result.balloons { is_inside_if_it_fits(fitted, language) }
   claim every fitted in result.balloons { names_what_is_missing(fitted, language.typography()) }
@@ -318,6 +340,7 @@ pub fn fit_page(page: Page, language: Language) -> List<PanelFit> {
     is_faithful(result[index], panel, page.faces, language)
   }
 
+  claim every index, panel in page.panels { is_sparing(result[index], panel, language) }
   claim every index, panel in result { has_no_flag_from_growth(panel, page, language.code, index) }
   claim every panel in result {
     every fitted in panel.balloons { is_inside_if_it_fits(fitted, language) }
@@ -340,6 +363,7 @@ pub fn fit_page(page: Page, language: Language) -> List<PanelFit> {
       has_no_flag_from_growth(panel, page, language.code, done)
     }
 
+    invariant every done, panel in panels { is_sparing(panel, page.panels[done], language) }
     invariant every done, panel in panels { spares_later_panels(panel, page, language.code, done) }
 
     panels.push(fit_panel(page, language, index, ovals_elsewhere(page, language.code, panels)))

@@ -87,6 +87,8 @@ fn sizes_for(passage: Passage, type_size: TypeSize, placed: Rect, share: Rect) -
 
   var sizes = List<(Int, Int)>(), limit: Int = share.width
   for height in placed.height..=share.height {
+    invariant every size in sizes { passage.fits_grown(size.0, size.1, type_size) }
+
     (narrowest, widest) = widths_at(height, placed)
     var width = min(limit, widest)
     if width < narrowest or not passage.fits_grown(width, height, type_size) { continue }
@@ -94,6 +96,8 @@ fn sizes_for(passage: Passage, type_size: TypeSize, placed: Rect, share: Rect) -
     // The width is usually just under the one for the last height, so the search starts there.
     var too_narrow = narrowest - 1, stride = 1
     while width - too_narrow > 1 {
+      invariant passage.fits_grown(width, height, type_size)
+
       middle = max((too_narrow + width) / 2, width - stride)
       stride *= 2
       if passage.fits_grown(middle, height, type_size) {

@@ -8,11 +8,25 @@ fn is_accent(char: Char) -> Bool {
   unicode.category(char) is :nonspacing_mark | :spacing_mark | :enclosing_mark
 }
 
+// These byte positions are in order, and each has the mark, which isn't the first thing in the
+// text.
+pub spec fn are_marked(positions: [Size], text: Str, mark: Str) -> Bool {
+  every at in positions { at > 0 and appears_at(text, mark, at) }
+    and every later in 0..positions.size {
+      every earlier in 0..later { positions[earlier] < positions[later] }
+    }
+}
+
 // Returns the byte position of each `mark` that stands between two letters.
 fn between_letters(text: Str, mark: Str) -> List<Size> {
-  var found = List<Size>(), follows_letter = false
+  claim are_marked(result, text, mark)
+
+  var found = List<Size>(), follows_letter = false, at: Size = 0
   if not text.contains(mark) { return found }
-  for (at, char) in unicode.char_indices(text) {
+  for char in text.chars {
+    invariant are_marked(found, text, mark) and every earlier in found { earlier < at }
+    invariant if follows_letter { at > 0 }
+
     if follows_letter
         and text[at..].strip_prefix(mark) is some(rest)
         and rest.decode_char(0) is some((next, _))
@@ -21,6 +35,7 @@ fn between_letters(text: Str, mark: Str) -> List<Size> {
     }
 
     if not is_accent(char) { follows_letter = unicode.is_letter(char) }
+    at += char.utf8_size()
   }
 
   found

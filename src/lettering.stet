@@ -34,8 +34,35 @@ pub fn run_on(lines: [Line]) -> Text {
   text
 }
 
+// The words of these lines, once each divided one is joined again by a soft hyphen.
+pub spec fn rejoined(lines: [Line]) -> [[u8]] {
+  last = lines.last() else return []
+  before = rejoined(lines[..lines.size - 1])
+  if lines.size > 1 and lines[lines.size - 2].is_divided {
+    glued(before, last.words)
+  } else {
+    before + last.words
+  }
+}
+
+spec fn glued(before: [[u8]], after: [[u8]]) -> [[u8]] {
+  if before.size == 0 or after.size == 0 { return [] }
+  before[..before.size - 1] + [before[before.size - 1] + hyphens.soft + after[0]] + after[1..]
+}
+
+pub spec fn are_whole(lines: [Line]) -> Bool {
+  every line in lines { not line.is_divided }
+}
+
+// No line is empty, and the last isn't divided, so each hyphen has a word that goes on after it.
+pub spec fn are_complete(lines: [Line]) -> Bool {
+  every at, line in lines {
+    line.words.size > 0 and not (line.is_divided and at == lines.size - 1)
+  }
+}
+
 // These are all of the text's words, whole and in order, in capitals if the setting has them.
-pub spec fn is_lettering_of(words: [Text], text: Str, setting: Typography) -> Bool {
+pub spec fn is_lettering_of(words: [[u8]], text: Str, setting: Typography) -> Bool {
   typed = spacing.plain(text).words().list()
   words.size == typed.size and every at, word in typed { words[at] == setting.lettered(word) }
 }
@@ -48,7 +75,7 @@ pub spec fn are_inside(
   setting: Typography,
 ) -> Bool {
   every at, line in lines {
-    rules.is_line_inside(line.words, at, lines.size, width, height, size, setting)
+    rules.is_line_inside(line.words, line.is_divided, at, lines.size, width, height, size, setting)
   }
 }
 
@@ -78,14 +105,11 @@ pub type Passage {
   // Whether dividing a word would get the balloon flagged, since the font lacks only the hyphen.
   pub readonly lacks_only_hyphen: Bool,
 }
-  claim @space_width == rules.space_of(@setting)
-  claim @stops.size > 0 and @stops[0].word == 0 and @stops[@stops.size - 1].word == @words.size
-  claim every stop in @stops {
-    stop.word <= @words.size and stop.offset == rules.advance_of(@words[..stop.word], @setting)
-  }
-  claim every later in 0..@stops.size {
-    every at in 0..later { @stops[at].word < @stops[later].word }
-  }
+  claim @space_width == rules.space_of(@setting) and @hyphen_width == rules.width_of("-", @setting)
+  claim @stops.size > 0 and @stops[0].word == 0 and @stops[0].cut == 0
+  claim @stops[@stops.size - 1].word == @words.size
+  claim every stop in @stops { stop.is_measured_in(@words, @setting) }
+  claim are_in_order(@stops)
 
 // The ellipse that the lines have to stay in.
 data Space { width: Int, height: Int }
@@ -97,10 +121,18 @@ fn is_closing_mark(word: Str) -> Bool {
 
 fn is_opening_mark(word: Str) -> Bool { word is "«" | "‹" }
 
+// Widths are rounded up, so each part of a divided word is measured by itself.
+fn measure_part(word: Str, from: Int, to: Int, setting: Typography) -> Int {
+  claim result == part_width(word, from, to, setting)
+
+  setting.width_of(word[from..to])
+}
+
 pub fn Passage.new(text: Str, setting: Typography = Typography {}) -> Passage {
   claim identical(result.setting, setting)
   claim is_lettering_of(result.words, text, setting)
   claim result.typed == spacing.plain(text).words().list()
+  claim result.lacks_only_hyphen == rules.lacks_only_hyphen(result.words, setting)
 
   typed: List<Text> = spacing.plain(text).words().map(word => Text(word))
   words = typed.map(word => setting.lettered(word))
@@ -108,23 +140,35 @@ pub fn Passage.new(text: Str, setting: Typography = Typography {}) -> Passage {
   var stops = List<Stop>(), offset = 0
   for index, word in words {
     invariant offset == rules.advance_of(words[..index], setting)
-    invariant if index == 0 { stops.is_empty() } else { stops.size > 0 and stops[0].word == 0 }
-    invariant every stop in stops {
-      stop.word < index and stop.offset == rules.advance_of(words[..stop.word], setting)
+    invariant if index == 0 {
+      stops.is_empty()
+    } else {
+      stops.size > 0 and stops[0].word == 0 and stops[0].cut == 0
     }
+
+    invariant every stop in stops { stop.word < index and stop.is_measured_in(words, setting) }
+    invariant are_in_order(stops)
 
     if index == 0 or not (is_closing_mark(word) or is_opening_mark(words[index - 1])) {
       stops.push(Stop { word: index, cut: 0, reach: offset - space_width, offset })
     }
 
-    // Widths are rounded up, so each part of a word is measured by itself.
     word_end = offset + setting.width_of(word)
-    for cut in hyphens.cuts_in(word) {
+    cuts = hyphens.cuts_in(word)
+    for at, cut in cuts {
+      invariant stops.size > 0 and stops[0].word == 0 and stops[0].cut == 0
+      invariant every stop in stops { stop.is_measured_in(words, setting) }
+      invariant every stop in stops {
+        stop.word < index or (stop.word == index and stop.cut <= start_of(cuts, at))
+      }
+
+      invariant are_in_order(stops)
+
       stops.push(Stop {
         word: index,
         cut,
-        reach: offset + setting.width_of(word[..cut]) + hyphen_width,
-        offset: word_end - setting.width_of(word[cut + hyphens.soft.size..]),
+        reach: offset + measure_part(word, 0, cut, setting) + hyphen_width,
+        offset: word_end - measure_part(word, cut + hyphens.soft.size, word.size, setting),
       })
     }
 
@@ -133,9 +177,7 @@ pub fn Passage.new(text: Str, setting: Typography = Typography {}) -> Passage {
 
   stops.push(Stop { word: words.size, cut: 0, reach: offset - space_width, offset })
   cut_count = stops.count(stop => stop.divides())
-  lacks_only_hyphen = setting.house_font is some(house)
-    and not house.value.has('-')
-    and missing_in(words, setting).is_empty()
+  lacks_only_hyphen = is_only_hyphen_lacking(words, setting)
   Passage { setting, typed, words, space_width, hyphen_width, stops, cut_count, lacks_only_hyphen }
 }
 
@@ -164,17 +206,39 @@ pub fn missing_in(lettered: [Text], setting: Typography) -> List<Char> {
   Set.of(needed.filter(char => house.value.lacks(char))).keys()
 }
 
+fn is_only_hyphen_lacking(words: [Text], setting: Typography) -> Bool {
+  claim result == rules.lacks_only_hyphen(words, setting)
+
+  house = setting.house_font else return false
+  if house.value.has('-') { return false }
+  missing = missing_in(words, setting)
+  prove missing.is_empty() or rules.is_missing(missing[0], words, setting)
+  missing.is_empty()
+}
+
 // The width of a line from one stop to another.
 fn Passage.span(self, start: Size, end: Size) -> Int {
+  claim result == @length_of(start, end)
+
   (from, to) = (@stops[start], @stops[end])
   if from.divides() and from.word == to.word {
-    @setting.width_of(@words[to.word][from.rest()..to.cut]) + @hyphen_width
+    measure_part(@words[to.word], from.rest(), to.cut, @setting) + @hyphen_width
   } else {
     to.reach - from.offset
   }
 }
 
 fn Passage.line(self, start: Size, end: Size) -> Line {
+  proved require start < end < @stops.size
+  claim @is_line(result, start, end)
+  claim @words_before(end)
+    == if @stops[start].divides() {
+      glued(@words_before(start), result.words)
+    } else {
+      @words_before(start) + result.words
+    }
+
+  proof length_is_of_words(self, start, end)
   (from, to) = (@stops[start], @stops[end])
   if from.word == to.word {
     return Line { words: [@words[to.word][from.rest()..to.cut]], is_divided: true }
@@ -182,6 +246,10 @@ fn Passage.line(self, start: Size, end: Size) -> Line {
 
   var words: List<Text> = [@words[from.word][from.rest()..]]
   words.extend(@words[from.word + 1..to.word])
+  prove rules.advance_of(words, @setting)
+    == part_width(@words[from.word], from.rest(), @words[from.word].size, @setting)
+      + @space_width
+      + rules.advance_of(@words[from.word + 1..to.word], @setting)
   if to.divides() { words.push(@words[to.word][..to.cut]) }
   Line { words, is_divided: to.divides() }
 }
@@ -219,7 +287,7 @@ fn Space.chord(self, reach: Int) -> Int {
 
 // The best way found to end a line at some stop: the stop where that line begins, and the divisions
 // and the cost of all the lines so far.
-data Ending { start: Size, divisions: Int = 0, cost: Int = 0 }
+data Ending { start: Size, divisions: Size = 0, cost: Int = 0 }
 
 // Returns the stop at which each line ends, or none if the text can't fill just these lines. Fewer
 // divisions come first. Then spare room costs its square, so the lines come out in proportion to
@@ -231,6 +299,8 @@ fn Passage.break_at_widths(self, widths: [Int], max_divisions: Int) -> List<Size
       and every line, end in ends { @length_of(start_of(ends, line), end) <= widths[line] }
   }
 
+  claim if result is some(ends) and max_divisions == 0 { @keeps_words_whole(ends) }
+
   last = @stops.size - 1
   var room_left = widths.sum(width => width + @space_width), first_end: Size = 0
   if @stops[last].offset > room_left { return none }
@@ -239,7 +309,9 @@ fn Passage.break_at_widths(self, widths: [Int], max_divisions: Int) -> List<Size
   for line, width in widths {
     invariant endings.size == line + 1
     invariant every end, _ in endings[0] { end == 0 }
-    invariant every done in 0..line { @are_endings(endings[done + 1], endings[done], widths[done]) }
+    invariant every done in 0..line {
+      @are_endings(endings[done + 1], endings[done], widths[done], max_divisions)
+    }
 
     // This line has to take what the later ones have no room for.
     room_left -= width + @space_width
@@ -247,10 +319,10 @@ fn Passage.break_at_widths(self, widths: [Int], max_divisions: Int) -> List<Size
 
     var next = Map<Size, Ending>()
     for start, before in endings[line] {
-      invariant @are_endings(next, endings[line], width)
+      invariant @are_endings(next, endings[line], width, max_divisions)
 
       for end in max(start + 1, first_end)..last + 1 {
-        invariant @are_endings(next, endings[line], width)
+        invariant @are_endings(next, endings[line], width, max_divisions)
 
         stop = @stops[end]
         divisions = before.divisions + if stop.divides() { 1 } else { 0 }
@@ -279,7 +351,9 @@ fn Passage.break_at_widths(self, widths: [Int], max_divisions: Int) -> List<Size
     invariant if line == widths.size { end == last } else { ends[widths.size - 1] == last }
     invariant every done in line..widths.size {
       start = if done == line { end } else { ends[done - 1] }
-      start < ends[done] < @stops.size and @length_of(start, ends[done]) <= widths[done]
+      start < ends[done] < @stops.size
+        and @length_of(start, ends[done]) <= widths[done]
+        and (max_divisions > 0 or not @stops[ends[done]].divides())
     }
 
     ends[line] = end
@@ -292,6 +366,7 @@ fn Passage.break_at_widths(self, widths: [Int], max_divisions: Int) -> List<Size
 // Returns the stop at which each line ends, using as few lines as will do.
 fn Passage.break_in(self, space: Space, max_divisions: Int) -> List<Size>? {
   claim if result is some(ends) { @is_held(ends, space) }
+  claim if result is some(ends) and max_divisions == 0 { @keeps_words_whole(ends) }
 
   if @words.is_empty() { return some([]) }
   if space.width <= 0 { return none }
@@ -332,19 +407,27 @@ pub fn Passage.fits(self, width: Int, height: Int, size: TypeSize) -> Bool {
   @break_in(space_in(width, height, size), @cut_count) is not none
 }
 
+pub fn Passage.fits_whole(self, width: Int, height: Int, size: TypeSize) -> Bool {
+  @break_in(space_in(width, height, size), 0) is not none
+}
+
 // Growth may cause no flag, so it doesn't count on a hyphen that would.
 pub fn Passage.fits_grown(self, width: Int, height: Int, size: TypeSize) -> Bool {
-  max_divisions = if @lacks_only_hyphen { 0 } else { @cut_count }
-  @break_in(space_in(width, height, size), max_divisions) is not none
+  if @lacks_only_hyphen { @fits_whole(width, height, size) } else { @fits(width, height, size) }
 }
 
 // Returns how few divisions will make the text fit, which is 0 if nothing will.
 fn Passage.fewest_divisions(self, space: Space) -> Int {
+  claim if @break_in(space, 0) is not none { result == 0 }
+  claim if @break_in(space, @cut_count) is not none { @break_in(space, result) is not none }
+
   if @cut_count == 0 or @break_in(space, 0) is not none { return 0 }
   var fewest = 0, limit: Int = @cut_count
   while limit > 0 and @break_in(space, limit) is some(ends) {
-    fewest = ends.count(end => @stops[end].divides())
-    limit = fewest - 1
+    invariant limit == @cut_count or @break_in(space, fewest) is not none
+
+    fewest = limit
+    limit = min(ends.count(end => @stops[end].divides()), limit - 1)
   }
 
   fewest
@@ -354,11 +437,13 @@ fn Passage.fewest_divisions(self, space: Space) -> Int {
 // is still rounded, with an even margin.
 fn Passage.break_snugly(self, space: Space, max_divisions: Int) -> List<Size>? {
   claim if result is some(ends) { @is_held(ends, space) }
+  claim if result is some(ends) and max_divisions == 0 { @keeps_words_whole(ends) }
   claim (result is none) == (@break_in(space, max_divisions) is none)
 
   var ends = try @break_in(space, max_divisions), too_small = 0, enough = 100
   while enough - too_small > 1 {
     invariant 0 <= too_small < enough <= 100 and @is_held(ends, space)
+    invariant if max_divisions == 0 { @keeps_words_whole(ends) }
 
     percent = (too_small + enough) / 2
     if @break_in(space.scaled(percent), max_divisions) is some(found) {
@@ -375,8 +460,15 @@ fn Passage.break_snugly(self, space: Space, max_divisions: Int) -> List<Size>? {
 // Fills lines of one width with whole words, however many that takes. A wider word gets a line to
 // itself.
 fn Passage.wrap(self, width: Int) -> List<Size> {
+  claim @is_broken_at(result) and @keeps_words_whole(result)
+
   var ends = List<Size>(), start: Size = 0, end: Size = 0
   for next in 1..@stops.size {
+    invariant start == start_of(ends, ends.size) and start <= end < next
+    invariant every line, done in ends { start_of(ends, line) < done < @stops.size }
+    invariant @keeps_words_whole(ends) and not @stops[end].divides()
+    invariant end == next - 1 or @stops[next - 1].divides()
+
     if @stops[next].divides() { continue }
     if start < end and @span(start, next) > width {
       ends.push(end)
@@ -391,8 +483,17 @@ fn Passage.wrap(self, width: Int) -> List<Size> {
 }
 
 fn Passage.lines_to(self, ends: [Size]) -> List<Line> {
+  proved require @is_broken_at(ends)
+  claim rejoined(result) == @words and are_complete(result)
+  claim result.size == ends.size
+  claim every at, line in result { @is_line(line, start_of(ends, at), ends[at]) }
+
   var lines = List<Line>(), start: Size = 0
-  for end in ends {
+  for at, end in ends {
+    invariant lines.size == at and start == start_of(ends, at) and start < @stops.size
+    invariant rejoined(lines) == @words_before(start)
+    invariant every done, line in lines { @is_line(line, start_of(ends, done), ends[done]) }
+
     lines.push(@line(start, end))
     start = end
   }
@@ -408,22 +509,24 @@ pub fn Passage.lines(
   size: TypeSize,
   may_divide: Bool = true,
 ) -> List<Line> {
-  claim result.flat_map(line => line.words) == @words
-
-  claim if @fits(width, height, size) { are_inside(result, width, height, size, @setting) }
+  spec is_fitting = @fits_whole(width, height, size) or (may_divide and @fits(width, height, size))
+  claim rejoined(result) == @words and are_complete(result)
+  claim if is_fitting { are_inside(result, width, height, size, @setting) }
+  claim if @fits_whole(width, height, size) or not may_divide { are_whole(result) }
 
   space = space_in(width, height, size)
   divisions = if may_divide { @fewest_divisions(space) } else { 0 }
   ends = @break_snugly(space, divisions) else @wrap(space.width)
   lines = @lines_to(ends)
   prove every at, line in lines {
-    if @fits(width, height, size) {
-      rules.is_line_inside(line.words, at, lines.size, width, height, size, @setting)
+    if is_fitting {
+      rules.is_line_inside(
+        line.words, line.is_divided, at, lines.size, width, height, size, @setting,
+      )
     }
   } by {
     length_is_of_words(self, start_of(ends, at), ends[at])
-    prove line.words == @words[@stops[start_of(ends, at)].word..@stops[ends[at]].word]
-    inside_in_millimetres(line.words, at, lines.size, space, width, height, size, @setting)
+    inside_in_millimetres(line, at, lines.size, space, width, height, size, @setting)
   }
 
   lines

@@ -1,4 +1,4 @@
-// The terms and lemmas by which lines that fit are proved to be inside their oval.
+// The terms and lemmas by which lines are proved to have every word, and to be inside their oval.
 part of lettering
 
 // Twice the distance from the middle of a block to the further edge of one of its lines.
@@ -11,8 +11,67 @@ spec fn start_of(ends: [Size], line: Int) -> Int {
   if line == 0 { 0 } else { ends[line - 1] }
 }
 
+// The width of the part of a word that's between two byte positions.
+spec fn part_width(word: Str, from: Int, to: Int, setting: Typography) -> Int {
+  claim result >= 0
+
+  if 0 <= from <= to <= word.size and word.slice(from, to) is some(part) {
+    rules.width_of(part, setting)
+  } else {
+    0
+  }
+}
+
+spec fn Stop.is_measured_in(self, words: [Text], setting: Typography) -> Bool {
+  if @word > words.size { return false }
+  before = rules.advance_of(words[..@word], setting)
+  if not @divides() {
+    return @offset == before and @reach == before - rules.space_of(setting)
+  }
+
+  word = words.get(@word) else return false
+  appears_at(word, hyphens.soft, @cut)
+    and @reach == before + part_width(word, 0, @cut, setting) + rules.width_of("-", setting)
+    and @offset
+      == before + rules.width_of(word, setting) - part_width(word, @rest(), word.size, setting)
+}
+
+spec fn are_in_order(stops: [Stop]) -> Bool {
+  every later in 0..stops.size {
+    every at in 0..later {
+      stops[at].word < stops[later].word
+        or (stops[at].word == stops[later].word and stops[at].cut < stops[later].cut)
+    }
+  }
+}
+
 spec fn Passage.length_of(self, start: Int, end: Int) -> Int {
-  @stops[end].offset - @stops[start].offset - @space_width
+  (from, to) = (@stops[start], @stops[end])
+  if from.divides() and from.word == to.word {
+    part_width(@words[to.word], from.rest(), to.cut, @setting) + @hyphen_width
+  } else {
+    to.reach - from.offset
+  }
+}
+
+// If the stop divides a word, the last of these is that word's start.
+spec fn Passage.words_before(self, at: Int) -> [[u8]] {
+  stop = @stops[at]
+  if stop.divides() {
+    @words[..stop.word] + [@words[stop.word].bytes[..stop.cut]]
+  } else {
+    @words[..stop.word]
+  }
+}
+
+spec fn Passage.is_line(self, line: Line, start: Int, end: Int) -> Bool {
+  line.words.size > 0
+    and line.is_divided == @stops[end].divides()
+    and rules.length_of(line.words, line.is_divided, @setting) == @length_of(start, end)
+}
+
+spec fn Passage.keeps_words_whole(self, ends: [Size]) -> Bool {
+  every end in ends { end < @stops.size and not @stops[end].divides() }
 }
 
 // Lines that end at these stops hold the whole text, and none is empty.
@@ -38,20 +97,36 @@ spec fn Passage.are_endings(
   found: Map<Size, Ending>,
   earlier: Map<Size, Ending>,
   width: Int,
+  max_divisions: Int,
 ) -> Bool {
   every end, ending in found {
     earlier.has(ending.start)
       and ending.start < end < @stops.size
       and @length_of(ending.start, end) <= width
+      and (max_divisions > 0 or not @stops[end].divides())
   }
 }
 
 proof fn length_is_of_words(passage: Passage, start: Int, end: Int) {
   require 0 <= start < end < passage.stops.size
 
-  spec words = passage.words[passage.stops[start].word..passage.stops[end].word]
+  spec (from, to, setting) = (passage.stops[start], passage.stops[end], passage.setting)
+  spec first = passage.words[from.word]
   claim passage.length_of(start, end)
-    == rules.advance_of(words, passage.setting) - passage.space_width
+    == if from.word == to.word {
+      part_width(first, from.rest(), to.cut, setting) + passage.hyphen_width
+    } else {
+      part_width(first, from.rest(), first.size, setting)
+        + rules.advance_of(passage.words[from.word + 1..to.word], setting)
+        + if to.divides() {
+          passage.space_width
+            + part_width(passage.words[to.word], 0, to.cut, setting)
+            + passage.hyphen_width
+        } else {
+          0
+        }
+    }
+
   claim passage.length_of(start, end) >= 0
 }
 
@@ -83,7 +158,7 @@ proof fn held_in_larger(passage: Passage, ends: [Size], small: Space, large: Spa
 }
 
 proof fn inside_in_millimetres(
-  words: [Text],
+  line: Line,
   at: Int,
   count: Int,
   space: Space,
@@ -94,7 +169,7 @@ proof fn inside_in_millimetres(
 ) {
   spec pitch = setting.line_height()
   spec (across, reach, unit) = (
-    rules.advance_of(words, setting) - rules.space_of(setting),
+    rules.length_of(line.words, line.is_divided, setting),
     reach_of(at, count, pitch),
     254 * size.units,
   )
@@ -102,7 +177,7 @@ proof fn inside_in_millimetres(
   require across >= 0, rules.is_in_ellipse(across, reach, space.width, space.height)
   require space.width * unit <= width * 7_200_000, space.height * unit <= height * 7_200_000
 
-  claim rules.is_line_inside(words, at, count, width, height, size, setting)
+  claim rules.is_line_inside(line.words, line.is_divided, at, count, width, height, size, setting)
 
   spec (a, b) = (width * 7_200_000, height * 7_200_000)
   ellipses.holds_in_any_unit(across, reach, space.width, space.height, unit)

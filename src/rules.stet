@@ -64,17 +64,32 @@ pub spec fn is_in_ellipse(x: Int, y: Int, a: Int, b: Int) -> Bool {
 // A proof can add up only what's sure to return, and to a proof an optional result always is.
 fn known_width(word: Str, setting: Typography) -> Int? { setting.width_of(word) }
 
-pub spec fn space_of(setting: Typography) -> Int { known_width(" ", setting) else 0 }
+pub spec fn width_of(word: Str, setting: Typography) -> Int {
+  opaque
+
+  claim result >= 0
+
+  known_width(word, setting) else 0
+}
+
+pub spec fn space_of(setting: Typography) -> Int { width_of(" ", setting) }
 
 // The words' length with a space after each, in thousandths of the type size.
 pub spec fn advance_of(words: [Text], setting: Typography) -> Int {
-  words.sum(word => (known_width(word, setting) else 0) + space_of(setting))
+  words.sum(word => width_of(word, setting) + space_of(setting))
+}
+
+// A line's length. One that's divided ends with a hyphen.
+pub spec fn length_of(words: [Text], is_divided: Bool, setting: Typography) -> Int {
+  hyphen = if is_divided { width_of("-", setting) } else { 0 }
+  advance_of(words, setting) - space_of(setting) + hyphen
 }
 
 // Returns whether all four corners of a line are in an oval of this many millimetres, when it's at
 // `index` among `count` lines that are centered there, each as high as the line spacing.
 pub spec fn is_line_inside(
   words: [Text],
+  is_divided: Bool,
   index: Int,
   count: Int,
   width: Int,
@@ -89,7 +104,7 @@ pub spec fn is_line_inside(
   (a, b) = (width * 7_200_000, height * 7_200_000)
 
   // These are twice the distances from the center, as `a` and `b` are twice the half-axes.
-  across = advance_of(words, setting) - space_of(setting)
+  across = length_of(words, is_divided, setting)
   pitch = 10 * setting.line_spacing.units
   (top, bottom) = ((2 * index - count) * pitch, (2 * index + 2 - count) * pitch)
   is_in_ellipse(across * unit, top * unit, a, b)
@@ -99,11 +114,18 @@ pub spec fn is_line_inside(
 // A letter and its accent are one character, where Unicode has one.
 fn known_chars(words: [Text]) -> List<Char>? { unicode.nfc(words.join(" ")).char_list() }
 
-// Returns whether these lettered words need a character that the house font doesn't have.
+// Returns whether these lettered words or lines need a character that the house font doesn't have.
 pub spec fn is_missing(char: Char, words: [Text], setting: Typography) -> Bool {
   setting.house_font is some(house)
     and not house.value.has(char)
     and not font.is_invisible(char)
     and not spacing.is_binding(char)
     and (known_chars(words) else []).has(char)
+}
+
+// These words aren't flagged for a missing character, but would be if one were divided.
+pub spec fn lacks_only_hyphen(words: [Text], setting: Typography) -> Bool {
+  setting.house_font is some(house)
+    and not house.value.has('-')
+    and every char: Char { not is_missing(char, words, setting) }
 }
