@@ -20,7 +20,7 @@ Name a new folder to start your own comic, with `--original fr` if it wasn't wri
 | `m` `s` `t` | Makes the arrows move it, resize it or aim its tail. `1` to `9` set their step in millimetres |
 | `a` | Aims the tail at the next face |
 | `<` `>` | Puts a balloon, panel or page earlier or later in the script |
-| Enter | Edits the balloon's text |
+| Enter | Edits the balloon's text. A `\|` between two letters marks where a word may be divided |
 | `l` `L`, `A` `X` | Goes to the next or previous language, and adds or removes one |
 | `+` `-` | Changes this language's type size |
 | `F` | Chooses this language's font |
@@ -46,6 +46,15 @@ A balloon whose lettering needs characters that the font lacks gets the flag `mi
 With capitals on, the lines on the screen and in the placements are in Unicode's capitals, so ß becomes SS, and in tr and az i becomes İ. The editor, the sheet and the budgets keep the wording as typed, and count the typed characters.
 
 A whisper or a shout is rounded to a tenth of a point, and kept within 4 to 72. It has the original's percentage until you change that in a translation, which doesn't stop it following the original's place.
+
+## Dividing a word
+A line may end at a soft hyphen (U+00AD) that stands between two letters, accented or not. That line then ends with an ordinary hyphen, on the screen and in the placements, and the word goes on in the next. Other soft hyphens stay in the lines and take no room. An ordinary hyphen gives no break, and the program adds no soft hyphens of its own.
+
+The editor shows a soft hyphen that's between two letters as `|`, and stores a `|` between two letters as a soft hyphen, so type `Leuchtturm|wärter`. Any other `|` stays as it is. The two kinds of sheet carry the soft hyphen itself, and an import leaves a `|` alone. A soft hyphen counts as one character.
+
+A text that fits when it's divided counts as fitting, for growth and budgets too. In the oval that a balloon ends up with, its text is divided as few times as will fit. A text that's still too long is lettered with whole words, and the word that's named as too wide is the widest one that doesn't fit the oval alone, even when divided.
+
+If the font has no hyphen, a divided word gets its balloon the flag `missing_characters`. Growth never causes a flag, so unless the balloon has that one already, it grows for whole words.
 
 ## Reading order
 Two balloons whose tops are less than 4 mm apart are on one row. The one whose left edge is further left is read first, or the higher if those are equal. Of two that aren't on one row, the higher is read first. So three balloons that climb to the right can be out of order in any script, and then one has to be moved.
@@ -74,12 +83,13 @@ It also deletes the two files of each removed language. If it can't, it says tha
 
 ## What's proved
 For any page and language, in any font, capitals, spacing and size, the fit that the program works out keeps these rules:
-- A balloon's lines hold exactly the words of its text, whole and in order, whether or not they fit. With capitals on, each is replaced by its capitals. What those are, and which kinds of white space part two words, is only tested.
-- When a line is said to fit, all four corners of each row of its lettering are inside the oval. Each word's width in the font, and working out a balloon's size from its percentage, are only tested.
-- A balloon has the flag `missing_characters`, and names a character, exactly when its lines need one that the house font's widths lack. Which characters are excused as invisible or as no-break spaces, and the order in which they're named, are only tested.
+- Once each divided word is joined again at its soft hyphen, a balloon's lines hold exactly the words of its text, whole and in order, whether or not they fit. With capitals on, each is replaced by its capitals. What those are, and which kinds of white space part two words, is only tested.
+- No word is divided in a text that's too long, or that the program can fit in its oval with whole words. That it finds every way to fit, divides as few times as it can, and only between two letters, is only tested.
+- When a line is said to fit, all four corners of each row of its lettering, with any hyphen, are inside the oval. Each word's width in the font, and working out a balloon's size from its percentage, are only tested.
+- A balloon has the flag `missing_characters`, and names a character, exactly when its lines, with their hyphens, need one that the house font's widths lack. Which characters are excused as invisible or as no-break spaces, and the order in which they're named, are only tested.
 - An oval is either just as you placed it, or it's inside its panel and off every face on the page. No side of it moves inward from where you placed it.
 - A panel is flagged exactly when any two of its balloons, next to each other in the script or not, are read against the script or start at the same point. Growth changes no pair's order.
-- Growth causes none of a balloon's flags: it would deserve each of them if nothing on the page had grown. Finding overlaps and tails across faces, and that a badly placed balloon does get its flags, are only tested.
+- Growth causes none of a balloon's flags: it would deserve each of them if nothing on the page had grown. For `missing_characters`, what's proved is that no word is divided in a grown oval if the hyphen is all that the font would lack. Finding overlaps and tails across faces, and that a badly placed balloon does get its flags, are only tested.
 
 Each language's placements.json reads back as that fit, for every page, panel and balloon: its lines, oval, tail, type size, flags, missing characters and budget, whether it fits, and whether the panel is out of order. It has the language's font name, capitals and spacing. An export that succeeds has saved each of its files. It deletes nothing but a removed language's two files. The files' names and folder, which languages count as removed, and that theirs do get deleted are only tested.
 
@@ -97,6 +107,7 @@ The proofs are about calls that return. They don't rule out a panic or a long wa
 - That balloons do grow when there's room, and keep off other balloons' tails and inset panels.
 - That budgets hold, in any lettering. A line that's cut at its budget, or at any whole word within it, fits, and the page's other balloons that fitted still do, however many lines are cut at once.
 - That the screen shows the current fit, with a line's budget and flags on 80 by 24 cells however long it is.
+- That the editor turns `|` and soft hyphens into each other, and that soft hyphens change no line of a text that isn't divided.
 - That each language keeps its newest wording, in whatever order translators' sheets come back.
 - Reading widths from a font's file, and refusing one that can't give them.
 - The two kinds of CSV file, importing, undo, and saving through crashes and a full disk.
