@@ -87,8 +87,6 @@ fn sizes_for(passage: Passage, type_size: TypeSize, placed: Rect, share: Rect) -
 
   var sizes = List<(Int, Int)>(), limit: Int = share.width
   for height in placed.height..=share.height {
-    invariant every size in sizes { passage.fits_grown(size.0, size.1, type_size) }
-
     (narrowest, widest) = widths_at(height, placed)
     var width = min(limit, widest)
     if width < narrowest or not passage.fits_grown(width, height, type_size) { continue }

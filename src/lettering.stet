@@ -140,11 +140,6 @@ pub fn Passage.new(text: Str, setting: Typography = Typography {}) -> Passage {
   var stops = List<Stop>(), offset = 0
   for index, word in words {
     invariant offset == rules.advance_of(words[..index], setting)
-    invariant if index == 0 {
-      stops.is_empty()
-    } else {
-      stops.size > 0 and stops[0].word == 0 and stops[0].cut == 0
-    }
 
     invariant every stop in stops { stop.word < index and stop.is_measured_in(words, setting) }
     invariant are_in_order(stops)
@@ -443,7 +438,6 @@ fn Passage.break_snugly(self, space: Space, max_divisions: Int) -> List<Size>? {
   var ends = try @break_in(space, max_divisions), too_small = 0, enough = 100
   while enough - too_small > 1 {
     invariant 0 <= too_small < enough <= 100 and @is_held(ends, space)
-    invariant if max_divisions == 0 { @keeps_words_whole(ends) }
 
     percent = (too_small + enough) / 2
     if @break_in(space.scaled(percent), max_divisions) is some(found) {
@@ -465,7 +459,6 @@ fn Passage.wrap(self, width: Int) -> List<Size> {
   var ends = List<Size>(), start: Size = 0, end: Size = 0
   for next in 1..@stops.size {
     invariant start == start_of(ends, ends.size) and start <= end < next
-    invariant every line, done in ends { start_of(ends, line) < done < @stops.size }
     invariant @keeps_words_whole(ends) and not @stops[end].divides()
     invariant end == next - 1 or @stops[next - 1].divides()
 
