@@ -83,25 +83,29 @@ It also deletes the two files of each removed language. If it can't, it says tha
 
 ## What's proved
 For any page and language, in any font, capitals, spacing and size, the fit that the program works out keeps these rules:
-- Once each divided word is joined again at its soft hyphen, a balloon's lines hold exactly the words of its text, whole and in order, whether or not they fit. With capitals on, each is replaced by its capitals. What those are, and which kinds of white space part two words, is only tested.
-- No word is divided in a text that's too long, or that the program can fit in its oval with whole words. That it finds every way to fit, divides as few times as it can, and only between two letters, is only tested.
-- When a line is said to fit, all four corners of each row of its lettering, with any hyphen, are inside the oval. Each word's width in the font, and working out a balloon's size from its percentage, are only tested.
-- A balloon has the flag `missing_characters`, and names a character, exactly when its lines, with their hyphens, need one that the house font's widths lack. Which characters are excused as invisible or as no-break spaces, and the order in which they're named, are only tested.
-- An oval is either just as you placed it, or it's inside its panel and off every face on the page. No side of it moves inward from where you placed it.
-- A panel is flagged exactly when any two of its balloons, next to each other in the script or not, are read against the script or start at the same point. Growth changes no pair's order.
-- Growth causes none of a balloon's flags: it would deserve each of them if nothing on the page had grown. For `missing_characters`, what's proved is that no word is divided in a grown oval if the hyphen is all that the font would lack. Finding overlaps and tails across faces, and that a badly placed balloon does get its flags, are only tested.
+- **No word is lost.** Once each divided word is joined again, a balloon's lines hold exactly the words of its text, in order, whether or not they fit. With capitals on, they hold those words' capitals. What the capitals are, and which kinds of white space part two words, is only tested.
+- **A text that's said to fit is inside its oval.** That goes for all four corners of each line, with any hyphen. Each word's width in the font, and working out a balloon's type size from its percentage, are only tested. So is the reverse, that a text is called too long only when it is.
+- **Words are divided only to make a text fit.** None is divided in a text that's too long, or that the program can fit in its oval with whole words. That it divides as few times as it can, and only between two letters, is only tested.
+- **Missing characters are flagged.** A balloon is flagged and names a character exactly when its lines, with their hyphens, need one that isn't among the widths read from your font. Which characters are excused as invisible or as no-break spaces is only tested.
+- **A grown oval is inside its panel and off every face on the page.** No side of it moves inward from where you placed it. An oval that hasn't grown is just as you placed it.
+- **Reading order is flagged.** A panel is flagged exactly when any two of its balloons are read against the script, or start at the same point. Growth changes no pair's order.
+- **Growth causes no flag for bad placing.** A balloon that's flagged for a face, a border, another balloon or its tail would deserve that if nothing on the page had grown. Finding overlaps and tails across faces, and that a badly placed balloon does get its flags, are only tested.
+- **Growth doesn't bring in a missing hyphen.** If the hyphen is all that the font would lack, no word is divided in a grown oval.
 
-Each language's placements.json reads back as that fit, for every page, panel and balloon: its lines, oval, tail, type size, flags, missing characters and budget, whether it fits, and whether the panel is out of order. It has the language's font name, capitals and spacing. An export that succeeds has saved each of its files. It deletes nothing but a removed language's two files. The files' names and folder, which languages count as removed, and that theirs do get deleted are only tested.
+These are proved of exporting:
+- Each language's placements.json has that fit for every page, panel and balloon: the lines, oval, tail, type size, flags, missing characters and budget, whether the text fits, and whether the panel is out of order. It has the language's font name, capitals and spacing. That the budget and the word named as too wide are the right ones is only tested.
+- An export that succeeds has saved each of its files, and an export deletes nothing but a removed language's two files. The files' names and folder, which languages count as removed, and that their files do get deleted are only tested.
 
-Storing a balloon's text, oval, tail or percentage for one translation leaves the other languages' as they were. That the keys store it under the right language is only tested.
+These are proved of storing a change. That each key stores the right thing under the right language, and does nothing more, is only tested.
+- A balloon's text, oval, tail or percentage in one translation leaves the other languages as they were.
+- A language's font, capitals, spacing or size changes no wording and no other language.
+- A balloon's percentage changes no wording, oval or tail.
+- A font file that's refused leaves the comic as it was.
+- A column that `I` imports changes no language but the one on the screen. Nothing is proved of which rows and cells an import takes, or of what it reports.
 
-Storing a language's font, capitals, spacing or size changes no wording and no other language, and storing a balloon's percentage changes no wording, oval or tail. That the keys do nothing more is only tested. A font file that's refused leaves the comic as it was.
+It's also proved that nothing is saved until the program has locked the comic's folder, and has read comic.json or found it missing. That the lock keeps a second copy of this program out is only tested. It doesn't keep other programs from changing the file, and the next save overwrites what they wrote.
 
-A column that `I` imports changes no language but the one on the screen. That its cells are taken is only tested.
-
-The comic isn't saved until the program has taken the lock, and has read comic.json or found it missing. That the lock keeps a second copy out is only tested.
-
-The proofs are about calls that return. They don't rule out a panic or a long wait.
+The proofs don't rule out a crash or a long wait.
 
 ## What's only tested
 - That balloons do grow when there's room, and keep off other balloons' tails and inset panels.
