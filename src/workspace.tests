@@ -523,3 +523,31 @@ test "a balloon grows for whole words if a hyphen would get it flagged" {
   expect placed_after("{house}g", word.replace("A", "Ä"))
     is Placed { fits: true, lines: [_, _], missing: ["Ä", "-"], .. }
 }
+
+// Imports these rows by `i`, or by `I` in German, and returns what's reported.
+fn Desk.report_on(edit self, rows: Str, key: Str = "i") -> List<Text> {
+  if key == "I" { _ = @press("Ade\r") }
+  io.save("book/script.csv", rows.replace(" / ", "\n"))
+  _ = @press(key)
+  some(:report(remarks)) = copy @work.state.dialog else return []
+  _ = @press("\x1b")
+  remarks
+}
+
+fn Desk.texts(self, code: Str) -> List<Text> {
+  versions(@work.state.book, code).map(version => version.text)
+}
+
+test "a row with a blank original doesn't go to the balloon that has taken its place" {
+  var desk = Desk(comic_saying([["", ""]]))
+  rows = "page,panel,balloon,en,de / 1,1,1,,Platsch! / 1,1,2,Give me the oars.,Gib mir die Ruder."
+  expect desk.report_on(rows) == [] and desk.texts("de") == ["Platsch!", "Gib mir die Ruder."]
+  _ = desk.press("\t\t" + each(">", "x"))
+  before = copy desk.work.state.book
+  report = desk.report_on(rows, each("i", "I"))
+  expect desk.work.state.book == before
+  expect report.map(remark => remark.cut(':').0) == ["Row 2 is left out", "Row 3 is left out"]
+
+  expect desk.report_on("page,panel,balloon,de / 1,1,1,Ruder her!") == []
+  expect desk.texts("de")[0] == "Ruder her!"
+}
