@@ -224,3 +224,62 @@ test "if no balloon has moved, each blank one takes its row" (seed: Size) {
   outcome = merge(book, returned)
   expect write(outcome.book) == returned and outcome.remarks == []
 }
+
+// Originals that have the same `line` count as the same.
+table Original | line: Str | text: Str {
+  blank        | ""        | ""
+  spaces       | ""        | " \u{a0}"
+  give         | "give"    | "Give the oars to René."
+  spaced       | "give"    | "Give the\noars  to René. "
+  keep         | "keep"    | "Keep the oars."
+}
+
+fn with_german(take book: Comic) -> Comic {
+  _ = book.add_language("de")
+  book
+}
+
+fn merge_by_either_key(book: Comic, returned: Str) -> Outcome {
+  if each(true, false) { merge(book, returned) } else { merge_column(book, returned, "de") }
+}
+
+test "a balloon that has an original takes a row with the same one, and any other is reported" {
+  (own, cell) = (each(Original.all.filter(original => original.line != "")), each(Original.all))
+  german = each("Ja.", "")
+  book = with_german(comic_saying([[own.text]]))
+  outcome = merge_by_either_key(book, "page,panel,balloon,en,de\n1,1,1,\"{cell.text}\",{german}\n")
+  if cell.line == own.line {
+    expect texts(outcome.book, "de") == [german] and outcome.remarks == []
+  } else {
+    expect outcome == Outcome {
+      book,
+      remarks: ["Row 2 is left out: its original isn't what that balloon says."],
+    }
+  }
+}
+
+test "a blank balloon takes a row whose original is blank too" {
+  (own, cell) = (each(Original.blank, :spaces), each(Original.blank, :spaces))
+  book = with_german(comic_saying([[own.text, "", cell.text]]))
+  outcome = merge_by_either_key(
+    book,
+    "page,panel,balloon,en,de\n1,1,1,{cell.text},Platsch!\n1,1,2,,\n1,1,4,,\n",
+  )
+  expect texts(outcome.book, "de") == ["Platsch!", "", ""] and outcome.remarks == []
+}
+
+test "however balloons are moved or removed, none with an original gets another's line" (
+  seed: Size,
+) {
+  var rng = random.new(seed)
+  lines: List<Text> = ["", "Row!", "Yes.", "No."]
+  var originals = List.filled_by(5, _ => lines[rng.below(4)])
+  returned = translated_sheet(comic_saying([originals]))
+  rng.shuffle(edit originals)
+  originals.truncate(1 + rng.below(5))
+
+  outcome = merge_by_either_key(with_german(comic_saying([originals])), returned)
+  for at, german in texts(outcome.book, "de") {
+    expect originals[at] == "" or german == "" or german == "({originals[at]})"
+  }
+}
