@@ -26,13 +26,22 @@ data Entry { code: Code, text: Text }
 // The indexes of a balloon's page and panel, and its own.
 data Place { page: Size, panel: Size, index: Size }
 
-// `place` is none if the comic has no such balloon. `entries` has the cells that aren't blank.
-data Row { number: Size, place: Place?, entries: List<Entry> }
-
-fn Row.cell(self, code: Str) -> Str? { @entries.first_where(entry => entry.code == code)?.text }
+data Row {
+  number: Size,
+  // This is none if the comic has no such balloon.
+  place: Place?,
+  // This is none only if the sheet has no column for it.
+  original: Text?,
+  // The cells that aren't blank.
+  entries: List<Entry>,
+}
 
 fn balloon_at(book: Comic, place: Place) -> read Balloon {
   book.pages[place.page].panels[place.panel].balloons[place.index]
+}
+
+fn original_at(book: Comic, place: Place) -> Text {
+  balloon_at(book, place).version(book.languages[0].code).text
 }
 
 fn has_key_columns(names: [Text]) -> Bool { key_columns.all(name => names.has(name)) }
@@ -67,15 +76,21 @@ fn locate(book: Comic, reader: csv.Reader) -> Place? {
   Place { page, panel, index }
 }
 
-// Returns the rows that have any text.
+// Returns the rows that have any text, or whose balloon has an original that they lack.
 fn read_rows(book: Comic, edit reader: csv.Reader, columns: [(Size, Code)]) -> List<Row> {
   var rows = List<Row>()
   while reader.next() {
-    entries = columns
-      .map(((column, code)) => Entry { code, text: csv.unescape_formula(reader.row[column]) })
-      .filter(entry => not entry.text.is_blank())
-    if entries.is_empty() { continue }
-    rows.push(Row { number: reader.row_number, place: locate(book, reader), entries })
+    cells = columns.map(((column, code)) => Entry {
+      code,
+      text: csv.unescape_formula(reader.row[column]),
+    })
+
+    original: Text? = cells.first_where(cell => cell.code == book.languages[0].code)?.text
+    (place, entries) = (locate(book, reader), cells.filter(cell => not cell.text.is_blank()))
+    needs_original =
+      original is not none and place is some(found) and not original_at(book, found).is_blank()
+    if entries.is_empty() and not needs_original { continue }
+    rows.push(Row { number: reader.row_number, place, original, entries })
   }
 
   rows
@@ -88,7 +103,7 @@ fn has_same_words(first: Str, second: Str) -> Bool { words_of(first) == words_of
 // Returns the balloons for which no row has both their numbers and their original, by its words.
 fn balloons_without_rows(book: Comic, rows: [Row]) -> Map<Text, List<Place>> {
   original = book.languages[0].code
-  listed = Set.of(rows.filter_map(row => (try row.place, words_of(try row.cell(original)))))
+  listed = Set.of(rows.filter_map(row => (try row.place, words_of(try row.original))))
   var found = Map<Text, List<Place>>()
   for page_index, page in book.pages {
     for panel_index, panel in page.panels {
@@ -107,11 +122,13 @@ fn balloons_without_rows(book: Comic, rows: [Row]) -> Map<Text, List<Place>> {
 // shows. Returns why the row seems to be for another balloon than the one at its place.
 fn mismatch(book: Comic, row: Row, place: Place, rowless: Map<Text, List<Place>>) -> Text? {
   original = book.languages[0].code
-  (line, version) = (try row.cell(original), balloon_at(book, place).version(original))
+  (line, version) = (try row.original, balloon_at(book, place).version(original))
   if version.text.is_blank() {
+    if line.is_blank() { return none }
     other = try (try rowless.get(words_of(line))).first_where(other => other.page >= place.page)
     "its original is what page {other.page + 1}, panel {other.panel + 1}, balloon {other.index + 1} says"
-  } else if has_same_words(line, version.text) or has_same_words(line, version.imported) {
+  } else if has_same_words(line, version.text)
+      or (not line.is_blank() and has_same_words(line, version.imported)) {
     none
   } else {
     "its original isn't what that balloon says"
