@@ -551,3 +551,33 @@ test "a row with a blank original doesn't go to the balloon that has taken its p
   expect desk.report_on("page,panel,balloon,de / 1,1,1,Ruder her!") == []
   expect desk.texts("de")[0] == "Ruder her!"
 }
+
+// Types the first balloon's text into the editor.
+fn Desk.retype(edit self, code: Str, draft: Str) {
+  @show_language(code)
+  _ = @press("[\t\t\r\x15{draft}\r")
+}
+
+test "the translation of an original that has been reworded is left out" {
+  var desk = Desk(comic_saying([[""]]))
+  _ = desk.report_on("page,panel,balloon,en / 1,1,1,Give me the oars.")
+  desk.retype("en", "Keep the oars.")
+  rows = "page,panel,balloon,en,de / 1,1,1,Give me the oars.,Gib mir die Ruder."
+  expect desk.report_on(rows, each("i", "I"))
+    == ["Row 2 is left out: its original isn't what that balloon says."]
+  expect desk.texts("en") == ["Keep the oars."] and desk.texts("de") == [""]
+}
+
+test "marking a word in the original doesn't cost the sheets that are out" {
+  var desk = Desk(comic_saying([[""]]))
+  if each(true, false) {
+    desk.retype("en", "The lighthouse!")
+  } else {
+    _ = desk.report_on("page,panel,balloon,en / 1,1,1,The lighthouse!")
+  }
+
+  desk.retype("en", "The light|house!")
+  rows = "page,panel,balloon,en,de / 1,1,1,The lighthouse!,Der Leuchtturm!"
+  expect desk.report_on(rows, each("i", "I")) == []
+  expect desk.texts("en") == ["The light\u{ad}house!"] and desk.texts("de") == ["Der Leuchtturm!"]
+}
