@@ -165,9 +165,28 @@ fn Outcome.enter_if_new(edit self, edit balloon: Balloon, entry: Entry, row: Siz
   )
 }
 
+// The balloon has an original, and each row that has its numbers has a different one.
+spec fn has_no_true_row(book: Comic, place: Place, rows: [Row]) -> Bool {
+  place.page < book.pages.size
+    and place.panel < book.pages[place.page].panels.size
+    and place.index < book.pages[place.page].panels[place.panel].balloons.size
+    and not original_at(book, place).is_blank()
+    and every row in rows {
+      row.place != place
+        or (row.original is some(line) and not has_same_words(line, original_at(book, place)))
+    }
+}
+
 // Takes each language's new wordings, or else every cell of the language `only`.
 fn Outcome.take_rows(edit self, rows: [Row], only: Str?) {
   claim if only is some(code) { comic.differs_only_in(old @book, @book, code) }
+
+  // A balloon that has an original takes nothing from a row with a different one.
+  claim every place: Place {
+    if has_no_true_row(old @book, place, rows) {
+      balloon_at(@book, place) == balloon_at(old @book, place)
+    }
+  }
 
   book = copy @book  // Rows are judged by the comic as it was before any of them.
   rowless = balloons_without_rows(book, rows)

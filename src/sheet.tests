@@ -77,6 +77,14 @@ test "a line is looked for on the blank balloon's page and later ones, as they w
     == "Row 2 is left out: its original is what page 3, panel 1, balloon 1 says."
 }
 
+test "a blank balloon knows another's line in any of its forms" {
+  forms = Original.all.filter(original => original.line == "give")
+  (book, cell) = (comic_saying([["", each(forms).text]]), each(forms).text)
+  returned = "page,panel,balloon,en\n1,1,1,\"{cell}\"\n"
+  expect merge(book, returned).book == book
+  expect merge(book, returned + "1,1,2,\"{cell}\"\n") is Outcome { changed: 1, remarks: [], .. }
+}
+
 test "a line break doesn't make an original another line" {
   outcome = merge(two_languages(), "page,panel,balloon,en,it\n1,1,2,Then\u{2028}get going!,Via!\n")
   expect texts(outcome.book, "it") == ["", "Via!"] and outcome.changed == 1
@@ -231,6 +239,8 @@ table Original | line: Str | text: Str {
   spaces       | ""        | " \u{a0}"
   give         | "give"    | "Give the oars to René."
   spaced       | "give"    | "Give the\noars  to René. "
+  marked       | "give"    | "Give the oars to Re\u{ad}né."
+  stray_marks  | "give"    | "\u{ad} Gi\u{ad}ve the oars to René.\u{ad}"
   keep         | "keep"    | "Keep the oars."
 }
 
@@ -246,10 +256,13 @@ fn merge_by_either_key(book: Comic, returned: Str) -> Outcome {
 test "a balloon that has an original takes a row with the same one, and any other is reported" {
   (own, cell) = (each(Original.all.filter(original => original.line != "")), each(Original.all))
   german = each("Ja.", "")
-  book = with_german(comic_saying([[own.text]]))
+  first_sheet = "page,panel,balloon,en,de\n1,1,1,\"{each(Original.all).text}\",\n"
+  book = reworded(merge(comic_saying([[""]]), first_sheet).book, "en", own.text)
   outcome = merge_by_either_key(book, "page,panel,balloon,en,de\n1,1,1,\"{cell.text}\",{german}\n")
   if cell.line == own.line {
     expect texts(outcome.book, "de") == [german] and outcome.remarks == []
+    expect texts(outcome.book, "en") == [own.text]
+    expect outcome.changed == if german == "" { 0 } else { 1 }
   } else {
     expect outcome == Outcome {
       book,
