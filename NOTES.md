@@ -44,7 +44,8 @@ None.
 - A language is named by a code of two or three letters with optional parts, such as pt-br. Any column of script.csv with such a name is taken for a language, and others are reported and left out.
 - script.csv has to be UTF-8. A blank cell erases nothing, and under `i` a cell that hasn't changed since the last import doesn't replace a wording that was typed here.
 - `i` reports and leaves out a cell that has one of its balloon's earlier wordings, so translators' sheets can come back in any order. To go back to such a wording, type it or use `I`.
-- A row is reported and left out if its balloon doesn't exist or has had a row, or if the row's original differs from the balloon's, even by a soft hyphen. A blank one differs unless the balloon's is blank too, even in a row with no other text. Without the original's column, rows go by their numbers alone.
+- A row is reported and left out if its balloon doesn't exist or has had a row, or if the row's original differs from the one that the balloon has now. A blank one differs unless the balloon's is blank too, even in a row with no other text. Without the original's column, rows go by their numbers alone.
+- Originals that differ only in soft hyphens count as the same, and the balloon keeps its own. In a translation, changed soft hyphens are a new wording.
 - An original is reworded only by typing, so its budgets.csv can't be imported.
 - Export goes ahead when things are flagged, and says how many. It replaces its earlier files. Only `X` removes a language, so the files of one whose import was undone stay.
 - The page is fitted again after each change, while keys and saving wait. With thousands of words in a balloon, that can take half a minute.

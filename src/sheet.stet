@@ -1,6 +1,7 @@
 // The script as a spreadsheet, with a row for each balloon and a column for each language.
 import csv
 import ./comic { Balloon, Code, Comic }
+import ./hyphens
 import ./spacing
 
 // Says which balloon a row is about, counting from 1.
@@ -32,7 +33,7 @@ data Row {
   place: Place?,
   // This is none only if the sheet has no column for it.
   original: Text?,
-  // The cells that aren't blank.
+  // The cells that the balloon may take.
   entries: List<Entry>,
 }
 
@@ -76,21 +77,26 @@ fn locate(book: Comic, reader: csv.Reader) -> Place? {
   Place { page, panel, index }
 }
 
-// Returns the rows that have any text, or whose balloon has an original that they lack.
+// Returns the rows that have a text to take, or an original to check. A balloon that has an
+// original keeps it, with its own soft hyphens, so there that cell is only checked.
 fn read_rows(book: Comic, edit reader: csv.Reader, columns: [(Size, Code)]) -> List<Row> {
+  original_code = book.languages[0].code
   var rows = List<Row>()
   while reader.next() {
+    place = locate(book, reader)
     cells = columns.map(((column, code)) => Entry {
       code,
       text: csv.unescape_formula(reader.row[column]),
     })
 
-    original: Text? = cells.first_where(cell => cell.code == book.languages[0].code)?.text
-    (place, entries) = (locate(book, reader), cells.filter(cell => not cell.text.is_blank()))
-    needs_original =
+    original: Text? = cells.first_where(cell => cell.code == original_code)?.text
+    checks_original =
       original is not none and place is some(found) and not original_at(book, found).is_blank()
-    if entries.is_empty() and not needs_original { continue }
-    rows.push(Row { number: reader.row_number, place, original, entries })
+    var entries = cells.filter(cell => not cell.text.is_blank())
+    if checks_original { entries.retain(entry => entry.code != original_code) }
+    if checks_original or not entries.is_empty() {
+      rows.push(Row { number: reader.row_number, place, original, entries })
+    }
   }
 
   rows
@@ -100,17 +106,19 @@ fn words_of(text: Str) -> Text { spacing.plain(text).words().list().join(" ") }
 
 fn has_same_words(first: Str, second: Str) -> Bool { words_of(first) == words_of(second) }
 
-// Returns the balloons for which no row has both their numbers and their original, by its words.
+// Rows are matched to balloons by this, so marking a word doesn't make an original another line.
+fn line_of(original: Str) -> Text { words_of(original.replace(hyphens.soft, "")) }
+
+// Returns the balloons for which no row has both their numbers and their original, by its line.
 fn balloons_without_rows(book: Comic, rows: [Row]) -> Map<Text, List<Place>> {
-  original = book.languages[0].code
-  listed = Set.of(rows.filter_map(row => (try row.place, words_of(try row.original))))
+  listed = Set.of(rows.filter_map(row => (try row.place, line_of(try row.original))))
   var found = Map<Text, List<Place>>()
   for page_index, page in book.pages {
     for panel_index, panel in page.panels {
-      for index, balloon in panel.balloons {
+      for index in 0..panel.balloons.size {
         place = Place { page: page_index, panel: panel_index, index }
-        words = words_of(balloon.version(original).text)
-        if not listed.has((place, words)) { found.get_or_insert(words, []).push(place) }
+        line = line_of(original_at(book, place))
+        if not listed.has((place, line)) { found.get_or_insert(line, []).push(place) }
       }
     }
   }
@@ -121,14 +129,12 @@ fn balloons_without_rows(book: Comic, rows: [Row]) -> Map<Text, List<Place>> {
 // Balloons may have been added or reordered since the sheet was written, which its original column
 // shows. Returns why the row seems to be for another balloon than the one at its place.
 fn mismatch(book: Comic, row: Row, place: Place, rowless: Map<Text, List<Place>>) -> Text? {
-  original = book.languages[0].code
-  (line, version) = (try row.original, balloon_at(book, place).version(original))
-  if version.text.is_blank() {
+  (line, own) = (line_of(try row.original), original_at(book, place))
+  if own.is_blank() {
     if line.is_blank() { return none }
-    other = try (try rowless.get(words_of(line))).first_where(other => other.page >= place.page)
+    other = try (try rowless.get(line)).first_where(other => other.page >= place.page)
     "its original is what page {other.page + 1}, panel {other.panel + 1}, balloon {other.index + 1} says"
-  } else if has_same_words(line, version.text)
-      or (not line.is_blank() and has_same_words(line, version.imported)) {
+  } else if line == line_of(own) {
     none
   } else {
     "its original isn't what that balloon says"
@@ -173,7 +179,7 @@ spec fn has_no_true_row(book: Comic, place: Place, rows: [Row]) -> Bool {
     and not original_at(book, place).is_blank()
     and every row in rows {
       row.place != place
-        or (row.original is some(line) and not has_same_words(line, original_at(book, place)))
+        or (row.original is some(cell) and line_of(cell) != line_of(original_at(book, place)))
     }
 }
 
