@@ -581,3 +581,21 @@ test "marking a word in the original doesn't cost the sheets that are out" {
   expect desk.report_on(rows, each("i", "I")) == []
   expect desk.texts("en") == ["The light\u{ad}house!"] and desk.texts("de") == ["Der Leuchtturm!"]
 }
+
+fn oars_in_german(german: Str) -> Text {
+  "page,panel,balloon,en,de,fr / 1,1,1,Give me the oars.,{german},"
+}
+
+// Returns the exported sheet as its French translator sends it back.
+fn with_french(sent: Str) -> Text { sent.trim_end() + "Donne-moi les rames." }
+
+test "a typed wording is still the assistant's once it has come back in a sheet" {
+  var desk = Desk(comic_saying([[""]]))
+  _ = desk.report_on(oars_in_german("Gib mir sofort die Ruder."))
+  desk.retype("de", "Ruder her!")
+  expect desk.report_on(with_french(desk.exported("script.csv"))) == []
+  if each(false, true) { desk.restart() }
+  expect desk.report_on(oars_in_german("Gib mir bitte sofort die Ruder."), each("i", "I"))
+    == ["Row 2 replaces your own wording in de: “Ruder her!”"]
+  expect desk.texts("de") == ["Gib mir bitte sofort die Ruder."]
+}
