@@ -1,9 +1,11 @@
 // These tests type keys into the view, with the comic's folder on a fake disk.
 import json
+import random
 import system { FakeDisk }
 import ./comic { Comic, Version }
 import ./foundry { house_ttf }
 import ./geometry { Rect }
+import ./history { History }
 import ./samples { comic_saying, one_balloon, two_languages }
 import ./view
 
@@ -598,4 +600,66 @@ test "a typed wording is still the assistant's once it has come back in a sheet"
   expect desk.report_on(oars_in_german("Gib mir bitte sofort die Ruder."), each("i", "I"))
     == ["Row 2 replaces your own wording in de: “Ruder her!”"]
   expect desk.texts("de") == ["Gib mir bitte sofort die Ruder."]
+}
+
+// There are few of these, so that they keep coming back. Two differ only in a soft hyphen.
+const wordings: List<Text> = ["Sehr schön", "Ruder her", "Ru\u{ad}der her", "Für dich", "Na gut"]
+
+// Returns a wording as a translator's software might have written it.
+fn respelled(wording: Str, edit rng: random.Rng) -> Text {
+  wording.words().list().join(if rng.below(4) == 0 { "  " } else { " " })
+}
+
+// The program and the model, taking the same steps.
+type Trial { desk: Desk, model: History, rng: random.Rng }
+
+fn Trial.new(seed: Size) -> Trial {
+  var book = comic_saying([["Yes.", "Yes.", "Yes."]])
+  _ = book.add_language("de")
+  Trial { desk: Desk(book), model: History(), rng: random.new(seed) }
+}
+
+fn Trial.select(edit self, at: Size) {
+  @desk.work.state.go_to(app.Cursor { language: 1, item: :balloon(0, at) })
+}
+
+fn Trial.retype(edit self, at: Size, text: Str) {
+  @select(at)
+  _ = @desk.press("\r\x15{text.replace("\u{ad}", "|")}\r")
+  @model.retype(at, text)
+}
+
+fn Trial.offer(edit self, at: Size, wording: Str, key: Str) {
+  if wording == "" { return }
+  cell = respelled(wording, edit @rng)
+  report = @desk.report_on("page,panel,balloon,en,de / 1,1,{at + 1},Yes.,{cell}", key)
+  expected: List<Text> = if @model.offer(at, cell, is_forced: key == "I") is some(remark) {
+    ["Row 2 {remark}"]
+  } else {
+    []
+  }
+
+  expect report.filter(remark => remark.starts_with("Row")) == expected
+}
+
+fn Trial.step(edit self) {
+  at = @rng.below(@model.texts().size)
+  wording = wordings[@rng.below(wordings.size)]
+  key = if @rng.below(4) == 0 { "I" } else { "i" }
+  match @rng.below(18) {
+    0 => @desk.restart()
+    1 => @retype(at, "")
+    2..=5 => @retype(at, wording)
+    6..=8 => @offer(at, @model.texts()[at], key)
+    else => @offer(at, wording, key)
+  }
+}
+
+test "imports take and report what a plain model does, whatever went before" (seed: Size) {
+  set_time_limit(120s)
+  var trial = Trial(seed)
+  for _ in 0..60 {
+    trial.step()
+    expect trial.desk.texts("de") == trial.model.texts()
+  }
 }
