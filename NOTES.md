@@ -16,6 +16,8 @@ None.
 10. A balloon is flagged for missing characters exactly when its lettering needs one that the chosen font lacks.
 11. No lettering setting changes a stored wording.
 12. A word is divided only at a soft hyphen between two letters, so dividing has no say in a page that has none.
+13. If a sheet has the original's column, a balloon that has an original takes nothing from a row with a different one.
+14. `i` never replaces a text with an earlier wording, and no import replaces the assistant's wording without saying so.
 
 ## Other rules
 - A line break in a text counts as a space. No line ends at a no-break or thin space, after a lone « or before a lone ! ? ; : or ».
@@ -44,6 +46,7 @@ None.
 - A language is named by a code of two or three letters with optional parts, such as pt-br. Any column of script.csv with such a name is taken for a language, and others are reported and left out.
 - script.csv has to be UTF-8. A blank cell erases nothing, and under `i` a cell that hasn't changed since the last import doesn't replace a wording that was typed here.
 - `i` reports and leaves out a cell that has one of its balloon's earlier wordings, so translators' sheets can come back in any order. To go back to such a wording, type it or use `I`.
+- A typed wording is the assistant's until different words replace it, however often it comes back in a sheet. It keeps its own spacing too.
 - A row is reported and left out if its balloon doesn't exist or has had a row, or if the row's original differs from the one that the balloon has now. A blank one differs unless the balloon's is blank too, even in a row with no other text. Without the original's column, rows go by their numbers alone.
 - Originals that differ only in soft hyphens count as the same, and the balloon keeps its own. In a translation, changed soft hyphens are a new wording.
 - An original is reworded only by typing, so its budgets.csv can't be imported.

@@ -304,7 +304,7 @@ pub fn App.begin_wording(edit self) {
 
 pub fn App.accept_wording(edit self) {
   text = hyphens.from_editor(replace(edit @draft, ""))
-  @change_version(version => version.reword(text))
+  @change_version(version => version.reword(text, is_typed: true))
   @dialog = none
 }
 

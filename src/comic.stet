@@ -36,6 +36,8 @@ pub data Version {
   text: Text = "",
   // What the sheet had when it was last imported.
   imported: Text = "",
+  // Whether `text` was typed here. An older comic.json doesn't say, so ask `is_own`.
+  is_typed: Bool = false,
   // The wordings that `text` has replaced, which older copies of the sheet may still have.
   earlier: List<Text> = [],
   // Each of these three is none until it's adjusted in this language.
@@ -83,10 +85,13 @@ pub fn Language.typography(self) -> Typography {
   }
 }
 
-pub fn Version.reword(edit self, text: Str) {
+// Returns whether the text is the assistant's own wording.
+pub fn Version.is_own(self) -> Bool { not @text.is_blank() and (@is_typed or @text != @imported) }
+
+pub fn Version.reword(edit self, text: Str, is_typed: Bool) {
   if text == @text { return }
   if not @text.is_blank() { @earlier.push_unique(@text) }
-  @text = text
+  (@text, @is_typed) = (text, is_typed)
 }
 
 pub fn Balloon.version(self, code: Str) -> Version { @versions.get(code) else Version {} }

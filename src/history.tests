@@ -13,7 +13,9 @@ fn Speech.change(edit self, text: Str, is_hers: Bool) {
   self = Speech { text, is_hers, last_cell: @last_cell, earlier: @earlier + [@text] }
 }
 
-fn is_same(first: Str, second: Str) -> Bool { first.replace("  ", " ") == second.replace("  ", " ") }
+fn is_same(first: Str, second: Str) -> Bool {
+  first.replace("  ", " ") == second.replace("  ", " ")
+}
 
 // Returns what's reported of the row.
 fn Speech.offer(edit self, cell: Str, is_forced: Bool) -> Text? {
@@ -27,7 +29,12 @@ fn Speech.offer(edit self, cell: Str, is_forced: Bool) -> Text? {
 
   @last_cell = cell
   if is_current and @is_hers { return none }
-  remark: Text? = if @is_hers and @text != "" { "replaces your own wording in de: “{@text}”" } else { none }
+  remark: Text? = if @is_hers and @text != "" {
+    "replaces your own wording in de: “{@text}”"
+  } else {
+    none
+  }
+
   @change(cell, is_hers: false)
   remark
 }

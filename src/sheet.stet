@@ -143,14 +143,20 @@ fn mismatch(book: Comic, row: Row, place: Place, rowless: Map<Text, List<Place>>
 
 fn Outcome.enter(edit self, edit balloon: Balloon, entry: Entry, row: Size) {
   var version = balloon.version(entry.code)
-  if not has_same_words(entry.text, version.text) {
+  is_change = not has_same_words(entry.text, version.text)
+  if is_change {
     @changed += 1
-    if version.text != version.imported and not version.text.is_blank() {
+    if version.is_own() {
       @remarks.push("Row {row} replaces your own wording in {entry.code}: “{version.text}”")
     }
   }
 
-  version.reword(entry.text)
+  if version.is_own() and not is_change {
+    version.is_typed = true  // It has only come back, so it's still hers.
+  } else {
+    version.reword(entry.text, is_typed: false)
+  }
+
   version.imported = entry.text
   balloon.set_version(entry.code, version)
 }

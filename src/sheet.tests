@@ -100,6 +100,13 @@ test "reading a sheet again keeps the assistant's wording, until the translator 
   expect outcome.remarks == ["Row 2 replaces your own wording in fr: “Court”"]
 }
 
+// The sample's versions are as an older comic.json has them, with no `is_typed`.
+test "a wording that was typed in an older comic stays the assistant's too" {
+  book = merge(two_languages(), write(two_languages())).book
+  expect merge(book, "page,panel,balloon,de\n1,1,1,Los!\n").remarks
+    == ["Row 2 replaces your own wording in de: “{short_german}”"]
+}
+
 test "one translator's sheet doesn't undo another's" {
   book = merge(two_languages(), "page,panel,balloon,fr\n1,1,2,Allez !\n").book
   sent = write(book)
