@@ -663,3 +663,17 @@ test "imports take and report what a plain model does, whatever went before" (se
     expect trial.desk.texts("de") == trial.model.texts()
   }
 }
+
+test "a sheet whose accents have become separate characters says what it did" {
+  var desk = Desk(comic_saying([[""]]))
+  start = "page,panel,balloon,en,de / 1,1,1"
+  _ = desk.report_on("{start},Café,Sehr schön hier")
+  _ = desk.report_on("{start},Café,Nett")
+  report = desk.report_on("{start},Café,Sehr scho\u{308}n hier")
+  expect desk.texts("de") == ["Nett"]
+    and report[1].starts_with("Row 2 has an earlier wording in de")
+
+  expect desk.report_on("{start},Cafe\u{301},Kaffee", each("i", "I")) == []
+  expect desk.work.state.notice == "1 text has changed."
+  expect desk.texts("en") == ["Café"] and desk.texts("de") == ["Kaffee"]
+}
