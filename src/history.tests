@@ -13,15 +13,17 @@ fn Speech.change(edit self, text: Str, is_hers: Bool) {
   self = Speech { text, is_hers, last_cell: @last_cell, earlier: @earlier + [@text] }
 }
 
+fn composed(text: Str) -> Text { text.replace("o\u{308}", "ö").replace("u\u{308}", "ü") }
+
 fn is_same(first: Str, second: Str) -> Bool {
-  first.replace("  ", " ") == second.replace("  ", " ")
+  composed(first).replace("  ", " ") == composed(second).replace("  ", " ")
 }
 
 // Returns what's reported of the row.
 fn Speech.offer(edit self, cell: Str, is_forced: Bool) -> Text? {
   is_current = is_same(cell, @text)
   if not is_forced {
-    if cell == @last_cell { return none }
+    if composed(cell) == composed(@last_cell) { return none }
     if not is_current and @earlier.any(wording => is_same(cell, wording)) {
       return "has an earlier wording in de, which is left out: “{cell}”"
     }

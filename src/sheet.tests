@@ -248,6 +248,9 @@ table Original | line: Str | text: Str {
   spaced       | "give"    | "Give the\noars  to René. "
   marked       | "give"    | "Give the oars to Re\u{ad}né."
   stray_marks  | "give"    | "\u{ad} Gi\u{ad}ve the oars to René.\u{ad}"
+  split_accent | "give"    | "Give the oars to Rene\u{301}."
+  split_marked | "give"    | "Give the oars to Rene\u{ad}\u{301}."
+  no_accent    | "rene"    | "Give the oars to Rene."
   keep         | "keep"    | "Keep the oars."
 }
 

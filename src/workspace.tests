@@ -2,6 +2,7 @@
 import json
 import random
 import system { FakeDisk }
+import unicode
 import ./comic { Comic, Version }
 import ./foundry { house_ttf }
 import ./geometry { Rect }
@@ -607,7 +608,8 @@ const wordings: List<Text> = ["Sehr schÃ¶n", "Ruder her", "Ru\u{ad}der her", "FÃ
 
 // Returns a wording as a translator's software might have written it.
 fn respelled(wording: Str, edit rng: random.Rng) -> Text {
-  wording.words().list().join(if rng.below(4) == 0 { "  " } else { " " })
+  spaced = wording.words().list().join(if rng.below(4) == 0 { "  " } else { " " })
+  if rng.below(3) == 0 { unicode.nfd(spaced) } else { unicode.nfc(spaced) }
 }
 
 // The program and the model, taking the same steps.
