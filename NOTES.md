@@ -26,7 +26,7 @@ None.
 - Enter in the editor stores every | between two letters as a soft hyphen, even one that was imported. The original above a translation, the script's list and a word that's named as too wide show no |.
 - `F` takes a name in the comic's folder itself, without the spaces around it. It follows no link out of the folder. A collection (.ttc) or a web font (.woff) is refused.
 - Only the parts of a font that give its widths are read, so damage to its outlines isn't noticed. A variable font has its default widths. A character whose glyph isn't in the font is one that it lacks.
-- Characters are judged in Unicode's composed form (NFC). An accent that's left over is a character of its own, which the screen shows on a dotted circle if it's missing.
+- Characters are judged in Unicode's composed form (NFC), in the lettering and wherever an import compares two texts. An accent that's left over is a character of its own, which the screen shows on a dotted circle if it's missing.
 - In tr and az, an i that's followed by a combining accent gets the same capital as the accented letter, so î is Î however it was typed.
 - The drawing can only set lines a whole number of rows apart, so it rounds their spacing down. A close-up goes by the selected balloon's type.
 - A word that's too wide is found by its lettering, and named as it was typed.

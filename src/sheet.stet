@@ -1,5 +1,6 @@
 // The script as a spreadsheet, with a row for each balloon and a column for each language.
 import csv
+import unicode
 import ./comic { Balloon, Code, Comic }
 import ./hyphens
 import ./spacing
@@ -102,7 +103,8 @@ fn read_rows(book: Comic, edit reader: csv.Reader, columns: [(Size, Code)]) -> L
   rows
 }
 
-fn words_of(text: Str) -> Text { spacing.plain(text).words().list().join(" ") }
+// A letter and its accent count as the accented letter, as they do in the lettering.
+fn words_of(text: Str) -> Text { spacing.plain(unicode.nfc(text)).words().list().join(" ") }
 
 fn has_same_words(first: Str, second: Str) -> Bool { words_of(first) == words_of(second) }
 
@@ -165,7 +167,7 @@ fn Outcome.enter(edit self, edit balloon: Balloon, entry: Entry, row: Size) {
 // mustn't put back a line that has been shortened since.
 fn Outcome.enter_if_new(edit self, edit balloon: Balloon, entry: Entry, row: Size) {
   version = balloon.version(entry.code)
-  if entry.text == version.imported { return }
+  if unicode.nfc(entry.text) == unicode.nfc(version.imported) { return }
   if has_same_words(entry.text, version.text)
       or not version.earlier.any(earlier => has_same_words(entry.text, earlier)) {
     return @enter(edit balloon, entry, row)
