@@ -679,3 +679,61 @@ test "a sheet whose accents have become separate characters says what it did" {
   expect desk.work.state.notice == "1 text has changed."
   expect desk.texts("en") == ["Café"] and desk.texts("de") == ["Kaffee"]
 }
+
+// The right German has been replaced by a wrong one, which was typed or imported.
+fn with_wrong_german() -> Desk {
+  var desk = Desk(comic_saying([[""]]))
+  _ = desk.report_on(oars_in_german("Gib mir die Ruder."))
+  if each(true, false) {
+    _ = desk.report_on(oars_in_german("Behalt die Ruder."))
+  } else {
+    desk.retype("de", "Behalt die Ruder.")
+  }
+
+  desk
+}
+
+const wrong_german_remark =
+  "Row 2 has an earlier wording in de, which is left out: “Behalt die Ruder.”"
+
+test "a wording that was exported and undone doesn't come back with another translator's sheet" {
+  var desk = with_wrong_german()
+  returned = with_french(desk.exported("script.csv"))
+  _ = desk.press(each("u", "uUu", "uuU", "Ade\rXuu"))
+  if each(false, true) { desk.restart() }
+  report = desk.report_on(returned)
+  expect desk.texts("de") == ["Gib mir die Ruder."] and desk.texts("fr") == ["Donne-moi les rames."]
+  expect report[1..] == [wrong_german_remark]
+  expect desk.report_on(returned, "I") == [] and desk.texts("de") == ["Behalt die Ruder."]
+}
+
+test "an undone wording that was never exported is taken again" {
+  var desk = with_wrong_german()
+  _ = desk.press(each("u", "ue", "ueUu"))
+  expect desk.report_on(oars_in_german("Behalt die Ruder.")) == []
+  expect desk.texts("de") == ["Behalt die Ruder."]
+}
+
+test "an export that isn't complete counts if it wrote the sheet" {
+  var desk = with_wrong_german()
+  (blocked, is_out) = each(("script.csv", false), ("de.budgets.csv", true))
+  io.make_folders("book/export/{blocked}")
+  expect desk.press("e").contains("The export isn't complete")
+  _ = desk.press("u")
+  expect desk.report_on(oars_in_german("Behalt die Ruder.")).has(wrong_german_remark) == is_out
+}
+
+test "an exported wording that was undone fills a blank, and replaces no text" {
+  var desk = Desk(comic_saying([[""]]))
+  rows = "page,panel,balloon,en,de / 1,1,1,Give me the oars.,Gib mir die Ruder."
+  _ = desk.report_on(rows)
+  _ = desk.press("eu")
+  if each(false, true) { desk.restart() }
+  if each(true, false) {
+    expect desk.report_on(rows) == []
+    expect desk.texts("en") == ["Give me the oars."] and desk.texts("de") == ["Gib mir die Ruder."]
+  } else {
+    _ = desk.report_on(oars_in_german("Ruder her!"))
+    expect desk.report_on(rows).size == 2 and desk.texts("de") == ["Ruder her!"]
+  }
+}
