@@ -616,12 +616,13 @@ fn respelled(wording: Str, edit rng: random.Rng) -> Text {
 type Trial { desk: Desk, model: History, rng: random.Rng }
 
 fn Trial.new(seed: Size) -> Trial {
-  var book = comic_saying([["Yes.", "Yes.", "Yes."]])
+  var book = comic_saying([["Yes.", "Yes."]])
   _ = book.add_language("de")
-  Trial { desk: Desk(book), model: History(), rng: random.new(seed) }
+  Trial { desk: Desk(book), model: History(2), rng: random.new(seed) }
 }
 
 fn Trial.select(edit self, at: Size) {
+  if @desk.work.state.book.languages.size == 1 { @press("Ade\r", model => model.add_german()) }
   @desk.work.state.go_to(app.Cursor { language: 1, item: :balloon(0, at) })
 }
 
@@ -634,7 +635,7 @@ fn Trial.retype(edit self, at: Size, text: Str) {
 fn Trial.offer(edit self, at: Size, wording: Str, key: Str) {
   if wording == "" { return }
   cell = respelled(wording, edit @rng)
-  report = @desk.report_on("page,panel,balloon,en,de / 1,1,{at + 1},Yes.,{cell}", key)
+  report = @desk.report_on("page,panel,balloon,de / 1,1,{at + 1},{cell}", key)
   expected: List<Text> = if @model.offer(at, cell, is_forced: key == "I") is some(remark) {
     ["Row 2 {remark}"]
   } else {
@@ -644,15 +645,37 @@ fn Trial.offer(edit self, at: Size, wording: Str, key: Str) {
   expect report.filter(remark => remark.starts_with("Row")) == expected
 }
 
+fn Trial.press(edit self, keys: Str, in_model: fn(edit History)) {
+  _ = @desk.press(keys)
+  in_model(edit @model)
+}
+
+fn Trial.rearrange(edit self, at: Size) {
+  @select(at)
+  match @rng.below(6) {
+    0 => @press("X", model => model.remove_german())
+    1 => @press("b", model => model.add_balloon())
+    2 if @model.texts().size > 1 => @press("x", model => model.remove_balloon(at))
+    else => @press("<", model => model.move_up(at))
+  }
+}
+
 fn Trial.step(edit self) {
   at = @rng.below(@model.texts().size)
   wording = wordings[@rng.below(wordings.size)]
   key = if @rng.below(4) == 0 { "I" } else { "i" }
-  match @rng.below(18) {
-    0 => @desk.restart()
+  match @rng.below(36) {
+    0 => {
+      @desk.restart()
+      @model.restart()
+    }
     1 => @retype(at, "")
-    2..=5 => @retype(at, wording)
-    6..=8 => @offer(at, @model.texts()[at], key)
+    2..=6 => @retype(at, wording)
+    7..=11 => @press("e", model => model.export())
+    12..=15 => for _ in 0..=@rng.below(4) { @press("u", model => model.undo()) }
+    16..=18 => for _ in 0..=@rng.below(3) { @press("U", model => model.redo()) }
+    19..=22 => @rearrange(at)
+    23..=25 => @offer(at, @model.texts()[at], key)
     else => @offer(at, wording, key)
   }
 }
@@ -660,7 +683,7 @@ fn Trial.step(edit self) {
 test "imports take and report what a plain model does, whatever went before" (seed: Size) {
   set_time_limit(120s)
   var trial = Trial(seed)
-  for _ in 0..60 {
+  for _ in 0..100 {
     trial.step()
     expect trial.desk.texts("de") == trial.model.texts()
   }
