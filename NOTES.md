@@ -1,7 +1,7 @@
 # Notes
 
 ## Open questions
-None.
+- If undoing an exported wording leaves a text blank, `i` still takes that wording. Should it also once the blank has been given other words? For now it's then reported and left out, since it would replace the corrected line (rule 14). `I` takes it.
 
 ## Rules that must always hold
 1. No word is ever dropped or cut off to make a fit, in any font, capitals, spacing or size. Joining each divided word again gives back every word of the text, in order. A line that's too long is kept whole, and flagged.
@@ -46,6 +46,7 @@ None.
 - A language is named by a code of two or three letters with optional parts, such as pt-br. Any column of script.csv with such a name is taken for a language, and others are reported and left out.
 - script.csv has to be UTF-8. A blank cell erases nothing, and under `i` a cell that hasn't changed since the last import doesn't replace a wording that was typed here.
 - `i` reports and leaves out a cell that has one of its balloon's earlier wordings, so translators' sheets can come back in any order. To go back to such a wording, type it or use `I`.
+- A wording that was exported and then undone is an earlier one too, through any undo, redo or restart, unless the undo left that text blank. An export counts once it has written script.csv, and is no step to undo. Removing a language forgets its wordings.
 - A typed wording is the assistant's until different words replace it, however often it comes back in a sheet. It keeps its own spacing too.
 - A row is reported and left out if its balloon doesn't exist or has had a row, or if the row's original differs from the one that the balloon has now. A blank one differs unless the balloon's is blank too, even in a row with no other text. Without the original's column, rows go by their numbers alone.
 - Originals that differ only in soft hyphens count as the same, and the balloon keeps its own. In a translation, changed soft hyphens are a new wording.

@@ -1,5 +1,6 @@
 // The state of the interface, and what the assistant can do to it. Nothing here uses a port.
 import ./comic { Comic, Edition, Language, Page, Version }
+import ./exports { Exports }
 import ./fit { PanelFit }
 import ./font { Font, Percent, TypeSize }
 import ./hyphens
@@ -28,6 +29,9 @@ pub type App {
   pub readonly revision: Int = 0,
   past: List<Frozen<Snapshot>> = [],
   future: List<Frozen<Snapshot>> = [],
+  exports: Exports = Exports(),
+  // The id for the next balloon.
+  next_id: Int,
   // A run of arrow keys on one thing is undone as one change.
   last_nudge: (Cursor, Tool)? = none,
   pub tool: Tool = :move,
@@ -44,8 +48,14 @@ pub type App {
 }
 
 pub fn App.new(take book: Comic) -> App {
+  var next_id = 0
+  book.edit_balloons(balloon => {
+    balloon.id = next_id
+    next_id += 1
+  })
+
   fits = Frozen.of(fit.fit_page(book.pages[0].value, book.languages[0]))
-  App { book, fits }
+  App { book, fits, next_id }
 }
 
 pub fn App.page(self) -> read Page { @book.pages[@cursor.page].value }
@@ -90,7 +100,10 @@ fn App.change_page(edit self, change: fn(edit Page) -> Item) {
 pub fn App.undo(edit self) {
   earlier = @past.pop() else return @say("There's nothing to undo.")
   @future.push(@snapshot())
-  @load(earlier.book, earlier.cursor)
+  var book = earlier.book
+  @exports.rewind(edit book, @past.size)
+  book.share_pages(@book)
+  @load(book, earlier.cursor)
 }
 
 pub fn App.redo(edit self) {
@@ -98,6 +111,9 @@ pub fn App.redo(edit self) {
   @past.push(@snapshot())
   @load(later.book, later.cursor)
 }
+
+// Call this once the comic's wordings are in a sheet. It isn't a change, so it can't be undone.
+pub fn App.note_export(edit self) { @exports.add(@book, @past.size) }
 
 pub fn App.say(edit self, message: Str) { @notice = message }
 
@@ -143,7 +159,9 @@ pub fn App.add_balloon(edit self) {
   selected = @cursor.item
   panel =
     layout.panel_of(@page(), selected) else return @say("Select a panel first, or add one with p.")
-  @change_page(page => layout.add_balloon(edit page, panel, selected))
+  id = @next_id
+  @next_id += 1
+  @change_page(page => layout.add_balloon(edit page, panel, selected, id))
   @tool = :move
 }
 

@@ -16,7 +16,7 @@ test "a run of arrow keys is undone and redone as one change" {
   app.undo()
   expect app.page().faces[0] == rect(30, 32, 20, 16)
   app.undo()
-  expect app.book == two_languages()
+  expect app.book == App(two_languages()).book
   app.redo()
   expect app.page().faces[0] == rect(30, 32, 20, 16)
 }
@@ -41,10 +41,10 @@ test "pages are added, reordered and removed, but one always stays" {
   var app = on(:page)
   app.add_page()
   app.reorder_selected(-1)
-  expect app.cursor.page == 0 and app.book.pages[1].value == conversation()
+  expect app.cursor.page == 0 and app.book.pages[1].value == App(two_languages()).page()
   app.remove_selected()
   app.remove_selected()
-  expect app.book == two_languages() and app.notice == "That's the only page."
+  expect app.book == App(two_languages()).book and app.notice == "That's the only page."
 }
 
 // Each of these is about the first balloon, in German or in French.

@@ -40,6 +40,8 @@ pub data Version {
   is_typed: Bool = false,
   // The wordings that `text` has replaced, which older copies of the sheet may still have.
   earlier: List<Text> = [],
+  // The wordings that replaced `text`, and were exported before that was undone.
+  undone: List<Text> = [],
   // Each of these three is none until it's adjusted in this language.
   oval: Oval? = none,
   speaker: Point? = none,
@@ -53,7 +55,11 @@ pub data Balloon {
   speaker: Point,
   type_percent: Percent = 100,
   versions: Map<Text, Version> = Map(),
+  // Tells it from the others while the program runs, wherever it's moved in the script.
+  id: Int = 0,
 }
+
+pub Balloon is Json { skip id }
 
 // The balloons are in the order of the script.
 pub data Panel { frame: Rect, balloons: List<Balloon> = [] }
@@ -91,7 +97,8 @@ pub fn Version.is_own(self) -> Bool { not @text.is_blank() and (@is_typed or @te
 pub fn Version.reword(edit self, text: Str, is_typed: Bool) {
   if text == @text { return }
   if not @text.is_blank() { @earlier.push_unique(@text) }
-  (@text, @is_typed) = (text, is_typed)
+  for wording in @undone { @earlier.push_unique(wording) }
+  (@text, @is_typed, @undone) = (text, is_typed, [])
 }
 
 pub fn Balloon.version(self, code: Str) -> Version { @versions.get(code) else Version {} }
@@ -145,6 +152,15 @@ pub fn Balloon.set_version(edit self, code: Str, take version: Version) {
   claim changes_only(old self, self, code)
 
   @versions[code] = version
+}
+
+// Remembers each wording that the balloon was exported with, and no longer has.
+pub fn Balloon.note_undone(edit self, exported: Balloon) {
+  for code, sent in exported.versions {
+    if sent.text.is_blank() { continue }
+    edit version = @versions.get_or_insert(code, Version {})
+    if version.text != sent.text { version.undone.push_unique(sent.text) }
+  }
 }
 
 // A change to the original also reaches each translation that still follows it.
@@ -207,6 +223,25 @@ pub fn Comic.new(original: Code) -> Comic {
   }
 }
 
+// A page that this leaves as it was is still shared with the versions that undo keeps.
+pub fn Comic.edit_balloons(edit self, change: fn(edit Balloon)) {
+  for edit shared in @pages {
+    var page = copy shared.value
+    for edit panel in page.panels {
+      for edit balloon in panel.balloons { change(edit balloon) }
+    }
+
+    if page != shared.value { shared = Frozen.of(page) }
+  }
+}
+
+// Saves memory, where a page is the same in both.
+pub fn Comic.share_pages(edit self, other: Comic) {
+  for at, edit page in @pages {
+    if other.pages.get(at) is some(same) and same == page { page = same }
+  }
+}
+
 pub fn Comic.find_language(self, code: Str) -> Size? {
   @languages.find_where(language => language.code == code)
 }
@@ -227,11 +262,5 @@ pub fn Comic.remove_translation(edit self, index: Size) {
   code = @languages[index].code
   @languages.remove(index)
   @removed.push(code)
-  for edit shared in @pages {
-    shared.edit_value(
-      page => for edit panel in page.panels {
-        for edit balloon in panel.balloons { balloon.versions.retain((other, _) => other != code) }
-      }
-    )
-  }
+  @edit_balloons(balloon => balloon.versions.retain((other, _) => other != code))
 }

@@ -167,6 +167,8 @@ fn Placements.budgets(self, book: Comic) -> Text {
   sheet.byte_order_mark + writer.take_text()
 }
 
+pub const script_name = "script.csv"
+
 pub fn placements_name(code: Str) -> Text { "{code}.placements.json" }
 
 pub fn budgets_name(code: Str) -> Text { "{code}.budgets.csv" }
@@ -181,7 +183,7 @@ pub fn all_languages(book: Comic) -> Export {
   }
 
   var export = Export {
-    files: [File { name: "script.csv", contents: sheet.write(book) }],
+    files: [File { name: script_name, contents: sheet.write(book) }],
     flagged: [],
   }
 

@@ -13,7 +13,13 @@ data Speech {
 
 fn Speech.change(edit self, text: Str, is_hers: Bool) {
   if text == @text { return }
-  self = Speech { balloon: @balloon, text, is_hers, last_cell: @last_cell, earlier: @earlier + @undone + [@text] }
+  self = Speech {
+    balloon: @balloon,
+    text,
+    is_hers,
+    last_cell: @last_cell,
+    earlier: @earlier + @undone + [@text],
+  }
 }
 
 fn composed(text: Str) -> Text { text.replace("o\u{308}", "ö").replace("u\u{308}", "ü") }
@@ -26,9 +32,9 @@ fn is_same(first: Str, second: Str) -> Bool {
 fn Speech.offer(edit self, cell: Str, is_forced: Bool) -> Text? {
   is_current = is_same(cell, @text)
   if not is_forced {
-    is_undone = @text != "" and @undone.any(wording => is_same(cell, wording))
+    is_undone = not is_current and @text != "" and @undone.any(wording => is_same(cell, wording))
     if not is_undone and composed(cell) == composed(@last_cell) { return none }
-    if not is_current and (is_undone or @earlier.any(wording => is_same(cell, wording))) {
+    if is_undone or (not is_current and @earlier.any(wording => is_same(cell, wording))) {
       return "has an earlier wording in de, which is left out: “{cell}”"
     }
   }
@@ -57,7 +63,10 @@ data State { speeches: List<Speech>, has_german: Bool = true }
 pub type History { now: State, past: List<State> = [], future: List<State> = [], balloons: Int }
 
 pub fn History.new(balloons: Size) -> History {
-  History { now: State { speeches: List.filled_by(balloons, balloon => Speech { balloon }) }, balloons }
+  History {
+    now: State { speeches: List.filled_by(balloons, balloon => Speech { balloon }) },
+    balloons,
+  }
 }
 
 pub fn History.texts(self) -> List<Text> { @now.speeches.map(speech => speech.text) }
@@ -106,7 +115,9 @@ pub fn History.export(edit self) {
 pub fn History.undo(edit self) {
   var restored = @past.pop() else return
   for edit speech in restored.speeches {
-    speech.learn_from(@now.speeches.first_where(later => later.balloon == speech.balloon) else continue)
+    speech.learn_from(
+      @now.speeches.first_where(later => later.balloon == speech.balloon) else continue
+    )
   }
 
   @future.push(replace(edit @now, restored))

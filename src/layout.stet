@@ -91,7 +91,7 @@ fn faces_in(page: Page, frame: Rect) -> List<Rect> {
 }
 
 // Adds a balloon at the end of the panel's script. It points at the selected face, or the nearest.
-pub fn add_balloon(edit page: Page, panel: Size, selected: Item) -> Item {
+pub fn add_balloon(edit page: Page, panel: Size, selected: Item, id: Int) -> Item {
   frame = page.panels[panel].frame
   box = if page.panels[panel].balloons.last() is some(last) {
     box_after(last.oval.box, frame, gutter)
@@ -105,7 +105,7 @@ pub fn add_balloon(edit page: Page, panel: Size, selected: Item) -> Item {
     .min_by(face => (face.x - center.x).pow(2) + (face.y - center.y).pow(2))
   below = Point { x: center.x, y: min(box.bottom() + 8, frame.bottom()) }
   speaker = if selected is :face(index) { page.faces[index].center() } else { nearest else below }
-  page.panels[panel].balloons.push(Balloon { oval: Oval { box }, speaker })
+  page.panels[panel].balloons.push(Balloon { oval: Oval { box }, speaker, id })
   :balloon(panel, page.panels[panel].balloons.size - 1)
 }
 

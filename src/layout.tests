@@ -14,8 +14,8 @@ test "new panels fill the page in rows" {
 test "a new balloon points at the selected face, or else the nearest" {
   var page = conversation()
   page.panels[0].balloons.clear()
-  expect add_balloon(edit page, 0, :face(1)) == :balloon(0, 0)
-  expect add_balloon(edit page, 0, :panel(0)) == :balloon(0, 1)
+  expect add_balloon(edit page, 0, :face(1), id: 0) == :balloon(0, 0)
+  expect add_balloon(edit page, 0, :panel(0), id: 1) == :balloon(0, 1)
   expect page.panels[0].balloons.map(balloon => balloon.speaker) == [point(62, 39), point(62, 39)]
 }
 
@@ -28,7 +28,7 @@ test "new things are on the page, however small it is" (
     panel = add_panel(edit page)
     face = add_face(edit page, panel)
     for selected in [panel, face, panel, face] {
-      _ = add_balloon(edit page, page.panels.size - 1, selected)
+      _ = add_balloon(edit page, page.panels.size - 1, selected, id: items(page).size)
     }
   }
 

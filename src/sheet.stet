@@ -108,6 +108,10 @@ fn words_of(text: Str) -> Text { spacing.plain(unicode.nfc(text)).words().list()
 
 fn has_same_words(first: Str, second: Str) -> Bool { words_of(first) == words_of(second) }
 
+fn is_among(text: Str, wordings: [Text]) -> Bool {
+  wordings.any(wording => has_same_words(text, wording))
+}
+
 // Rows are matched to balloons by this, so marking a word doesn't make an original another line.
 fn line_of(original: Str) -> Text { words_of(original.replace(hyphens.soft, "")) }
 
@@ -167,11 +171,11 @@ fn Outcome.enter(edit self, edit balloon: Balloon, entry: Entry, row: Size) {
 // mustn't put back a line that has been shortened since.
 fn Outcome.enter_if_new(edit self, edit balloon: Balloon, entry: Entry, row: Size) {
   version = balloon.version(entry.code)
-  if unicode.nfc(entry.text) == unicode.nfc(version.imported) { return }
-  if has_same_words(entry.text, version.text)
-      or not version.earlier.any(earlier => has_same_words(entry.text, earlier)) {
-    return @enter(edit balloon, entry, row)
-  }
+  is_change = not has_same_words(entry.text, version.text)
+  is_undone = is_change and not version.text.is_blank() and is_among(entry.text, version.undone)
+  if not is_undone and unicode.nfc(entry.text) == unicode.nfc(version.imported) { return }
+  is_earlier = is_undone or (is_change and is_among(entry.text, version.earlier))
+  if not is_earlier { return @enter(edit balloon, entry, row) }
 
   if not @remarks.has(earlier_wording_hint) { @remarks.insert(0, earlier_wording_hint) }
   @remarks.push(

@@ -124,7 +124,7 @@ test "a shout that lacks a whole alphabet shows its size, its budget and each ch
 test "Esc leaves a text as it was" {
   var desk = Desk(two_languages())
   _ = desk.press("\t\t\rq x{escape}")
-  expect desk.state.book == two_languages() and desk.state.request is none
+  expect desk.state.book == App(two_languages()).book and desk.state.request is none
 }
 
 test "the next flag may be on another page, or earlier on this one" {
@@ -161,7 +161,8 @@ test "the help lists every key on a small screen, and keys do nothing behind it"
   expect Command.all.all(command => screen.contains("{command.key}  {command.help}"))
   expect keys.other_keys.all(((key, help)) => screen.contains("{key}  {help}"))
   expect screen.contains("close")
-  expect not desk.press(escape).contains("this list") and desk.state.book == two_languages()
+  expect not desk.press(escape).contains("this list")
+    and desk.state.book == App(two_languages()).book
 }
 
 test "no two commands share a key" {
@@ -201,7 +202,7 @@ test "after any keys, the screen is up to date and undo leads back to the start"
 
   _ = desk.press(escape)
   _ = desk.press("u".repeat(steps.size))
-  expect desk.state.book == two_languages()
+  expect desk.state.book == App(two_languages()).book
 }
 
 type Adjustment =
@@ -278,6 +279,6 @@ test "no lettering setting changes a wording, and one u undoes each" (steps: Lis
     _ = desk.press("u")
     expect desk.state.book == before
     _ = desk.press("U")
-    expect store.decode(store.encode(desk.state.book)) == desk.state.book
+    expect App(store.decode(store.encode(desk.state.book))).book == desk.state.book
   }
 }

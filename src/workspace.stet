@@ -101,7 +101,11 @@ fn Workspace.export(edit self, folder: Path) {
 
   exported = export.all_languages(@state.book)
   io.make_folders("{folder}/export")
-  for file in exported.files { io.save(export_path(folder, file.name), file.contents) }
+  for file in exported.files {
+    io.save(export_path(folder, file.name), file.contents)
+    if file.name == export.script_name { @state.note_export() }  // A later file may fail.
+  }
+
   for code in @state.book.removed {
     remove_file(export_path(folder, export.placements_name(code)))
     remove_file(export_path(folder, export.budgets_name(code)))

@@ -107,7 +107,7 @@ test "I says why it changes nothing in the original, or without the language's c
   returned = "page,panel,balloon,en,fr\n1,1,2,Then get going!,Allez !\n"
   expect desk.load_sheet("I", returned).contains("This is the original.")
   expect desk.load_sheet("lI", returned).contains("it has no column for this language.")
-  expect desk.work.state.book == two_languages()
+  expect desk.work.state.book == App(two_languages()).book
 }
 
 test "a column that became a language is named, and stays out once it's removed" {
@@ -621,6 +621,7 @@ fn Trial.new(seed: Size) -> Trial {
   Trial { desk: Desk(book), model: History(2), rng: random.new(seed) }
 }
 
+// Adds the German again first, if it has been removed.
 fn Trial.select(edit self, at: Size) {
   if @desk.work.state.book.languages.size == 1 { @press("Ade\r", model => model.add_german()) }
   @desk.work.state.go_to(app.Cursor { language: 1, item: :balloon(0, at) })
@@ -634,6 +635,7 @@ fn Trial.retype(edit self, at: Size, text: Str) {
 
 fn Trial.offer(edit self, at: Size, wording: Str, key: Str) {
   if wording == "" { return }
+  @select(at)
   cell = respelled(wording, edit @rng)
   report = @desk.report_on("page,panel,balloon,de / 1,1,{at + 1},{cell}", key)
   expected: List<Text> = if @model.offer(at, cell, is_forced: key == "I") is some(remark) {
