@@ -673,3 +673,21 @@ test "in any lettering, words are kept, lines fit, flags are true and budgets ho
 
   expect fitting > 200 and too_long > 200 and 100 < complete < 800 and divided > 50
 }
+
+// Its first two words need a larger oval than all five do, and no smaller one gets past the faces.
+fn believing() -> Page {
+  text = "glaube selbstverständlich darüber nicht ist"
+  balloons = [saying(oval(87, 167, 17, 10), point(112, 180), "", text)]
+  Page {
+    width: 170,
+    height: 260,
+    panels: [Panel { frame: rect(87, 155, 77, 31), balloons }],
+    faces: [rect(104, 177, 10, 8), rect(101, 178, 10, 8)],
+  }
+}
+
+test "a line that fits the oval that was grown for its start has no budget" {
+  fitted = first_panel(believing()).balloons[0]
+  expect fitted.oval == oval(87, 157, 22, 20)
+  expect fitted.overflow is none and fitted.flags == []
+}
