@@ -57,13 +57,11 @@ pub spec fn Stage.holds_text(self, oval: Oval, at: Int) -> Bool {
   growth.holds(oval, @seeds[at].placed, @seeds[at].passage, @seeds[at].type_size)
 }
 
-// Only a balloon that has a budget may be too small for its text.
+// A balloon has a budget just if it's too small for its text.
 pub spec fn Stage.flags_overflow(self, arranged: Arrangement) -> Bool {
   arranged.ovals.size == @seeds.size
     and arranged.budgets.size == @seeds.size
-    and every at, oval in arranged.ovals {
-      arranged.budgets[at] is not none or @holds_text(oval, at)
-    }
+    and every at, oval in arranged.ovals { (arranged.budgets[at] is none) == @holds_text(oval, at) }
 }
 
 fn Stage.as_placed(self) -> List<Oval> { @seeds.map(seed => seed.placed) }
@@ -237,7 +235,9 @@ fn Stage.share_out(self) -> Arrangement {
 
     invariant every done in 0..ovals.size {
       if done < at or is_settled[done] {
-        budgets[done] is not none or @holds_text(ovals[done], done)
+        (budgets[done] is none) == @holds_text(ovals[done], done)
+      } else {
+        budgets[done] is none
       }
     }
 

@@ -63,9 +63,24 @@ spec fn divides_only_to_fit(fitted: BalloonFit, balloon: Balloon, language: Lang
   }
 }
 
+// A line that's called too long doesn't fit its oval, however its words may be divided there.
+spec fn is_too_long_if_said(fitted: BalloonFit, balloon: Balloon, language: Language) -> Bool {
+  passage = Passage(balloon.version(language.code).text, language.typography())
+  (box, has_grown) = (fitted.oval.box, fitted.oval != balloon.placed(language.code))
+  if fitted.overflow is none {
+    true
+  } else if has_grown and rules.lacks_only_hyphen(passage.words, passage.setting) {
+    not passage.fits_whole(box.width, box.height, fitted.type_size)
+  } else {
+    not passage.fits(box.width, box.height, fitted.type_size)
+  }
+}
+
+// No word is divided, and no line called too long, without need.
 spec fn is_sparing(fitted: PanelFit, panel: Panel, language: Language) -> Bool {
   fitted.balloons.size == panel.balloons.size and every at, balloon in panel.balloons {
     divides_only_to_fit(fitted.balloons[at], balloon, language)
+      and is_too_long_if_said(fitted.balloons[at], balloon, language)
   }
 }
 
