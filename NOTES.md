@@ -18,6 +18,7 @@
 12. A word is divided only at a soft hyphen between two letters, so dividing has no say in a page that has none.
 13. If a sheet has the original's column, a balloon that has an original takes nothing from a row with a different one.
 14. `i` never replaces a text with an earlier wording, and no import replaces the assistant's wording without saying so.
+15. A line that's called too long doesn't fit its exported oval.
 
 ## Other rules
 - A line break in a text counts as a space. No line ends at a no-break or thin space, after a lone « or before a lone ! ? ; : or ».

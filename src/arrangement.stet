@@ -53,7 +53,7 @@ spec fn Stage.is_tidy(self, seed: Seed, grown: Oval) -> Bool {
     and every other in @elsewhere { geometry.are_apart(grown, other) }
 }
 
-pub spec fn Stage.holds_text(self, oval: Oval, at: Int) -> Bool {
+pub fn Stage.holds_text(self, oval: Oval, at: Int) -> Bool {
   growth.holds(oval, @seeds[at].placed, @seeds[at].passage, @seeds[at].type_size)
 }
 
@@ -247,7 +247,8 @@ fn Stage.share_out(self) -> Arrangement {
       ovals[at] = grown
     } else {
       (fitting, largest) = longest_start(room, seed)
-      (ovals[at], budgets[at]) = (largest, budget_for(room, seed, fitting))
+      if not @holds_text(largest, at) { budgets[at] = budget_for(room, seed, fitting) }
+      ovals[at] = largest
     }
   }
 
