@@ -2,6 +2,7 @@
 
 ## Open questions
 - If undoing an exported wording leaves a text blank, `i` still takes that wording. Should it also once the blank has been given other words? For now it's then reported and left out, since it would replace the corrected line (rule 14). `I` takes it.
+- Very rarely, a balloon could grow to fit its line, but would stop fitting once a neighbor was cut to its budget. Is it right that it then stays as it was placed, with a budget? That keeps both rule 4 and rule 15.
 
 ## Rules that must always hold
 1. No word is ever dropped or cut off to make a fit, in any font, capitals, spacing or size. Joining each divided word again gives back every word of the text, in order. A line that's too long is kept whole, and flagged.
@@ -41,7 +42,7 @@
 - Growth doesn't stretch a balloon past three times as wide as it's high, or twice as high as it's wide.
 - A tail runs from the middle of the oval as it was placed, and stops 1 mm short of the face that it's aimed at. It doesn't follow a face that's moved. Only its middle line counts, so its edge can lie over a face or under a grown balloon with no flag.
 - A balloon may be placed by hand over a face, a border or another balloon, and is then flagged. So is one that has no text, hides its own tail or has its tail across a face.
-- A balloon whose text can't fit grows to hold as much as it can. Its budget is how many characters of that text fit, counting spaces, and an accented letter as one. It stops short of the first word at which the line couldn't end, even if a longer start would fit. A new wording may need a little more room or less, and is checked again.
+- A balloon whose text can't fit grows to hold as much as it can. If that oval holds the whole text after all, the text fits (but see the open question). Otherwise its budget is how many characters of that text fit, counting spaces, and an accented letter as one. It stops short of the first word at which the line couldn't end, even if a longer start would fit. A new wording may need a little more room or less, and is checked again.
 - Where balloons of two panels were each placed over the other's panel, as when one reaches into an inset, they always keep to their shares.
 - Panels, faces, and the order and number of balloons are shared by all languages.
 - A language is named by a code of two or three letters with optional parts, such as pt-br. Any column of script.csv with such a name is taken for a language, and others are reported and left out.

@@ -27,6 +27,8 @@ pub data Seed {
   keep_visible: List<Point>,
 }
 
+fn Seed.grown_in(self, room: Room) -> Oval? { room.grow(@placed, @tail, @passage, @type_size) }
+
 // A panel in one language. `elsewhere` has the ovals of the page's other panels.
 pub data Stage { frame: Rect, faces: [Rect], elsewhere: [Oval], seeds: List<Seed> }
 
@@ -187,7 +189,7 @@ fn Stage.take_turns(self) -> List<Oval>? {
   for at, seed in @seeds {
     invariant every done in 0..at { @holds_text(ovals[done], done) }
 
-    ovals[at] = try @room(ovals, at).grow(seed.placed, seed.tail, seed.passage, seed.type_size)
+    ovals[at] = try seed.grown_in(@room(ovals, at))
   }
 
   ovals
@@ -213,11 +215,48 @@ fn Stage.settle(self) -> (List<Oval>, List<Bool>) {
     }
 
     room = @shared_room(ovals, at, nobody)
-    ovals[at] = room.grow(seed.placed, seed.tail, seed.passage, seed.type_size) else continue
+    ovals[at] = seed.grown_in(room) else continue
     is_settled[at] = true
   }
 
   (ovals, is_settled)
+}
+
+// Returns whether the text at `at` would fit in each larger share that cutting the panel's other
+// lines could leave it.
+fn Stage.outlasts_cuts(self, ovals: [Oval], at: Size, is_settled: [Bool]) -> Bool {
+  var settled_by_share = Map<Rect, List<Bool>>()
+  settled_by_share[@shared_room(ovals, at, is_settled).share] = is_settled
+  for other, seed in @seeds {
+    if other == at or is_settled[other] { continue }
+    if seed.grown_in(@shared_room(ovals, other, is_settled)) is not none { continue }
+    for found in settled_by_share.values() {
+      var more = found
+      more[other] = true
+      _ = settled_by_share.get_or_insert(@shared_room(ovals, at, more).share, more)
+    }
+  }
+
+  settled_by_share.values()[1..].all(more => {
+    (seed, room) = (@seeds[at], @shared_room(ovals, at, more))
+    seed.grown_in(room) is not none or @holds_text(longest_start(room, seed).1, at)
+  })
+}
+
+// Returns the oval of a balloon that couldn't settle, and its budget if its text is too long.
+fn Stage.fill_share(self, ovals: [Oval], at: Size, is_settled: [Bool]) -> (Oval, Size?) {
+  claim @room(ovals, at).is_respected(@seeds[at].placed, @seeds[at].tail, result.0)
+  claim (result.1 is none) == @holds_text(result.0, at)
+
+  (seed, room) = (@seeds[at], @shared_room(ovals, at, is_settled))
+  if seed.grown_in(room) is some(grown) { return (grown, none) }
+  (fitting, largest) = longest_start(room, seed)
+
+  // A start can need a larger oval than the whole text, and that one may find a place. But more
+  // room can lead to another start's oval, and no line may stop fitting when a neighbor is cut.
+  is_fragile = @holds_text(largest, at) and not @outlasts_cuts(ovals, at, is_settled)
+  oval = if is_fragile { seed.placed } else { largest }
+  if @holds_text(oval, at) { (oval, none) } else { (oval, budget_for(room, seed, fitting)) }
 }
 
 // Those that can't settle divide what the others have left. If one of them is reworded, it either
@@ -227,7 +266,7 @@ fn Stage.share_out(self) -> Arrangement {
 
   (settled, is_settled) = @settle()
   var ovals = settled, budgets = List.filled<Size?>(@seeds.size, none)
-  for at, seed in @seeds {
+  for at in 0..@seeds.size {
     invariant @is_respected(ovals)
     invariant every later in at..ovals.size {
       is_settled[later] or ovals[later] == @seeds[later].placed
@@ -242,14 +281,7 @@ fn Stage.share_out(self) -> Arrangement {
     }
 
     if is_settled[at] { continue }
-    room = @shared_room(ovals, at, is_settled)
-    if room.grow(seed.placed, seed.tail, seed.passage, seed.type_size) is some(grown) {
-      ovals[at] = grown
-    } else {
-      (fitting, largest) = longest_start(room, seed)
-      if not @holds_text(largest, at) { budgets[at] = budget_for(room, seed, fitting) }
-      ovals[at] = largest
-    }
+    (ovals[at], budgets[at]) = @fill_share(ovals, at, is_settled)
   }
 
   Arrangement { ovals, budgets }

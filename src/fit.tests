@@ -691,3 +691,41 @@ test "a line that fits the oval that was grown for its start has no budget" {
   expect fitted.oval == oval(87, 157, 22, 20)
   expect fitted.overflow is none and fitted.flags == []
 }
+
+// The first text only fits in the oval of one of its starts, and the other two are too long.
+fn with_neighbor_at(left: Int, top: Int) -> Page {
+  too_long = "Ja " + "W".repeat(40)
+  balloons = [
+    saying(oval(2, 6, 17, 9), point(24, 15), "", "glaube Geschwindigkeit ist darüber"),
+    saying(oval(left, top, 12, 6), point(left + 14, top + 3), "", too_long),
+    saying(oval(36, 50, 12, 6), point(50, 53), "", too_long),
+  ]
+  one_panel(rect(0, 0, 53, 58), balloons, [rect(19, 11, 10, 8)])
+}
+
+test "a balloon doesn't grow into a fit that cutting its neighbors would take away" {
+  fitted = first_panel(with_neighbor_at(18, 38)).balloons[0]
+  expect fitted.oval == oval(2, 6, 17, 9) and fitted.overflow is not none
+}
+
+test "budgets hold, and are needed, beside a line that fits in the oval of one of its starts" {
+  var rng = random.new(1), fitting = 0
+  for left in 0..40 by 4 {
+    for top in 26..50 by 4 {
+      var lasting = believing()
+      lasting.panels[0].frame = rect(87, 155, 77, 80)
+      lasting.panels[0].balloons.push(
+        saying(oval(87 + left, 175 + top, 12, 6), point(160, 230), "", "Ja " + "W".repeat(40))
+      )
+      for page in [with_neighbor_at(left, top), lasting] {
+        expect_budgets_hold_on_page(page, edit rng)
+        fitted = first_panel(page).balloons[0]
+        expect (fitted.overflow is none)
+          == Passage(fitted.text()).fits(fitted.oval.box.width, fitted.oval.box.height, 7)
+        if fitted.overflow is none { fitting += 1 }
+      }
+    }
+  }
+
+  expect fitting >= 60
+}
