@@ -1,7 +1,7 @@
 // The script as a spreadsheet, with a row for each balloon and a column for each language.
 import csv
 import unicode
-import ./comic { Balloon, Code, Comic }
+import ./comic { Balloon, Code, Comic, Version }
 import ./hyphens
 import ./spacing
 
@@ -147,7 +147,15 @@ fn mismatch(book: Comic, row: Row, place: Place, rowless: Map<Text, List<Place>>
   }
 }
 
+// The assistant's wording is still there, and still hers.
+spec fn keeps_own(before: Version, after: Version) -> Bool {
+  not before.is_own() or (after.text == before.text and after.is_own())
+}
+
 fn Outcome.enter(edit self, edit balloon: Balloon, entry: Entry, row: Size) {
+  claim keeps_own((old balloon).version(entry.code), balloon.version(entry.code))
+    or @remarks.size > (old @remarks).size
+
   var version = balloon.version(entry.code)
   is_change = not has_same_words(entry.text, version.text)
   if is_change {
@@ -170,6 +178,16 @@ fn Outcome.enter(edit self, edit balloon: Balloon, entry: Entry, row: Size) {
 // Each translator's sheet has the other languages as they were when it was sent out, and that
 // mustn't put back a line that has been shortened since.
 fn Outcome.enter_if_new(edit self, edit balloon: Balloon, entry: Entry, row: Size) {
+  spec was = (old balloon).version(entry.code)
+  claim keeps_own(was, balloon.version(entry.code)) or @remarks.size > (old @remarks).size
+
+  // No earlier wording replaces a text.
+  claim if not was.text.is_blank()
+      and not has_same_words(entry.text, was.text)
+      and (is_among(entry.text, was.earlier) or is_among(entry.text, was.undone)) {
+    balloon == old balloon
+  }
+
   version = balloon.version(entry.code)
   is_change = not has_same_words(entry.text, version.text)
   is_undone = is_change and not version.text.is_blank() and is_among(entry.text, version.undone)
