@@ -218,7 +218,28 @@ def run(folder, pages, codes, word_counts, has_house_style=False, words=WORDS):
     assert lettering == (["house.ttf", True, 1.15] if has_house_style else [None, False, 1.2])
 
 
+def undo_an_exported_sheet(folder):
+    """Each German line is reworded, exported and undone, and the sheet comes back after a restart."""
+
+    def exported():
+        with open(f"{folder}/export/script.csv", encoding="utf-8-sig", newline="") as file:
+            return list(csv.DictReader(file))
+
+    right = exported()
+    wrong = [{**row, "de": f"Falsch {at}"} for at, row in enumerate(right)]
+    with open(f"{folder}/script.csv", "w", encoding="utf-8", newline="") as file:
+        writer = csv.DictWriter(file, right[0].keys())
+        writer.writeheader()
+        writer.writerows(wrong)
+
+    type_keys(folder, b"ieuq")
+    assert exported() == wrong
+    type_keys(folder, b"i\req")
+    assert exported() == right
+
+
 run("album", [crowded_page() for _ in range(200)], "en de fr es pl".split(), range(1, 21))
+undo_an_exported_sheet("album")
 run("poster", [largest_page()], ["en", "de"], [500])
 run("pasted", [crowded_page()], ["en", "de"], [2000])
 run("splash", [splash_page()], ["en", "de"], [2000])
