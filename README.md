@@ -36,10 +36,14 @@ Name a new folder to start your own comic, with `--original fr` if it wasn't wri
 
 A balloon is where you put it in the original, until you adjust it in a translation. From then on that language keeps its own place for it.
 
+A balloon in a corner of its panel can stop growing early. It can only grow away from the corner, and its tail starts at the middle of the oval as you placed it, which has to stay well inside the grown one. Moving it further in gives it more room.
+
 ## Lettering
 Each language has its own lettering. A new one starts with the original's, and is independent afterward.
 
 `F` asks for the name of a TrueType or OpenType file in the comic's folder, and an empty name goes back to Helvetica. Each character, the space too, takes that font's width. Kerning and ligatures are ignored. The comic keeps the widths, so nothing changes if the file is moved or replaced, until `F` reads it again.
+
+Helvetica's widths are estimates for rarer characters, such as Vietnamese letters and hair spaces.
 
 A balloon whose lettering needs characters that the font lacks gets the flag `missing_characters`, and the screen names them. Each stays in its line, as wide as the type size. A letter and its accent are one character where Unicode has one. An invisible character takes no room, a no-break or thin space that the font lacks is as wide as its space, and neither is ever missing. Helvetica never gives this flag.
 
@@ -65,7 +69,9 @@ Two balloons whose tops are less than 4 mm apart are on one row. The one whose l
     page,panel,balloon,en,de
     1,3,1,Give me the oars.,Gib mir sofort die Ruder.
 
-`i` takes only new wordings. To put a wrong import right, show the translation and press `I`. That takes each cell of its column that isn't blank, even an earlier wording or one that hasn't changed since the last import, and no other column. Both keys check the rows, and report any wording of yours that they replace.
+`i` takes only new wordings. To put a wrong import right, show the translation and press `I`. That takes each cell of its column that isn't blank, even an earlier wording or one that hasn't changed since the last import, and no other column. Both keys check the rows, and report any wording of yours that they replace. A wording that you exported and then undid counts as an earlier one, unless the undo left the text blank.
+
+If the sheet has the original's column, a balloon that has an original only takes a row with the one that it has now. Spacing, soft hyphens and how an accent is written make no difference to that. Reordered balloons with the same original can't be told apart in an old sheet, so each takes the row that has its numbers.
 
 A balloon with no original text may have been put in after the sheet went out. So its row is reported and left out if another balloon, on that page or a later one, already says the row's original, and no row has that other balloon's numbers and original. The limit is that this goes by the original's words alone. The blank balloon still takes the row if that has no original, or if the balloon that it was meant for is blank too, or has since been reworded, removed or moved to an earlier page. And a new line that just happens to repeat such a balloon's is only taken if the sheet has that balloon's row too.
 
@@ -84,7 +90,8 @@ It also deletes the two files of each removed language. If it can't, it says tha
 ## What's proved
 For any page and language, in any font, capitals, spacing and size, the fit that the program works out keeps these rules:
 - **No word is lost.** Once each divided word is joined again, a balloon's lines hold exactly the words of its text, in order, whether or not they fit. With capitals on, they hold those words' capitals. What the capitals are, and which kinds of white space part two words, is only tested.
-- **A text that's said to fit is inside its oval.** That goes for all four corners of each line, with any hyphen. Each word's width in the font, and working out a balloon's type size from its percentage, are only tested. So is the reverse, that a text is called too long only when it is.
+- **A text that's said to fit is inside its oval.** That goes for all four corners of each line, with any hyphen. Each word's width in the font, and working out a balloon's type size from its percentage, are only tested.
+- **A text that's called too long doesn't fit its oval.** The program's line breaking finds no way to fit it in the oval that its balloon ends up with, divided as it may be there. That the line breaking misses no way is only tested.
 - **Words are divided only to make a text fit.** None is divided in a text that's too long, or that the program can fit in its oval with whole words. That it divides as few times as it can, and only between two letters, is only tested.
 - **Missing characters are flagged.** A balloon is flagged and names a character exactly when its lines, with their hyphens, need one that isn't among the widths read from your font. Which characters are excused as invisible or as no-break spaces is only tested.
 - **A grown oval is inside its panel and off every face on the page.** No side of it moves inward from where you placed it. An oval that hasn't grown is just as you placed it.
@@ -101,7 +108,12 @@ These are proved of storing a change. That each key stores the right thing under
 - A language's font, capitals, spacing or size changes no wording and no other language.
 - A balloon's percentage changes no wording, oval or tail.
 - A font file that's refused leaves the comic as it was.
-- A column that `I` imports changes no language but the one on the screen. Nothing is proved of which rows and cells an import takes, or of what it reports.
+- A column that `I` imports changes no language but the one on the screen.
+
+These are proved of the rows and cells that an import has read. Reading them, which texts count as the same, and that new wordings do get taken are only tested.
+- A balloon that has an original is left as it was if each row with its numbers has a different one. A sheet that has both a right and a wrong row for it is only tested.
+- Under `i`, no cell replaces a text with a wording that's recorded as earlier or undone. Keeping that record is only tested.
+- A cell leaves a wording that's recorded as yours as it is, and yours, unless it adds to the report. Recording it as you type, and what the report says, are only tested.
 
 It's also proved that nothing is saved until the program has locked the comic's folder, and has read comic.json or found it missing. That the lock keeps a second copy of this program out is only tested. It doesn't keep other programs from changing the file, and the next save overwrites what they wrote.
 
@@ -112,7 +124,7 @@ The proofs don't rule out a crash or a long wait.
 - That budgets hold, in any lettering. A line that's cut at its budget, or at any whole word within it, fits, and the page's other balloons that fitted still do, however many lines are cut at once.
 - That the screen shows the current fit, with a line's budget and flags on 80 by 24 cells however long it is.
 - That the editor turns `|` and soft hyphens into each other, and that soft hyphens change no line of a text that isn't divided.
-- That each language keeps its newest wording, in whatever order translators' sheets come back.
+- That each language keeps its newest wording, in whatever order translators' sheets come back, and through exports, undo, redo and restarts.
 - Reading widths from a font's file, and refusing one that can't give them.
 - The two kinds of CSV file, importing, undo, and saving through crashes and a full disk.
 
