@@ -29,6 +29,13 @@ pub data Seed {
 
 fn Seed.grown_in(self, room: Room) -> Oval? { room.grow(@placed, @tail, @passage, @type_size) }
 
+// In the oval as it was placed, a word may be divided even if the font lacks the hyphen.
+fn Seed.fits_in(self, oval: Oval) -> Bool {
+  (width, height) = (oval.box.width, oval.box.height)
+  @passage.fits_grown(width, height, @type_size)
+    or (oval == @placed and @passage.fits(width, height, @type_size))
+}
+
 // A panel in one language. `elsewhere` has the ovals of the page's other panels.
 pub data Stage { frame: Rect, faces: [Rect], elsewhere: [Oval], seeds: List<Seed> }
 
@@ -55,7 +62,7 @@ spec fn Stage.is_tidy(self, seed: Seed, grown: Oval) -> Bool {
     and every other in @elsewhere { geometry.are_apart(grown, other) }
 }
 
-pub fn Stage.holds_text(self, oval: Oval, at: Int) -> Bool {
+pub spec fn Stage.holds_text(self, oval: Oval, at: Int) -> Bool {
   growth.holds(oval, @seeds[at].placed, @seeds[at].passage, @seeds[at].type_size)
 }
 
@@ -239,7 +246,7 @@ fn Stage.outlasts_cuts(self, ovals: [Oval], at: Size, is_settled: [Bool]) -> Boo
 
   settled_by_share.values()[1..].all(more => {
     (seed, room) = (@seeds[at], @shared_room(ovals, at, more))
-    seed.grown_in(room) is not none or @holds_text(longest_start(room, seed).1, at)
+    seed.grown_in(room) is not none or seed.fits_in(longest_start(room, seed).1)
   })
 }
 
@@ -254,9 +261,9 @@ fn Stage.fill_share(self, ovals: [Oval], at: Size, is_settled: [Bool]) -> (Oval,
 
   // A start can need a larger oval than the whole text, and that one may find a place. But more
   // room can lead to another start's oval, and no line may stop fitting when a neighbor is cut.
-  is_fragile = @holds_text(largest, at) and not @outlasts_cuts(ovals, at, is_settled)
+  is_fragile = seed.fits_in(largest) and not @outlasts_cuts(ovals, at, is_settled)
   oval = if is_fragile { seed.placed } else { largest }
-  if @holds_text(oval, at) { (oval, none) } else { (oval, budget_for(room, seed, fitting)) }
+  if seed.fits_in(oval) { (oval, none) } else { (oval, budget_for(room, seed, fitting)) }
 }
 
 // Those that can't settle divide what the others have left. If one of them is reworded, it either

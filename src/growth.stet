@@ -47,7 +47,7 @@ spec fn Room.is_tidy(self, placed: Oval, tail: Tail, grown: Oval) -> Bool {
     and every other in @neighbors { geometry.are_apart(grown, other) }
 }
 
-pub fn holds(oval: Oval, placed: Oval, passage: Passage, type_size: TypeSize) -> Bool {
+pub spec fn holds(oval: Oval, placed: Oval, passage: Passage, type_size: TypeSize) -> Bool {
   (oval == placed and passage.fits(oval.box.width, oval.box.height, type_size))
     or passage.fits_grown(oval.box.width, oval.box.height, type_size)
 }
