@@ -58,3 +58,12 @@ pub fn two_languages() -> Comic {
     pages: [Frozen.of(conversation())],
   }
 }
+
+// Returns one language's side of each balloon in the first panel.
+pub fn versions(book: Comic, code: Str) -> List<Version> {
+  book.pages[0].panels[0].balloons.map(balloon => balloon.version(code))
+}
+
+pub fn texts(book: Comic, code: Str) -> List<Text> {
+  versions(book, code).map(version => version.text)
+}

@@ -1,9 +1,7 @@
 import random
 import ./comic { Panel, Version }
-import ./samples { comic_saying, in_english, long_german, short_german, strip, two_languages }
-
-fn texts(book: Comic, code: Str) -> List<Text> {
-  book.pages[0].panels[0].balloons.map(balloon => balloon.version(code).text)
+import ./samples {
+  comic_saying, in_english, long_german, short_german, strip, texts, two_languages,
 }
 
 fn reworded(take book: Comic, code: Str, text: Str) -> Comic {

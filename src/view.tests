@@ -1,5 +1,6 @@
-// A Session runs the view with no terminal.
+import system { FakeDisk }
 import ./comic { Comic, Version }
+import ./desk { Desk }
 import ./foundry
 import ./geometry { Oval }
 import ./samples { two_languages }
@@ -8,6 +9,9 @@ import ./sheet
 import ./speech
 import ./store
 
+// No test here has a folder, so this stays empty.
+with Fs, Disk, FileInfo, FileControl = FakeDisk.new()
+
 const up = "\x1b[A"
 const down = "\x1b[B"
 const right = "\x1b[C"
@@ -15,21 +19,8 @@ const left = "\x1b[D"
 const back_tab = "\x1b[Z"
 const escape = "\x1b"
 
-type Desk { state: App, session: ui.Session }
-
-fn Desk.new(take book: Comic) -> Desk {
-  Desk { state: App(book), session: ui.Session.new((80, 24)) }
-}
-
-// Returns the text on the screen after these keys are typed.
-fn Desk.press(edit self, typed: Str) -> Text {
-  @session.send_keys(typed)
-  edit state = @state
-  @session.render((edit provider) => with ui.View = edit provider { show(edit state) }).text()
-}
-
 test "a panel, a face and a balloon are outlined from the keyboard" {
-  var desk = Desk(Comic("en"))
+  var desk = Desk.without_folder(Comic("en"))
   expect desk.press("").contains("Press p to outline a panel")
   expect desk.press("b").contains("Select a panel first")
   expect desk.press("ps{left}{up}").contains("68 × 72 mm at 10, 10")
@@ -37,14 +28,14 @@ test "a panel, a face and a balloon are outlined from the keyboard" {
   expect desk.press("b{down}").contains("It has no text.")
   _ = desk.press("t{left}")
 
-  page = desk.state.page()
+  page = desk.work.state.page()
   expect page.faces == [rect(36, 48, 20, 20)]
   expect page.panels[0].balloons.map(balloon => (balloon.oval, balloon.speaker))
     == [(oval(14, 16, 28, 16), point(44, 58))]
 }
 
 test "a panel is flagged as soon as a balloon is moved out of order, and cleared by undo" {
-  var desk = Desk(two_languages())
+  var desk = Desk.without_folder(two_languages())
   expect not desk.press("\t\t\t5{up}").contains("out of order")
   expect desk.press("1{up}").contains("Panel 1 ! out of order")
   expect desk.press("{back_tab}{back_tab}").contains("read 2, 1.")
@@ -52,7 +43,7 @@ test "a panel is flagged as soon as a balloon is moved out of order, and cleared
 }
 
 test "a line that's too long is found, shown with its budget and shortened" {
-  var desk = Desk(two_languages())
+  var desk = Desk.without_folder(two_languages())
   expect desk.press("n").contains("Nothing is flagged in en.")
   expect desk.press("ln").contains("150 to 91 characters")
   screen = desk.press("\r")
@@ -72,7 +63,7 @@ fn with_second_balloon(text: Str, shape: Oval) -> Desk {
     balloon.set_version("de", Version { text, oval: shape, may_grow: false })
   })
 
-  var desk = Desk(book)
+  var desk = Desk.without_folder(book)
   _ = desk.press("l\t\t\t")
   desk
 }
@@ -88,7 +79,7 @@ fn sidebar(screen: Str) -> Text {
 }
 
 fn Desk.expect_warnings_shown(edit self) {
-  fitted = copy @state.fits[0].balloons[1]
+  fitted = copy @work.state.fits[0].balloons[1]
   budget = fitted.overflow?.budget else panic("it's too long")
   shown = sidebar(@press(""))
   expect shown.contains("shorten it from {fitted.characters} to {budget} characters.")
@@ -114,7 +105,7 @@ test "no text is so long that it crowds out a budget or a flag" {
 test "a shout that lacks a whole alphabet shows its size, its budget and each character" {
   text = "the quick brown fox jumps over the lazy dog, " + "zwölf große Boxkämpfer ".repeat(20)
   var desk = with_second_balloon(text, oval(5, 13, 23, 12))
-  desk.state.set_font(foundry.house_font())
+  desk.work.state.set_font(foundry.house_font())
   shown = sidebar(desk.press(")"))
   expect shown.contains("110%") and shown.contains("It is too long: shorten it from 504 to")
   expect shown.contains("It leaves its panel. It overlaps another balloon.")
@@ -122,47 +113,48 @@ test "a shout that lacks a whole alphabet shows its size, its budget and each ch
 }
 
 test "Esc leaves a text as it was" {
-  var desk = Desk(two_languages())
+  var desk = Desk.without_folder(two_languages())
   _ = desk.press("\t\t\rq x{escape}")
-  expect desk.state.book == App(two_languages()).book and desk.state.request is none
+  expect desk.work.state.book == App(two_languages()).book and desk.work.state.request is none
 }
 
 test "the next flag may be on another page, or earlier on this one" {
-  var desk = Desk(two_languages())
+  var desk = Desk.without_folder(two_languages())
   _ = desk.press("lPpbn")
-  expect desk.state.cursor == Cursor { page: 0, language: 1, item: :balloon(0, 1) }
+  expect desk.work.state.cursor == Cursor { page: 0, language: 1, item: :balloon(0, 1) }
   _ = desk.press("n")
-  expect desk.state.cursor == Cursor { page: 1, language: 1, item: :balloon(0, 0) }
+  expect desk.work.state.cursor == Cursor { page: 1, language: 1, item: :balloon(0, 0) }
   _ = desk.press("x[{back_tab}n")
-  expect desk.state.cursor == Cursor { page: 0, language: 1, item: :balloon(0, 1) }
+  expect desk.work.state.cursor == Cursor { page: 0, language: 1, item: :balloon(0, 1) }
 }
 
 test "languages are added and removed, but not the original" {
-  var desk = Desk(Comic("en"))
+  var desk = Desk.without_folder(Comic("en"))
   expect desk.press("X").contains("The original can't be removed.")
   expect desk.press("AFrench\r").contains("That isn't a code")
-  expect desk.press("\x15FR\r").contains("languages: en fr") and desk.state.cursor.language == 1
+  expect desk.press("\x15FR\r").contains("languages: en fr")
+    and desk.work.state.cursor.language == 1
   expect desk.press("X").contains("Removed fr.")
-  expect desk.state.book == Comic { ..Comic("en"), removed: ["fr"] }
+  expect desk.work.state.book == Comic { ..Comic("en"), removed: ["fr"] }
 }
 
 test "growth can be turned off, type made smaller, and a balloon put back" {
-  var desk = Desk(two_languages())
+  var desk = Desk.without_folder(two_languages())
   expect desk.press("l\t\t").contains("Grown to")
   expect desk.press("g").contains("to 37 characters")
-  expect not desk.press("---").contains("too long") and desk.state.language().type_size == 5.5
+  expect not desk.press("---").contains("too long") and desk.work.state.language().type_size == 5.5
   expect desk.press("1{down}").contains("Adjusted for this language")
   expect desk.press("o").contains("22 × 12 mm at 14, 12")
 }
 
 test "the help lists every key on a small screen, and keys do nothing behind it" {
-  var desk = Desk(two_languages())
+  var desk = Desk.without_folder(two_languages())
   screen = desk.press("?P")
   expect Command.all.all(command => screen.contains("{command.key}  {command.help}"))
   expect keys.other_keys.all(((key, help)) => screen.contains("{key}  {help}"))
   expect screen.contains("close")
   expect not desk.press(escape).contains("this list")
-    and desk.state.book == App(two_languages()).book
+    and desk.work.state.book == App(two_languages()).book
 }
 
 test "no two commands share a key" {
@@ -192,17 +184,18 @@ fn Step.typed(self) -> Text {
 test "after any keys, the screen is up to date and undo leads back to the start" (
   steps: List<Step>,
 ) {
-  var desk = Desk(two_languages())
+  var desk = Desk.without_folder(two_languages())
   _ = desk.press("\t\t")
   for step in steps {
     _ = desk.press(step.typed())
-    expect desk.state.page().holds_everything()
-    expect desk.state.fits.value == fit.fit_page(desk.state.page(), desk.state.language())
+    expect desk.work.state.page().holds_everything()
+    expect desk.work.state.fits.value
+      == fit.fit_page(desk.work.state.page(), desk.work.state.language())
   }
 
   _ = desk.press(escape)
   _ = desk.press("u".repeat(steps.size))
-  expect desk.state.book == App(two_languages()).book
+  expect desk.work.state.book == App(two_languages()).book
 }
 
 type Adjustment =
@@ -223,13 +216,13 @@ test "nothing that's done to a translation's balloons changes another language" 
 ) {
   var book = two_languages()
   _ = book.add_language("fr")
-  var desk = Desk(book)
+  var desk = Desk.without_folder(book)
   _ = desk.press("l\t\t")
   for adjustment in adjustments {
     typed: Text = match adjustment {
       :arrow(which) => [up, down, left, right][which % 4]
       :tool(tool) => tool.name.first_bytes(1)
-      :other_balloon => if desk.state.cursor.item is :balloon(0, 0) { "\t" } else { back_tab }
+      :other_balloon => if desk.work.state.cursor.item is :balloon(0, 0) { "\t" } else { back_tab }
       :retype(word) => "\r {word.text}\r"
       :aim => "a"
       :growth => "g"
@@ -244,13 +237,13 @@ test "nothing that's done to a translation's balloons changes another language" 
   }
 
   for other in [0, 2] {
-    expect fit.fit_page(desk.state.page(), desk.state.book.languages[other])
+    expect fit.fit_page(desk.work.state.page(), desk.work.state.book.languages[other])
       == fit.fit_page(book.pages[0].value, book.languages[other])
   }
 }
 
 test "a screen of any size can be drawn" (columns: u8, rows: u8) {
-  var desk = Desk(two_languages())
+  var desk = Desk.without_folder(two_languages())
   desk.session.resize((Int(columns), Int(rows)))
   _ = desk.press("\t\tz?")
 }
@@ -268,17 +261,17 @@ table Restyling  | typed: Str {
 
 test "no lettering setting changes a wording, and one u undoes each" (steps: List<Restyling>) {
   set_time_limit(120s)
-  var desk = Desk(two_languages())
+  var desk = Desk.without_folder(two_languages())
   _ = desk.press("\t\t")
   for step in steps {
-    before = copy desk.state.book
-    if step is :house_font { desk.state.set_font(foundry.house_font()) }
+    before = copy desk.work.state.book
+    if step is :house_font { desk.work.state.set_font(foundry.house_font()) }
     _ = desk.press(step.typed)
-    expect sheet.write(desk.state.book) == sheet.write(two_languages())
-    if desk.state.book == before { continue }
+    expect sheet.write(desk.work.state.book) == sheet.write(two_languages())
+    if desk.work.state.book == before { continue }
     _ = desk.press("u")
-    expect desk.state.book == before
+    expect desk.work.state.book == before
     _ = desk.press("U")
-    expect App(store.decode(store.encode(desk.state.book))).book == desk.state.book
+    expect App(store.decode(store.encode(desk.work.state.book))).book == desk.work.state.book
   }
 }

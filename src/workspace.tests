@@ -1,57 +1,14 @@
 // These tests type keys into the view, with the comic's folder on a fake disk.
-import json
 import random
 import system { FakeDisk }
 import unicode
-import ./comic { Comic, Version }
+import ./desk { Desk, Placed, german_column }
 import ./foundry { house_ttf }
 import ./geometry { Rect }
 import ./history { History }
-import ./samples { comic_saying, one_balloon, two_languages }
-import ./view
+import ./samples { comic_saying, one_balloon, two_languages, versions }
 
 with Fs, Disk, FileInfo, FileControl = FakeDisk.new()
-
-type Desk { work: Workspace, session: ui.Session }
-
-fn Desk.new(take book: Comic) -> Desk {
-  io.make_folders("book")
-  store.save("book", book)
-  Desk { work: Workspace(App(book)), session: ui.Session.new((80, 24)) }
-}
-
-// Returns the text on the screen after these keys are typed.
-fn Desk.press(edit self, typed: Str) -> Text {
-  @session.send_keys(typed)
-  edit work = @work
-  @session
-    .render((edit provider) => with ui.View = edit provider {
-      view.show(edit work.state)
-      work.serve("book")
-    })
-    .text()
-}
-
-fn Desk.restart(edit self) {
-  @work.save("book")
-  self = Desk(store.load("book") else panic("it was saved"))
-}
-
-// Imports the sheet by this key, and closes any report.
-fn Desk.load_sheet(edit self, key: Str, contents: Str) -> Text {
-  io.save("book/script.csv", contents)
-  screen = @press(key)
-  _ = @press("\x1b")
-  screen
-}
-
-fn Desk.show_language(edit self, code: Str) {
-  while @work.state.language().code != code { _ = @press("l") }
-}
-
-fn versions(book: Comic, code: Str) -> List<Version> {
-  book.pages[0].panels[0].balloons.map(balloon => balloon.version(code))
-}
 
 // There are few of these, so that earlier wordings keep coming back.
 table Cell | text: Str {
@@ -81,7 +38,7 @@ test "whatever went before, I takes a column whole and leaves the other language
   for mishap in mishaps {
     desk.show_language("de")
     match mishap {
-      :imported(columns) => _ = desk.load_sheet("i", columns.sheet())
+      :imported(columns) => _ = desk.import_sheet(columns.sheet())
       :typed(cell) => _ = desk.press("\t\t\r\x15{cell.text}\r[")
       :restarted => desk.restart()
     }
@@ -89,7 +46,7 @@ test "whatever went before, I takes a column whole and leaves the other language
 
   desk.show_language("de")
   before = copy desk.work.state.book
-  _ = desk.load_sheet("I", right.sheet())
+  _ = desk.import_sheet(right.sheet(), "I")
   after = copy desk.work.state.book
   for at, cell in right.de {
     expect versions(after, "de")[at].text
@@ -105,22 +62,22 @@ test "whatever went before, I takes a column whole and leaves the other language
 test "I says why it changes nothing in the original, or without the language's column" {
   var desk = Desk(two_languages())
   returned = "page,panel,balloon,en,fr\n1,1,2,Then get going!,Allez !\n"
-  expect desk.load_sheet("I", returned).contains("This is the original.")
-  expect desk.load_sheet("lI", returned).contains("it has no column for this language.")
+  expect desk.import_sheet(returned, "I").screen.contains("This is the original.")
+  expect desk.import_sheet(returned, "lI").screen.contains("it has no column for this language.")
   expect desk.work.state.book == App(two_languages()).book
 }
 
 test "a column that became a language is named, and stays out once it's removed" {
   var desk = Desk(comic_saying([["Yes."]]))
   returned = "page,panel,balloon,who,en,de\n1,1,1,Anna,Yes.,Ja.\n"
-  first_import = desk.load_sheet("i", returned)
+  first_import = desk.import_sheet(returned).screen
   _ = desk.press("e")
   io.save("book/export/old.placements.json", "\{}")
   desk.show_language("who")
   _ = desk.press("X")
   desk.restart()
 
-  second_import = desk.load_sheet("i", returned)
+  second_import = desk.import_sheet(returned).screen
   expect desk.press("e").contains("languages: en de")
   expect io.list_names("book/export") == [
     "de.budgets.csv", "de.placements.json", "en.budgets.csv", "en.placements.json",
@@ -175,7 +132,7 @@ test "languages and exported files come and go only as the assistant says" (erra
   for errand in errands {
     match errand {
       :import_with(tongue) => {
-        screen = desk.load_sheet("i", "page,panel,balloon,{tongue.name}\n1,1,1,Ja.\n")
+        screen = desk.import_sheet("page,panel,balloon,{tongue.name}\n1,1,1,Ja.\n").screen
         is_new = not codes.has(tongue.name) and not removed.has(tongue.name)
         expect screen.contains("added: {tongue.name}.") == is_new
         expect screen.contains("“{tongue.name}” is left out") == removed.has(tongue.name)
@@ -215,38 +172,6 @@ fn lettering(german: Str) -> Desk {
   io.save("book/house.ttf", house_ttf())
   _ = desk.press("l\t\t")
   desk
-}
-
-fn Desk.exported(edit self, name: Str) -> Text {
-  expect @press("e").contains("Exported to")
-  io.read_text("book/export/{name}")
-}
-
-// A language's placements, as the letterer would read them.
-data Placements { font: Text?, capitals: Bool, line_spacing: F64, pages: List<PlacedPage> }
-data PlacedPage { panels: List<PlacedPanel> }
-data PlacedPanel { balloons: List<Placed> }
-
-data Placed {
-  oval: Rect,
-  type_size: F64,
-  lines: List<Text>,
-  fits: Bool,
-  characters: Int,
-  budget: Int?,
-  too_wide_word: Text?,
-  flags: List<Text>,
-  missing: List<Text>,
-}
-
-Placements is json.Json
-
-fn Desk.placements(edit self, code: Str = "de") -> Placements {
-  json.decode<Placements>(@exported("{code}.placements.json"))
-}
-
-fn Desk.placed(edit self, code: Str = "de") -> Placed {
-  @placements(code).pages[0].panels[0].balloons[0]
 }
 
 test "line spacing goes from 1 to 2, and decides how many lines fit" {
@@ -402,7 +327,7 @@ test "a new language starts with the original's lettering, and then keeps its ow
   if each(true, false) {
     _ = desk.press("Afr\r")
   } else {
-    _ = desk.load_sheet("i", "page,panel,balloon,fr\n1,1,1,Oui.\n")
+    _ = desk.import_sheet("page,panel,balloon,fr\n1,1,1,Oui.\n")
   }
 
   desk.show_language("en")
@@ -502,9 +427,9 @@ test "a text that's too long has whole words, and names one that dividing doesn'
 test "an import takes a soft hyphen as a mark, and leaves a | alone" {
   var desk = lettering("")
   key = each("i", "I")
-  _ = desk.load_sheet(key, "page,panel,balloon,de\n1,1,1,Leuchtturm\u{ad}wärtergehilfe!\n")
+  _ = desk.import_sheet("page,panel,balloon,de\n1,1,1,Leuchtturm\u{ad}wärtergehilfe!\n", key)
   expect desk.placed() is Placed { fits: true, lines: ["Leuchtturm-", "wärtergehilfe!"], .. }
-  _ = desk.load_sheet(key, "page,panel,balloon,de\n1,1,1,Leuchtturm|wärtergehilfe!\n")
+  _ = desk.import_sheet("page,panel,balloon,de\n1,1,1,Leuchtturm|wärtergehilfe!\n", key)
   expect desk.placed() is Placed { fits: false, lines: ["Leuchtturm|wärtergehilfe!"], .. }
 }
 
@@ -527,46 +452,27 @@ test "a balloon grows for whole words if a hyphen would get it flagged" {
     is Placed { fits: true, lines: [_, _], missing: ["Ä", "-"], .. }
 }
 
-// Imports these rows by `i`, or by `I` in German, and returns what's reported.
-fn Desk.report_on(edit self, rows: Str, key: Str = "i") -> List<Text> {
-  if key == "I" { _ = @press("Ade\r") }
-  io.save("book/script.csv", rows.replace(" / ", "\n"))
-  _ = @press(key)
-  some(:report(remarks)) = copy @work.state.dialog else return []
-  _ = @press("\x1b")
-  remarks
-}
-
-fn Desk.texts(self, code: Str) -> List<Text> {
-  versions(@work.state.book, code).map(version => version.text)
-}
-
 test "a row with a blank original doesn't go to the balloon that has taken its place" {
   var desk = Desk(comic_saying([["", ""]]))
   rows = "page,panel,balloon,en,de / 1,1,1,,Platsch! / 1,1,2,Give me the oars.,Gib mir die Ruder."
-  expect desk.report_on(rows) == [] and desk.texts("de") == ["Platsch!", "Gib mir die Ruder."]
+  expect desk.import_sheet(rows).report == []
+    and desk.texts("de") == ["Platsch!", "Gib mir die Ruder."]
   _ = desk.press("\t\t" + each(">", "x"))
   before = copy desk.work.state.book
-  report = desk.report_on(rows, each("i", "I"))
+  report = desk.import_sheet(rows, each("i", german_column)).report
   expect desk.work.state.book == before
   expect report.map(remark => remark.cut(':').0) == ["Row 2 is left out", "Row 3 is left out"]
 
-  expect desk.report_on("page,panel,balloon,de / 1,1,1,Ruder her!") == []
+  expect desk.import_sheet("page,panel,balloon,de / 1,1,1,Ruder her!").report == []
   expect desk.texts("de")[0] == "Ruder her!"
-}
-
-// Types the first balloon's text into the editor.
-fn Desk.retype(edit self, code: Str, draft: Str) {
-  @show_language(code)
-  _ = @press("[\t\t\r\x15{draft}\r")
 }
 
 test "the translation of an original that has been reworded is left out" {
   var desk = Desk(comic_saying([[""]]))
-  _ = desk.report_on("page,panel,balloon,en / 1,1,1,Give me the oars.")
+  _ = desk.import_sheet("page,panel,balloon,en / 1,1,1,Give me the oars.")
   desk.retype("en", "Keep the oars.")
   rows = "page,panel,balloon,en,de / 1,1,1,Give me the oars.,Gib mir die Ruder."
-  expect desk.report_on(rows, each("i", "I"))
+  expect desk.import_sheet(rows, each("i", german_column)).report
     == ["Row 2 is left out: its original isn't what that balloon says."]
   expect desk.texts("en") == ["Keep the oars."] and desk.texts("de") == [""]
 }
@@ -576,12 +482,12 @@ test "marking a word in the original doesn't cost the sheets that are out" {
   if each(true, false) {
     desk.retype("en", "The lighthouse!")
   } else {
-    _ = desk.report_on("page,panel,balloon,en / 1,1,1,The lighthouse!")
+    _ = desk.import_sheet("page,panel,balloon,en / 1,1,1,The lighthouse!")
   }
 
   desk.retype("en", "The light|house!")
   rows = "page,panel,balloon,en,de / 1,1,1,The lighthouse!,Der Leuchtturm!"
-  expect desk.report_on(rows, each("i", "I")) == []
+  expect desk.import_sheet(rows, each("i", german_column)).report == []
   expect desk.texts("en") == ["The light\u{ad}house!"] and desk.texts("de") == ["Der Leuchtturm!"]
 }
 
@@ -594,12 +500,14 @@ fn with_french(sent: Str) -> Text { sent.trim_end() + "Donne-moi les rames." }
 
 test "a typed wording is still the assistant's once it has come back in a sheet" {
   var desk = Desk(comic_saying([[""]]))
-  _ = desk.report_on(oars_in_german("Gib mir sofort die Ruder."))
+  _ = desk.import_sheet(oars_in_german("Gib mir sofort die Ruder."))
   desk.retype("de", "Ruder her!")
-  expect desk.report_on(with_french(desk.exported("script.csv"))) == []
+  expect desk.import_sheet(with_french(desk.exported("script.csv"))).report == []
   if each(false, true) { desk.restart() }
-  expect desk.report_on(oars_in_german("Gib mir bitte sofort die Ruder."), each("i", "I"))
-    == ["Row 2 replaces your own wording in de: “Ruder her!”"]
+  expect desk.import_sheet(
+    oars_in_german("Gib mir bitte sofort die Ruder."),
+    each("i", german_column),
+  ).report == ["Row 2 replaces your own wording in de: “Ruder her!”"]
   expect desk.texts("de") == ["Gib mir bitte sofort die Ruder."]
 }
 
@@ -637,8 +545,9 @@ fn Trial.offer(edit self, at: Size, wording: Str, key: Str) {
   if wording == "" { return }
   @select(at)
   cell = respelled(wording, edit @rng)
-  report = @desk.report_on("page,panel,balloon,de / 1,1,{at + 1},{cell}", key)
-  expected: List<Text> = if @model.offer(at, cell, is_forced: key == "I") is some(remark) {
+  report = @desk.import_sheet("page,panel,balloon,de / 1,1,{at + 1},{cell}", key).report
+  expected: List<Text> = if @model.offer(at, cell, is_forced: key == german_column)
+      is some(remark) {
     ["Row 2 {remark}"]
   } else {
     []
@@ -665,7 +574,7 @@ fn Trial.rearrange(edit self, at: Size) {
 fn Trial.step(edit self) {
   at = @rng.below(@model.texts().size)
   wording = wordings[@rng.below(wordings.size)]
-  key = if @rng.below(4) == 0 { "I" } else { "i" }
+  key = if @rng.below(4) == 0 { german_column } else { "i" }
   match @rng.below(36) {
     0 => {
       @desk.restart()
@@ -694,13 +603,13 @@ test "imports take and report what a plain model does, whatever went before" (se
 test "a sheet whose accents have become separate characters says what it did" {
   var desk = Desk(comic_saying([[""]]))
   start = "page,panel,balloon,en,de / 1,1,1"
-  _ = desk.report_on("{start},Café,Sehr schön hier")
-  _ = desk.report_on("{start},Café,Nett")
-  report = desk.report_on("{start},Café,Sehr scho\u{308}n hier")
+  _ = desk.import_sheet("{start},Café,Sehr schön hier")
+  _ = desk.import_sheet("{start},Café,Nett")
+  report = desk.import_sheet("{start},Café,Sehr scho\u{308}n hier").report
   expect desk.texts("de") == ["Nett"]
     and report[1].starts_with("Row 2 has an earlier wording in de")
 
-  expect desk.report_on("{start},Cafe\u{301},Kaffee", each("i", "I")) == []
+  expect desk.import_sheet("{start},Cafe\u{301},Kaffee", each("i", german_column)).report == []
   expect desk.work.state.notice == "1 text has changed."
   expect desk.texts("en") == ["Café"] and desk.texts("de") == ["Kaffee"]
 }
@@ -708,9 +617,9 @@ test "a sheet whose accents have become separate characters says what it did" {
 // The right German has been replaced by a wrong one, which was typed or imported.
 fn with_wrong_german() -> Desk {
   var desk = Desk(comic_saying([[""]]))
-  _ = desk.report_on(oars_in_german("Gib mir die Ruder."))
+  _ = desk.import_sheet(oars_in_german("Gib mir die Ruder."))
   if each(true, false) {
-    _ = desk.report_on(oars_in_german("Behalt die Ruder."))
+    _ = desk.import_sheet(oars_in_german("Behalt die Ruder."))
   } else {
     desk.retype("de", "Behalt die Ruder.")
   }
@@ -726,16 +635,17 @@ test "a wording that was exported and undone doesn't come back with another tran
   returned = with_french(desk.exported("script.csv"))
   _ = desk.press(each("u", "uUu", "uuU", "Ade\rXuu"))
   if each(false, true) { desk.restart() }
-  report = desk.report_on(returned)
+  report = desk.import_sheet(returned).report
   expect desk.texts("de") == ["Gib mir die Ruder."] and desk.texts("fr") == ["Donne-moi les rames."]
   expect report[1..] == [wrong_german_remark]
-  expect desk.report_on(returned, "I") == [] and desk.texts("de") == ["Behalt die Ruder."]
+  expect desk.import_sheet(returned, german_column).report == []
+    and desk.texts("de") == ["Behalt die Ruder."]
 }
 
 test "an undone wording that was never exported is taken again" {
   var desk = with_wrong_german()
   _ = desk.press(each("u", "ue", "ueUu"))
-  expect desk.report_on(oars_in_german("Behalt die Ruder.")) == []
+  expect desk.import_sheet(oars_in_german("Behalt die Ruder.")).report == []
   expect desk.texts("de") == ["Behalt die Ruder."]
 }
 
@@ -745,20 +655,21 @@ test "an export that isn't complete counts if it wrote the sheet" {
   io.make_folders("book/export/{blocked}")
   expect desk.press("e").contains("The export isn't complete")
   _ = desk.press("u")
-  expect desk.report_on(oars_in_german("Behalt die Ruder.")).has(wrong_german_remark) == is_out
+  expect desk.import_sheet(oars_in_german("Behalt die Ruder.")).report.has(wrong_german_remark)
+    == is_out
 }
 
 test "an exported wording that was undone fills a blank, and replaces no text" {
   var desk = Desk(comic_saying([[""]]))
   rows = "page,panel,balloon,en,de / 1,1,1,Give me the oars.,Gib mir die Ruder."
-  _ = desk.report_on(rows)
+  _ = desk.import_sheet(rows)
   _ = desk.press("eu")
   if each(false, true) { desk.restart() }
   if each(true, false) {
-    expect desk.report_on(rows) == []
+    expect desk.import_sheet(rows).report == []
     expect desk.texts("en") == ["Give me the oars."] and desk.texts("de") == ["Gib mir die Ruder."]
   } else {
-    _ = desk.report_on(oars_in_german("Ruder her!"))
-    expect desk.report_on(rows).size == 2 and desk.texts("de") == ["Ruder her!"]
+    _ = desk.import_sheet(oars_in_german("Ruder her!"))
+    expect desk.import_sheet(rows).report.size == 2 and desk.texts("de") == ["Ruder her!"]
   }
 }
