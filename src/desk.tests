@@ -5,6 +5,7 @@ import json
 import extra/term_ui as ui
 import ./app { App }
 import ./comic { Comic }
+import ./foundry
 import ./geometry { Rect }
 import ./samples
 import ./store
@@ -23,6 +24,16 @@ pub fn Desk.new(take book: Comic) -> Desk {
 pub fn Desk.without_folder(take book: Comic) -> Desk {
   Desk { work: Workspace(App(book)), session: ui.Session.new((80, 24)), has_folder: false }
 }
+
+// Selects the only balloon, in German, with house.ttf in the folder.
+pub fn Desk.on_one_balloon(german: Str) -> Desk {
+  var desk = Desk(samples.one_balloon(german))
+  io.save("book/house.ttf", foundry.house_ttf())
+  _ = desk.press("l\t\t")
+  desk
+}
+
+pub const house_font_keys = "Fhouse.ttf\r"
 
 // Returns the text on the screen after these keys are typed.
 pub fn Desk.press(edit self, typed: Str) -> Text {
@@ -99,4 +110,11 @@ pub fn Desk.placements(edit self, code: Str = "de") -> Placements {
 // Exports, and returns the first balloon.
 pub fn Desk.placed(edit self, code: Str = "de") -> Placed {
   @placements(code).pages[0].panels[0].balloons[0]
+}
+
+// Returns how a lone balloon with this German is exported, after these keys.
+pub fn placed_after(typed: Str, german: Str) -> Placed {
+  var desk = Desk.on_one_balloon(german)
+  _ = desk.press(typed)
+  desk.placed()
 }
