@@ -3,7 +3,7 @@ import unicode
 import ./comic { Balloon, Panel, Version }
 import ./font { Font }
 import ./hyphens
-import ./samples { conversation, long_german, saying, short_german, strip }
+import ./samples { conversation, demo_german, long_german, saying, short_german, strip }
 import ./shapes { any_point_in, is_in_ellipse, oval, point, rect }
 import ./speech { Word, sentence }
 
@@ -85,6 +85,21 @@ test "a badly placed balloon is flagged" {
   expect flags_when_placed(oval(32, 12, 22, 12)) == [:overlaps_balloon]
   expect flags_when_placed(oval(14, 20, 22, 12)) == [:tail_hidden]
   expect flags_when_placed(oval(80, 35, 22, 12)) == [:leaves_panel, :tail_crosses_face]
+}
+
+fn lone_balloon(text: Str) -> Page {
+  strip([saying(oval(20, 20, 24, 12), point(32, 70), "", text)])
+}
+
+test "a balloon that's placed over an inset's border has no flag" {
+  var page = lone_balloon("Hi")
+  page.panels.push(Panel { frame: rect(30, 15, 40, 40) })
+  expect not first_panel(page).balloons[0].needs_attention()
+}
+
+test "a lone soft hyphen is a text, and a lone zero-width space isn't" {
+  expect first_panel(lone_balloon("\u{ad}")).balloons[0].flags == []
+  expect first_panel(lone_balloon("\u{200b}")).balloons[0].flags == [:no_text]
 }
 
 // Word processors put these where a line was broken with Shift-Enter.
@@ -270,6 +285,15 @@ test "a balloon doesn't grow over an inset panel" {
 
   fitted = first_panel(page).balloons[0]
   expect fitted.overflow is none and fitted.oval.box.right() <= 41
+}
+
+test "a balloon in a corner stops growing early, and fits once it's moved further in" {
+  cornered = first_panel(strip([saying(oval(10, 10, 20, 10), point(30, 85), "", demo_german)]))
+  expect cornered.balloons[0].oval == oval(10, 10, 36, 25)
+  expect cornered.balloons[0].overflow?.budget == 156
+
+  moved = first_panel(strip([saying(oval(11, 11, 20, 10), point(30, 85), "", demo_german)]))
+  expect moved.balloons[0].oval == oval(10, 10, 46, 23) and moved.balloons[0].overflow is none
 }
 
 // The first balloon was placed across the inset's border, so the two compete for room.

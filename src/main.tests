@@ -79,6 +79,18 @@ test "Ctrl-C or a signal saves the latest change" with scenarios {
   })
 }
 
+test "type stops at 4 points with no step to undo, and Ctrl-C exits with 130" with scenarios {
+  with_comic(() => {
+    write_file("book/comic.json", store.encode(comic_saying([["Hi"]])))
+    window = open()
+    press(window, "------", " 4.0 pt")
+    press(window, "-", "Type goes from 4 to 72 points.")
+    press(window, "u", " 4.5 pt")
+    window.type_text("\x03")
+    expect window.wait_for_exit(2s) == 130
+  })
+}
+
 test "a second copy can't open the same comic" with scenarios {
   with_comic(() => {
     first = open()

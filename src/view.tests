@@ -3,7 +3,7 @@ import ./comic { Comic, Version }
 import ./desk { Desk }
 import ./foundry
 import ./geometry { Oval }
-import ./samples { two_languages }
+import ./samples { comic_saying, demo_german, two_languages }
 import ./shapes { oval, point, rect }
 import ./sheet
 import ./speech
@@ -90,8 +90,7 @@ fn Desk.expect_warnings_shown(edit self) {
 }
 
 test "the demo's longest line leaves room for its budget on a small screen" {
-  text = "Ich habe vor vielen Jahren einmal ein ganz ausgezeichnetes Buch darüber gelesen, in dem sogar mehrere farbige Abbildungen von Ruderbooten und ihren Besatzungen waren."
-  var desk = with_second_balloon(text, oval(50, 14, 23, 16))
+  var desk = with_second_balloon(demo_german, oval(50, 14, 23, 16))
   expect sidebar(desk.press("")).contains("from 166 to 53 characters.")
   desk.expect_warnings_shown()
 }
@@ -145,6 +144,21 @@ test "growth can be turned off, type made smaller, and a balloon put back" {
   expect not desk.press("---").contains("too long") and desk.work.state.language().type_size == 5.5
   expect desk.press("1{down}").contains("Adjusted for this language")
   expect desk.press("o").contains("22 × 12 mm at 14, 12")
+}
+
+test "there's nothing to undo at first, and nothing to redo after a new change" {
+  var desk = Desk.without_folder(comic_saying([["Hi"]]))
+  expect desk.press("u").contains("There's nothing to undo.")
+  expect desk.press("+uCU").contains("There's nothing to redo.")
+  expect desk.work.state.language().type_size == 7 and desk.work.state.language().capitals
+}
+
+test "a run of arrows goes on past an edit that's refused, or that keeps the text" {
+  var desk = Desk.without_folder(comic_saying([["Hi"]]))
+  _ = desk.press("\t\t(((((")
+  before = copy desk.work.state.book
+  _ = desk.press("{right}{each("(", "a", "\r\r")}{right}u")
+  expect desk.work.state.book == before
 }
 
 test "the help lists every key on a small screen, and keys do nothing behind it" {

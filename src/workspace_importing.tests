@@ -4,6 +4,7 @@ import system { FakeDisk }
 import ./app { App }
 import ./desk { Desk, german_column }
 import ./samples { comic_saying, two_languages }
+import ./store
 
 with Fs, Disk, FileInfo, FileControl = FakeDisk.new()
 
@@ -146,4 +147,47 @@ test "an exported wording that was undone fills a blank, and replaces no text" {
     _ = desk.import_sheet(oars_in_german("Ruder her!"))
     expect desk.import_sheet(rows).report.size == 2 and desk.texts("de") == ["Ruder her!"]
   }
+}
+
+// Opens a comic.json from before `is_typed`, whose German is "Hallo".
+fn older_comic(imported: Str) -> Desk {
+  german = `{"text":"Hallo","imported":"` + imported + `"}`
+  balloon = `{"oval":{"box":{"left":20,"top":20,"width":24,"height":12}},"speaker":{"x":32,"y":70},`
+    + `"versions":{"en":{"text":"Hi"},"de":`
+    + german
+    + "}}"
+  panel = `{"frame":{"left":10,"top":10,"width":150,"height":80},"balloons":[` + balloon + "]}"
+  page = `{"width":170,"height":260,"panels":[` + panel + "]}"
+  Desk(store.decode(`{"languages":[{"code":"en"},{"code":"de"}],"pages":[` + page + "]}"))
+}
+
+test "in an older comic, a text that isn't the imported one is still hers after a save" {
+  (imported, is_hers) = each(("Guten Tag", true), ("Hallo", false))
+  var desk = older_comic(imported)
+  _ = desk.press("+")
+  desk.restart()
+  report = desk.import_sheet("page,panel,balloon,en,de / 1,1,1,Hi,Servus").report
+  expect desk.texts("de") == ["Servus"]
+  if is_hers {
+    expect report == ["Row 2 replaces your own wording in de: “Hallo”"]
+  } else {
+    expect report == []
+  }
+}
+
+test "a column with no name is left out with no report" {
+  var desk = Desk(comic_saying([[""]]))
+  imported = desk.import_sheet("page,panel,balloon,en,de, / 1,1,1,Hello,Hallo,Bonjour")
+  expect desk.work.state.notice == "2 texts have changed. Languages added: de."
+  expect imported.report == [] and desk.texts("de") == ["Hallo"]
+}
+
+test "reordered balloons with the same original each take the row that has their numbers" {
+  var desk = Desk(comic_saying([["", ""]]))
+  rows = "page,panel,balloon,en,fr / 1,1,1,Yes.,Oui. / 1,1,2,Yes.,Si."
+  _ = desk.import_sheet(rows)
+  _ = desk.press("\t\t>")
+  expect desk.texts("fr") == ["Si.", "Oui."]
+  expect desk.import_sheet(rows).report == [] and desk.work.state.notice == "2 texts have changed."
+  expect desk.texts("fr") == ["Oui.", "Si."]
 }
