@@ -1,17 +1,14 @@
 import random
 import unicode
-import ./comic { Balloon, Panel, Version }
+import ./fitting {
+  cuts_within, expect_budgets_hold, first_panel, german, one_panel, place, retype, stop_growth,
+  text_of,
+}
 import ./font { Font }
 import ./hyphens
 import ./samples { conversation, demo_german, long_german, saying, short_german, strip }
 import ./shapes { any_point_in, is_in_ellipse, oval, point, rect }
 import ./speech { Word, sentence }
-
-const german = Language { code: "de" }
-
-fn first_panel(page: Page) -> PanelFit { fit_page(page, german)[0] }
-
-fn BalloonFit.text(self) -> Text { lettering.run_on(@lines) }
 
 test "the original fits as it was placed" {
   panel = fit_page(conversation(), Language { code: "en" })[0]
@@ -22,21 +19,22 @@ test "the original fits as it was placed" {
 test "one translation grows to fit, and the other is kept whole and given a budget" {
   [first, second] = first_panel(conversation()).balloons else panic("there are two")
   expect first.oval != oval(14, 12, 22, 12) and not first.needs_attention()
-  expect second.text() == long_german and second.characters == 150
+  expect text_of(second) == long_german and second.characters == 150
   expect second.overflow == Overflow { budget: 91, too_wide_word: none }
   expect first.oval.box.top == 11 and second.oval.box.top == 10  // They're still on one row.
 }
 
 test "a balloon that may not grow gets the budget of its own oval" {
   var page = conversation()
-  page.panels[0].balloons[0].set_version("de", Version { text: short_german, may_grow: false })
+  stop_growth(edit page, 0)
   fitted = first_panel(page).balloons[0]
   expect fitted.oval == oval(14, 12, 22, 12) and fitted.overflow?.budget == 37
 }
 
 test "a panel is flagged only in the language whose balloons are out of order" {
   var page = conversation()
-  page.panels[0].balloons[1].set_version("de", Version { text: "Los!", oval: oval(50, 7, 20, 12) })
+  retype(edit page, 1, "Los!")
+  place(edit page, 1, oval(50, 7, 20, 12))
   expect first_panel(page).is_out_of_order
   expect not fit_page(page, Language { code: "en" })[0].is_out_of_order
 }
@@ -74,7 +72,8 @@ test "two balloons on one row grow, and are still read from the left" {
 
 fn flags_when_placed(shape: Oval, text: Str = "Ja.") -> List<Flag> {
   var page = conversation()
-  page.panels[0].balloons[0].set_version("de", Version { text, oval: shape })
+  retype(edit page, 0, text)
+  place(edit page, 0, shape)
   first_panel(page).balloons[0].flags
 }
 
@@ -105,7 +104,7 @@ test "a lone soft hyphen is a text, and a lone zero-width space isn't" {
 // Word processors put these where a line was broken with Shift-Enter.
 test "a pasted line break counts as a space" {
   var page = conversation()
-  page.retype(0, short_german.replace(", ", each(",\u{b}", ",\u{2028}")))
+  retype(edit page, 0, short_german.replace(", ", each(",\u{b}", ",\u{2028}")))
   expect first_panel(page) == first_panel(conversation())
 }
 
@@ -121,7 +120,7 @@ fn chars_where(passes: fn(Char) -> Bool) -> List<Char> {
 test "every kind of white space parts two words, apart from no-break and thin spaces" {
   var page = conversation()
   for space in chars_where(char => char.is_space()) {
-    page.retype(0, "{space}Na{space}gut{space}")
+    retype(edit page, 0, "{space}Na{space}gut{space}")
     words = first_panel(page).balloons[0].lines.flat_map(line => line.words)
     if "\u{a0}\u{2007}\u{202f}\u{2009}\u{200a}".contains("{space}") {
       expect words == ["{space}Na{space}gut{space}"]
@@ -136,10 +135,6 @@ test "every text that's blank is flagged" {
     expect flags_when_placed(oval(14, 12, 22, 12), "{blank} {blank}") == [:no_text]
     expect flags_when_placed(oval(14, 12, 22, 12), "{blank} ! {blank}") == []
   }
-}
-
-fn one_panel(frame: Rect, balloons: [Balloon], faces: [Rect] = []) -> Page {
-  Page { width: 90, height: 90, panels: [Panel { frame, balloons }], faces }
 }
 
 const rowing = "Dann sollten wir jetzt besser anfangen zu rudern."
@@ -167,45 +162,26 @@ test "a balloon doesn't uncover a face that its tail runs across" {
   expect not first_panel(page).balloons[0].flags.has(:tail_crosses_face)
 }
 
-// Returns each way to end the line within its budget: after any whole word, or at the budget.
-fn BalloonFit.cuts(self) -> List<Text> { @cuts_of(@text()) }
-
-fn BalloonFit.cuts_of(self, typed: Str) -> List<Text> {
-  budget = @overflow?.budget else return []
-  words = typed.words().map(word => Text(word))
-  starts = List.filled_by(words.size, count => words[..count].join(" "))
-  starts.filter(start => unicode.grapheme_count(start) <= budget)
-    + [Text(unicode.first_graphemes(typed, budget))]
-}
-
-fn Page.retype(edit self, index: Size, text: Str) {
-  edit balloon = @panels[0].balloons[index]
-  balloon.set_version("de", Version { ..balloon.version("de"), text })
-}
-
 test "a budget stops short of a word at which the line would still be too long" {
   text = "Das ist selbstverständlich ausgeschlossen, Herr Kapitän."
-  var page = one_panel(rect(10, 10, 73, 77), [saying(oval(20, 20, 22, 17), point(30, 60), "", "")])
-  page.panels[0].balloons[0].set_version("de", Version { text, may_grow: false })
-  fitted = first_panel(page).balloons[0]
-  expect fitted.overflow?.budget == 25
-  for cut in fitted.cuts() {
-    page.retype(0, cut)
-    expect first_panel(page).balloons[0].overflow is none
-  }
+  var page =
+    one_panel(rect(10, 10, 73, 77), [saying(oval(20, 20, 22, 17), point(30, 60), "", text)])
+  stop_growth(edit page, 0)
+  expect first_panel(page).balloons[0].overflow?.budget == 25
+  expect_budgets_hold(page, german)
 }
 
 test "a budget ends on a soft hyphen only if the | that's left in the editor fits" {
   var page = strip([saying(oval(40, 30, 24, 5), point(52, 70), "", "")]), kept = 0, left_out = 0
-  page.panels[0].balloons[0].set_version("de", Version { may_grow: false })
+  stop_growth(edit page, 0)
   for count in 1..40 {
     draft = "{"i".repeat(count)}|{"W".repeat(20)}"
-    page.retype(0, hyphens.from_editor(draft))
+    retype(edit page, 0, hyphens.from_editor(draft))
     budget = first_panel(page).balloons[0].overflow?.budget else panic("it's too long")
     if budget == count + 1 { kept += 1 }
     if budget == count { left_out += 1 }
     for length in [budget, budget + 1] {
-      page.retype(0, hyphens.from_editor(draft[..length]))
+      retype(edit page, 0, hyphens.from_editor(draft[..length]))
       expect (first_panel(page).balloons[0].overflow is none) == (length == budget)
     }
   }
@@ -215,17 +191,14 @@ test "a budget ends on a soft hyphen only if the | that's left in the editor fit
 
 test "cutting a line at any word within its budget leaves its neighbor fitting" {
   text = "Der Leuchtturm ist erloschen, und um neun Uhr soll die Fähre hier ankommen, wenn das Wetter es zulässt."
-  var page = one_panel(rect(10, 10, 44, 23), [
+  page = one_panel(rect(10, 10, 44, 23), [
     saying(oval(12, 12, 20, 10), point(22, 33), "", text),
     saying(oval(38, 14, 16, 10), point(46, 33), "", rowing),
   ])
   [first, second] = first_panel(page).balloons else panic("there are two")
   expect first.overflow?.budget == 71 and second.overflow is none
-  expect first.cuts().any(cut => cut.ends_with("Fähre hier"))
-  for cut in first.cuts() {
-    page.retype(0, cut)
-    expect first_panel(page).balloons.all(balloon => balloon.overflow is none)
-  }
+  expect cuts_within(text, 71).any(cut => cut.ends_with("Fähre hier"))
+  expect_budgets_hold(page, german)
 }
 
 test "a lone balloon's budget isn't a character lower than it has to be" (
@@ -236,21 +209,21 @@ test "a lone balloon's budget isn't a character lower than it has to be" (
     saying(oval(2, 0, 12, 4), point(8, 60), "", sentence(words)),
   ])
   budget = first_panel(page).balloons[0].overflow?.budget else return
-  page.retype(0, unicode.first_graphemes(sentence(words), budget + 1))
+  retype(edit page, 0, unicode.first_graphemes(sentence(words), budget + 1))
   expect first_panel(page).balloons[0].overflow is not none
 }
 
 test "a balloon grows less, and has a larger budget, for a word that may be divided" {
   var page = strip([saying(oval(40, 30, 24, 12), point(52, 70), "", "")])
   draft = "Donau|dampf|schiff|fahrts|gesell|schafts|kapitän"
-  page.retype(0, draft.replace("|", ""))
+  retype(edit page, 0, draft.replace("|", ""))
   expect first_panel(page).balloons[0].oval.box.width > 48
-  page.retype(0, hyphens.from_editor(draft))
+  retype(edit page, 0, hyphens.from_editor(draft))
   expect first_panel(page).balloons[0].oval.box.width < 28
 
   page.panels[0].frame = rect(40, 30, 24, 12)
   expect first_panel(page).balloons[0].overflow?.budget is some(budget) and budget > 28
-  page.retype(0, draft.replace("|", ""))
+  retype(edit page, 0, draft.replace("|", ""))
   expect first_panel(page).balloons[0].overflow?.budget == 17
 }
 
@@ -315,10 +288,7 @@ test "cutting a line to its budget leaves an inset's balloon fitting" {
   page.panels.push(inset)
   before = fit_page(page, german)
   expect before[0].balloons[0].overflow is not none and before[1].balloons[0].overflow is none
-  for cut in before[0].balloons[0].cuts() {
-    page.retype(0, cut)
-    expect fit_page(page, german).all(panel => panel.balloons[0].overflow is none)
-  }
+  expect_budgets_hold(page, german)
 }
 
 // A generated panel is 70 by 60 mm. It's crowded, and some things stick out of it.
@@ -348,7 +318,7 @@ fn expect_harmless_growth(scene: Scene) {
   page = scene.page()
   fitted = first_panel(page).balloons
   for index, balloon in fitted {
-    expect balloon.text() == sentence(scene.speeches[index].words)
+    expect text_of(balloon) == sentence(scene.speeches[index].words)
     if balloon.oval.box == scene.speeches[index].outline.rect() { continue }
 
     box = balloon.oval.box
@@ -376,55 +346,11 @@ fn expect_true_order_flag(scene: Scene) {
   expect first_panel(scene.page()).is_out_of_order == not is_in_order
 }
 
-// Once each line is cut to its budget, all of them fit.
-fn expect_true_budgets(scene: Scene) {
-  var page = scene.page()
-  for index, balloon in first_panel(page).balloons {
-    if balloon.overflow is some(overflow) {
-      expect overflow.budget < balloon.characters
-      text = unicode.first_graphemes(balloon.text(), overflow.budget)
-      page.panels[0].balloons[index].set_version("de", Version { text })
-    }
-  }
-
-  for balloon in first_panel(page).balloons {
-    expect balloon.overflow is none
-    expect Passage(balloon.text()).fits(balloon.oval.box.width, balloon.oval.box.height, 7)
-  }
-}
-
-// A line fits wherever it's cut within its budget, and so do all those that did.
-fn expect_any_cut_fits(scene: Scene) {
-  before = first_panel(scene.page()).balloons
-  for index, balloon in before {
-    var page = scene.page()
-    for cut in balloon.cuts() {
-      page.retype(index, cut)
-      for at, after in first_panel(page).balloons {
-        expect after.overflow is none or (at != index and before[at].overflow is not none)
-      }
-    }
-  }
-}
-
-// A translator shortens all the lines by one sheet of budgets, each at a word of her choice.
-fn expect_budgets_hold_together(scene: Scene, choice: Size) {
-  var page = scene.page(), rng = random.new(choice)
-  for index, balloon in first_panel(page).balloons {
-    if rng.choice(balloon.cuts()) is some(cut) { page.retype(index, cut) }
-  }
-
-  expect first_panel(page).balloons.all(balloon => balloon.overflow is none)
-}
-
 // Each flag would be there with growth off too, and growth hides no part of another's tail.
 fn expect_no_flag_from_growth(scene: Scene) {
   var page = scene.page()
   grown = first_panel(page).balloons
-  for edit balloon in page.panels[0].balloons {
-    balloon.set_version("de", Version { ..balloon.version("de"), may_grow: false })
-  }
-
+  for at in 0..grown.size { stop_growth(edit page, at) }
   for index, placed in first_panel(page).balloons {
     expect grown[index].flags.all(flag => placed.flags.has(flag))
     for at, other in grown {
@@ -439,9 +365,7 @@ fn expect_rules_hold(scene: Scene) {
   expect_harmless_growth(scene)
   expect_no_flag_from_growth(scene)
   expect_true_order_flag(scene)
-  expect_true_budgets(scene)
-  expect_any_cut_fits(scene)
-  for choice in 0..3 { expect_budgets_hold_together(scene, choice) }
+  expect_budgets_hold(scene.page(), german)
 }
 
 test "the rules hold in any panel" (scene: Scene) { expect_rules_hold(scene) }
@@ -521,31 +445,11 @@ fn page_with_inset(edit rng: random.Rng) -> Page {
   Page { width: 90, height: 90, panels }
 }
 
-// Whichever lines are cut within their budgets, they fit, and so does every line that did.
-fn expect_budgets_hold_on_page(page: Page, edit rng: random.Rng) {
-  before = fit_page(page, german)
-  for _ in 0..4 {
-    var shortened = copy page, has_to_fit = List<(Int, Int)>()
-    for index, panel in before {
-      for at, balloon in panel.balloons {
-        if balloon.overflow is not none and rng.below(4) == 0 { continue }
-        has_to_fit.push((index, at))
-        if rng.choice(balloon.cuts()) is some(text) {
-          shortened.panels[index].balloons[at].set_version("de", Version { text })
-        }
-      }
-    }
-
-    after = fit_page(shortened, german)
-    expect has_to_fit.all(((index, at)) => after[index].balloons[at].overflow is none)
-  }
-}
-
 test "budgets hold across panels that overlap" (seed: Size) {
   set_time_limit(120s)
   var rng = random.new(seed)
   for _ in 0..10 {
-    expect_budgets_hold_on_page(page_with_inset(edit rng), edit rng)
+    expect_budgets_hold(page_with_inset(edit rng), german, rng.below(1000))
   }
 }
 
@@ -560,7 +464,7 @@ test "budgets hold where balloons were placed thin" {
       saying(shape, point(speech.x, speech.y), "", sentence(speech.words))
     })
 
-    expect_budgets_hold_on_page(one_panel(rect(0, 0, 40, 24), balloons), edit rng)
+    expect_budgets_hold(one_panel(rect(0, 0, 40, 24), balloons), german, rng.below(1000))
   }
 }
 
@@ -596,7 +500,8 @@ fn random_font(edit rng: random.Rng) -> Font {
   Font { name: "drawn.ttf", units_per_em, widths }
 }
 
-// The ticket's rules for one character, with none of the program's code. It's none if it's missing.
+// Returns a character's width in the font, or none if it's missing, with none of the program's
+// code.
 fn ems_wide(char: Char, house: Font) -> F64? {
   if char is '\u{ad}' | '\u{200b}' { return 0.0 }
   stand_in: Text = if char is '\u{a0}' | '\u{202f}' { " " } else { "{char}" }
@@ -605,7 +510,7 @@ fn ems_wide(char: Char, house: Font) -> F64? {
 
 fn expect_true_lettering(fitted: BalloonFit, typed: Str, language: Language, house: Font) {
   dotted: Text = if language.code == "tr" { typed.replace("i", "İ") } else { typed }
-  expect fitted.text() == if language.capitals { unicode.upper(dotted) } else { typed }
+  expect text_of(fitted) == if language.capitals { unicode.upper(dotted) } else { typed }
   expect fitted.characters == unicode.grapheme_count(typed)
 
   var missing = List<Char>()
@@ -631,68 +536,52 @@ fn expect_true_lettering(fitted: BalloonFit, typed: Str, language: Language, hou
   }
 }
 
+fn random_language(house: Font, edit rng: random.Rng) -> Language {
+  Language {
+    code: if rng.below(2) == 0 { "de" } else { "tr" },
+    house_font: Frozen.of(house),
+    capitals: rng.below(2) == 0,
+    line_spacing: typography.Multiple.units(100 + 5 * rng.below(21)),
+  }
+}
+
+// Three blank balloons side by side, each with its own size of type.
+fn random_row(edit rng: random.Rng) -> Page {
+  balloons = List.filled_by(3, at => Balloon {
+    oval: oval(2 + 22 * at + rng.below(6), 2 + rng.below(8), 10 + rng.below(8), 6 + rng.below(6)),
+    speaker: point(10 + 22 * at, 60),
+    type_percent: 50 + 10 * rng.below(if rng.below(4) == 0 { 26 } else { 8 }),
+  })
+
+  one_panel(rect(0, 0, 70, 30), balloons)
+}
+
+fn awkward_text(edit rng: random.Rng) -> Text {
+  List.filled_by(rng.below(14), _ => awkward_words[rng.below(awkward_words.size)]).join(" ")
+}
+
 test "in any lettering, words are kept, lines fit, flags are true and budgets hold" {
   set_time_limit(120s)
   var rng = random.new(1), fitting = 0, too_long = 0, complete = 0, divided = 0
   for _ in 0..300 {
     house = random_font(edit rng)
-    language = Language {
-      code: if rng.below(2) == 0 { "de" } else { "tr" },
-      house_font: Frozen.of(house),
-      capitals: rng.below(2) == 0,
-      line_spacing: typography.Multiple.units(100 + 5 * rng.below(21)),
-    }
-
-    var page = one_panel(
-      rect(0, 0, 70, 30),
-      List.filled_by(3, at => Balloon {
-        oval: oval(
-          2 + 22 * at + rng.below(6),
-          2 + rng.below(8),
-          10 + rng.below(8),
-          6 + rng.below(6),
-        ),
-        speaker: point(10 + 22 * at, 60),
-        type_percent: 50 + 10 * rng.below(if rng.below(4) == 0 { 26 } else { 8 }),
-      }),
-    )
-    texts = List.filled_by(
-      3,
-      _ => List
-        .filled_by(rng.below(14), _ => awkward_words[rng.below(awkward_words.size)])
-        .join(" "),
-    )
-    for at, text in texts {
-      page.panels[0].balloons[at].set_version(language.code, Version { text })
-    }
-
-    before = fit_page(page, language)[0].balloons
-    var all_cut = copy page, fixed = copy page
-    for at, text in texts {
-      fixed.panels[0].balloons[at].set_version(language.code, Version { text, may_grow: false })
-    }
+    language = random_language(house, edit rng)
+    var page = random_row(edit rng)
+    texts = List.filled_by(3, _ => awkward_text(edit rng))
+    for at, text in texts { retype(edit page, at, text, language.code) }
+    var fixed = copy page
+    for at in 0..texts.size { stop_growth(edit fixed, at, language.code) }
 
     ungrown = fit_page(fixed, language)[0].balloons
-    for at, fitted in before {
+    for at, fitted in fit_page(page, language)[0].balloons {
       expect_true_lettering(fitted, texts[at], language, house)
       if fitted.overflow is none { fitting += 1 } else { too_long += 1 }
       if fitted.missing.is_empty() { complete += 1 }
       if fitted.lines.any(line => line.is_divided) { divided += 1 }
       expect fitted.flags.all(flag => ungrown[at].flags.has(flag))
-      for text in fitted.cuts_of(texts[at]) {
-        var shortened = copy page
-        shortened.panels[0].balloons[at].set_version(language.code, Version { text })
-        for other, after in fit_page(shortened, language)[0].balloons {
-          expect after.overflow is none or (other != at and before[other].overflow is not none)
-        }
-      }
-
-      if rng.choice(fitted.cuts_of(texts[at])) is some(text) {
-        all_cut.panels[0].balloons[at].set_version(language.code, Version { text })
-      }
     }
 
-    expect fit_page(all_cut, language)[0].balloons.all(balloon => balloon.overflow is none)
+    expect_budgets_hold(page, language, rng.below(1000))
   }
 
   expect fitting > 200 and too_long > 200 and 100 < complete < 800 and divided > 50
@@ -742,10 +631,10 @@ test "budgets hold, and are needed, beside a line that fits in the oval of one o
         saying(oval(87 + left, 175 + top, 12, 6), point(160, 230), "", "Ja " + "W".repeat(40))
       )
       for page in [with_neighbor_at(left, top), lasting] {
-        expect_budgets_hold_on_page(page, edit rng)
+        expect_budgets_hold(page, german, rng.below(1000))
         fitted = first_panel(page).balloons[0]
         expect (fitted.overflow is none)
-          == Passage(fitted.text()).fits(fitted.oval.box.width, fitted.oval.box.height, 7)
+          == Passage(text_of(fitted)).fits(fitted.oval.box.width, fitted.oval.box.height, 7)
         if fitted.overflow is none { fitting += 1 }
       }
     }
