@@ -5,6 +5,7 @@ import ./shapes { oval, point, rect }
 
 pub const short_german = "Wenn wir nicht bis Mittag oben sind, ist alles vorbei."
 pub const long_german = "Dann sollten wir vielleicht endlich aufhören zu reden und uns auf den Weg machen, bevor es dunkel wird und uns die Wölfe holen, findest du nicht auch?"
+pub const rowing = "Dann sollten wir jetzt besser anfangen zu rudern."
 pub const demo_german = "Ich habe vor vielen Jahren einmal ein ganz ausgezeichnetes Buch darüber gelesen, in dem sogar mehrere farbige Abbildungen von Ruderbooten und ihren Besatzungen waren."
 
 pub fn saying(shape: Oval, speaker: Point, english: Str, german: Str) -> Balloon {
