@@ -1,6 +1,6 @@
 // The state of the interface, and what the assistant can do to it. Nothing here uses a port.
 import ./comic { Comic, Edition, Language, Page, Version }
-import ./exports { Exports }
+import ./sent_sheets { SentSheets }
 import ./fit { PanelFit }
 import ./font { Font, Percent, TypeSize }
 import ./hyphens
@@ -29,7 +29,7 @@ pub type App {
   pub readonly revision: Int = 0,
   past: List<Frozen<Snapshot>> = [],
   future: List<Frozen<Snapshot>> = [],
-  exports: Exports = Exports(),
+  sent_sheets: SentSheets = SentSheets(),
   // The id for the next balloon.
   next_id: Int,
   // A run of arrow keys on one thing is undone as one change.
@@ -101,7 +101,7 @@ pub fn App.undo(edit self) {
   earlier = @past.pop() else return @say("There's nothing to undo.")
   @future.push(@snapshot())
   var book = earlier.book
-  @exports.rewind(edit book, @past.size)
+  @sent_sheets.rewind(edit book, @past.size)
   book.share_pages(@book)
   @load(book, earlier.cursor)
 }
@@ -113,7 +113,7 @@ pub fn App.redo(edit self) {
 }
 
 // Call this once the comic's wordings are in a sheet. It isn't a change, so it can't be undone.
-pub fn App.note_export(edit self) { @exports.add(@book, @past.size) }
+pub fn App.note_export(edit self) { @sent_sheets.add(@book, @past.size) }
 
 pub fn App.say(edit self, message: Str) { @notice = message }
 

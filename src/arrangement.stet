@@ -32,7 +32,7 @@ fn Seed.grown_in(self, room: Room) -> Oval? { room.grow(@placed, @tail, @passage
 // In the oval as it was placed, a word may be divided even if the font lacks the hyphen.
 fn Seed.fits_in(self, oval: Oval) -> Bool {
   (width, height) = (oval.box.width, oval.box.height)
-  @passage.fits_grown(width, height, @type_size)
+  @passage.fits_without_new_flag(width, height, @type_size)
     or (oval == @placed and @passage.fits(width, height, @type_size))
 }
 
@@ -80,7 +80,7 @@ fn ceiling_for(placed: Oval, ovals: [Oval]) -> Int {
   var ceiling = 0
   for other in ovals {
     if order.reads_before(other, placed) and other.box.left > placed.box.left {
-      ceiling = max(ceiling, other.box.top + order.clear_lead)
+      ceiling = max(ceiling, other.box.top + order.row_height_mm)
     }
   }
 

@@ -1,7 +1,7 @@
 import ./comic { Version }
 import ./samples { long_german, short_german, two_languages }
 import ./shapes { oval, point, rect }
-import ./spacing
+import ./white_space
 
 fn contents(book: Comic, name: Str) -> Text {
   (all_languages(book).files.first_where(file => file.name == name)
@@ -46,7 +46,7 @@ test "placements have the grown ovals, and every word" {
 }
 
 fn expect_exported_whole(text: Str) {
-  var rest = spacing.plain(text).words().map(word => Text("{word} ")).join("")
+  var rest = white_space.plain(text).words().map(word => Text("{word} ")).join("")
   for line in exported_panel(with_second_balloon(Version { text }), "de").balloons[1].lines {
     is_divided = line.ends_with("-") and not rest.starts_with(line)
     as_stored: Text = if is_divided { "{line.trim_suffix("-")}\u{ad}" } else { "{line} " }

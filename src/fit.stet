@@ -7,7 +7,7 @@ import ./lettering { Line, Passage }
 import ./order
 import ./rules
 import ./shares
-import ./spacing
+import ./white_space
 import ./tail { Tail }
 import ./typography { Typography }
 
@@ -137,7 +137,7 @@ spec fn is_placed_so(flag: Flag, page: Page, code: Str, index: Size, at: Size) -
   (placed, tail) = (balloon.placed(code), tail_of(balloon, code, page.faces))
   match flag {
     :no_text =>
-      spacing.plain(balloon.version(code).text).words().list().all(word => word.is_blank())
+      white_space.plain(balloon.version(code).text).words().list().all(word => word.is_blank())
     :covers_face => any face in page.faces { placed.covers(face) }
     :leaves_panel => not rules.stays_inside(placed, page.panels[index].frame)
     :overlaps_balloon => any other_index, panel in page.panels {

@@ -1,7 +1,7 @@
 // How much room lettering takes. Lengths here are in units, of which there are 1,000 to the type
 // size, so that they don't depend on it.
 import unicode
-import ./spacing
+import ./white_space
 
 pub type Points = Decimal(1)
 
@@ -76,7 +76,7 @@ pub fn is_invisible(char: Char) -> Bool {
 fn Font.char_width(self, char: Char) -> Size {
   if is_invisible(char) { return 0 }
   if @widths.get("{char}") is some(width) { return Int(width) }
-  if spacing.is_binding(char) { Int(@widths[" "]) } else { @units_per_em }
+  if white_space.is_binding(char) { Int(@widths[" "]) } else { @units_per_em }
 }
 
 // This rounds up, so a width is never understated.
@@ -92,7 +92,7 @@ pub fn Font.has(self, char: Char) -> Bool { @widths.has("{char}") }
 
 // A no-break or thin space can be set as a space, so the font needn't have one.
 pub fn Font.lacks(self, char: Char) -> Bool {
-  not (@has(char) or is_invisible(char) or spacing.is_binding(char))
+  not (@has(char) or is_invisible(char) or white_space.is_binding(char))
 }
 
 // Rounds to a tenth of a point, halves up, and keeps to the sizes that type can have.

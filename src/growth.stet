@@ -49,7 +49,7 @@ spec fn Room.is_tidy(self, placed: Oval, tail: Tail, grown: Oval) -> Bool {
 
 pub spec fn holds(oval: Oval, placed: Oval, passage: Passage, type_size: TypeSize) -> Bool {
   (oval == placed and passage.fits(oval.box.width, oval.box.height, type_size))
-    or passage.fits_grown(oval.box.width, oval.box.height, type_size)
+    or passage.fits_without_new_flag(oval.box.width, oval.box.height, type_size)
 }
 
 fn keeps_order(placed: Oval, grown: Oval, other: Oval) -> Bool {
@@ -83,22 +83,22 @@ fn widths_at(height: Int, placed: Rect) -> (Int, Int) {
 
 // Returns the narrowest size that holds the text at each height, least distorted first.
 fn sizes_for(passage: Passage, type_size: TypeSize, placed: Rect, share: Rect) -> List<(Int, Int)> {
-  claim every size in result { passage.fits_grown(size.0, size.1, type_size) }
+  claim every size in result { passage.fits_without_new_flag(size.0, size.1, type_size) }
 
   var sizes = List<(Int, Int)>(), limit: Int = share.width
   for height in placed.height..=share.height {
     (narrowest, widest) = widths_at(height, placed)
     var width = min(limit, widest)
-    if width < narrowest or not passage.fits_grown(width, height, type_size) { continue }
+    if width < narrowest or not passage.fits_without_new_flag(width, height, type_size) { continue }
 
     // The width is usually just under the one for the last height, so the search starts there.
     var too_narrow = narrowest - 1, stride = 1
     while width - too_narrow > 1 {
-      invariant passage.fits_grown(width, height, type_size)
+      invariant passage.fits_without_new_flag(width, height, type_size)
 
       middle = max((too_narrow + width) / 2, width - stride)
       stride *= 2
-      if passage.fits_grown(middle, height, type_size) {
+      if passage.fits_without_new_flag(middle, height, type_size) {
         width = middle
       } else {
         too_narrow = middle
@@ -183,16 +183,16 @@ pub fn Room.shrink(
   larger: Oval,
 ) -> Oval? {
   var width: Int = larger.box.width, height: Int = larger.box.height
-  if not passage.fits_grown(width, height, type_size) { return none }
+  if not passage.fits_without_new_flag(width, height, type_size) { return none }
   loop {
     before = (width, height)
     if width > widths_at(height, placed.box).0
-        and passage.fits_grown(width - 1, height, type_size) {
+        and passage.fits_without_new_flag(width - 1, height, type_size) {
       width -= 1
     }
 
     may_be_lower = height > placed.box.height and width <= widths_at(height - 1, placed.box).1
-    if may_be_lower and passage.fits_grown(width, height - 1, type_size) { height -= 1 }
+    if may_be_lower and passage.fits_without_new_flag(width, height - 1, type_size) { height -= 1 }
     if (width, height) == before { return @place(placed, tail, width, height) }
   }
 }

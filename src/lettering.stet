@@ -6,7 +6,7 @@ import ./ellipses
 import ./font { TypeSize }
 import ./hyphens
 import ./rules
-import ./spacing
+import ./white_space
 import ./typography { Typography }
 
 // The white space that's kept between the lettering and each end of the oval's two axes.
@@ -63,7 +63,7 @@ pub spec fn are_complete(lines: [Line]) -> Bool {
 
 // These are all of the text's words, whole and in order, in capitals if the setting has them.
 pub spec fn is_lettering_of(words: [[u8]], text: Str, setting: Typography) -> Bool {
-  typed = spacing.plain(text).words().list()
+  typed = white_space.plain(text).words().list()
   words.size == typed.size and every at, word in typed { words[at] == setting.lettered(word) }
 }
 
@@ -131,10 +131,10 @@ fn measure_part(word: Str, from: Int, to: Int, setting: Typography) -> Int {
 pub fn Passage.new(text: Str, setting: Typography = Typography {}) -> Passage {
   claim identical(result.setting, setting)
   claim is_lettering_of(result.words, text, setting)
-  claim result.typed == spacing.plain(text).words().list()
+  claim result.typed == white_space.plain(text).words().list()
   claim result.lacks_only_hyphen == rules.lacks_only_hyphen(result.words, setting)
 
-  typed: List<Text> = spacing.plain(text).words().map(word => Text(word))
+  typed: List<Text> = white_space.plain(text).words().map(word => Text(word))
   words = typed.map(word => setting.lettered(word))
   (space_width, hyphen_width) = (setting.width_of(" "), setting.width_of("-"))
   var stops = List<Stop>(), offset = 0
@@ -406,8 +406,9 @@ pub fn Passage.fits_whole(self, width: Int, height: Int, size: TypeSize) -> Bool
   @break_in(space_in(width, height, size), 0) is not none
 }
 
-// Growth may cause no flag, so it doesn't count on a hyphen that would.
-pub fn Passage.fits_grown(self, width: Int, height: Int, size: TypeSize) -> Bool {
+// This is `fits`, unless a divided word's hyphen would be the balloon's only missing character.
+// Then the words have to fit whole. Growth goes by this, since it may cause no flag.
+pub fn Passage.fits_without_new_flag(self, width: Int, height: Int, size: TypeSize) -> Bool {
   if @lacks_only_hyphen { @fits_whole(width, height, size) } else { @fits(width, height, size) }
 }
 

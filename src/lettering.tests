@@ -55,7 +55,7 @@ type Side = Int where 1 <= it <= 60
 
 test "any text keeps its words, in order" (text: Text, width: Side, height: Side, size: TypeSize) {
   lines = Passage(text).lines(width, height, size)
-  expect run_on(lines) == spacing.plain(text).words().list().join(" ")
+  expect run_on(lines) == white_space.plain(text).words().list().join(" ")
   expect lines.all(line => not line.words.is_empty())
 }
 

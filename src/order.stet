@@ -3,7 +3,7 @@ import ./geometry { Oval }
 import ./rules
 
 // A reader takes balloons whose tops are closer than this many millimetres to be on one row.
-pub const clear_lead = 4
+pub const row_height_mm = 4
 
 // A row is read from the left, and otherwise the higher balloon is read first. Of two that start at
 // the same point, neither is. This can't be used to sort, since three can each come before the
@@ -12,7 +12,11 @@ pub fn reads_before(first: Oval, second: Oval) -> Bool {
   claim result == rules.is_read_first(first, second)
 
   (a, b) = (first.box, second.box)
-  if (a.top - b.top).abs() < clear_lead { (a.left, a.top) < (b.left, b.top) } else { a.top < b.top }
+  if (a.top - b.top).abs() < row_height_mm {
+    (a.left, a.top) < (b.left, b.top)
+  } else {
+    a.top < b.top
+  }
 }
 
 // Takes a panel's ovals in the order of the script.

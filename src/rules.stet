@@ -4,7 +4,7 @@
 import unicode
 import ./font { TypeSize }
 import ./geometry { Oval, Rect }
-import ./spacing
+import ./white_space
 import ./typography { Typography }
 
 // These two take a spot on the page in thousandths of a millimetre.
@@ -119,7 +119,7 @@ pub spec fn is_missing(char: Char, words: [Text], setting: Typography) -> Bool {
   setting.house_font is some(house)
     and not house.value.has(char)
     and not font.is_invisible(char)
-    and not spacing.is_binding(char)
+    and not white_space.is_binding(char)
     and (known_chars(words) else []).has(char)
 }
 

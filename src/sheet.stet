@@ -3,7 +3,7 @@ import csv
 import unicode
 import ./comic { Balloon, Code, Comic, Version }
 import ./hyphens
-import ./spacing
+import ./white_space
 
 // Says which balloon a row is about, counting from 1.
 const key_columns: List<Text> = ["page", "panel", "balloon"]
@@ -104,7 +104,9 @@ fn read_rows(book: Comic, edit reader: csv.Reader, columns: [(Size, Code)]) -> L
 }
 
 // A letter and its accent count as the accented letter, as they do in the lettering.
-fn words_of(text: Str) -> Text { spacing.plain(unicode.nfc(text)).words().list().join(" ") }
+fn words_of(text: Str) -> Text {
+  white_space.plain(unicode.nfc(text)).words().list().join(" ")
+}
 
 fn has_same_words(first: Str, second: Str) -> Bool { words_of(first) == words_of(second) }
 

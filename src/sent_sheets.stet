@@ -3,14 +3,14 @@
 import ./comic { Balloon, Comic, Page }
 
 // `steps` is how many of the changes that can still be undone came before the export.
-data Export { pages: List<Frozen<Page>>, steps: Size }
+data SentSheet { pages: List<Frozen<Page>>, steps: Size }
 
-pub type Exports { all: List<Export> }
+pub type SentSheets { all: List<SentSheet> }
 
-pub fn Exports.new() -> Exports { Exports { all: [] } }
+pub fn SentSheets.new() -> SentSheets { SentSheets { all: [] } }
 
-pub fn Exports.add(edit self, book: Comic, steps: Size) {
-  @all.push_unique(Export { pages: book.pages, steps })
+pub fn SentSheets.add(edit self, book: Comic, steps: Size) {
+  @all.push_unique(SentSheet { pages: book.pages, steps })
 }
 
 fn balloons_by_id(pages: [Frozen<Page>]) -> Map<Int, read Balloon> {
@@ -25,11 +25,11 @@ fn balloons_by_id(pages: [Frozen<Page>]) -> Map<Int, read Balloon> {
 }
 
 // Undo has gone back to `book`, which had this many changes. Notes in it what went out after them.
-pub fn Exports.rewind(edit self, edit book: Comic, steps: Size) {
-  for edit export in @all {
-    if export.steps <= steps { continue }
-    export.steps = steps
-    exported = balloons_by_id(export.pages)
+pub fn SentSheets.rewind(edit self, edit book: Comic, steps: Size) {
+  for edit sheet in @all {
+    if sheet.steps <= steps { continue }
+    sheet.steps = steps
+    exported = balloons_by_id(sheet.pages)
     book.edit_balloons(balloon => if exported.get(balloon.id) is some(sent) {
       balloon.note_undone(sent)
     })
