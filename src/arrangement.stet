@@ -1,40 +1,15 @@
-// Decides how a panel's balloons divide its free space, and how much of each text then fits.
+// Decides how a panel's balloons divide its free space.
 //
 // If every text fits when the balloons grow in turn, that's what they do. But an oval's shape
 // changes with each word, so a budget that was found that way would hold only until a neighbor was
 // shortened. So where a line is too long, each balloon keeps to a share of the panel.
-import unicode
-import ./font { TypeSize }
-import ./geometry { Oval, Point, Rect }
+import ./budgets { budget_for, longest_start }
+import ./geometry { Oval, Rect }
 import ./growth { Room }
-import ./hyphens
-import ./lettering { Passage }
 import ./order
 import ./rules
+import ./seeds { Seed }
 import ./shares
-import ./tail { Tail }
-
-// A balloon before it has grown, and what it has to stay off however the others grow.
-pub data Seed {
-  placed: Oval,
-  tail: Tail,
-  passage: Passage,
-  type_size: TypeSize,
-  may_grow: Bool,
-  // The part of the frame that the balloons of other panels leave to it.
-  bounds: Rect,
-  keep_clear: List<Rect>,
-  keep_visible: List<Point>,
-}
-
-fn Seed.grown_in(self, room: Room) -> Oval? { room.grow(@placed, @tail, @passage, @type_size) }
-
-// In the oval as it was placed, a word may be divided even if the font lacks the hyphen.
-fn Seed.fits_in(self, oval: Oval) -> Bool {
-  (width, height) = (oval.box.width, oval.box.height)
-  @passage.fits_without_new_flag(width, height, @type_size)
-    or (oval == @placed and @passage.fits(width, height, @type_size))
-}
 
 // A panel in one language. `elsewhere` has the ovals of the page's other panels.
 pub data Stage { frame: Rect, faces: [Rect], elsewhere: [Oval], seeds: List<Seed> }
@@ -123,68 +98,6 @@ fn Stage.shared_room(self, ovals: [Oval], at: Size, is_settled: [Bool]) -> Room 
   }
 }
 
-// Finds a start of the text that fits although one more character wouldn't, and returns its length
-// and its oval. The search begins from a start that fits, and a length that's known not to.
-fn bisect(room: Room, seed: Seed, known: (Size, Oval), limit: Size) -> (Size, Oval) {
-  claim result.1 == known.1 or room.is_respected(seed.placed, seed.tail, result.1)
-
-  var fitting = known.0, oval = known.1, too_many = limit
-  while too_many - fitting > 1 {
-    middle = (fitting + too_many) / 2
-    start = seed.passage.first_characters(middle)
-    if room.grow(seed.placed, seed.tail, start, seed.type_size) is some(grown) {
-      (fitting, oval) = (middle, grown)
-    } else {
-      too_many = middle
-    }
-  }
-
-  (fitting, oval)
-}
-
-// Returns the fewest whole words that can't be made to fit, among the starts up to this long.
-fn first_misfit(room: Room, seed: Seed, longest: (Size, Oval)) -> Size? {
-  var found: Size? = none, oval = longest.1
-  within = unicode.first_graphemes(seed.passage.text(), longest.0).words().count()
-  for count in reverse 1..within {
-    start = seed.passage.first_words(count)
-    shrunk = room.shrink(seed.placed, seed.tail, start, seed.type_size, oval)
-    if (shrunk else room.grow(seed.placed, seed.tail, start, seed.type_size)) is some(grown) {
-      oval = grown
-    } else {
-      found = count
-    }
-  }
-
-  found
-}
-
-// Finds how much of a text that's too long can be made to fit, and returns that and its oval.
-//
-// Lines are centered, so fewer words may not fit where more do: a long word can lose its place in
-// the middle. People cut at a whole word, so the budget stops short of the first that won't do.
-fn longest_start(room: Room, seed: Seed) -> (Size, Oval) {
-  claim room.is_respected(seed.placed, seed.tail, result.1)
-
-  longest = bisect(room, seed, (0, seed.placed), seed.passage.characters())
-  count = first_misfit(room, seed, longest) else return longest
-  start = seed.passage.first_words(count - 1)
-  oval = room.grow(seed.placed, seed.tail, start, seed.type_size)
-    else panic("no shorter start is a misfit")
-  bisect(room, seed, (start.characters(), oval), seed.passage.first_words(count).characters())
-}
-
-// A text that's cut just after a soft hyphen in the editor keeps the |, which does take room. If
-// there's none for it, the budget leaves the soft hyphen out.
-fn budget_for(room: Room, seed: Seed, fitting: Size) -> Size {
-  text = seed.passage.text()
-  start = unicode.first_graphemes(text, fitting).strip_suffix(hyphens.soft) else return fitting
-  if not hyphens.cuts_in(text).has(start.size) { return fitting }
-  with_bar = Passage("{start}|", seed.passage.setting)
-  has_room = room.grow(seed.placed, seed.tail, with_bar, seed.type_size) is not none
-  if has_room { fitting } else { fitting - 1 }
-}
-
 // Lets each balloon take what it needs, in the order of the script. Returns none unless all fit.
 fn Stage.take_turns(self) -> List<Oval>? {
   claim if result is some(ovals) { @is_respected(ovals) }
@@ -202,11 +115,18 @@ fn Stage.take_turns(self) -> List<Oval>? {
   ovals
 }
 
+// A balloon that isn't settled still has its placed oval.
+data Settlement { ovals: List<Oval>, is_settled: List<Bool> }
+
 // Settles each balloon that fits in its share of the panel. No other text has a say in that.
-fn Stage.settle(self) -> (List<Oval>, List<Bool>) {
-  claim @is_respected(result.0) and result.1.size == @seeds.size
+fn Stage.settle(self) -> Settlement {
+  claim @is_respected(result.ovals) and result.is_settled.size == @seeds.size
   claim every at, seed in @seeds {
-    if result.1[at] { @holds_text(result.0[at], at) } else { result.0[at] == seed.placed }
+    if result.is_settled[at] {
+      @holds_text(result.ovals[at], at)
+    } else {
+      result.ovals[at] == seed.placed
+    }
   }
 
   nobody = List.filled(@seeds.size, false)
@@ -226,44 +146,60 @@ fn Stage.settle(self) -> (List<Oval>, List<Bool>) {
     is_settled[at] = true
   }
 
-  (ovals, is_settled)
+  Settlement { ovals, is_settled }
 }
 
-// Returns whether the text at `at` would fit in each larger share that cutting the panel's other
-// lines could leave it.
-fn Stage.outlasts_cuts(self, ovals: [Oval], at: Size, is_settled: [Bool]) -> Bool {
-  var settled_by_share = Map<Rect, List<Bool>>()
-  settled_by_share[@shared_room(ovals, at, is_settled).share] = is_settled
+// A line that's cut to its budget may settle, and is then no rival of the balloon at `at`. Returns
+// who'd be settled, once for each larger share that such cuts could leave that balloon.
+fn Stage.settled_by_cuts(self, ovals: [Oval], at: Size, is_settled: [Bool]) -> List<List<Bool>> {
+  // The choices of lines to cut double with each line, but most of them leave the same few shares.
+  // Keeping just one choice for each share stops that.
+  var choice_by_share = Map<Rect, List<Bool>>()
+  choice_by_share[@shared_room(ovals, at, is_settled).share] = is_settled
   for other, seed in @seeds {
     if other == at or is_settled[other] { continue }
     if seed.grown_in(@shared_room(ovals, other, is_settled)) is not none { continue }
-    for found in settled_by_share.values() {
-      var more = found
+    for choice in choice_by_share.values() {
+      var more = choice
       more[other] = true
-      _ = settled_by_share.get_or_insert(@shared_room(ovals, at, more).share, more)
+      _ = choice_by_share.get_or_insert(@shared_room(ovals, at, more).share, more)
     }
   }
 
-  settled_by_share.values()[1..].all(more => {
-    (seed, room) = (@seeds[at], @shared_room(ovals, at, more))
-    seed.grown_in(room) is not none or seed.fits_in(longest_start(room, seed).1)
+  // The first cuts nothing, and leaves the share that the balloon has now.
+  choice_by_share.values()[1..]
+}
+
+// Returns whether the text at `at` would fit, whichever of the panel's other lines were cut.
+fn Stage.outlasts_cuts(self, ovals: [Oval], at: Size, is_settled: [Bool]) -> Bool {
+  @settled_by_cuts(ovals, at, is_settled).all(settled => {
+    (seed, room) = (@seeds[at], @shared_room(ovals, at, settled))
+    seed.grown_in(room) is not none or seed.fits_in(longest_start(room, seed).oval)
   })
 }
 
-// Returns the oval of a balloon that couldn't settle, and its budget if its text is too long.
-fn Stage.fill_share(self, ovals: [Oval], at: Size, is_settled: [Bool]) -> (Oval, Size?) {
-  claim @room(ovals, at).is_respected(@seeds[at].placed, @seeds[at].tail, result.0)
-  claim (result.1 is none) == @holds_text(result.0, at)
+// A start can need a larger oval than the whole text does, so the text may fit in that oval after
+// all. But more room can lead to another start's oval, and no line may stop fitting when a neighbor
+// is cut. Returns whether the text at `at` has such a fit in `oval`, which a cut could take away.
+fn Stage.is_fragile_fit(self, oval: Oval, ovals: [Oval], at: Size, is_settled: [Bool]) -> Bool {
+  @seeds[at].fits_in(oval) and not @outlasts_cuts(ovals, at, is_settled)
+}
+
+// One balloon's oval, and its budget if its text is too long.
+data Allotment { oval: Oval, budget: Size? = none }
+
+// A balloon that couldn't settle grows for its whole text, or else for the longest start of it.
+fn Stage.fill_share(self, ovals: [Oval], at: Size, is_settled: [Bool]) -> Allotment {
+  claim @room(ovals, at).is_respected(@seeds[at].placed, @seeds[at].tail, result.oval)
+  claim (result.budget is none) == @holds_text(result.oval, at)
 
   (seed, room) = (@seeds[at], @shared_room(ovals, at, is_settled))
-  if seed.grown_in(room) is some(grown) { return (grown, none) }
-  (fitting, largest) = longest_start(room, seed)
+  if seed.grown_in(room) is some(grown) { return Allotment { oval: grown } }
 
-  // A start can need a larger oval than the whole text, and that one may find a place. But more
-  // room can lead to another start's oval, and no line may stop fitting when a neighbor is cut.
-  is_fragile = seed.fits_in(largest) and not @outlasts_cuts(ovals, at, is_settled)
-  oval = if is_fragile { seed.placed } else { largest }
-  if seed.fits_in(oval) { (oval, none) } else { (oval, budget_for(room, seed, fitting)) }
+  start = longest_start(room, seed)
+  oval = if @is_fragile_fit(start.oval, ovals, at, is_settled) { seed.placed } else { start.oval }
+  if seed.fits_in(oval) { return Allotment { oval } }
+  Allotment { oval, budget: budget_for(room, seed, start) }
 }
 
 // Those that can't settle divide what the others have left. If one of them is reworded, it either
@@ -271,7 +207,7 @@ fn Stage.fill_share(self, ovals: [Oval], at: Size, is_settled: [Bool]) -> (Oval,
 fn Stage.share_out(self) -> Arrangement {
   claim @is_respected(result.ovals) and @flags_overflow(result)
 
-  (settled, is_settled) = @settle()
+  Settlement { ovals: settled, is_settled } = @settle()
   var ovals = settled, budgets = List.filled<Size?>(@seeds.size, none)
   for at in 0..@seeds.size {
     invariant @is_respected(ovals)
@@ -288,7 +224,8 @@ fn Stage.share_out(self) -> Arrangement {
     }
 
     if is_settled[at] { continue }
-    (ovals[at], budgets[at]) = @fill_share(ovals, at, is_settled)
+    allotted = @fill_share(ovals, at, is_settled)
+    (ovals[at], budgets[at]) = (allotted.oval, allotted.budget)
   }
 
   Arrangement { ovals, budgets }

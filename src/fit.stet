@@ -1,11 +1,12 @@
 // Fits one language's text to a page: grows the balloons, breaks the lines and flags what's wrong.
-import ./arrangement { Arrangement, Seed, Stage }
+import ./arrangement { Arrangement, Stage }
 import ./comic { Balloon, Language, Page, Panel }
 import ./font { TypeSize }
 import ./geometry { Oval, Point, Rect }
 import ./lettering { Line, Passage }
 import ./order
 import ./rules
+import ./seeds { Seed }
 import ./shares
 import ./white_space
 import ./tail { Tail }
