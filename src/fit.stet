@@ -43,17 +43,17 @@ pub data PanelFit { balloons: List<BalloonFit>, is_out_of_order: Bool }
 
 pub fn BalloonFit.needs_attention(self) -> Bool { @overflow is not none or not @flags.is_empty() }
 
-fn deserves(flag: Flag, stage: Stage, ovals: [Oval], at: Size, is_any_missing: Bool) -> Bool {
-  (oval, tail) = (ovals[at], stage.seeds[at].tail)
+// Judges the balloon at `at` once it's lettered. `ovals` are those of its whole panel.
+fn BalloonFit.deserves(self, flag: Flag, stage: Stage, ovals: [Oval], at: Size) -> Bool {
   match flag {
     :no_text => stage.seeds[at].passage.typed.all(word => word.is_blank())
-    :covers_face => stage.faces.any(face => oval.covers(face))
-    :leaves_panel => not stage.frame.contains(oval.box)
-    :overlaps_balloon => stage.elsewhere.any(other => oval.overlaps(other))
-      or any other in 0..ovals.size { other != at and oval.overlaps(ovals[other]) }
-    :tail_hidden => oval.has(tail.tip)
-    :tail_crosses_face => tail.crosses_face(oval, stage.faces)
-    :missing_characters => is_any_missing
+    :covers_face => stage.faces.any(face => @oval.covers(face))
+    :leaves_panel => not stage.frame.contains(@oval.box)
+    :overlaps_balloon => stage.elsewhere.any(other => @oval.overlaps(other))
+      or any other in 0..ovals.size { other != at and @oval.overlaps(ovals[other]) }
+    :tail_hidden => @oval.has(@tail.tip)
+    :tail_crosses_face => @tail.crosses_face(@oval, stage.faces)
+    :missing_characters => not @missing.is_empty()
   }
 }
 
@@ -62,7 +62,7 @@ fn fit_balloon(stage: Stage, arranged: Arrangement, at: Size) -> BalloonFit {
   box = arranged.ovals[at].box
   lines = passage.lines(box.width, box.height, type_size, may_divide: arranged.budgets[at] is none)
   missing = lettering.missing_in(lines.map(line => line.text()), passage.setting)
-  BalloonFit {
+  var fitted = BalloonFit {
     oval: arranged.ovals[at],
     tail: stage.seeds[at].tail,
     type_size,
@@ -72,11 +72,12 @@ fn fit_balloon(stage: Stage, arranged: Arrangement, at: Size) -> BalloonFit {
       budget,
       too_wide_word: passage.too_wide_word(box.width, box.height, type_size),
     }),
-    flags: Flag.all.filter(
-      flag => deserves(flag, stage, arranged.ovals, at, not missing.is_empty())
-    ),
+    flags: [],
     missing,
   }
+
+  fitted.flags = Flag.all.filter(flag => fitted.deserves(flag, stage, arranged.ovals, at))
+  fitted
 }
 
 fn stage_of(page: Page, language: Language, index: Size, elsewhere: [Oval]) -> Stage {
@@ -105,18 +106,16 @@ fn fit_panel(page: Page, language: Language, index: Size, elsewhere: [Oval]) -> 
 
   stage = stage_of(page, language, index, elsewhere)
   arranged = stage.arrange()
+  balloons = List.filled_by(stage.seeds.size, at => fit_balloon(stage, arranged, at))
   prove every at in 0..stage.seeds.size, flag: Flag {
-    if deserves(flag, stage, arranged.ovals, at, true) {
+    if balloons[at].deserves(flag, stage, arranged.ovals, at) {
       is_placed_so(flag, page, language.code, index, at)
     }
   } by {
     cases flag
   }
 
-  PanelFit {
-    balloons: List.filled_by(stage.seeds.size, at => fit_balloon(stage, arranged, at)),
-    is_out_of_order: not order.follows_script(arranged.ovals),
-  }
+  PanelFit { balloons, is_out_of_order: not order.follows_script(arranged.ovals) }
 }
 
 // Returns the ovals around the next panel: those that have been fitted, and the rest as placed.
