@@ -6,6 +6,7 @@ import ./comic { Balloon, Language, Page, Panel }
 import ./font { TypeSize }
 import ./geometry { Oval, Rect }
 import ./lettering { Line, Passage }
+import ./missing_characters
 import ./order
 import ./rules
 import ./seeds { Seed }
@@ -61,7 +62,7 @@ fn fit_balloon(stage: Stage, arranged: Arrangement, at: Size) -> BalloonFit {
   (passage, type_size) = (stage.seeds[at].passage, stage.seeds[at].type_size)
   box = arranged.ovals[at].box
   lines = passage.lines(box.width, box.height, type_size, may_divide: arranged.budgets[at] is none)
-  missing = lettering.missing_in(lines.map(line => line.text()), passage.setting)
+  missing = missing_characters.find(lines.map(line => line.text()), passage.setting)
   var fitted = BalloonFit {
     oval: arranged.ovals[at],
     tail: stage.seeds[at].tail,
