@@ -1,5 +1,5 @@
 // The state of the interface, and what the assistant can do to it. Nothing here uses a port.
-import ./comic { Comic, Edition, Language, Page, Version }
+import ./comic { Balloon, Comic, Edition, Language, Page, Version }
 import ./sent_sheets { SentSheets }
 import ./fit { PanelFit }
 import ./font { Font, Percent, TypeSize }
@@ -97,6 +97,25 @@ fn App.change_page(edit self, change: fn(edit Page) -> Item) {
   @commit(@with_page(page), Cursor { ..@cursor, item })
 }
 
+// A copy of the selected balloon, and where to put it back.
+data Selected { panel: Size, index: Size, balloon: Balloon }
+
+// If no balloon is selected, this asks for one.
+fn App.selected_balloon(edit self) -> Selected? {
+  :balloon(panel, index) = @cursor.item else {
+    @say("Select a balloon first.")
+    return none
+  }
+
+  Selected { panel, index, balloon: @page().panels[panel].balloons[index] }
+}
+
+fn App.commit_balloon(edit self, take selected: Selected) {
+  var page = copy @page()
+  page.panels[selected.panel].balloons[selected.index] = selected.balloon
+  @commit(@with_page(page), @cursor)
+}
+
 pub fn App.undo(edit self) {
   earlier = @past.pop() else return @say("There's nothing to undo.")
   @future.push(@snapshot())
@@ -166,13 +185,11 @@ pub fn App.add_balloon(edit self) {
 }
 
 pub fn App.aim_tail(edit self) {
-  :balloon(panel, index) = @cursor.item else return @say("Select a balloon first.")
-  var page = copy @page()
-  if not layout.aim_at_next_face(edit page, panel, index, @edition()) {
-    return @say("This panel has no face. Add one with f, or press t and use the arrows.")
-  }
-
-  @commit(@with_page(page), @cursor)
+  var selected = @selected_balloon() else return
+  face = layout.next_face(@page(), selected.panel, selected.balloon.aimed_at(@language().code))
+    else return @say("This panel has no face. Add one with f, or press t and use the arrows.")
+  selected.balloon.aim(@edition(), face)
+  @commit_balloon(selected)
 }
 
 // Goes one step, or as much of it as the page has room for.
@@ -292,32 +309,27 @@ pub fn App.change_line_spacing(edit self, change: typography.Multiple) {
 }
 
 pub fn App.change_type_percent(edit self, change: Int) {
-  :balloon(panel, index) = @cursor.item else return @say("Select a balloon first.")
-  var page = copy @page()
-  edit balloon = page.panels[panel].balloons[index]
-  percent = Percent.of(balloon.percent_in(@language().code) + change)
+  var selected = @selected_balloon() else return
+  percent = Percent.of(selected.balloon.percent_in(@language().code) + change)
     else return @say("A balloon's type goes from 50% to 300%, and that's as far as it can go.")
-  balloon.scale_type(@edition(), percent)
-  @commit(@with_page(page), @cursor)
+  selected.balloon.scale_type(@edition(), percent)
+  @commit_balloon(selected)
 }
 
 // Changes the selected balloon in the current language alone.
 fn App.change_version(edit self, change: fn(edit Version)) {
-  :balloon(panel, index) = @cursor.item else return @say("Select a balloon first.")
+  var selected = @selected_balloon() else return
   code = @language().code
-  var page = copy @page()
-  edit balloon = page.panels[panel].balloons[index]
-  var version = balloon.version(code)
+  var version = selected.balloon.version(code)
   change(edit version)
-  if version == balloon.version(code) { return }
-  balloon.set_version(code, version)
-  @commit(@with_page(page), @cursor)
+  if version == selected.balloon.version(code) { return }
+  selected.balloon.set_version(code, version)
+  @commit_balloon(selected)
 }
 
 pub fn App.begin_wording(edit self) {
-  :balloon(panel, index) = @cursor.item else return @say("Select a balloon first.")
-  text = @page().panels[panel].balloons[index].version(@language().code).text
-  @open(:wording, hyphens.to_editor(text))
+  selected = @selected_balloon() else return
+  @open(:wording, hyphens.to_editor(selected.balloon.version(@language().code).text))
 }
 
 pub fn App.accept_wording(edit self) {

@@ -1,5 +1,5 @@
 import ./samples { conversation, two_languages }
-import ./shapes { rect }
+import ./shapes { point, rect }
 
 fn on(item: Item) -> App {
   var app = App(two_languages())
@@ -27,6 +27,16 @@ test "a step stops at the edge of the page" {
   expect app.page().panels[0].balloons[0].oval.box.left == 0 and app.notice == ""
   app.nudge(-1, 0)
   expect app.notice == "That's as far as it can go."
+}
+
+test "a tail is aimed at each face in turn, in the language on the screen" {
+  var app = on(:balloon(0, 0))
+  app.aim_tail()
+  expect app.page().panels[0].balloons[0].speaker == point(62, 39)
+  app.switch_language(1)
+  app.aim_tail()
+  balloon = app.page().panels[0].balloons[0]
+  expect balloon.aimed_at("de") == point(25, 40) and balloon.aimed_at("en") == point(62, 39)
 }
 
 test "the fit follows each change" {

@@ -163,23 +163,26 @@ pub fn Balloon.note_undone(edit self, exported: Balloon) {
   }
 }
 
-// A change to the original also reaches each translation that still follows it.
+// A change to the original goes in `shared`, and so reaches each translation that still follows it.
+// A change to a translation goes in its `own`, and from then on it no longer follows.
+fn Edition.adjust<T>(self, edit shared: T, edit own: T?, take value: T) {
+  if @is_original { (shared, own) = (value, none) } else { own = value }
+}
+
 pub fn Balloon.place(edit self, edition: Edition, oval: Oval) {
   claim @placed(edition.code) == oval
   claim if not edition.is_original { changes_only(old self, self, edition.code) }
 
-  if edition.is_original { @oval = oval }
-  own: Oval? = if edition.is_original { none } else { oval }
-  @set_version(edition.code, Version { ..@version(edition.code), oval: own })
+  edit version = @versions.get_or_insert(edition.code, Version {})
+  edition.adjust(edit @oval, edit version.oval, oval)
 }
 
 pub fn Balloon.aim(edit self, edition: Edition, speaker: Point) {
   claim @aimed_at(edition.code) == speaker
   claim if not edition.is_original { changes_only(old self, self, edition.code) }
 
-  if edition.is_original { @speaker = speaker }
-  own: Point? = if edition.is_original { none } else { speaker }
-  @set_version(edition.code, Version { ..@version(edition.code), speaker: own })
+  edit version = @versions.get_or_insert(edition.code, Version {})
+  edition.adjust(edit @speaker, edit version.speaker, speaker)
 }
 
 pub fn Balloon.scale_type(edit self, edition: Edition, percent: Percent) {
@@ -193,9 +196,8 @@ pub fn Balloon.scale_type(edit self, edition: Edition, percent: Percent) {
     now.text == was.text and now.oval == was.oval and now.speaker == was.speaker
   }
 
-  if edition.is_original { @type_percent = percent }
-  own: Percent? = if edition.is_original { none } else { percent }
-  @set_version(edition.code, Version { ..@version(edition.code), type_percent: own })
+  edit version = @versions.get_or_insert(edition.code, Version {})
+  edition.adjust(edit @type_percent, edit version.type_percent, percent)
 }
 
 pub fn Page.bounds(self) -> Rect { Rect { left: 0, top: 0, width: @width, height: @height } }

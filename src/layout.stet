@@ -109,15 +109,13 @@ pub fn add_balloon(edit page: Page, panel: Size, selected: Item, id: Int) -> Ite
   :balloon(panel, page.panels[panel].balloons.size - 1)
 }
 
-// Points the tail at the panel's next face. Returns false if it has none.
-pub fn aim_at_next_face(edit page: Page, panel: Size, index: Size, edition: Edition) -> Bool {
+// Returns where to aim a tail for the panel's next face, or none if it has no face.
+pub fn next_face(page: Page, panel: Size, aimed_at: Point) -> Point? {
   faces = faces_in(page, page.panels[panel].frame)
-  if faces.is_empty() { return false }
-  edit balloon = page.panels[panel].balloons[index]
-  current = faces.find_last_where(face => face.center() == balloon.aimed_at(edition.code))
+  if faces.is_empty() { return none }
+  current = faces.find_last_where(face => face.center() == aimed_at)
   next = if current is some(at) { (at + 1) % faces.size } else { 0 }
-  balloon.aim(edition, faces[next].center())
-  true
+  faces[next].center()
 }
 
 // Returns the page after one step of the tool, or none if something would no longer be on it.

@@ -37,12 +37,10 @@ test "new things are on the page, however small it is" (
 
 test "a tail goes round the panel's faces" {
   var page = conversation()
-  expect aim_at_next_face(edit page, 0, 0, english)
-    and page.panels[0].balloons[0].speaker == point(62, 39)
-  expect aim_at_next_face(edit page, 0, 0, english)
-    and page.panels[0].balloons[0].speaker == point(25, 40)
+  expect next_face(page, 0, point(25, 40)) == point(62, 39)
+  expect next_face(page, 0, point(62, 39)) == point(25, 40)
   page.faces.clear()
-  expect not aim_at_next_face(edit page, 0, 0, english)
+  expect next_face(page, 0, point(25, 40)) is none
 }
 
 test "a balloon that's moved in a translation stays where it was in the others" {
@@ -57,7 +55,8 @@ test "a balloon that's moved in a translation stays where it was in the others" 
 
 test "a tail that's aimed in a translation stays where it was in the others" {
   var page = nudged(conversation(), :balloon(0, 0), german, :tail, 2, 0) else panic("there's room")
-  expect aim_at_next_face(edit page, 0, 1, german)
+  face = next_face(page, 0, point(62, 40)) else panic("it has faces")
+  page.panels[0].balloons[1].aim(german, face)
   balloons = page.panels[0].balloons
   expect balloons.map(balloon => balloon.aimed_at("de")) == [point(27, 40), point(25, 40)]
   expect balloons.map(balloon => balloon.aimed_at("en")) == [point(25, 40), point(62, 40)]
