@@ -329,12 +329,12 @@ fn App.change_version(edit self, change: fn(edit Version)) {
 
 pub fn App.begin_wording(edit self) {
   selected = @selected_balloon() else return
-  @open(:wording, hyphens.to_editor(selected.balloon.version(@language().code).text))
+  @open(:wording, hyphens.to_editor(selected.balloon.text_in(@language().code)))
 }
 
 pub fn App.accept_wording(edit self) {
   text = hyphens.from_editor(replace(edit @draft, ""))
-  @change_version(version => version.reword(text, is_typed: true))
+  @change_version(version => version.wording.reword(text, is_typed: true))
   @dialog = none
 }
 

@@ -88,6 +88,6 @@ test "each language has its newest wording, in whatever order sheets come back" 
     }
 
     balloon = app.page().panels[0].balloons[0]
-    expect ["de", "fr"].map(code => balloon.version(code).text) == newest
+    expect ["de", "fr"].map(code => copy balloon.text_in(code)) == newest
   }
 }

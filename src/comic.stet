@@ -4,6 +4,7 @@ import json { Json }
 import ./font { Font, Percent, TypeSize }
 import ./geometry { Extent, Oval, Point, Rect }
 import ./typography { LineSpacing, Typography }
+import ./wording { Wording }
 
 // A code such as de or pt-br. It's part of the names of exported files.
 pub type Code = Text where is_code(it)
@@ -33,20 +34,61 @@ pub data Edition { code: Text, is_original: Bool }
 
 // One language's side of a balloon.
 pub data Version {
-  text: Text = "",
-  // What the sheet had when it was last imported.
-  imported: Text = "",
-  // Whether `text` was typed here. An older comic.json doesn't say, so ask `is_own`.
-  is_typed: Bool = false,
-  // The wordings that `text` has replaced, which older copies of the sheet may still have.
-  earlier: List<Text> = [],
-  // The wordings that replaced `text`, and were exported before that was undone.
-  undone: List<Text> = [],
+  wording: Wording = Wording {},
   // Each of these three is none until it's adjusted in this language.
   oval: Oval? = none,
   speaker: Point? = none,
   type_percent: Percent? = none,
   may_grow: Bool = true,
+}
+
+// comic.json has the wording's fields beside the others. `format.Flat` would write the same, but
+// takes twice as long to read.
+data SavedVersion {
+  text: Text = "",
+  imported: Text = "",
+  is_typed: Bool = false,
+  earlier: List<Text> = [],
+  undone: List<Text> = [],
+  oval: Oval? = none,
+  speaker: Point? = none,
+  type_percent: Percent? = none,
+  may_grow: Bool = true,
+}
+
+pub Version is StandIn {
+  fn stand_in(self) -> SavedVersion {
+    Version { wording, oval, speaker, type_percent, may_grow } = self
+    Wording { text, imported, is_typed, earlier, undone } = wording
+    SavedVersion {
+      text,
+      imported,
+      is_typed,
+      earlier,
+      undone,
+      oval,
+      speaker,
+      type_percent,
+      may_grow,
+    }
+  }
+
+  fn from_stand_in(take saved: SavedVersion) -> Version? {
+    SavedVersion {
+      text,
+      imported,
+      is_typed,
+      earlier,
+      undone,
+      oval,
+      speaker,
+      type_percent,
+      may_grow,
+    } = take saved
+
+    wording = Wording { text, imported, is_typed, earlier, undone }
+    Version { wording, oval, speaker, type_percent, may_grow }
+  }
 }
 
 // The first three are the original's, each of which a translation uses until it's adjusted there.
@@ -91,17 +133,9 @@ pub fn Language.typography(self) -> Typography {
   }
 }
 
-// Returns whether the text is the assistant's own wording.
-pub fn Version.is_own(self) -> Bool { not @text.is_blank() and (@is_typed or @text != @imported) }
-
-pub fn Version.reword(edit self, text: Str, is_typed: Bool) {
-  if text == @text { return }
-  if not @text.is_blank() { @earlier.push_unique(@text) }
-  for wording in @undone { @earlier.push_unique(wording) }
-  (@text, @is_typed, @undone) = (text, is_typed, [])
-}
-
 pub fn Balloon.version(self, code: Str) -> Version { @versions.get(code) else Version {} }
+
+pub fn Balloon.text_in(self, code: Str) -> Str { @versions.get(code)?.wording.text else "" }
 
 // Returns the oval as it was placed by hand for this language.
 pub fn Balloon.placed(self, code: Str) -> Oval { @versions.get(code)?.oval else @oval }
@@ -157,9 +191,9 @@ pub fn Balloon.set_version(edit self, code: Str, take version: Version) {
 // Remembers each wording that the balloon was exported with, and no longer has.
 pub fn Balloon.note_undone(edit self, exported: Balloon) {
   for code, sent in exported.versions {
-    if sent.text.is_blank() { continue }
+    if sent.wording.text.is_blank() { continue }
     edit version = @versions.get_or_insert(code, Version {})
-    if version.text != sent.text { version.undone.push_unique(sent.text) }
+    version.wording.note_undone(sent.wording.text)
   }
 }
 
@@ -193,7 +227,7 @@ pub fn Balloon.scale_type(edit self, edition: Edition, percent: Percent) {
   claim @oval == old @oval and @speaker == old @speaker
   claim every code: Text {
     (now, was) = (@version(code), (old self).version(code))
-    now.text == was.text and now.oval == was.oval and now.speaker == was.speaker
+    now.wording == was.wording and now.oval == was.oval and now.speaker == was.speaker
   }
 
   edit version = @versions.get_or_insert(edition.code, Version {})

@@ -158,7 +158,7 @@ fn Placements.budgets(self, book: Comic) -> Text {
         }
 
         writer.write_cell(placed.too_wide_word else "")
-        for code in codes { writer.write_cell(balloon.version(code).text) }
+        for code in codes { writer.write_cell(balloon.text_in(code)) }
         writer.end_row()
       }
     }

@@ -1,5 +1,5 @@
 import ./comic { Version }
-import ./samples { long_german, short_german, two_languages }
+import ./samples { long_german, short_german, two_languages, version_saying }
 import ./shapes { oval, point, rect }
 import ./white_space
 
@@ -47,7 +47,7 @@ test "placements have the grown ovals, and every word" {
 
 fn expect_exported_whole(text: Str) {
   var rest = white_space.plain(text).words().map(word => Text("{word} ")).join("")
-  for line in exported_panel(with_second_balloon(Version { text }), "de").balloons[1].lines {
+  for line in exported_panel(with_second_balloon(version_saying(text)), "de").balloons[1].lines {
     is_divided = line.ends_with("-") and not rest.starts_with(line)
     as_stored: Text = if is_divided { "{line.trim_suffix("-")}\u{ad}" } else { "{line} " }
     expect rest.starts_with(as_stored)
@@ -63,7 +63,7 @@ test "any text is exported whole" (text: Text) {
 }
 
 test "flags are exported" {
-  book = with_second_balloon(Version { text: "Los!", oval: oval(60, 7, 20, 12) })
+  book = with_second_balloon(Version { ..version_saying("Los!"), oval: oval(60, 7, 20, 12) })
   panel = exported_panel(book, "de")
   expect panel.out_of_order and panel.balloons[1].flags == [:leaves_panel]
   expect not exported_panel(book, "en").out_of_order
@@ -77,7 +77,7 @@ test "only the lines that need shortening get a budget" {
     == ["1,1,2,150,91,,Then get going!,\"{long_german}\""]
 
   word = "Donaudampfschifffahrtskapitän"
-  book = with_second_balloon(Version { text: word, may_grow: false })
+  book = with_second_balloon(Version { ..version_saying(word), may_grow: false })
   expect contents(book, "de.budgets.csv").lines()[1] == "1,1,2,29,13,{word},Then get going!,{word}"
 }
 

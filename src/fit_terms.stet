@@ -10,7 +10,7 @@ spec fn has_every_word(fitted: BalloonFit, text: Str, setting: Typography) -> Bo
 // No word is divided if the text is too long anyway or fits with whole words, nor in a grown oval
 // if the hyphen would get it flagged.
 spec fn divides_only_to_fit(fitted: BalloonFit, balloon: Balloon, language: Language) -> Bool {
-  passage = Passage(balloon.version(language.code).text, language.typography())
+  passage = Passage(balloon.text_in(language.code), language.typography())
   has_grown = fitted.oval != balloon.placed(language.code)
   if fitted.overflow is not none
       or passage.fits_whole(fitted.oval.box.width, fitted.oval.box.height, fitted.type_size)
@@ -23,7 +23,7 @@ spec fn divides_only_to_fit(fitted: BalloonFit, balloon: Balloon, language: Lang
 
 // A line that's called too long doesn't fit its oval, however its words may be divided there.
 spec fn is_too_long_if_said(fitted: BalloonFit, balloon: Balloon, language: Language) -> Bool {
-  passage = Passage(balloon.version(language.code).text, language.typography())
+  passage = Passage(balloon.text_in(language.code), language.typography())
   (box, has_grown) = (fitted.oval.box, fitted.oval != balloon.placed(language.code))
   if fitted.overflow is none {
     true
@@ -48,7 +48,7 @@ spec fn is_faithful(fitted: PanelFit, panel: Panel, faces: [Rect], language: Lan
   fitted.balloons.size == panel.balloons.size
     // No word is dropped or cut off.
     and every at, balloon in panel.balloons {
-      has_every_word(fitted.balloons[at], balloon.version(code).text, language.typography())
+      has_every_word(fitted.balloons[at], balloon.text_in(code), language.typography())
     }
     // Each balloon has the size of type that was set for it.
     and every at, balloon in panel.balloons {
@@ -94,8 +94,7 @@ spec fn is_placed_so(flag: Flag, page: Page, code: Str, index: Size, at: Size) -
   balloon = page.panels[index].balloons[at]
   (placed, tail) = (balloon.placed(code), seeds.tail_of(balloon, code, page.faces))
   match flag {
-    :no_text =>
-      white_space.plain(balloon.version(code).text).words().list().all(word => word.is_blank())
+    :no_text => white_space.plain(balloon.text_in(code)).words().list().all(word => word.is_blank())
     :covers_face => any face in page.faces { placed.covers(face) }
     :leaves_panel => not rules.stays_inside(placed, page.panels[index].frame)
     :overlaps_balloon => any other_index, panel in page.panels {

@@ -23,7 +23,7 @@ fn change_version(edit balloon: Balloon, code: Str, change: fn(edit Version)) {
 }
 
 pub fn retype(edit page: Page, at: Size, text: Str, code: Str = "de", panel: Size = 0) {
-  change_version(edit page.panels[panel].balloons[at], code, version => version.text = text)
+  change_version(edit page.panels[panel].balloons[at], code, version => version.wording.text = text)
 }
 
 pub fn place(edit page: Page, at: Size, oval: Oval) {
@@ -57,7 +57,7 @@ fn expect_fit_after(cuts: [Cut], page: Page, language: Language, before: [PanelF
       if before[index].balloons[at].overflow is not none and not is_cut { continue }
       expect fitted.overflow is none
 
-      typed = shortened.panels[index].balloons[at].version(language.code).text
+      typed = shortened.panels[index].balloons[at].text_in(language.code)
       box = fitted.oval.box
       expect Passage(typed, language.typography()).fits(box.width, box.height, fitted.type_size)
     }
@@ -73,7 +73,7 @@ pub fn expect_budgets_hold(page: Page, language: Language, seed: Size = 0) {
     for at, fitted in panel.balloons {
       budget = fitted.overflow?.budget else continue
       expect budget < fitted.characters
-      typed = page.panels[index].balloons[at].version(language.code).text
+      typed = page.panels[index].balloons[at].text_in(language.code)
       long_lines.push(cuts_within(typed, budget).map(text => Cut { panel: index, at, text }))
     }
   }

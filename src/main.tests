@@ -48,7 +48,7 @@ test "a new comic is saved on quitting, and opens as it was left" with scenarios
     first = open("new --original fr")
     first.type_text("pb\rAllô ?\r")
     quit(first)
-    expect saved("new/comic.json").pages[0].panels[0].balloons[0].version("fr").text == "Allô ?"
+    expect saved("new/comic.json").pages[0].panels[0].balloons[0].text_in("fr") == "Allô ?"
     second = open("new")
     press(second, "", "Allô ?")
     quit(second)
@@ -155,7 +155,7 @@ test "a sheet is imported, reported on and undone" with scenarios {
 fn saved_translations() -> List<Text> {
   _ = tasks.sleep(1s)
   balloon = saved().pages[0].panels[0].balloons[0]
-  ["de", "fr"].map(code => balloon.version(code).text)
+  ["de", "fr"].map(code => copy balloon.text_in(code))
 }
 
 test "a sheet that was imported with its columns swapped is put right later" with scenarios {

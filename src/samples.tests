@@ -2,15 +2,19 @@
 import ./comic { Balloon, Comic, Language, Page, Panel, Version }
 import ./geometry { Oval, Point }
 import ./shapes { oval, point, rect }
+import ./wording { Wording }
 
 pub const short_german = "Wenn wir nicht bis Mittag oben sind, ist alles vorbei."
 pub const long_german = "Dann sollten wir vielleicht endlich aufhören zu reden und uns auf den Weg machen, bevor es dunkel wird und uns die Wölfe holen, findest du nicht auch?"
 pub const rowing = "Dann sollten wir jetzt besser anfangen zu rudern."
 pub const demo_german = "Ich habe vor vielen Jahren einmal ein ganz ausgezeichnetes Buch darüber gelesen, in dem sogar mehrere farbige Abbildungen von Ruderbooten und ihren Besatzungen waren."
 
+// This is as an older comic.json has a typed text, with no `is_typed`.
+pub fn version_saying(text: Str) -> Version { Version { wording: Wording { text } } }
+
 pub fn saying(shape: Oval, speaker: Point, english: Str, german: Str) -> Balloon {
   versions =
-    Map.of_pairs([(Text("en"), Version { text: english }), (Text("de"), Version { text: german })])
+    Map.of_pairs([(Text("en"), version_saying(english)), (Text("de"), version_saying(german))])
   Balloon { oval: shape, speaker, versions }
 }
 
@@ -35,7 +39,7 @@ pub fn strip(balloons: [Balloon]) -> Page {
 }
 
 pub fn in_english(text: Str) -> Balloon {
-  versions = Map.of_pairs([(Text("en"), Version { text })])
+  versions = Map.of_pairs([(Text("en"), version_saying(text))])
   Balloon { oval: oval(20, 20, 24, 12), speaker: point(32, 70), versions }
 }
 
@@ -50,7 +54,7 @@ pub fn comic_saying(pages: [List<Text>]) -> Comic {
 // One balloon in a strip, which may not grow in German.
 pub fn one_balloon(german: Str) -> Comic {
   var balloon = saying(oval(40, 30, 24, 12), point(52, 70), "Give me the oars.", german)
-  balloon.set_version("de", Version { text: german, may_grow: false })
+  balloon.set_version("de", Version { ..version_saying(german), may_grow: false })
   Comic { ..two_languages(), pages: [Frozen.of(strip([balloon]))] }
 }
 
@@ -67,5 +71,5 @@ pub fn versions(book: Comic, code: Str) -> List<Version> {
 }
 
 pub fn texts(book: Comic, code: Str) -> List<Text> {
-  versions(book, code).map(version => version.text)
+  versions(book, code).map(version => version.wording.text)
 }

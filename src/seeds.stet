@@ -79,7 +79,7 @@ pub fn Seed.new(page: Page, language: Language, panel: Size, index: Size) -> See
   Seed {
     placed: balloon.placed(code),
     tail: tail_of(balloon, code, page.faces),
-    passage: Passage(balloon.version(code).text, language.typography()),
+    passage: Passage(balloon.text_in(code), language.typography()),
     type_size: balloon.type_size(language),
     may_grow: balloon.version(code).may_grow,
     bounds: bounds_of(page, code, panel, index),

@@ -1,9 +1,10 @@
 // The script as a spreadsheet, with a row for each balloon and a column for each language.
 import csv
 import unicode
-import ./comic { Balloon, Code, Comic, Version }
+import ./comic { Balloon, Code, Comic }
 import ./hyphens
 import ./white_space
+import ./wording { Wording }
 
 // Says which balloon a row is about, counting from 1.
 const key_columns: List<Text> = ["page", "panel", "balloon"]
@@ -42,8 +43,8 @@ fn balloon_at(book: Comic, place: Place) -> read Balloon {
   book.pages[place.page].panels[place.panel].balloons[place.index]
 }
 
-fn original_at(book: Comic, place: Place) -> Text {
-  balloon_at(book, place).version(book.languages[0].code).text
+fn original_at(book: Comic, place: Place) -> Str {
+  balloon_at(book, place).text_in(book.languages[0].code)
 }
 
 fn has_key_columns(names: [Text]) -> Bool { key_columns.all(name => names.has(name)) }
@@ -150,38 +151,39 @@ fn mismatch(book: Comic, row: Row, place: Place, rowless: Map<Text, List<Place>>
 }
 
 // The assistant's wording is still there, and still hers.
-spec fn keeps_own(before: Version, after: Version) -> Bool {
+spec fn keeps_own(before: Wording, after: Wording) -> Bool {
   not before.is_own() or (after.text == before.text and after.is_own())
 }
 
 fn Outcome.enter(edit self, edit balloon: Balloon, entry: Entry, row: Size) {
-  claim keeps_own((old balloon).version(entry.code), balloon.version(entry.code))
+  claim keeps_own((old balloon).version(entry.code).wording, balloon.version(entry.code).wording)
     or @remarks.size > (old @remarks).size
 
   var version = balloon.version(entry.code)
-  is_change = not has_same_words(entry.text, version.text)
+  edit wording = version.wording
+  is_change = not has_same_words(entry.text, wording.text)
   if is_change {
     @changed += 1
-    if version.is_own() {
-      @remarks.push("Row {row} replaces your own wording in {entry.code}: “{version.text}”")
+    if wording.is_own() {
+      @remarks.push("Row {row} replaces your own wording in {entry.code}: “{wording.text}”")
     }
   }
 
-  if version.is_own() and not is_change {
-    version.is_typed = true  // It has only come back, so it's still hers.
+  if wording.is_own() and not is_change {
+    wording.is_typed = true  // It has only come back, so it's still hers.
   } else {
-    version.reword(entry.text, is_typed: false)
+    wording.reword(entry.text, is_typed: false)
   }
 
-  version.imported = entry.text
+  wording.imported = entry.text
   balloon.set_version(entry.code, version)
 }
 
 // Each translator's sheet has the other languages as they were when it was sent out, and that
 // mustn't put back a line that has been shortened since.
 fn Outcome.enter_if_new(edit self, edit balloon: Balloon, entry: Entry, row: Size) {
-  spec was = (old balloon).version(entry.code)
-  claim keeps_own(was, balloon.version(entry.code)) or @remarks.size > (old @remarks).size
+  spec was = (old balloon).version(entry.code).wording
+  claim keeps_own(was, balloon.version(entry.code).wording) or @remarks.size > (old @remarks).size
 
   // No earlier wording replaces a text.
   claim if not was.text.is_blank()
@@ -190,11 +192,11 @@ fn Outcome.enter_if_new(edit self, edit balloon: Balloon, entry: Entry, row: Siz
     balloon == old balloon
   }
 
-  version = balloon.version(entry.code)
-  is_change = not has_same_words(entry.text, version.text)
-  is_undone = is_change and not version.text.is_blank() and is_among(entry.text, version.undone)
-  if not is_undone and unicode.nfc(entry.text) == unicode.nfc(version.imported) { return }
-  is_earlier = is_undone or (is_change and is_among(entry.text, version.earlier))
+  wording = balloon.version(entry.code).wording
+  is_change = not has_same_words(entry.text, wording.text)
+  is_undone = is_change and not wording.text.is_blank() and is_among(entry.text, wording.undone)
+  if not is_undone and unicode.nfc(entry.text) == unicode.nfc(wording.imported) { return }
+  is_earlier = is_undone or (is_change and is_among(entry.text, wording.earlier))
   if not is_earlier { return @enter(edit balloon, entry, row) }
 
   if not @remarks.has(earlier_wording_hint) { @remarks.insert(0, earlier_wording_hint) }
@@ -303,7 +305,7 @@ pub fn write(book: Comic) -> Text {
     for panel_index, panel in page.panels {
       for index, balloon in panel.balloons {
         key: List<Text> = ["{page_index + 1}", "{panel_index + 1}", "{index + 1}"]
-        writer.write_row(key + book.languages.map(language => balloon.version(language.code).text))
+        writer.write_row(key + book.languages.map(language => balloon.text_in(language.code)))
       }
     }
   }

@@ -1,15 +1,12 @@
 import random
-import ./comic { Panel, Version }
+import ./comic { Panel }
+import ./fitting
 import ./samples {
-  comic_saying, in_english, long_german, short_german, strip, texts, two_languages,
+  comic_saying, in_english, long_german, short_german, strip, texts, two_languages, version_saying,
 }
 
 fn reworded(take book: Comic, code: Str, text: Str) -> Comic {
-  book.pages[0].edit_value(page => {
-    edit balloon = page.panels[0].balloons[0]
-    balloon.set_version(code, Version { ..balloon.version(code), text })
-  })
-
+  book.pages[0].edit_value(page => fitting.retype(edit page, 0, text, code))
   book
 }
 
@@ -186,7 +183,7 @@ fn translated_sheet(take book: Comic) -> Text {
   for edit shared in book.pages {
     shared.edit_value(
       page => for edit balloon in page.panels[0].balloons {
-        balloon.set_version("de", Version { text: "({balloon.version("en").text})" })
+        balloon.set_version("de", version_saying("({balloon.text_in("en")})"))
       }
     )
   }
@@ -215,12 +212,12 @@ test "wherever balloons are put in after a sheet went out, none gets another's l
   outcome = merge(book, returned)
   after = all_balloons(outcome.book)
   for at, before in all_balloons(book) {
-    (original, german) = (before.version("en").text, after[at].version("de").text)
-    expect after[at].version("en").text == original and (german == "" or german == "({original})")
+    (original, german) = (before.text_in("en"), after[at].text_in("de"))
+    expect after[at].text_in("en") == original and (german == "" or german == "({original})")
   }
 
   // Each row is either taken or reported.
-  expect after.count(balloon => balloon.version("de").text != "") + outcome.remarks.size == rows
+  expect after.count(balloon => balloon.text_in("de") != "") + outcome.remarks.size == rows
 }
 
 test "if no balloon has moved, each blank one takes its row" (seed: Size) {

@@ -3,7 +3,9 @@ import system { FakeDisk }
 import ./comic { Language, Page, Version }
 import ./font
 import ./samples { conversation, two_languages }
+import ./shapes { oval, point }
 import ./typography { Typography }
+import ./wording { Wording }
 
 test "a comic reads back as it was saved" (version: Version, size: font.TypeSize) {
   var page = Page { ..conversation(), width: 1000, height: 1000 }
@@ -41,6 +43,23 @@ test "a comic from before the lettering settings has Helvetica as typed, at 1.2 
   expect book.languages[0].typography()
     == Typography { house_font: none, casing: :as_typed, line_spacing: 1.2 }
   expect book.pages[0].panels[0].balloons[0].type_size(book.languages[0]) == 7.5
+}
+
+test "a balloon's wording and placing are saved side by side, each field under its own name" {
+  saved = `{"text":"a","imported":"b","is_typed":true,"earlier":["c"],"undone":["d"],`
+    + `"oval":{"box":{"left":1,"top":2,"width":3,"height":4}},"speaker":{"x":5,"y":6},`
+    + `"type_percent":70,"may_grow":false}`
+  version = Version {
+    wording: Wording { text: "a", imported: "b", is_typed: true, earlier: ["c"], undone: ["d"] },
+    oval: oval(1, 2, 3, 4),
+    speaker: point(5, 6),
+    type_percent: 70,
+    may_grow: false,
+  }
+
+  var book = two_languages()
+  book.edit_balloons(balloon => balloon.set_version("de", version))
+  expect json.encode(book).contains(`"de":` + saved) and decode(json.encode(book)) == book
 }
 
 test "lettering that makes no sense is refused" {

@@ -201,7 +201,7 @@ fn help_dialog(edit state: App) {
 
 fn wording_dialog(edit state: App) {
   :balloon(panel, index) = state.cursor.item else panic("only a balloon has text")
-  original = state.page().panels[panel].balloons[index].version(state.book.languages[0].code).text
+  original = copy state.page().panels[panel].balloons[index].text_in(state.book.languages[0].code)
   overflow = state.fits[panel].balloons[index].overflow
   title = "{name_of(state.cursor.item)}, in {state.language().code}"
   ui.dialog("wording", title, width: :fixed(70), gap: 1, () => {

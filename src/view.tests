@@ -3,7 +3,7 @@ import ./comic { Comic, Version }
 import ./desk { Desk }
 import ./foundry
 import ./geometry { Oval }
-import ./samples { comic_saying, demo_german, two_languages }
+import ./samples { comic_saying, demo_german, two_languages, version_saying }
 import ./shapes { oval, point, rect }
 import ./sheet
 import ./speech
@@ -59,8 +59,8 @@ fn with_second_balloon(text: Str, shape: Oval) -> Desk {
   var book = two_languages()
   book.pages[0].edit_value(page => {
     edit balloon = page.panels[0].balloons[1]
-    balloon.set_version("en", Version { text })
-    balloon.set_version("de", Version { text, oval: shape, may_grow: false })
+    balloon.set_version("en", version_saying(text))
+    balloon.set_version("de", Version { ..version_saying(text), oval: shape, may_grow: false })
   })
 
   var desk = Desk.without_folder(book)

@@ -5,7 +5,7 @@ import unicode
 import ./app
 import ./desk { Desk, german_column }
 import ./history { History }
-import ./samples { comic_saying, versions }
+import ./samples { comic_saying, texts, versions }
 
 with Fs, Disk, FileInfo, FileControl = FakeDisk.new()
 
@@ -48,8 +48,8 @@ test "whatever went before, I takes a column whole and leaves the other language
   _ = desk.import_sheet(right.sheet(), "I")
   after = copy desk.work.state.book
   for at, cell in right.de {
-    expect versions(after, "de")[at].text
-      == if cell is :blank { versions(before, "de")[at].text } else { cell.text }
+    expect texts(after, "de")[at]
+      == if cell is :blank { texts(before, "de")[at] } else { cell.text }
   }
 
   expect after.languages == before.languages

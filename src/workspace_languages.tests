@@ -2,7 +2,7 @@
 import io
 import system { FakeDisk }
 import ./desk { Desk }
-import ./samples { comic_saying, two_languages, versions }
+import ./samples { comic_saying, two_languages }
 
 with Fs, Disk, FileInfo, FileControl = FakeDisk.new()
 
@@ -26,7 +26,7 @@ test "a column that became a language is named, and stays out once it's removed"
   expect second_import.contains("The column “who” is left out")
 
   _ = desk.press("Awho\ri")
-  expect versions(desk.work.state.book, "who")[0].text == "Anna"
+  expect desk.texts("who")[0] == "Anna"
 }
 
 test "an export that can't delete a removed language's file isn't complete" {
