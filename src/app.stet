@@ -8,6 +8,7 @@ import ./layout { Item, Tool }
 import ./picture { Zoom }
 import ./sheet
 import ./typography { LineSpacing }
+import ./wording { Scope }
 
 // What's on the screen, and selected.
 pub data Cursor { page: Size = 0, language: Size = 0, item: Item = :page }
@@ -16,7 +17,7 @@ pub data Cursor { page: Size = 0, language: Size = 0, item: Item = :page }
 pub type Dialog = help | wording | new_language | font_name | report(List<Text>)
 
 // Something that the assistant has asked for, and that the interface can't do by itself.
-pub type Request = import_sheet | import_column | read_font(name: Text) | export | quit
+pub type Request = import_sheet(Scope) | read_font(name: Text) | export | quit
 
 data Snapshot { book: Comic, cursor: Cursor }
 
@@ -334,7 +335,7 @@ pub fn App.begin_wording(edit self) {
 
 pub fn App.accept_wording(edit self) {
   text = hyphens.from_editor(replace(edit @draft, ""))
-  @change_version(version => version.wording.reword(text, is_typed: true))
+  @change_version(version => version.wording.retype(text))
   @dialog = none
 }
 
@@ -375,26 +376,21 @@ fn is_flagged(fits: [PanelFit], item: Item) -> Bool {
   }
 }
 
-pub fn App.import_sheet(edit self, text: Str) { @take_import(sheet.merge(@book, text)) }
-
-pub fn App.request_column(edit self) {
-  if @cursor.language == 0 {
+pub fn App.request_import(edit self, scope: Scope) {
+  if scope is :whole_column and @cursor.language == 0 {
     return @say("This is the original. Retype its lines, or press l for a translation.")
   }
 
-  @request = :import_column
+  @request = :import_sheet(scope)
 }
 
-pub fn App.import_column(edit self, text: Str) {
-  // No language changes but the one on the screen.
-  claim if succeeds {
+pub fn App.import_sheet(edit self, text: Str, scope: Scope) {
+  // A whole column changes no language but the one on the screen.
+  claim if succeeds and scope is :whole_column {
     comic.differs_only_in(old @book, @book, (old self).language().code)
   }
 
-  @take_import(sheet.merge_column(@book, text, @language().code))
-}
-
-fn App.take_import(edit self, outcome: sheet.Outcome) {
+  outcome = sheet.merge(@book, text, scope, @language().code)
   added = outcome.book.languages[@book.languages.size..].map(language => Text(language.code))
   @commit(outcome.book, @cursor)
   @say("{outcome.changed.with_noun("text has", "texts have")} changed.")

@@ -65,7 +65,7 @@ test "each language has its newest wording, in whatever order sheets come back" 
   errands: List<Errand>,
 ) {
   var app = on(:balloon(0, 0))
-  app.import_sheet("page,panel,balloon,de,fr\n1,1,1,(de),(fr)\n")
+  app.import_sheet("page,panel,balloon,de,fr\n1,1,1,(de),(fr)\n", :new_wordings)
   var newest: List<Text> = ["(de)", "(fr)"]
   var sent: List<(Text, List<Text>)> = [(sheet.write(app.book), newest)]
   for number, errand in errands {
@@ -82,7 +82,7 @@ test "each language has its newest wording, in whatever order sheets come back" 
       :bring_back(which, is_french) => {
         column = if is_french { 1 } else { 0 }
         (contents, cells) = sent[Int(which) % sent.size]
-        app.import_sheet(contents.replace(cells[column], wording))
+        app.import_sheet(contents.replace(cells[column], wording), :new_wordings)
         newest[column] = wording
       }
     }

@@ -83,6 +83,6 @@ test "only the lines that need shortening get a budget" {
 
 test "a budget sheet can be imported once its lines are shortened" {
   returned = contents(two_languages(), "de.budgets.csv").replace(long_german, "Dann los!")
-  expect all_languages(sheet.merge(two_languages(), returned).book).summary()
+  expect all_languages(sheet.merge(two_languages(), returned, :new_wordings, "en").book).summary()
     == "Nothing is flagged."
 }

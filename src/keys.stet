@@ -85,8 +85,8 @@ fn run(edit state: App, command: Command) {
     :undo => state.undo()
     :redo => state.redo()
     :list_keys => state.open(:help)
-    :import_sheet => state.request = :import_sheet
-    :import_column => state.request_column()
+    :import_sheet => state.request_import(:new_wordings)
+    :import_column => state.request_import(:whole_column)
     :export => state.request = :export
     :quit => state.request = :quit
   }

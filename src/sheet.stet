@@ -1,10 +1,9 @@
-// The script as a spreadsheet, with a row for each balloon and a column for each language.
+// The script as a spreadsheet, with a row for each balloon and a column for each language. This
+// matches rows to balloons, and wording.stet judges each cell.
 import csv
-import unicode
-import ./comic { Balloon, Code, Comic }
+import ./comic { Balloon, Code, Comic, Version }
 import ./hyphens
-import ./white_space
-import ./wording { Wording }
+import ./wording { Scope }
 
 // Says which balloon a row is about, counting from 1.
 const key_columns: List<Text> = ["page", "panel", "balloon"]
@@ -104,19 +103,8 @@ fn read_rows(book: Comic, edit reader: csv.Reader, columns: [(Size, Code)]) -> L
   rows
 }
 
-// A letter and its accent count as the accented letter, as they do in the lettering.
-fn words_of(text: Str) -> Text {
-  white_space.plain(unicode.nfc(text)).words().list().join(" ")
-}
-
-fn has_same_words(first: Str, second: Str) -> Bool { words_of(first) == words_of(second) }
-
-fn is_among(text: Str, wordings: [Text]) -> Bool {
-  wordings.any(wording => has_same_words(text, wording))
-}
-
 // Rows are matched to balloons by this, so marking a word doesn't make an original another line.
-fn line_of(original: Str) -> Text { words_of(original.replace(hyphens.soft, "")) }
+fn line_of(original: Str) -> Text { wording.words_of(original.replace(hyphens.soft, "")) }
 
 // Returns the balloons for which no row has both their numbers and their original, by its line.
 fn balloons_without_rows(book: Comic, rows: [Row]) -> Map<Text, List<Place>> {
@@ -150,59 +138,32 @@ fn mismatch(book: Comic, row: Row, place: Place, rowless: Map<Text, List<Place>>
   }
 }
 
-// The assistant's wording is still there, and still hers.
-spec fn keeps_own(before: Wording, after: Wording) -> Bool {
-  not before.is_own() or (after.text == before.text and after.is_own())
-}
-
-fn Outcome.enter(edit self, edit balloon: Balloon, entry: Entry, row: Size) {
-  claim keeps_own((old balloon).version(entry.code).wording, balloon.version(entry.code).wording)
+// Offers the balloon a cell, and counts and reports what comes of it.
+fn Outcome.enter(edit self, edit balloon: Balloon, entry: Entry, row: Size, scope: Scope) {
+  spec was = (old balloon).version(entry.code).wording
+  claim wording.keeps_own(was, balloon.version(entry.code).wording)
     or @remarks.size > (old @remarks).size
 
-  var version = balloon.version(entry.code)
-  edit wording = version.wording
-  is_change = not has_same_words(entry.text, wording.text)
-  if is_change {
-    @changed += 1
-    if wording.is_own() {
-      @remarks.push("Row {row} replaces your own wording in {entry.code}: “{wording.text}”")
-    }
-  }
-
-  if wording.is_own() and not is_change {
-    wording.is_typed = true  // It has only come back, so it's still hers.
-  } else {
-    wording.reword(entry.text, is_typed: false)
-  }
-
-  wording.imported = entry.text
-  balloon.set_version(entry.code, version)
-}
-
-// Each translator's sheet has the other languages as they were when it was sent out, and that
-// mustn't put back a line that has been shortened since.
-fn Outcome.enter_if_new(edit self, edit balloon: Balloon, entry: Entry, row: Size) {
-  spec was = (old balloon).version(entry.code).wording
-  claim keeps_own(was, balloon.version(entry.code).wording) or @remarks.size > (old @remarks).size
-
-  // No earlier wording replaces a text.
-  claim if not was.text.is_blank()
-      and not has_same_words(entry.text, was.text)
-      and (is_among(entry.text, was.earlier) or is_among(entry.text, was.undone)) {
+  // Under `i`, no earlier wording replaces a text.
+  claim if scope is :new_wordings and wording.would_go_back(was, entry.text) {
     balloon == old balloon
   }
 
-  wording = balloon.version(entry.code).wording
-  is_change = not has_same_words(entry.text, wording.text)
-  is_undone = is_change and not wording.text.is_blank() and is_among(entry.text, wording.undone)
-  if not is_undone and unicode.nfc(entry.text) == unicode.nfc(wording.imported) { return }
-  is_earlier = is_undone or (is_change and is_among(entry.text, wording.earlier))
-  if not is_earlier { return @enter(edit balloon, entry, row) }
-
-  if not @remarks.has(earlier_wording_hint) { @remarks.insert(0, earlier_wording_hint) }
-  @remarks.push(
-    "Row {row} has an earlier wording in {entry.code}, which is left out: “{entry.text}”"
-  )
+  edit version = balloon.versions.get_or_insert(entry.code, Version {})
+  match version.wording.offer(entry.text, scope) {
+    :already_imported | :own_words | :same_words => {}
+    :new_words => @changed += 1
+    :replaces_own(text) => {
+      @changed += 1
+      @remarks.push("Row {row} replaces your own wording in {entry.code}: “{text}”")
+    }
+    :earlier_wording => {
+      if not @remarks.has(earlier_wording_hint) { @remarks.insert(0, earlier_wording_hint) }
+      @remarks.push(
+        "Row {row} has an earlier wording in {entry.code}, which is left out: “{entry.text}”"
+      )
+    }
+  }
 }
 
 // The balloon has an original, and each row that has its numbers has a different one.
@@ -217,9 +178,9 @@ spec fn has_no_true_row(book: Comic, place: Place, rows: [Row]) -> Bool {
     }
 }
 
-// Takes each language's new wordings, or else every cell of the language `only`.
-fn Outcome.take_rows(edit self, rows: [Row], only: Str?) {
-  claim if only is some(code) { comic.differs_only_in(old @book, @book, code) }
+// Offers each row's cells to its balloon, unless the row seems to be for another.
+fn Outcome.take_rows(edit self, rows: [Row], scope: Scope, on_screen: Str) {
+  claim if scope is :whole_column { comic.differs_only_in(old @book, @book, on_screen) }
 
   // A balloon that has an original takes nothing from a row with a different one.
   claim every place: Place {
@@ -245,10 +206,8 @@ fn Outcome.take_rows(edit self, rows: [Row], only: Str?) {
       seen.add(place)
       var balloon = copy balloon_at(book, place)
       for entry in row.entries {
-        match only {
-          none => @enter_if_new(edit balloon, entry, row.number)
-          some(code) => if entry.code == code { @enter(edit balloon, entry, row.number) }
-        }
+        if scope is :whole_column and entry.code != on_screen { continue }
+        @enter(edit balloon, entry, row.number, scope)
       }
 
       @book.pages[place.page].edit_value(
@@ -275,23 +234,23 @@ fn reader_of(sheet: Str) -> csv.Reader {
   reader_with(sheet, csv.guess_separator(sheet))
 }
 
-// Returns the comic with the sheet's new wordings in it. A blank cell changes nothing.
-pub fn merge(book: Comic, sheet: Str) -> Outcome {
-  var reader = reader_of(sheet), outcome = Outcome { book }
-  columns = language_columns(book, reader.names, edit outcome.remarks)
-  for (_, code) in columns { _ = outcome.book.add_language(code) }
-  outcome.take_rows(read_rows(book, edit reader, columns), only: none)
-  outcome
-}
-
-// Returns the comic with all of one language's cells in it, new or not, apart from blank ones.
-pub fn merge_column(book: Comic, sheet: Str, code: Str) -> Outcome {
-  claim if succeeds { comic.differs_only_in(book, result.book, code) }
+// Returns the comic once it has imported the sheet. `on_screen` is the code of the language whose
+// whole column may be asked for. A blank cell changes nothing.
+pub fn merge(book: Comic, sheet: Str, scope: Scope, on_screen: Str) -> Outcome {
+  claim if succeeds and scope is :whole_column {
+    comic.differs_only_in(book, result.book, on_screen)
+  }
 
   var reader = reader_of(sheet), outcome = Outcome { book }
   columns = language_columns(book, reader.names, edit outcome.remarks)
-  if not columns.any(column => column.1 == code) { fail Defect.no_such_column }
-  outcome.take_rows(read_rows(book, edit reader, columns), only: code)
+  match scope {
+    :new_wordings => for (_, code) in columns { _ = outcome.book.add_language(code) }
+    :whole_column => if not columns.any(column => column.1 == on_screen) {
+      fail Defect.no_such_column
+    }
+  }
+
+  outcome.take_rows(read_rows(book, edit reader, columns), scope, on_screen)
   outcome
 }
 

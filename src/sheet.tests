@@ -5,13 +5,19 @@ import ./samples {
   comic_saying, in_english, long_german, short_german, strip, texts, two_languages, version_saying,
 }
 
+fn merge_new(book: Comic, sheet: Str) -> Outcome { merge(book, sheet, :new_wordings, "en") }
+
+fn merge_column(book: Comic, sheet: Str, code: Str) -> Outcome {
+  merge(book, sheet, :whole_column, code)
+}
+
 fn reworded(take book: Comic, code: Str, text: Str) -> Comic {
   book.pages[0].edit_value(page => fitting.retype(edit page, 0, text, code))
   book
 }
 
 test "a sheet adds its languages, in any order of rows and columns" {
-  outcome = merge(
+  outcome = merge_new(
     two_languages(),
     "FR;Balloon;Panel;Page;notes\r\nAllons-y !;2;1;1;x\r\n;;;;\r\n\"Midi; ou jamais.\"; 1;1;1;\r\n",
   )
@@ -21,18 +27,18 @@ test "a sheet adds its languages, in any order of rows and columns" {
 }
 
 test "a blank cell erases nothing" {
-  expect merge(two_languages(), "page,panel,balloon,de\n1,1,1, \n").book == two_languages()
+  expect merge_new(two_languages(), "page,panel,balloon,de\n1,1,1, \n").book == two_languages()
 }
 
 test "a row that has no balloon is reported" {
   key = each("1,1,3", "1,2,1", "2,1,1", "0,1,1", "1,1,x", ",,", "1,1,-9223372036854775808")
-  outcome = merge(two_languages(), "page,panel,balloon,de\n{key},Hallo\n")
+  outcome = merge_new(two_languages(), "page,panel,balloon,de\n{key},Hallo\n")
   expect outcome.book == two_languages()
   expect outcome.remarks == ["Row 2 is left out: no such balloon has been placed."]
 }
 
 test "a translation doesn't go into a balloon that says something else, or that has had its row" {
-  outcome = merge(
+  outcome = merge_new(
     two_languages(),
     "page,panel,balloon,en,it\n1,1,1,Then get going!,Vai!\n1,1,2,Then  get going!,Via!\n1,1,2,,Su!\n",
   )
@@ -44,7 +50,7 @@ test "a translation doesn't go into a balloon that says something else, or that 
 }
 
 test "a blank balloon doesn't take the row of the one that it was put ahead of" {
-  outcome = merge(
+  outcome = merge_new(
     comic_saying([["", "Give me the oars."]]),
     "page,panel,balloon,en,de\n1,1,1,Give me the oars.,Gib mir die Ruder.\n",
   )
@@ -56,7 +62,7 @@ test "a blank balloon doesn't take the row of the one that it was put ahead of" 
 
 test "a blank balloon may repeat a line that has a row of its own" {
   book = comic_saying([[each("Help!", ""), ""]])
-  outcome = merge(book, "page,panel,balloon,en,de\n1,1,1,Help!,Hilfe!\n1,1,2,Help!,Zu Hilfe!\n")
+  outcome = merge_new(book, "page,panel,balloon,en,de\n1,1,1,Help!,Hilfe!\n1,1,2,Help!,Zu Hilfe!\n")
   expect texts(outcome.book, "en") == ["Help!", "Help!"]
   expect texts(outcome.book, "de") == ["Hilfe!", "Zu Hilfe!"] and outcome.remarks == []
 }
@@ -64,11 +70,11 @@ test "a blank balloon may repeat a line that has a row of its own" {
 test "a line is looked for on the blank balloon's page and later ones, as they were before" {
   header = "page,panel,balloon,en\n"
   book = comic_saying([["Yes."], ["", ""], ["No  way."]])
-  expect merge(book, header + "2,1,1,Yes.\n2,1,2,Yes.\n").changed == 2
+  expect merge_new(book, header + "2,1,1,Yes.\n2,1,2,Yes.\n").changed == 2
 
   // Only a row with both its numbers and its original accounts for the other balloon.
-  expect merge(book, header + "2,1,1,No way.\n3,1,1,No way.\n").changed == 1
-  expect merge(book, header + "2,1,1,No way.\n" + each("", "3,1,1,Maybe.\n")).remarks[0]
+  expect merge_new(book, header + "2,1,1,No way.\n3,1,1,No way.\n").changed == 1
+  expect merge_new(book, header + "2,1,1,No way.\n" + each("", "3,1,1,Maybe.\n")).remarks[0]
     == "Row 2 is left out: its original is what page 3, panel 1, balloon 1 says."
 }
 
@@ -76,37 +82,38 @@ test "a blank balloon knows another's line in any of its forms" {
   forms = Original.all.filter(original => original.line == "give")
   (book, cell) = (comic_saying([["", each(forms).text]]), each(forms).text)
   returned = "page,panel,balloon,en\n1,1,1,\"{cell}\"\n"
-  expect merge(book, returned).book == book
-  expect merge(book, returned + "1,1,2,\"{cell}\"\n") is Outcome { changed: 1, remarks: [], .. }
+  expect merge_new(book, returned).book == book
+  expect merge_new(book, returned + "1,1,2,\"{cell}\"\n") is Outcome { changed: 1, remarks: [], .. }
 }
 
 test "a line break doesn't make an original another line" {
-  outcome = merge(two_languages(), "page,panel,balloon,en,it\n1,1,2,Then\u{2028}get going!,Via!\n")
+  outcome =
+    merge_new(two_languages(), "page,panel,balloon,en,it\n1,1,2,Then\u{2028}get going!,Via!\n")
   expect texts(outcome.book, "it") == ["", "Via!"] and outcome.changed == 1
 }
 
 test "reading a sheet again keeps the assistant's wording, until the translator changes that cell" {
   first = "page,panel,balloon,fr\n1,1,1,Beaucoup trop long\n"
-  book = reworded(merge(two_languages(), first).book, "fr", "Court")
-  expect merge(book, first) == Outcome { book }
+  book = reworded(merge_new(two_languages(), first).book, "fr", "Court")
+  expect merge_new(book, first) == Outcome { book }
 
-  outcome = merge(book, "page,panel,balloon,fr\n1,1,1,Bref\n")
+  outcome = merge_new(book, "page,panel,balloon,fr\n1,1,1,Bref\n")
   expect texts(outcome.book, "fr")[0] == "Bref"
   expect outcome.remarks == ["Row 2 replaces your own wording in fr: “Court”"]
 }
 
 // The sample's versions are as an older comic.json has them, with no `is_typed`.
 test "a wording that was typed in an older comic stays the assistant's too" {
-  book = merge(two_languages(), write(two_languages())).book
-  expect merge(book, "page,panel,balloon,de\n1,1,1,Los!\n").remarks
+  book = merge_new(two_languages(), write(two_languages())).book
+  expect merge_new(book, "page,panel,balloon,de\n1,1,1,Los!\n").remarks
     == ["Row 2 replaces your own wording in de: “{short_german}”"]
 }
 
 test "one translator's sheet doesn't undo another's" {
-  book = merge(two_languages(), "page,panel,balloon,fr\n1,1,2,Allez !\n").book
+  book = merge_new(two_languages(), "page,panel,balloon,fr\n1,1,2,Allez !\n").book
   sent = write(book)
-  shortened = merge(book, sent.replace(long_german, "Dann los!")).book
-  outcome = merge(shortened, sent.replace("Allez !", "En route !"))
+  shortened = merge_new(book, sent.replace(long_german, "Dann los!")).book
+  outcome = merge_new(shortened, sent.replace("Allez !", "En route !"))
   expect texts(outcome.book, "fr")[1] == "En route !"
   expect texts(outcome.book, "de")[1] == "Dann los!" and outcome.changed == 1
   expect outcome.remarks == [
@@ -117,7 +124,8 @@ test "one translator's sheet doesn't undo another's" {
 
 test "one column is taken even if it hasn't changed, and a typed wording is reported" {
   first = "page,panel,balloon,fr\n1,1,1,Beaucoup trop long\n"
-  outcome = merge_column(reworded(merge(two_languages(), first).book, "fr", "Court"), first, "fr")
+  outcome =
+    merge_column(reworded(merge_new(two_languages(), first).book, "fr", "Court"), first, "fr")
   expect texts(outcome.book, "fr")[0] == "Beaucoup trop long" and outcome.changed == 1
   expect outcome.remarks == ["Row 2 replaces your own wording in fr: “Court”"]
 }
@@ -129,14 +137,14 @@ test "one column's rows are checked as a whole sheet's are" {
     "page,panel,balloon,en,de\n1,1,1,Row!,A\n1,1,2,No.,B\n1,1,3,Yes.,C\n1,1,3,,D\n1,1,4,,E\n"
   outcome = merge_column(book, returned, "de")
   expect texts(outcome.book, "de") == ["", "", "C"] and outcome.remarks.size == 4
-  expect outcome.remarks == merge(book, returned).remarks
+  expect outcome.remarks == merge_new(book, returned).remarks
 }
 
 test "a sheet that can't be understood is refused whole" {
-  expect merge(two_languages(), each("", "page,balloon,de\n")) fails Defect.no_key_columns
-  expect merge(two_languages(), "page,panel,balloon,German\n") fails Defect.no_language
-  expect merge(two_languages(), "page,panel,balloon,pt_br,pt-br\n") fails Defect.repeated_column
-  expect merge(two_languages(), "page,panel,balloon,de\n1,1,1,Ja, gut\n") fails csv.ParseError {
+  expect merge_new(two_languages(), each("", "page,balloon,de\n")) fails Defect.no_key_columns
+  expect merge_new(two_languages(), "page,panel,balloon,German\n") fails Defect.no_language
+  expect merge_new(two_languages(), "page,panel,balloon,pt_br,pt-br\n") fails Defect.repeated_column
+  expect merge_new(two_languages(), "page,panel,balloon,de\n1,1,1,Ja, gut\n") fails csv.ParseError {
     line: 2,
     ..,
   }
@@ -144,7 +152,7 @@ test "a sheet that can't be understood is refused whole" {
 
 fn expect_round_trip(text: Str) {
   written = write(reworded(two_languages(), "de", text))
-  expect texts(merge(two_languages(), written).book, "de")[0] == text
+  expect texts(merge_new(two_languages(), written).book, "de")[0] == text
 }
 
 test "any text comes back from the sheet as it went in" (text: Text) {
@@ -160,7 +168,7 @@ test "no punctuation in a cell changes how a sheet is read" (seed: Size) {
   writer.write_row(key_columns + ["de"])
   for cell in ["1", "1", "1", text] { writer.write_cell(cell) }
   writer.end_row()
-  expect texts(merge(two_languages(), writer.take_text()).book, "de")[0] == text
+  expect texts(merge_new(two_languages(), writer.take_text()).book, "de")[0] == text
 }
 
 test "dialogue that looks like a formula comes back too" {
@@ -209,7 +217,7 @@ test "wherever balloons are put in after a sheet went out, none gets another's l
   (returned, rows) = (translated_sheet(book), all_balloons(book).size)
   for _ in 0..=rng.below(3) { insert_blank(edit book, edit rng) }
 
-  outcome = merge(book, returned)
+  outcome = merge_new(book, returned)
   after = all_balloons(outcome.book)
   for at, before in all_balloons(book) {
     (original, german) = (before.text_in("en"), after[at].text_in("de"))
@@ -231,7 +239,7 @@ test "if no balloon has moved, each blank one takes its row" (seed: Size) {
     )
   }
 
-  outcome = merge(book, returned)
+  outcome = merge_new(book, returned)
   expect write(outcome.book) == returned and outcome.remarks == []
 }
 
@@ -255,14 +263,14 @@ fn with_german(take book: Comic) -> Comic {
 }
 
 fn merge_by_either_key(book: Comic, returned: Str) -> Outcome {
-  if each(true, false) { merge(book, returned) } else { merge_column(book, returned, "de") }
+  if each(true, false) { merge_new(book, returned) } else { merge_column(book, returned, "de") }
 }
 
 test "a balloon that has an original takes a row with the same one, and any other is reported" {
   (own, cell) = (each(Original.all.filter(original => original.line != "")), each(Original.all))
   german = each("Ja.", "")
   first_sheet = "page,panel,balloon,en,de\n1,1,1,\"{each(Original.all).text}\",\n"
-  book = reworded(merge(comic_saying([[""]]), first_sheet).book, "en", own.text)
+  book = reworded(merge_new(comic_saying([[""]]), first_sheet).book, "en", own.text)
   outcome = merge_by_either_key(book, "page,panel,balloon,en,de\n1,1,1,\"{cell.text}\",{german}\n")
   if cell.line == own.line {
     expect texts(outcome.book, "de") == [german] and outcome.remarks == []

@@ -8,6 +8,7 @@ import ./font { Font }
 import ./sheet
 import ./store
 import ./truetype
+import ./wording { Scope }
 
 const save_interval = 300ms
 
@@ -30,11 +31,8 @@ pub fn Workspace.save(edit self, folder: Path) {
   (@saved_revision, @state.save_failure) = (@state.revision, none)
 }
 
-fn Workspace.import_sheet(edit self, folder: Path, is_one_column: Bool) {
-  {
-    text = io.read_text("{folder}/script.csv")
-    if is_one_column { @state.import_column(text) } else { @state.import_sheet(text) }
-  } catch e {
+fn Workspace.import_sheet(edit self, folder: Path, scope: Scope) {
+  @state.import_sheet(io.read_text("{folder}/script.csv"), scope) catch e {
     reason: Text = match e {
       io.Error(problem) if problem.reason is :not_utf8 => "save it as “CSV UTF-8”"
       io.Error(problem) => "{problem}"
@@ -130,8 +128,7 @@ pub fn Workspace.serve(edit self, folder: Path) {
 
   match @state.request.take() {
     none => {}
-    some(:import_sheet) => @import_sheet(folder, is_one_column: false)
-    some(:import_column) => @import_sheet(folder, is_one_column: true)
+    some(:import_sheet(scope)) => @import_sheet(folder, scope)
     some(:read_font(name)) => @choose_font(folder, name)
     some(:export) => @export(folder) catch e { @state.say("The export isn't complete: {e}.") }
     some(:quit) => @quit(folder)
