@@ -107,16 +107,20 @@ fn fit_panel(page: Page, language: Language, index: Size, elsewhere: [Oval]) -> 
 
   stage = stage_of(page, language, index, elsewhere)
   arranged = stage.arrange()
-  balloons = List.filled_by(stage.seeds.size, at => fit_balloon(stage, arranged, at))
-  prove every at in 0..stage.seeds.size, flag: Flag {
-    if balloons[at].deserves(flag, stage, arranged.ovals, at) {
+  prove every at in 0..stage.seeds.size, flag: Flag, fitted: BalloonFit {
+    if fitted.oval == arranged.ovals[at]
+        and identical(fitted.tail, stage.seeds[at].tail)
+        and fitted.deserves(flag, stage, arranged.ovals, at) {
       is_placed_so(flag, page, language.code, index, at)
     }
   } by {
     cases flag
   }
 
-  PanelFit { balloons, is_out_of_order: not order.follows_script(arranged.ovals) }
+  PanelFit {
+    balloons: List.filled_by(stage.seeds.size, at => fit_balloon(stage, arranged, at)),
+    is_out_of_order: not order.follows_script(arranged.ovals),
+  }
 }
 
 // Returns the ovals around the next panel: those that have been fitted, and the rest as placed.
