@@ -16,23 +16,19 @@
 ## Other rules
 
 ### The page
-- A page starts at 170 by 260 mm and can be up to 1,000 mm each way. Nothing can be moved off it.
-- No artwork is shown. Panels and faces are upright rectangles, in whole millimetres.
 - Panels, faces, and the order and number of balloons are shared by all languages.
 - A tail runs from the middle of the oval as it was placed, and stops 1 mm short of the face that it's aimed at. It doesn't follow a face that's moved. Only its middle line counts, so its edge can lie over a face or under a grown balloon with no flag.
 - A balloon may be placed by hand over a face, its own panel's border or another balloon's oval, and is then flagged. So is one that has no text, hides its own tail or has its tail across a face. One over an inset's border or another's tail isn't. A lone soft hyphen counts as a text, and a lone zero-width space doesn't.
 - The drawing can only set lines a whole number of rows apart, so it rounds their spacing down. A close-up goes by the selected balloon's type.
-- The page is fitted again after each change, while keys and saving wait. With thousands of words in a balloon, that can take half a minute.
 
 ### Lettering
-- Type is never shrunk automatically. It starts at 7 points, and goes from 4 to 72.
+- Type is never shrunk automatically.
 - `(` and `)` go on changing the percentage while the size is held at 4 or 72 points, since other languages may follow it.
 - A line break in a text counts as a space. No line ends at a no-break or thin space, after a lone « or before a lone ! ? ; : or ».
 - Characters are judged in Unicode's composed form (NFC), in the lettering and wherever an import compares two texts. An accent that's left over is a character of its own, which the screen shows on a dotted circle if it's missing.
 - The codes tur and aze don't get the dotted capitals of tr and az. In tr and az, an i that's followed by a combining accent gets the same capital as the accented letter, so î is Î however it was typed.
 - `F` takes a name in the comic's folder itself, without the spaces around it. It follows no link out of the folder. A collection (.ttc) or a web font (.woff) is refused.
 - Only the parts of a font that give its widths are read, so damage to its outlines isn't noticed. A variable font has its default widths. A character whose glyph isn't in the font is one that it lacks.
-- Where the hyphen would be a balloon's only missing character, its words may still be divided in the oval as it was placed.
 - Enter in the editor turns even an imported | between two letters into a soft hyphen. The original above a translation and the script's list show no | for a soft hyphen.
 - A word that's too wide is found by its lettering, and named as it was typed, with no | for its soft hyphens.
 
@@ -49,9 +45,9 @@
 - A language is named by a code of two or three letters with optional parts, such as pt-br. Any column of script.csv with such a name is taken for a language, and others are left out. Those are reported, unless they have no name.
 - script.csv has to be UTF-8. It's taken as it reads, even if it was cut short in its last column, or a stray quote has joined rows.
 - A row is reported and left out if its balloon doesn't exist or has had a row, or if the balloon has an original and the row's is different or blank, even in a row with no other text. Without the original's column, rows go by their numbers alone.
-- An import never rewords an original, which keeps its own soft hyphens too. In a translation, changed soft hyphens are a new wording.
+- An original keeps its own soft hyphens, whatever its row has. In a translation, changed soft hyphens are a new wording.
 - A blank cell erases nothing. Under `i`, a cell that hasn't changed since the last import is left out with no report, even if the text has been retyped since. Any other that has one of its balloon's earlier wordings is reported and left out, so translators' sheets can come back in any order.
-- A wording that was exported and then undone is remembered through any undo, redo or restart. If the undo left its text blank, `i` takes it only while the text is still blank. Once other words are there, it's reported and left out like any earlier wording (rule 9). Removing a language forgets its wordings.
+- A wording that was exported and then undone is remembered through any undo, redo or restart. If the undo left its text blank and other words have been put there since, it's reported and left out like any earlier wording (rule 9). Removing a language forgets its wordings.
 - A typed wording is the assistant's until different words replace it, however often it comes back in a sheet. It keeps its own spacing too.
 - An export counts as sent once it has written script.csv, and is no step to undo. It goes ahead when things are flagged, and says how many. It replaces its earlier files. Only `X` removes a language, so the files of one whose import was undone stay.
 
