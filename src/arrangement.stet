@@ -106,11 +106,7 @@ fn Stage.take_turns(self) -> List<Oval>? {
   }
 
   var ovals = @as_placed()
-  for at, seed in @seeds {
-    invariant every done in 0..at { @holds_text(ovals[done], done) }
-
-    ovals[at] = try seed.grown_in(@room(ovals, at))
-  }
+  for at, seed in @seeds { ovals[at] = try seed.grown_in(@room(ovals, at)) }
 
   ovals
 }
@@ -133,6 +129,8 @@ fn Stage.settle(self) -> Settlement {
   var ovals = @as_placed(), is_settled = copy nobody
   for at, seed in @seeds {
     invariant @is_respected(ovals)
+
+    // Only an earlier balloon has settled, and one that hasn't is still as it was placed.
     invariant every other in 0..ovals.size {
       if is_settled[other] {
         other < at and @holds_text(ovals[other], other)

@@ -21,6 +21,8 @@ proof fn wider_holds_it(x: Int, y: Int, a: Int, b: Int, wide: Int) {
   // With the y term moved across, the half-axis appears just once, on the larger side.
   prove (x * b) * (x * b) <= a * a * (b * b - y * y)
   prove b * b - y * y >= 0
+
+  // So a longer half-axis only makes that side larger.
   prove a * a <= wide * wide
   prove a * a * (b * b - y * y) <= wide * wide * (b * b - y * y)
 }

@@ -135,9 +135,6 @@ fn ovals_elsewhere(page: Page, code: Str, done: [PanelFit]) -> List<Oval> {
   var ovals = List<Oval>()
   for index, panel in page.panels {
     invariant every other in ovals { intrudes_on_none(other, page, code, done.size) }
-    invariant every later in done.size + 1..index {
-      every balloon in page.panels[later].balloons { ovals.has(balloon.placed(code)) }
-    }
 
     if index < done.size {
       ovals.append(done[index].balloons.map(balloon => balloon.oval))

@@ -76,8 +76,6 @@ pub fn Passage.new(text: Str, setting: Typography = Typography {}) -> Passage {
         stop.word < index or (stop.word == index and stop.cut <= start_of(cuts, at))
       }
 
-      invariant are_in_order(stops)
-
       stops.push(Stop {
         word: index,
         cut,
