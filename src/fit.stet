@@ -10,9 +10,9 @@ import ./missing_characters
 import ./order
 import ./rules
 import ./seeds { Seed }
-import ./white_space
 import ./tail { Tail }
 import ./typography { Typography }
+import ./white_space
 
 // `budget` is how many of the text's characters fit, counting spaces.
 pub data Overflow { budget: Size, too_wide_word: Text? }

@@ -8,8 +8,8 @@ import ./font { TypeSize }
 import ./hyphens
 import ./missing_characters
 import ./rules
-import ./white_space
 import ./typography { Typography }
+import ./white_space
 
 // If a line is divided, the last of its words goes on in the next line, and neither of them has the
 // soft hyphen that was between.

@@ -4,8 +4,8 @@
 import unicode
 import ./font { TypeSize }
 import ./geometry { Oval, Rect }
-import ./white_space
 import ./typography { Typography }
+import ./white_space
 
 // These two take a spot on the page in thousandths of a millimetre.
 pub spec fn is_on_rect(area: Rect, x: Int, y: Int) -> Bool {

@@ -43,7 +43,7 @@ fn is_among(text: Str, wordings: [Text]) -> Bool {
 pub fn Wording.is_own(self) -> Bool { not @text.is_blank() and (@is_typed or @text != @imported) }
 
 // This asks whether the translator has touched the cell, so unlike `has_same_words` it counts
-// spacing: a cell that she has only respaced is still taken. Software splits accents by itself.
+// a change of white space. How an accent is written doesn't count, since software changes that.
 fn Wording.is_last_import(self, cell: Str) -> Bool { unicode.nfc(cell) == unicode.nfc(@imported) }
 
 // Each translator's sheet has the other languages as they were when it was sent out, and under `i`
